@@ -1,0 +1,32 @@
+# Notes
+
+## Open questions
+The brief is silent on these. Each says what the app does until the owner decides otherwise.
+
+- **Is a failure at exactly the interval prevented?** No, since it didn't come *after* the interval. A sound part that came out at exactly the interval did reach it, so it isn't unknown, and it loses no hours.
+- **Whose hours are "known good hours thrown away"?** Every hour that a part really ran past the interval, whether it went on to fail or came out sound. What a sound part might have run after its removal isn't known, so it isn't counted.
+- **May a superintendent correct a ship's report?** No. The person who publishes an interval can't change the evidence for it, and has to ask the ship.
+- **Can there be several superintendents?** Yes, so that one can cover for another. They have the same rights.
+
+## Rules that always hold
+Who may see and do what:
+
+| Person | Sees | Does |
+|-|-|-|
+| A visitor, or someone who has joined and hasn't been let in | Nothing about the fleet | Looks after their own account |
+| An engineer ashore | Every ship, part, report and published interval | Tries intervals |
+| An engineer aboard a ship | The same | Also adds, corrects and withdraws that ship's reports |
+| A superintendent | The same, and people's email addresses | Lists ships and parts, posts engineers to ships, and publishes intervals |
+
+1. A ship's reports are changed only by an engineer who is aboard that ship now.
+2. Only a superintendent publishes an interval, and only in their own name.
+3. A published interval is never rewritten or removed. A newer one takes its place.
+4. Only a superintendent lists ships and parts, and says who is aboard which ship.
+5. A failure counts as prevented only if it came after the interval.
+6. A sound part that was removed before the interval is counted separately as unknown, and never as a success.
+7. Every life is counted exactly once in a replay.
+8. Nobody publishes on evidence that has changed since they looked at it.
+9. No report is lost because its ship or its part was removed.
+10. A ship reports only the parts that it carries, and never a removal that's still in the future.
+11. The same removal isn't counted twice.
+12. Someone who hasn't been let in learns nothing about the fleet.
