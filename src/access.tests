@@ -4,6 +4,7 @@ import server/two_worlds
 import ./account { joined, superintendent }
 import ./main { play }
 import ./people { invited }
+import ./ships
 
 // This finds each export by itself, and fails if a user can see or change what's another's, or use
 // what's only for a superintendent.
@@ -25,21 +26,23 @@ test "only a superintendent can tell what someone's email address is" with scena
     _ = worlds.secretly_either(
       owner: sam,
       outsiders: [bo, anonymous()],
-      () => sam.post_call(Server.people.invite("Ann", "ann@example.com", :engineer)),
-      () => sam.post_call(Server.people.invite("Ann", "amy@example.com", :engineer)),
+      () => sam.post_call(Server.people.invite("Ann", "ann@example.com", :engineer, none)),
+      () => sam.post_call(Server.people.invite("Ann", "amy@example.com", :engineer, none)),
     )
   })
 }
 
 // This is called for each of two users, on one server.
 fn set_up_users(name: Str) -> Customer {
-  (user, signed_out, sam) = (joined(name), joined("old-{name}"), superintendent())
+  (signed_out, sam) = (joined("old-{name}"), superintendent())
   expect signed_out.post("/_calls/sign_out", "").status() == 204
+  ship_id = sam.send(Server.ships.add("MV {name}"))
+  (user, _) = invited(name, aboard: ship_id)
   (leaver, leaver_id) = invited("left-{name}", :superintendent)
   Customer {
     people: [user],
     staff: [copy sam],
-    staff_only: ["/_calls/people/* /_calls/ships/add"],
+    staff_only: ["/_calls/people/* /_calls/ships/* except /_calls/ships/list"],
     refused: [(signed_out, "/_calls/account/me")],
     leavers: [(leaver, sam.new_call(Server.people.set_disabled(leaver_id, true)))],
   }

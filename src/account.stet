@@ -8,12 +8,14 @@ import ./state { database, State }
 
 pub type UserName = state.UserName
 
-pub fn name_of(db: State, user_id: Str) -> Text { db.names.get(user_id) else "" }
-
-pub data Me { name: Text, is_superintendent: Bool }
+pub data Me { name: Text, is_superintendent: Bool, ship_id: Text? }
 
 export query me(user: User, db: State) -> Me {
-  Me { name: name_of(db, user.id), is_superintendent: access.viewer(user).is_superintendent }
+  Me {
+    name: db.name_of(user.id),
+    is_superintendent: access.is_superintendent(user),
+    ship_id: access.own_ship(db, user),
+  }
 }
 
 // The page calls this twice: the first call mails a code, and the second brings it. Without that, a

@@ -3,15 +3,16 @@
 //
 // Nothing here sets a password or an address, since whoever can do that can sign in as anyone, and
 // read what's private to them. People choose their own passwords, by a link that's mailed to them.
+import calls { Seen }
 import server/backend { After, Staff, Tx }
 import server/members
 import server/password_reset
-import ./account
+import ./access
 import ./account { UserName }
 import ./account_mail
 import ./roles
 import ./roles { Role }
-import ./state { database, State }
+import ./state { database, Posting, State }
 
 // If the role went to whoever joined first, a stranger could take over a new server. If no
 // superintendent can sign in, a new ADMIN_EMAIL adds another, who can then disable the old ones.
@@ -25,11 +26,15 @@ pub fn add_first_superintendent() {
   )
 }
 
+// Where someone was when the superintendent chose to move them. It's none while they're waiting.
+pub data Whereabouts { person_id: Text, posting: Posting? }
+
 pub data Person {
   key id: Text,
   name: Text,
   email: Text,
   role: Role,
+  posting: Posting?,
   is_invited: Bool,
   is_disabled: Bool,
   may_change: Bool,
@@ -38,9 +43,10 @@ pub data Person {
 export query list(staff: Staff) -> List<Person> {
   database.members().list().items.map(member => Person {
     id: member.id,
-    name: account.name_of(database.state(), member.id),
+    name: database.state().name_of(member.id),
     email: member.name,
     role: roles.with_rank(member.role),
+    posting: database.state().postings.get(member.id),
     is_invited: member.invited,
     is_disabled: member.disabled,
     may_change: member.id != staff.id,
@@ -50,41 +56,83 @@ export query list(staff: Staff) -> List<Person> {
 // Adds a member, and mails them a link. Until they've used it, inviting them again sends a new one.
 // Checking the mail settings needs a port, which a transaction can't use. So this returns `After`,
 // and Invitation's `save` is the transaction.
-export mutation invite(_: Staff, name: UserName, email: Text, role: Role) -> After<Invitation, ()> {
+export mutation invite(
+  _: Staff,
+  name: UserName,
+  email: Text,
+  role: Role,
+  ship_id: Text?,
+) -> After<Invitation, ()> {
   account_mail.check_can_send()
-  After(Invitation { name, email, role })
+  posting: Posting = if ship_id is some(id) { :aboard(id) } else { :ashore }
+  After(Invitation { name, email, role, posting })
 }
 
-data Invitation { name: UserName, email: Text, role: Role }
+data Invitation { name: UserName, email: Text, role: Role, posting: Posting }
 
 Invitation is backend.Change {
   fn save(self, staff: Staff, edit db: State, edit tx: Tx) {
     member = password_reset.invite(edit tx, @email, members.as_staff(staff), database)
     members.set_role(edit tx, member.id, @role.rank(), members.as_staff(staff), database)
     db.names.put(member.id, @name)
+    post(staff, edit db, member.id, @role, @posting)
   }
+}
+
+// Lets an engineer in, moves them to another ship, or puts them ashore.
+export mutation set_posting(
+  staff: Staff,
+  edit db: State,
+  edit tx: Tx,
+  seen: Seen<Whereabouts>,
+  posting: Posting,
+) {
+  person_id = seen.value.person_id
+  member = tx.members.get(person_id) else fail calls.not_found("That account has been removed.")
+  if member.disabled {
+    fail calls.invalid("That account is disabled. Enable it first.")
+  }
+
+  seen.check_unchanged(Whereabouts { person_id, posting: db.postings.get(person_id) })
+  post(staff, edit db, person_id, roles.with_rank(member.role), posting)
+}
+
+fn post(staff: Staff, edit db: State, person_id: Str, role: Role, posting: Posting) {
+  if posting is :aboard(ship_id) {
+    _ = access.ship(db, access.staff_viewer(staff), ship_id)
+    if role is :superintendent {
+      fail calls.invalid("A superintendent can't be posted to a ship.")
+    }
+  }
+
+  db.postings.put(person_id, posting)
 }
 
 // Removes someone who hasn't accepted, which ends their link and frees their address.
 export mutation withdraw(staff: Staff, edit db: State, edit tx: Tx, id: Text) {
   members.withdraw_invitation(edit tx, id, members.as_staff(staff), database)
   db.names.remove(id)
+  db.postings.remove(id)
 }
 
-export mutation set_role(staff: Staff, edit _db: State, edit tx: Tx, id: Text, role: Role) {
+// Someone whose role changes starts ashore.
+export mutation set_role(staff: Staff, edit db: State, edit tx: Tx, id: Text, role: Role) {
+  is_changing = tx.members.get(id)?.role != role.rank()
   members.set_role(edit tx, id, role.rank(), members.as_staff(staff), database)
+  if is_changing { db.postings.put(id, :ashore) }
 }
 
-// For someone who has left. They're signed out and can't sign in, and their rows stay.
+// For someone who has left. They're signed out and leave their ship's crew, and their reports stay.
 export mutation set_disabled(
   staff: Staff,
-  edit _db: State,
+  edit db: State,
   edit tx: Tx,
   id: Text,
   is_disabled: Bool,
 ) {
   if is_disabled {
     members.disable(edit tx, id, members.as_staff(staff), database)
+    if db.ship_of(id) is not none { db.postings.put(id, :ashore) }
   } else {
     members.enable(edit tx, id, members.as_staff(staff), database)
   }

@@ -1,17 +1,30 @@
-import test_tabs { open_tab }
-import server/scenarios { TestClient, anonymous, checkpoint }
-import ./account { mailed_code, signed_in, superintendent }
+import test_tabs { css }
+import server/scenarios { TestClient, anonymous, becomes_true, checkpoint }
+import ./account { joined, mailed_code, signed_in, superintendent }
 import ./main { play }
 import ./people
 import ./reset
 import ./roles { Role }
+import ./ships
 
 // Returns someone whom the superintendent has invited, and their account's id.
-pub fn invited(name: Str, role: Role = :engineer) -> (TestClient, Text) {
+pub fn invited(name: Str, role: Role = :engineer, aboard: Text? = none) -> (TestClient, Text) {
   (sam, since) = (superintendent(), checkpoint())
-  sam.send(Server.people.invite(name, "{name}@example.com", role))
+  sam.send(Server.people.invite(name, "{name}@example.com", role, aboard))
   anonymous().send(Server.reset.set_password(mailed_code(name, since), "a-password"))
   (signed_in(name), id_of(sam, name))
+}
+
+// Moves someone from wherever they are now.
+pub fn move(name: Str, posting: Posting) {
+  sam = superintendent()
+  sam.send(Server.people.set_posting(Seen.of(whereabouts_of(sam, name)), posting))
+}
+
+fn whereabouts_of(staff: TestClient, name: Str) -> Whereabouts {
+  person_id = id_of(staff, name)
+  person = staff.send(Server.people.list()).first_where(it => it.id == person_id) else never
+  Whereabouts { person_id, posting: person.posting }
 }
 
 fn id_of(staff: TestClient, name: Str) -> Text {
@@ -23,17 +36,20 @@ test "a superintendent invites another, demotes them, and disables them" with sc
   play(() => {
     (office, since) = (superintendent().open_tab("/account"), checkpoint())
     office.click("People")
+    office.click("Invite someone")
     office.type("Their name", "ann")
     office.type("Their email", "ann@example.com")
     office.type("Their role", "superintendent")
-    office.click("Invite")
+    office.click("Send invitation")
     anonymous().send(Server.reset.set_password(mailed_code("ann", since), "a-password"))
 
     ann = signed_in("ann")
     expect ann.send(Server.people.list()).size == 2
-    office.click("Make ann@example.com engineer")
+    office.click("Change ann@example.com")
+    office.click("Make engineer")
     expect ann.send(Server.people.list()) fails e and e.kind is :forbidden
-    office.click("Disable ann@example.com")
+    office.click("Change ann@example.com")
+    office.click("Disable account")
     expect ann.send(Server.people.list()) fails e and e.kind is :signed_out
   })
 }
@@ -41,7 +57,7 @@ test "a superintendent invites another, demotes them, and disables them" with sc
 test "an engineer can't invite anyone, give a role, or disable an account" with scenarios {
   play(() => {
     (ann, ann_id) = invited("ann")
-    inviting = Server.people.invite("cy", "cy@example.com", :engineer)
+    inviting = Server.people.invite("cy", "cy@example.com", :engineer, none)
     expect ann.send(inviting) fails e and e.kind is :forbidden
     expect ann.send(Server.people.set_role(ann_id, :superintendent)) fails e
       and e.kind is :forbidden
@@ -57,5 +73,66 @@ test "a superintendent can disable another, even the first, but not themselves" 
     ann.send(Server.people.set_disabled(id_of(ann, "admin"), true))
     expect first.send(Server.people.list()) fails e and e.kind is :signed_out
     expect ann.send(Server.people.set_disabled(ann_id, true)) fails e and e.kind is :forbidden
+  })
+}
+
+test "a newcomer waits until the superintendent signs them on" with scenarios, test_tabs {
+  play(() => {
+    sam = superintendent()
+    _ = sam.send(Server.ships.add("Tern"))
+    tab = joined("ann").open_tab("/")
+    expect tab.is_visible("Waiting to be let in") and not tab.has_text(css("body"), "Tern")
+
+    office = sam.open_tab("/people")
+    expect office.texts(css("tbody .badge")) == ["Waiting"]
+    office.click("Change ann@example.com")
+    office.click("Sign on to Tern")
+    expect office.texts(css("tbody .badge")) == ["Tern"]
+    expect becomes_true(30s, () => tab.is_visible("Your account"))
+  })
+}
+
+test "an engineer is invited to a ship, and can then be put ashore" with scenarios, test_tabs {
+  play(() => {
+    sam = superintendent()
+    _ = sam.send(Server.ships.add("Tern"))
+    office = sam.open_tab("/people")
+    office.click("Invite someone")
+    office.type("Their name", "ann")
+    office.type("Their email", "ann@example.com")
+    office.type("Their ship", "Tern")
+    office.click("Send invitation")
+    expect sam.send(Server.ships.list())[0].crew == ["ann"]
+    office.click("Change ann@example.com")
+    office.click("Put ashore")
+    expect sam.send(Server.ships.list())[0].crew.is_empty()
+  })
+}
+
+test "nobody posts themselves, and a late move doesn't undo a newer one" with scenarios {
+  play(() => {
+    (sam, ann) = (superintendent(), joined("ann"))
+    (tern, skua) = (sam.send(Server.ships.add("Tern")), sam.send(Server.ships.add("Skua")))
+    to_tern = Server.people.set_posting(Seen.of(whereabouts_of(sam, "ann")), :aboard(tern))
+    expect ann.send(to_tern) fails e and e.kind is :forbidden
+    move("ann", :aboard(skua))
+    expect sam.send(to_tern) fails e and e.code == "changed_elsewhere"
+    expect ann.send(Server.account.me()).ship_id == skua
+  })
+}
+
+test "someone who is promoted or disabled leaves their ship" with scenarios {
+  play(() => {
+    sam = superintendent()
+    tern = sam.send(Server.ships.add("Tern"))
+    ((_, ann_id), (_, bo_id)) = (invited("ann", aboard: tern), invited("bo", aboard: tern))
+    sam.send(Server.people.set_role(ann_id, :engineer))
+    expect sam.send(Server.ships.list())[0].crew == ["ann", "bo"]
+
+    sam.send(Server.people.set_role(ann_id, :superintendent))
+    sam.send(Server.people.set_disabled(bo_id, true))
+    expect sam.send(Server.ships.list())[0].crew.is_empty()
+    expect move("ann", :aboard(tern)) fails e and e.message.contains("superintendent can't be")
+    expect move("bo", :aboard(tern)) fails e and e.message.contains("disabled")
   })
 }

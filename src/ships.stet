@@ -1,15 +1,22 @@
 // The ships of the fleet.
-import calls
+import calls { Edit, Seen }
 import unicode
 import server/backend { Staff, Tx, User }
 import ../share/fleet { Name }
 import ./access
 import ./state { State }
 
-pub data Ship { key id: Text, name: Text }
+pub data Ship { key id: Text, name: Name }
 
-export query list(user: User, db: State) -> List<Ship> {
-  access.ships(db, access.viewer(user)).map(((id, ship)) => Ship { id, name: ship.name })
+pub data ListedShip { ship: Ship, crew: List<Text>, is_mine: Bool }
+
+export query list(user: User, db: State) -> List<ListedShip> {
+  viewer = access.viewer(db, user)
+  access.ships(db, viewer).map(((id, saved)) => ListedShip {
+    ship: Ship { id, name: saved.name },
+    crew: access.crew(db, viewer, id),
+    is_mine: access.own_ship(db, user) == id,
+  })
 }
 
 export mutation add(_: Staff, edit db: State, edit tx: Tx, name: Name) -> Text {
@@ -17,6 +24,24 @@ export mutation add(_: Staff, edit db: State, edit tx: Tx, name: Name) -> Text {
   check_name_is_free(db, id, name)
   db.ships.insert(id, state.Ship { name })
   id
+}
+
+export mutation rename(staff: Staff, edit db: State, id: Text, change: Edit<Name>) -> Name {
+  name = change.over(access.ship(db, access.staff_viewer(staff), id).name)
+  check_name_is_free(db, id, name)
+  db.ships.put(id, state.Ship { name })
+  name
+}
+
+export mutation remove(staff: Staff, edit db: State, seen: Seen<Ship>) {
+  id = seen.value.id
+  name = access.ship(db, access.staff_viewer(staff), id).name
+  seen.check_unchanged(Ship { id, name })
+  if db.postings.count_by(it => it.ship, id) > 0 {
+    fail calls.invalid("{name} still has engineers aboard. Move them first.")
+  }
+
+  db.ships.remove(id)
 }
 
 fn check_name_is_free(db: State, id: Str, name: Str) {

@@ -18,13 +18,38 @@ pub ShipIndexes is store.Indexes<Text, Ship> {
   fn add_keys(edit self, _id: Text, ship: Ship) { @name.add_unique(unicode.name_key(ship.name)) }
 }
 
+// Where an engineer is now. Someone who has no posting hasn't been let in.
+pub type Posting = ashore | aboard(ship_id: Text)
+
+pub fn Posting.ship_id(self) -> Text? {
+  if self is :aboard(ship_id) { ship_id } else { none }
+}
+
+pub data PostingIndexes { ship: store.Index<Text> }
+
+pub PostingIndexes is store.Indexes<Text, Posting> {
+  fn add_keys(edit self, _user_id: Text, posting: Posting) {
+    if posting is :aboard(ship_id) { @ship.add(ship_id) }
+  }
+}
+
 pub type State {
   // By user id. Show these to others, and not email addresses.
   pub names: store.Table<Text, UserName> = store.Table(),
+  pub postings: store.Table<Text, Posting, store.InMemory, PostingIndexes> = store.Table(),
   pub ships: store.Table<Text, Ship, store.InMemory, ShipIndexes> = store.Table(),  // by id
 }
 
 pub State is store.Tables
+
+pub fn State.name_of(self, user_id: Str) -> Text { @names.get(user_id) else "" }
+
+pub fn State.ship_of(self, user_id: Str) -> Text? {
+  // The rules and the mutations both call this, so only this claim would notice a mistake in it.
+  claim if @postings.get(user_id) is some(:aboard(id)) { result == id } else { result is none }
+
+  (try @postings.get(user_id)).ship_id()
+}
 
 pub const database = saved_state.Database<State>.new()
 
@@ -45,7 +70,7 @@ pub State is saved_state.Stored {
   // This runs after every change, and nothing is saved if a rule is broken. `stet prove` also shows
   // that no mutation can break one that has a `proved require`.
   fn rules(before: State, after: State, edit tx: saved_state.Tx) {
-    State { names, ships } = after
+    State { names, postings, ships } = after
     is_superintendent = roles.is_superintendent(tx.role)
 
     only_own_name = names.all_changes(before.names, (member_id, _, _) => member_id == tx.user_id)
@@ -55,8 +80,29 @@ pub State is saved_state.Stored {
     )
 
     same_fleet = ships.all_changes(before.ships, (_, _, _) => false)
+      and postings.all_changes(before.postings, (_, _, _) => false)
     kept_fleet =
       tx.keeps_rule("only a superintendent changes the fleet", is_superintendent or same_fleet)
     proved require kept_fleet
+  }
+
+  // A release also tests these on the rows that it starts with.
+  fn invariants(before: State, after: State, edit checks: saved_state.Checks) {
+    State { postings, ships, .. } = after
+
+    ships_exist = postings.all_new_values(
+      before.postings,
+      posting => posting.ship_id(),
+      ship_id => ship_id is none or (ship_id is some(id) and ships.has(id)),
+    )
+    kept_ships_exist = checks.keeps_rule("a row names only a ship that exists", ships_exist)
+    proved require kept_ships_exist
+
+    used_ships_stay = ships.all_changes(before.ships, (id, _, ship) => {
+      ship is not none or postings.count_by(it => it.ship, id) == 0
+    })
+
+    kept_used_ships = checks.keeps_rule("a ship that's in use isn't removed", used_ships_stay)
+    proved require kept_used_ships
   }
 }

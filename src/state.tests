@@ -1,10 +1,13 @@
 // These tests break each rule on purpose. The mutations never do, so nothing else would notice if
 // one were weakened.
 
+// Ann is aboard the Tern, and Cy is ashore.
 fn sample_state() -> State {
   var sample = State {}
   sample.ships.insert("tern", Ship { name: "Tern" })
   sample.ships.insert("skua", Ship { name: "Skua" })
+  sample.postings.insert("ann", :aboard("tern"))
+  sample.postings.insert("cy", :ashore)
   sample
 }
 
@@ -28,4 +31,15 @@ test "only a superintendent adds, renames or removes a ship" {
   expect is_allowed(user, db => db.ships.put(each("tern", "new"), Ship { name: "Auk" }))
     == (user == "sam")
   expect is_allowed(user, db => db.ships.remove("skua")) == (user == "sam")
+}
+
+test "only a superintendent lets someone in or moves them" {
+  expect is_allowed("sam", db => db.postings.put(each("ann", "mal"), :aboard("skua")))
+  expect not is_allowed("ann", db => db.postings.put("ann", :aboard("skua")))
+  expect not is_allowed("mal", db => db.postings.put("mal", :ashore))
+}
+
+test "nobody is left aboard a ship that doesn't exist" {
+  expect not is_allowed("sam", db => db.postings.put("ann", :aboard("auk")))
+  expect not is_allowed("sam", db => db.ships.remove("tern"))
 }

@@ -6,7 +6,7 @@ import ./account_screen
 import ./people_screen
 import ./reset_screens
 import ./ships_screen
-import ./sign_in { SignInForm }
+import ./sign_in { SignInForm, Waiting }
 
 const config = site.Config {}
 
@@ -16,6 +16,8 @@ view ErrorPage(error: CallError) at else in Lobby {
   // If a session has just ended, the layout is already offering a sign-in.
   if error.kind is :signed_out and not Server.session_ended {
     <SignInForm/>
+  } else if error.code == "waiting" {
+    <Waiting/>
   } else {
     <h1>{error.message}</h1>
     <a href="/">"Go to the first page"</a>

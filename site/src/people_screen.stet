@@ -1,73 +1,168 @@
 // The superintendent's list of accounts. For anyone else the query is refused, and they get the
 // error page.
-import ../../src/people { Person }
+import calls
+import fields
+import icons { Icon }
+import extra/data_table { DataTable, actions_column, column }
+import widgets/menus { Menu, MenuItem }
+import ../../src/people { Person, Whereabouts }
 import ../../src/roles { Role }
-import ./layout { Field, Shell }
+import ../../src/ships { Ship }
+import ./controls { Field, FormButtons, FormDialog }
+import ./layout { Shell }
+
+data PersonRow { name: Text, email: Text, place: Text, account: Text, person: Person }
+
+PersonRow is fields.Fields
+
+const columns = [
+  column("name", "Name"),
+  column("email", "Email"),
+  column("place", "Posting", filter: true),
+  column("account", "Account"),
+  actions_column("Actions"),
+]
+
+fn PersonRow.new(person: Person, fleet: [Ship]) -> PersonRow {
+  account = if person.is_disabled {
+    "Disabled"
+  } else if person.is_invited {
+    "Invited"
+  } else {
+    "Active"
+  }
+
+  PersonRow {
+    name: person.name,
+    email: person.email,
+    place: place_of(person, fleet),
+    account,
+    person,
+  }
+}
+
+fn place_of(person: Person, fleet: [Ship]) -> Text {
+  if person.role is :superintendent { return "Superintendent" }
+  match person.posting {
+    none => "Waiting"
+    some(:ashore) => "Ashore"
+    some(:aboard(id)) => fleet.first_where(ship => ship.id == id)?.name else "Aboard"
+  }
+}
+
+fn is_waiting(person: Person) -> Bool {
+  person.role is :engineer and person.posting is none and not person.is_disabled
+}
 
 view PeopleScreen() at "/people" in Shell {
   live everyone = await Server.people.list()
+  live listed_ships = await Server.ships.list()
+  live fleet = @listed_ships.map(listed => listed.ship)
+  live rows = @everyone.map(person => PersonRow(person, @fleet))
+  live table = data_table.table(@rows, row => row.person.id, columns, default_sort: "name")
+  live waiting = @everyone.count(is_waiting)
+  var is_inviting = false
 
   <title>"People"</title>
-  <h1>"People"</h1>
-  <ul class="list">
-    for person in @everyone { <PersonRow person={person}/> }
-  </ul>
-  <h2>"Invite someone"</h2>
-  <form
-    class="card"
-    on.submit={
-      await Server.people.invite(form)
-      form.reset()
+  <header>
+    <hgroup>
+      <h1>"People"</h1>
+      <p>"An engineer reports for the ship that they're aboard. Ashore, they can only read."</p>
+    </hgroup>
+    <button class="primary" on.click={@is_inviting = true}>
+      <Icon name={icons.user_plus}/>
+      "Invite someone"
+    </button>
+  </header>
+  if @waiting > 0 {
+    <p class="alert warning">
+      "{@waiting.with_noun("person is", "people are")} waiting to be let in. Anyone can join, so check the address."
+    </p>
+  }
+  <DataTable table={@table} label="People">
+    view cell(row, field) {
+      match field {
+        "place" if row.person.role is :engineer => <span
+          class="badge"
+          class.warning={is_waiting(row.person)}
+        >
+          {row.place}
+        </span>
+        "actions" => if row.person.may_change { <PersonMenu person={row.person} fleet={@fleet}/> }
+        else => "{@table.cell_text(row, field)}"
+      }
     }
-  >
-    <Field label="Their name" name="name" required autocomplete="off"/>
-    <Field label="Their email" name="email" type="email" required autocomplete="off"/>
-    <label>
-      "Their role"
-      <select name="role">
-        for role in Role.all key role {
-          <option value={role}>{role.name}</option>
-        }
-      </select>
-    </label>
-    <p class="muted">"A superintendent can demote or disable any other, including you."</p>
-    <button class="primary">"Invite"</button>
-  </form>
+  </DataTable>
+  if @is_inviting {
+    <InviteDialog fleet={@fleet} on.close={@is_inviting = false}/>
+  }
 }
 
-view PersonRow(person: Person) {
-  <li tabindex="-1">
-    <div>
-      "{person.name} ({person.email})"
-      <small>
-        {person.role.name}
-        if person.is_invited { ", invited" }
-      </small>
-    </div>
-    if person.may_change {
-      for role in Role.all.filter(it => it != person.role) key role {
-        <button
-          aria-label="Make {person.email} {role.name}"
-          on.click={await Server.people.set_role(person.id, role)}
-        >
-          "Make {role.name}"
-        </button>
+view PersonMenu(person: Person, fleet: List<Ship>) {
+  live decision = calls.deciding_on(Whereabouts { person_id: person.id, posting: person.posting })
+
+  <Menu class="ghost icon small" aria-label="Change {person.email}">
+    view label() { <Icon name={icons.ellipsis}/> }
+    if person.role is :engineer and not person.is_disabled {
+      for ship in fleet if person.posting != some(:aboard(ship.id)) {
+        <MenuItem on.click={await Server.people.set_posting(@decision.seen, :aboard(ship.id))}>
+          "Sign on to {ship.name}"
+        </MenuItem>
       }
-      verb = if person.is_disabled { "Enable" } else { "Disable" }
-      <button
-        aria-label="{verb} {person.email}"
-        on.click={await Server.people.set_disabled(person.id, not person.is_disabled)}
-      >
-        {verb}
-      </button>
-      if person.is_invited {
-        <button
-          aria-label="Delete {person.email}"
-          on.click={await Server.people.withdraw(person.id)}
-        >
-          "Delete"
-        </button>
+      if person.posting != some(:ashore) {
+        <MenuItem on.click={await Server.people.set_posting(@decision.seen, :ashore)}>
+          if person.posting is none { "Let in, with no ship" } else { "Put ashore" }
+        </MenuItem>
       }
+      <hr/>
     }
-  </li>
+    for role in Role.all if role != person.role {
+      <MenuItem on.click={await Server.people.set_role(person.id, role)}>
+        "Make {role.name}"
+      </MenuItem>
+    }
+    <MenuItem on.click={await Server.people.set_disabled(person.id, not person.is_disabled)}>
+      if person.is_disabled { "Enable account" } else { "Disable account" }
+    </MenuItem>
+    if person.is_invited {
+      <MenuItem on.click={await Server.people.withdraw(person.id)}>"Withdraw invitation"</MenuItem>
+    }
+  </Menu>
+}
+
+view InviteDialog(fleet: List<Ship>, on.close) {
+  var role = Role.engineer
+
+  <FormDialog title="New invitation" on.close={on.close()}>
+    <form
+      on.submit={
+        await Server.people.invite(form)
+        on.close()
+      }
+    >
+      <Field label="Their name" name="name" required autocomplete="off"/>
+      <Field label="Their email" name="email" type="email" required autocomplete="off"/>
+      <label>
+        "Their role"
+        <select name="role" value={edit @role}>
+          <option value="engineer">"Engineer"</option>
+          <option value="superintendent">"Superintendent"</option>
+        </select>
+      </label>
+      if @role is :engineer {
+        <label>
+          "Their ship"
+          <select name="ship_id">
+            <option value="">"Ashore for now"</option>
+            for ship in fleet {
+              <option value={ship.id}>{ship.name}</option>
+            }
+          </select>
+        </label>
+      } else {
+        <p class="muted">"A superintendent can demote or disable any other, including you."</p>
+      }
+      <FormButtons submit="Send invitation" on.cancel={on.close()}/>
+    </form>
+  </FormDialog>
 }
