@@ -3,7 +3,7 @@
 import calls
 import server/backend { Staff, User }
 import ./roles
-import ./state { Ship, State }
+import ./state { Part, Ship, State }
 
 // Someone who may see the fleet. Only this module can make one, so a query can't skip the check.
 pub check Viewer { pub readonly is_superintendent: Bool }
@@ -40,4 +40,13 @@ pub fn ship(db: State, _viewer: Viewer, id: Str) -> Ship {
 // The names of the engineers who are aboard.
 pub fn crew(db: State, _viewer: Viewer, ship_id: Str) -> List<Text> {
   db.postings.all_with_key(it => it.ship, ship_id).keys().map(id => db.name_of(id)).sorted()
+}
+
+// Every part with its id, in the order of their names.
+pub fn parts(db: State, _viewer: Viewer) -> List<(Text, Part)> {
+  db.parts.all_by(it => it.name).map(row => (row.key(), row.value()))
+}
+
+pub fn part(db: State, _viewer: Viewer, id: Str) -> Part {
+  db.parts.get(id) else fail calls.not_found("That part isn't listed.")
 }

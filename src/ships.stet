@@ -41,6 +41,10 @@ export mutation remove(staff: Staff, edit db: State, seen: Seen<Ship>) {
     fail calls.invalid("{name} still has engineers aboard. Move them first.")
   }
 
+  if db.parts.count_by(it => it.ship, id) > 0 {
+    fail calls.invalid("{name} still carries listed parts. Take it off those first.")
+  }
+
   db.ships.remove(id)
 }
 

@@ -6,7 +6,7 @@ import ./people { invited, move }
 
 test "the superintendent adds ships, but not the same one twice" with scenarios, test_tabs {
   play(() => {
-    tab = superintendent().open_tab("/")
+    tab = superintendent().open_tab("/ships")
     expect tab.is_visible("No ships yet")
     for name in ["Tern", "Skua", " TERN "] {
       tab.click("Add a ship")
@@ -24,7 +24,7 @@ test "a ship is renamed, and is removed only once nobody is aboard" with scenari
   play(() => {
     sam = superintendent()
     _ = invited("ann", aboard: sam.send(Server.ships.add("Tern")))
-    tab = sam.open_tab("/")
+    tab = sam.open_tab("/ships")
     tab.click("Rename Tern")
     tab.type("Ship's name", "Arctic Tern")
     tab.click("Save")

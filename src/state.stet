@@ -4,7 +4,7 @@ import unicode
 import server/members
 import server/saved_state
 import server/store
-import ../share/fleet { Name }
+import ../share/fleet { Name, PartDetails }
 import ./roles { Role }
 
 pub type UserName = Text
@@ -33,11 +33,27 @@ pub PostingIndexes is store.Indexes<Text, Posting> {
   }
 }
 
+pub data Part { details: PartDetails }
+
+pub data PartIndexes { name: store.Index<(Text, Text)>, ship: store.Index<Text> }
+
+pub PartIndexes is store.Indexes<Text, Part> {
+  fn add_keys(edit self, _id: Text, part: Part) {
+    @name.add_unique(part_key(part.details))
+    for ship_id in part.details.ship_ids { @ship.add(ship_id) }
+  }
+}
+
+pub fn part_key(details: PartDetails) -> (Text, Text) {
+  (unicode.name_key(details.name), unicode.name_key(details.equipment))
+}
+
 pub type State {
   // By user id. Show these to others, and not email addresses.
   pub names: store.Table<Text, UserName> = store.Table(),
   pub postings: store.Table<Text, Posting, store.InMemory, PostingIndexes> = store.Table(),
   pub ships: store.Table<Text, Ship, store.InMemory, ShipIndexes> = store.Table(),  // by id
+  pub parts: store.Table<Text, Part, store.InMemory, PartIndexes> = store.Table(),  // by id
 }
 
 pub State is store.Tables
@@ -70,7 +86,7 @@ pub State is saved_state.Stored {
   // This runs after every change, and nothing is saved if a rule is broken. `stet prove` also shows
   // that no mutation can break one that has a `proved require`.
   fn rules(before: State, after: State, edit tx: saved_state.Tx) {
-    State { names, postings, ships } = after
+    State { names, postings, ships, parts } = after
     is_superintendent = roles.is_superintendent(tx.role)
 
     only_own_name = names.all_changes(before.names, (member_id, _, _) => member_id == tx.user_id)
@@ -80,6 +96,7 @@ pub State is saved_state.Stored {
     )
 
     same_fleet = ships.all_changes(before.ships, (_, _, _) => false)
+      and parts.all_changes(before.parts, (_, _, _) => false)
       and postings.all_changes(before.postings, (_, _, _) => false)
     kept_fleet =
       tx.keeps_rule("only a superintendent changes the fleet", is_superintendent or same_fleet)
@@ -88,7 +105,7 @@ pub State is saved_state.Stored {
 
   // A release also tests these on the rows that it starts with.
   fn invariants(before: State, after: State, edit checks: saved_state.Checks) {
-    State { postings, ships, .. } = after
+    State { postings, ships, parts, .. } = after
 
     ships_exist = postings.all_new_values(
       before.postings,
@@ -104,5 +121,16 @@ pub State is saved_state.Stored {
 
     kept_used_ships = checks.keeps_rule("a ship that's in use isn't removed", used_ships_stay)
     proved require kept_used_ships
+
+    carriers_exist = parts.all_new_values(
+      before.parts,
+      part => part.details.ship_ids,
+      ids => ids.all(id => ships.has(id)),
+    )
+    carriers_stay = ships.all_changes(before.ships, (id, _, ship) => {
+      ship is not none or parts.count_by(it => it.ship, id) == 0
+    })
+
+    checks.guard_rule("a part lists only ships that exist", carriers_exist and carriers_stay)
   }
 }

@@ -8,7 +8,17 @@ fn sample_state() -> State {
   sample.ships.insert("skua", Ship { name: "Skua" })
   sample.postings.insert("ann", :aboard("tern"))
   sample.postings.insert("cy", :ashore)
+  sample.ships.insert("gull", Ship { name: "Gull" })
+  sample.parts.insert("seal", part_on("Seal", "tern"))
+  sample.parts.insert("liner", part_on("Liner", "gull"))
   sample
+}
+
+fn part_on(name: Name, ship_id: Str) -> Part {
+  ship_ids: List<Text> = [ship_id]
+  Part {
+    details: PartDetails { name, equipment: "", part_number: "", makers_interval: none, ship_ids },
+  }
 }
 
 // Sam is the superintendent, and everyone else is an engineer.
@@ -42,4 +52,15 @@ test "only a superintendent lets someone in or moves them" {
 test "nobody is left aboard a ship that doesn't exist" {
   expect not is_allowed("sam", db => db.postings.put("ann", :aboard("auk")))
   expect not is_allowed("sam", db => db.ships.remove("tern"))
+}
+
+test "only a superintendent lists or removes a part" {
+  user = each("sam", "ann")
+  expect is_allowed(user, db => db.parts.put("valve", part_on("Valve", "skua"))) == (user == "sam")
+  expect is_allowed(user, db => db.parts.remove("liner")) == (user == "sam")
+}
+
+test "a part lists only ships that exist" {
+  expect not is_allowed("sam", db => db.parts.put("valve", part_on("Valve", "auk")))
+  expect not is_allowed("sam", db => db.ships.remove("gull"))
 }

@@ -3,6 +3,8 @@ import calls { CallError }
 import site
 import ./layout { Lobby }
 import ./account_screen
+import ./part_screen
+import ./parts_screen
 import ./people_screen
 import ./reset_screens
 import ./ships_screen

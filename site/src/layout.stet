@@ -36,7 +36,11 @@ pub view Shell(children: view()) in Layout {
     <header>
       <a class="brand" href="/"><Icon name={icons.wrench}/>"Change It Before It Fails"</a>
       <nav>
-        <a href="/" aria-current={current_if("")}><Icon name={icons.ship}/>"Ships"</a>
+        <a href="/" aria-current={current_if("") else current_if("parts")}>
+          <Icon name={icons.cog}/>
+          "Parts"
+        </a>
+        <a href="/ships" aria-current={current_if("ships")}><Icon name={icons.ship}/>"Ships"</a>
         if @me.is_superintendent {
           <a href="/people" aria-current={current_if("people")}>
             <Icon name={icons.users}/>

@@ -9,7 +9,7 @@ import ../../src/ships { ListedShip, Ship }
 import ./controls { Field, FormButtons, FormDialog }
 import ./layout { Shell }
 
-view ShipsScreen() at "/" in Shell {
+view ShipsScreen() at "/ships" in Shell {
   live me = await Server.account.me()
   live fleet = await Server.ships.list()
   var is_adding = false

@@ -1,0 +1,57 @@
+// The parts that the ships share.
+import calls { Edit, Seen }
+import server/backend { Staff, Tx, User }
+import ../share/fleet { PartDetails }
+import ./access { Viewer }
+import ./state { State }
+
+pub data Part { key id: Text, details: PartDetails }
+
+export query list(user: User, db: State) -> List<Part> {
+  access.parts(db, access.viewer(db, user))
+    .map(((id, saved)) => Part { id, details: saved.details })
+}
+
+export query one(user: User, db: State, id: Text) -> Part {
+  Part { id, details: access.part(db, access.viewer(db, user), id).details }
+}
+
+export mutation add(staff: Staff, edit db: State, edit tx: Tx, details: PartDetails) -> Text {
+  id = tx.new_id()
+  check_details(db, access.staff_viewer(staff), id, details)
+  db.parts.insert(id, state.Part { details })
+  id
+}
+
+export mutation update(
+  staff: Staff,
+  edit db: State,
+  id: Text,
+  change: Edit<PartDetails>,
+) -> PartDetails {
+  viewer = access.staff_viewer(staff)
+  details = change.over(access.part(db, viewer, id).details)
+  check_details(db, viewer, id, details)
+  db.parts.put(id, state.Part { details })
+  details
+}
+
+export mutation remove(staff: Staff, edit db: State, seen: Seen<Part>) {
+  id = seen.value.id
+  details = access.part(db, access.staff_viewer(staff), id).details
+  seen.check_unchanged(Part { id, details })
+  db.parts.remove(id)
+}
+
+fn check_details(db: State, viewer: Viewer, id: Str, details: PartDetails) {
+  for ship_id in details.ship_ids { _ = access.ship(db, viewer, ship_id) }
+  if Set.of(details.ship_ids).size != details.ship_ids.size {
+    fail calls.invalid("A ship is listed twice.")
+  }
+
+  // Two entries for one part would split its lives between them.
+  (other_id, _) = db.parts.find(it => it.name, state.part_key(details)) else return
+  if other_id != id {
+    fail calls.invalid("That part is already listed for this equipment.", field: "name")
+  }
+}
