@@ -30,3 +30,13 @@ Who may see and do what:
 10. A ship reports only the parts that it carries, and never a removal that's still in the future.
 11. The same removal isn't counted twice.
 12. Someone who hasn't been let in learns nothing about the fleet.
+
+## Other rules
+- Hours are whole numbers, up to 300,000. A life may be 0 hours long, and an interval is at least 1.
+- Two reports are the same removal if they have the same ship, part, day, hours and position.
+- A removal may be dated from 1950 up to the latest day that has begun anywhere on Earth.
+- Reports belong to the ship. An engineer who moves can no longer change them, and their relief can.
+- If a ship is taken off a part, its reports stay in the pool, and it can still correct or withdraw them.
+- No two ships have the same name, and no two parts have the same name and equipment, whatever the case.
+- A ship can't be removed while it has reports, engineers or parts.
+- Someone whose role changes, or whose account is disabled, is put ashore.

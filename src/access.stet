@@ -2,8 +2,9 @@
 // test the user themselves. An export that only a superintendent may call takes `Staff`.
 import calls
 import server/backend { Staff, User }
+import server/private_rows { Private }
 import ./roles
-import ./state { Part, Ship, State }
+import ./state { Part, Report, ReportKey, Ship, State }
 
 // Someone who may see the fleet. Only this module can make one, so a query can't skip the check.
 pub check Viewer { pub readonly is_superintendent: Bool }
@@ -28,6 +29,8 @@ pub fn own_ship(db: State, user: User) -> Text? {
   if is_superintendent(user) { none } else { db.ship_of(user.id) }
 }
 
+// ## Ships and parts
+
 // Every ship with its id, in the order of their names.
 pub fn ships(db: State, _viewer: Viewer) -> List<(Text, Ship)> {
   db.ships.all_by(it => it.name).map(row => (row.key(), row.value()))
@@ -49,4 +52,58 @@ pub fn parts(db: State, _viewer: Viewer) -> List<(Text, Part)> {
 
 pub fn part(db: State, _viewer: Viewer, id: Str) -> Part {
   db.parts.get(id) else fail calls.not_found("That part isn't listed.")
+}
+
+// ## Reading reports
+// The point of the pool is that everyone who has been let in reads every ship's reports.
+
+pub data FoundReport { part_id: Text, id: Text, ship_id: Text, report: Report }
+
+pub fn open_report(_viewer: Viewer, key: ReportKey, stored: Private<Report>) -> FoundReport {
+  report = stored.read(private_rows.read_as(stored.owner)) else panic("that's its owner")
+  FoundReport { part_id: key.0, id: key.1, ship_id: stored.owner, report }
+}
+
+pub fn reports_of_part(db: State, viewer: Viewer, part_id: Str) -> List<FoundReport> {
+  db.reports.all().under(part_id).map(row => open_report(viewer, row.key(), row.value()))
+}
+
+pub fn reports_of_ship(db: State, viewer: Viewer, ship_id: Str) -> List<FoundReport> {
+  rows = db.reports.all_with_key(it => it.ship, ship_id)
+  rows.map(row => open_report(viewer, row.key(), row.value()))
+}
+
+// ## Changing reports
+
+// An engineer who is aboard this ship now.
+pub check Reporter { pub readonly ship_id: Text }
+
+pub fn reporter(db: State, user: User, ship_id: Str) -> Reporter {
+  // The rules would hold if everyone were refused, so this says exactly who isn't.
+  claim succeeds
+    == (user.role < roles.Role.superintendent.rank()
+      and db.postings.get(user.id) is some(:aboard(id))
+      and id == ship_id
+      and db.ships.has(ship_id))
+
+  _ = ship(db, viewer(db, user), ship_id)
+  if own_ship(db, user) != ship_id {
+    fail calls.forbidden("Only the engineers aboard that ship can change its reports.")
+  }
+
+  Reporter { ship_id }
+}
+
+pub fn check_carries(db: State, engineer: Reporter, part_id: Str) {
+  if not db.carries(engineer.ship_id, part_id) {
+    fail calls.invalid("That part isn't listed for your ship. Ask the superintendent to add it.")
+  }
+}
+
+pub fn own_report(db: State, user: User, part_id: Str, id: Str) -> (Reporter, Report) {
+  // This comes first, so that a stranger can't tell which reports exist.
+  member = viewer(db, user)
+  stored =
+    db.reports.get((part_id, id)) else fail calls.not_found("That report has been withdrawn.")
+  (reporter(db, user, stored.owner), open_report(member, (part_id, id), stored).report)
 }

@@ -1,9 +1,13 @@
 // The small fleet that most scenes start from.
+import time
 import server/scenarios { TestClient }
 import ../share/fleet { PartDetails }
+import ../share/removal { Removal, RemovalDate }
+import ../share/replay { Hours }
 import ./account { superintendent }
 import ./parts
 import ./people { invited }
+import ./reports
 import ./ships
 
 // Sam is the superintendent. Ann is aboard the Tern and Bo is aboard the Skua, and both ships carry
@@ -34,3 +38,19 @@ pub fn seal_on(ship_ids: List<Text>) -> PartDetails {
     ship_ids,
   }
 }
+
+pub fn Fleet.report_from_tern(self, removal: Removal) {
+  @ann.send(Server.reports.add(@tern, @seal, removal))
+}
+
+pub fn Fleet.report_from_skua(self, removal: Removal) {
+  @bo.send(Server.reports.add(@skua, @seal, removal))
+}
+
+pub fn day(text: Str) -> RemovalDate { time.Date.parse(text) else panic("that isn't a date") }
+
+pub fn failed(hours: Hours) -> Removal {
+  Removal { hours, condition: :failed, removed_on: day("2027-02-10") }
+}
+
+pub fn sound(hours: Hours) -> Removal { Removal { ..failed(hours), condition: :sound } }

@@ -5,6 +5,7 @@ import ./account
 import ./account_mail
 import ./parts
 import ./people
+import ./reports
 import ./reset
 import ./ships
 import ./state { database }
@@ -20,6 +21,7 @@ pub fn add(edit router: backend.Router) {
   account.add_routes(edit router)
   parts.add_routes(edit router)
   people.add_routes(edit router)
+  reports.add_routes(edit router)
   reset.add_routes(edit router)
   ships.add_routes(edit router)
   backend.add_sign_out(edit router, database)

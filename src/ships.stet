@@ -37,6 +37,10 @@ export mutation remove(staff: Staff, edit db: State, seen: Seen<Ship>) {
   id = seen.value.id
   name = access.ship(db, access.staff_viewer(staff), id).name
   seen.check_unchanged(Ship { id, name })
+  if db.reports.count_by(it => it.ship, id) > 0 {
+    fail calls.invalid("{name} has reports in the pool, so it has to stay.")
+  }
+
   if db.postings.count_by(it => it.ship, id) > 0 {
     fail calls.invalid("{name} still has engineers aboard. Move them first.")
   }

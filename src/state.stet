@@ -1,10 +1,13 @@
 // What the server saves, and the rules that every change has to follow. access.stet says who may
 // see and do what.
+import time
 import unicode
 import server/members
+import server/private_rows { Private }
 import server/saved_state
 import server/store
 import ../share/fleet { Name, PartDetails }
+import ../share/removal { has_begun_somewhere, Removal }
 import ./roles { Role }
 
 pub type UserName = Text
@@ -48,12 +51,43 @@ pub fn part_key(details: PartDetails) -> (Text, Text) {
   (unicode.name_key(details.name), unicode.name_key(details.equipment))
 }
 
+// `life_saved_at` is when its hours or its condition were last set.
+pub data Report {
+  removal: Removal,
+  author_id: Text,
+  corrector_id: Text? = none,
+  life_saved_at: Moment,
+}
+
+// The part's id and then the report's, so that a part's lives are next to each other.
+pub type ReportKey = (Text, Text)
+
+pub type RemovalKey = (Text, Text, time.Date, Int, Text)
+
+pub data ReportIndexes { ship: store.Index<Text>, removal: store.Index<RemovalKey> }
+
+pub ReportIndexes is store.Indexes<ReportKey, Private<Report>> {
+  fn add_keys(edit self, key: ReportKey, stored: Private<Report>) {
+    @ship.add(stored.owner)
+    @removal.add_unique(removal_key(key.0, stored.owner, stored.read_for_index(@removal).removal))
+  }
+}
+
+pub fn removal_key(part_id: Str, ship_id: Str, removal: Removal) -> RemovalKey {
+  (day, hours, position) = removal.identity()
+  (part_id, ship_id, day, hours, position)
+}
+
 pub type State {
   // By user id. Show these to others, and not email addresses.
   pub names: store.Table<Text, UserName> = store.Table(),
   pub postings: store.Table<Text, Posting, store.InMemory, PostingIndexes> = store.Table(),
   pub ships: store.Table<Text, Ship, store.InMemory, ShipIndexes> = store.Table(),  // by id
   pub parts: store.Table<Text, Part, store.InMemory, PartIndexes> = store.Table(),  // by id
+
+  // A report's owner is its ship.
+  pub reports: store.Table<ReportKey, Private<Report>, store.InMemory, ReportIndexes> =
+    store.Table(),
 }
 
 pub State is store.Tables
@@ -66,6 +100,12 @@ pub fn State.ship_of(self, user_id: Str) -> Text? {
 
   (try @postings.get(user_id)).ship_id()
 }
+
+pub fn State.carries(self, ship_id: Str, part_id: Str) -> Bool {
+  @parts.get(part_id) is some(part) and part.details.ship_ids.has(ship_id)
+}
+
+pub fn State.is_part_in_use(self, part_id: Str) -> Bool { @reports.count_under(part_id) > 0 }
 
 pub const database = saved_state.Database<State>.new()
 
@@ -86,7 +126,7 @@ pub State is saved_state.Stored {
   // This runs after every change, and nothing is saved if a rule is broken. `stet prove` also shows
   // that no mutation can break one that has a `proved require`.
   fn rules(before: State, after: State, edit tx: saved_state.Tx) {
-    State { names, postings, ships, parts } = after
+    State { names, postings, ships, parts, reports } = after
     is_superintendent = roles.is_superintendent(tx.role)
 
     only_own_name = names.all_changes(before.names, (member_id, _, _) => member_id == tx.user_id)
@@ -101,26 +141,61 @@ pub State is saved_state.Stored {
     kept_fleet =
       tx.keeps_rule("only a superintendent changes the fleet", is_superintendent or same_fleet)
     proved require kept_fleet
+
+    own_ship = if is_superintendent { none } else { before.ship_of(tx.user_id) }
+    only_own_reports = reports.all_old_rows(before.reports, row => own_ship == row.owner)
+      and reports.all_new_values(before.reports, row => row.owner, ship_id => own_ship == ship_id)
+    kept_own_reports =
+      tx.keeps_rule("only a ship's own engineers change its reports", only_own_reports)
+    proved require kept_own_reports
+
+    only_carried_parts = reports.all_changes(before.reports, (key, old_row, new_row) => {
+      row = new_row else return true
+      old_row is not none or after.carries(row.owner, key.0)
+    })
+
+    kept_carried =
+      tx.keeps_rule("a ship reports only the parts that it carries", only_carried_parts)
+    proved require kept_carried
+
+    only_past_days = reports.all_new_values(
+      before.reports,
+      row => row.read(private_rows.read_as(row.owner))?.removal.removed_on,
+      removed_on => removed_on is some(day) and has_begun_somewhere(day, tx.now),
+    )
+    tx.guard_rule("no removal is dated in the future", only_past_days)
   }
 
   // A release also tests these on the rows that it starts with.
   fn invariants(before: State, after: State, edit checks: saved_state.Checks) {
-    State { postings, ships, parts, .. } = after
+    State { postings, ships, parts, reports, .. } = after
 
     ships_exist = postings.all_new_values(
       before.postings,
       posting => posting.ship_id(),
       ship_id => ship_id is none or (ship_id is some(id) and ships.has(id)),
-    )
+    ) and reports.all_new_values(before.reports, row => row.owner, id => ships.has(id))
     kept_ships_exist = checks.keeps_rule("a row names only a ship that exists", ships_exist)
     proved require kept_ships_exist
 
     used_ships_stay = ships.all_changes(before.ships, (id, _, ship) => {
-      ship is not none or postings.count_by(it => it.ship, id) == 0
+      ship is not none
+        or (postings.count_by(it => it.ship, id) == 0 and reports.count_by(it => it.ship, id) == 0)
     })
 
     kept_used_ships = checks.keeps_rule("a ship that's in use isn't removed", used_ships_stay)
     proved require kept_used_ships
+
+    parts_exist =
+      reports.all_changes(before.reports, (key, _, row) => row is none or parts.has(key.0))
+    checks.guard_rule("a row names only a part that exists", parts_exist)
+
+    used_parts_stay = parts.all_changes(before.parts, (id, _, part) => {
+      part is not none or not after.is_part_in_use(id)
+    })
+
+    kept_used_parts = checks.keeps_rule("a part that's in use isn't removed", used_parts_stay)
+    proved require kept_used_parts
 
     carriers_exist = parts.all_new_values(
       before.parts,

@@ -1,7 +1,9 @@
 // These tests break each rule on purpose. The mutations never do, so nothing else would notice if
 // one were weakened.
 
-// Ann is aboard the Tern, and Cy is ashore.
+const today = time.date(Moment.epoch())
+
+// Ann is aboard the Tern, Bo is aboard the Gull, and Cy is ashore. The Petrel has only a report.
 fn sample_state() -> State {
   var sample = State {}
   sample.ships.insert("tern", Ship { name: "Tern" })
@@ -11,7 +13,17 @@ fn sample_state() -> State {
   sample.ships.insert("gull", Ship { name: "Gull" })
   sample.parts.insert("seal", part_on("Seal", "tern"))
   sample.parts.insert("liner", part_on("Liner", "gull"))
+  sample.postings.insert("bo", :aboard("gull"))
+  sample.postings.insert("sam", :aboard("tern"))  // A bug would have to have left this.
+  sample.ships.insert("petrel", Ship { name: "Petrel" })
+  sample.reports.insert(("seal", "1"), report_from("tern", 100))
+  sample.reports.insert(("seal", "2"), report_from("petrel", 100))
   sample
+}
+
+fn report_from(ship_id: Str, hours: Int, removed_on: time.Date = today) -> Private<Report> {
+  removal = Removal { hours, condition: :failed, removed_on }
+  Private(ship_id, Report { removal, author_id: "ann", life_saved_at: Moment.epoch() })
 }
 
 fn part_on(name: Name, ship_id: Str) -> Part {
@@ -51,7 +63,10 @@ test "only a superintendent lets someone in or moves them" {
 
 test "nobody is left aboard a ship that doesn't exist" {
   expect not is_allowed("sam", db => db.postings.put("ann", :aboard("auk")))
-  expect not is_allowed("sam", db => db.ships.remove("tern"))
+  expect not is_allowed("sam", db => {
+    db.parts.remove("liner")
+    db.ships.remove("gull")
+  })
 }
 
 test "only a superintendent lists or removes a part" {
@@ -62,5 +77,39 @@ test "only a superintendent lists or removes a part" {
 
 test "a part lists only ships that exist" {
   expect not is_allowed("sam", db => db.parts.put("valve", part_on("Valve", "auk")))
-  expect not is_allowed("sam", db => db.ships.remove("gull"))
+  expect not is_allowed("sam", db => {
+    db.postings.put("bo", :ashore)
+    db.ships.remove("gull")
+  })
+}
+
+test "only a ship's own engineers add, correct or withdraw its reports" {
+  user = each("ann", "bo", "cy", "sam", "mal", "")
+  key = each(("seal", "1"), ("seal", "new"))
+  expect is_allowed(user, db => db.reports.put(key, report_from("tern", 200))) == (user == "ann")
+  expect is_allowed(user, db => db.reports.remove(("seal", "1"))) == (user == "ann")
+}
+
+test "a report can't be handed to another ship, or taken from one" {
+  expect not is_allowed(
+    each("ann", "bo"),
+    db => db.reports.put(("seal", "1"), report_from("gull", 100)),
+  )
+}
+
+test "a ship reports only the parts that it carries" {
+  expect not is_allowed(
+    "ann",
+    db => db.reports.put((each("liner", "gone"), "3"), report_from("tern", 9)),
+  )
+}
+
+test "no removal is dated in the future" {
+  early = report_from("tern", 100, removed_on: today.plus_days(1) else never)
+  expect not is_allowed("ann", db => db.reports.put(("seal", each("1", "3")), early))
+}
+
+test "no report is lost with its ship or its part" {
+  expect not is_allowed("sam", db => db.ships.remove("petrel"))
+  expect not is_allowed("sam", db => db.parts.remove("seal"))
 }

@@ -1,0 +1,29 @@
+// What an engineer reports when a part comes out.
+import time
+import unicode
+import ./fleet { Label }
+import ./replay { Condition, Hours, Life }
+
+pub type Note = Text where it.char_count() <= 500, "Keep the note to 500 characters."
+
+// A date field takes "26" for the year 26.
+pub type RemovalDate = time.Date where it.year >= 1950, "Enter the year in full, from 1950 on."
+
+// `position` tells apart several of one part on a ship, as in "No. 2 pump".
+pub data Removal {
+  hours: Hours,
+  condition: Condition,
+  removed_on: RemovalDate,
+  position: Label = "",
+  note: Note = "",
+}
+
+pub fn Removal.life(self) -> Life { Life { hours: @hours, condition: @condition } }
+
+pub type Identity = (time.Date, Int, Text)
+
+// Two of a ship's reports on a part are about the same removal if these are equal.
+pub fn Removal.identity(self) -> Identity { (@removed_on, @hours, unicode.name_key(@position)) }
+
+// A ship keeps local time, which can be up to 14 hours ahead of UTC.
+pub fn has_begun_somewhere(day: time.Date, now: Moment) -> Bool { day <= time.date(now + 14h) }

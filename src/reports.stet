@@ -1,0 +1,112 @@
+// The lives that engineers report. Everyone in the fleet reads all of them, and only a ship's own
+// engineers change its reports.
+import calls { Edit, Seen }
+import server/backend { Tx, User }
+import server/private_rows { Private }
+import ../share/removal { has_begun_somewhere, Removal }
+import ./access { FoundReport, Reporter }
+import ./state { State }
+
+pub data Report { key id: Text, part_id: Text, removal: Removal }
+
+pub data ListedReport {
+  report: Report,
+  ship: Text,
+  part: Text,
+  equipment: Text,
+  author: Text,
+  corrector: Text?,
+  may_change: Bool,
+}
+
+export query of_part(user: User, db: State, part_id: Text) -> List<ListedReport> {
+  access.reports_of_part(db, access.viewer(db, user), part_id).map(found => listed(db, user, found))
+}
+
+export query of_ship(user: User, db: State, ship_id: Text) -> List<ListedReport> {
+  access.reports_of_ship(db, access.viewer(db, user), ship_id).map(found => listed(db, user, found))
+}
+
+fn listed(db: State, user: User, found: FoundReport) -> ListedReport {
+  viewer = access.viewer(db, user)
+  part = access.part(db, viewer, found.part_id).details
+  ListedReport {
+    report: Report { id: found.id, part_id: found.part_id, removal: found.report.removal },
+    ship: access.ship(db, viewer, found.ship_id).name,
+    part: part.name,
+    equipment: part.equipment,
+    author: db.name_of(found.report.author_id),
+    corrector: found.report.corrector_id.map(id => db.name_of(id)),
+    may_change: access.own_ship(db, user) == found.ship_id,
+  }
+}
+
+// The page names the ship, so that a form which was open during a transfer isn't filed under the
+// engineer's new one.
+export mutation add(
+  user: User,
+  edit db: State,
+  edit tx: Tx,
+  ship_id: Text,
+  part_id: Text,
+  removal: Removal,
+) {
+  reporter = access.reporter(db, user, ship_id)
+  access.check_carries(db, reporter, part_id)
+  id = tx.new_id()
+  check_date(removal, tx.now)
+  if twin_of(db, reporter, part_id, removal) is not none { fail reported_already() }
+  report = state.Report { removal, author_id: user.id, life_saved_at: tx.now }
+  db.reports.insert((part_id, id), Private(ship_id, report))
+}
+
+export mutation correct(
+  user: User,
+  edit db: State,
+  edit tx: Tx,
+  part_id: Text,
+  id: Text,
+  change: Edit<Removal>,
+) -> Removal {
+  (reporter, saved) = access.own_report(db, user, part_id, id)
+  removal = change.over(saved.removal)
+  if removal == saved.removal { return removal }
+  check_date(removal, tx.now)
+  if twin_of(db, reporter, part_id, removal) is some(twin) and twin != id {
+    fail reported_already()
+  }
+
+  var report = state.Report { ..saved, removal, corrector_id: user.id }
+  if removal.life() != saved.removal.life() { report.life_saved_at = tx.now }
+  db.reports.put((part_id, id), Private(reporter.ship_id, report))
+  removal
+}
+
+export mutation withdraw(user: User, edit db: State, seen: Seen<Report>) {
+  Report { id, part_id, .. } = seen.value
+  (_, saved) = access.own_report(db, user, part_id, id)
+  seen.check_unchanged(Report { id, part_id, removal: saved.removal })
+  db.reports.remove((part_id, id))
+}
+
+fn check_date(removal: Removal, now: Moment) {
+  if not has_begun_somewhere(removal.removed_on, now) {
+    fail calls.invalid(
+      "That day hasn't come yet. Report a part once it's out.",
+      field: "removed_on",
+    )
+  }
+}
+
+// The id of the ship's report of the same removal, if there is one.
+fn twin_of(db: State, reporter: Reporter, part_id: Str, removal: Removal) -> Text? {
+  key = state.removal_key(part_id, reporter.ship_id, removal)
+  ((_, id), _) = try db.reports.find(it => it.removal, key)
+  id
+}
+
+fn reported_already() -> calls.CallError {
+  calls.invalid(
+    "Your ship has already reported that removal. If two came out together, give each its position."
+  )
+}
