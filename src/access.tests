@@ -19,7 +19,7 @@ test "each route keeps users apart" with scenarios {
   access_test.run(play, set_up_users, [
     :shared("/_calls/account/join"),
     :shared("/_calls/reset/*"),
-    :shared("/_calls/ships/list /_calls/parts/list /_calls/parts/one"),
+    :shared("/_calls/ships/list /_calls/ships/one /_calls/parts/list /_calls/parts/one"),
     :shared("/_calls/reports/of_part /_calls/reports/of_ship"),
     :shared_input("/_calls/reports/add", "part_id"),
   ])
@@ -56,7 +56,7 @@ test "someone who hasn't been let in can't tell that there are ships, parts or r
 // What an engineer may use follows `except`, so that a route that's added later is refused too.
 const only_for_superintendents = """
   /_calls/people/* /_calls/ships/* /_calls/parts/*
-  except /_calls/ships/list /_calls/parts/list /_calls/parts/one
+  except /_calls/ships/list /_calls/ships/one /_calls/parts/list /_calls/parts/one
   """
 
 // This is called for each of two ships, on one server. Its calls are the test's examples.

@@ -11,12 +11,18 @@ pub data Ship { key id: Text, name: Name }
 pub data ListedShip { ship: Ship, crew: List<Text>, is_mine: Bool }
 
 export query list(user: User, db: State) -> List<ListedShip> {
+  access.ships(db, access.viewer(db, user)).map(((id, _)) => listed(db, user, id))
+}
+
+export query one(user: User, db: State, id: Text) -> ListedShip { listed(db, user, id) }
+
+fn listed(db: State, user: User, id: Str) -> ListedShip {
   viewer = access.viewer(db, user)
-  access.ships(db, viewer).map(((id, saved)) => ListedShip {
-    ship: Ship { id, name: saved.name },
+  ListedShip {
+    ship: Ship { id, name: access.ship(db, viewer, id).name },
     crew: access.crew(db, viewer, id),
     is_mine: access.own_ship(db, user) == id,
-  })
+  }
 }
 
 export mutation add(_: Staff, edit db: State, edit tx: Tx, name: Name) -> Text {

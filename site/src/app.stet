@@ -7,6 +7,7 @@ import ./part_screen
 import ./parts_screen
 import ./people_screen
 import ./reset_screens
+import ./ship_screen
 import ./ships_screen
 import ./sign_in { SignInForm, Waiting }
 

@@ -5,7 +5,7 @@ import router
 import widgets/dialog
 import widgets/toasts
 import widgets/tooltips
-import ../../src/account
+import ../../src/account { Me }
 import ./sign_in { SignInAgain }
 
 // Goes around every screen.
@@ -35,19 +35,7 @@ pub view Shell(children: view()) in Layout {
   <div class="shell">
     <header>
       <a class="brand" href="/"><Icon name={icons.wrench}/>"Change It Before It Fails"</a>
-      <nav>
-        <a href="/" aria-current={current_if("") else current_if("parts")}>
-          <Icon name={icons.cog}/>
-          "Parts"
-        </a>
-        <a href="/ships" aria-current={current_if("ships")}><Icon name={icons.ship}/>"Ships"</a>
-        if @me.is_superintendent {
-          <a href="/people" aria-current={current_if("people")}>
-            <Icon name={icons.users}/>
-            "People"
-          </a>
-        }
-      </nav>
+      <Navigation me={@me}/>
       <div class="row">
         <a href="/account" class="button ghost" aria-label="Your account">
           <Avatar name={@me.name}/>
@@ -61,6 +49,43 @@ pub view Shell(children: view()) in Layout {
   </div>
 }
 
-fn current_if(section: Str) -> Literal? {
-  if (router.segments().first() else "") == section { "page" } else { none }
+type Section = parts | my_ship | ships | people | other
+
+view Navigation(me: Me) {
+  live current = section_of(router.segments(), me)
+
+  <nav>
+    <NavLink href="/" is_current={@current is :parts}><Icon name={icons.cog}/>"Parts"</NavLink>
+    if me.ship_id is some(id) {
+      <NavLink href="/ships/{id}" is_current={@current is :my_ship}>
+        <Icon name={icons.anchor}/>
+        "My ship"
+      </NavLink>
+    }
+    <NavLink href="/ships" is_current={@current is :ships}>
+      <Icon name={icons.ship}/>"Ships"
+    </NavLink>
+    if me.is_superintendent {
+      <NavLink href="/people" is_current={@current is :people}>
+        <Icon name={icons.users}/>
+        "People"
+      </NavLink>
+    }
+  </nav>
+}
+
+view NavLink(is_current: Bool, children: view(), ...a) {
+  <a aria-current={if is_current { "page" }} ...>
+    children()
+  </a>
+}
+
+fn section_of(path: [Text], me: Me) -> Section {
+  match path {
+    [] | ["parts", ..] => :parts
+    ["ships", id] if me.ship_id == id => :my_ship
+    ["ships", ..] => :ships
+    ["people"] => :people
+    else => :other
+  }
 }

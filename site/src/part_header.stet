@@ -7,6 +7,7 @@ import widgets/dialog
 import ../../src/parts { Part }
 import ../../src/ships { Ship }
 import ./part_form { EditPartDialog }
+import ./wording { dotted }
 
 pub view PartHeader(part: Part, fleet: List<Ship>, may_edit: Bool, may_remove: Bool) {
   live decision = calls.deciding_on(part)
@@ -43,10 +44,5 @@ pub view PartHeader(part: Part, fleet: List<Ship>, may_edit: Bool, may_remove: B
 
 fn summary(part: Part, fleet: [Ship]) -> Text {
   carriers = fleet.filter(ship => part.details.ship_ids.has(ship.id)).map(ship => Text(ship.name))
-  facts: List<Text> = [
-    part.details.equipment,
-    part.details.part_number,
-    "On {locale.list(carriers)}",
-  ]
-  facts.filter(fact => not fact.is_blank()).join(" · ")
+  dotted([part.details.equipment, part.details.part_number, "On {locale.list(carriers)}"])
 }

@@ -45,7 +45,7 @@ view ShipCard(listed: ListedShip, may_change: Bool) {
 
   <li class="card stack">
     <div class="row">
-      <h2>{@ship.name}</h2>
+      <h2><a href="/ships/{@ship.id}">{@ship.name}</a></h2>
       if listed.is_mine { <span class="badge primary">"Your ship"</span> }
     </div>
     <p class="crew muted">

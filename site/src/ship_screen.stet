@@ -1,0 +1,70 @@
+// One ship: the parts that it carries, and what it has reported. Its engineers report from here.
+import icons { Icon }
+import locale
+import ../../src/parts { Part }
+import ../../src/reports
+import ../../src/ships
+import ./layout { Shell }
+import ./report_form { NewReportDialog }
+import ./reports_table { ReportsTable }
+import ./wording { dotted }
+
+view ShipScreen(id: Text) at "/ships/{id}" in Shell {
+  live listed = await Server.ships.one(id)
+  live all_parts = await Server.parts.list()
+  live ship_reports = await Server.reports.of_ship(id)
+  live carried = @all_parts.filter(part => part.details.ship_ids.has(id))
+  var reporting: Part? = none
+
+  <title>{@listed.ship.name}</title>
+  <header>
+    <hgroup>
+      <h1>{@listed.ship.name}</h1>
+      <p>
+        if @listed.crew.is_empty() {
+          "No engineers aboard"
+        } else {
+          "Aboard: {locale.list(@listed.crew)}"
+        }
+      </p>
+    </hgroup>
+  </header>
+  <section>
+    <h2>"Parts aboard"</h2>
+    if @carried.is_empty() {
+      <p class="empty">"The superintendent hasn't listed any parts for this ship."</p>
+    }
+    <ul class="list">
+      for part in @carried {
+        <CarriedPart part={part} may_report={@listed.is_mine} on.report={@reporting = part}/>
+      }
+    </ul>
+  </section>
+  <section>
+    <h2>"Reports from this ship"</h2>
+    <ReportsTable reports={@ship_reports} scope={:one_ship}/>
+  </section>
+  if @reporting is some(part) {
+    <NewReportDialog key={part.id} ship_id={id} part={part} on.close={@reporting = none}/>
+  }
+}
+
+view CarriedPart(part: Part, may_report: Bool, on.report) {
+  live details = part.details
+
+  <li>
+    <div>
+      <a href="/parts/{part.id}">{@details.name}</a>
+      <small>{dotted([@details.equipment, @details.part_number])}</small>
+    </div>
+    if may_report {
+      <button
+        aria-label="Report {dotted([@details.name, @details.equipment])}"
+        on.click={on.report()}
+      >
+        <Icon name={icons.plus}/>
+        "Report"
+      </button>
+    }
+  </li>
+}

@@ -1,0 +1,13 @@
+// How figures and cases are put into words, so that every screen says them alike.
+import locale
+import ../../share/replay { Condition }
+
+pub fn hours_text(hours: Int) -> Text { "{locale.number(hours)} h" }
+
+pub table condition_label(condition: Condition) -> Str {
+  :failed => "Failed"
+  :sound  => "Still sound"
+}
+
+// Joins the facts that aren't blank.
+pub fn dotted(facts: [Text]) -> Text { facts.filter(fact => not fact.is_blank()).join(" · ") }

@@ -1,0 +1,112 @@
+// An engineer reports through the page.
+import test_tabs { BrowserTab, css }
+import server/scenarios { becomes_true, wait }
+import ../share/removal { Removal }
+import ./fleet_fixture { day, failed, set_up_fleet, sound }
+import ./main { play }
+import ./people { invited, move }
+import ./reports
+
+with scenarios, test_tabs
+
+fn begin_report(tab: BrowserTab, hours: Str) {
+  tab.click("Report Pump seal · Ballast pump")
+  tab.type("Hours that this part ran", hours)
+}
+
+fn column(tab: BrowserTab, number: Int) -> List<Text> {
+  tab.texts(css(".reports tbody td:nth-child({number})"))
+}
+
+test "an engineer reports a removal, corrects it, and withdraws it" {
+  play(() => {
+    tab = set_up_fleet().ann.open_tab("/")
+    tab.click("My ship")
+    expect tab.is_visible("Nothing has been reported yet.")
+    begin_report(tab, "4100")
+    expect tab.value("Date removed") == "2027-03-01"
+    tab.click("It had failed")
+    tab.type("What you found", "Face cracked")
+    tab.click("Send report")
+    expect tab.texts(css(".reports tbody td"))[..6]
+      == ["Pump seal · Ballast pump", "Mar 1, 2027", "4,100 h", "Failed", "Face cracked", "ann"]
+
+    tab.click("Correct 4,100 h on Mar 1, 2027")
+    tab.type("Hours that this part ran", "4200")
+    tab.click("It was still sound")
+    tab.click("Save")
+    expect column(tab, 3) == ["4,200 h"] and column(tab, 4) == ["Still sound"]
+    expect tab.is_visible("Corrected by ann")
+
+    tab.click("Withdraw 4,200 h on Mar 1, 2027")
+    tab.click(css("dialog button", text: "Withdraw"))
+    expect tab.is_visible("Nothing has been reported yet.")
+  })
+}
+
+test "each mistake in a report is explained, and what was typed stays" {
+  play(() => {
+    fleet = set_up_fleet()
+    tab = fleet.ann.open_tab("/ships/{fleet.tern}")
+    begin_report(tab, "4100")
+    tab.click("Send report")
+    expect tab.count(css("fieldset .field-error, fieldset + .field-error")) == 1
+
+    tab.click("It was still sound")
+    tab.type("Hours that this part ran", "-5")
+    tab.click("Send report")
+    expect tab.is_visible("Enter whole hours, from 0 to 300,000.")
+
+    tab.type("Hours that this part ran", "4100")
+    tab.type("Date removed", "2027-04-01")
+    tab.click("Send report")
+    expect tab.has_text(css("dialog"), "That day hasn't come yet.")
+    expect tab.value("Hours that this part ran") == "4100"
+    expect fleet.ann.send(Server.reports.of_part(fleet.seal)).is_empty()
+  })
+}
+
+test "a report is added once, whatever the satellite link does" {
+  play(() => {
+    fleet = set_up_fleet()
+    tab = fleet.ann.open_tab("/ships/{fleet.tern}")
+    begin_report(tab, "4100")
+    tab.click("It had failed")
+    tab.set_network(each(:lost_request(1), :lost_reply(1), :repeat(5s)))
+    tab.click("Send report")
+    wait(45s)
+    expect column(tab, 3) == ["4,100 h"] and not tab.is_visible("Send report")
+  })
+}
+
+test "a form that was open during a transfer isn't filed under either ship" {
+  play(() => {
+    fleet = set_up_fleet()
+    tab = fleet.ann.open_tab("/ships/{fleet.tern}")
+    begin_report(tab, "4100")
+    tab.click("It had failed")
+    move("ann", :aboard(fleet.skua))
+    wait(10s)
+    tab.click("Send report")
+    expect tab.is_visible("Only the engineers aboard that ship can change its reports.")
+    expect fleet.ann.send(Server.reports.of_part(fleet.seal)).is_empty()
+  })
+}
+
+test "others see a ship's reports arrive, newest first, and get no buttons" {
+  play(() => {
+    fleet = set_up_fleet()
+    reader = match each(0..3) {
+      0 => copy fleet.bo
+      1 => copy fleet.sam
+      else => invited("cy").0
+    }
+
+    tab = reader.open_tab("/ships/{fleet.tern}")
+    fleet.report_from_tern(failed(4_100))
+    fleet.report_from_tern(Removal { ..sound(700), removed_on: day("2027-02-20") })
+    fleet.report_from_skua(failed(9_000))
+    expect becomes_true(15s, () => column(tab, 3) == ["700 h", "4,100 h"])
+    expect tab.count(css("tbody button, .list button")) == 0
+  })
+}
