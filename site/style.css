@@ -17,3 +17,17 @@
 .sign-in-again > .row { order: -1 }
 .sign-in-again::backdrop { background: var(--background) }
 fieldset[name=code] { display: contents }
+
+/* Each verdict has the same color in every drawing and figure. */
+.prevented { --verdict-color: light-dark(#1f9470, #3fc398) }
+.not_prevented { --verdict-color: light-dark(#d43d35, #f4736a) }
+.reached { --verdict-color: light-dark(#4f86b5, #6ba3d2) }
+.unknown { --verdict-color: light-dark(#9aa3ad, #78828d) }
+
+:root {
+  --thrown-away-hatch: repeating-linear-gradient(
+    135deg,
+    var(--warning-mark) 0 2px,
+    color-mix(in srgb, var(--warning-mark) 25%, transparent) 2px 5px
+  );
+}

@@ -54,3 +54,17 @@ pub fn failed(hours: Hours) -> Removal {
 }
 
 pub fn sound(hours: Hours) -> Removal { Removal { ..failed(hours), condition: :sound } }
+
+// At 4,000 hours these have every verdict, and a tie of each kind. That prevents 2 of 4 breakdowns,
+// leaves 1 life unknown, and throws away 1,200 + 100 + 3,000 hours out of 28,700.
+pub fn set_up_pool() -> Fleet {
+  fleet = set_up_fleet()
+  for removal in [failed(5_200), sound(1_500), failed(2_900), sound(4_000)] {
+    fleet.report_from_tern(removal)
+  }
+
+  fleet.report_from_skua(Removal { ..sound(7_000), removed_on: day("2026-05-01") })
+  fleet.report_from_skua(Removal { ..failed(4_100), removed_on: day("2026-11-20") })
+  fleet.report_from_skua(Removal { ..failed(4_000), removed_on: day("2026-08-15") })
+  fleet
+}

@@ -1,6 +1,6 @@
 // How figures and cases are put into words, so that every screen says them alike.
 import locale
-import ../../share/replay { Condition }
+import ../../share/replay { Condition, Verdict }
 
 pub fn hours_text(hours: Int) -> Text { "{locale.number(hours)} h" }
 
@@ -11,3 +11,10 @@ pub table condition_label(condition: Condition) -> Str {
 
 // Joins the facts that aren't blank.
 pub fn dotted(facts: [Text]) -> Text { facts.filter(fact => not fact.is_blank()).join(" · ") }
+
+pub table verdict_label(verdict: Verdict) -> Str {
+  :prevented     => "Breakdown prevented"
+  :not_prevented => "Would still have failed"
+  :reached       => "Reached the interval sound"
+  :unknown       => "Unknown"
+}

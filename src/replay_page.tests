@@ -1,0 +1,100 @@
+// The figures and drawings on a part's screen, against answers that were worked out by hand.
+import test_tabs { BrowserTab, css }
+import server/scenarios { becomes_true }
+import ./fleet_fixture { failed, set_up_fleet, set_up_pool }
+import ./main { play }
+
+with scenarios, test_tabs
+
+// Prevented, thrown away, not prevented and unknown.
+pub fn figures(tab: BrowserTab, within: Str = "main >") -> List<Text> {
+  tab.texts(css("{within} .figures dt + dd"))
+}
+
+fn hours_of(tab: BrowserTab, verdict: Str = "li") -> List<Text> {
+  tab.texts(css(".bars {verdict} .hours"))
+}
+
+fn width_of(tab: BrowserTab, bar: Int, piece: Str) -> Text {
+  tab.attribute(css(".bars li:nth-child({bar}) {piece}"), "style") else ""
+}
+
+test "the figures follow the interval, on either side of a tie" {
+  play(() => {
+    fleet = set_up_pool()
+    tab = fleet.sam.open_tab("/parts/{fleet.seal}")
+    expect tab.value("Interval in hours") == "8000" and figures(tab) == ["0 of 4", "0 h", "4", "3"]
+    tab.type("Interval in hours", "4000")
+    expect figures(tab) == ["2 of 4", "4,300 h", "2", "1"]
+    expect tab.is_visible("15% of all the hours run")
+    tab.type("Interval in hours", "3999")
+    expect figures(tab) == ["3 of 4", "4,305 h", "1", "1"]
+    tab.type("Interval in hours", "4001")
+    expect figures(tab) == ["2 of 4", "4,297 h", "2", "2"]
+    tab.type("Slide the interval", "2000")
+    expect figures(tab) == ["4 of 4", "15,200 h", "0", "1"]
+
+    tab.reload()
+    expect tab.value("Interval in hours") == "2000"
+    tab.click("Maker's 8,000 h")
+    expect figures(tab)[0] == "0 of 4"
+  })
+}
+
+test "each bar has its verdict and its true length" {
+  play(() => {
+    fleet = set_up_pool()
+    tab = fleet.ann.open_tab("/parts/{fleet.seal}?hours=4000")
+    expect hours_of(tab, ".prevented") == ["5,200", "4,100"]
+    expect hours_of(tab, ".not_prevented") == ["4,000", "2,900"]
+    expect hours_of(tab, ".reached") == ["7,000", "4,000"]
+    expect hours_of(tab, ".unknown") == ["1,500"]
+    expect tab.count(css(".bars .failed")) == 4 and tab.count(css(".bars .sound")) == 3
+
+    // The axis ends at 10,000 hours, so 100 hours is 1%.
+    expect tab.texts(css(".tick")) == ["0", "2,000", "4,000", "6,000", "8,000", "10,000"]
+    expect tab.attribute(css(".interval-line"), "style") == "left: 40%;"
+    expect width_of(tab, 2, ".used") == "width: 40%;"
+    expect width_of(tab, 2, ".thrown-away") == "width: 12%;"
+    expect width_of(tab, 7, ".used") == "width: 15%;"
+      and width_of(tab, 7, ".unseen") == "width: 25%;"
+    expect tab.attribute(css(".bars li:nth-child(2)"), "aria-label")
+      == "Tern · Feb 10, 2027. Failed at 5,200 h. Breakdown prevented, 1,200 h thrown away."
+  })
+}
+
+test "the bars can be ordered by ship or by date" {
+  play(() => {
+    fleet = set_up_pool()
+    tab = fleet.ann.open_tab("/parts/{fleet.seal}")
+    tab.click("Order by ship")
+    expect hours_of(tab) == ["7,000", "4,100", "4,000", "5,200", "4,000", "2,900", "1,500"]
+    tab.click("Order by date")
+    expect hours_of(tab)[..3] == ["7,000", "4,000", "4,100"]
+  })
+}
+
+test "the line is dragged across the bars" {
+  play(() => {
+    fleet = set_up_pool()
+    tab = fleet.sam.open_tab("/parts/{fleet.seal}")
+    width = tab.bounding_box(css(".plot")).width
+    tab.point_at(css(".plot"), width * 0.7, 20.0)
+    tab.pointer_down()
+    tab.point_at(css(".plot"), width * 0.3, 20.0)
+    tab.pointer_up()
+    tab.point_at(css(".plot"), width * 0.5, 20.0)
+    expect tab.value("Interval in hours") == "3000"
+  })
+}
+
+test "a new report joins the replay, and the interval stays where it was put" {
+  play(() => {
+    fleet = set_up_fleet()
+    tab = fleet.sam.open_tab("/parts/{fleet.seal}")
+    expect tab.is_visible("No lives to replay yet")
+    tab.type("Interval in hours", "3000")
+    fleet.report_from_skua(failed(3_500))
+    expect becomes_true(15s, () => figures(tab) == ["1 of 1", "500 h", "0", "0"])
+  })
+}
