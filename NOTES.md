@@ -25,7 +25,7 @@ Who may see and do what:
 5. A failure counts as prevented only if it came after the interval.
 6. A sound part that was removed before the interval is counted separately as unknown, and never as a success.
 7. Every life is counted exactly once in a replay.
-8. Nobody publishes on evidence that has changed since they looked at it.
+8. Nobody publishes on figures that have changed since they saw them, or over an interval that they haven't seen.
 9. No report is lost because its ship or its part was removed.
 10. A ship reports only the parts that it carries, and never a removal that's still in the future.
 11. The same removal isn't counted twice.
@@ -39,4 +39,7 @@ Who may see and do what:
 - If a ship is taken off a part, its reports stay in the pool, and it can still correct or withdraw them.
 - No two ships have the same name, and no two parts have the same name and equipment, whatever the case.
 - A ship can't be removed while it has reports, engineers or parts.
+- A part can't be removed once it has a report or a published interval.
+- An interval may be published before there are any lives, as when a fleet starts from the maker's.
+- An interval is flagged for review when a breakdown that it doesn't prevent is reported, or has its hours or condition corrected, after it was published. Publishing again, even the same hours, clears the flag.
 - Someone whose role changes, or whose account is disabled, is put ashore.

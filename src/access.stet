@@ -4,7 +4,7 @@ import calls
 import server/backend { Staff, User }
 import server/private_rows { Private }
 import ./roles
-import ./state { Part, Report, ReportKey, Ship, State }
+import ./state { Part, Publication, Report, ReportKey, Ship, State }
 
 // Someone who may see the fleet. Only this module can make one, so a query can't skip the check.
 pub check Viewer { pub readonly is_superintendent: Bool }
@@ -52,6 +52,11 @@ pub fn parts(db: State, _viewer: Viewer) -> List<(Text, Part)> {
 
 pub fn part(db: State, _viewer: Viewer, id: Str) -> Part {
   db.parts.get(id) else fail calls.not_found("That part isn't listed.")
+}
+
+// The intervals that have been published for a part, each with its edition, newest first.
+pub fn publications(db: State, _viewer: Viewer, part_id: Str) -> List<(Int, Publication)> {
+  db.publications.all().under(part_id).reversed().map(row => (row.key().1, row.value()))
 }
 
 // ## Reading reports

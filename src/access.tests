@@ -6,6 +6,7 @@ import ../share/fleet { PartDetails }
 import ../share/removal { Removal }
 import ./account { joined, superintendent }
 import ./fleet_fixture { failed, seal_on, set_up_fleet, sound }
+import ./intervals { publish_seal, publishing }
 import ./main { play }
 import ./people { invited }
 import ./ships
@@ -21,6 +22,7 @@ test "each route keeps users apart" with scenarios {
     :shared("/_calls/reset/*"),
     :shared("/_calls/ships/list /_calls/ships/one /_calls/parts/list /_calls/parts/one"),
     :shared("/_calls/reports/of_part /_calls/reports/of_ship"),
+    :shared("/_calls/intervals/standings /_calls/intervals/standing /_calls/intervals/history"),
     :shared_input("/_calls/reports/add", "part_id"),
   ])
 }
@@ -40,13 +42,13 @@ test "only a superintendent can tell what someone's email address is" with scena
   })
 }
 
-test "someone who hasn't been let in can't tell that there are ships, parts or reports"
-    with scenarios {
+test "someone who hasn't been let in can't tell that anything has been saved" with scenarios {
   set_time_limit(5m)
   two_worlds.run(play, worlds => {
     (fleet, stranger) = (set_up_fleet(), joined("mal"))
     _ = worlds.secretly(owner: fleet.sam, outsiders: [stranger, anonymous()], () => {
       fleet.report_from_tern(failed(4_100))
+      publish_seal(fleet, 4_000)
       auk = fleet.sam.send(Server.ships.add("Auk"))
       fleet.sam.post_call(Server.parts.add(PartDetails { ..seal_on([auk]), name: "Impeller" }))
     })
@@ -55,7 +57,7 @@ test "someone who hasn't been let in can't tell that there are ships, parts or r
 
 // What an engineer may use follows `except`, so that a route that's added later is refused too.
 const only_for_superintendents = """
-  /_calls/people/* /_calls/ships/* /_calls/parts/*
+  /_calls/people/* /_calls/ships/* /_calls/parts/* /_calls/intervals/publish
   except /_calls/ships/list /_calls/ships/one /_calls/parts/list /_calls/parts/one
   """
 
@@ -75,6 +77,7 @@ fn set_up_users(name: Str) -> Customer {
   correction = Edit.of(report.removal, Removal { ..report.removal, hours: 4_200 })
   _ = engineer.send(Server.reports.correct(part_id, report.id, correction))
 
+  sam.send(publishing(sam, part_id, 4_000))
   sam.send(Server.parts.remove(Seen.of(sam.send(Server.parts.one(spare_id)))))
   Customer {
     people: [engineer],

@@ -41,7 +41,7 @@ export mutation remove(staff: Staff, edit db: State, seen: Seen<Part>) {
   details = access.part(db, access.staff_viewer(staff), id).details
   seen.check_unchanged(Part { id, details })
   if db.is_part_in_use(id) {
-    fail calls.invalid("That part has reports, so it has to stay.")
+    fail calls.invalid("That part has reports or an interval, so it has to stay.")
   }
 
   db.parts.remove(id)

@@ -7,7 +7,8 @@ import server/private_rows { Private }
 import server/saved_state
 import server/store
 import ../share/fleet { Name, PartDetails }
-import ../share/removal { has_begun_somewhere, Removal }
+import ../share/removal { has_begun_somewhere, Note, Removal }
+import ../share/replay { Interval, Replay }
 import ./roles { Role }
 
 pub type UserName = Text
@@ -78,6 +79,15 @@ pub fn removal_key(part_id: Str, ship_id: Str, removal: Removal) -> RemovalKey {
   (part_id, ship_id, day, hours, position)
 }
 
+// `result` is the replay that the interval was published on.
+pub data Publication {
+  interval: Interval,
+  reason: Note,
+  publisher_id: Text,
+  published_at: Moment,
+  result: Replay,
+}
+
 pub type State {
   // By user id. Show these to others, and not email addresses.
   pub names: store.Table<Text, UserName> = store.Table(),
@@ -88,6 +98,9 @@ pub type State {
   // A report's owner is its ship.
   pub reports: store.Table<ReportKey, Private<Report>, store.InMemory, ReportIndexes> =
     store.Table(),
+
+  // By the part's id and then the edition. A part's last row is the interval that's in force.
+  pub publications: store.Table<(Text, Int), Publication> = store.Table(),
 }
 
 pub State is store.Tables
@@ -105,7 +118,9 @@ pub fn State.carries(self, ship_id: Str, part_id: Str) -> Bool {
   @parts.get(part_id) is some(part) and part.details.ship_ids.has(ship_id)
 }
 
-pub fn State.is_part_in_use(self, part_id: Str) -> Bool { @reports.count_under(part_id) > 0 }
+pub fn State.is_part_in_use(self, part_id: Str) -> Bool {
+  @reports.count_under(part_id) > 0 or @publications.count_under(part_id) > 0
+}
 
 pub const database = saved_state.Database<State>.new()
 
@@ -126,7 +141,7 @@ pub State is saved_state.Stored {
   // This runs after every change, and nothing is saved if a rule is broken. `stet prove` also shows
   // that no mutation can break one that has a `proved require`.
   fn rules(before: State, after: State, edit tx: saved_state.Tx) {
-    State { names, postings, ships, parts, reports } = after
+    State { names, postings, ships, parts, reports, publications } = after
     is_superintendent = roles.is_superintendent(tx.role)
 
     only_own_name = names.all_changes(before.names, (member_id, _, _) => member_id == tx.user_id)
@@ -164,11 +179,23 @@ pub State is saved_state.Stored {
       removed_on => removed_on is some(day) and has_begun_somewhere(day, tx.now),
     )
     tx.guard_rule("no removal is dated in the future", only_past_days)
+
+    only_own_intervals = publications.all_changes(before.publications, (_, _, publication) => {
+      is_superintendent and publication?.publisher_id == tx.user_id
+    })
+
+    kept_publishers =
+      tx.keeps_rule("only a superintendent publishes, in their own name", only_own_intervals)
+    proved require kept_publishers
+
+    history_is_fixed = publications.all_old_rows(before.publications, _ => false)
+    kept_history = tx.keeps_rule("a published interval is never changed", history_is_fixed)
+    proved require kept_history
   }
 
   // A release also tests these on the rows that it starts with.
   fn invariants(before: State, after: State, edit checks: saved_state.Checks) {
-    State { postings, ships, parts, reports, .. } = after
+    State { postings, ships, parts, reports, publications, .. } = after
 
     ships_exist = postings.all_new_values(
       before.postings,
@@ -186,9 +213,12 @@ pub State is saved_state.Stored {
     kept_used_ships = checks.keeps_rule("a ship that's in use isn't removed", used_ships_stay)
     proved require kept_used_ships
 
-    parts_exist =
-      reports.all_changes(before.reports, (key, _, row) => row is none or parts.has(key.0))
-    checks.guard_rule("a row names only a part that exists", parts_exist)
+    parts_exist = reports.all_changes(
+      before.reports,
+      (key, old_row, _) => old_row is not none or parts.has(key.0),
+    ) and publications.all_changes(before.publications, (key, _, _) => parts.has(key.0))
+    kept_parts_exist = checks.keeps_rule("a row names only a part that exists", parts_exist)
+    proved require kept_parts_exist
 
     used_parts_stay = parts.all_changes(before.parts, (id, _, part) => {
       part is not none or not after.is_part_in_use(id)

@@ -18,7 +18,19 @@ fn sample_state() -> State {
   sample.ships.insert("petrel", Ship { name: "Petrel" })
   sample.reports.insert(("seal", "1"), report_from("tern", 100))
   sample.reports.insert(("seal", "2"), report_from("petrel", 100))
+  sample.parts.insert("belt", part_on("Belt", "tern"))
+  sample.publications.insert(("belt", 1), published_by("sam", 4_000))
   sample
+}
+
+fn published_by(publisher_id: Str, interval: Interval) -> Publication {
+  Publication {
+    interval,
+    reason: "",
+    publisher_id,
+    published_at: Moment.epoch(),
+    result: Replay {},
+  }
 }
 
 fn report_from(ship_id: Str, hours: Int, removed_on: time.Date = today) -> Private<Report> {
@@ -112,4 +124,17 @@ test "no removal is dated in the future" {
 test "no report is lost with its ship or its part" {
   expect not is_allowed("sam", db => db.ships.remove("petrel"))
   expect not is_allowed("sam", db => db.parts.remove("seal"))
+}
+
+test "only a superintendent publishes, in their own name" {
+  (user, named) = (each("sam", "ann"), each("sam", "ann"))
+  expect is_allowed(user, db => db.publications.put(("belt", 2), published_by(named, 3_000)))
+    == (user == "sam" and named == "sam")
+}
+
+test "a published interval is never changed, and has a part" {
+  expect not is_allowed("sam", db => db.publications.put(("belt", 1), published_by("sam", 3_000)))
+  expect not is_allowed("sam", db => db.publications.remove(("belt", 1)))
+  expect not is_allowed("sam", db => db.parts.remove("belt"))
+  expect not is_allowed("sam", db => db.publications.put(("gone", 1), published_by("sam", 3_000)))
 }

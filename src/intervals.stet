@@ -1,0 +1,100 @@
+// The intervals that the superintendent publishes for the fleet.
+import calls { Seen }
+import server/backend { Staff, Tx, User }
+import ../share/removal { Note }
+import ../share/replay { Interval, Replay, replay }
+import ./access { Viewer }
+import ./parts { Part }
+import ./state { Publication, State }
+
+// `result` is the replay as it stood on that day. A part's first interval is its edition 1.
+pub data Published {
+  key edition: Int,
+  interval: Interval,
+  reason: Text,
+  publisher: Text,
+  published_at: Moment,
+  result: Replay,
+}
+
+// What the superintendent was looking at when they chose to publish.
+pub data Proposal { part_id: Text, interval: Interval, result: Replay, earlier_editions: Int }
+
+// The interval that's in force. `result` replays the pool as it is now, and `missed_since` counts
+// the breakdowns that it doesn't prevent and that weren't known of when it was published.
+pub data InForce { published: Published, result: Replay, missed_since: Int }
+
+pub data Standing { part: Part, lives: Int, failures: Int, in_force: InForce? }
+
+export query standings(user: User, db: State) -> List<Standing> {
+  viewer = access.viewer(db, user)
+  access.parts(db, viewer).map(((id, _)) => standing_of(db, viewer, id))
+}
+
+export query standing(user: User, db: State, part_id: Text) -> Standing {
+  standing_of(db, access.viewer(db, user), part_id)
+}
+
+// The newest is first.
+export query history(user: User, db: State, part_id: Text) -> List<Published> {
+  history_of(db, access.viewer(db, user), part_id)
+}
+
+export mutation publish(
+  staff: Staff,
+  edit db: State,
+  edit tx: Tx,
+  seen: Seen<Proposal>,
+  reason: Note,
+) {
+  Proposal { part_id, interval, .. } = seen.value
+  viewer = access.staff_viewer(staff)
+  _ = access.part(db, viewer, part_id)
+  lives = access.reports_of_part(db, viewer, part_id).map(found => found.report.removal.life())
+  result = replay(lives, interval)
+  earlier_editions = db.publications.count_under(part_id)
+  seen.check_unchanged(Proposal { part_id, interval, result, earlier_editions })
+
+  publication = Publication {
+    interval,
+    reason,
+    publisher_id: tx.user_id,
+    published_at: tx.now,
+    result,
+  }
+
+  db.publications.insert((part_id, earlier_editions + 1), publication)
+}
+
+fn history_of(db: State, viewer: Viewer, part_id: Str) -> List<Published> {
+  access.publications(db, viewer, part_id).map(((edition, saved)) => Published {
+    edition,
+    interval: saved.interval,
+    reason: saved.reason,
+    publisher: db.name_of(saved.publisher_id),
+    published_at: saved.published_at,
+    result: saved.result,
+  })
+}
+
+fn standing_of(db: State, viewer: Viewer, part_id: Str) -> Standing {
+  pool = access.reports_of_part(db, viewer, part_id).map(found => found.report)
+  Standing {
+    part: Part { id: part_id, details: access.part(db, viewer, part_id).details },
+    lives: pool.size,
+    failures: pool.count(report => report.removal.condition is :failed),
+    in_force: history_of(db, viewer, part_id).first().map(latest => InForce(latest, pool)),
+  }
+}
+
+fn InForce.new(published: Published, pool: [state.Report]) -> InForce {
+  news = pool.filter(report => report.life_saved_at >= published.published_at)
+  InForce {
+    published,
+    result: replay(pool.map(report => report.removal.life()), published.interval),
+    missed_since: replay(
+      news.map(report => report.removal.life()),
+      published.interval,
+    ).not_prevented,
+  }
+}

@@ -1,0 +1,137 @@
+import calls { Edit, ExportCall }
+import tasks
+import server/scenarios { anonymous, kill, start, TestClient }
+import ../share/removal { Removal }
+import ./account { joined }
+import ./fleet_fixture { failed, Fleet, set_up_fleet, set_up_pool, sound }
+import ./main { play }
+import ./people { invited }
+import ./reports
+
+with scenarios
+
+// The call that a page which is up to date would make.
+pub fn publishing(reader: TestClient, part_id: Str, interval: Interval) -> ExportCall<()> {
+  lives = reader.send(Server.reports.of_part(part_id)).map(it => it.report.removal.life())
+  earlier_editions = reader.send(Server.intervals.history(part_id)).size
+  proposal = Proposal { part_id, interval, result: replay(lives, interval), earlier_editions }
+  Server.intervals.publish(Seen.of(proposal), "")
+}
+
+pub fn publish_seal(fleet: Fleet, interval: Interval) {
+  fleet.sam.send(publishing(fleet.sam, fleet.seal, interval))
+}
+
+fn in_force(fleet: Fleet) -> InForce {
+  fleet.ann.send(Server.intervals.standing(fleet.seal)).in_force else panic("none is published")
+}
+
+fn correct(fleet: Fleet, hours: Int, change: fn(edit Removal)) {
+  from_tern = fleet.ann.send(Server.reports.of_ship(fleet.tern)).map(it => it.report)
+  report = from_tern.first_where(it => it.removal.hours == hours) else never
+  var removal = copy report.removal
+  change(edit removal)
+  _ = fleet.ann.send(
+    Server.reports.correct(fleet.seal, report.id, Edit.of(report.removal, removal))
+  )
+}
+
+test "only a superintendent publishes" {
+  play(() => {
+    fleet = set_up_pool()
+    call = publishing(fleet.sam, fleet.seal, 4_000)
+    for outsider in [copy fleet.ann, invited("cy").0, joined("mal")] {
+      expect outsider.send(call) fails e and e.kind is :forbidden
+    }
+
+    expect anonymous().send(call) fails e and e.kind is :signed_out
+    fleet.sam.send(call)
+    expect in_force(fleet).published.interval == 4_000
+  })
+}
+
+test "the newest interval is in force, and each keeps its own figures through a restart" {
+  play(() => {
+    fleet = set_up_pool()
+    publish_seal(fleet, 4_000)
+    fleet.report_from_tern(failed(6_000))
+    publish_seal(fleet, 2_500)
+    fleet.report_from_tern(failed(6_100))
+    kill()
+    start([])
+    history = fleet.bo.send(Server.intervals.history(fleet.seal))
+    expect history.map(it => (it.edition, Int(it.interval), it.result.prevented))
+      == [(2, 2_500, 5), (1, 4_000, 2)]
+    expect in_force(fleet).published.interval == 2_500 and in_force(fleet).result.prevented == 6
+  })
+}
+
+test "nothing is published on figures that have changed, or were made up" {
+  play(() => {
+    fleet = set_up_pool()
+    call = publishing(fleet.sam, fleet.seal, 4_000)
+    match each(0..3) {
+      0 => fleet.report_from_skua(failed(300))
+      1 => correct(fleet, 1_500, removal => { removal.condition = :failed })
+      else => correct(fleet, 2_900, removal => { removal.hours = 290 })
+    }
+
+    expect fleet.sam.send(call) fails e and e.code == "changed_elsewhere"
+    flattering = Replay { prevented: 7 }
+    made_up = Proposal {
+      part_id: fleet.seal,
+      interval: 4_000,
+      result: flattering,
+      earlier_editions: 0,
+    }
+
+    expect fleet.sam.send(Server.intervals.publish(Seen.of(made_up), "")) fails _
+    expect fleet.sam.send(Server.intervals.history(fleet.seal)).is_empty()
+  })
+}
+
+test "two superintendents publish at once, and only one is heard" {
+  play(() => {
+    simulate(only: [], () => {
+      fleet = set_up_fleet()
+      both = [copy fleet.sam, invited("sue", :superintendent).0]
+      calls = [publishing(fleet.sam, fleet.seal, 3_000), publishing(fleet.sam, fleet.seal, 5_000)]
+      replies = tasks.map_index(2, i => both[i].post_call(calls[i]))
+      expect replies.count(reply => reply.status() == 200) == 1
+      expect in_force(fleet).published.interval
+        == if replies[0].status() == 200 { 3_000 } else { 5_000 }
+    })
+  })
+}
+
+test "an interval is flagged by new breakdowns that it doesn't prevent, until it's published again" {
+  play(() => {
+    fleet = set_up_pool()
+    publish_seal(fleet, 4_000)
+    fleet.report_from_tern(failed(4_001))
+    fleet.report_from_tern(sound(300))
+    correct(fleet, 2_900, removal => { removal.note = "Face cracked" })
+    expect in_force(fleet).missed_since == 0
+
+    fleet.report_from_skua(failed(4_000))
+    correct(fleet, 1_500, removal => { removal.condition = :failed })
+    expect in_force(fleet).missed_since == 2
+    publish_seal(fleet, 4_000)
+    expect in_force(fleet).missed_since == 0
+  })
+}
+
+test "a part that has an interval isn't removed, and one that's been removed gets none" {
+  play(() => {
+    fleet = set_up_fleet()
+    removing = Server.parts.remove(Seen.of(fleet.sam.send(Server.parts.one(fleet.seal))))
+    call = publishing(fleet.sam, fleet.seal, 4_000)
+    if each(true, false) {
+      fleet.sam.send(call)
+      expect fleet.sam.send(removing) fails e and e.message.contains("has to stay")
+    } else {
+      fleet.sam.send(removing)
+      expect fleet.sam.send(call) fails e and e.message == "That part isn't listed."
+    }
+  })
+}
