@@ -44,5 +44,7 @@ pub view PartHeader(part: Part, fleet: List<Ship>, may_edit: Bool, may_remove: B
 
 fn summary(part: Part, fleet: [Ship]) -> Text {
   carriers = fleet.filter(ship => part.details.ship_ids.has(ship.id)).map(ship => Text(ship.name))
-  dotted([part.details.equipment, part.details.part_number, "On {locale.list(carriers)}"])
+  is_on_all = carriers.size == fleet.size and fleet.size > 2
+  carried = if is_on_all { "On all {fleet.size} ships" } else { "On {locale.list(carriers)}" }
+  dotted([part.details.equipment, part.details.part_number, carried])
 }

@@ -1,38 +1,83 @@
 // One part: its pooled lives, replayed under any interval.
-import ../../share/replay { Interval }
+import widgets/tabs
+import ../../share/replay { Interval, replay }
 import ../../src/account
-import ../../src/parts
+import ../../src/intervals { Proposal, Published, Standing }
 import ../../src/reports { ListedReport }
 import ../../src/ships
 import ./layout { Shell }
 import ./life_bars { Bar }
 import ./part_header { PartHeader }
+import ./publishing { History, InForceNotice, PublishDialog }
 import ./reports_table { ReportsTable }
+import ./wording { hours_text }
 import ./workbench { Landmark, Workbench }
 
 // The interval that's being tried is in the address, so a link shows a colleague the same replay.
 view PartScreen(id: Text, edit hours: Interval? = none) at "/parts/{id}" in Shell {
   live me = await Server.account.me()
   live listed_ships = await Server.ships.list()
-  live part = await Server.parts.one(id)
+  live standing = await Server.intervals.standing(id)
+  live history = await Server.intervals.history(id)
   live pool = await Server.reports.of_part(id)
-  live fleet = @listed_ships.map(listed => listed.ship)
   live bars = @pool.map(bar_for)
-  live landmarks = landmarks_for(@part.details.makers_interval)
+  live landmarks = landmarks_for(@standing)
   live interval = @hours else first_interval(@landmarks, @bars)
 
-  <title>{@part.details.name}</title>
+  // This is fixed when the dialog opens, so that nobody else's change can swap the interval in it.
+  var proposed: Interval? = none
+
+  <title>{@standing.part.details.name}</title>
   <PartHeader
-    part={@part}
-    fleet={@fleet}
+    part={@standing.part}
+    fleet={@listed_ships.map(listed => listed.ship)}
     may_edit={@me.is_superintendent}
-    may_remove={@me.is_superintendent and @pool.is_empty()}
+    may_remove={@me.is_superintendent and @pool.is_empty() and @history.is_empty()}
   />
-  <Workbench bars={@bars} landmarks={@landmarks} interval={@interval} on.pick={@hours = value}/>
-  <section>
-    <h2>"Reports"</h2>
-    <ReportsTable reports={@pool} scope={:one_part}/>
-  </section>
+  if @standing.in_force is some(in_force) { <InForceNotice in_force={in_force}/> }
+  <Workbench bars={@bars} landmarks={@landmarks} interval={@interval} on.pick={@hours = value}>
+    if @me.is_superintendent {
+      <button class="primary end" on.click={@proposed = @interval}>
+        "Publish {hours_text(@interval)}"
+      </button>
+    }
+  </Workbench>
+  <Records pool={@pool} history={@history}/>
+  if @proposed is some(chosen) {
+    result = replay(@bars.map(bar => bar.life), chosen)
+    <PublishDialog
+      proposal={Proposal { part_id: id, interval: chosen, result, earlier_editions: @history.size }}
+      current={@history.first()}
+      on.close={@proposed = none}
+    />
+  }
+}
+
+table Tab | label: Str {
+  reports | "Reports"
+  history | "Published intervals"
+}
+
+view Records(pool: List<ListedReport>, history: List<Published>) {
+  var selected = Tab.reports
+
+  <div class="stack records">
+    <tabs.Tabs
+      id="records"
+      aria-label="Records"
+      items={Tab.all}
+      selected={@selected}
+      on.select={@selected = value}
+    >
+      view label(tab) { {tab.label} }
+    </tabs.Tabs>
+    <tabs.Panel id="records">
+      match @selected {
+        :reports => <ReportsTable reports={pool} scope={:one_part}/>
+        :history => <History history={history}/>
+      }
+    </tabs.Panel>
+  </div>
 }
 
 fn bar_for(listed: ListedReport) -> Bar {
@@ -46,9 +91,16 @@ fn bar_for(listed: ListedReport) -> Bar {
   }
 }
 
-fn landmarks_for(makers: Interval?) -> List<Landmark> {
+fn landmarks_for(standing: Standing) -> List<Landmark> {
   var landmarks = List<Landmark>()
-  if makers is some(interval) { landmarks.push(Landmark { name: "Maker's", interval }) }
+  if standing.in_force is some(in_force) {
+    landmarks.push(Landmark { name: "Fleet's", interval: in_force.published.interval })
+  }
+
+  if standing.part.details.makers_interval is some(interval) {
+    landmarks.push(Landmark { name: "Maker's", interval })
+  }
+
   landmarks
 }
 

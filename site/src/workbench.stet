@@ -21,16 +21,7 @@ pub view Workbench(
   live scale = Scale(max(@longest, landmarks.map(landmark => landmark.interval).max() else 0))
 
   <div class="row controls">
-    <label>
-      "Change it every"
-      <input
-        aria-label="Interval in hours"
-        inputmode="numeric"
-        value={interval}
-        on.input={on.pick(value)}
-      />
-      "hours"
-    </label>
+    <IntervalField interval={interval} on.pick={on.pick(value)}/>
     for landmark in landmarks {
       <button
         class="small"
@@ -51,6 +42,29 @@ pub view Workbench(
     <Figures result={replay(@lives, interval)}/>
     <LifeBars bars={bars} scale={@scale} interval={interval} on.pick={on.pick(value)}/>
   }
+}
+
+// The replay follows each key, and stays as it was while the text isn't an interval.
+view IntervalField(interval: Interval, on.pick: Interval) {
+  var typed: Interval? = interval
+
+  task follow_the_slider {
+    restart on interval
+
+    @typed = interval
+  }
+
+  <label>
+    "Change it every"
+    <input
+      aria-label="Interval in hours"
+      inputmode="numeric"
+      value={edit @typed}
+      on.input={if @typed is some(hours) { on.pick(hours) }}
+      on.blur={@typed = interval}
+    />
+    "hours"
+  </label>
 }
 
 pub view Figures(result: Replay) {
