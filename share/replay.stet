@@ -45,6 +45,15 @@ pub data Replay {
   hours_thrown_away: Int = 0,
 }
 
+pub fn Replay.count_of(self, verdict: Verdict) -> Int {
+  match verdict {
+    :prevented => @prevented
+    :not_prevented => @not_prevented
+    :reached => @reached
+    :unknown => @unknown
+  }
+}
+
 pub fn Replay.failures(self) -> Int { @prevented + @not_prevented }
 pub fn Replay.lives(self) -> Int { @failures() + @reached + @unknown }
 pub fn Replay.hours_run(self) -> Int { @hours_used + @hours_thrown_away }

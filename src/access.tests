@@ -20,7 +20,7 @@ test "each route keeps users apart" with scenarios {
   access_test.run(play, set_up_users, [
     :shared("/_calls/account/join"),
     :shared("/_calls/reset/*"),
-    :shared("/_calls/ships/list /_calls/ships/one /_calls/parts/list /_calls/parts/one"),
+    :shared("/_calls/ships/list /_calls/ships/one"),
     :shared("/_calls/reports/of_part /_calls/reports/of_ship"),
     :shared("/_calls/intervals/standings /_calls/intervals/standing /_calls/intervals/history"),
     :shared_input("/_calls/reports/add", "part_id"),
@@ -58,7 +58,7 @@ test "someone who hasn't been let in can't tell that anything has been saved" wi
 // What an engineer may use follows `except`, so that a route that's added later is refused too.
 const only_for_superintendents = """
   /_calls/people/* /_calls/ships/* /_calls/parts/* /_calls/intervals/publish
-  except /_calls/ships/list /_calls/ships/one /_calls/parts/list /_calls/parts/one
+  except /_calls/ships/list /_calls/ships/one
   """
 
 // This is called for each of two ships, on one server. Its calls are the test's examples.
@@ -78,7 +78,7 @@ fn set_up_users(name: Str) -> Customer {
   _ = engineer.send(Server.reports.correct(part_id, report.id, correction))
 
   sam.send(publishing(sam, part_id, 4_000))
-  sam.send(Server.parts.remove(Seen.of(sam.send(Server.parts.one(spare_id)))))
+  sam.send(Server.parts.remove(Seen.of(sam.send(Server.intervals.standing(spare_id)).part)))
   Customer {
     people: [engineer],
     staff: [copy sam],

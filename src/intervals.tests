@@ -124,7 +124,8 @@ test "an interval is flagged by new breakdowns that it doesn't prevent, until it
 test "a part that has an interval isn't removed, and one that's been removed gets none" {
   play(() => {
     fleet = set_up_fleet()
-    removing = Server.parts.remove(Seen.of(fleet.sam.send(Server.parts.one(fleet.seal))))
+    removing =
+      Server.parts.remove(Seen.of(fleet.sam.send(Server.intervals.standing(fleet.seal)).part))
     call = publishing(fleet.sam, fleet.seal, 4_000)
     if each(true, false) {
       fleet.sam.send(call)

@@ -1,20 +1,11 @@
-// The parts that the ships share.
+// The parts that the ships share. The page reads them with their intervals, from intervals.stet.
 import calls { Edit, Seen }
-import server/backend { Staff, Tx, User }
+import server/backend { Staff, Tx }
 import ../share/fleet { PartDetails }
 import ./access { Viewer }
 import ./state { State }
 
 pub data Part { key id: Text, details: PartDetails }
-
-export query list(user: User, db: State) -> List<Part> {
-  access.parts(db, access.viewer(db, user))
-    .map(((id, saved)) => Part { id, details: saved.details })
-}
-
-export query one(user: User, db: State, id: Text) -> Part {
-  Part { id, details: access.part(db, access.viewer(db, user), id).details }
-}
 
 export mutation add(staff: Staff, edit db: State, edit tx: Tx, details: PartDetails) -> Text {
   id = tx.new_id()

@@ -4,6 +4,7 @@ import ./account { superintendent }
 import ./fleet_fixture { seal_on, set_up_fleet }
 import ./main { play }
 import ./ships { Ship }
+import ./intervals
 
 with scenarios
 
@@ -25,7 +26,7 @@ test "the superintendent lists a part, and has to say which ships carry it" with
     tab.click("Save part")
     expect tab.texts(css("h1")) == ["Pump seal"]
     expect tab.texts(css("hgroup p")) == ["Ballast pump · On Skua and Tern"]
-    expect sam.send(Server.parts.list())[0].details.makers_interval == 8_000
+    expect sam.send(Server.intervals.standings())[0].part.details.makers_interval == 8_000
   })
 }
 
@@ -75,7 +76,7 @@ test "an engineer isn't offered changes to a part, and can't make them" with tes
     tab.click("Pump seal")
     expect not tab.is_visible("Edit part") and not tab.is_visible("Remove part")
 
-    part = fleet.ann.send(Server.parts.one(fleet.seal))
+    part = fleet.ann.send(Server.intervals.standing(fleet.seal)).part
     other = PartDetails { ..part.details, name: "Impeller" }
     expect fleet.ann.send(Server.parts.add(other)) fails e and e.kind is :forbidden
     expect fleet.ann.send(Server.parts.update(part.id, Edit.of(part.details, other))) fails e

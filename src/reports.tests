@@ -6,6 +6,7 @@ import ./main { play }
 import ./people { invited, move }
 import ./ships { Ship }
 import ./parts
+import ./intervals
 
 with scenarios
 
@@ -143,7 +144,7 @@ test "a ship that stops carrying a part keeps its reports, and can't add more or
       name: "Tern",
     }))) fails e and e.message.contains("has reports")
 
-    part = fleet.sam.send(Server.parts.one(fleet.seal))
+    part = fleet.sam.send(Server.intervals.standing(fleet.seal)).part
     expect fleet.sam.send(Server.parts.remove(Seen.of(part))) fails e
       and e.message.contains("has reports")
   })

@@ -9,6 +9,7 @@ import ./layout { Shell }
 import ./life_bars { Bar }
 import ./part_header { PartHeader }
 import ./publishing { History, InForceNotice, PublishDialog }
+import ./report_form { NewReportDialog }
 import ./reports_table { ReportsTable }
 import ./wording { hours_text }
 import ./workbench { Landmark, Workbench }
@@ -27,6 +28,9 @@ view PartScreen(id: Text, edit hours: Interval? = none) at "/parts/{id}" in Shel
   // This is fixed when the dialog opens, so that nobody else's change can swap the interval in it.
   var proposed: Interval? = none
 
+  // So is this, so that a transfer can't swap the ship.
+  var reporting_for: Text? = none
+
   <title>{@standing.part.details.name}</title>
   <PartHeader
     part={@standing.part}
@@ -40,9 +44,14 @@ view PartScreen(id: Text, edit hours: Interval? = none) at "/parts/{id}" in Shel
       <button class="primary end" on.click={@proposed = @interval}>
         "Publish {hours_text(@interval)}"
       </button>
+    } else if @me.ship_id is some(ship_id) and @standing.part.details.ship_ids.has(ship_id) {
+      <button class="primary end" on.click={@reporting_for = ship_id}>"Report a removal"</button>
     }
   </Workbench>
   <Records pool={@pool} history={@history}/>
+  if @reporting_for is some(ship_id) {
+    <NewReportDialog ship_id={ship_id} part={@standing.part} on.close={@reporting_for = none}/>
+  }
   if @proposed is some(chosen) {
     result = replay(@bars.map(bar => bar.life), chosen)
     <PublishDialog

@@ -1,15 +1,17 @@
 // The first screen, which has every part.
 import icons { Icon }
+import locale
 import ../../src/account
-import ../../src/parts
+import ../../src/intervals { Standing }
 import ../../src/ships
 import ./layout { Shell }
 import ./part_form { NewPartDialog }
+import ./parts_table { PartsTable, status_of }
 
 view PartsScreen() at "/" in Shell {
   live me = await Server.account.me()
   live listed_ships = await Server.ships.list()
-  live all_parts = await Server.parts.list()
+  live standings = await Server.intervals.standings()
   live fleet = @listed_ships.map(listed => listed.ship)
   var is_adding = false
 
@@ -25,8 +27,11 @@ view PartsScreen() at "/" in Shell {
         "List a part"
       </button>
     }
+    if @me.ship_id is some(id) {
+      <a class="button primary" href="/ships/{id}">"Report from my ship"</a>
+    }
   </header>
-  if @all_parts.is_empty() {
+  if @standings.is_empty() {
     <div class="empty">
       <h2>"No parts yet"</h2>
       <p>"The superintendent lists the parts that several ships share, such as pump seals."</p>
@@ -34,13 +39,25 @@ view PartsScreen() at "/" in Shell {
         <a class="button primary" href="/ships">"Add your ships first"</a>
       }
     </div>
+  } else {
+    <Totals standings={@standings}/>
+    <PartsTable standings={@standings}/>
   }
-  <ul class="list">
-    for part in @all_parts {
-      <li><a href="/parts/{part.id}">{part.details.name}</a></li>
-    }
-  </ul>
   if @is_adding {
     <NewPartDialog fleet={@fleet} on.close={@is_adding = false}/>
   }
+}
+
+view Totals(standings: List<Standing>) {
+  live decided = standings.count(standing => standing.in_force is not none)
+  live to_review = standings.count(standing => status_of(standing) is :review)
+
+  <dl class="stats">
+    <div><dt>"Lives pooled"</dt><dd>{locale.number(standings.sum(it => it.lives))}</dd></div>
+    <div>
+      <dt>"Ended in a breakdown"</dt><dd>{locale.number(standings.sum(it => it.failures))}</dd>
+    </div>
+    <div><dt>"Parts with an interval"</dt><dd>"{@decided} of {standings.size}"</dd></div>
+    <div><dt>"Due for review"</dt><dd class.warning={@to_review > 0}>"{@to_review}"</dd></div>
+  </dl>
 }

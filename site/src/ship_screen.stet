@@ -1,19 +1,20 @@
 // One ship: the parts that it carries, and what it has reported. Its engineers report from here.
 import icons { Icon }
 import locale
+import ../../src/intervals { Standing }
 import ../../src/parts { Part }
 import ../../src/reports
 import ../../src/ships
 import ./layout { Shell }
 import ./report_form { NewReportDialog }
 import ./reports_table { ReportsTable }
-import ./wording { dotted }
+import ./wording { dotted, hours_text }
 
 view ShipScreen(id: Text) at "/ships/{id}" in Shell {
   live listed = await Server.ships.one(id)
-  live all_parts = await Server.parts.list()
+  live standings = await Server.intervals.standings()
   live ship_reports = await Server.reports.of_ship(id)
-  live carried = @all_parts.filter(part => part.details.ship_ids.has(id))
+  live carried = @standings.filter(standing => standing.part.details.ship_ids.has(id))
   var reporting: Part? = none
 
   <title>{@listed.ship.name}</title>
@@ -34,9 +35,13 @@ view ShipScreen(id: Text) at "/ships/{id}" in Shell {
     if @carried.is_empty() {
       <p class="empty">"The superintendent hasn't listed any parts for this ship."</p>
     }
-    <ul class="list">
-      for part in @carried {
-        <CarriedPart part={part} may_report={@listed.is_mine} on.report={@reporting = part}/>
+    <ul class="list carried">
+      for standing in @carried key standing.part.id {
+        <CarriedPart
+          standing={standing}
+          may_report={@listed.is_mine}
+          on.report={@reporting = standing.part}
+        />
       }
     </ul>
   </section>
@@ -49,14 +54,25 @@ view ShipScreen(id: Text) at "/ships/{id}" in Shell {
   }
 }
 
-view CarriedPart(part: Part, may_report: Bool, on.report) {
-  live details = part.details
+view CarriedPart(standing: Standing, may_report: Bool, on.report) {
+  live details = standing.part.details
 
   <li>
     <div>
-      <a href="/parts/{part.id}">{@details.name}</a>
+      <a href="/parts/{standing.part.id}">{@details.name}</a>
       <small>{dotted([@details.equipment, @details.part_number])}</small>
     </div>
+    <span class="two-lines interval">
+      if standing.in_force?.published is some(published) {
+        <strong>"Change every {hours_text(published.interval)}"</strong>
+        <small>"Published {locale.moment_date(published.published_at)}"</small>
+      } else {
+        <span class="muted">"No fleet interval yet"</span>
+        if @details.makers_interval is some(hours) {
+          <small>"The maker says {hours_text(hours)}"</small>
+        }
+      }
+    </span>
     if may_report {
       <button
         aria-label="Report {dotted([@details.name, @details.equipment])}"
