@@ -24,6 +24,7 @@ fieldset[name=code] { display: contents }
 .not_prevented { --verdict-color: light-dark(#d43d35, #f4736a) }
 .reached { --verdict-color: light-dark(#4f86b5, #6ba3d2) }
 .unknown { --verdict-color: light-dark(#9aa3ad, #78828d) }
+.cost { --verdict-color: var(--warning-mark) }
 
 :root {
   --thrown-away-hatch: repeating-linear-gradient(

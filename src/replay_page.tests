@@ -98,3 +98,35 @@ test "a new report joins the replay, and the interval stays where it was put" {
     expect becomes_true(15s, () => figures(tab) == ["1 of 1", "500 h", "0", "0"])
   })
 }
+
+test "the curves pass through the replay, and a candidate can be tried" {
+  play(() => {
+    fleet = set_up_pool()
+    tab = fleet.sam.open_tab("/parts/{fleet.seal}?hours=4000")
+
+    // A drawing is 100 by 100 with 0 at the top, and 4,300 of 28,700 hours is 15%.
+    prevented = tab.attribute(css(".curve.prevented polygon"), "points") else ""
+    expect prevented.contains(" 28.0,0.0 29.0,25.0 ")
+      and prevented.contains(" 39.0,25.0 40.0,50.0 ")
+    expect (tab.attribute(css(".curve.cost polygon"), "points") else "").contains(" 40.0,85.0 ")
+    expect tab.attribute(css(".curve.prevented .line"), "style") == "left: 40%;"
+    expect tab.attribute(css(".curve.prevented .dot"), "style") == "bottom: 50%;"
+    expect tab.texts(css("figcaption small")) == ["out of 4", "out of 28,700 h"]
+
+    expect tab.texts(css(".candidates button > *"))[..3]
+      == ["4 of 4", "2,800 h", "10,400 h thrown away"]
+    expect tab.texts(css(".candidates strong")) == ["2,800 h", "3,900 h", "4,000 h"]
+    tab.click("Try 3,900 h")
+    expect figures(tab) == ["3 of 4", "4,800 h", "1", "1"]
+  })
+}
+
+test "each ship's lives are replayed by themselves" {
+  play(() => {
+    fleet = set_up_pool()
+    tab = fleet.sam.open_tab("/parts/{fleet.seal}?hours=4050")
+    tab.click("By ship")
+    expect tab.texts(css(".by-ship tbody td"))
+      == ["Skua", "3", "1", "1", "1", "0", "3,000 h", "Tern", "4", "1", "1", "0", "2", "1,150 h"]
+  })
+}

@@ -5,6 +5,7 @@ import ../../src/account
 import ../../src/intervals { Proposal, Published, Standing }
 import ../../src/reports { ListedReport }
 import ../../src/ships
+import ./by_ship_table { ByShipTable }
 import ./layout { Shell }
 import ./life_bars { Bar }
 import ./part_header { PartHeader }
@@ -48,7 +49,7 @@ view PartScreen(id: Text, edit hours: Interval? = none) at "/parts/{id}" in Shel
       <button class="primary end" on.click={@reporting_for = ship_id}>"Report a removal"</button>
     }
   </Workbench>
-  <Records pool={@pool} history={@history}/>
+  <Records pool={@pool} history={@history} interval={@interval}/>
   if @reporting_for is some(ship_id) {
     <NewReportDialog ship_id={ship_id} part={@standing.part} on.close={@reporting_for = none}/>
   }
@@ -64,10 +65,11 @@ view PartScreen(id: Text, edit hours: Interval? = none) at "/parts/{id}" in Shel
 
 table Tab | label: Str {
   reports | "Reports"
+  by_ship | "By ship"
   history | "Published intervals"
 }
 
-view Records(pool: List<ListedReport>, history: List<Published>) {
+view Records(pool: List<ListedReport>, history: List<Published>, interval: Interval) {
   var selected = Tab.reports
 
   <div class="stack records">
@@ -83,6 +85,7 @@ view Records(pool: List<ListedReport>, history: List<Published>) {
     <tabs.Panel id="records">
       match @selected {
         :reports => <ReportsTable reports={pool} scope={:one_part}/>
+        :by_ship => <ByShipTable bars={pool.map(bar_for)} interval={interval}/>
         :history => <History history={history}/>
       }
     </tabs.Panel>

@@ -1,6 +1,12 @@
+.controls { align-items: center; margin-top: 0.5rem }
 .controls label { display: flex; align-items: center; gap: 0.5rem; margin-right: 0.5rem; font-size: 1.125rem; font-weight: 600 }
 .controls input { width: 6.5rem; font-size: 1.125rem; font-weight: 600; text-align: right }
 
-.cost { --verdict-color: var(--warning-mark) }
 .figures > div { padding: 0 0 0 0.75rem; border: 0; border-left: 4px solid var(--verdict-color) }
 .figures dd { font-variant-numeric: tabular-nums }
+
+.drawings { display: grid; gap: 2rem 3rem; align-items: start; margin-top: 1rem }
+
+@media (min-width: 62rem) {
+  .drawings { grid-template-columns: minmax(0, 1fr) 20rem }
+}

@@ -3,6 +3,7 @@ import locale
 import ../../share/replay { Interval, Replay, replay }
 import ./life_bars { Bar, LifeBars }
 import ./scale { Scale }
+import ./trade_off_panel { TradeOffPanel }
 import ./wording { hours_text }
 
 // An interval that has a name, such as the maker's.
@@ -40,7 +41,10 @@ pub view Workbench(
     </div>
   } else {
     <Figures result={replay(@lives, interval)}/>
-    <LifeBars bars={bars} scale={@scale} interval={interval} on.pick={on.pick(value)}/>
+    <div class="drawings">
+      <LifeBars bars={bars} scale={@scale} interval={interval} on.pick={on.pick(value)}/>
+      <TradeOffPanel lives={@lives} scale={@scale} interval={interval} on.pick={on.pick(value)}/>
+    </div>
   }
 }
 
