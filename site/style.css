@@ -4,6 +4,11 @@
 
 :root { --radius: 6px }
 
+.top-bar { --background: #0e2a40; --secondary: #22465f; --accent: #22465f; background: var(--background) }
+main > .stats { margin-bottom: 2rem }
+main > .alert { max-width: none }
+
+.row-buttons { display: inline-flex }
 .small-form { max-width: 26rem }
 .field-pair { display: grid; grid-template-columns: repeat(auto-fit, minmax(11rem, 1fr)); gap: 1rem }
 .two-lines { display: inline-grid }

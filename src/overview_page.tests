@@ -67,3 +67,15 @@ test "a part's screen lets an engineer report it, if their ship carries it" {
     expect tab.is_visible("9 lives") and tab.is_visible("3 of 6")
   })
 }
+
+test "no screen is wider than a phone" {
+  play(() => {
+    fleet = set_up_four_parts()
+    tab = fleet.ann.open_tab("/")
+    tab.resize(360, 800)
+    for screen in ["/", "/parts/{fleet.seal}", "/ships", "/ships/{fleet.tern}"] {
+      tab.visit(screen)
+      expect not tab.overflows_horizontally(css("html"))
+    }
+  })
+}

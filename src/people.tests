@@ -32,7 +32,8 @@ fn id_of(staff: TestClient, name: Str) -> Text {
   copy (everyone.first_where(it => it.email == "{name}@example.com") else panic("not listed")).id
 }
 
-test "a superintendent invites another, demotes them, and disables them" with scenarios, test_tabs {
+test "a superintendent invites another, changes their role, and disables them"
+    with scenarios, test_tabs {
   play(() => {
     (office, since) = (superintendent().open_tab("/account"), checkpoint())
     office.click("People")
@@ -48,6 +49,10 @@ test "a superintendent invites another, demotes them, and disables them" with sc
     office.click("Change ann@example.com")
     office.click("Make engineer")
     expect ann.send(Server.people.list()) fails e and e.kind is :forbidden
+    office.click("Change ann@example.com")
+    office.click("Make superintendent")
+    office.click("Promote")
+    expect ann.send(Server.people.list()).size == 2
     office.click("Change ann@example.com")
     office.click("Disable account")
     expect ann.send(Server.people.list()) fails e and e.kind is :signed_out

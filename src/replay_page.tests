@@ -126,7 +126,7 @@ test "each ship's lives are replayed by themselves" {
     fleet = set_up_pool()
     tab = fleet.sam.open_tab("/parts/{fleet.seal}?hours=4050")
     tab.click("By ship")
-    expect tab.texts(css(".by-ship tbody td"))
+    expect tab.texts(css(".ship-replays tbody td"))
       == ["Skua", "3", "1", "1", "1", "0", "3,000 h", "Tern", "4", "1", "1", "0", "2", "1,150 h"]
   })
 }

@@ -8,7 +8,7 @@ import ./state { State }
 
 pub data Ship { key id: Text, name: Name }
 
-pub data ListedShip { ship: Ship, crew: List<Text>, is_mine: Bool }
+pub data ListedShip { ship: Ship, crew: List<Text>, parts: Int, lives: Int, is_mine: Bool }
 
 export query list(user: User, db: State) -> List<ListedShip> {
   access.ships(db, access.viewer(db, user)).map(((id, _)) => listed(db, user, id))
@@ -21,6 +21,8 @@ fn listed(db: State, user: User, id: Str) -> ListedShip {
   ListedShip {
     ship: Ship { id, name: access.ship(db, viewer, id).name },
     crew: access.crew(db, viewer, id),
+    parts: db.parts.count_by(it => it.ship, id),
+    lives: db.reports.count_by(it => it.ship, id),
     is_mine: access.own_ship(db, user) == id,
   }
 }

@@ -1,6 +1,7 @@
 import test_tabs { css }
 import server/scenarios
 import ./account { superintendent }
+import ./fleet_fixture { set_up_pool }
 import ./main { play }
 import ./people { invited, move }
 
@@ -49,5 +50,17 @@ test "an engineer can't add, rename or remove a ship" with scenarios {
       and e.kind is :forbidden
     expect ann.send(Server.ships.remove(Seen.of(Ship { id, name: "Tern" }))) fails e
       and e.kind is :forbidden
+  })
+}
+
+test "each ship's card counts its own parts and lives" with scenarios, test_tabs {
+  play(() => {
+    fleet = set_up_pool()
+    _ = fleet.sam.send(Server.ships.add("Auk"))
+    expect fleet.ann.open_tab("/ships").texts(css(".counts")) == [
+      "Carries 0 parts · 0 lives reported",
+      "Carries 1 part · 3 lives reported",
+      "Carries 1 part · 4 lives reported",
+    ]
   })
 }

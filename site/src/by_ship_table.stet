@@ -1,4 +1,5 @@
-// The replay for each ship by itself, which shows when the trouble is one ship's and not the part's.
+// The replay for each ship by itself, which shows when the trouble is one ship's and not the
+// part's.
 import fields
 import extra/data_table { column }
 import ../../share/replay { Interval, Life, Replay, replay }
@@ -27,10 +28,16 @@ fn rows_for(bars: [Bar], interval: Interval) -> List<ShipRow> {
 
 pub view ByShipTable(bars: List<Bar>, interval: Interval) {
   live rows = rows_for(bars, interval)
-  live table = data_table.table(@rows, row => row.ship, columns, default_sort: "ship", is_paged: false)
+  live table =
+    data_table.table(@rows, row => row.ship, columns, default_sort: "ship", is_paged: false)
 
   <p class="muted">"Each ship's lives, replayed at {hours_text(interval)}."</p>
-  <data_table.Table table={@table} label="By ship" empty="Nothing has been reported yet." class="by-ship">
+  <data_table.Table
+    table={@table}
+    label="By ship"
+    empty="Nothing has been reported yet."
+    class="ship-replays"
+  >
     view cell(row, field) {
       match field {
         "result.hours_thrown_away" => "{hours_text(row.result.hours_thrown_away)}"

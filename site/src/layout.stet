@@ -33,7 +33,7 @@ pub view Shell(children: view()) in Layout {
   task live { await Server.follow_changes() }
 
   <div class="shell">
-    <header>
+    <header class="dark top-bar">
       <a class="brand" href="/"><Icon name={icons.wrench}/>"Change It Before It Fails"</a>
       <Navigation me={@me}/>
       <div class="row">

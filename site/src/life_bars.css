@@ -76,6 +76,7 @@ input::-moz-range-thumb {
 
 .sound::before { border: 2px solid var(--foreground); border-radius: 50%; background: var(--background) }
 
+.legends { display: grid; gap: 0.25rem }
 .legend { flex-wrap: wrap; gap: 0.25rem 1rem; padding: 0 }
 .legend li { display: flex; align-items: center; gap: 0.375rem; margin: 0 }
 .legend .used, .legend .thrown-away { width: 1.125rem; height: 0.625rem }
@@ -85,10 +86,14 @@ input::-moz-range-thumb {
 .dense .bars { height: 36rem }
 .dense .bars li { flex: 1; min-height: 0; height: auto }
 .dense .ship, .dense .hours { display: none }
+.dense.by-ship { padding-left: var(--labels) }
+.dense.by-ship .starts-ship .ship { display: block; top: 0 }
+.by-ship .starts-ship:not(:first-child) { margin-top: 0.5rem }
 .dense .ending::before { scale: 0.55; transform-origin: center }
 
 @media (max-width: 40rem) {
-  .chart:not(.dense) { --labels: 4.5rem; padding-right: 3rem }
+  .chart { --labels: 5.5rem }
+  .chart:not(.dense) { padding-right: 3rem }
   .hours { width: 3rem }
   .ship { padding-right: 0.375rem }
   .tick:nth-child(even) span { display: none }

@@ -13,7 +13,8 @@ table Order | label: Str {
   date      | "Date"
 }
 
-// More bars than this are drawn thin and without labels, so that they all stay in view.
+// More bars than this are drawn thin, so that they all stay in view. A label then fits only where a
+// ship's bars begin.
 const most_labeled = 45
 
 fn in_order(bars: [Bar], order: Order) -> List<Bar> {
@@ -44,7 +45,7 @@ pub view LifeBars(bars: List<Bar>, scale: Scale, interval: Interval, on.pick: In
         }
       </div>
     </div>
-    <div class="chart" class.dense={bars.size > most_labeled}>
+    <div class="chart" class.dense={bars.size > most_labeled} class.by-ship={@order is :ship}>
       <input
         type="range"
         aria-label="Slide the interval"
@@ -81,18 +82,26 @@ view Plot(bars: List<Bar>, scale: Scale, interval: Interval, on.pick: Interval) 
       </div>
     }
     <ol class="bars" aria-label="Lives, in running hours">
-      for bar in bars { <BarRow bar={bar} scale={scale} interval={interval}/> }
+      for i, bar in bars {
+        starts_ship = i == 0 or bars[i - 1].ship != bar.ship
+        <BarRow bar={bar} scale={scale} interval={interval} starts_ship={starts_ship}/>
+      }
     </ol>
     <div class="interval-line" style.left="{scale.percent(interval)}%"></div>
   </div>
 }
 
-view BarRow(bar: Bar, scale: Scale, interval: Interval) {
+view BarRow(bar: Bar, scale: Scale, interval: Interval, starts_ship: Bool) {
   live life = bar.life
   live verdict = @life.verdict(interval)
   live description = describe(bar, interval)
 
-  <li class={@verdict.name} aria-label={@description} data-tip={@description}>
+  <li
+    class={@verdict.name}
+    class.starts-ship={starts_ship}
+    aria-label={@description}
+    data-tip={@description}
+  >
     <span class="ship">{bar.ship}</span>
     <span class="used" style.width="{scale.percent(@life.hours_used(interval))}%"></span>
     if @life.hours_thrown_away(interval) > 0 {
@@ -121,12 +130,16 @@ fn describe(bar: Bar, interval: Interval) -> Text {
 }
 
 view Legend() {
-  <ul class="legend">
-    for verdict in Verdict.all {
-      <li class={verdict.name}><span class="used"></span>{verdict_label(verdict)}</li>
-    }
-    <li><span class="thrown-away"></span>"Thrown away"</li>
-    <li><span class="ending failed"></span>{condition_label(:failed)}</li>
-    <li><span class="ending sound"></span>{condition_label(:sound)}</li>
-  </ul>
+  <div class="legends">
+    <ul class="legend">
+      for verdict in Verdict.all {
+        <li class={verdict.name}><span class="used"></span>{verdict_label(verdict)}</li>
+      }
+    </ul>
+    <ul class="legend">
+      <li><span class="thrown-away"></span>"Good hours thrown away"</li>
+      <li><span class="ending failed"></span>{condition_label(:failed)}</li>
+      <li><span class="ending sound"></span>{condition_label(:sound)}</li>
+    </ul>
+  </div>
 }

@@ -61,7 +61,7 @@ const columns = [
 
 pub view PartsTable(standings: List<Standing>) {
   live rows = standings.map(standing => PartRow(standing))
-  live table = data_table.table(@rows, row => row.id, columns, default_sort: "status,name")
+  live table = data_table.table(@rows, row => row.id, columns, default_sort: "status")
 
   <DataTable table={@table} label="Parts">
     view cell(row, field) {

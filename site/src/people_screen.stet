@@ -4,6 +4,7 @@ import calls
 import fields
 import icons { Icon }
 import extra/data_table { DataTable, actions_column, column }
+import widgets/dialog
 import widgets/menus { Menu, MenuItem }
 import ../../src/people { Person, Whereabouts }
 import ../../src/roles { Role }
@@ -101,6 +102,16 @@ view PeopleScreen() at "/people" in Shell {
 view PersonMenu(person: Person, fleet: List<Ship>) {
   live decision = calls.deciding_on(Whereabouts { person_id: person.id, posting: person.posting })
 
+  action give(role: Role) {
+    skip if running
+
+    question = "Make {person.name} a superintendent?"
+    detail = "They'll publish intervals, can no longer report, and can demote or disable you."
+    if role is :engineer or await dialog.confirm(question, detail: detail, accept: "Promote") {
+      await Server.people.set_role(person.id, role)
+    }
+  }
+
   <Menu class="ghost icon small" aria-label="Change {person.email}">
     view label() { <Icon name={icons.ellipsis}/> }
     if person.role is :engineer and not person.is_disabled {
@@ -117,9 +128,7 @@ view PersonMenu(person: Person, fleet: List<Ship>) {
       <hr/>
     }
     for role in Role.all if role != person.role {
-      <MenuItem on.click={await Server.people.set_role(person.id, role)}>
-        "Make {role.name}"
-      </MenuItem>
+      <MenuItem on.click={give(role)}>"Make {role.name}"</MenuItem>
     }
     <MenuItem on.click={await Server.people.set_disabled(person.id, not person.is_disabled)}>
       if person.is_disabled { "Enable account" } else { "Disable account" }

@@ -118,20 +118,22 @@ view ReportButtons(listed: ListedReport, on.correct) {
     }
   }
 
-  <button
-    class="ghost icon small"
-    aria-label="Correct {@subject}"
-    data-tip="Correct"
-    on.click={on.correct()}
-  >
-    <Icon name={icons.pencil}/>
-  </button>
-  <button
-    class="ghost icon small"
-    aria-label="Withdraw {@subject}"
-    data-tip="Withdraw"
-    on.click={withdraw()}
-  >
-    <Icon name={icons.trash}/>
-  </button>
+  <span class="row-buttons">
+    <button
+      class="ghost icon small"
+      aria-label="Correct {@subject}"
+      data-tip="Correct"
+      on.click={on.correct()}
+    >
+      <Icon name={icons.pencil}/>
+    </button>
+    <button
+      class="ghost icon small"
+      aria-label="Withdraw {@subject}"
+      data-tip="Withdraw"
+      on.click={withdraw()}
+    >
+      <Icon name={icons.trash}/>
+    </button>
+  </span>
 }

@@ -7,3 +7,4 @@
 }
 
 .ships > li { --gap: 0.5rem; margin: 0; overflow-wrap: anywhere }
+.buttons { margin-top: auto; padding-top: 0.25rem }

@@ -48,11 +48,14 @@ view ShipCard(listed: ListedShip, may_change: Bool) {
       <h2><a href="/ships/{@ship.id}">{@ship.name}</a></h2>
       if listed.is_mine { <span class="badge primary">"Your ship"</span> }
     </div>
+    <p class="counts">
+      "Carries {listed.parts.with_noun("part", "parts")} · {listed.lives.with_noun("life", "lives")} reported"
+    </p>
     <p class="crew muted">
       if listed.crew.is_empty() { "No engineers aboard" } else { {locale.list(listed.crew)} }
     </p>
     if may_change {
-      <div class="row">
+      <div class="row buttons">
         <button class="small" aria-label="Rename {@ship.name}" on.click={@is_renaming = true}>
           "Rename"
         </button>

@@ -1,3 +1,4 @@
+h2 { line-height: 2rem }
 .curve { display: grid; gap: 0.375rem; margin: 0 }
 figcaption, .axis { display: flex; justify-content: space-between; align-items: baseline }
 figcaption { color: var(--foreground); font-size: 0.875rem }

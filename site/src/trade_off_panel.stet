@@ -26,14 +26,20 @@ pub view TradeOffPanel(lives: List<Life>, scale: Scale, interval: Interval, on.p
       <Curve measure={measure} trials={@trials} current={@current} scale={scale}/>
     }
     if not @worth_trying.is_empty() {
-      <h3>"The longest interval that prevents"</h3>
+      <h3>"The longest round interval that prevents"</h3>
       <div class="candidates">
         for trial in @worth_trying {
-          <Candidate trial={trial} is_chosen={trial.interval == interval} on.click={on.pick(trial.interval)}/>
+          <Candidate
+            trial={trial}
+            is_chosen={trial.interval == interval}
+            on.click={on.pick(trial.interval)}
+          />
         }
       </div>
     }
-    <small class="muted">"A replay says what would have happened to these lives. It isn't a forecast."</small>
+    <small class="muted">
+      "A replay says what would have happened to these lives. It isn't a forecast."
+    </small>
   </aside>
 }
 
@@ -54,17 +60,26 @@ view Curve(measure: Measure, trials: List<Trial>, current: Trial, scale: Scale) 
   <figure class="curve {measure.name}">
     <figcaption>
       {@title}
-      <small>if measure is :prevented { "out of {@most}" } else { "out of {hours_text(@most)}" }</small>
+      <small>
+        if measure is :prevented { "out of {@most}" } else { "out of {hours_text(@most)}" }
+      </small>
     </figcaption>
     <div class="drawing">
-      <svg viewBox="0 0 100 100" preserveAspectRatio="none" role="img" aria-label="{@title}, by interval">
+      <svg
+        viewBox="0 0 100 100"
+        preserveAspectRatio="none"
+        role="img"
+        aria-label="{@title}, by interval"
+      >
         <polygon points={@line}/>
       </svg>
       <span class="line" style.left="{scale.percent(current.interval)}%">
         <span class="dot" style.bottom="{height(measure, current.result)}%"></span>
       </span>
     </div>
-    <small class="axis"><span>"0"</span><span>"Interval"</span><span>{hours_text(scale.end)}</span></small>
+    <small class="axis">
+      <span>"0"</span><span>"Interval"</span><span>{hours_text(scale.end)}</span>
+    </small>
   </figure>
 }
 

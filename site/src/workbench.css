@@ -1,12 +1,18 @@
-.controls { align-items: center; margin-top: 0.5rem }
+.controls { align-items: center; margin-block: 1.75rem 1.25rem }
 .controls label { display: flex; align-items: center; gap: 0.5rem; margin-right: 0.5rem; font-size: 1.125rem; font-weight: 600 }
 .controls input { width: 6.5rem; font-size: 1.125rem; font-weight: 600; text-align: right }
 
 .figures > div { padding: 0 0 0 0.75rem; border: 0; border-left: 4px solid var(--verdict-color) }
 .figures dd { font-variant-numeric: tabular-nums }
 
-.drawings { display: grid; gap: 2rem 3rem; align-items: start; margin-top: 1rem }
+.drawings { display: grid; gap: 2rem 3rem; align-items: start }
 
 @media (min-width: 62rem) {
   .drawings { grid-template-columns: minmax(0, 1fr) 20rem }
+}
+
+@media (max-width: 40rem) {
+  .controls label { font-size: 1rem }
+  .controls :global(.primary) { width: 100% }
+  .figures dt { font-size: 0.8125rem }
 }

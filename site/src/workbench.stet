@@ -59,7 +59,7 @@ view IntervalField(interval: Interval, on.pick: Interval) {
   }
 
   <label>
-    "Change it every"
+    "Try changing it every"
     <input
       aria-label="Interval in hours"
       inputmode="numeric"
