@@ -35,6 +35,8 @@ Who may see and do what:
 - Hours are whole numbers, up to 300,000. A life may be 0 hours long, and an interval is at least 1.
 - Two reports are the same removal if they have the same ship, part, day, hours and position.
 - A removal may be dated from 1950 up to the latest day that has begun anywhere on Earth.
+- A paste has up to 300 rows, and is saved whole or not at all. Its dates have to be written as 2026-11-30, since 03/04/2026 could be either of two days.
+- A pasted row that the ship has already reported is passed over, and its note isn't updated. If its condition differs, the paste is refused.
 - Reports belong to the ship. An engineer who moves can no longer change them, and their relief can.
 - If a ship is taken off a part, its reports stay in the pool, and it can still correct or withdraw them.
 - No two ships have the same name, and no two parts have the same name and equipment, whatever the case.

@@ -18,6 +18,11 @@ pub data Removal {
   note: Note = "",
 }
 
+// This many fit in one request, even with the longest notes.
+pub const max_at_once = 300
+
+pub type Removals = List<Removal> where 1 <= it.size <= max_at_once
+
 pub fn Removal.life(self) -> Life { Life { hours: @hours, condition: @condition } }
 
 pub type Identity = (time.Date, Int, Text)

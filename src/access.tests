@@ -23,7 +23,7 @@ test "each route keeps users apart" with scenarios {
     :shared("/_calls/ships/list /_calls/ships/one"),
     :shared("/_calls/reports/of_part /_calls/reports/of_ship"),
     :shared("/_calls/intervals/standings /_calls/intervals/standing /_calls/intervals/history"),
-    :shared_input("/_calls/reports/add", "part_id"),
+    :shared_input("/_calls/reports/add /_calls/reports/add_many", "part_id"),
   ])
 }
 
@@ -73,6 +73,7 @@ fn set_up_users(name: Str) -> Customer {
   (engineer, _) = invited(name, aboard: ship_ids[0])
   engineer.send(Server.reports.add(ship_ids[0], part_id, Removal { ..failed(4_100), note: name }))
   engineer.send(Server.reports.add(ship_ids[0], part_id, Removal { ..sound(900), position: name }))
+  _ = engineer.send(Server.reports.add_many(ship_ids[0], part_id, [failed(70), sound(80)]))
   report = copy engineer.send(Server.reports.of_part(part_id))[0].report
   correction = Edit.of(report.removal, Removal { ..report.removal, hours: 4_200 })
   _ = engineer.send(Server.reports.correct(part_id, report.id, correction))

@@ -108,5 +108,25 @@ test "others see a ship's reports arrive, newest first, and get no buttons" {
     fleet.report_from_skua(failed(9_000))
     expect becomes_true(15s, () => column(tab, 3) == ["700 h", "4,100 h"])
     expect tab.count(css("tbody button, .list button")) == 0
+      and not tab.is_visible("Paste a history")
+  })
+}
+
+test "an engineer pastes a history, and is shown what's wrong with it first" {
+  play(() => {
+    fleet = set_up_fleet()
+    fleet.report_from_tern(failed(4_100))
+    tab = fleet.ann.open_tab("/ships/{fleet.tern}")
+    tab.click("Paste a history")
+    tab.type("Rows", "2027-02-10\t4100\tfailed\n2025-06-01\t900\tok")
+    expect tab.is_visible("Row 2: “ok” isn't “failed” or “sound”.")
+      and tab.is_disabled("Add to the pool")
+
+    tab.type("Rows", "2027-02-10\t4100\tfailed\n2025-06-01\t900\tsound\n2026-01-05\t5,000\tfailed")
+    expect tab.is_visible("3 lives, from 900 h to 5,000 h: 2 failed and 1 still sound.")
+    tab.type("Which part", "Pump seal · Ballast pump")
+    tab.click("Add to the pool")
+    expect tab.is_visible("Added 2 lives to the pool. 1 was already there.")
+    expect column(tab, 3) == ["4,100 h", "5,000 h", "900 h"]
   })
 }

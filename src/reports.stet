@@ -3,7 +3,7 @@
 import calls { Edit, Seen }
 import server/backend { Tx, User }
 import server/private_rows { Private }
-import ../share/removal { has_begun_somewhere, Removal }
+import ../share/removal { has_begun_somewhere, Removal, Removals }
 import ./access { FoundReport, Reporter }
 import ./state { State }
 
@@ -53,11 +53,43 @@ export mutation add(
 ) {
   reporter = access.reporter(db, user, ship_id)
   access.check_carries(db, reporter, part_id)
-  id = tx.new_id()
   check_date(removal, tx.now)
   if twin_of(db, reporter, part_id, removal) is not none { fail reported_already() }
-  report = state.Report { removal, author_id: user.id, life_saved_at: tx.now }
-  db.reports.insert((part_id, id), Private(ship_id, report))
+  insert(edit db, edit tx, reporter, part_id, removal)
+}
+
+// Returns how many were new. The rest are passed over, so that a ship can paste its whole history
+// again as that grows. If one of them is refused, none is saved.
+export mutation add_many(
+  user: User,
+  edit db: State,
+  edit tx: Tx,
+  ship_id: Text,
+  part_id: Text,
+  removals: Removals,
+) -> Int {
+  reporter = access.reporter(db, user, ship_id)
+  access.check_carries(db, reporter, part_id)
+  var added = 0
+  for removal in removals {
+    if not has_begun_somewhere(removal.removed_on, tx.now) {
+      fail calls.invalid("{removal.removed_on} hasn't come yet. Report a part once it's out.")
+    }
+
+    if twin_of(db, reporter, part_id, removal) is some(twin_id) {
+      check_agrees(access.own_report(db, user, part_id, twin_id).1.removal, removal)
+    } else {
+      insert(edit db, edit tx, reporter, part_id, removal)
+      added += 1
+    }
+  }
+
+  added
+}
+
+fn insert(edit db: State, edit tx: Tx, reporter: Reporter, part_id: Str, removal: Removal) {
+  report = state.Report { removal, author_id: tx.user_id, life_saved_at: tx.now }
+  db.reports.insert((part_id, tx.new_id()), Private(reporter.ship_id, report))
 }
 
 export mutation correct(
@@ -94,6 +126,14 @@ fn check_date(removal: Removal, now: Moment) {
     fail calls.invalid(
       "That day hasn't come yet. Report a part once it's out.",
       field: "removed_on",
+    )
+  }
+}
+
+fn check_agrees(saved: Removal, pasted: Removal) {
+  if saved.condition != pasted.condition {
+    fail calls.invalid(
+      "The removal on {saved.removed_on} is already reported as {saved.condition.name}. Correct that report, or leave the row out."
     )
   }
 }

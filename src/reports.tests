@@ -1,5 +1,6 @@
 import tasks
 import server/scenarios { anonymous, kill, start, wait }
+import ../share/removal { max_at_once }
 import ./account { joined }
 import ./fleet_fixture { day, failed, Fleet, seal_on, set_up_fleet, sound }
 import ./main { play }
@@ -37,6 +38,8 @@ test "nobody but a ship's own engineers adds, corrects or withdraws its reports"
     for outsider in [copy fleet.bo, copy fleet.sam, invited("cy").0, joined("mal")] {
       adding = Server.reports.add(fleet.tern, fleet.seal, sound(9_000))
       expect outsider.send(adding) fails e and e.kind is :forbidden
+      pasting = Server.reports.add_many(fleet.tern, fleet.seal, [sound(9_000)])
+      expect outsider.send(pasting) fails e and e.kind is :forbidden
       expect outsider.send(correcting(report, sound(4_100))) fails e and e.kind is :forbidden
       expect outsider.send(Server.reports.withdraw(Seen.of(report))) fails e
         and e.kind is :forbidden
@@ -160,5 +163,30 @@ test "a report is saved once, even if the server crashes or its disk fails" {
     kill()
     start([])
     expect fleet.pool().map(it => it.report.removal) == [failed(4_100)]
+  })
+}
+
+test "a history can be pasted again, and is saved whole or not at all" {
+  play(() => {
+    fleet = set_up_fleet()
+    pasting = Server.reports.add_many(fleet.tern, fleet.seal, [failed(4_100), sound(900)])
+    expect fleet.ann.send(pasting) == 2 and fleet.ann.send(pasting) == 0
+
+    early = Removal { ..failed(1), removed_on: day("2027-06-01") }
+    (bad, reason) = each((early, "hasn't come yet"), (sound(4_100), "already reported as failed"))
+    expect fleet.ann.send(Server.reports.add_many(fleet.tern, fleet.seal, [
+      failed(50),
+      bad,
+    ])) fails e and e.message.contains(reason)
+    expect fleet.pool().map(it => it.report.removal) == [failed(4_100), sound(900)]
+  })
+}
+
+test "the largest paste is accepted" {
+  play(() => {
+    fleet = set_up_fleet()
+    (position, note) = ("🔧".repeat(80), "🔧".repeat(500))
+    removals = List.filled_by(max_at_once, hours => Removal { ..failed(hours), position, note })
+    expect fleet.ann.send(Server.reports.add_many(fleet.tern, fleet.seal, removals)) == 300
   })
 }

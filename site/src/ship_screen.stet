@@ -6,6 +6,7 @@ import ../../src/parts { Part }
 import ../../src/reports
 import ../../src/ships
 import ./layout { Shell }
+import ./paste_form { PasteDialog }
 import ./report_form { NewReportDialog }
 import ./reports_table { ReportsTable }
 import ./wording { dotted, hours_text }
@@ -16,6 +17,7 @@ view ShipScreen(id: Text) at "/ships/{id}" in Shell {
   live ship_reports = await Server.reports.of_ship(id)
   live carried = @standings.filter(standing => standing.part.details.ship_ids.has(id))
   var reporting: Part? = none
+  var is_pasting = false
 
   <title>{@listed.ship.name}</title>
   <header>
@@ -29,6 +31,11 @@ view ShipScreen(id: Text) at "/ships/{id}" in Shell {
         }
       </p>
     </hgroup>
+    if @listed.is_mine and not @carried.is_empty() {
+      <button on.click={@is_pasting = true}>
+        <Icon name={icons.clipboard_paste}/>"Paste a history"
+      </button>
+    }
   </header>
   <section>
     <h2>"Parts aboard"</h2>
@@ -49,6 +56,13 @@ view ShipScreen(id: Text) at "/ships/{id}" in Shell {
     <h2>"Reports from this ship"</h2>
     <ReportsTable reports={@ship_reports} scope={:one_ship}/>
   </section>
+  if @is_pasting {
+    <PasteDialog
+      ship_id={id}
+      parts={@carried.map(standing => standing.part)}
+      on.close={@is_pasting = false}
+    />
+  }
   if @reporting is some(part) {
     <NewReportDialog key={part.id} ship_id={id} part={part} on.close={@reporting = none}/>
   }

@@ -1,0 +1,103 @@
+// Reads the removals that an engineer pastes from a spreadsheet. The columns are the date, the
+// hours, the condition, and then optionally the position and a note.
+import csv
+import time
+import unicode
+import ../../share/fleet { Label }
+import ../../share/removal { Identity, max_at_once, Note, Removal, RemovalDate }
+import ../../share/replay { Condition, Hours }
+
+// `problems` has a sentence for each row that can't be used.
+pub data Pasted { removals: List<Removal> = [], problems: List<Text> = [] }
+
+type BadCell { reason: Text }
+
+pub fn read_pasted(text: Str) -> Pasted {
+  rows = split_into_rows(text) catch error {
+    return Pasted { problems: ["That can't be read: {error}"] }
+  }
+
+  var pasted = Pasted {}, first_rows = Map<Identity, Int>()
+  for index, cells in rows {
+    if cells.all(cell => cell.is_blank()) or (index == 0 and is_heading(cells)) { continue }
+    row = index + 1
+    removal = read_row(cells.map(cell => Text(unicode.trim(cell)))) catch bad {
+      pasted.problems.push("Row {row}: {bad.reason}")
+      continue
+    }
+
+    if first_rows.get(removal.identity()) is some(twin) {
+      pasted.problems.push(
+        "Row {row} repeats row {twin}. If both came out, give each its position."
+      )
+    } else {
+      first_rows[removal.identity()] = row
+      pasted.removals.push(removal)
+    }
+  }
+
+  if pasted.removals.size > max_at_once {
+    pasted.problems.push("Paste up to {max_at_once} rows at a time.")
+  }
+
+  pasted
+}
+
+// Blank rows are kept, so that a problem's row number is the spreadsheet's.
+fn split_into_rows(text: Str) -> List<List<Text>> {
+  // A spreadsheet copies with tabs, and its cells may then have commas of their own.
+  separator = if text.has('\t') { '\t' } else { csv.guess_separator(text) }
+
+  // It doesn't quote a cell for a mark of inches.
+  repaired =
+    csv.repair(text, separator, csv.Leniency { quotes: :allow_stray, trim_around_quotes: true })
+  var reader = csv.reader_with_blank_lines(repaired, separator)
+  reader.read_all()
+}
+
+// A first row that has a digit where the date or the hours go is data, even if it's mistyped.
+fn is_heading(cells: [Text]) -> Bool {
+  cells.size >= 3 and cells[..2].all(cell => not cell.bytes.any(byte => byte.is_digit()))
+}
+
+fn read_row(cells: [Text]) -> Removal {
+  [date, hours, condition, ..] = cells
+    else fail BadCell { reason: "it needs a date, the hours, and “failed” or “sound”." }
+  if cells.size > 5 and not cells[5..].all(cell => cell.is_empty()) {
+    fail BadCell { reason: "it has more than five columns." }
+  }
+
+  Removal {
+    removed_on: read_date(date)
+      else fail BadCell { reason: "“{date}” isn't a date such as 2026-11-30." },
+    hours: read_hours(hours)
+      else fail BadCell { reason: "“{hours}” isn't whole hours, up to 300,000." },
+    condition: read_condition(condition)
+      else fail BadCell { reason: "“{condition}” isn't “failed” or “sound”." },
+    position: Label.of(cells.get(3) else "")
+      else fail BadCell { reason: "the position is too long." },
+    note: Note.of(cells.get(4) else "") else fail BadCell { reason: "the note is too long." },
+  }
+}
+
+// Crews come from all over, so 03/04/2026 could be either of two days, and isn't guessed at.
+fn read_date(cell: Str) -> RemovalDate? { RemovalDate.of(try time.Date.parse(cell)) }
+
+// A comma or a space may stand between thousands. "4,5" would be a fraction, and is refused.
+fn read_hours(cell: Str) -> Hours? {
+  digits = match cell.replace(" ", ",").split(',').list() {
+    [whole] => Text(whole)
+    [thousands, rest] if rest.size == 3 and not thousands.is_empty() => "{thousands}{rest}"
+    else => return none
+  }
+
+  Hours.of(try digits.parse_digits(10))
+}
+
+fn read_condition(cell: Str) -> Condition? {
+  match cell.lower_ascii() {
+    "failed" => :failed
+    "sound" | "still sound" => :sound
+    else => none
+  }
+}

@@ -1,0 +1,59 @@
+fn summary(text: Str) -> List<Text> {
+  pasted = read_pasted(text)
+  rows = pasted.removals.map(
+    it => "{it.removed_on}|{it.hours}|{it.condition.name}|{it.position}|{it.note}"
+  )
+  rows + pasted.problems
+}
+
+test "a spreadsheet's rows are read, without its heading or its empty rows" {
+  text = "Date\tHours\tState\r\n2026-01-31\t4,100\tFAILED\tNo. 2\t2\" crack, leaking\r\n\t\t\r\n2026-05-02\t 900 \tStill sound\r\n"
+  expect summary(text)
+    == ["2026-01-31|4100|failed|No. 2|2\" crack, leaking", "2026-05-02|900|sound||"]
+}
+
+test "commas and semicolons separate cells too" {
+  expect summary(each("2026-01-31, 4100, failed", "2026-01-31;4 100;failed"))
+    == ["2026-01-31|4100|failed||"]
+  expect summary(each("", "\n \n")).is_empty()
+}
+
+test "hours that could be misread are refused" {
+  hours = each("4.100", "4,5", "-4", "300001", "", ",100", "4e3", "99999999999999999999")
+  expect summary("2026-01-31\t{hours}\tfailed")
+    == ["Row 1: “{hours}” isn't whole hours, up to 300,000."]
+}
+
+test "each row that can't be used is named, even the first" {
+  text = """
+    03/04/2026\t4100\tfailed
+
+    2026-01-31\t4100\tworn
+    2026-01-31\t4100
+    2026-01-31\t4100\tfailed\tNo. 1
+    2026-01-31\t4100\tsound\tno. 1
+    2026-01-31\t10\tsound\t\t\tlost
+    """
+
+  expect summary(text) == [
+    "2026-01-31|4100|failed|No. 1|",
+    "Row 1: “03/04/2026” isn't a date such as 2026-11-30.",
+    "Row 3: “worn” isn't “failed” or “sound”.",
+    "Row 4: it needs a date, the hours, and “failed” or “sound”.",
+    "Row 6 repeats row 5. If both came out, give each its position.",
+    "Row 7: it has more than five columns.",
+  ]
+}
+
+test "too many rows are refused, and not cut short" {
+  rows = List.filled_by(max_at_once + 1, hours => "2026-01-31\t{hours}\tsound")
+  expect read_pasted(rows.join("\n")).problems == ["Paste up to 300 rows at a time."]
+  expect read_pasted(rows[1..].join("\n")).problems.is_empty()
+}
+
+test "any hours are read back, however they're grouped" (hours: Hours) {
+  written = each("{hours}", Text(hours.with_commas()), hours.with_commas().replace(",", " "))
+  expect summary("2026-01-31\t{written}\tsound") == ["2026-01-31|{hours}|sound||"]
+}
+
+test "no text makes it panic" (text: Text) { _ = read_pasted(text) }
