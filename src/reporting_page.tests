@@ -130,3 +130,17 @@ test "an engineer pastes a history, and is shown what's wrong with it first" {
     expect column(tab, 3) == ["4,100 h", "5,000 h", "900 h"]
   })
 }
+
+test "the reports that a search finds are downloaded, and a note can't run as a formula" {
+  play(() => {
+    fleet = set_up_fleet()
+    fleet.report_from_tern(Removal { ..failed(4_100), position: "No. 2", note: "=1+1" })
+    fleet.report_from_skua(sound(900))
+    tab = fleet.sam.open_tab("/parts/{fleet.seal}")
+    tab.type("Search", "tern")
+    wait(1s)
+    tab.click("Download")
+    expect tab.downloads()[0].text().lines()[1..]
+      == [`"2027-02-10","4100","failed","No. 2","'=1+1","Tern","Pump seal","Ballast pump","ann"`]
+  })
+}

@@ -1,4 +1,5 @@
 // A table of reports, with buttons on those that this person may change.
+import browser
 import calls
 import fields
 import icons { Icon }
@@ -9,6 +10,7 @@ import widgets/dialog
 import ../../share/replay { Condition }
 import ../../src/reports { ListedReport }
 import ./report_form { CorrectionDialog }
+import ./reports_sheet { reports_sheet }
 import ./wording { condition_label, dotted, hours_text }
 
 // What the reports in a table have in common, which therefore needs no column.
@@ -64,6 +66,11 @@ pub view ReportsTable(reports: List<ListedReport>, scope: Scope) {
   // The dialog is kept out of its row, which a new report could push on to another page.
   var correcting_id: Text? = none
 
+  fn download() {
+    sheet = reports_sheet(@table.matching_rows().map(row => row.listed))
+    Files.download(File([sheet], "reports.csv"))
+  }
+
   <DataTable table={@table} label="Reports" empty="Nothing has been reported yet." class="reports">
     view cell(row, field) {
       match field {
@@ -77,6 +84,12 @@ pub view ReportsTable(reports: List<ListedReport>, scope: Scope) {
         }
         else => "{@table.cell_text(row, field)}"
       }
+    }
+    view buttons() {
+      <button disabled={reports.is_empty()} on.click={download()}>
+        <Icon name={icons.download}/>
+        "Download"
+      </button>
     }
   </DataTable>
   if reports.first_where(listed => listed.report.id == @correcting_id) is some(listed) {
