@@ -2,9 +2,9 @@
 
 @palette { color: #14507a; gray: cool }
 
-:root { --radius: 6px }
+:root { --radius: 6px; --navy: #0e2a40 }
 
-.top-bar { --background: #0e2a40; --secondary: #22465f; --accent: #22465f; background: var(--background) }
+.top-bar { --background: var(--navy); --secondary: #22465f; --accent: #22465f; background: var(--background) }
 main > .stats { margin-bottom: 2rem }
 main > .alert { max-width: none }
 

@@ -1,5 +1,5 @@
 // The figures and drawings on a part's screen, against answers that were worked out by hand.
-import test_tabs { BrowserTab, css }
+import test_tabs { BrowserTab, css, open_tab }
 import server/scenarios { becomes_true }
 import ./fleet_fixture { failed, set_up_fleet, set_up_pool }
 import ./main { play }
@@ -128,5 +128,15 @@ test "each ship's lives are replayed by themselves" {
     tab.click("By ship")
     expect tab.texts(css(".ship-replays tbody td"))
       == ["Skua", "3", "1", "1", "1", "0", "3,000 h", "Tern", "4", "1", "1", "0", "2", "1,150 h"]
+  })
+}
+
+test "a visitor can try the example" {
+  play(() => {
+    tab = open_tab("/")
+    tab.click("Try it on an example")
+    expect figures(tab) == ["6 of 8", "13,950 h", "2", "2"]
+    tab.click("Maker's 6,000 h")
+    expect figures(tab) == ["2 of 8", "2,300 h", "6", "3"]
   })
 }

@@ -1,28 +1,34 @@
 // The page. Each screen is a view with an address. Their files are imported here.
 import calls { CallError }
 import site
-import ./layout { Lobby }
+import ./layout { Layout }
 import ./account_screen
+import ./example_screen
 import ./part_screen
 import ./parts_screen
 import ./people_screen
 import ./reset_screens
 import ./ship_screen
 import ./ships_screen
-import ./sign_in { SignInForm, Waiting }
+import ./sign_in { Waiting }
+import ./welcome { Welcome }
 
 const config = site.Config {}
 
 // This takes a screen's place if there's no such address, or if a query that the screen awaits is
 // refused.
-view ErrorPage(error: CallError) at else in Lobby {
+view ErrorPage(error: CallError) at else in Layout {
   // If a session has just ended, the layout is already offering a sign-in.
   if error.kind is :signed_out and not Server.session_ended {
-    <SignInForm/>
-  } else if error.code == "waiting" {
-    <Waiting/>
+    <Welcome/>
   } else {
-    <h1>{error.message}</h1>
-    <a href="/">"Go to the first page"</a>
+    <main class="flow narrow">
+      if error.code == "waiting" {
+        <Waiting/>
+      } else {
+        <h1>{error.message}</h1>
+        <a href="/">"Go to the parts"</a>
+      }
+    </main>
   }
 }

@@ -23,7 +23,7 @@ pub view Layout(children: view()) {
   if Server.session_ended { <title>"Sign in again"</title> }
 }
 
-// Goes around the screens that need no account.
+// Goes around the screens for choosing a password.
 pub view Lobby(children: view()) in Layout { <main class="flow narrow">children()</main> }
 
 // Goes around the screens for someone who is signed in.
@@ -34,7 +34,7 @@ pub view Shell(children: view()) in Layout {
 
   <div class="shell">
     <header class="dark top-bar">
-      <a class="brand" href="/"><Icon name={icons.wrench}/>"Change It Before It Fails"</a>
+      <Brand/>
       <Navigation me={@me}/>
       <div class="row">
         <a href="/account" class="button ghost" aria-label="Your account">
@@ -47,6 +47,10 @@ pub view Shell(children: view()) in Layout {
     </header>
     <main class="flow">children()</main>
   </div>
+}
+
+pub view Brand() {
+  <a class="brand" href="/"><Icon name={icons.wrench}/>"Change It Before It Fails"</a>
 }
 
 type Section = parts | my_ship | ships | people | other

@@ -38,6 +38,7 @@ view PartsScreen() at "/" in Shell {
       if @me.is_superintendent and @fleet.is_empty() {
         <a class="button primary" href="/ships">"Add your ships first"</a>
       }
+      <a href="/example">"See how a replay works"</a>
     </div>
   } else {
     <Totals standings={@standings}/>

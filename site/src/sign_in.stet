@@ -8,7 +8,7 @@ pub view SignInForm() {
   var is_joining = false
 
   <div class="card stack sign-in">
-    <h1>"Welcome"</h1>
+    <h2>"Welcome aboard"</h2>
     if @is_joining {
       <JoinForm/>
     } else {
@@ -81,6 +81,7 @@ pub view Waiting() {
   <div class="card stack sign-in">
     <h1>"Waiting to be let in"</h1>
     <p>"You have an account. Ask your fleet superintendent to sign you on to your ship."</p>
+    <a href="/example">"Meanwhile, try a replay on an example"</a>
     <div class="row">
       <button on.click={Server.sign_out("/")}>"Sign out"</button>
       <a href="/account">"Change your password"</a>
