@@ -93,7 +93,7 @@ test "a newcomer waits until the superintendent signs them on" with scenarios, t
     office.click("Change ann@example.com")
     office.click("Sign on to Tern")
     expect office.texts(css("tbody .badge")) == ["Tern"]
-    expect becomes_true(30s, () => tab.is_visible("Your account"))
+    expect becomes_true(30s, () => tab.is_visible("No parts yet"))
   })
 }
 

@@ -14,7 +14,7 @@ const columns = [
   column("ship", "Ship"),
   column("lives", "Lives"),
   column("result.prevented", "Prevented"),
-  column("result.not_prevented", "Would still have failed"),
+  column("result.not_prevented", "Would still have failed", width: 200),
   column("result.reached", "Reached it sound"),
   column("result.unknown", "Unknown"),
   column("result.hours_thrown_away", "Thrown away"),

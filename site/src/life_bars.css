@@ -82,6 +82,8 @@ input::-moz-range-thumb {
 .legend .used, .legend .thrown-away { width: 1.125rem; height: 0.625rem }
 .legend .ending { margin-inline: 0.375rem }
 
+.roomy .bars li { height: 1.875rem }
+
 .dense { padding-inline: 1rem 1.5rem }
 .dense .bars { height: 36rem }
 .dense .bars li { flex: 1; min-height: 0; height: auto }

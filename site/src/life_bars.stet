@@ -16,6 +16,7 @@ table Order | label: Str {
 // More bars than this are drawn thin, so that they all stay in view. A label then fits only where a
 // ship's bars begin.
 const most_labeled = 45
+const most_roomy = 16
 
 fn in_order(bars: [Bar], order: Order) -> List<Bar> {
   longest_first = bars.sorted_by(bar => -bar.life.hours)
@@ -45,7 +46,12 @@ pub view LifeBars(bars: List<Bar>, scale: Scale, interval: Interval, on.pick: In
         }
       </div>
     </div>
-    <div class="chart" class.dense={bars.size > most_labeled} class.by-ship={@order is :ship}>
+    <div
+      class="chart"
+      class.roomy={bars.size <= most_roomy}
+      class.dense={bars.size > most_labeled}
+      class.by-ship={@order is :ship}
+    >
       <input
         type="range"
         aria-label="Slide the interval"

@@ -74,21 +74,6 @@ view JoinForm() {
   </form>
 }
 
-pub view Waiting() {
-  // The screen that was refused takes this one's place as soon as they're let in.
-  task live { await Server.follow_changes() }
-
-  <div class="card stack sign-in">
-    <h1>"Waiting to be let in"</h1>
-    <p>"You have an account. Ask your fleet superintendent to sign you on to your ship."</p>
-    <a href="/example">"Meanwhile, try a replay on an example"</a>
-    <div class="row">
-      <button on.click={Server.sign_out("/")}>"Sign out"</button>
-      <a href="/account">"Change your password"</a>
-    </div>
-  </div>
-}
-
 // For a session that ends while a screen is open. The same member signs in with no reload.
 pub view SignInAgain() {
   // Escape does nothing, since there's no screen to go back to.
