@@ -1,5 +1,5 @@
 // Joining, signing in, and a user's own account.
-import calls
+import calls { Edit }
 import server/backend { Password, Session, User }
 import ../share/joining { anyone_may_join }
 import ./access
@@ -8,14 +8,24 @@ import ./state { database, State }
 
 pub type UserName = state.UserName
 
-pub data Me { name: Text, is_superintendent: Bool, ship_id: Text? }
+pub data Me { name: UserName, is_superintendent: Bool, ship_id: Text? }
 
 export query me(user: User, db: State) -> Me {
   Me {
-    name: db.name_of(user.id),
+    name: own_name(db, user),
     is_superintendent: access.is_superintendent(user),
     ship_id: access.own_ship(db, user),
   }
+}
+
+export mutation rename(user: User, edit db: State, change: Edit<UserName>) -> UserName {
+  name = change.over(own_name(db, user))
+  db.names.put(user.id, name)
+  name
+}
+
+fn own_name(db: State, user: User) -> UserName {
+  db.names.get(user.id) else panic("every account is given a name as it's made")
 }
 
 // The page calls this twice: the first call mails a code, and the second brings it. Without that, a

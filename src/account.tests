@@ -82,3 +82,13 @@ test "nobody joins without the code that was mailed to their address" with scena
     expect anonymous().send(Server.account.sign_in("bo@example.com", "a-password")) fails _
   })
 }
+
+test "the first superintendent gives their own name" with scenarios, test_tabs {
+  play(() => {
+    sam = superintendent()
+    tab = sam.open_tab("/account")
+    tab.type("Your name, as the fleet sees it", "Sam Lind")
+    tab.click("Save name")
+    expect sam.send(Server.account.me()).name == "Sam Lind"
+  })
+}
