@@ -100,7 +100,9 @@ pub fn reporter(db: State, user: User, ship_id: Str) -> Reporter {
 }
 
 pub fn check_carries(db: State, engineer: Reporter, part_id: Str) {
-  if not db.carries(engineer.ship_id, part_id) {
+  is_carried =
+    db.parts.get(part_id) is some(listed) and listed.details.ship_ids.has(engineer.ship_id)
+  if not is_carried {
     fail calls.invalid("That part isn't listed for your ship. Ask the superintendent to add it.")
   }
 }

@@ -31,7 +31,7 @@ export mutation remove(staff: Staff, edit db: State, seen: Seen<Part>) {
   id = seen.value.id
   details = access.part(db, access.staff_viewer(staff), id).details
   seen.check_unchanged(Part { id, details })
-  if db.is_part_in_use(id) {
+  if db.reports.count_under(id) > 0 or db.publications.count_under(id) > 0 {
     fail calls.invalid("That part has reports or an interval, so it has to stay.")
   }
 

@@ -114,14 +114,6 @@ pub fn State.ship_of(self, user_id: Str) -> Text? {
   (try @postings.get(user_id)).ship_id()
 }
 
-pub fn State.carries(self, ship_id: Str, part_id: Str) -> Bool {
-  @parts.get(part_id) is some(part) and part.details.ship_ids.has(ship_id)
-}
-
-pub fn State.is_part_in_use(self, part_id: Str) -> Bool {
-  @reports.count_under(part_id) > 0 or @publications.count_under(part_id) > 0
-}
-
 pub const database = saved_state.Database<State>.new()
 
 // Users sign in with an email address that they've shown is theirs. Their session is in a cookie.
@@ -166,7 +158,8 @@ pub State is saved_state.Stored {
 
     only_carried_parts = reports.all_changes(before.reports, (key, old_row, new_row) => {
       row = new_row else return true
-      old_row is not none or after.carries(row.owner, key.0)
+      old_row is not none
+        or (parts.get(key.0) is some(part) and part.details.ship_ids.has(row.owner))
     })
 
     kept_carried =
@@ -221,7 +214,7 @@ pub State is saved_state.Stored {
     proved require kept_parts_exist
 
     used_parts_stay = parts.all_changes(before.parts, (id, _, part) => {
-      part is not none or not after.is_part_in_use(id)
+      part is not none or (reports.count_under(id) == 0 and publications.count_under(id) == 0)
     })
 
     kept_used_parts = checks.keeps_rule("a part that's in use isn't removed", used_parts_stay)
