@@ -8,7 +8,8 @@
 main > .stats { margin-bottom: 2rem }
 main > .alert { max-width: none }
 
-.refusal { justify-items: center; padding: 4rem 1rem; text-align: center }
+.refusal p { margin-inline: auto }
+.refusal { padding: 4rem 1rem; text-align: center }
 .row-buttons { display: inline-flex }
 .small-form { max-width: 26rem }
 .field-pair { display: grid; grid-template-columns: repeat(auto-fit, minmax(11rem, 1fr)); gap: 1rem }

@@ -100,7 +100,8 @@ view Plot(bars: List<Bar>, scale: Scale, interval: Interval, on.pick: Interval) 
 view BarRow(bar: Bar, scale: Scale, interval: Interval, starts_ship: Bool) {
   live life = bar.life
   live verdict = @life.verdict(interval)
-  live description = describe(bar, interval)
+  live facts = facts_about(bar)  // by itself, so that it isn't formatted again at each drag
+  live description = "{@facts} {outcome_of(@life, interval)}"
 
   <li
     class={@verdict.name}
@@ -127,12 +128,15 @@ view BarRow(bar: Bar, scale: Scale, interval: Interval, starts_ship: Bool) {
   </li>
 }
 
-fn describe(bar: Bar, interval: Interval) -> Text {
+fn facts_about(bar: Bar) -> Text {
   source = dotted([bar.ship, bar.position, locale.date(bar.removed_on)])
-  ending = "{condition_label(bar.life.condition)} at {hours_text(bar.life.hours)}"
-  lost = bar.life.hours_thrown_away(interval)
+  "{source}. {condition_label(bar.life.condition)} at {hours_text(bar.life.hours)}."
+}
+
+fn outcome_of(life: Life, interval: Interval) -> Text {
+  lost = life.hours_thrown_away(interval)
   cost = if lost > 0 { ", {hours_text(lost)} thrown away" } else { "" }
-  "{source}. {ending}. {verdict_label(bar.life.verdict(interval))}{cost}."
+  "{verdict_label(life.verdict(interval))}{cost}."
 }
 
 view Legend() {

@@ -31,7 +31,7 @@ h3 { margin: 0.25rem 0 0; font-size: 0.875rem }
 
 .candidates button {
   display: grid;
-  grid-template-columns: 4.25rem auto 1fr;
+  grid-template-columns: minmax(4.25rem, max-content) max-content 1fr;
   gap: 0.5rem;
   align-items: baseline;
   padding: 0.375rem 0.625rem;
