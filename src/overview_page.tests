@@ -48,6 +48,8 @@ test "a ship's screen has the intervals of just the parts that it carries" {
     tab = fleet.bo.open_tab("/ships/{fleet.skua}")
     expect tab.texts(css(".carried a")) == ["Anode", "Belt", "Pump seal", "Valve"]
     expect tab.texts(css(".carried strong")) == ["Change every 4,000 h", "Change every 12,000 h"]
+    expect tab.texts(css(".interval small"))[1..3]
+      == ["The maker says 8,000 h", "Published Mar 1, 2027"]
     tab.visit("/ships/{fleet.tern}")
     expect tab.texts(css(".carried a")) == ["Pump seal"]
   })

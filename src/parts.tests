@@ -1,10 +1,10 @@
 import test_tabs { css }
 import server/scenarios
 import ./account { superintendent }
-import ./fleet_fixture { seal_on, set_up_fleet }
+import ./fleet_fixture { failed, seal_on, set_up_fleet }
 import ./main { play }
 import ./ships { Ship }
-import ./intervals
+import ./intervals { publish_seal }
 
 with scenarios
 
@@ -82,5 +82,14 @@ test "an engineer isn't offered changes to a part, and can't make them" with tes
     expect fleet.ann.send(Server.parts.update(part.id, Edit.of(part.details, other))) fails e
       and e.kind is :forbidden
     expect fleet.ann.send(Server.parts.remove(Seen.of(part))) fails e and e.kind is :forbidden
+  })
+}
+
+test "removing a part isn't offered once it has a report or an interval" with test_tabs {
+  play(() => {
+    fleet = set_up_fleet()
+    if each(true, false) { fleet.report_from_tern(failed(10)) } else { publish_seal(fleet, 4_000) }
+    tab = fleet.sam.open_tab("/parts/{fleet.seal}")
+    expect tab.is_visible("Edit part") and not tab.is_visible("Remove part")
   })
 }

@@ -90,9 +90,10 @@ test "a newcomer waits until the superintendent signs them on" with scenarios, t
 
     office = sam.open_tab("/people")
     expect office.texts(css("tbody .badge")) == ["Waiting"]
+    expect office.has_text(css(".alert"), "1 person is waiting")
     office.click("Change ann@example.com")
     office.click("Sign on to Tern")
-    expect office.texts(css("tbody .badge")) == ["Tern"]
+    expect office.texts(css("tbody .badge")) == ["Tern"] and office.count(css(".alert")) == 0
     expect becomes_true(30s, () => tab.is_visible("No parts yet"))
   })
 }

@@ -76,6 +76,7 @@ test "someone else's interval doesn't take the place of the one in the dialog" {
     tab = fleet.sam.open_tab("/parts/{fleet.seal}")
     tab.click("Publish 8,000 h")
     expect tab.is_visible("No part has been seen to survive this long.")
+    publish_seal(fleet, 3_000)
     publish_seal(fleet, 2_000)
     wait(10s)
     tab.click("Publish")

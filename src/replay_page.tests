@@ -1,8 +1,11 @@
 // The figures and drawings on a part's screen, against answers that were worked out by hand.
+import calls { Edit }
 import test_tabs { BrowserTab, css, open_tab }
 import server/scenarios { becomes_true }
-import ./fleet_fixture { failed, set_up_fleet, set_up_pool }
+import ../share/fleet { PartDetails }
+import ./fleet_fixture { failed, seal_on, set_up_fleet, set_up_pool }
 import ./main { play }
+import ./parts
 
 with scenarios, test_tabs
 
@@ -69,6 +72,7 @@ test "the bars can be ordered by ship or by date" {
     tab = fleet.ann.open_tab("/parts/{fleet.seal}")
     tab.click("Order by ship")
     expect hours_of(tab) == ["7,000", "4,100", "4,000", "5,200", "4,000", "2,900", "1,500"]
+    expect tab.texts(css(".starts-ship .ship")) == ["Skua", "Tern"]
     tab.click("Order by date")
     expect hours_of(tab)[..3] == ["7,000", "4,000", "4,100"]
   })
@@ -138,5 +142,15 @@ test "a visitor can try the example" {
     expect figures(tab) == ["6 of 8", "13,950 h", "2", "2"]
     tab.click("Maker's 6,000 h")
     expect figures(tab) == ["2 of 8", "2,300 h", "6", "3"]
+  })
+}
+
+test "with no interval from the fleet or the maker, the replay opens at the middle life" {
+  play(() => {
+    fleet = set_up_pool()
+    seal = seal_on([fleet.tern, fleet.skua])
+    change = Edit.of(seal, PartDetails { ..seal, makers_interval: none })
+    _ = fleet.sam.send(Server.parts.update(fleet.seal, change))
+    expect fleet.sam.open_tab("/parts/{fleet.seal}").value("Interval in hours") == "4000"
   })
 }
