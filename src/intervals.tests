@@ -92,10 +92,10 @@ test "nothing is published on figures that have changed, or were made up" {
 
 test "two superintendents publish at once, and only one is heard" {
   play(() => {
+    fleet = set_up_fleet()
+    both = [copy fleet.sam, invited("sue", :superintendent).0]
+    calls = [publishing(fleet.sam, fleet.seal, 3_000), publishing(fleet.sam, fleet.seal, 5_000)]
     simulate(only: [], () => {
-      fleet = set_up_fleet()
-      both = [copy fleet.sam, invited("sue", :superintendent).0]
-      calls = [publishing(fleet.sam, fleet.seal, 3_000), publishing(fleet.sam, fleet.seal, 5_000)]
       replies = tasks.map_index(2, i => both[i].post_call(calls[i]))
       expect replies.count(reply => reply.status() == 200) == 1
       expect in_force(fleet).published.interval

@@ -86,14 +86,14 @@ test "a report that has been corrected isn't overwritten or withdrawn from an ol
 
 test "three shipmates report one removal at once, and it's counted once" {
   play(() => {
+    fleet = set_up_fleet()
+    crew = [
+      copy fleet.ann,
+      invited("cy", aboard: fleet.tern).0,
+      invited("di", aboard: fleet.tern).0,
+    ]
+    adding = Server.reports.add(fleet.tern, fleet.seal, failed(4_100))
     simulate(only: [], () => {
-      fleet = set_up_fleet()
-      crew = [
-        copy fleet.ann,
-        invited("cy", aboard: fleet.tern).0,
-        invited("di", aboard: fleet.tern).0,
-      ]
-      adding = Server.reports.add(fleet.tern, fleet.seal, failed(4_100))
       replies = tasks.map_index(crew.size, i => crew[i].post_call(adding))
       expect replies.count(reply => reply.contains("already reported")) == 2
       expect fleet.pool().size == 1
