@@ -23,7 +23,11 @@ pub const max_at_once = 300
 
 pub type Removals = List<Removal> where 1 <= it.size <= max_at_once
 
-pub fn Removal.life(self) -> Life { Life { hours: @hours, condition: @condition } }
+pub fn Removal.life(self) -> Life {
+  claim result.hours == @hours and result.condition == @condition
+
+  Life { hours: @hours, condition: @condition }
+}
 
 pub type Identity = (time.Date, Int, Text)
 

@@ -32,9 +32,17 @@ pub fn Life.verdict(self, interval: Interval) -> Verdict {
 }
 
 // The hours that it's known to have run well, but wouldn't have been allowed to.
-pub fn Life.hours_thrown_away(self, interval: Interval) -> Hours { max(0, @hours - interval) }
+pub fn Life.hours_thrown_away(self, interval: Interval) -> Hours {
+  claim result == if @hours > interval { @hours - interval } else { 0 }
 
-pub fn Life.hours_used(self, interval: Interval) -> Hours { min(@hours, interval) }
+  max(0, @hours - interval)
+}
+
+pub fn Life.hours_used(self, interval: Interval) -> Hours {
+  claim result + @hours_thrown_away(interval) == @hours
+
+  min(@hours, interval)
+}
 
 pub data Replay {
   prevented: Int = 0,
@@ -88,6 +96,15 @@ pub fn replay(lives: [Life], interval: Interval) -> Replay {
   }
 
   total
+}
+
+// The screens read a replay through these helpers, so each is tied to the lives themselves.
+pub proof fn totals_describe_the_lives(lives: [Life], interval: Interval, verdict: Verdict) {
+  claim replay(lives, interval).lives() == lives.size
+  claim replay(lives, interval).failures() == lives.count(life => life.condition is :failed)
+  claim replay(lives, interval).hours_run() == lives.sum(life => Int(life.hours))
+  claim replay(lives, interval).count_of(verdict)
+    == lives.count(life => life.verdict(interval) == verdict)
 }
 
 // Waiting longer never seems to prevent more, to waste more, or to leave less in doubt.

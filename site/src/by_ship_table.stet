@@ -20,9 +20,30 @@ const columns = [
   column("result.hours_thrown_away", "Thrown away"),
 ]
 
+spec fn lives_on(bars: [Bar], ship: Str) -> List<Life> {
+  bars.filter(bar => bar.ship == ship).map(bar => bar.life)
+}
+
 fn rows_for(bars: [Bar], interval: Interval) -> List<ShipRow> {
+  // Each ship has one row, which replays all of its lives and no other ship's.
+  claim every row in result {
+    row.lives == lives_on(bars, row.ship).size
+      and row.result == replay(lives_on(bars, row.ship), interval)
+  }
+
+  claim every bar in bars {
+    any row in result { row.ship == bar.ship }
+  }
+
+  claim result.all_distinct(row => row.ship)
+
   var by_ship = Map<Text, List<Life>>()
-  for bar in bars { by_ship.get_or_insert(bar.ship, []).push(bar.life) }
+  for done, bar in bars {
+    invariant every ship: Text { (by_ship.get(ship) else []) == lives_on(bars[..done], ship) }
+
+    by_ship.get_or_insert(bar.ship, []).push(bar.life)
+  }
+
   by_ship.map((ship, lives) => ShipRow { ship, lives: lives.size, result: replay(lives, interval) })
 }
 

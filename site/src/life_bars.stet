@@ -19,6 +19,8 @@ const most_labeled = 45
 const most_roomy = 16
 
 fn in_order(bars: [Bar], order: Order) -> List<Bar> {
+  claim is_permutation(result, bars)  // Every life has just one bar, in any order.
+
   longest_first = bars.sorted_by(bar => -bar.life.hours)
   match order {
     :hours => longest_first

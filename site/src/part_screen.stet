@@ -93,6 +93,10 @@ view Records(pool: List<ListedReport>, history: List<Published>, interval: Inter
 }
 
 fn bar_for(listed: ListedReport) -> Bar {
+  claim result.life.hours == listed.report.removal.hours
+  claim result.life.condition == listed.report.removal.condition
+  claim result.ship == listed.ship
+
   removal = listed.report.removal
   Bar {
     id: listed.report.id,
