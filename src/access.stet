@@ -3,6 +3,7 @@
 import calls
 import server/backend { Staff, User }
 import server/private_rows { Private }
+import ./meaning
 import ./roles
 import ./state { Part, Publication, Report, ReportKey, Ship, State }
 
@@ -70,7 +71,14 @@ pub fn open_report(_viewer: Viewer, key: ReportKey, stored: Private<Report>) -> 
 }
 
 pub fn reports_of_part(db: State, viewer: Viewer, part_id: Str) -> List<FoundReport> {
-  db.reports.all().under(part_id).map(row => open_report(viewer, row.key(), row.value()))
+  claim result == meaning.pool(db, part_id).map(((key, stored)) => FoundReport {
+    part_id: key.0,
+    id: key.1,
+    ship_id: stored.owner,
+    report: meaning.opened(stored),
+  })
+
+  db.rows_of_part(part_id).map(((key, stored)) => open_report(viewer, key, stored))
 }
 
 pub fn reports_of_ship(db: State, viewer: Viewer, ship_id: Str) -> List<FoundReport> {

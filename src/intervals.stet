@@ -4,6 +4,7 @@ import server/backend { Staff, Tx, User }
 import ../share/removal { Note }
 import ../share/replay { Interval, Replay, replay }
 import ./access { Viewer }
+import ./meaning
 import ./parts { Part }
 import ./state { Publication, State }
 
@@ -26,12 +27,27 @@ pub data InForce { published: Published, result: Replay, missed_since: Int }
 
 pub data Standing { part: Part, lives: Int, failures: Int, in_force: InForce? }
 
+spec fn Standing.is_true_of(self, db: State) -> Bool {
+  lives = meaning.lives(db, @part.id)
+  @lives == lives.size
+    and @failures == lives.count(life => life.condition is :failed)
+    and if @in_force is some(in_force) {
+      in_force.result == replay(lives, in_force.published.interval)
+    }
+}
+
 export query standings(user: User, db: State) -> List<Standing> {
+  claim if succeeds {
+    every standing in result { standing.is_true_of(db) }
+  }
+
   viewer = access.viewer(db, user)
   access.parts(db, viewer).map(((id, _)) => standing_of(db, viewer, id))
 }
 
 export query standing(user: User, db: State, part_id: Text) -> Standing {
+  claim if succeeds { result.part.id == part_id and result.is_true_of(db) }
+
   standing_of(db, access.viewer(db, user), part_id)
 }
 
@@ -78,6 +94,8 @@ fn history_of(db: State, viewer: Viewer, part_id: Str) -> List<Published> {
 }
 
 fn standing_of(db: State, viewer: Viewer, part_id: Str) -> Standing {
+  claim if succeeds { result.part.id == part_id and result.is_true_of(db) }
+
   pool = access.reports_of_part(db, viewer, part_id).map(found => found.report)
   Standing {
     part: Part { id: part_id, details: access.part(db, viewer, part_id).details },

@@ -5,6 +5,7 @@ import server/backend { Tx, User }
 import server/private_rows { Private }
 import ../share/removal { has_begun_somewhere, Removal, Removals }
 import ./access { FoundReport, Reporter }
+import ./meaning
 import ./state { State }
 
 pub data Report { key id: Text, part_id: Text, removal: Removal }
@@ -20,6 +21,15 @@ pub data ListedReport {
 }
 
 export query of_part(user: User, db: State, part_id: Text) -> List<ListedReport> {
+  // The page replays what this sends, so it's every one of the part's reports, once, and no other.
+  claim if succeeds {
+    result.map(listed => listed.report) == meaning.pool(db, part_id).map(((key, stored)) => Report {
+      id: key.1,
+      part_id,
+      removal: meaning.opened(stored).removal,
+    })
+  }
+
   access.reports_of_part(db, access.viewer(db, user), part_id).map(found => listed(db, user, found))
 }
 

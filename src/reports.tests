@@ -1,5 +1,6 @@
 import tasks
 import server/scenarios { anonymous, kill, start, wait }
+import ../share/fleet { PartDetails }
 import ../share/removal { max_at_once }
 import ./account { joined }
 import ./fleet_fixture { day, failed, Fleet, seal_on, set_up_fleet, sound }
@@ -26,6 +27,20 @@ test "ships pool their reports, and each ship's list has only its own" {
     expect pool.map(it => "{it.ship} {it.author} {it.report.removal.hours} {it.may_change}")
       == ["Tern ann 4100 false", "Skua bo 6000 true"]
     expect fleet.bo.send(Server.reports.of_ship(fleet.tern)) == pool[..1]
+  })
+}
+
+test "a part's pool has none of another part's lives" {
+  play(() => {
+    fleet = set_up_fleet()
+    liner = fleet.sam.send(Server.parts.add(PartDetails { ..seal_on([fleet.tern]), name: "Liner" }))
+    fleet.report_from_tern(failed(4_100))
+    fleet.ann.send(Server.reports.add(fleet.tern, liner, failed(4_100)))
+    fleet.ann.send(Server.reports.add(fleet.tern, liner, sound(900)))
+    expect fleet.pool().map(it => it.report.removal) == [failed(4_100)]
+    standings = fleet.bo.send(Server.intervals.standings())
+    expect standings.map(it => "{it.part.details.name}: {it.failures} of {it.lives}")
+      == ["Liner: 1 of 2", "Pump seal: 1 of 1"]
   })
 }
 

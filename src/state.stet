@@ -9,6 +9,7 @@ import server/store
 import ../share/fleet { Name, PartDetails }
 import ../share/removal { has_begun_somewhere, Note, Removal }
 import ../share/replay { Interval, Replay }
+import ./meaning
 import ./roles { Role }
 
 pub type UserName = Text
@@ -112,6 +113,38 @@ pub fn State.ship_of(self, user_id: Str) -> Text? {
   claim if @postings.get(user_id) is some(:aboard(id)) { result == id } else { result is none }
 
   (try @postings.get(user_id)).ship_id()
+}
+
+pub fn State.rows_of_part(self, part_id: Str) -> List<(ReportKey, Private<Report>)> {
+  // The rules and the queries both call this, so only this claim would notice a mistake in it.
+  claim identical(result, meaning.pool(self, part_id))
+
+  rows = @reports.all().under(part_id).to_list()
+
+  // Both lists are in the order of their keys, and each has all of the other's rows.
+  spec pool = meaning.pool(self, part_id)
+  prove every i in 1..rows.size { rows[i - 1].0 < rows[i].0 }
+  prove rows.strictly_sorted((a, b) => a.0 < b.0)
+  prove @reports.entries().strictly_sorted((a, b) => a.0 < b.0)
+  prove pool.strictly_sorted((a, b) => a.0 < b.0)
+  prove every row in rows {
+    row.0.0 == part_id and identical(@reports.row(row.0), some(row.1))
+  }
+
+  prove every row in pool {
+    row.0.0 == part_id and identical(@reports.row(row.0), some(row.1))
+  }
+
+  prove every row in rows {
+    any other in pool { identical(row, other) }
+  }
+
+  prove every row in pool {
+    any other in rows { identical(row, other) }
+  }
+
+  proof same_members_sorted(rows, pool, (a, b) => a.0 < b.0)
+  rows
 }
 
 pub const database = saved_state.Database<State>.new()
