@@ -63,6 +63,19 @@ export mutation publish(
   seen: Seen<Proposal>,
   reason: Note,
 ) {
+  // It's published exactly when the figures and the earlier intervals are still what they saw.
+  spec shown = seen.value
+  claim succeeds
+    == ((old db).parts.has(shown.part_id)
+      and shown.result == replay(meaning.lives(old db, shown.part_id), shown.interval)
+      and shown.earlier_editions == (old db).publications.count_under(shown.part_id))
+
+  claim if succeeds {
+    db.publications.row((shown.part_id, shown.earlier_editions + 1)) is some(saved)
+      and saved.interval == shown.interval
+      and saved.result == shown.result
+  }
+
   Proposal { part_id, interval, .. } = seen.value
   viewer = access.staff_viewer(staff)
   _ = access.part(db, viewer, part_id)

@@ -8,7 +8,7 @@ import server/saved_state
 import server/store
 import ../share/fleet { Name, PartDetails }
 import ../share/removal { has_begun_somewhere, Note, Removal }
-import ../share/replay { Interval, Replay }
+import ../share/replay { Interval, Life, Replay, replay }
 import ./meaning
 import ./roles { Role }
 
@@ -147,6 +147,16 @@ pub fn State.rows_of_part(self, part_id: Str) -> List<(ReportKey, Private<Report
   rows
 }
 
+// This looks inside the reports without a Viewer, so main.stet lets only the rules call it.
+fn State.lives_of(self, part_id: Str) -> List<Life> {
+  claim result == meaning.lives(self, part_id)
+
+  @rows_of_part(part_id).map(((_, stored)) => {
+    report = stored.read(private_rows.read_as(stored.owner)) else panic("that's its owner")
+    report.removal.life()
+  })
+}
+
 pub const database = saved_state.Database<State>.new()
 
 // Users sign in with an email address that they've shown is theirs. Their session is in a cookie.
@@ -217,6 +227,21 @@ pub State is saved_state.Stored {
     history_is_fixed = publications.all_old_rows(before.publications, _ => false)
     kept_history = tx.keeps_rule("a published interval is never changed", history_is_fixed)
     proved require kept_history
+
+    figures_are_true = publications.all_changes(before.publications, (key, _, publication) => {
+      added = publication else return true
+      added.result == replay(after.lives_of(key.0), added.interval)
+    })
+
+    kept_figures = tx.keeps_rule("an interval has its part's true figures", figures_are_true)
+    proved require kept_figures
+
+    takes_next_edition = publications.all_changes(before.publications, (key, _, _) => {
+      key.1 == before.publications.count_under(key.0) + 1
+    })
+
+    kept_editions = tx.keeps_rule("an interval takes its part's next edition", takes_next_edition)
+    proved require kept_editions
   }
 
   // A release also tests these on the rows that it starts with.

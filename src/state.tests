@@ -23,14 +23,8 @@ fn sample_state() -> State {
   sample
 }
 
-fn published_by(publisher_id: Str, interval: Interval) -> Publication {
-  Publication {
-    interval,
-    reason: "",
-    publisher_id,
-    published_at: Moment.epoch(),
-    result: Replay {},
-  }
+fn published_by(publisher_id: Str, interval: Interval, result: Replay = Replay {}) -> Publication {
+  Publication { interval, reason: "", publisher_id, published_at: Moment.epoch(), result }
 }
 
 fn report_from(ship_id: Str, hours: Int, removed_on: time.Date = today) -> Private<Report> {
@@ -46,13 +40,17 @@ fn part_on(name: Name, ship_id: Str) -> Part {
 }
 
 // Sam is the superintendent, and everyone else is an engineer.
-fn is_allowed(user_id: Str, make_edit: fn(edit State)) -> Bool {
+fn rule_broken_by(user_id: Str, make_edit: fn(edit State)) -> Text? {
   role: Role = if user_id == "sam" { :superintendent } else { :engineer }
   before = sample_state()
   var after = copy before, tx = saved_state.fake_tx(user_id, Moment.epoch(), role.rank())
   make_edit(edit after)
   saved_state.run_rules(before, after, edit tx)
-  tx.broken_rule is none
+  tx.broken_rule.map(broken => "{broken.text()}")
+}
+
+fn is_allowed(user_id: Str, make_edit: fn(edit State)) -> Bool {
+  rule_broken_by(user_id, make_edit) is none
 }
 
 test "only a superintendent sets someone else's name" {
@@ -133,8 +131,36 @@ test "only a superintendent publishes, in their own name" {
 }
 
 test "a published interval is never changed, and has a part" {
-  expect not is_allowed("sam", db => db.publications.put(("belt", 1), published_by("sam", 3_000)))
+  expect rule_broken_by("sam", db => db.publications.put(("belt", 1), published_by("sam", 3_000)))
+    == "a published interval is never changed"
   expect not is_allowed("sam", db => db.publications.remove(("belt", 1)))
   expect not is_allowed("sam", db => db.parts.remove("belt"))
   expect not is_allowed("sam", db => db.publications.put(("gone", 1), published_by("sam", 3_000)))
+}
+
+// The seal has failed twice, each time at 100 hours.
+const seal_at_60 = Replay { prevented: 2, hours_used: 120, hours_thrown_away: 80 }
+
+test "an interval is published with the replay of all its part's reports, and no others" {
+  expect is_allowed(
+    "sam",
+    db => db.publications.put(("seal", 1), published_by("sam", 60, result: seal_at_60)),
+  )
+
+  one_left_out = Replay { prevented: 1, hours_used: 60, hours_thrown_away: 40 }
+  (part_id, interval, result) = each(
+    ("seal", 60, one_left_out),
+    ("seal", 60, Replay {}),
+    ("seal", 61, seal_at_60),
+    ("liner", 60, seal_at_60),
+  )
+  publication = published_by("sam", interval, result: result)
+  expect rule_broken_by("sam", db => db.publications.put((part_id, 1), publication))
+    == "an interval has its part's true figures"
+}
+
+test "an interval takes its own part's next edition" {
+  key = each(("belt", 0), ("belt", 3), ("liner", 2), ("liner", -1))
+  expect rule_broken_by("sam", db => db.publications.put(key, published_by("sam", 3_000)))
+    == "an interval takes its part's next edition"
 }
