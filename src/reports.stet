@@ -150,6 +150,13 @@ fn check_agrees(saved: Removal, pasted: Removal) {
 
 // The id of the ship's report of the same removal, if there is one.
 fn twin_of(db: State, reporter: Reporter, part_id: Str, removal: Removal) -> Text? {
+  // Nothing is refused or passed over as a repeat unless the ship really has reported it.
+  claim if result is some(id) {
+    db.reports.row((part_id, id)) is some(stored)
+      and stored.owner == reporter.ship_id
+      and meaning.are_same_removal(meaning.opened(stored).removal, removal)
+  }
+
   key = state.removal_key(part_id, reporter.ship_id, removal)
   ((_, id), _) = try db.reports.find(it => it.removal, key)
   id

@@ -70,6 +70,11 @@ pub data ReportIndexes { ship: store.Index<Text>, removal: store.Index<RemovalKe
 
 pub ReportIndexes is store.Indexes<ReportKey, Private<Report>> {
   fn add_keys(edit self, key: ReportKey, stored: Private<Report>) {
+    // The rules count a ship's reports by the first index, and the store refuses a twin by the
+    // second.
+    claim @ship.has(stored.owner)
+    claim @removal.has(removal_key(key.0, stored.owner, meaning.opened(stored).removal))
+
     @ship.add(stored.owner)
     @removal.add_unique(removal_key(key.0, stored.owner, stored.read_for_index(@removal).removal))
   }
@@ -78,6 +83,24 @@ pub ReportIndexes is store.Indexes<ReportKey, Private<Report>> {
 pub fn removal_key(part_id: Str, ship_id: Str, removal: Removal) -> RemovalKey {
   (day, hours, position) = removal.identity()
   (part_id, ship_id, day, hours, position)
+}
+
+// The index and the mutations share that key, so only this claim would notice a mistake in it. If
+// the key were finer, a removal could count twice, and if it were coarser, one could be turned
+// away.
+pub proof fn only_twins_share_a_key(
+  part_id: Str,
+  ship_id: Str,
+  removal: Removal,
+  other_part_id: Str,
+  other_ship_id: Str,
+  other: Removal,
+) {
+  are_twins = part_id == other_part_id
+    and ship_id == other_ship_id
+    and meaning.are_same_removal(removal, other)
+  claim are_twins
+    == (removal_key(part_id, ship_id, removal) == removal_key(other_part_id, other_ship_id, other))
 }
 
 // `result` is the replay that the interval was published on.

@@ -28,7 +28,10 @@ fn published_by(publisher_id: Str, interval: Interval, result: Replay = Replay {
 }
 
 fn report_from(ship_id: Str, hours: Int, removed_on: time.Date = today) -> Private<Report> {
-  removal = Removal { hours, condition: :failed, removed_on }
+  saved_by(ship_id, Removal { hours, condition: :failed, removed_on })
+}
+
+fn saved_by(ship_id: Str, removal: Removal) -> Private<Report> {
   Private(ship_id, Report { removal, author_id: "ann", life_saved_at: Moment.epoch() })
 }
 
@@ -117,6 +120,23 @@ test "a ship reports only the parts that it carries" {
 test "no removal is dated in the future" {
   early = report_from("tern", 100, removed_on: today.plus_days(1) else never)
   expect not is_allowed("ann", db => db.reports.put(("seal", each("1", "3")), early))
+}
+
+// The store refuses a change that ends with such a conflict, whichever mutation made it.
+test "the saved rows can't have a removal twice, even with another condition or note" {
+  reports = sample_state().reports
+  first = Removal { hours: 100, condition: :failed, removed_on: today }
+  twin = each(first, Removal { ..first, condition: :sound, note: "Worn", position: " " })
+  expect reports.has_conflict(("seal", "3"), saved_by("tern", twin))
+
+  (part_id, ship_id, other) = each(
+    ("belt", "tern", first),
+    ("seal", "gull", first),
+    ("seal", "tern", Removal { ..first, hours: 101 }),
+    ("seal", "tern", Removal { ..first, removed_on: today.plus_days(-1) else never }),
+    ("seal", "tern", Removal { ..first, position: "No. 2" }),
+  )
+  expect not reports.has_conflict((part_id, "3"), saved_by(ship_id, other))
 }
 
 test "no report is lost with its ship or its part" {
