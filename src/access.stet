@@ -60,6 +60,12 @@ pub fn publications(db: State, _viewer: Viewer, part_id: Str) -> List<(Int, Publ
   db.publications.all().under(part_id).reversed().map(row => (row.key().1, row.value()))
 }
 
+// The interval that's in force, with its edition.
+pub fn latest_publication(db: State, _viewer: Viewer, part_id: Str) -> (Int, Publication)? {
+  edition = db.publications.count_under(part_id)
+  (edition, try db.publications.get((part_id, edition)))
+}
+
 // ## Reading reports
 // The point of the pool is that everyone who has been let in reads every ship's reports.
 

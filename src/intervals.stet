@@ -53,7 +53,8 @@ export query standing(user: User, db: State, part_id: Text) -> Standing {
 
 // The newest is first.
 export query history(user: User, db: State, part_id: Text) -> List<Published> {
-  history_of(db, access.viewer(db, user), part_id)
+  publications = access.publications(db, access.viewer(db, user), part_id)
+  publications.map(((edition, saved)) => Published(db, edition, saved))
 }
 
 export mutation publish(
@@ -90,42 +91,46 @@ export mutation publish(
     publisher_id: tx.user_id,
     published_at: tx.now,
     result,
+    goes_by_clock: false,
   }
 
   db.publications.insert((part_id, earlier_editions + 1), publication)
 }
 
-fn history_of(db: State, viewer: Viewer, part_id: Str) -> List<Published> {
-  access.publications(db, viewer, part_id).map(((edition, saved)) => Published {
+fn Published.new(db: State, edition: Int, saved: Publication) -> Published {
+  Published {
     edition,
     interval: saved.interval,
     reason: saved.reason,
     publisher: db.name_of(saved.publisher_id),
     published_at: saved.published_at,
     result: saved.result,
-  })
+  }
 }
 
 fn standing_of(db: State, viewer: Viewer, part_id: Str) -> Standing {
   claim if succeeds { result.part.id == part_id and result.is_true_of(db) }
 
   pool = access.reports_of_part(db, viewer, part_id).map(found => found.report)
+  latest = access.latest_publication(db, viewer, part_id)
   Standing {
     part: Part { id: part_id, details: access.part(db, viewer, part_id).details },
     lives: pool.size,
     failures: pool.count(report => report.removal.condition is :failed),
-    in_force: history_of(db, viewer, part_id).first().map(latest => InForce(latest, pool)),
+    in_force: latest.map(((edition, saved)) => InForce(db, edition, saved, pool)),
   }
 }
 
-fn InForce.new(published: Published, pool: [state.Report]) -> InForce {
-  news = pool.filter(report => report.life_saved_at >= published.published_at)
+fn InForce.new(db: State, edition: Int, saved: Publication, pool: [state.Report]) -> InForce {
+  // A clock can stand still or be set back, so editions say which came first.
+  news = pool.filter(report => {
+    report.editions_before >= edition
+      or (saved.goes_by_clock and report.life_saved_at >= saved.published_at)
+  })
+
   InForce {
-    published,
-    result: replay(pool.map(report => report.removal.life()), published.interval),
-    missed_since: replay(
-      news.map(report => report.removal.life()),
-      published.interval,
-    ).not_prevented,
+    published: Published(db, edition, saved),
+    result: replay(pool.map(report => report.removal.life()), saved.interval),
+    missed_since: replay(news.map(report => report.removal.life()), saved.interval).not_prevented,
   }
 }

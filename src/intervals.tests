@@ -1,6 +1,6 @@
 import calls { Edit, ExportCall }
 import tasks
-import server/scenarios { anonymous, kill, start, TestClient }
+import server/scenarios { anonymous, kill, move_clock, start, TestClient }
 import ../share/removal { Removal }
 import ./account { joined }
 import ./fleet_fixture { failed, Fleet, set_up_fleet, set_up_pool, sound }
@@ -119,6 +119,50 @@ test "an interval is flagged by new breakdowns that it doesn't prevent, until it
     publish_seal(fleet, 4_000)
     expect in_force(fleet).missed_since == 0
   })
+}
+
+// The store's time stands still through a step back of up to a minute, so the report and the
+// publication then have the same moment. It follows a longer step.
+test "a breakdown that's reported after the clock is set back still flags the interval" {
+  play(() => {
+    fleet = set_up_pool()
+    publish_seal(fleet, 4_000)
+    move_clock(each(-30s, -2h))
+    fleet.report_from_skua(failed(300))
+    correct(fleet, 5_200, removal => { removal.hours = 520 })
+    expect in_force(fleet).missed_since == 2
+  })
+}
+
+test "an interval that's published after the clock is set back isn't flagged by what it knew of" {
+  play(() => {
+    fleet = set_up_pool()
+    publish_seal(fleet, 4_000)
+    fleet.report_from_skua(failed(300))
+    move_clock(each(-30s, -2h))
+    publish_seal(fleet, 4_000)
+    expect in_force(fleet).missed_since == 0
+  })
+}
+
+test "an interval from before editions were counted is flagged by the clock, or by the count" {
+  at = Moment.epoch() + 24h
+  older = Publication {
+    interval: 4_000,
+    reason: "",
+    publisher_id: "sam",
+    published_at: at,
+    result: Replay {},
+  }
+
+  known = state.Report { removal: failed(100), author_id: "ann", life_saved_at: at - 1h }
+  pool = [
+    known,
+    state.Report { ..known, life_saved_at: at + 1h },
+    state.Report { ..known, editions_before: 1 },
+  ]
+  expect InForce(State {}, 1, older, pool).missed_since == 2
+  expect InForce(State {}, 2, Publication { ..older, goes_by_clock: false }, pool).missed_since == 0
 }
 
 test "a part that has an interval isn't removed, and one that's been removed gets none" {

@@ -80,8 +80,18 @@ export mutation add_many(
 ) -> Int {
   reporter = access.reporter(db, user, ship_id)
   access.check_carries(db, reporter, part_id)
+  spec editions = db.publications.count_in(:under(part_id))
   var added = 0
   for removal in removals {
+    invariant identical(db.publications, (old db).publications)
+    invariant every key: state.ReportKey {
+      identical(db.reports.row(key), (old db).reports.row(key))
+        or ((old db).reports.row(key) is none
+          and key.0 == part_id
+          and db.reports.row(key) is some(stored)
+          and meaning.opened(stored).editions_before == editions)
+    }
+
     if not has_begun_somewhere(removal.removed_on, tx.now) {
       fail calls.invalid("{removal.removed_on} hasn't come yet. Report a part once it's out.")
     }
@@ -98,7 +108,13 @@ export mutation add_many(
 }
 
 fn insert(edit db: State, edit tx: Tx, reporter: Reporter, part_id: Str, removal: Removal) {
-  report = state.Report { removal, author_id: tx.user_id, life_saved_at: tx.now }
+  report = state.Report {
+    removal,
+    author_id: tx.user_id,
+    life_saved_at: tx.now,
+    editions_before: db.publications.count_under(part_id),
+  }
+
   db.reports.insert((part_id, tx.new_id()), Private(reporter.ship_id, report))
 }
 
@@ -119,7 +135,11 @@ export mutation correct(
   }
 
   var report = state.Report { ..saved, removal, corrector_id: user.id }
-  if removal.life() != saved.removal.life() { report.life_saved_at = tx.now }
+  if removal.life() != saved.removal.life() {
+    report.life_saved_at = tx.now
+    report.editions_before = db.publications.count_under(part_id)
+  }
+
   db.reports.put((part_id, id), Private(reporter.ship_id, report))
   removal
 }

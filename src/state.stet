@@ -53,12 +53,14 @@ pub fn part_key(details: PartDetails) -> (Text, Text) {
   (unicode.name_key(details.name), unicode.name_key(details.equipment))
 }
 
-// `life_saved_at` is when its hours or its condition were last set.
+// `life_saved_at` is when its hours or its condition were last set, and `editions_before` is how
+// many intervals its part had had by then. That's 0 in the rows of releases that didn't count them.
 pub data Report {
   removal: Removal,
   author_id: Text,
   corrector_id: Text? = none,
   life_saved_at: Moment,
+  editions_before: Int = 0,
 }
 
 // The part's id and then the report's, so that a part's lives are next to each other.
@@ -103,13 +105,15 @@ pub proof fn only_twins_share_a_key(
     == (removal_key(part_id, ship_id, removal) == removal_key(other_part_id, other_ship_id, other))
 }
 
-// `result` is the replay that the interval was published on.
+// `result` is the replay that the interval was published on. `goes_by_clock` is true only in the
+// rows of releases that didn't count editions, since nothing else says which reports came later.
 pub data Publication {
   interval: Interval,
   reason: Note,
   publisher_id: Text,
   published_at: Moment,
   result: Replay,
+  goes_by_clock: Bool = true,
 }
 
 pub type State {
@@ -170,14 +174,15 @@ pub fn State.rows_of_part(self, part_id: Str) -> List<(ReportKey, Private<Report
   rows
 }
 
-// This looks inside the reports without a Viewer, so main.stet lets only the rules call it.
+// These two look inside reports without a Viewer, so main.stet lets only the rules call them.
+fn report_in(stored: Private<Report>) -> read Report {
+  stored.read(private_rows.read_as(stored.owner)) else panic("that's its owner")
+}
+
 fn State.lives_of(self, part_id: Str) -> List<Life> {
   claim result == meaning.lives(self, part_id)
 
-  @rows_of_part(part_id).map(((_, stored)) => {
-    report = stored.read(private_rows.read_as(stored.owner)) else panic("that's its owner")
-    report.removal.life()
-  })
+  @rows_of_part(part_id).map(((_, stored)) => report_in(stored).removal.life())
 }
 
 pub const database = saved_state.Database<State>.new()
@@ -238,6 +243,19 @@ pub State is saved_state.Stored {
       removed_on => removed_on is some(day) and has_begun_somewhere(day, tx.now),
     )
     tx.guard_rule("no removal is dated in the future", only_past_days)
+
+    // The flag for review goes by this count, so a note mustn't raise it, and new hours must.
+    lives_are_in_order = reports.all_changes(before.reports, (key, old_row, new_row) => {
+      report = report_in(new_row else return true)
+      if old_row is some(row) and report_in(row).removal.life() == report.removal.life() {
+        report.editions_before == report_in(row).editions_before
+      } else {
+        report.editions_before == publications.count_under(key.0)
+      }
+    })
+
+    kept_order = tx.keeps_rule("a new life comes after its part's intervals", lives_are_in_order)
+    proved require kept_order
 
     only_own_intervals = publications.all_changes(before.publications, (_, _, publication) => {
       is_superintendent and publication?.publisher_id == tx.user_id

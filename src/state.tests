@@ -20,6 +20,11 @@ fn sample_state() -> State {
   sample.reports.insert(("seal", "2"), report_from("petrel", 100))
   sample.parts.insert("belt", part_on("Belt", "tern"))
   sample.publications.insert(("belt", 1), published_by("sam", 4_000))
+
+  // The pump was reported on before its interval was published.
+  sample.parts.insert("pump", part_on("Pump", "tern"))
+  sample.reports.insert(("pump", "1"), report_from("tern", 100))
+  sample.publications.insert(("pump", 1), published_by("sam", 4_000))
   sample
 }
 
@@ -31,8 +36,13 @@ fn report_from(ship_id: Str, hours: Int, removed_on: time.Date = today) -> Priva
   saved_by(ship_id, Removal { hours, condition: :failed, removed_on })
 }
 
-fn saved_by(ship_id: Str, removal: Removal) -> Private<Report> {
-  Private(ship_id, Report { removal, author_id: "ann", life_saved_at: Moment.epoch() })
+fn saved_by(ship_id: Str, removal: Removal, editions_before: Int = 0) -> Private<Report> {
+  Private(ship_id, Report {
+    removal,
+    author_id: "ann",
+    life_saved_at: Moment.epoch(),
+    editions_before,
+  })
 }
 
 fn part_on(name: Name, ship_id: Str) -> Part {
@@ -137,6 +147,20 @@ test "the saved rows can't have a removal twice, even with another condition or 
     ("seal", "tern", Removal { ..first, position: "No. 2" }),
   )
   expect not reports.has_conflict((part_id, "3"), saved_by(ship_id, other))
+}
+
+test "a life that's new or corrected comes after its part's intervals, and a note moves nothing" {
+  first = Removal { hours: 100, condition: :failed, removed_on: today }
+  (id, removal, right) = each(
+    ("new", Removal { ..first, hours: 7 }, 1),
+    ("1", Removal { ..first, hours: 7 }, 1),
+    ("1", Removal { ..first, condition: :sound }, 1),
+    ("1", Removal { ..first, note: "Worn" }, 0),
+  )
+  count = each(0..=2)
+  saved = saved_by("tern", removal, editions_before: count)
+  expect rule_broken_by("ann", db => db.reports.put(("pump", id), saved))
+    == if count == right { none } else { "a new life comes after its part's intervals" }
 }
 
 test "no report is lost with its ship or its part" {
