@@ -31,8 +31,10 @@ spec fn Standing.is_true_of(self, db: State) -> Bool {
   lives = meaning.lives(db, @part.id)
   @lives == lives.size
     and @failures == lives.count(life => life.condition is :failed)
+    and @in_force?.published.interval == meaning.in_force(db, @part.id)?.interval
     and if @in_force is some(in_force) {
-      in_force.result == replay(lives, in_force.published.interval)
+      in_force.missed_since == meaning.missed(db, @part.id)
+        and in_force.result == replay(lives, in_force.published.interval)
     }
 }
 
@@ -77,7 +79,15 @@ export mutation publish(
       and saved.result == shown.result
   }
 
+  // It takes force at once, and clears the flag, whatever the clock says.
+  claim if succeeds {
+    meaning.in_force(db, shown.part_id)?.interval == shown.interval
+  }
+
+  claim if succeeds and meaning.is_in_order(old db) { meaning.missed(db, shown.part_id) == 0 }
+
   Proposal { part_id, interval, .. } = seen.value
+  proof meaning.none_is_later(db, part_id)
   viewer = access.staff_viewer(staff)
   _ = access.part(db, viewer, part_id)
   lives = access.reports_of_part(db, viewer, part_id).map(found => found.report.removal.life())
@@ -95,6 +105,9 @@ export mutation publish(
   }
 
   db.publications.insert((part_id, earlier_editions + 1), publication)
+  prove meaning.editions(db, part_id) == earlier_editions + 1
+  prove identical(meaning.pool(db, part_id), meaning.pool(old db, part_id))
+  prove meaning.in_force(db, part_id)?.goes_by_clock == false
 }
 
 fn Published.new(db: State, edition: Int, saved: Publication) -> Published {
@@ -122,6 +135,10 @@ fn standing_of(db: State, viewer: Viewer, part_id: Str) -> Standing {
 }
 
 fn InForce.new(db: State, edition: Int, saved: Publication, pool: [state.Report]) -> InForce {
+  claim result.published.interval == saved.interval
+  claim result.result == replay(pool.map(report => report.removal.life()), saved.interval)
+  claim result.missed_since == pool.count(report => meaning.is_missed(report, edition, saved))
+
   // A clock can stand still or be set back, so editions say which came first.
   news = pool.filter(report => {
     report.editions_before >= edition

@@ -4,7 +4,7 @@ import unicode
 import server/private_rows { Private }
 import ../share/removal { Removal }
 import ../share/replay { Life }
-import ./state { Report, ReportKey, State }
+import ./state { Publication, Report, ReportKey, State }
 
 pub spec fn opened(stored: Private<Report>) -> Report {
   stored.read(private_rows.read_as(stored.owner)) else never
@@ -29,3 +29,63 @@ pub spec fn are_same_removal(one: Removal, other: Removal) -> Bool {
     and one.hours == other.hours
     and unicode.name_key(one.position) == unicode.name_key(other.position)
 }
+
+// ## The flag for review
+
+pub spec fn editions(db: State, part_id: Str) -> Int { db.publications.count_in(:under(part_id)) }
+
+pub spec fn in_force(db: State, part_id: Str) -> Publication? {
+  if editions(db, part_id) > Int.max_value() { return none }  // A proof's numbers have no limit.
+  db.publications.row((part_id, editions(db, part_id)))
+}
+
+// Whether this is a breakdown that the interval in force doesn't prevent.
+pub spec fn gets_past(db: State, part_id: Str, removal: Removal) -> Bool {
+  published = in_force(db, part_id) else return false
+  removal.condition is :failed and removal.hours <= published.interval
+}
+
+// Whether this is a breakdown that the interval doesn't prevent, and that came after that edition.
+pub spec fn is_missed(report: Report, edition: Int, published: Publication) -> Bool {
+  is_later = report.editions_before >= edition
+    or (published.goes_by_clock and report.life_saved_at >= published.published_at)
+  is_later and report.removal.condition is :failed and report.removal.hours <= published.interval
+}
+
+// A part is flagged while this is over 0.
+pub spec fn missed(db: State, part_id: Str) -> Int {
+  published = in_force(db, part_id) else return 0
+  pool(db, part_id).count(entry => is_missed(opened(entry.1), editions(db, part_id), published))
+}
+
+pub proof fn one_is_enough(db: State, key: ReportKey) {
+  claim if db.reports.row(key) is some(stored)
+      and in_force(db, key.0) is some(published)
+      and is_missed(opened(stored), editions(db, key.0), published) {
+    missed(db, key.0) > 0
+  }
+
+  if db.reports.row(key) is some(stored) {
+    prove any entry in db.reports.entries() { identical(entry, (key, stored)) }
+    prove any entry in pool(db, key.0) { identical(entry, (key, stored)) }
+  }
+}
+
+// No report comes after an interval that hasn't been published yet.
+pub spec fn is_in_order(db: State) -> Bool {
+  every key: ReportKey {
+    if db.reports.row(key) is some(stored) { opened(stored).editions_before <= editions(db, key.0) }
+  }
+}
+
+pub proof fn none_is_later(db: State, part_id: Str) {
+  claim if is_in_order(db) {
+    every entry in pool(db, part_id) { opened(entry.1).editions_before <= editions(db, part_id) }
+  }
+
+  prove every entry in pool(db, part_id) {
+    entry.0.0 == part_id and identical(db.reports.row(entry.0), some(entry.1))
+  }
+}
+
+pub proof fn new_state_is_in_order() { claim is_in_order(State {}) }

@@ -61,6 +61,9 @@ export mutation add(
   part_id: Text,
   removal: Removal,
 ) {
+  // A breakdown that gets past the fleet's interval never goes unflagged, whatever the clock says.
+  claim if succeeds and meaning.gets_past(db, part_id, removal) { meaning.missed(db, part_id) > 0 }
+
   reporter = access.reporter(db, user, ship_id)
   access.check_carries(db, reporter, part_id)
   check_date(removal, tx.now)
@@ -108,6 +111,8 @@ export mutation add_many(
 }
 
 fn insert(edit db: State, edit tx: Tx, reporter: Reporter, part_id: Str, removal: Removal) {
+  claim if meaning.gets_past(db, part_id, removal) { meaning.missed(db, part_id) > 0 }
+
   report = state.Report {
     removal,
     author_id: tx.user_id,
@@ -115,7 +120,10 @@ fn insert(edit db: State, edit tx: Tx, reporter: Reporter, part_id: Str, removal
     editions_before: db.publications.count_under(part_id),
   }
 
-  db.reports.insert((part_id, tx.new_id()), Private(reporter.ship_id, report))
+  id = tx.new_id()
+  spec key = (Text(part_id), id)
+  db.reports.insert((part_id, id), Private(reporter.ship_id, report))
+  proof meaning.one_is_enough(db, key)
 }
 
 export mutation correct(
@@ -126,6 +134,14 @@ export mutation correct(
   id: Text,
   change: Edit<Removal>,
 ) -> Removal {
+  // A life that's corrected into a breakdown which gets past the fleet's interval is flagged too.
+  claim if succeeds
+      and (old db).reports.row((part_id, id)) is some(stored)
+      and meaning.life_in(stored) != result.life()
+      and meaning.gets_past(db, part_id, result) {
+    meaning.missed(db, part_id) > 0
+  }
+
   (reporter, saved) = access.own_report(db, user, part_id, id)
   removal = change.over(saved.removal)
   if removal == saved.removal { return removal }
@@ -141,6 +157,7 @@ export mutation correct(
   }
 
   db.reports.put((part_id, id), Private(reporter.ship_id, report))
+  proof meaning.one_is_enough(db, (part_id, id))
   removal
 }
 

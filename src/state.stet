@@ -256,6 +256,9 @@ pub State is saved_state.Stored {
 
     kept_order = tx.keeps_rule("a new life comes after its part's intervals", lives_are_in_order)
     proved require kept_order
+    if not tx.skips_proof {
+      proved require if meaning.is_in_order(before) { meaning.is_in_order(after) }
+    }
 
     only_own_intervals = publications.all_changes(before.publications, (_, _, publication) => {
       is_superintendent and publication?.publisher_id == tx.user_id

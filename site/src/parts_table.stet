@@ -14,6 +14,8 @@ pub table Status | label: Str       | tone: Literal {
 }
 
 pub fn status_of(standing: Standing) -> Status {
+  claim (result is :review) == (standing.in_force is some(in_force) and in_force.missed_since > 0)
+
   match standing.in_force {
     some(in_force) => if in_force.missed_since > 0 { :review } else { :published }
     none => if standing.lives > 0 { :undecided } else { :no_lives }
