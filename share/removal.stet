@@ -35,4 +35,9 @@ pub type Identity = (time.Date, Int, Text)
 pub fn Removal.identity(self) -> Identity { (@removed_on, @hours, unicode.name_key(@position)) }
 
 // A ship keeps local time, which can be up to 14 hours ahead of UTC.
-pub fn has_begun_somewhere(day: time.Date, now: Moment) -> Bool { day <= time.date(now + 14h) }
+pub fn has_begun_somewhere(day: time.Date, now: Moment) -> Bool {
+  // The rules and the mutations both call this, so it's said again from the day's start.
+  claim if 1 <= time.date(now).year <= 9998 { result == (day.start_of_day() - 14h <= now) }
+
+  day <= time.date(now + 14h)
+}

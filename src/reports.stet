@@ -1,6 +1,7 @@
 // The lives that engineers report. Everyone in the fleet reads all of them, and only a ship's own
 // engineers change its reports.
 import calls { Edit, Seen }
+import time
 import server/backend { Tx, User }
 import server/private_rows { Private }
 import ../share/removal { has_begun_somewhere, Removal, Removals }
@@ -83,16 +84,25 @@ export mutation add_many(
 ) -> Int {
   reporter = access.reporter(db, user, ship_id)
   access.check_carries(db, reporter, part_id)
+
+  // For the rules: the loop only adds rows, each with this count and a day that has begun.
   spec editions = db.publications.count_in(:under(part_id))
+  spec last_day = time.date(tx.now + 14h)
   var added = 0
   for removal in removals {
-    invariant identical(db.publications, (old db).publications)
+    invariant identical(db.publications, (old db).publications) and tx.now == (old tx).now
     invariant every key: state.ReportKey {
       identical(db.reports.row(key), (old db).reports.row(key))
         or ((old db).reports.row(key) is none
           and key.0 == part_id
           and db.reports.row(key) is some(stored)
           and meaning.opened(stored).editions_before == editions)
+    }
+
+    invariant every key: state.ReportKey {
+      if (old db).reports.row(key) is none and db.reports.row(key) is some(stored) {
+        meaning.opened(stored).removal.removed_on <= last_day
+      }
     }
 
     if not has_begun_somewhere(removal.removed_on, tx.now) {

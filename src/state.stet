@@ -208,10 +208,11 @@ pub State is saved_state.Stored {
     is_superintendent = roles.is_superintendent(tx.role)
 
     only_own_name = names.all_changes(before.names, (member_id, _, _) => member_id == tx.user_id)
-    tx.guard_rule(
+    kept_names = tx.keeps_rule(
       "only a superintendent sets someone else's name",
       is_superintendent or only_own_name,
     )
+    proved require kept_names
 
     same_fleet = ships.all_changes(before.ships, (_, _, _) => false)
       and parts.all_changes(before.parts, (_, _, _) => false)
@@ -239,10 +240,11 @@ pub State is saved_state.Stored {
 
     only_past_days = reports.all_new_values(
       before.reports,
-      row => row.read(private_rows.read_as(row.owner))?.removal.removed_on,
-      removed_on => removed_on is some(day) and has_begun_somewhere(day, tx.now),
+      row => report_in(row).removal.removed_on,
+      day => has_begun_somewhere(day, tx.now),
     )
-    tx.guard_rule("no removal is dated in the future", only_past_days)
+    kept_past_days = tx.keeps_rule("no removal is dated in the future", only_past_days)
+    proved require kept_past_days
 
     // The flag for review goes by this count, so a note mustn't raise it, and new hours must.
     lives_are_in_order = reports.all_changes(before.reports, (key, old_row, new_row) => {
@@ -331,6 +333,8 @@ pub State is saved_state.Stored {
       ship is not none or parts.count_by(it => it.ship, id) == 0
     })
 
-    checks.guard_rule("a part lists only ships that exist", carriers_exist and carriers_stay)
+    kept_carriers =
+      checks.keeps_rule("a part lists only ships that exist", carriers_exist and carriers_stay)
+    proved require kept_carriers
   }
 }
