@@ -1,6 +1,7 @@
 import calls { Edit, Seen }
+import test_tabs { css }
 import server/access_test { Customer }
-import server/scenarios { anonymous }
+import server/scenarios { anonymous, becomes_true, wait }
 import server/two_worlds
 import ../share/fleet { PartDetails }
 import ../share/removal { Removal }
@@ -55,25 +56,55 @@ test "someone who hasn't been let in can't tell that anything has been saved" wi
   })
 }
 
+test "a screen that's left open gets nothing more once its account is disabled"
+    with scenarios, test_tabs {
+  play(() => {
+    fleet = set_up_fleet()
+    (leaver, id) = invited("cy", each(:engineer, :superintendent))
+    tab = leaver.open_tab("/ships")
+    _ = fleet.sam.send(Server.ships.add("Auk"))
+    expect becomes_true(15s, () => tab.has_text(css("body"), "Auk"))
+
+    fleet.sam.send(Server.people.set_disabled(id, true))
+    _ = fleet.sam.send(Server.ships.add("Petrel"))
+    wait(90s)
+    expect not tab.texts(css("body")).any(text => text.contains("Petrel"))
+  })
+}
+
 // What an engineer may use follows `except`, so that a route that's added later is refused too.
 const only_for_superintendents = """
   /_calls/people/* /_calls/ships/* /_calls/parts/* /_calls/intervals/publish
   except /_calls/ships/list /_calls/ships/one
   """
 
+const all_but_own_account = """
+  /_calls/* except /_calls/account/* /_calls/reset/* /_calls/session /_calls/sign_out /_calls/live
+  """
+
 // This is called for each of two ships, on one server. Its calls are the test's examples.
 fn set_up_users(name: Str) -> Customer {
-  (signed_out, sam) = (joined("old-{name}"), superintendent())
+  (signed_out, newcomer, sam) = (joined("old-{name}"), joined("new-{name}"), superintendent())
   expect signed_out.post("/_calls/sign_out", "").status() == 204
   ship_ids = ["MV {name}", "MV {name} II"].map(ship => sam.send(Server.ships.add(ship)))
   part_id = sam.send(Server.parts.add(PartDetails { ..seal_on(ship_ids), name }))
   spare_id = sam.send(Server.parts.add(PartDetails { ..seal_on(ship_ids), name: "{name} spare" }))
 
+  // Everyone shares the fleet's reads, so people who have left are listed as `refused`, which tries
+  // every route, and not as `leavers`, which would have nothing to try.
   (leaver, leaver_id) = invited("left-{name}", :superintendent)
+  (shipmate, shipmate_id) = invited("mate-{name}", aboard: ship_ids[0])
+  shipmate.send(Server.reports.add(ship_ids[0], part_id, Removal { ..sound(50), position: name }))
+  for id in [leaver_id, shipmate_id] { sam.send(Server.people.set_disabled(id, true)) }
+
+  // The test repeats a call that was accepted with another text. A new note alone would make that a
+  // second report of one removal, so `add`, which refuses those, has the name in its position.
   (engineer, _) = invited(name, aboard: ship_ids[0])
-  engineer.send(Server.reports.add(ship_ids[0], part_id, Removal { ..failed(4_100), note: name }))
   engineer.send(Server.reports.add(ship_ids[0], part_id, Removal { ..sound(900), position: name }))
-  _ = engineer.send(Server.reports.add_many(ship_ids[0], part_id, [failed(70), sound(80)]))
+  _ = engineer.send(Server.reports.add_many(ship_ids[0], part_id, [
+    Removal { ..failed(70), note: name },
+    sound(80),
+  ]))
   report = copy engineer.send(Server.reports.of_part(part_id))[0].report
   correction = Edit.of(report.removal, Removal { ..report.removal, hours: 4_200 })
   _ = engineer.send(Server.reports.correct(part_id, report.id, correction))
@@ -84,7 +115,11 @@ fn set_up_users(name: Str) -> Customer {
     people: [engineer],
     staff: [copy sam],
     staff_only: [only_for_superintendents],
-    refused: [(signed_out, "/_calls/account/me")],
-    leavers: [(leaver, sam.new_call(Server.people.set_disabled(leaver_id, true)))],
+    refused: [
+      (signed_out, "/_calls/account/me"),
+      (newcomer, all_but_own_account),
+      (leaver, all_but_own_account),
+      (shipmate, all_but_own_account),
+    ],
   }
 }
