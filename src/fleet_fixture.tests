@@ -7,7 +7,7 @@ import ../share/replay { Hours }
 import ./account { superintendent }
 import ./parts
 import ./people { invited }
-import ./reports
+import ./reports { ListedReport }
 import ./ships
 
 // Sam is the superintendent. Ann is aboard the Tern and Bo is aboard the Skua, and both ships carry
@@ -46,6 +46,8 @@ pub fn Fleet.report_from_tern(self, removal: Removal) {
 pub fn Fleet.report_from_skua(self, removal: Removal) {
   @bo.send(Server.reports.add(@skua, @seal, removal))
 }
+
+pub fn Fleet.pool(self) -> List<ListedReport> { @sam.send(Server.reports.of_part(@seal)) }
 
 pub fn day(text: Str) -> RemovalDate { time.Date.parse(text) else panic("that isn't a date") }
 

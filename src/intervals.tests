@@ -1,5 +1,4 @@
 import calls { Edit, ExportCall }
-import tasks
 import server/scenarios { anonymous, kill, move_clock, start, TestClient }
 import ../share/removal { Removal }
 import ./account { joined }
@@ -22,7 +21,7 @@ pub fn publish_seal(fleet: Fleet, interval: Interval) {
   fleet.sam.send(publishing(fleet.sam, fleet.seal, interval))
 }
 
-fn in_force(fleet: Fleet) -> InForce {
+pub fn in_force(fleet: Fleet) -> InForce {
   fleet.ann.send(Server.intervals.standing(fleet.seal)).in_force else panic("none is published")
 }
 
@@ -87,20 +86,6 @@ test "nothing is published on figures that have changed, or were made up" {
 
     expect fleet.sam.send(Server.intervals.publish(Seen.of(made_up), "")) fails _
     expect fleet.sam.send(Server.intervals.history(fleet.seal)).is_empty()
-  })
-}
-
-test "two superintendents publish at once, and only one is heard" {
-  play(() => {
-    fleet = set_up_fleet()
-    both = [copy fleet.sam, invited("sue", :superintendent).0]
-    calls = [publishing(fleet.sam, fleet.seal, 3_000), publishing(fleet.sam, fleet.seal, 5_000)]
-    simulate(only: [], () => {
-      replies = tasks.map_index(2, i => both[i].post_call(calls[i]))
-      expect replies.count(reply => reply.status() == 200) == 1
-      expect in_force(fleet).published.interval
-        == if replies[0].status() == 200 { 3_000 } else { 5_000 }
-    })
   })
 }
 

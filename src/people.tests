@@ -21,7 +21,7 @@ pub fn move(name: Str, posting: Posting) {
   sam.send(Server.people.set_posting(Seen.of(whereabouts_of(sam, name)), posting))
 }
 
-fn whereabouts_of(staff: TestClient, name: Str) -> Whereabouts {
+pub fn whereabouts_of(staff: TestClient, name: Str) -> Whereabouts {
   person_id = id_of(staff, name)
   person = staff.send(Server.people.list()).first_where(it => it.id == person_id) else never
   Whereabouts { person_id, posting: person.posting }

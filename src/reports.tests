@@ -1,4 +1,3 @@
-import tasks
 import server/scenarios { anonymous, kill, start, wait }
 import ../share/fleet { PartDetails }
 import ../share/removal { max_at_once }
@@ -12,9 +11,7 @@ import ./intervals
 
 with scenarios
 
-fn Fleet.pool(self) -> List<ListedReport> { @sam.send(Server.reports.of_part(@seal)) }
-
-fn correcting(report: Report, removal: Removal) -> calls.ExportCall<Removal> {
+pub fn correcting(report: Report, removal: Removal) -> calls.ExportCall<Removal> {
   Server.reports.correct(report.part_id, report.id, Edit.of(report.removal, removal))
 }
 
@@ -96,23 +93,6 @@ test "a report that has been corrected isn't overwritten or withdrawn from an ol
     fleet.ann.send(Server.reports.withdraw(Seen.of(current)))
     expect cy.send(correcting(current, failed(1))) fails e
       and e.message == "That report has been withdrawn."
-  })
-}
-
-test "three shipmates report one removal at once, and it's counted once" {
-  play(() => {
-    fleet = set_up_fleet()
-    crew = [
-      copy fleet.ann,
-      invited("cy", aboard: fleet.tern).0,
-      invited("di", aboard: fleet.tern).0,
-    ]
-    adding = Server.reports.add(fleet.tern, fleet.seal, failed(4_100))
-    simulate(only: [], () => {
-      replies = tasks.map_index(crew.size, i => crew[i].post_call(adding))
-      expect replies.count(reply => reply.contains("already reported")) == 2
-      expect fleet.pool().size == 1
-    })
   })
 }
 

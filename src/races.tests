@@ -1,0 +1,177 @@
+// People act at the same time. Each seed starts their calls at other moments and runs the server's
+// tasks in another order, and `stet test --thorough` tries 128 seeds.
+import calls { Seen }
+import sim { Seed }
+import tasks
+import server/scenarios { wait }
+import ../share/replay { Replay }
+import ./fleet_fixture { failed, set_up_fleet }
+import ./intervals { in_force, publishing }
+import ./main { play }
+import ./parts
+import ./people { invited, whereabouts_of }
+import ./reports { correcting }
+
+with scenarios
+
+// Half of the callers start together, and the rest are up to 3 ms late.
+fn race<T: Owned>(callers: Int, act: concurrent fn(Int) -> T) -> List<T> {
+  delays = List.filled_by(callers, _ => sim.one_of([0ms, 0ms, 0ms, 1ms, 2ms, 3ms]))
+  simulate(only: [], () => tasks.map_index(callers, i => {
+    if delays[i] > 0ms { wait(delays[i]) }
+    act(i)
+  }))
+}
+
+test "two superintendents publish at once, and only one is heard" (_seed: Seed) {
+  play(() => {
+    fleet = set_up_fleet()
+    both = [copy fleet.sam, invited("sue", :superintendent).0]
+    calls = [publishing(fleet.sam, fleet.seal, 3_000), publishing(fleet.sam, fleet.seal, 5_000)]
+    replies = race(2, i => both[i].post_call(calls[i]))
+    if replies[0].status() == 200 {
+      expect replies[1].contains("changed_elsewhere")
+        and in_force(fleet).published.interval == 3_000
+    } else {
+      expect replies[0].contains("changed_elsewhere") and replies[1].status() == 200
+      expect in_force(fleet).published.interval == 5_000
+    }
+
+    expect in_force(fleet).published.edition == 1
+  })
+}
+
+test "three shipmates report one removal at once, and it's counted once" (_seed: Seed) {
+  play(() => {
+    fleet = set_up_fleet()
+    crew = [
+      copy fleet.ann,
+      invited("cy", aboard: fleet.tern).0,
+      invited("di", aboard: fleet.tern).0,
+    ]
+    adding = Server.reports.add(fleet.tern, fleet.seal, failed(4_100))
+    replies = race(3, i => crew[i].post_call(adding))
+    expect replies.count(reply => reply.status() == 200) == 1
+    expect replies.count(reply => reply.contains("already reported")) == 2
+    expect fleet.pool().size == 1
+  })
+}
+
+test "a correction races a paste to make the same removal, and it's counted once" (_seed: Seed) {
+  play(() => {
+    fleet = set_up_fleet()
+    fleet.report_from_tern(failed(410))
+    (cy, _) = invited("cy", aboard: fleet.tern)
+    correction = correcting(fleet.pool()[0].report, failed(4_100))
+    paste = Server.reports.add_many(fleet.tern, fleet.seal, [failed(4_100), failed(900)])
+    replies =
+      race(2, i => if i == 0 { cy.post_call(correction) } else { fleet.ann.post_call(paste) })
+    hours = fleet.pool().map(it => Int(it.report.removal.hours))
+    if replies[0].status() == 200 {
+      expect replies[1].body == "1" and hours == [4_100, 900]
+    } else {
+      expect replies[0].contains("already reported")
+      expect replies[1].body == "2" and hours == [410, 4_100, 900]
+    }
+  })
+}
+
+test "a breakdown that races a publication either stops it or flags it" (_seed: Seed) {
+  play(() => {
+    fleet = set_up_fleet()
+    fleet.report_from_tern(failed(5_000))
+    publication = publishing(fleet.sam, fleet.seal, 4_000)
+    is_correction = sim.one_of([true, false])
+    correction = correcting(fleet.pool()[0].report, failed(500))
+    adding = Server.reports.add(fleet.tern, fleet.seal, failed(500))
+    replies = race(2, i => match i {
+      0 => fleet.sam.post_call(publication)
+      else => if is_correction {
+        fleet.ann.post_call(correction)
+      } else {
+        fleet.ann.post_call(adding)
+      }
+    })
+
+    expect replies[1].status() == 200
+    if replies[0].status() == 200 {
+      now = in_force(fleet)
+      expect now.published.result
+        == Replay { prevented: 1, hours_used: 4_000, hours_thrown_away: 1_000 }
+      expect now.missed_since == 1 and now.result.not_prevented == 1
+    } else {
+      expect replies[0].contains("changed_elsewhere")
+      expect fleet.sam.send(Server.intervals.history(fleet.seal)).is_empty()
+    }
+  })
+}
+
+test "a report that races its engineer's leaving is saved before that, or not at all" (
+  _seed: Seed,
+) {
+  play(() => {
+    fleet = set_up_fleet()
+    ann = whereabouts_of(fleet.sam, "ann")
+    (leaving, refusal) = sim.one_of([
+      (Server.people.set_posting(Seen.of(ann), :aboard(fleet.skua)), 403),
+      (Server.people.set_posting(Seen.of(ann), :ashore), 403),
+      (Server.people.set_role(ann.person_id, :superintendent), 403),
+      (Server.people.set_disabled(ann.person_id, true), 401),
+    ])
+
+    adding = Server.reports.add(fleet.tern, fleet.seal, failed(4_100))
+    seen = race(2, i => {
+      if i == 0 { return fleet.ann.post_call(adding).status() }
+      expect fleet.sam.post_call(leaving).status() == 200
+      fleet.sam.post_call(Server.reports.of_part(fleet.seal)).int_at("size")
+    })
+
+    (status, lives_once_gone) = (seen[0], seen[1])
+    if status == 200 {
+      expect lives_once_gone == 1 and fleet.pool().map(it => it.ship) == ["Tern"]
+    } else {
+      expect status == refusal and fleet.pool().is_empty()
+    }
+  })
+}
+
+test "an interval that races its publisher's demotion is saved before that, or not at all" (
+  _seed: Seed,
+) {
+  play(() => {
+    fleet = set_up_fleet()
+    (sue, sue_id) = invited("sue", :superintendent)
+    publication = publishing(fleet.sam, fleet.seal, 4_000)
+    seen = race(2, i => {
+      if i == 0 { return sue.post_call(publication).status() }
+      expect fleet.sam.post_call(Server.people.set_role(sue_id, :engineer)).status() == 200
+      fleet.sam.post_call(Server.intervals.history(fleet.seal)).int_at("size")
+    })
+
+    (status, editions_once_demoted) = (seen[0], seen[1])
+    if status == 200 {
+      expect editions_once_demoted == 1
+    } else {
+      expect status == 403 and fleet.sam.send(Server.intervals.history(fleet.seal)).is_empty()
+    }
+  })
+}
+
+test "a part's first report races its removal, and isn't lost" (_seed: Seed) {
+  play(() => {
+    fleet = set_up_fleet()
+    part = fleet.sam.send(Server.intervals.standing(fleet.seal)).part
+    adding = Server.reports.add(fleet.tern, fleet.seal, failed(4_100))
+    replies = race(2, i => match i {
+      0 => fleet.ann.post_call(adding)
+      else => fleet.sam.post_call(Server.parts.remove(Seen.of(part)))
+    })
+
+    if replies[0].status() == 200 {
+      expect replies[1].contains("has to stay") and fleet.pool().size == 1
+    } else {
+      expect replies[0].contains("isn't listed") and replies[1].status() == 200
+      expect fleet.ann.send(Server.reports.of_ship(fleet.tern)).is_empty()
+    }
+  })
+}
