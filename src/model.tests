@@ -1,0 +1,185 @@
+// The server takes generated steps beside a plain model of NOTES.md, which shares none of its code.
+// That checks what no rule can: a fair request is accepted, and saves just what was asked for.
+import calls { Seen }
+import server/scenarios { kill, move_clock, start }
+import ../share/fleet { PartDetails }
+import ../share/removal { Removal }
+import ../share/replay { Condition }
+import ./fleet_fixture { day, Fleet, seal_on, set_up_fleet }
+import ./intervals { publishing }
+import ./main { play }
+import ./parts
+import ./people { move }
+import ./reports { correcting }
+
+// There are few values of each thing, so that twins and ties are common.
+type Ship = tern | skua
+type Part = seal | liner
+type Thousands = Int where 1 <= it <= 3
+
+table Position | text: Str | pump: Int {
+  first        | "No. 1"   | 1
+  first_again  | "no. 1 "  | 1
+  second       | "No. 2"   | 2
+}
+
+data Entry { thousands: Thousands, condition: Condition, position: Position }
+
+// Ann takes the steps of an engineer. A `u8` picks one of the reports that there are.
+type Step =
+  | report(Part, Entry)
+  | paste(Part, Entry, Entry)
+  | correct(u8, Entry)
+  | withdraw(u8)
+  | publish(Part, Thousands)
+  | change_ship
+  | set_clock_back
+  | crash
+
+type Steps = List<Step> where it.size <= 24
+
+// `is_new` says that its life was set since its part's last interval.
+data Row { ship: Ship, part: Part, entry: Entry, is_new: Bool = true }
+
+data Model { aboard: Ship = :tern, rows: List<Row> = [], intervals: Map<Part, Int> = Map() }
+
+fn Model.twin_of(self, part: Part, entry: Entry) -> Int? {
+  @rows.find_where(row => {
+    (row.ship, row.part, row.entry.thousands, row.entry.position.pump)
+      == (@aboard, part, entry.thousands, entry.position.pump)
+  })
+}
+
+// Returns whether the step is accepted.
+fn Model.take_step(edit self, step: Step) -> Bool {
+  match step {
+    :report(part, entry) => {
+      if @twin_of(part, entry) is not none { return false }
+      @rows.push(Row { ship: @aboard, part, entry })
+    }
+    :paste(part, first, second) => {
+      before = copy @rows
+      for entry in [first, second] {
+        match @twin_of(part, entry) {
+          none => @rows.push(Row { ship: @aboard, part, entry })
+          some(at) => if @rows[at].entry.condition != entry.condition {
+            @rows = before
+            return false
+          }
+        }
+      }
+    }
+    :correct(pick, entry) => {
+      at = Int(pick) % @rows.size
+      row = copy @rows[at]
+      if row.ship != @aboard or (@twin_of(row.part, entry) else at) != at { return false }
+      is_same_life =
+        (row.entry.thousands, row.entry.condition) == (entry.thousands, entry.condition)
+      @rows[at] = Row { ..row, entry, is_new: row.is_new or not is_same_life }
+    }
+    :withdraw(pick) => {
+      at = Int(pick) % @rows.size
+      if @rows[at].ship != @aboard { return false }
+      @rows.remove(at)
+    }
+    :publish(part, thousands) => {
+      @intervals[part] = thousands
+      for edit row in @rows {
+        if row.part == part { row.is_new = false }
+      }
+    }
+    :change_ship => @aboard = if @aboard is :tern { :skua } else { :tern }
+    :set_clock_back | :crash => {}
+  }
+
+  true
+}
+
+fn Entry.removal(self) -> Removal {
+  Removal {
+    hours: @thousands * 1_000,
+    condition: @condition,
+    removed_on: day("2027-02-10"),
+    position: @position.text,
+  }
+}
+
+data World { fleet: Fleet, liner: Text }
+
+fn World.ship_id(self, ship: Ship) -> Text {
+  if ship is :tern { @fleet.tern } else { @fleet.skua }
+}
+
+fn World.part_id(self, part: Part) -> Text {
+  if part is :seal { @fleet.seal } else { @liner }
+}
+
+// A part's reports come in the order that they were made, as the model's do.
+fn World.picked(self, model: Model, pick: u8) -> reports.Report {
+  at = Int(pick) % model.rows.size
+  part = model.rows[at].part
+  pool = @fleet.bo.send(Server.reports.of_part(@part_id(part)))
+  copy pool[model.rows[..at].count(row => row.part == part)].report
+}
+
+fn World.take_step(self, model: Model, step: Step) {
+  (ann, ship_id) = (copy @fleet.ann, @ship_id(model.aboard))
+  match step {
+    :report(part, entry) => ann.send(Server.reports.add(ship_id, @part_id(part), entry.removal()))
+    :paste(part, first, second) => {
+      _ = ann.send(Server.reports.add_many(ship_id, @part_id(part), [
+        first.removal(), second.removal(),
+      ]))
+    }
+    :correct(pick, entry) => _ = ann.send(correcting(@picked(model, pick), entry.removal()))
+    :withdraw(pick) => ann.send(Server.reports.withdraw(Seen.of(@picked(model, pick))))
+    :publish(part, thousands) =>
+      @fleet.sam.send(publishing(@fleet.sam, @part_id(part), thousands * 1_000))
+    :change_ship =>
+      move("ann", :aboard(@ship_id(if model.aboard is :tern { :skua } else { :tern })))
+    :set_clock_back => move_clock(-5m)
+    :crash => {
+      kill()
+      start([])
+    }
+  }
+}
+
+fn World.expect_same(self, model: Model, part: Part) {
+  rows = model.rows.filter(row => row.part == part)
+  pool = @fleet.bo.send(Server.reports.of_part(@part_id(part)))
+  expect pool.map(it => (it.ship.lower_ascii(), it.report.removal))
+    == rows.map(row => (Text(row.ship.name), row.entry.removal()))
+
+  in_force = @fleet.bo.send(Server.intervals.standing(@part_id(part))).in_force
+  breakdowns = rows.filter(row => row.entry.condition is :failed)
+  expect in_force.map(it => (Int(it.published.interval), it.result.prevented, it.missed_since))
+    == model.intervals.get(part).map(
+      thousands => (
+        thousands * 1_000,
+        Int(breakdowns.count(row => row.entry.thousands > thousands)),
+        Int(breakdowns.count(row => row.is_new and row.entry.thousands <= thousands)),
+      )
+    )
+}
+
+test "the server agrees with a plain list of reports" (steps: Steps) with scenarios {
+  set_time_limit(2m)
+  play(() => {
+    fleet = set_up_fleet()
+    details = PartDetails { ..seal_on([fleet.tern, fleet.skua]), name: "Liner" }
+    world = World { liner: fleet.sam.send(Server.parts.add(details)), fleet }
+    var model = Model {}
+    for step in steps {
+      if model.rows.is_empty() and step is :correct(_, _) | :withdraw(_) { continue }
+      before = copy model
+      if model.take_step(step) {
+        expect world.take_step(before, step) succeeds
+      } else {
+        expect world.take_step(before, step) fails e and e.kind is :invalid | :forbidden
+      }
+
+      for part in Part.all { world.expect_same(model, part) }
+    }
+  })
+}
