@@ -251,6 +251,7 @@ pub State is saved_state.Stored {
       report = report_in(new_row else return true)
       if old_row is some(row) and report_in(row).removal.life() == report.removal.life() {
         report.editions_before == report_in(row).editions_before
+          and report.life_saved_at == report_in(row).life_saved_at
       } else {
         report.editions_before == publications.count_under(key.0)
       }

@@ -132,6 +132,16 @@ test "no removal is dated in the future" {
   expect not is_allowed("ann", db => db.reports.put(("seal", each("1", "3")), early))
 }
 
+test "a note doesn't move a life's time, which an older release's interval goes by" {
+  expect rule_broken_by("ann", db => {
+    report = report_in(report_from("tern", 100))
+    db.reports.put(("pump", "1"), Private("tern", Report {
+      ..report,
+      life_saved_at: Moment.epoch() + 1h,
+    }))
+  }) == "a new life comes after its part's intervals"
+}
+
 // The store refuses a change that ends with such a conflict, whichever mutation made it.
 test "the saved rows can't have a removal twice, even with another condition or note" {
   reports = sample_state().reports
