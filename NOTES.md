@@ -44,6 +44,7 @@ Who may see and do what:
 - A part can't be removed once it has a report or a published interval.
 - An interval may be published before there are any lives, as when a fleet starts from the maker's.
 - An interval is flagged for review when a breakdown that it doesn't prevent is reported, or has its hours or condition corrected, after it was published. That goes by the order in which they were saved, whatever the clock said. Publishing again, even the same hours, clears the flag.
+- An interval from a release that didn't save that order is also flagged by a breakdown whose saved time isn't earlier than its own, until it's published again.
 - A replay opens at the fleet's interval, or else the maker's, or else the middle life.
 - The suggested intervals are the longest stops of the slider that prevent all, three quarters and half of the breakdowns.
 - Someone whose role changes, or whose account is disabled, is put ashore.

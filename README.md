@@ -10,28 +10,43 @@ Open http://127.0.0.1:8081 and sign in with those, as the superintendent. Add sh
 Anyone can create an account, but sees nothing of the fleet until a superintendent lets them in. Superintendents can demote or disable each other. NOTES.md has the rules, and the questions that the brief left open.
 
 ## What's proved, and what's tested
-`stet prove` proves these for any lives and any interval:
+`stet prove` proves the first three groups below. The proofs are about calls that return, and take Stet's store and its sign-in on trust.
+
+**The replay,** for any lives and any interval:
 - A failure is counted as prevented exactly when it came after the interval. A sound part is counted as unknown exactly when it came out before it.
-- The hours thrown away are the hours run past the interval. A replay loses no life, breakdown or hour, and makes none up.
+- The hours thrown away are the hours run past the interval. A replay loses no life, breakdown or hour, and makes none up. Nor do the totals that the screens read from it.
 - A longer interval never prevents more, throws away more, or leaves fewer unknown.
+- Of the lives that the page is given, each keeps its hours and condition as a bar, sorting the bars loses none, and each ship's row replays just that ship's.
 
-It proves these for every mutation, and they're also checked as each change is saved:
-- A ship's reports are changed only by an engineer who is aboard it, and are added only for parts that it carries.
+**The saved data,** for every mutation, including any that's added later. These are also checked as each change is saved:
+- A ship's reports are changed only by an engineer who is aboard it, are added only for parts that it carries, and are never given a day that's still in the future.
 - Only a superintendent publishes an interval, in their own name, and it's never changed or removed afterward.
-- Only a superintendent changes the ships, the parts and who is aboard. They do choose whom to post, so this doesn't stop one from posting a second account of their own.
-- No ship or part that has reports is removed.
+- An interval takes its part's next edition, and is saved with the replay of all that part's reports, and no others.
+- A life that's added or corrected counts as coming after every interval that its part has had. Changing a note, a date or a position doesn't make it new.
+- Only a superintendent changes the ships, the parts, who is aboard, or someone else's name. They do choose whom to post, so this doesn't stop one from posting a second account of their own.
+- No ship or part that has reports is removed, and a part lists only ships that exist.
 
-These are checked as each change is saved, and tested, but not proved: no removal is dated in the future or reported twice, a part lists only ships that exist, and nobody publishes on figures that have changed.
+**Today's queries and mutations.** A new one would need claims of its own, and that a query answers someone who has been let in is only tested.
+- A part's list of reports has each of them once, and no other part's. Its standing counts and replays those same lives, at the interval in force.
+- A superintendent's interval is published exactly when the part exists, and the figures and the number of earlier intervals that their page sent are still right. That the page sends what it showed is only tested.
+- A breakdown that's reported, or has its hours or condition corrected, and that the interval in force doesn't prevent, flags the part for review. Publishing clears the flag. Neither depends on the clock. That a whole paste raises the flag is only tested.
+- Someone who has joined and hasn't been let in gets one fixed refusal from every call about the fleet that an engineer may make, and reading or changing their name tells them nothing about it. src/privacy.stet lists those calls.
 
-The rest is only tested, by `stet test --scripts`. That includes:
-- that the right lives are passed to a replay, and every figure, bar and curve on the screens;
-- the flag for review, the suggested intervals, pasting and downloading;
-- that someone who hasn't been let in learns nothing, and that engineers don't see email addresses;
-- old screens, people acting at once, lost replies, crashes and restarts.
+**No removal is reported twice** is checked as each change is saved, by a unique index, and isn't proved of every mutation. What's proved is that the index is given each report's key, that two reports have the same key exactly when NOTES.md calls them the same removal, and that a report is only taken for a repeat if it is one.
+
+**The rest is only tested,** by `stet test --scripts`. That includes:
+- that a fair report, correction, withdrawal or paste is accepted and saves what was asked for, which is compared with a plain model;
+- how the screens pass lives to a replay, and every figure, bar and curve that they draw;
+- a ship's own list of reports, the history of intervals, and that the first screen has every part;
+- that a suggested interval is the longest of its kind, and pasting and downloading;
+- that visitors and disabled accounts are refused, that only superintendents can call their exports, and that engineers don't see email addresses;
+- old screens, lost replies, crashes and restarts, and people acting at once, including a report that races a publication or a transfer.
+
+Nothing checks whether the time that a reply takes gives anything away.
 
 ## Finding your way
 - share/replay.stet is the replay, which the page and the server both run.
-- src/ is the server. state.stet has the data and its rules, and access.stet says who may see and do what.
+- src/ is the server. state.stet has the data and its rules, and access.stet says who may see and do what. meaning.stet has the plain definitions that claims compare the code with.
 - site/src/ is the page. part_screen.stet and workbench.stet are the heart of it.
 
 The page uses Stet's look, data tables, dialogs, menus, tabs, toasts, tooltips and icons. It leaves out a few parts that might have fitted:
