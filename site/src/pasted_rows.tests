@@ -45,6 +45,24 @@ test "each row that can't be used is named, even the first" {
   ]
 }
 
+test "two ditto marks don't swallow the rows between them" {
+  text = """
+    2026-01-31\t4100\tfailed\t\tFace cracked
+    2026-02-01\t900\tfailed\t\t"
+    2026-03-01\t700\tfailed\t\t"
+    """
+
+  expect summary(text) == [
+    "2026-01-31|4100|failed||Face cracked",
+    "Row 2: a quotation mark runs on into the next rows. Remove it, or write out a ditto.",
+  ]
+}
+
+test "a first row that has no date or hours isn't taken for a heading" {
+  expect summary("?\tnot logged\tfailed\n2026-02-01\t900\tsound")
+    == ["2026-02-01|900|sound||", "Row 1: “?” isn't a date such as 2026-11-30."]
+}
+
 test "too many rows are refused, and not cut short" {
   rows = List.filled_by(max_at_once + 1, hours => "2026-01-31\t{hours}\tsound")
   expect read_pasted(rows.join("\n")).problems == ["Paste up to 300 rows at a time."]
