@@ -63,6 +63,39 @@ test "a first row that has no date or hours isn't taken for a heading" {
     == ["2026-02-01|900|sound||", "Row 1: “?” isn't a date such as 2026-11-30."]
 }
 
+// What people write in a position or a note. A spreadsheet may copy any of it without quoting it.
+table Scribble | text: Str {
+  blank        | ""
+  plain        | "No. 1"
+  ditto        | `"`
+  inches       | `scored 2"`
+  opened       | `"chatter`
+  quoted       | `"B" side`
+}
+
+data SheetRow { is_logged: Bool, position: Scribble, note: Scribble }
+
+test "a paste that's accepted has every row's life" (rows: List<SheetRow>, has_heading: Bool) {
+  separator = each("\t", ",", ", ", ";")
+  var lines: List<List<Text>> = if has_heading { [["Date", "Hours", "State"]] } else { [] }
+  for hours, row in rows {
+    (date, ran) = if row.is_logged { ("2026-01-31", "{hours}") } else { ("", "not logged") }
+    lines.push([date, ran, "failed", row.position.text, row.note.text])
+  }
+
+  pasted = read_pasted(lines.map(cells => cells.join(separator)).join("\n"))
+  if pasted.problems.is_empty() {
+    expect pasted.removals.map(it => Int(it.hours)) == List.filled_by(rows.size, hours => hours)
+  }
+}
+
+test "a note of several lines is one row's, if it's quoted as a spreadsheet does" {
+  separator = each("\t", ",")
+  note = "Face cracked\n2026-02-03 asked the maker\nworn, scored, leaking"
+  text = ["2026-01-31", "4100", "failed", "", "\"{note}\""].join(separator)
+  expect summary(text) == ["2026-01-31|4100|failed||{note}"]
+}
+
 test "too many rows are refused, and not cut short" {
   rows = List.filled_by(max_at_once + 1, hours => "2026-01-31\t{hours}\tsound")
   expect read_pasted(rows.join("\n")).problems == ["Paste up to 300 rows at a time."]
