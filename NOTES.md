@@ -36,6 +36,7 @@ Who may see and do what:
 - Two reports are the same removal if they have the same ship, part, day, hours and position.
 - A removal may be dated from 1950 up to the latest day that has begun anywhere on Earth.
 - A paste has up to 300 rows, and is saved whole or not at all. Its dates have to be written as 2026-11-30, since 03/04/2026 could be either of two days.
+- No pasted row is left out without a word, apart from blank rows and a heading. A heading is a first row that has no digit in its first two cells, and no condition in its third. A quoted cell may have several lines, unless a later one reads as a removal.
 - A pasted row that the ship has already reported is passed over, and its note isn't updated. If its condition differs, the paste is refused.
 - Reports belong to the ship. An engineer who moves can no longer change them, and their relief can.
 - If a ship is taken off a part, its reports stay in the pool, and it can still correct or withdraw them.

@@ -13,14 +13,23 @@ pub data Pasted { removals: List<Removal> = [], problems: List<Text> = [] }
 type BadCell { reason: Text }
 
 pub fn read_pasted(text: Str) -> Pasted {
-  rows = split_into_rows(text) catch error {
+  // A spreadsheet copies with tabs, and its cells may then have commas of their own.
+  separator: csv.Separator = if text.has('\t') { '\t' } else { csv.guess_separator(text) }
+  rows = split_into_rows(text, separator) catch error {
     return Pasted { problems: ["That can't be read: {error}"] }
   }
 
   var pasted = Pasted {}, first_rows = Map<Identity, Int>()
   for index, cells in rows {
-    if cells.all(cell => cell.is_blank()) or (index == 0 and is_heading(cells)) { continue }
     row = index + 1
+    if cells.any(cell => has_swallowed_a_row(cell, separator)) {
+      pasted.problems.push(
+        "Row {row}: a quotation mark runs on into the next rows. Remove it, or write out a ditto."
+      )
+      continue
+    }
+
+    if cells.all(cell => cell.is_blank()) or (index == 0 and is_heading(cells)) { continue }
     removal = read_row(cells.map(cell => Text(unicode.trim(cell)))) catch bad {
       pasted.problems.push("Row {row}: {bad.reason}")
       continue
@@ -44,20 +53,31 @@ pub fn read_pasted(text: Str) -> Pasted {
 }
 
 // Blank rows are kept, so that a problem's row number is the spreadsheet's.
-fn split_into_rows(text: Str) -> List<List<Text>> {
-  // A spreadsheet copies with tabs, and its cells may then have commas of their own.
-  separator = if text.has('\t') { '\t' } else { csv.guess_separator(text) }
-
-  // It doesn't quote a cell for a mark of inches.
+fn split_into_rows(text: Str, separator: csv.Separator) -> List<List<Text>> {
+  // A spreadsheet doesn't quote a cell for a mark of inches.
   repaired =
     csv.repair(text, separator, csv.Leniency { quotes: :allow_stray, trim_around_quotes: true })
   var reader = csv.reader_with_blank_lines(repaired, separator)
   reader.read_all()
 }
 
-// A first row that has a digit where the date or the hours go is data, even if it's mistyped.
+// All that's between two ditto marks reads as one quoted cell, like a note of several lines.
+fn has_swallowed_a_row(cell: Str, separator: csv.Separator) -> Bool {
+  later_lines = cell.cut('\n').1 else return false
+  later_lines.lines().any(line => is_data(line.split(separator).list().map(part => Text(part))))
+}
+
+// A first row that has a digit where the date or the hours go isn't one, even if it's mistyped.
 fn is_heading(cells: [Text]) -> Bool {
-  cells.size >= 3 and cells[..2].all(cell => not cell.bytes.any(byte => byte.is_digit()))
+  cells.size >= 3
+    and not is_data(cells)
+    and cells[..2].all(cell => not cell.bytes.any(byte => byte.is_digit()))
+}
+
+// Whether these cells are meant as a removal, even if some can't be read.
+fn is_data(cells: [Text]) -> Bool {
+  [date, _, condition, ..] = cells else return false
+  read_date(unicode.trim(date)) is not none or read_condition(unicode.trim(condition)) is not none
 }
 
 fn read_row(cells: [Text]) -> Removal {
