@@ -1,4 +1,5 @@
 // An engineer reports through the page.
+import csv
 import test_tabs { BrowserTab, css }
 import server/scenarios { becomes_true, wait }
 import ../share/removal { Removal }
@@ -142,5 +143,34 @@ test "the reports that a search finds are downloaded, and a note can't run as a 
     tab.click("Download")
     expect tab.downloads()[0].text().lines()[1..]
       == [`"2027-02-10","4100","failed","No. 2","'=1+1","Tern","Pump seal","Ballast pump","ann"`]
+  })
+}
+
+test "a download that's pasted back adds nothing" {
+  play(() => {
+    fleet = set_up_fleet()
+    fleet.report_from_tern(Removal { ..failed(4_100), position: "-P1" })
+    tab = fleet.ann.open_tab("/ships/{fleet.tern}")
+    tab.click("Download")
+    rows = csv.rows(tab.downloads()[0].text(), ',')
+
+    tab.click("Paste a history")
+    tab.type("Which part", "Pump seal · Ballast pump")
+    tab.type("Rows", rows.map(cells => cells[..5].join("\t")).join("\n"))
+    tab.click("Add to the pool")
+    expect tab.is_visible("Added 0 lives to the pool. 1 was already there.")
+  })
+}
+
+test "a download tells a spreadsheet to leave its letters and its positions alone" {
+  play(() => {
+    fleet = set_up_fleet()
+    fleet.report_from_tern(Removal { ..failed(4_100), position: "1-2", note: "Kjølevann" })
+    tab = fleet.ann.open_tab("/ships/{fleet.tern}")
+    tab.click("Download")
+    sheet = tab.downloads()[0].body
+
+    // Excel would read that position as a date, and the file as Windows-1252.
+    expect sheet.contains("'1-2") and sheet.starts_with("\u{feff}")
   })
 }
