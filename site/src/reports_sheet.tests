@@ -1,0 +1,46 @@
+import unicode
+import ../../share/removal { Removal }
+import ../../src/reports { Report }
+import ./pasted_rows { read_pasted }
+
+// Opens a file as Excel does, and copies its first five columns.
+fn through_a_spreadsheet(file: Str) -> Text {
+  text = file.strip_prefix("\u{feff}") else file.bytes.map(byte => "{Char(byte)}").join("")
+  rows = csv.rows(text, ',') catch error { panic("{error}") }
+  var copied = csv.Writer.for_programs('\t')
+  for cells in rows {
+    copied.write_row(cells[..3] + cells[3..5].map(cell => as_shown(cell)))
+  }
+
+  copied.take_text()
+}
+
+// Digits with a leading zero or a mark between them are taken for a number or a date.
+fn as_shown(cell: Str) -> Text {
+  is_converted = cell is "01" | "1-2" | "1/2" | "2.10"
+  if is_converted { "46054" } else { cell }
+}
+
+test "a downloaded report is pasted back as it was" (drawn: Removal) {
+  tag = each("", "01", "1-2", "1/2", "2.10", "-P1", "=A1+B2", "'-P1", "Kjølevann", `2" line`)
+  removal = if tag.is_empty() { drawn } else { Removal { ..drawn, position: tag } }
+  listed = ListedReport {
+    report: Report { id: "1", part_id: "seal", removal },
+    ship: "Tern",
+    part: "Seal",
+    equipment: "",
+    author: "Ann",
+    corrector: none,
+    may_change: true,
+  }
+
+  pasted = read_pasted(through_a_spreadsheet(reports_sheet([listed])))
+  expect pasted.problems.is_empty()
+  expect pasted.removals == [
+    Removal {
+      ..removal,
+      position: unicode.trim(removal.position),
+      note: unicode.trim(removal.note),
+    },
+  ]
+}
