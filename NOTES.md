@@ -38,6 +38,7 @@ Who may see and do what:
 - A paste has up to 300 rows, and is saved whole or not at all. Its dates have to be written as 2026-11-30, since 03/04/2026 could be either of two days.
 - No pasted row is left out without a word, apart from blank rows and a heading. A heading is a first row that has no digit in its first two cells, and no condition in its third. A quoted cell may have several lines, unless a later one reads as a removal.
 - A pasted row that the ship has already reported is passed over, and its note isn't updated. If its condition differs, the paste is refused.
+- The first five columns of a download can be pasted back. A download puts a `'` before text that a spreadsheet would run or change, such as -P1 or 1-2, and a paste takes such a mark off.
 - Reports belong to the ship. An engineer who moves can no longer change them, and their relief can.
 - If a ship is taken off a part, its reports stay in the pool, and it can still correct or withdraw them.
 - No two ships have the same name, and no two parts have the same name and equipment, whatever the case.

@@ -30,7 +30,7 @@ pub fn read_pasted(text: Str) -> Pasted {
     }
 
     if cells.all(cell => cell.is_blank()) or (index == 0 and is_heading(cells)) { continue }
-    removal = read_row(cells.map(cell => Text(unicode.trim(cell)))) catch bad {
+    removal = read_row(cells.map(cell => as_typed(cell))) catch bad {
       pasted.problems.push("Row {row}: {bad.reason}")
       continue
     }
@@ -79,6 +79,9 @@ fn is_data(cells: [Text]) -> Bool {
   [date, _, condition, ..] = cells else return false
   read_date(unicode.trim(date)) is not none or read_condition(unicode.trim(condition)) is not none
 }
+
+// A download puts a ' before a cell that a spreadsheet would change, and that gets copied too.
+fn as_typed(cell: Str) -> Text { unicode.trim(csv.unescape_formula(cell)) }
 
 fn read_row(cells: [Text]) -> Removal {
   [date, hours, condition, ..] = cells
