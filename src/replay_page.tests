@@ -44,6 +44,16 @@ test "the figures follow the interval, on either side of a tie" {
   })
 }
 
+test "an interval that's typed with a space isn't passed off as the one in the replay" {
+  play(() => {
+    fleet = set_up_pool()
+    tab = fleet.ann.open_tab("/parts/{fleet.seal}")
+    tab.type("Interval in hours", "4 500")
+    expect figures(tab)[0] == "4 of 4"
+    expect tab.is_visible("Showing 4 h. Enter whole hours, from 1 to 300,000.")
+  })
+}
+
 test "each bar has its verdict and its true length" {
   play(() => {
     fleet = set_up_pool()
