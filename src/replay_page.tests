@@ -54,6 +54,22 @@ test "an interval that's typed with a space isn't passed off as the one in the r
   })
 }
 
+test "whatever is typed, the screen says which interval its figures are for" {
+  play(() => {
+    tab = open_tab("/example")
+    for start in ["", "0", "4", "45", "-4", "300"] {
+      for ending in ["", "500", "5000", ",500", ",5", ".500", " 500", " h", "k"] {
+        typed = "{start}{ending}"
+        tab.type("Interval in hours", typed)
+        replayed = tab.attribute("Slide the interval", "aria-valuetext") else never
+        meant = typed.replace(",", "").trim().to_int().map(hours => "{hours.with_commas()} h")
+        warning = "Showing {replayed}. Enter whole hours, from 1 to 300,000."
+        expect tab.is_visible(warning) == (meant != replayed)
+      }
+    }
+  })
+}
+
 test "each bar has its verdict and its true length" {
   play(() => {
     fleet = set_up_pool()
