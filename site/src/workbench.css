@@ -2,6 +2,10 @@
 .controls label { display: flex; align-items: center; gap: 0.5rem; margin-right: 0.5rem; font-size: 1.125rem; font-weight: 600 }
 .controls input { width: 6.5rem; font-size: 1.125rem; font-weight: 600; text-align: right }
 
+/* The warning takes no room, so that no button moves from under a click as it goes. */
+.interval-field { position: relative }
+.interval-field > div { position: absolute; bottom: 100%; width: max-content; max-width: 92vw; font-size: 0.8125rem }
+
 .figures > div { padding: 0 0 0 0.75rem; border: 0; border-left: 4px solid var(--verdict-color) }
 .figures dd { font-variant-numeric: tabular-nums }
 

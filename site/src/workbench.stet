@@ -48,7 +48,8 @@ pub view Workbench(
   }
 }
 
-// The replay follows each key, and stays as it was while the text isn't an interval.
+// The replay follows each key. While the text isn't an interval, the replay stays at the last one
+// that it was, such as the 4 of "4 500", so the field then says which that is.
 view IntervalField(interval: Interval, on.pick: Interval) {
   var typed: Interval? = interval
 
@@ -58,17 +59,22 @@ view IntervalField(interval: Interval, on.pick: Interval) {
     @typed = interval
   }
 
-  <label>
-    "Try changing it every"
-    <input
-      aria-label="Interval in hours"
-      inputmode="numeric"
-      value={edit @typed}
-      on.input={if @typed is some(hours) { on.pick(hours) }}
-      on.blur={@typed = interval}
-    />
-    "hours"
-  </label>
+  <div class="interval-field">
+    <label>
+      "Try changing it every"
+      <input
+        aria-label="Interval in hours"
+        inputmode="numeric"
+        value={edit @typed}
+        on.input={if @typed is some(hours) { on.pick(hours) }}
+        on.blur={@typed = interval}
+      />
+      "hours"
+    </label>
+    <div role="status" class="warning">
+      if @typed is none { "Showing {hours_text(interval)}. Enter whole hours, from 1 to 300,000." }
+    </div>
+  </div>
 }
 
 pub view Figures(result: Replay) {
