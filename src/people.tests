@@ -1,5 +1,5 @@
 import test_tabs { css }
-import server/scenarios { TestClient, anonymous, becomes_true, checkpoint }
+import server/scenarios { TestClient, anonymous, becomes_true, checkpoint, wait }
 import ./account { joined, mailed_code, signed_in, superintendent }
 import ./main { play }
 import ./people
@@ -19,6 +19,20 @@ pub fn invited(name: Str, role: Role = :engineer, aboard: Text? = none) -> (Test
 pub fn move(name: Str, posting: Posting) {
   sam = superintendent()
   sam.send(Server.people.set_posting(Seen.of(whereabouts_of(sam, name)), posting))
+}
+
+pub type Decision = post(Posting) | give(Role) | disable | enable | withdraw
+
+// The call that a page which is up to date would make about that person.
+pub fn deciding(name: Str, decision: Decision) -> calls.ExportCall<()> {
+  seen = whereabouts_of(superintendent(), name)
+  match decision {
+    :post(posting) => Server.people.set_posting(Seen.of(seen), posting)
+    :give(role) => Server.people.set_role(seen.person_id, role)
+    :disable => Server.people.set_disabled(seen.person_id, true)
+    :enable => Server.people.set_disabled(seen.person_id, false)
+    :withdraw => Server.people.withdraw(seen.person_id)
+  }
 }
 
 pub fn whereabouts_of(staff: TestClient, name: Str) -> Whereabouts {
@@ -140,5 +154,38 @@ test "someone who is promoted or disabled leaves their ship" with scenarios {
     expect sam.send(Server.ships.list())[0].crew.is_empty()
     expect move("ann", :aboard(tern)) fails e and e.message.contains("superintendent can't be")
     expect move("bo", :aboard(tern)) fails e and e.message.contains("disabled")
+  })
+}
+
+test "an Enable that's slow to arrive doesn't undo a newer Disable" with scenarios, test_tabs {
+  play(() => {
+    (sam, (sue, _)) = (superintendent(), invited("sue", :superintendent))
+    _ = invited("ann")
+    sam.send(deciding("ann", :disable))
+    office = sam.open_tab("/people")
+    office.set_network(:late_request(20s))
+    office.click("Change ann@example.com")
+    office.click("Enable account")
+
+    sue.send(deciding("ann", :enable))
+    sue.send(deciding("ann", :disable))
+    wait(25s)
+    expect anonymous().send(Server.account.sign_in("ann@example.com", "a-password")) fails _
+  })
+}
+
+test "someone who is disabled while their promotion is being confirmed isn't promoted"
+    with scenarios, test_tabs {
+  play(() => {
+    (sam, (sue, _)) = (superintendent(), invited("sue", :superintendent))
+    (_, ann_id) = invited("ann")
+    office = sam.open_tab("/people")
+    office.click("Change ann@example.com")
+    office.click("Make superintendent")
+    sue.send(deciding("ann", :disable))
+    wait(10s)
+    office.click("Promote")
+    expect sam.send(Server.people.list()).any(it => it.id == ann_id and it.role is :engineer)
+    expect office.has_text(css("body"), "has changed since")
   })
 }
