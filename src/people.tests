@@ -189,3 +189,50 @@ test "someone who is disabled while their promotion is being confirmed isn't pro
     expect office.has_text(css("body"), "has changed since")
   })
 }
+
+type Choice = sign_on | put_ashore | promote | demote | disable | enable | withdraw | invite_again
+type Choices = List<Choice> where it.size <= 4
+
+fn call_for(choice: Choice, ship_id: Text) -> calls.ExportCall<()> {
+  match choice {
+    :sign_on => deciding("ann", :post(:aboard(ship_id)))
+    :put_ashore => deciding("ann", :post(:ashore))
+    :promote => deciding("ann", :give(:superintendent))
+    :demote => deciding("ann", :give(:engineer))
+    :disable => deciding("ann", :disable)
+    :enable => deciding("ann", :enable)
+    :withdraw => deciding("ann", :withdraw)
+    :invite_again => Server.people.invite("ann", "ann@example.com", :engineer, none)
+  }
+}
+
+// That includes newer ones which put everything back as it was. Ann hasn't accepted, so that every
+// choice applies to her.
+test "a decision about someone is stopped by any newer one, and only by that" (
+  earlier: Choices,
+  late: Choice,
+  newer: Choices,
+) with scenarios {
+  if late is :invite_again or earlier.has(:withdraw) { return }  // These have nobody on a screen.
+  play(() => {
+    sam = superintendent()
+    tern = sam.send(Server.ships.add("Tern"))
+    sam.send(call_for(:invite_again, tern))
+    for choice in earlier { _ = sam.post_call(call_for(choice, tern)) }
+
+    late_call = call_for(late, tern)
+    var is_overtaken = false
+    for choice in newer {
+      if sam.post_call(call_for(choice, tern)).status() == 200 { is_overtaken = true }
+      if choice is :withdraw { break }
+    }
+
+    before = sam.send(Server.people.list())
+    reply = sam.post_call(late_call)
+    if is_overtaken {
+      expect sam.send(Server.people.list()) == before and reply.status() != 200
+    } else {
+      expect not reply.contains("changed_elsewhere")
+    }
+  })
+}
