@@ -49,4 +49,5 @@ Who may see and do what:
 - An interval from a release that didn't save that order is also flagged by a breakdown whose saved time isn't earlier than its own, until it's published again.
 - A replay opens at the fleet's interval, or else the maker's, or else the middle life.
 - The suggested intervals are the longest stops of the slider that prevent all, three quarters and half of the breakdowns.
+- A move, a change of role, disabling, enabling or withdrawing an invitation is refused if another decision about that person was saved after the screen showed them, even one that has since been undone.
 - Someone whose role changes, or whose account is disabled, is put ashore.

@@ -9,7 +9,7 @@ import ./account { joined, superintendent }
 import ./fleet_fixture { failed, seal_on, set_up_fleet, sound }
 import ./intervals { publish_seal, publishing }
 import ./main { play }
-import ./people { invited }
+import ./people { deciding, Decision, invited }
 import ./ships
 import ./parts
 import ./reports
@@ -26,6 +26,41 @@ test "each route keeps users apart" with scenarios {
     :shared("/_calls/intervals/standings /_calls/intervals/standing /_calls/intervals/history"),
     :shared_input("/_calls/reports/add /_calls/reports/add_many", "part_id"),
   ])
+}
+
+// A decision about a person only works once, so the test above can't try them all in every role.
+test "nobody but a superintendent decides about a person" with scenarios {
+  play(() => {
+    fleet = set_up_fleet()
+    signed_out = [
+      invited("left", :superintendent).0,
+      invited("mate", aboard: fleet.tern).0,
+      anonymous(),
+    ]
+
+    for gone in ["left", "mate"] { fleet.sam.send(deciding(gone, :disable)) }
+    fleet.sam.send(Server.people.invite("cy", "cy@example.com", :engineer, fleet.skua))
+    decisions: List<Decision> = [
+      :post(:aboard(fleet.tern)),
+      :post(:ashore),
+      :give(:superintendent),
+      :disable,
+      :enable,
+      :withdraw,
+    ]
+
+    newcomer = joined("mal")
+    for decision in decisions {
+      call = deciding("cy", decision)
+      for outsider in [copy fleet.ann, copy newcomer] {
+        expect outsider.send(call) fails e and e.kind is :forbidden
+      }
+
+      for outsider in signed_out { expect outsider.send(call) fails e and e.kind is :signed_out }
+
+      fleet.sam.send(call)
+    }
+  })
 }
 
 // This plays a scene twice, changing only a secret, and fails if any route then sends an outsider
@@ -60,12 +95,12 @@ test "a screen that's left open gets nothing more once its account is disabled"
     with scenarios, test_tabs {
   play(() => {
     fleet = set_up_fleet()
-    (leaver, id) = invited("cy", each(:engineer, :superintendent))
+    (leaver, _) = invited("cy", each(:engineer, :superintendent))
     tab = leaver.open_tab("/ships")
     _ = fleet.sam.send(Server.ships.add("Auk"))
     expect becomes_true(15s, () => tab.has_text(css("body"), "Auk"))
 
-    fleet.sam.send(Server.people.set_disabled(id, true))
+    fleet.sam.send(deciding("cy", :disable))
     _ = fleet.sam.send(Server.ships.add("Petrel"))
     wait(90s)
     expect not tab.texts(css("body")).any(text => text.contains("Petrel"))
@@ -92,10 +127,10 @@ fn set_up_users(name: Str) -> Customer {
 
   // Everyone shares the fleet's reads, so people who have left are listed as `refused`, which tries
   // every route, and not as `leavers`, which would have nothing to try.
-  (leaver, leaver_id) = invited("left-{name}", :superintendent)
-  (shipmate, shipmate_id) = invited("mate-{name}", aboard: ship_ids[0])
+  (leaver, _) = invited("left-{name}", :superintendent)
+  (shipmate, _) = invited("mate-{name}", aboard: ship_ids[0])
   shipmate.send(Server.reports.add(ship_ids[0], part_id, Removal { ..sound(50), position: name }))
-  for id in [leaver_id, shipmate_id] { sam.send(Server.people.set_disabled(id, true)) }
+  for gone in ["left-{name}", "mate-{name}"] { sam.send(deciding(gone, :disable)) }
 
   // The test repeats a call that was accepted with another text. A new note alone would make that a
   // second report of one removal, so `add`, which refuses those, has the name in its position.

@@ -26,11 +26,31 @@ pub fn add_first_superintendent() {
   )
 }
 
-// Where someone was when the superintendent chose to move them. It's none while they're waiting.
-pub data Whereabouts { person_id: Text, posting: Posting? }
+// Names the person whom a decision is about. Each decision raises the number, so a late one is
+// refused even if newer ones have put everything back as it was.
+pub data Revision { person_id: Text, number: Int }
 
+fn Revision.new(db: State, person_id: Str) -> Revision {
+  Revision { person_id, number: db.revisions.get(person_id) else 0 }
+}
+
+fn count_decision(edit db: State, person_id: Str) {
+  db.revisions.put(person_id, Revision(db, person_id).number + 1)
+}
+
+// Every decision about someone who is listed starts here.
+fn decide_about(edit db: State, tx: Tx, seen: Seen<Revision>) -> members.Member {
+  person_id = seen.value.person_id
+  member = tx.members.get(person_id) else fail calls.not_found("That account has been removed.")
+  seen.check_unchanged(Revision(db, person_id))
+  count_decision(edit db, person_id)
+  member
+}
+
+// `posting` is none while they're waiting to be let in.
 pub data Person {
   key id: Text,
+  revision: Revision,
   name: Text,
   email: Text,
   role: Role,
@@ -41,12 +61,15 @@ pub data Person {
 }
 
 export query list(staff: Staff) -> List<Person> {
+  // This is read first, so that a revision is never newer than the account that's shown with it.
+  db = database.state()
   database.members().list().items.map(member => Person {
     id: member.id,
-    name: database.state().name_of(member.id),
+    revision: Revision(db, member.id),
+    name: db.name_of(member.id),
     email: member.name,
     role: roles.with_rank(member.role),
-    posting: database.state().postings.get(member.id),
+    posting: db.postings.get(member.id),
     is_invited: member.invited,
     is_disabled: member.disabled,
     may_change: member.id != staff.id,
@@ -75,6 +98,7 @@ Invitation is backend.Change {
     member = password_reset.invite(edit tx, @email, members.as_staff(staff), database)
     members.set_role(edit tx, member.id, @role.rank(), members.as_staff(staff), database)
     db.names.put(member.id, @name)
+    count_decision(edit db, member.id)
     post(staff, edit db, member.id, @role, @posting)
   }
 }
@@ -84,17 +108,15 @@ export mutation set_posting(
   staff: Staff,
   edit db: State,
   edit tx: Tx,
-  seen: Seen<Whereabouts>,
+  seen: Seen<Revision>,
   posting: Posting,
 ) {
-  person_id = seen.value.person_id
-  member = tx.members.get(person_id) else fail calls.not_found("That account has been removed.")
+  member = decide_about(edit db, tx, seen)
   if member.disabled {
     fail calls.invalid("That account is disabled. Enable it first.")
   }
 
-  seen.check_unchanged(Whereabouts { person_id, posting: db.postings.get(person_id) })
-  post(staff, edit db, person_id, roles.with_rank(member.role), posting)
+  post(staff, edit db, member.id, roles.with_rank(member.role), posting)
 }
 
 fn post(staff: Staff, edit db: State, person_id: Str, role: Role, posting: Posting) {
@@ -109,17 +131,25 @@ fn post(staff: Staff, edit db: State, person_id: Str, role: Role, posting: Posti
 }
 
 // Removes someone who hasn't accepted, which ends their link and frees their address.
-export mutation withdraw(staff: Staff, edit db: State, edit tx: Tx, id: Text) {
+export mutation withdraw(staff: Staff, edit db: State, edit tx: Tx, seen: Seen<Revision>) {
+  id = decide_about(edit db, tx, seen).id
   members.withdraw_invitation(edit tx, id, members.as_staff(staff), database)
   db.names.remove(id)
   db.postings.remove(id)
+  db.revisions.remove(id)
 }
 
 // Someone whose role changes starts ashore.
-export mutation set_role(staff: Staff, edit db: State, edit tx: Tx, id: Text, role: Role) {
-  is_changing = tx.members.get(id)?.role != role.rank()
-  members.set_role(edit tx, id, role.rank(), members.as_staff(staff), database)
-  if is_changing { db.postings.put(id, :ashore) }
+export mutation set_role(
+  staff: Staff,
+  edit db: State,
+  edit tx: Tx,
+  seen: Seen<Revision>,
+  role: Role,
+) {
+  member = decide_about(edit db, tx, seen)
+  members.set_role(edit tx, member.id, role.rank(), members.as_staff(staff), database)
+  if member.role != role.rank() { db.postings.put(member.id, :ashore) }
 }
 
 // For someone who has left. They're signed out and leave their ship's crew, and their reports stay.
@@ -127,9 +157,10 @@ export mutation set_disabled(
   staff: Staff,
   edit db: State,
   edit tx: Tx,
-  id: Text,
+  seen: Seen<Revision>,
   is_disabled: Bool,
 ) {
+  id = decide_about(edit db, tx, seen).id
   if is_disabled {
     members.disable(edit tx, id, members.as_staff(staff), database)
     if db.ship_of(id) is not none { db.postings.put(id, :ashore) }

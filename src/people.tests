@@ -12,38 +12,29 @@ pub fn invited(name: Str, role: Role = :engineer, aboard: Text? = none) -> (Test
   (sam, since) = (superintendent(), checkpoint())
   sam.send(Server.people.invite(name, "{name}@example.com", role, aboard))
   anonymous().send(Server.reset.set_password(mailed_code(name, since), "a-password"))
-  (signed_in(name), id_of(sam, name))
+  (signed_in(name), person_called(name).id)
 }
 
 // Moves someone from wherever they are now.
-pub fn move(name: Str, posting: Posting) {
-  sam = superintendent()
-  sam.send(Server.people.set_posting(Seen.of(whereabouts_of(sam, name)), posting))
-}
+pub fn move(name: Str, posting: Posting) { superintendent().send(deciding(name, :post(posting))) }
 
 pub type Decision = post(Posting) | give(Role) | disable | enable | withdraw
 
 // The call that a page which is up to date would make about that person.
 pub fn deciding(name: Str, decision: Decision) -> calls.ExportCall<()> {
-  seen = whereabouts_of(superintendent(), name)
+  seen = Seen.of(person_called(name).revision)
   match decision {
-    :post(posting) => Server.people.set_posting(Seen.of(seen), posting)
-    :give(role) => Server.people.set_role(seen.person_id, role)
-    :disable => Server.people.set_disabled(seen.person_id, true)
-    :enable => Server.people.set_disabled(seen.person_id, false)
-    :withdraw => Server.people.withdraw(seen.person_id)
+    :post(posting) => Server.people.set_posting(seen, posting)
+    :give(role) => Server.people.set_role(seen, role)
+    :disable => Server.people.set_disabled(seen, true)
+    :enable => Server.people.set_disabled(seen, false)
+    :withdraw => Server.people.withdraw(seen)
   }
 }
 
-pub fn whereabouts_of(staff: TestClient, name: Str) -> Whereabouts {
-  person_id = id_of(staff, name)
-  person = staff.send(Server.people.list()).first_where(it => it.id == person_id) else never
-  Whereabouts { person_id, posting: person.posting }
-}
-
-fn id_of(staff: TestClient, name: Str) -> Text {
-  everyone = staff.send(Server.people.list())
-  copy (everyone.first_where(it => it.email == "{name}@example.com") else panic("not listed")).id
+fn person_called(name: Str) -> Person {
+  everyone = superintendent().send(Server.people.list())
+  everyone.first_where(it => it.email == "{name}@example.com") else panic("not listed")
 }
 
 test "a superintendent invites another, changes their role, and disables them"
@@ -75,23 +66,24 @@ test "a superintendent invites another, changes their role, and disables them"
 
 test "an engineer can't invite anyone, give a role, or disable an account" with scenarios {
   play(() => {
-    (ann, ann_id) = invited("ann")
+    (ann, _) = invited("ann")
     inviting = Server.people.invite("cy", "cy@example.com", :engineer, none)
     expect ann.send(inviting) fails e and e.kind is :forbidden
-    expect ann.send(Server.people.set_role(ann_id, :superintendent)) fails e
-      and e.kind is :forbidden
+    expect ann.send(deciding("ann", :give(:superintendent))) fails e and e.kind is :forbidden
     for person in superintendent().send(Server.people.list()) {
-      expect ann.send(Server.people.set_disabled(person.id, true)) fails e and e.kind is :forbidden
+      expect ann.send(Server.people.set_disabled(Seen.of(person.revision), true)) fails e
+        and e.kind is :forbidden
     }
   })
 }
 
 test "a superintendent can disable another, even the first, but not themselves" with scenarios {
   play(() => {
-    ((ann, ann_id), first) = (invited("ann", :superintendent), superintendent())
-    ann.send(Server.people.set_disabled(id_of(ann, "admin"), true))
+    ((ann, _), first) = (invited("ann", :superintendent), superintendent())
+    disabling_ann = deciding("ann", :disable)
+    ann.send(deciding("admin", :disable))
     expect first.send(Server.people.list()) fails e and e.kind is :signed_out
-    expect ann.send(Server.people.set_disabled(ann_id, true)) fails e and e.kind is :forbidden
+    expect ann.send(disabling_ann) fails e and e.kind is :forbidden
   })
 }
 
@@ -133,7 +125,7 @@ test "nobody posts themselves, and a late move doesn't undo a newer one" with sc
   play(() => {
     (sam, ann) = (superintendent(), joined("ann"))
     (tern, skua) = (sam.send(Server.ships.add("Tern")), sam.send(Server.ships.add("Skua")))
-    to_tern = Server.people.set_posting(Seen.of(whereabouts_of(sam, "ann")), :aboard(tern))
+    to_tern = deciding("ann", :post(:aboard(tern)))
     expect ann.send(to_tern) fails e and e.kind is :forbidden
     move("ann", :aboard(skua))
     expect sam.send(to_tern) fails e and e.code == "changed_elsewhere"
@@ -145,12 +137,12 @@ test "someone who is promoted or disabled leaves their ship" with scenarios {
   play(() => {
     sam = superintendent()
     tern = sam.send(Server.ships.add("Tern"))
-    ((_, ann_id), (_, bo_id)) = (invited("ann", aboard: tern), invited("bo", aboard: tern))
-    sam.send(Server.people.set_role(ann_id, :engineer))
+    for name in ["ann", "bo"] { _ = invited(name, aboard: tern) }
+    sam.send(deciding("ann", :give(:engineer)))
     expect sam.send(Server.ships.list())[0].crew == ["ann", "bo"]
 
-    sam.send(Server.people.set_role(ann_id, :superintendent))
-    sam.send(Server.people.set_disabled(bo_id, true))
+    sam.send(deciding("ann", :give(:superintendent)))
+    sam.send(deciding("bo", :disable))
     expect sam.send(Server.ships.list())[0].crew.is_empty()
     expect move("ann", :aboard(tern)) fails e and e.message.contains("superintendent can't be")
     expect move("bo", :aboard(tern)) fails e and e.message.contains("disabled")

@@ -5,11 +5,12 @@ import sim { Seed }
 import tasks
 import server/scenarios { wait }
 import ../share/replay { Replay }
+import ./account { superintendent }
 import ./fleet_fixture { failed, set_up_fleet }
 import ./intervals { in_force, publishing }
 import ./main { play }
 import ./parts
-import ./people { invited, whereabouts_of }
+import ./people { deciding, Decision, invited }
 import ./reports { correcting }
 
 with scenarios
@@ -111,12 +112,11 @@ test "a report that races its engineer's leaving is saved before that, or not at
 ) {
   play(() => {
     fleet = set_up_fleet()
-    ann = whereabouts_of(fleet.sam, "ann")
     (leaving, refusal) = sim.one_of([
-      (Server.people.set_posting(Seen.of(ann), :aboard(fleet.skua)), 403),
-      (Server.people.set_posting(Seen.of(ann), :ashore), 403),
-      (Server.people.set_role(ann.person_id, :superintendent), 403),
-      (Server.people.set_disabled(ann.person_id, true), 401),
+      (deciding("ann", :post(:aboard(fleet.skua))), 403),
+      (deciding("ann", :post(:ashore)), 403),
+      (deciding("ann", :give(:superintendent)), 403),
+      (deciding("ann", :disable), 401),
     ])
 
     adding = Server.reports.add(fleet.tern, fleet.seal, failed(4_100))
@@ -140,11 +140,12 @@ test "an interval that races its publisher's demotion is saved before that, or n
 ) {
   play(() => {
     fleet = set_up_fleet()
-    (sue, sue_id) = invited("sue", :superintendent)
+    (sue, _) = invited("sue", :superintendent)
+    demotion = deciding("sue", :give(:engineer))
     publication = publishing(fleet.sam, fleet.seal, 4_000)
     seen = race(2, i => {
       if i == 0 { return sue.post_call(publication).status() }
-      expect fleet.sam.post_call(Server.people.set_role(sue_id, :engineer)).status() == 200
+      expect fleet.sam.post_call(demotion).status() == 200
       fleet.sam.post_call(Server.intervals.history(fleet.seal)).int_at("size")
     })
 
@@ -173,5 +174,29 @@ test "a part's first report races its removal, and isn't lost" (_seed: Seed) {
       expect replies[0].contains("isn't listed") and replies[1].status() == 200
       expect fleet.ann.send(Server.reports.of_ship(fleet.tern)).is_empty()
     }
+  })
+}
+
+test "two superintendents decide about one person at once, and only one is heard" (_seed: Seed) {
+  play(() => {
+    fleet = set_up_fleet()
+    both = [copy fleet.sam, invited("sue", :superintendent).0]
+    calls = [deciding("ann", :disable), deciding("ann", :give(:superintendent))]
+    replies = race(2, i => both[i].post_call(calls[i]))
+    expect replies.count(reply => reply.contains("changed_elsewhere")) == 1
+    ann = fleet.sam.send(Server.people.list()).first_where(it => it.name == "ann") else never
+    expect ann.is_disabled == (replies[0].status() == 200)
+    expect (ann.role is :superintendent) == (replies[1].status() == 200)
+  })
+}
+
+test "two superintendents remove each other at once, and one is left" (_seed: Seed) {
+  play(() => {
+    both = [superintendent(), invited("sue", :superintendent).0]
+    removal = sim.one_of([Decision.disable, Decision.give(:engineer)])
+    calls = [deciding("sue", removal), deciding("admin", removal)]
+    replies = race(2, i => both[i].post_call(calls[i]))
+    expect replies.count(reply => reply.status() == 200) == 1
+    expect both.count(client => client.post_call(Server.people.list()).status() == 200) == 1
   })
 }

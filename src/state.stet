@@ -120,6 +120,9 @@ pub type State {
   // By user id. Show these to others, and not email addresses.
   pub names: store.Table<Text, UserName> = store.Table(),
   pub postings: store.Table<Text, Posting, store.InMemory, PostingIndexes> = store.Table(),
+
+  // By user id: how many decisions superintendents have made about that person, if any.
+  pub revisions: store.Table<Text, Int> = store.Table(),
   pub ships: store.Table<Text, Ship, store.InMemory, ShipIndexes> = store.Table(),  // by id
   pub parts: store.Table<Text, Part, store.InMemory, PartIndexes> = store.Table(),  // by id
 
@@ -204,7 +207,7 @@ pub State is saved_state.Stored {
   // This runs after every change, and nothing is saved if a rule is broken. `stet prove` also shows
   // that no mutation can break one that has a `proved require`.
   fn rules(before: State, after: State, edit tx: saved_state.Tx) {
-    State { names, postings, ships, parts, reports, publications } = after
+    State { names, postings, revisions, ships, parts, reports, publications } = after
     is_superintendent = roles.is_superintendent(tx.role)
 
     only_own_name = names.all_changes(before.names, (member_id, _, _) => member_id == tx.user_id)
@@ -217,6 +220,7 @@ pub State is saved_state.Stored {
     same_fleet = ships.all_changes(before.ships, (_, _, _) => false)
       and parts.all_changes(before.parts, (_, _, _) => false)
       and postings.all_changes(before.postings, (_, _, _) => false)
+      and revisions.all_changes(before.revisions, (_, _, _) => false)
     kept_fleet =
       tx.keeps_rule("only a superintendent changes the fleet", is_superintendent or same_fleet)
     proved require kept_fleet

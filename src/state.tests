@@ -82,6 +82,7 @@ test "only a superintendent lets someone in or moves them" {
   expect is_allowed("sam", db => db.postings.put(each("ann", "mal"), :aboard("skua")))
   expect not is_allowed("ann", db => db.postings.put("ann", :aboard("skua")))
   expect not is_allowed("mal", db => db.postings.put("mal", :ashore))
+  expect not is_allowed("ann", db => db.revisions.put("ann", 1))
 }
 
 test "nobody is left aboard a ship that doesn't exist" {

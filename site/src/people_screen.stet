@@ -6,7 +6,7 @@ import icons { Icon }
 import extra/data_table { DataTable, actions_column, column }
 import widgets/dialog
 import widgets/menus { Menu, MenuItem }
-import ../../src/people { Person, Whereabouts }
+import ../../src/people { Person }
 import ../../src/roles { Role }
 import ../../src/ships { Ship }
 import ./controls { Field, FormButtons, FormDialog }
@@ -100,7 +100,7 @@ view PeopleScreen() at "/people" in Shell {
 }
 
 view PersonMenu(person: Person, fleet: List<Ship>) {
-  live decision = calls.deciding_on(Whereabouts { person_id: person.id, posting: person.posting })
+  live decision = calls.deciding_on(person.revision)
 
   action give(role: Role) {
     skip if running
@@ -108,7 +108,7 @@ view PersonMenu(person: Person, fleet: List<Ship>) {
     question = "Make {person.name} a superintendent?"
     detail = "They'll publish intervals, can no longer report, and can demote or disable you."
     if role is :engineer or await dialog.confirm(question, detail: detail, accept: "Promote") {
-      await Server.people.set_role(person.id, role)
+      await Server.people.set_role(@decision.seen, role)
     }
   }
 
@@ -130,11 +130,13 @@ view PersonMenu(person: Person, fleet: List<Ship>) {
     for role in Role.all if role != person.role {
       <MenuItem on.click={give(role)}>"Make {role.name}"</MenuItem>
     }
-    <MenuItem on.click={await Server.people.set_disabled(person.id, not person.is_disabled)}>
+    <MenuItem on.click={await Server.people.set_disabled(@decision.seen, not person.is_disabled)}>
       if person.is_disabled { "Enable account" } else { "Disable account" }
     </MenuItem>
     if person.is_invited {
-      <MenuItem on.click={await Server.people.withdraw(person.id)}>"Withdraw invitation"</MenuItem>
+      <MenuItem on.click={await Server.people.withdraw(@decision.seen)}>
+        "Withdraw invitation"
+      </MenuItem>
     }
   </Menu>
 }

@@ -72,7 +72,9 @@ view IntervalField(interval: Interval, on.pick: Interval) {
       "hours"
     </label>
     <div role="status" class="warning">
-      if @typed is none { "Showing {hours_text(interval)}. Enter whole hours, from 1 to 300,000." }
+      if @typed is none {
+        "Showing {hours_text(interval)}. Enter whole hours, from 1 to 300,000."
+      }
     </div>
   </div>
 }
