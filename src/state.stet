@@ -34,6 +34,10 @@ pub data PostingIndexes { ship: store.Index<Text> }
 
 pub PostingIndexes is store.Indexes<Text, Posting> {
   fn add_keys(edit self, _user_id: Text, posting: Posting) {
+    // The rules look for a ship's crew only here, so someone who was left out wouldn't stop its
+    // removal.
+    claim if posting is :aboard(ship_id) { @ship.has(ship_id) }
+
     if posting is :aboard(ship_id) { @ship.add(ship_id) }
   }
 }
@@ -44,6 +48,10 @@ pub data PartIndexes { name: store.Index<(Text, Text)>, ship: store.Index<Text> 
 
 pub PartIndexes is store.Indexes<Text, Part> {
   fn add_keys(edit self, _id: Text, part: Part) {
+    // The rules look for a ship's parts only here, so one that was left out wouldn't stop its
+    // removal.
+    claim every ship_id in part.details.ship_ids { @ship.has(ship_id) }
+
     @name.add_unique(part_key(part.details))
     for ship_id in part.details.ship_ids { @ship.add(ship_id) }
   }
