@@ -3,6 +3,12 @@
 ## Open questions
 The brief is silent on these. Each says what the app does until the owner decides otherwise.
 
+- **Should pasting a sheet again bring back a row that was corrected or withdrawn?** It does. If a ship corrects 41,000 hours to 4,100 here and not in its sheet, its next paste adds the 41,000 again, and one removal counts twice. So does a removal that was reported with no position and is pasted with one. The app could remember what was corrected or withdrawn, or ask about a second removal on one day.
+- **Should a withdrawn or corrected report leave a record?** It leaves none, apart from the last corrector's name and the figures of the intervals that were published on it. A superintendent can post a second account of their own to a ship, and remove a breakdown unseen. The app could keep each version, with who changed it.
+- **May a part be renamed once it has lives or an interval?** Yes, so that a typo can be mended. But a seal that's renamed to an impeller takes its lives and its intervals along, with no record. The app could refuse, or keep the old name in the history.
+- **May people take any name?** Yes, even a colleague's, and their earlier reports and intervals then show the new one. The app could refuse a name that's in use, or save the name with each interval.
+- **Should anyone be able to create an account?** They can, and then see nothing. But they stay in People for good, since an account can only be disabled. `anyone_may_join` in share/joining.stet would leave only invitations.
+- **Is there a limit to what a ship reports?** No, and reports are withdrawn one at a time, even after a paste to the wrong part. A part with many thousands of lives is slow for everyone. The app could limit them, or undo a whole paste.
 - **Is a failure at exactly the interval prevented?** No, since it didn't come *after* the interval. A sound part that came out at exactly the interval did reach it, so it isn't unknown, and it loses no hours.
 - **Whose hours are "known good hours thrown away"?** Every hour that a part really ran past the interval, whether it went on to fail or came out sound. What a sound part might have run after its removal isn't known, so it isn't counted.
 - **May a superintendent correct a ship's report?** No. The person who publishes an interval can't change the evidence for it, and has to ask the ship.

@@ -20,10 +20,10 @@ Anyone can create an account, but sees nothing of the fleet until a superintende
 
 **The saved data,** for every mutation, including any that's added later. These are also checked as each change is saved:
 - A ship's reports are changed only by an engineer who is aboard it, are added only for parts that it carries, and are never given a day that's still in the future.
-- Only a superintendent publishes an interval, in their own name, and it's never changed or removed afterward.
+- Only a superintendent publishes an interval, under their own account, and it's never changed or removed afterward.
 - An interval takes its part's next edition, and is saved with the replay of all that part's reports, and no others.
 - A life that's added or corrected counts as coming after every interval that its part has had. Changing a note, a date or a position doesn't make it new.
-- Only a superintendent changes the ships, the parts, who is aboard, or someone else's name. They do choose whom to post, so this doesn't stop one from posting a second account of their own.
+- Only a superintendent changes the ships, the parts, who is aboard, or someone else's name. They do choose whom to post, so this doesn't stop one from posting a second account of their own. That only they give roles or disable accounts is left to the sign-in, and is only tested.
 - No ship or part that has reports is removed, and a part lists only ships that exist.
 
 **Today's queries and mutations.** A new one would need claims of its own, and that a query answers someone who has been let in is only tested.
@@ -38,8 +38,9 @@ Anyone can create an account, but sees nothing of the fleet until a superintende
 - that a fair report, correction, withdrawal or paste is accepted and saves what was asked for, which is compared with a plain model;
 - how the screens pass lives to a replay, and every figure, bar and curve that they draw;
 - a ship's own list of reports, the history of intervals, and that the first screen has every part;
-- that a suggested interval is the longest of its kind, and pasting and downloading;
+- that a suggested interval is the longest of its kind, that a paste loses no row, and that a download can be pasted back;
 - that visitors and disabled accounts are refused, that only superintendents can call their exports, and that engineers don't see email addresses;
+- that a late decision about a person doesn't undo a newer one;
 - old screens, lost replies, crashes and restarts, and people acting at once, including a report that races a publication or a transfer.
 
 Nothing checks whether the time that a reply takes gives anything away.
@@ -54,7 +55,7 @@ The page uses Stet's look, data tables, dialogs, menus, tabs, toasts, tooltips a
 - combobox, since a few sister ships and one ship's parts fit in checkboxes and a select;
 - uploads and the data table's grid, since a history is pasted as text and checked as a whole before anything is saved.
 
-A screen loads all of its part's or its ship's reports. With 30,000 on one ship, the server took a quarter of a second to send them.
+A screen loads all of its part's or its ship's reports. With 30,000 on one ship, the server took a quarter of a second to send them. The page is slower: in a test in Chromium, each move of the slider took about 0.4 s with 3,000 lives on a part, and 4 s with 30,000.
 
 ## Putting it online
 Stet's pages are experimental.
