@@ -38,7 +38,7 @@ test "nobody but a superintendent decides about a person" with scenarios {
       anonymous(),
     ]
 
-    for gone in ["left", "mate"] { fleet.sam.send(deciding(gone, :disable)) }
+    for gone in ["left", "mate"] { fleet.sam.send(deciding(fleet.sam, gone, :disable)) }
     fleet.sam.send(Server.people.invite("cy", "cy@example.com", :engineer, fleet.skua))
     decisions: List<Decision> = [
       :post(:aboard(fleet.tern)),
@@ -51,7 +51,7 @@ test "nobody but a superintendent decides about a person" with scenarios {
 
     newcomer = joined("mal")
     for decision in decisions {
-      call = deciding("cy", decision)
+      call = deciding(fleet.sam, "cy", decision)
       for outsider in [copy fleet.ann, copy newcomer] {
         expect outsider.send(call) fails e and e.kind is :forbidden
       }
@@ -100,7 +100,7 @@ test "a screen that's left open gets nothing more once its account is disabled"
     _ = fleet.sam.send(Server.ships.add("Auk"))
     expect becomes_true(15s, () => tab.has_text(css("body"), "Auk"))
 
-    fleet.sam.send(deciding("cy", :disable))
+    fleet.sam.send(deciding(fleet.sam, "cy", :disable))
     _ = fleet.sam.send(Server.ships.add("Petrel"))
     wait(90s)
     expect not tab.texts(css("body")).any(text => text.contains("Petrel"))
@@ -130,7 +130,7 @@ fn set_up_users(name: Str) -> Customer {
   (leaver, _) = invited("left-{name}", :superintendent)
   (shipmate, _) = invited("mate-{name}", aboard: ship_ids[0])
   shipmate.send(Server.reports.add(ship_ids[0], part_id, Removal { ..sound(50), position: name }))
-  for gone in ["left-{name}", "mate-{name}"] { sam.send(deciding(gone, :disable)) }
+  for gone in ["left-{name}", "mate-{name}"] { sam.send(deciding(sam, gone, :disable)) }
 
   // The test repeats a call that was accepted with another text. A new note alone would make that a
   // second report of one removal, so `add`, which refuses those, has the name in its position.

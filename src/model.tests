@@ -9,7 +9,7 @@ import ./fleet_fixture { day, Fleet, seal_on, set_up_fleet }
 import ./intervals { publishing }
 import ./main { play }
 import ./parts
-import ./people { move }
+import ./people { deciding }
 import ./reports { correcting }
 
 // There are few values of each thing, so that twins and ties are common.
@@ -135,8 +135,10 @@ fn World.take_step(self, model: Model, step: Step) {
     :withdraw(pick) => ann.send(Server.reports.withdraw(Seen.of(@picked(model, pick))))
     :publish(part, thousands) =>
       @fleet.sam.send(publishing(@fleet.sam, @part_id(part), thousands * 1_000))
-    :change_ship =>
-      move("ann", :aboard(@ship_id(if model.aboard is :tern { :skua } else { :tern })))
+    :change_ship => {
+      other_id = @ship_id(if model.aboard is :tern { :skua } else { :tern })
+      @fleet.sam.send(deciding(@fleet.sam, "ann", :post(:aboard(other_id))))
+    }
     :set_clock_back => move_clock(-5m)
     :crash => {
       kill()

@@ -12,17 +12,20 @@ pub fn invited(name: Str, role: Role = :engineer, aboard: Text? = none) -> (Test
   (sam, since) = (superintendent(), checkpoint())
   sam.send(Server.people.invite(name, "{name}@example.com", role, aboard))
   anonymous().send(Server.reset.set_password(mailed_code(name, since), "a-password"))
-  (signed_in(name), person_called(name).id)
+  (signed_in(name), person_called(sam, name).id)
 }
 
 // Moves someone from wherever they are now.
-pub fn move(name: Str, posting: Posting) { superintendent().send(deciding(name, :post(posting))) }
+pub fn move(name: Str, posting: Posting) {
+  sam = superintendent()
+  sam.send(deciding(sam, name, :post(posting)))
+}
 
 pub type Decision = post(Posting) | give(Role) | disable | enable | withdraw
 
-// The call that a page which is up to date would make about that person.
-pub fn deciding(name: Str, decision: Decision) -> calls.ExportCall<()> {
-  seen = Seen.of(person_called(name).revision)
+// The call that this superintendent's page would make about that person, if it's up to date.
+pub fn deciding(staff: TestClient, name: Str, decision: Decision) -> calls.ExportCall<()> {
+  seen = Seen.of(person_called(staff, name).revision)
   match decision {
     :post(posting) => Server.people.set_posting(seen, posting)
     :give(role) => Server.people.set_role(seen, role)
@@ -32,8 +35,8 @@ pub fn deciding(name: Str, decision: Decision) -> calls.ExportCall<()> {
   }
 }
 
-fn person_called(name: Str) -> Person {
-  everyone = superintendent().send(Server.people.list())
+fn person_called(staff: TestClient, name: Str) -> Person {
+  everyone = staff.send(Server.people.list())
   everyone.first_where(it => it.email == "{name}@example.com") else panic("not listed")
 }
 
@@ -69,7 +72,8 @@ test "an engineer can't invite anyone, give a role, or disable an account" with 
     (ann, _) = invited("ann")
     inviting = Server.people.invite("cy", "cy@example.com", :engineer, none)
     expect ann.send(inviting) fails e and e.kind is :forbidden
-    expect ann.send(deciding("ann", :give(:superintendent))) fails e and e.kind is :forbidden
+    expect ann.send(deciding(superintendent(), "ann", :give(:superintendent))) fails e
+      and e.kind is :forbidden
     for person in superintendent().send(Server.people.list()) {
       expect ann.send(Server.people.set_disabled(Seen.of(person.revision), true)) fails e
         and e.kind is :forbidden
@@ -80,8 +84,8 @@ test "an engineer can't invite anyone, give a role, or disable an account" with 
 test "a superintendent can disable another, even the first, but not themselves" with scenarios {
   play(() => {
     ((ann, _), first) = (invited("ann", :superintendent), superintendent())
-    disabling_ann = deciding("ann", :disable)
-    ann.send(deciding("admin", :disable))
+    disabling_ann = deciding(ann, "ann", :disable)
+    ann.send(deciding(ann, "admin", :disable))
     expect first.send(Server.people.list()) fails e and e.kind is :signed_out
     expect ann.send(disabling_ann) fails e and e.kind is :forbidden
   })
@@ -125,7 +129,7 @@ test "nobody posts themselves, and a late move doesn't undo a newer one" with sc
   play(() => {
     (sam, ann) = (superintendent(), joined("ann"))
     (tern, skua) = (sam.send(Server.ships.add("Tern")), sam.send(Server.ships.add("Skua")))
-    to_tern = deciding("ann", :post(:aboard(tern)))
+    to_tern = deciding(sam, "ann", :post(:aboard(tern)))
     expect ann.send(to_tern) fails e and e.kind is :forbidden
     move("ann", :aboard(skua))
     expect sam.send(to_tern) fails e and e.code == "changed_elsewhere"
@@ -138,11 +142,11 @@ test "someone who is promoted or disabled leaves their ship" with scenarios {
     sam = superintendent()
     tern = sam.send(Server.ships.add("Tern"))
     for name in ["ann", "bo"] { _ = invited(name, aboard: tern) }
-    sam.send(deciding("ann", :give(:engineer)))
+    sam.send(deciding(sam, "ann", :give(:engineer)))
     expect sam.send(Server.ships.list())[0].crew == ["ann", "bo"]
 
-    sam.send(deciding("ann", :give(:superintendent)))
-    sam.send(deciding("bo", :disable))
+    sam.send(deciding(sam, "ann", :give(:superintendent)))
+    sam.send(deciding(sam, "bo", :disable))
     expect sam.send(Server.ships.list())[0].crew.is_empty()
     expect move("ann", :aboard(tern)) fails e and e.message.contains("superintendent can't be")
     expect move("bo", :aboard(tern)) fails e and e.message.contains("disabled")
@@ -153,14 +157,14 @@ test "an Enable that's slow to arrive doesn't undo a newer Disable" with scenari
   play(() => {
     (sam, (sue, _)) = (superintendent(), invited("sue", :superintendent))
     _ = invited("ann")
-    sam.send(deciding("ann", :disable))
+    sam.send(deciding(sam, "ann", :disable))
     office = sam.open_tab("/people")
     office.set_network(:late_request(20s))
     office.click("Change ann@example.com")
     office.click("Enable account")
 
-    sue.send(deciding("ann", :enable))
-    sue.send(deciding("ann", :disable))
+    sue.send(deciding(sue, "ann", :enable))
+    sue.send(deciding(sue, "ann", :disable))
     wait(25s)
     expect anonymous().send(Server.account.sign_in("ann@example.com", "a-password")) fails _
   })
@@ -174,7 +178,7 @@ test "someone who is disabled while their promotion is being confirmed isn't pro
     office = sam.open_tab("/people")
     office.click("Change ann@example.com")
     office.click("Make superintendent")
-    sue.send(deciding("ann", :disable))
+    sue.send(deciding(sue, "ann", :disable))
     wait(10s)
     office.click("Promote")
     expect sam.send(Server.people.list()).any(it => it.id == ann_id and it.role is :engineer)
@@ -185,15 +189,15 @@ test "someone who is disabled while their promotion is being confirmed isn't pro
 type Choice = sign_on | put_ashore | promote | demote | disable | enable | withdraw | invite_again
 type Choices = List<Choice> where it.size <= 4
 
-fn call_for(choice: Choice, ship_id: Text) -> calls.ExportCall<()> {
+fn call_for(sam: TestClient, choice: Choice, ship_id: Text) -> calls.ExportCall<()> {
   match choice {
-    :sign_on => deciding("ann", :post(:aboard(ship_id)))
-    :put_ashore => deciding("ann", :post(:ashore))
-    :promote => deciding("ann", :give(:superintendent))
-    :demote => deciding("ann", :give(:engineer))
-    :disable => deciding("ann", :disable)
-    :enable => deciding("ann", :enable)
-    :withdraw => deciding("ann", :withdraw)
+    :sign_on => deciding(sam, "ann", :post(:aboard(ship_id)))
+    :put_ashore => deciding(sam, "ann", :post(:ashore))
+    :promote => deciding(sam, "ann", :give(:superintendent))
+    :demote => deciding(sam, "ann", :give(:engineer))
+    :disable => deciding(sam, "ann", :disable)
+    :enable => deciding(sam, "ann", :enable)
+    :withdraw => deciding(sam, "ann", :withdraw)
     :invite_again => Server.people.invite("ann", "ann@example.com", :engineer, none)
   }
 }
@@ -209,13 +213,13 @@ test "a decision about someone is stopped by any newer one, and only by that" (
   play(() => {
     sam = superintendent()
     tern = sam.send(Server.ships.add("Tern"))
-    sam.send(call_for(:invite_again, tern))
-    for choice in earlier { _ = sam.post_call(call_for(choice, tern)) }
+    sam.send(call_for(sam, :invite_again, tern))
+    for choice in earlier { _ = sam.post_call(call_for(sam, choice, tern)) }
 
-    late_call = call_for(late, tern)
+    late_call = call_for(sam, late, tern)
     var is_overtaken = false
     for choice in newer {
-      if sam.post_call(call_for(choice, tern)).status() == 200 { is_overtaken = true }
+      if sam.post_call(call_for(sam, choice, tern)).status() == 200 { is_overtaken = true }
       if choice is :withdraw { break }
     }
 

@@ -113,10 +113,10 @@ test "a report that races its engineer's leaving is saved before that, or not at
   play(() => {
     fleet = set_up_fleet()
     (leaving, refusal) = sim.one_of([
-      (deciding("ann", :post(:aboard(fleet.skua))), 403),
-      (deciding("ann", :post(:ashore)), 403),
-      (deciding("ann", :give(:superintendent)), 403),
-      (deciding("ann", :disable), 401),
+      (deciding(fleet.sam, "ann", :post(:aboard(fleet.skua))), 403),
+      (deciding(fleet.sam, "ann", :post(:ashore)), 403),
+      (deciding(fleet.sam, "ann", :give(:superintendent)), 403),
+      (deciding(fleet.sam, "ann", :disable), 401),
     ])
 
     adding = Server.reports.add(fleet.tern, fleet.seal, failed(4_100))
@@ -141,7 +141,7 @@ test "an interval that races its publisher's demotion is saved before that, or n
   play(() => {
     fleet = set_up_fleet()
     (sue, _) = invited("sue", :superintendent)
-    demotion = deciding("sue", :give(:engineer))
+    demotion = deciding(fleet.sam, "sue", :give(:engineer))
     publication = publishing(fleet.sam, fleet.seal, 4_000)
     seen = race(2, i => {
       if i == 0 { return sue.post_call(publication).status() }
@@ -181,7 +181,10 @@ test "two superintendents decide about one person at once, and only one is heard
   play(() => {
     fleet = set_up_fleet()
     both = [copy fleet.sam, invited("sue", :superintendent).0]
-    calls = [deciding("ann", :disable), deciding("ann", :give(:superintendent))]
+    calls = [
+      deciding(fleet.sam, "ann", :disable),
+      deciding(fleet.sam, "ann", :give(:superintendent)),
+    ]
     replies = race(2, i => both[i].post_call(calls[i]))
     expect replies.count(reply => reply.contains("changed_elsewhere")) == 1
     ann = fleet.sam.send(Server.people.list()).first_where(it => it.name == "ann") else never
@@ -194,7 +197,7 @@ test "two superintendents remove each other at once, and one is left" (_seed: Se
   play(() => {
     both = [superintendent(), invited("sue", :superintendent).0]
     removal = sim.one_of([Decision.disable, Decision.give(:engineer)])
-    calls = [deciding("sue", removal), deciding("admin", removal)]
+    calls = [deciding(both[0], "sue", removal), deciding(both[1], "admin", removal)]
     replies = race(2, i => both[i].post_call(calls[i]))
     expect replies.count(reply => reply.status() == 200) == 1
     expect both.count(client => client.post_call(Server.people.list()).status() == 200) == 1
