@@ -1,13 +1,15 @@
 // The small fleet that most scenes start from.
+import calls { Edit, Seen }
 import time
 import server/scenarios { TestClient }
-import ../share/fleet { PartDetails }
+import ../share/fleet { Label, PartDetails }
 import ../share/removal { Removal, RemovalDate }
-import ../share/replay { Hours }
+import ../share/replay { Condition, Hours }
 import ./account { superintendent }
+import ./intervals { publish_seal }
 import ./parts
 import ./people { invited }
-import ./reports { ListedReport }
+import ./reports { correcting, ListedReport, Report }
 import ./ships
 
 // Sam is the superintendent. Ann is aboard the Tern and Bo is aboard the Skua, and both ships carry
@@ -49,6 +51,26 @@ pub fn Fleet.report_from_skua(self, removal: Removal) {
 
 pub fn Fleet.pool(self) -> List<ListedReport> { @sam.send(Server.reports.of_part(@seal)) }
 
+pub fn Fleet.report_of(self, hours: Hours) -> Report {
+  @pool().first_where(it => it.report.removal.hours == hours)?.report else panic("not in the pool")
+}
+
+// Ann corrects the report that has these hours.
+pub fn Fleet.correct(self, hours: Hours, change: fn(edit Removal)) {
+  report = @report_of(hours)
+  var removal = copy report.removal
+  change(edit removal)
+  _ = @ann.send(correcting(report, removal))
+}
+
+pub fn Fleet.withdraw(self, hours: Hours) {
+  @ann.send(Server.reports.withdraw(Seen.of(@report_of(hours))))
+}
+
+pub fn rename(person: TestClient, name: Str) {
+  _ = person.send(Server.account.rename(Edit.of(person.send(Server.account.me()).name, name)))
+}
+
 pub fn day(text: Str) -> RemovalDate { time.Date.parse(text) else panic("that isn't a date") }
 
 pub fn failed(hours: Hours) -> Removal {
@@ -68,5 +90,30 @@ pub fn set_up_pool() -> Fleet {
   fleet.report_from_skua(Removal { ..sound(7_000), removed_on: day("2026-05-01") })
   fleet.report_from_skua(Removal { ..failed(4_100), removed_on: day("2026-11-20") })
   fleet.report_from_skua(Removal { ..failed(4_000), removed_on: day("2026-08-15") })
+  fleet
+}
+
+pub fn row(date: Str, hours: Hours, condition: Condition, position: Label = "") -> Removal {
+  Removal { hours, condition, removed_on: day(date), position }
+}
+
+// The Tern's own spreadsheet, which nobody corrects.
+pub fn sheet() -> List<Removal> {
+  [
+    row("2026-03-01", 41_000, :failed, position: "No. 1"),
+    row("2026-05-10", 3_000, :failed, position: "No. 2"),
+    row("2026-08-20", 5_200, :sound, position: "No. 1"),
+  ]
+}
+
+// Ann pastes the sheet, corrects 41,000 hours to 4,100 and withdraws the 3,000. Sam then publishes.
+pub fn set_up_corrected_sheet() -> Fleet {
+  fleet = set_up_fleet()
+  rename(fleet.sam, "Sam")
+  rename(fleet.ann, "Ann")
+  _ = fleet.ann.send(Server.reports.add_many(fleet.tern, fleet.seal, sheet()))
+  fleet.correct(41_000, removal => { removal.hours = 4_100 })
+  fleet.withdraw(3_000)
+  publish_seal(fleet, 4_000)
   fleet
 }

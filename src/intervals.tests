@@ -25,16 +25,6 @@ pub fn in_force(fleet: Fleet) -> InForce {
   fleet.ann.send(Server.intervals.standing(fleet.seal)).in_force else panic("none is published")
 }
 
-fn correct(fleet: Fleet, hours: Int, change: fn(edit Removal)) {
-  from_tern = fleet.ann.send(Server.reports.of_ship(fleet.tern)).map(it => it.report)
-  report = from_tern.first_where(it => it.removal.hours == hours) else never
-  var removal = copy report.removal
-  change(edit removal)
-  _ = fleet.ann.send(
-    Server.reports.correct(fleet.seal, report.id, Edit.of(report.removal, removal))
-  )
-}
-
 test "only a superintendent publishes" {
   play(() => {
     fleet = set_up_pool()
@@ -71,8 +61,8 @@ test "nothing is published on figures that have changed, or were made up" {
     call = publishing(fleet.sam, fleet.seal, 4_000)
     match each(0..3) {
       0 => fleet.report_from_skua(failed(300))
-      1 => correct(fleet, 1_500, removal => { removal.condition = :failed })
-      else => correct(fleet, 2_900, removal => { removal.hours = 290 })
+      1 => fleet.correct(1_500, removal => { removal.condition = :failed })
+      else => fleet.correct(2_900, removal => { removal.hours = 290 })
     }
 
     expect fleet.sam.send(call) fails e and e.code == "changed_elsewhere"
@@ -95,11 +85,11 @@ test "an interval is flagged by new breakdowns that it doesn't prevent, until it
     publish_seal(fleet, 4_000)
     fleet.report_from_tern(failed(4_001))
     fleet.report_from_tern(sound(300))
-    correct(fleet, 2_900, removal => { removal.note = "Face cracked" })
+    fleet.correct(2_900, removal => { removal.note = "Face cracked" })
     expect in_force(fleet).missed_since == 0
 
     fleet.report_from_skua(failed(4_000))
-    correct(fleet, 1_500, removal => { removal.condition = :failed })
+    fleet.correct(1_500, removal => { removal.condition = :failed })
     expect in_force(fleet).missed_since == 2
     publish_seal(fleet, 4_000)
     expect in_force(fleet).missed_since == 0
@@ -114,7 +104,7 @@ test "a breakdown that's reported after the clock is set back still flags the in
     publish_seal(fleet, 4_000)
     move_clock(each(-30s, -2h))
     fleet.report_from_skua(failed(300))
-    correct(fleet, 5_200, removal => { removal.hours = 520 })
+    fleet.correct(5_200, removal => { removal.hours = 520 })
     expect in_force(fleet).missed_since == 2
   })
 }
