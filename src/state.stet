@@ -113,6 +113,32 @@ pub proof fn only_twins_share_a_key(
     == (removal_key(part_id, ship_id, removal) == removal_key(other_part_id, other_ship_id, other))
 }
 
+// A correction or a withdrawal of a report. `after` is none for a withdrawal, and `author_name` is
+// the name that whoever did it had then.
+pub data Record {
+  report_id: Text,
+  before: Removal,
+  after: Removal?,
+  author_id: Text,
+  author_name: Text,
+  saved_at: Moment,
+}
+
+// The part's id and then a count from 1, which keeps a part's records in the order that they were
+// saved, whatever the clock said.
+pub type RecordKey = (Text, Int)
+
+pub data RecordIndexes { ship: store.Index<Text> }
+
+pub RecordIndexes is store.Indexes<RecordKey, Private<Record>> {
+  fn add_keys(edit self, _key: RecordKey, stored: Private<Record>) {
+    // The rules count a ship's records only here.
+    claim @ship.has(stored.owner)
+
+    @ship.add(stored.owner)
+  }
+}
+
 // `result` is the replay that the interval was published on. `goes_by_clock` is true only in the
 // rows of releases that didn't count editions, since nothing else says which reports came later.
 pub data Publication {
@@ -136,6 +162,10 @@ pub type State {
 
   // A report's owner is its ship.
   pub reports: store.Table<ReportKey, Private<Report>, store.InMemory, ReportIndexes> =
+    store.Table(),
+
+  // A record's owner is its ship too.
+  pub records: store.Table<RecordKey, Private<Record>, store.InMemory, RecordIndexes> =
     store.Table(),
 
   // By the part's id and then the edition. A part's last row is the interval that's in force.
@@ -185,8 +215,12 @@ pub fn State.rows_of_part(self, part_id: Str) -> List<(ReportKey, Private<Report
   rows
 }
 
-// These two look inside reports without a Viewer, so main.stet lets only the rules call them.
+// These three look inside rows without a Viewer, so main.stet lets only the rules call them.
 fn report_in(stored: Private<Report>) -> read Report {
+  stored.read(private_rows.read_as(stored.owner)) else panic("that's its owner")
+}
+
+fn record_in(stored: Private<Record>) -> read Record {
   stored.read(private_rows.read_as(stored.owner)) else panic("that's its owner")
 }
 
@@ -215,7 +249,7 @@ pub State is saved_state.Stored {
   // This runs after every change, and nothing is saved if a rule is broken. `stet prove` also shows
   // that no mutation can break one that has a `proved require`.
   fn rules(before: State, after: State, edit tx: saved_state.Tx) {
-    State { names, postings, revisions, ships, parts, reports, publications } = after
+    State { names, postings, revisions, ships, parts, reports, records, publications } = after
     is_superintendent = roles.is_superintendent(tx.role)
 
     only_own_name = names.all_changes(before.names, (member_id, _, _) => member_id == tx.user_id)
@@ -275,6 +309,39 @@ pub State is saved_state.Stored {
       proved require if meaning.is_in_order(before) { meaning.is_in_order(after) }
     }
 
+    records_are_fixed = records.all_old_rows(before.records, _ => false)
+    kept_records = tx.keeps_rule("a record is never changed", records_are_fixed)
+    proved require kept_records
+
+    changes_are_recorded = reports.all_changes(before.reports, (key, old_row, _) => {
+      next = (key.0, before.records.count_under(key.0) + 1)
+      old_row is none
+        or (not before.records.has(next)
+          and records.get(next) is some(stored)
+          and record_in(stored).report_id == key.1)
+    })
+
+    kept_recorded = tx.keeps_rule("a change to a report leaves a record", changes_are_recorded)
+    proved require kept_recorded
+
+    records_are_true = records.all_changes(before.records, (key, _, new_row) => {
+      stored = new_row else return true
+      record = record_in(stored)
+      old_report = before.reports.get((key.0, record.report_id)) else return false
+      new_report = reports.get((key.0, record.report_id))
+      key.1 == before.records.count_under(key.0) + 1
+        and stored.owner == old_report.owner
+        and record.before == report_in(old_report).removal
+        and record.after == new_report.map(row => report_in(row).removal)
+        and record.after != record.before
+        and record.author_id == tx.user_id
+        and record.author_name == (before.names.get(tx.user_id) else "")
+        and record.saved_at == tx.now
+    })
+
+    kept_true_records = tx.keeps_rule("a record says what really happened", records_are_true)
+    proved require kept_true_records
+
     only_own_intervals = publications.all_changes(before.publications, (_, _, publication) => {
       is_superintendent and publication?.publisher_id == tx.user_id
     })
@@ -305,19 +372,23 @@ pub State is saved_state.Stored {
 
   // A release also tests these on the rows that it starts with.
   fn invariants(before: State, after: State, edit checks: saved_state.Checks) {
-    State { postings, ships, parts, reports, publications, .. } = after
+    State { postings, ships, parts, reports, records, publications, .. } = after
 
     ships_exist = postings.all_new_values(
       before.postings,
       posting => posting.ship_id(),
       ship_id => ship_id is none or (ship_id is some(id) and ships.has(id)),
-    ) and reports.all_new_values(before.reports, row => row.owner, id => ships.has(id))
+    )
+      and reports.all_new_values(before.reports, row => row.owner, id => ships.has(id))
+      and records.all_new_values(before.records, row => row.owner, id => ships.has(id))
     kept_ships_exist = checks.keeps_rule("a row names only a ship that exists", ships_exist)
     proved require kept_ships_exist
 
     used_ships_stay = ships.all_changes(before.ships, (id, _, ship) => {
       ship is not none
-        or (postings.count_by(it => it.ship, id) == 0 and reports.count_by(it => it.ship, id) == 0)
+        or (postings.count_by(it => it.ship, id) == 0
+          and reports.count_by(it => it.ship, id) == 0
+          and records.count_by(it => it.ship, id) == 0)
     })
 
     kept_used_ships = checks.keeps_rule("a ship that's in use isn't removed", used_ships_stay)
@@ -326,12 +397,17 @@ pub State is saved_state.Stored {
     parts_exist = reports.all_changes(
       before.reports,
       (key, old_row, _) => old_row is not none or parts.has(key.0),
-    ) and publications.all_changes(before.publications, (key, _, _) => parts.has(key.0))
+    )
+      and publications.all_changes(before.publications, (key, _, _) => parts.has(key.0))
+      and records.all_changes(before.records, (key, _, _) => parts.has(key.0))
     kept_parts_exist = checks.keeps_rule("a row names only a part that exists", parts_exist)
     proved require kept_parts_exist
 
     used_parts_stay = parts.all_changes(before.parts, (id, _, part) => {
-      part is not none or (reports.count_under(id) == 0 and publications.count_under(id) == 0)
+      part is not none
+        or (reports.count_under(id) == 0
+          and records.count_under(id) == 0
+          and publications.count_under(id) == 0)
     })
 
     kept_used_parts = checks.keeps_rule("a part that's in use isn't removed", used_parts_stay)

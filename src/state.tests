@@ -25,6 +25,12 @@ fn sample_state() -> State {
   sample.parts.insert("pump", part_on("Pump", "tern"))
   sample.reports.insert(("pump", "1"), report_from("tern", 100))
   sample.publications.insert(("pump", 1), published_by("sam", 4_000))
+
+  // The Fulmar and the anode have only a record.
+  sample.names.insert("ann", "Ann")
+  sample.ships.insert("fulmar", Ship { name: "Fulmar" })
+  sample.parts.insert("anode", part_on("Anode", "tern"))
+  sample.records.insert(("anode", 1), Private("fulmar", record_by_ann(none)))
   sample
 }
 
@@ -43,6 +49,30 @@ fn saved_by(ship_id: Str, removal: Removal, editions_before: Int = 0) -> Private
     life_saved_at: Moment.epoch(),
     editions_before,
   })
+}
+
+// What the sample's reports say.
+const at_100 = Removal { hours: 100, condition: :failed, removed_on: today }
+
+fn record_by_ann(after: Removal?) -> Record {
+  Record {
+    report_id: "1",
+    before: at_100,
+    after,
+    author_id: "ann",
+    author_name: "Ann",
+    saved_at: Moment.epoch(),
+  }
+}
+
+// Saves or withdraws one of the Tern's reports, with Ann's record of that if it was there before.
+fn change_report(edit db: State, key: ReportKey, new_row: Private<Report>?) {
+  if db.reports.has(key) {
+    record = record_by_ann(new_row.map(row => report_in(row).removal))
+    db.records.insert((key.0, 1), Private("tern", record))
+  }
+
+  if new_row is some(row) { db.reports.put(key, row) } else { db.reports.remove(key) }
 }
 
 fn part_on(name: Name, ship_id: Str) -> Part {
@@ -67,8 +97,8 @@ fn is_allowed(user_id: Str, make_edit: fn(edit State)) -> Bool {
 }
 
 test "only a superintendent sets someone else's name" {
-  expect is_allowed(each("ann", "sam"), db => db.names.put("ann", "Ann"))
-  expect not is_allowed("bo", db => db.names.put("ann", "Ann"))
+  expect is_allowed(each("ann", "sam"), db => db.names.put("ann", "Anna"))
+  expect not is_allowed("bo", db => db.names.put("ann", "Anna"))
 }
 
 test "only a superintendent adds, renames or removes a ship" {
@@ -107,18 +137,22 @@ test "a part lists only ships that exist" {
   })
 }
 
+const not_its_ship = "only a ship's own engineers change its reports"
+
 test "only a ship's own engineers add, correct or withdraw its reports" {
   user = each("ann", "bo", "cy", "sam", "mal", "")
   key = each(("seal", "1"), ("seal", "new"))
-  expect is_allowed(user, db => db.reports.put(key, report_from("tern", 200))) == (user == "ann")
-  expect is_allowed(user, db => db.reports.remove(("seal", "1"))) == (user == "ann")
+  refusal: Text? = if user == "ann" { none } else { not_its_ship }
+  expect rule_broken_by(user, db => change_report(edit db, key, report_from("tern", 200)))
+    == refusal
+  expect rule_broken_by(user, db => change_report(edit db, ("seal", "1"), none)) == refusal
 }
 
 test "a report can't be handed to another ship, or taken from one" {
-  expect not is_allowed(
+  expect rule_broken_by(
     each("ann", "bo"),
     db => db.reports.put(("seal", "1"), report_from("gull", 100)),
-  )
+  ) == not_its_ship
 }
 
 test "a ship reports only the parts that it carries" {
@@ -130,7 +164,7 @@ test "a ship reports only the parts that it carries" {
 
 test "no removal is dated in the future" {
   early = report_from("tern", 100, removed_on: today.plus_days(1) else never)
-  expect not is_allowed("ann", db => db.reports.put(("seal", each("1", "3")), early))
+  expect not is_allowed("ann", db => change_report(edit db, ("seal", each("1", "3")), early))
 }
 
 test "a note doesn't move a life's time, which an older release's interval goes by" {
@@ -170,13 +204,72 @@ test "a life that's new or corrected comes after its part's intervals, and a not
   )
   count = each(0..=2)
   saved = saved_by("tern", removal, editions_before: count)
-  expect rule_broken_by("ann", db => db.reports.put(("pump", id), saved))
+  expect rule_broken_by("ann", db => change_report(edit db, ("pump", id), saved))
     == if count == right { none } else { "a new life comes after its part's intervals" }
 }
 
 test "no report is lost with its ship or its part" {
   expect not is_allowed("sam", db => db.ships.remove("petrel"))
   expect not is_allowed("sam", db => db.parts.remove("seal"))
+}
+
+test "no report is changed or withdrawn without a record of its own" {
+  unrecorded = "a change to a report leaves a record"
+  expect rule_broken_by("ann", db => db.reports.remove(("seal", "1"))) == unrecorded
+  expect rule_broken_by("ann", db => db.reports.put(("seal", "1"), report_from("tern", 200)))
+    == unrecorded
+
+  expect rule_broken_by("ann", db => {
+    db.reports.remove(("seal", "1"))
+    db.records.insert(("seal", 1), Private("tern", Record {
+      ..record_by_ann(none),
+      report_id: "2",
+    }))
+  }) == unrecorded
+}
+
+const untrue = "a record says what really happened"
+
+test "a record has the true ship, author, time and both versions" {
+  at_200 = Removal { ..at_100, hours: 200 }
+  right = record_by_ann(at_200)
+  (ship_id, record) = each(
+    ("gull", right),
+    ("tern", Record { ..right, before: Removal { ..at_100, note: "Worn" } }),
+    ("tern", Record { ..right, after: Removal { ..at_200, condition: :sound } }),
+    ("tern", Record { ..right, after: none }),
+    ("tern", Record { ..right, author_id: "bo" }),
+    ("tern", Record { ..right, author_name: "Bo" }),
+    ("tern", Record { ..right, saved_at: Moment.epoch() - 1h }),
+  )
+  expect rule_broken_by("ann", db => {
+    db.reports.put(("seal", "1"), saved_by("tern", at_200))
+    db.records.insert(("seal", 1), Private(ship_id, record))
+  }) == untrue
+}
+
+test "a record isn't made up, or saved twice" {
+  made_up = each(record_by_ann(none), record_by_ann(at_100), Record {
+    ..record_by_ann(none),
+    report_id: "gone",
+  })
+
+  expect rule_broken_by("ann", db => db.records.insert(("seal", 1), Private("tern", made_up)))
+    == untrue
+
+  expect rule_broken_by("ann", db => {
+    change_report(edit db, ("seal", "1"), none)
+    db.records.insert(("seal", 2), Private("tern", record_by_ann(none)))
+  }) == untrue
+}
+
+test "a record is never changed or removed, and keeps its ship and its part" {
+  (user, other) = (each("ann", "sam"), Private("fulmar", record_by_ann(at_100)))
+  fixed = "a record is never changed"
+  expect rule_broken_by(user, db => db.records.put(("anode", 1), other)) == fixed
+  expect rule_broken_by(user, db => db.records.remove(("anode", 1))) == fixed
+  expect not is_allowed("sam", db => db.ships.remove("fulmar"))
+  expect not is_allowed("sam", db => db.parts.remove("anode"))
 }
 
 test "only a superintendent publishes, in their own name" {
