@@ -1,6 +1,5 @@
 import calls { Edit, ExportCall }
 import server/scenarios { anonymous, kill, move_clock, start, TestClient }
-import ../share/removal { Removal }
 import ./account { joined }
 import ./fleet_fixture { failed, Fleet, set_up_fleet, set_up_pool, sound }
 import ./main { play }

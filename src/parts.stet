@@ -35,6 +35,10 @@ export mutation remove(staff: Staff, edit db: State, seen: Seen<Part>) {
     fail calls.invalid("That part has reports or an interval, so it has to stay.")
   }
 
+  if db.records.count_under(id) > 0 {
+    fail calls.invalid("That part has records of corrections or withdrawals, so it has to stay.")
+  }
+
   db.parts.remove(id)
 }
 

@@ -40,7 +40,7 @@ fn send(user: User, edit db: State, edit tx: Tx, request: Request) {
       _ = reports.add_many(user, edit db, edit tx, ship_id, part_id, removals)
     :correct(part_id, id, change) =>
       _ = reports.correct(user, edit db, edit tx, part_id, id, change)
-    :withdraw(seen) => reports.withdraw(user, edit db, seen)
+    :withdraw(seen) => reports.withdraw(user, edit db, edit tx, seen)
   }
 }
 

@@ -166,16 +166,34 @@ export mutation correct(
     report.editions_before = db.publications.count_under(part_id)
   }
 
+  keep_record(edit db, tx, reporter, Report { id, part_id, removal: saved.removal }, removal)
   db.reports.put((part_id, id), Private(reporter.ship_id, report))
   proof meaning.one_is_enough(db, (part_id, id))
   removal
 }
 
-export mutation withdraw(user: User, edit db: State, seen: Seen<Report>) {
+export mutation withdraw(user: User, edit db: State, edit tx: Tx, seen: Seen<Report>) {
   Report { id, part_id, .. } = seen.value
-  (_, saved) = access.own_report(db, user, part_id, id)
-  seen.check_unchanged(Report { id, part_id, removal: saved.removal })
+  (reporter, saved) = access.own_report(db, user, part_id, id)
+  report = Report { id, part_id, removal: saved.removal }
+  seen.check_unchanged(report)
+  keep_record(edit db, tx, reporter, report, none)
   db.reports.remove((part_id, id))
+}
+
+// `after` is what the report will say, or none if it's being withdrawn.
+fn keep_record(edit db: State, tx: Tx, reporter: Reporter, report: Report, after: Removal?) {
+  record = state.Record {
+    report_id: report.id,
+    before: report.removal,
+    after,
+    author_id: tx.user_id,
+    author_name: db.name_of(tx.user_id),
+    saved_at: tx.now,
+  }
+
+  number = db.records.count_under(report.part_id) + 1
+  db.records.insert((report.part_id, number), Private(reporter.ship_id, record))
 }
 
 fn check_date(removal: Removal, now: Moment) {

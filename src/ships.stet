@@ -49,6 +49,10 @@ export mutation remove(staff: Staff, edit db: State, seen: Seen<Ship>) {
     fail calls.invalid("{name} has reports in the pool, so it has to stay.")
   }
 
+  if db.records.count_by(it => it.ship, id) > 0 {
+    fail calls.invalid("{name} has records of corrections or withdrawals, so it has to stay.")
+  }
+
   if db.postings.count_by(it => it.ship, id) > 0 {
     fail calls.invalid("{name} still has engineers aboard. Move them first.")
   }
