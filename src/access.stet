@@ -5,7 +5,7 @@ import server/backend { Staff, User }
 import server/private_rows { Private }
 import ./meaning
 import ./roles
-import ./state { Part, Publication, Report, ReportKey, Ship, State }
+import ./state { Part, Publication, Record, Report, ReportKey, Ship, State }
 
 // Someone who may see the fleet. Only this module can make one, so a query can't skip the check.
 pub check Viewer { pub readonly is_superintendent: Bool }
@@ -90,6 +90,22 @@ pub fn reports_of_part(db: State, viewer: Viewer, part_id: Str) -> List<FoundRep
 pub fn reports_of_ship(db: State, viewer: Viewer, ship_id: Str) -> List<FoundReport> {
   rows = db.reports.all_with_key(it => it.ship, ship_id)
   rows.map(row => open_report(viewer, row.key(), row.value()))
+}
+
+// ## Reading records
+// Whoever reads a part's reports also reads what was corrected or withdrawn.
+
+pub data FoundRecord { number: Int, ship_id: Text, record: Record }
+
+pub fn open_record(_viewer: Viewer, number: Int, stored: Private<Record>) -> FoundRecord {
+  record = stored.read(private_rows.read_as(stored.owner)) else panic("that's its owner")
+  FoundRecord { number, ship_id: stored.owner, record }
+}
+
+// The last that was saved is first.
+pub fn records_of_part(db: State, viewer: Viewer, part_id: Str) -> List<FoundRecord> {
+  rows = db.records.all().under(part_id).reversed().to_list()
+  rows.map(((key, stored)) => open_record(viewer, key.1, stored))
 }
 
 // ## Changing reports

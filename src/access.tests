@@ -22,7 +22,7 @@ test "each route keeps users apart" with scenarios {
     :shared("/_calls/account/join"),
     :shared("/_calls/reset/*"),
     :shared("/_calls/ships/list /_calls/ships/one"),
-    :shared("/_calls/reports/of_part /_calls/reports/of_ship"),
+    :shared("/_calls/reports/of_part /_calls/reports/of_ship /_calls/records/of_part"),
     :shared("/_calls/intervals/standings /_calls/intervals/standing /_calls/intervals/history"),
     :shared_input("/_calls/reports/add /_calls/reports/add_many", "part_id"),
   ])
@@ -84,6 +84,9 @@ test "someone who hasn't been let in can't tell that anything has been saved" wi
     (fleet, stranger) = (set_up_fleet(), joined("mal"))
     _ = worlds.secretly(owner: fleet.sam, outsiders: [stranger, anonymous()], () => {
       fleet.report_from_tern(failed(4_100))
+      fleet.correct(4_100, removal => { removal.hours = 4_200 })
+      fleet.report_from_tern(failed(900))
+      fleet.withdraw(900)
       publish_seal(fleet, 4_000)
       auk = fleet.sam.send(Server.ships.add("Auk"))
       fleet.sam.post_call(Server.parts.add(PartDetails { ..seal_on([auk]), name: "Impeller" }))

@@ -9,6 +9,7 @@ import ./account { superintendent }
 import ./intervals { publish_seal }
 import ./parts
 import ./people { invited }
+import ./records { ListedRecord }
 import ./reports { correcting, ListedReport, Report }
 import ./ships
 
@@ -50,6 +51,8 @@ pub fn Fleet.report_from_skua(self, removal: Removal) {
 }
 
 pub fn Fleet.pool(self) -> List<ListedReport> { @sam.send(Server.reports.of_part(@seal)) }
+
+pub fn Fleet.records(self) -> List<ListedRecord> { @sam.send(Server.records.of_part(@seal)) }
 
 pub fn Fleet.report_of(self, hours: Hours) -> Report {
   @pool().first_where(it => it.report.removal.hours == hours)?.report else panic("not in the pool")

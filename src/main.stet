@@ -18,8 +18,12 @@ import ./privacy  // so that its claims are proved
 import ./routes
 import ./state { database }
 
-// Apart from the rules, only someone who has a Viewer can look inside a saved report.
-claim never uses private_rows.read_as except [access.open_report, state.State.rules]
+// Apart from the rules, only someone who has a Viewer can look inside a saved report or record.
+claim never uses private_rows.read_as except [
+  access.open_report,
+  access.open_record,
+  state.State.rules,
+]
 
 fn main() {
   system.private_file_modes()  // so that this machine's other users can't read what it saves

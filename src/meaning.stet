@@ -6,7 +6,7 @@ import ../share/removal { Removal }
 import ../share/replay { Life }
 import ./state { Publication, Report, ReportKey, State }
 
-pub spec fn opened(stored: Private<Report>) -> Report {
+pub spec fn opened<T>(stored: Private<T>) -> T {
   stored.read(private_rows.read_as(stored.owner)) else never
 }
 

@@ -11,6 +11,7 @@ import ./main { play }
 import ./parts
 import ./people { deciding }
 import ./reports { correcting }
+import ./records
 
 // There are few values of each thing, so that twins and ties are common.
 type Ship = tern | skua
@@ -41,7 +42,15 @@ type Steps = List<Step> where it.size <= 24
 // `is_new` says that its life was set since its part's last interval.
 data Row { ship: Ship, part: Part, entry: Entry, is_new: Bool = true }
 
-data Model { aboard: Ship = :tern, rows: List<Row> = [], intervals: Map<Part, Int> = Map() }
+// `after` is none for a withdrawal.
+data Change { before: Row, after: Entry? }
+
+data Model {
+  aboard: Ship = :tern,
+  rows: List<Row> = [],
+  changes: List<Change> = [],
+  intervals: Map<Part, Int> = Map(),
+}
 
 fn Model.twin_of(self, part: Part, entry: Entry) -> Int? {
   @rows.find_where(row => {
@@ -73,6 +82,7 @@ fn Model.take_step(edit self, step: Step) -> Bool {
       at = Int(pick) % @rows.size
       row = copy @rows[at]
       if row.ship != @aboard or (@twin_of(row.part, entry) else at) != at { return false }
+      if entry != row.entry { @changes.push(Change { before: row, after: entry }) }
       is_same_life =
         (row.entry.thousands, row.entry.condition) == (entry.thousands, entry.condition)
       @rows[at] = Row { ..row, entry, is_new: row.is_new or not is_same_life }
@@ -80,6 +90,7 @@ fn Model.take_step(edit self, step: Step) -> Bool {
     :withdraw(pick) => {
       at = Int(pick) % @rows.size
       if @rows[at].ship != @aboard { return false }
+      @changes.push(Change { before: @rows[at], after: none })
       @rows.remove(at)
     }
     :publish(part, thousands) => {
@@ -152,6 +163,12 @@ fn World.expect_same(self, model: Model, part: Part) {
   pool = @fleet.bo.send(Server.reports.of_part(@part_id(part)))
   expect pool.map(it => (it.ship.lower_ascii(), it.report.removal))
     == rows.map(row => (Text(row.ship.name), row.entry.removal()))
+
+  listed = @fleet.bo.send(Server.records.of_part(@part_id(part)))
+  expect listed.map(it => (it.ship.lower_ascii(), it.before, it.after))
+    == model.changes.filter(it => it.before.part == part).reversed().map(it => {
+      (Text(it.before.ship.name), it.before.entry.removal(), it.after.map(entry => entry.removal()))
+    })
 
   in_force = @fleet.bo.send(Server.intervals.standing(@part_id(part))).in_force
   breakdowns = rows.filter(row => row.entry.condition is :failed)

@@ -6,6 +6,7 @@ import server/backend { Tx, User }
 import ../share/removal { Removal, Removals }
 import ./account { UserName }
 import ./intervals
+import ./records
 import ./reports { Report }
 import ./roles { Role }
 import ./ships
@@ -20,6 +21,7 @@ pub type Request =
   | history(part_id: Text)
   | reports_of_part(part_id: Text)
   | reports_of_ship(ship_id: Text)
+  | records(part_id: Text)
   | add(ship_id: Text, part_id: Text, removal: Removal)
   | add_many(ship_id: Text, part_id: Text, removals: Removals)
   | correct(part_id: Text, id: Text, change: Edit<Removal>)
@@ -34,6 +36,7 @@ fn send(user: User, edit db: State, edit tx: Tx, request: Request) {
     :history(part_id) => _ = intervals.history(user, db, part_id)
     :reports_of_part(part_id) => _ = reports.of_part(user, db, part_id)
     :reports_of_ship(ship_id) => _ = reports.of_ship(user, db, ship_id)
+    :records(part_id) => _ = records.of_part(user, db, part_id)
     :add(ship_id, part_id, removal) =>
       reports.add(user, edit db, edit tx, ship_id, part_id, removal)
     :add_many(ship_id, part_id, removals) =>

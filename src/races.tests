@@ -77,6 +77,32 @@ test "a correction races a paste to make the same removal, and it's counted once
   })
 }
 
+test "a correction races a withdrawal, and only the one that's saved has a record" (_seed: Seed) {
+  play(() => {
+    fleet = set_up_fleet()
+    fleet.report_from_tern(failed(410))
+    fleet.report_from_skua(failed(900))
+    (cy, _) = invited("cy", aboard: fleet.tern)
+    (disputed, skuas) = (fleet.report_of(410), fleet.report_of(900))
+    replies = race(3, i => match i {
+      0 => fleet.ann.post_call(correcting(disputed, failed(4_100)))
+      1 => cy.post_call(Server.reports.withdraw(Seen.of(disputed)))
+      else => fleet.bo.post_call(Server.reports.withdraw(Seen.of(skuas)))
+    })
+
+    expect replies[2].status() == 200
+    changes =
+      fleet.records().map(it => "{it.author}: {it.before.hours} to {it.after?.hours else 0}")
+    if replies[0].status() == 200 {
+      expect replies[1].contains("changed_elsewhere") and fleet.pool().size == 1
+      expect changes.sorted() == ["ann: 410 to 4100", "bo: 900 to 0"]
+    } else {
+      expect replies[0].contains("has been withdrawn") and fleet.pool().is_empty()
+      expect changes.sorted() == ["bo: 900 to 0", "cy: 410 to 0"]
+    }
+  })
+}
+
 test "a breakdown that races a publication either stops it or flags it" (_seed: Seed) {
   play(() => {
     fleet = set_up_fleet()

@@ -183,6 +183,7 @@ export mutation withdraw(user: User, edit db: State, edit tx: Tx, seen: Seen<Rep
 
 // `after` is what the report will say, or none if it's being withdrawn.
 fn keep_record(edit db: State, tx: Tx, reporter: Reporter, report: Report, after: Removal?) {
+  if not db.parts.has(report.part_id) { panic("a part that has reports is never removed") }
   record = state.Record {
     report_id: report.id,
     before: report.removal,

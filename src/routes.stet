@@ -6,6 +6,7 @@ import ./account_mail
 import ./intervals
 import ./parts
 import ./people
+import ./records
 import ./reports
 import ./reset
 import ./ships
@@ -23,6 +24,7 @@ pub fn add(edit router: backend.Router) {
   intervals.add_routes(edit router)
   parts.add_routes(edit router)
   people.add_routes(edit router)
+  records.add_routes(edit router)
   reports.add_routes(edit router)
   reset.add_routes(edit router)
   ships.add_routes(edit router)
