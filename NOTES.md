@@ -4,7 +4,6 @@
 The brief is silent on these. Each says what the app does until the owner decides otherwise.
 
 - **Should pasting a sheet again bring back a row that was corrected or withdrawn?** It does. If a ship corrects 41,000 hours to 4,100 here and not in its sheet, its next paste adds the 41,000 again, and one removal counts twice. So does a removal that was reported with no position and is pasted with one. The app could remember what was corrected or withdrawn, or ask about a second removal on one day.
-- **Should a withdrawn or corrected report leave a record?** It leaves none, apart from the last corrector's name and the figures of the intervals that were published on it. A superintendent can post a second account of their own to a ship, and remove a breakdown unseen. The app could keep each version, with who changed it.
 - **May a part be renamed once it has lives or an interval?** Yes, so that a typo can be mended. But a seal that's renamed to an impeller takes its lives and its intervals along, with no record. The app could refuse, or keep the old name in the history.
 - **May people take any name?** Yes, even a colleague's, and their earlier reports and intervals then show the new one. The app could refuse a name that's in use, or save the name with each interval.
 - **Should anyone be able to create an account?** They can, and then see nothing. But they stay in People for good, since an account can only be disabled. `anyone_may_join` in share/joining.stet would leave only invitations.
@@ -20,7 +19,7 @@ Who may see and do what:
 | Person | Sees | Does |
 |-|-|-|
 | A visitor, or someone who has joined and hasn't been let in | Nothing about the fleet | Looks after their own account |
-| An engineer ashore | Every ship, part, report and published interval | Tries intervals |
+| An engineer ashore | Every ship, part, report, record and published interval | Tries intervals |
 | An engineer aboard a ship | The same | Also adds, corrects and withdraws that ship's reports |
 | A superintendent | The same, and people's email addresses | Lists ships and parts, posts engineers to ships, and publishes intervals |
 
@@ -35,7 +34,8 @@ Who may see and do what:
 9. No report is lost because its ship or its part was removed.
 10. A ship reports only the parts that it carries, and never a removal that's still in the future.
 11. The same removal isn't counted twice.
-12. Someone who hasn't been let in learns nothing about the fleet.
+12. Someone who hasn't been let in learns nothing about the fleet, or of its records.
+13. No report is changed or withdrawn without a true record of it, and no record is ever changed or removed.
 
 ## Other rules
 - Hours are whole numbers, up to 300,000. A life may be 0 hours long, and an interval is at least 1.
@@ -46,10 +46,13 @@ Who may see and do what:
 - A pasted row that the ship has already reported is passed over, and its note isn't updated. If its condition differs, the paste is refused.
 - The first five columns of a download can be pasted back. A download puts a `'` before text that a spreadsheet would run or change, such as -P1 or 1-2, and a paste takes such a mark off.
 - Reports belong to the ship. An engineer who moves can no longer change them, and their relief can.
+- Each withdrawal, and each correction that changes anything, leaves a record: the ship, who did it, when, and the report's day, hours, condition, position and note, before and after.
+- A part's screen lists its records with the last saved first, whatever the clock said, and marks what each correction changed.
+- A report's earlier versions count in no replay, flag for review or download.
 - If a ship is taken off a part, its reports stay in the pool, and it can still correct or withdraw them.
 - No two ships have the same name, and no two parts have the same name and equipment, whatever the case.
-- A ship can't be removed while it has reports, engineers or parts.
-- A part can't be removed once it has a report or a published interval.
+- A ship can't be removed while it has reports, records, engineers or parts.
+- A part can't be removed once it has a report, a record or a published interval.
 - An interval may be published before there are any lives, as when a fleet starts from the maker's.
 - An interval is flagged for review when a breakdown that it doesn't prevent is reported, or has its hours or condition corrected, after it was published. That goes by the order in which they were saved, whatever the clock said. Publishing again, even the same hours, clears the flag.
 - An interval from a release that didn't save that order is also flagged by a breakdown whose saved time isn't earlier than its own, until it's published again.

@@ -7,6 +7,8 @@ Engineers on sister ships report each spare part's running hours when it comes o
 
 Open http://127.0.0.1:8081 and sign in with those, as the superintendent. Add ships, list a part, and invite an engineer to a ship from People. The invitation's link is printed in the terminal. An engineer can report one removal at a time, or paste a history from a spreadsheet. /example has a replay to try with no account.
 
+Each correction and withdrawal leaves a record, which the whole fleet can read on the part's screen, under "Corrected or withdrawn".
+
 Anyone can create an account, but sees nothing of the fleet until a superintendent lets them in. Superintendents can demote or disable each other. NOTES.md has the rules, and the questions that the brief left open.
 
 ## What's proved, and what's tested
@@ -53,6 +55,7 @@ Nothing checks whether the time that a reply takes gives anything away.
 The page uses Stet's look, data tables, dialogs, menus, tabs, toasts, tooltips and icons. It leaves out a few parts that might have fitted:
 - zoomable, since dragging on the bars moves the interval, and they're drawn to fit;
 - combobox, since a few sister ships and one ship's parts fit in checkboxes and a select;
+- diff_view, since its headings and labels for paragraphs crowd a table's cell. A corrected note is compared by prose_diff, which is what diff_view draws;
 - uploads and the data table's grid, since a history is pasted as text and checked as a whole before anything is saved.
 
 A screen loads all of its part's or its ship's reports. With 30,000 on one ship, the server took a quarter of a second to send them. The page is slower: in a test in Chromium, each move of the slider took about 0.4 s with 3,000 lives on a part, and 4 s with 30,000.

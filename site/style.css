@@ -15,7 +15,8 @@ main > .alert { max-width: none }
 .field-pair { display: grid; grid-template-columns: repeat(auto-fit, minmax(11rem, 1fr)); gap: 1rem }
 .two-lines { display: inline-grid }
 .two-lines small { color: var(--muted-foreground) }
-.records { margin-top: 2.5rem }
+.part-tabs { margin-top: 2.5rem }
+.part-tabs [role=tablist] { flex-wrap: wrap; row-gap: 0 }
 .choices { display: flex; flex-flow: row wrap; gap: 0.5rem 1.25rem }
 
 .sign-in { width: 100%; max-width: 24rem; margin-inline: auto }

@@ -1,9 +1,11 @@
 // What a ship corrected or withdrew stays on its part's screen.
 import calls { Edit, Seen }
+import csv
 import test_tabs { BrowserTab, css }
-import server/scenarios { becomes_true, TestClient }
+import server/scenarios { becomes_true, TestClient, wait }
 import ../share/fleet { PartDetails }
-import ./fleet_fixture { failed, seal_on, set_up_corrected_sheet }
+import ../share/removal { Removal }
+import ./fleet_fixture { day, failed, seal_on, set_up_corrected_sheet, set_up_fleet }
 import ./main { play }
 import ./parts
 import ./people { move }
@@ -21,11 +23,19 @@ pub fn open_records(reader: TestClient, part_id: Str) -> BrowserTab {
 
 fn changes(tab: BrowserTab) -> List<Text> { tab.texts(css(".record-table tbody .badge")) }
 
+fn cells(tab: BrowserTab, row: Int) -> List<Text> {
+  tab.texts(css(".record-table tbody tr:nth-child({row}) td"))
+}
+
 test "another ship reads a withdrawal and a correction, and only real changes add to them" {
   play(() => {
     fleet = set_up_corrected_sheet()
     tab = open_records(fleet.bo, fleet.seal)
-    expect changes(tab) == ["Withdrawn", "Corrected"]
+    by_ann = "Ann Mar 1, 2027, 9:00 AM"
+    expect cells(tab, 1)
+      == ["Tern", "Withdrawn", "May 10, 2026", "3,000 h", "Failed", "No. 2", "", by_ann]
+    expect cells(tab, 2)
+      == ["Tern", "Corrected", "Mar 1, 2026", "41,000 h → 4,100 h", "Failed", "No. 1", "", by_ann]
 
     fleet.correct(4_100, _ => {})
     expect fleet.bo.send(correcting(fleet.report_of(4_100), failed(1))) fails e
@@ -36,6 +46,61 @@ test "another ship reads a withdrawal and a correction, and only real changes ad
 
     fleet.correct(4_100, removal => { removal.note = "Face cracked" })
     expect becomes_true(15s, () => changes(tab) == ["Corrected", "Withdrawn", "Corrected"])
+  })
+}
+
+test "each thing that a correction changed is marked, and nothing else" {
+  play(() => {
+    fleet = set_up_fleet()
+    tab = open_records(fleet.sam, fleet.seal)
+    expect tab.is_visible("There's no record of a correction or a withdrawal.")
+
+    fleet.report_from_tern(Removal { ..failed(4_100), note: "The face was badly cracked" })
+    fleet.correct(4_100, removal => {
+      removal.removed_on = day("2027-02-11")
+      removal.condition = :sound
+      removal.position = "No. 2"
+      removal.note = "The face was barely cracked"
+    })
+
+    expect becomes_true(15s, () => changes(tab) == ["Corrected"])
+    expect tab.texts(css(".record-table del")) == ["Feb 10, 2027", "Failed", "(none)", "badly"]
+    expect tab.texts(css(".record-table ins")) == ["Feb 11, 2027", "Still sound", "No. 2", "barely"]
+  })
+}
+
+test "a withdrawn report's note can be read and searched for, and isn't downloaded" {
+  play(() => {
+    fleet = set_up_corrected_sheet()
+    fleet.report_from_tern(Removal { ..failed(700), note: "Spring snapped" })
+    fleet.withdraw(700)
+    tab = open_records(fleet.bo, fleet.seal)
+    tab.type("Search", each("snapped", "700"))
+    wait(1s)
+    expect changes(tab) == ["Withdrawn"] and cells(tab, 1)[6] == "Spring snapped"
+
+    tab.click("Reports")
+    tab.click("Download")
+    rows = csv.rows(tab.downloads()[0].text(), ',')
+    expect rows[1..].map(row => row[1]) == ["5200", "4100"]
+  })
+}
+
+test "the records fit a phone, even with the longest words" {
+  play(() => {
+    fleet = set_up_corrected_sheet()
+    fleet.correct(4_100, removal => {
+      (removal.position, removal.note) = ("W".repeat(80), "W".repeat(500))
+    })
+
+    tab = open_records(fleet.bo, fleet.seal)
+    tab.resize(360, 800)
+    for area in ["html", "[role=tablist]", ".record-table"] {
+      expect not tab.overflows_horizontally(css(area))
+    }
+
+    expect tab.is_visible(css("del", text: "41,000 h"))
+      and tab.is_visible(css("ins", text: "4,100 h"))
   })
 }
 

@@ -3,6 +3,7 @@ import widgets/tabs
 import ../../share/replay { Interval, replay }
 import ../../src/account
 import ../../src/intervals { Proposal, Published, Standing }
+import ../../src/records { ListedRecord }
 import ../../src/reports { ListedReport }
 import ../../src/ships
 import ./by_ship_table { ByShipTable }
@@ -10,6 +11,7 @@ import ./layout { Shell }
 import ./life_bars { Bar }
 import ./part_header { PartHeader }
 import ./publishing { History, InForceNotice, PublishDialog }
+import ./records_table { RecordsTable }
 import ./report_form { NewReportDialog }
 import ./reports_table { ReportsTable }
 import ./wording { hours_text }
@@ -22,6 +24,8 @@ view PartScreen(id: Text, edit hours: Interval? = none) at "/parts/{id}" in Shel
   live standing = await Server.intervals.standing(id)
   live history = await Server.intervals.history(id)
   live pool = await Server.reports.of_part(id)
+  live records = await Server.records.of_part(id)
+  live is_unused = @pool.is_empty() and @history.is_empty() and @records.is_empty()
   live bars = @pool.map(bar_for)
   live landmarks = landmarks_for(@standing)
   live interval = @hours else first_interval(@landmarks, @bars)
@@ -37,7 +41,7 @@ view PartScreen(id: Text, edit hours: Interval? = none) at "/parts/{id}" in Shel
     part={@standing.part}
     fleet={@listed_ships.map(listed => listed.ship)}
     may_edit={@me.is_superintendent}
-    may_remove={@me.is_superintendent and @pool.is_empty() and @history.is_empty()}
+    may_remove={@me.is_superintendent and @is_unused}
   />
   if @standing.in_force is some(in_force) { <InForceNotice in_force={in_force}/> }
   <Workbench bars={@bars} landmarks={@landmarks} interval={@interval} on.pick={@hours = value}>
@@ -49,7 +53,7 @@ view PartScreen(id: Text, edit hours: Interval? = none) at "/parts/{id}" in Shel
       <button class="primary end" on.click={@reporting_for = ship_id}>"Report a removal"</button>
     }
   </Workbench>
-  <Records pool={@pool} history={@history} interval={@interval}/>
+  <PartTabs pool={@pool} history={@history} records={@records} interval={@interval}/>
   if @reporting_for is some(ship_id) {
     <NewReportDialog ship_id={ship_id} part={@standing.part} on.close={@reporting_for = none}/>
   }
@@ -67,26 +71,35 @@ table Tab | label: Str {
   reports | "Reports"
   by_ship | "By ship"
   history | "Published intervals"
+  records | "Corrected or withdrawn"
 }
 
-view Records(pool: List<ListedReport>, history: List<Published>, interval: Interval) {
+view PartTabs(
+  pool: List<ListedReport>,
+  history: List<Published>,
+  records: List<ListedRecord>,
+  interval: Interval,
+) {
   var selected = Tab.reports
 
-  <div class="stack records">
+  <div class="stack part-tabs">
     <tabs.Tabs
-      id="records"
-      aria-label="Records"
+      id="part-tabs"
+      aria-label="About this part"
       items={Tab.all}
       selected={@selected}
       on.select={@selected = value}
     >
-      view label(tab) { {tab.label} }
+      view label(tab) {
+        if tab is :records { "{tab.label} ({records.size})" } else { {tab.label} }
+      }
     </tabs.Tabs>
-    <tabs.Panel id="records">
+    <tabs.Panel id="part-tabs">
       match @selected {
         :reports => <ReportsTable reports={pool} scope={:one_part}/>
         :by_ship => <ByShipTable bars={pool.map(bar_for)} interval={interval}/>
         :history => <History history={history}/>
+        :records => <RecordsTable records={records}/>
       }
     </tabs.Panel>
   </div>
