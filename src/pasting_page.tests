@@ -1,0 +1,101 @@
+// A ship pastes its own spreadsheet again, after its reports have been changed in the app.
+import test_tabs { BrowserTab, css }
+import server/scenarios { kill, start, TestClient }
+import ../share/fleet { PartDetails }
+import ./fleet_fixture { Fleet, row, seal_on, set_up_corrected_sheet }
+import ./intervals { in_force }
+import ./main { play }
+import ./parts
+import ./people { invited }
+import ./replay_page { figures }
+
+with scenarios, test_tabs
+
+const sheet = """
+  2026-03-01, 41000, failed, No. 1
+  2026-05-10, 3000, failed, No. 2
+  2026-08-20, 5200, sound, No. 1
+  """
+
+const grown_sheet = "{sheet}\n2026-12-01, 6000, failed, No. 2"
+
+// Returns the receipt, or the refusal.
+fn paste(engineer: TestClient, rows: Str, part: Str = "Pump seal") -> Text {
+  tab = engineer.open_tab("/")
+  tab.click("My ship")
+  tab.click("Paste a history")
+  tab.type("Which part", "{part} · Ballast pump")
+  tab.type("Rows", rows)
+  tab.click("Add to the pool")
+  answer = tab.texts(css(".toast > :not(button), dialog [role=alert]")).join("")
+  tab.close()
+  answer
+}
+
+fn lives(fleet: Fleet) -> List<Text> {
+  fleet.pool().map(it => "{it.report.removal.hours} {it.report.removal.condition.name}")
+}
+
+fn set_up_grown_sheet() -> Fleet {
+  fleet = set_up_corrected_sheet()
+  _ = paste(fleet.ann, grown_sheet)
+  fleet
+}
+
+test "a sheet that's pasted again brings back neither a corrected row nor a withdrawn one" {
+  play(() => {
+    fleet = set_up_corrected_sheet()
+    expect paste(fleet.ann, grown_sheet)
+      == "Added 1 life to the pool. 1 was already there. 2 were passed over as corrected or withdrawn."
+
+    tab = fleet.sam.open_tab("/parts/{fleet.seal}")
+    expect tab.is_visible("3 lives") and figures(tab) == ["2 of 2", "3,300 h", "0", "0"]
+    expect in_force(fleet).missed_since == 0
+  })
+}
+
+test "every earlier version is passed over after a restart, but only for its ship and part" {
+  play(() => {
+    fleet = set_up_grown_sheet()
+    fleet.correct(4_100, removal => { removal.hours = 4_150 })
+    kill()
+    start([])
+    (relief, _) = invited("cy", aboard: fleet.tern)
+    expect paste(relief, "2026-03-01, 41000, sound, no. 1\n2026-03-01, 4100, failed, No. 1")
+      == "Added 0 lives to the pool. 2 were passed over as corrected or withdrawn."
+    expect lives(fleet) == ["4150 failed", "5200 sound", "6000 failed"]
+
+    expect paste(fleet.bo, sheet) == "Added 3 lives to the pool."
+    _ = fleet.sam.send(Server.parts.add(PartDetails { ..seal_on([fleet.tern]), name: "Liner" }))
+    expect paste(relief, sheet, part: "Liner") == "Added 3 lives to the pool."
+  })
+}
+
+test "a row with another condition is passed over only if the report once had that condition" {
+  play(() => {
+    fleet = set_up_grown_sheet()
+    fleet.correct(5_200, removal => { removal.condition = :failed })
+    expect paste(fleet.ann, sheet)
+      == "Added 0 lives to the pool. 3 were passed over as corrected or withdrawn."
+
+    if each(false, true) {
+      fleet.correct(6_000, removal => { removal.note = "Face cracked" })
+    }
+
+    expect paste(fleet.ann, "2026-12-01, 6000, sound, No. 2")
+      == "The removal on 2026-12-01 is already reported as failed. Correct that report, or leave the row out."
+    expect lives(fleet) == ["4100 failed", "5200 failed", "6000 failed"]
+  })
+}
+
+test "the form undoes a mistaken withdrawal, whose record stays" {
+  play(() => {
+    fleet = set_up_grown_sheet()
+    before = fleet.records()
+    fleet.report_from_tern(row("2026-05-10", 3_000, :failed, position: "No. 2"))
+    expect in_force(fleet).missed_since == 1
+    expect before.size == 2 and fleet.records() == before
+    expect paste(fleet.ann, sheet)
+      == "Added 0 lives to the pool. 2 were already there. 1 was passed over as corrected or withdrawn."
+  })
+}
