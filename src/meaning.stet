@@ -30,6 +30,15 @@ pub spec fn are_same_removal(one: Removal, other: Removal) -> Bool {
     and unicode.name_key(one.position) == unicode.name_key(other.position)
 }
 
+// Whether the ship has corrected or withdrawn a report of this removal.
+pub spec fn has_earlier_version(db: State, part_id: Str, ship_id: Str, removal: Removal) -> Bool {
+  any number: Int {
+    db.records.row((part_id, number)) is some(stored)
+      and stored.owner == ship_id
+      and are_same_removal(opened(stored).before, removal)
+  }
+}
+
 // ## The flag for review
 
 pub spec fn editions(db: State, part_id: Str) -> Int { db.publications.count_in(:under(part_id)) }

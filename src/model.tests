@@ -52,11 +52,34 @@ data Model {
   intervals: Map<Part, Int> = Map(),
 }
 
+fn Model.is_about(self, row: Row, part: Part, entry: Entry) -> Bool {
+  (row.ship, row.part, row.entry.thousands, row.entry.position.pump)
+    == (@aboard, part, entry.thousands, entry.position.pump)
+}
+
 fn Model.twin_of(self, part: Part, entry: Entry) -> Int? {
-  @rows.find_where(row => {
-    (row.ship, row.part, row.entry.thousands, row.entry.position.pump)
-      == (@aboard, part, entry.thousands, entry.position.pump)
-  })
+  @rows.find_where(row => @is_about(row, part, entry))
+}
+
+type Outcome = added | already_there | passed_over | refused
+
+// What becomes of each row of a paste. It's saved unless one is refused.
+fn Model.outcomes(self, part: Part, entries: [Entry]) -> List<Outcome> {
+  var trial = copy self, outcomes = List<Outcome>()
+  for entry in entries {
+    earlier = @changes.map(it => it.before).filter(row => @is_about(row, part, entry))
+    outcome: Outcome = match trial.twin_of(part, entry) {
+      none => if earlier.is_empty() { :added } else { :passed_over }
+      some(at) if trial.rows[at].entry.condition == entry.condition => :already_there
+      some(_) if earlier.any(row => row.entry.condition == entry.condition) => :passed_over
+      some(_) => :refused
+    }
+
+    if outcome is :added { trial.rows.push(Row { ship: @aboard, part, entry }) }
+    outcomes.push(outcome)
+  }
+
+  outcomes
 }
 
 // Returns whether the step is accepted.
@@ -67,15 +90,10 @@ fn Model.take_step(edit self, step: Step) -> Bool {
       @rows.push(Row { ship: @aboard, part, entry })
     }
     :paste(part, first, second) => {
-      before = copy @rows
-      for entry in [first, second] {
-        match @twin_of(part, entry) {
-          none => @rows.push(Row { ship: @aboard, part, entry })
-          some(at) => if @rows[at].entry.condition != entry.condition {
-            @rows = before
-            return false
-          }
-        }
+      outcomes = @outcomes(part, [first, second])
+      if outcomes.has(:refused) { return false }
+      for i, entry in [first, second] {
+        if outcomes[i] is :added { @rows.push(Row { ship: @aboard, part, entry }) }
       }
     }
     :correct(pick, entry) => {
@@ -182,8 +200,7 @@ fn World.expect_same(self, model: Model, part: Part) {
     )
 }
 
-test "the server agrees with a plain list of reports" (steps: Steps) with scenarios {
-  set_time_limit(2m)
+fn expect_agreement(steps: [Step]) {
   play(() => {
     fleet = set_up_fleet()
     details = PartDetails { ..seal_on([fleet.tern, fleet.skua]), name: "Liner" }
@@ -201,4 +218,27 @@ test "the server agrees with a plain list of reports" (steps: Steps) with scenar
       for part in Part.all { world.expect_same(model, part) }
     }
   })
+}
+
+test "the server agrees with a plain list of reports" (steps: Steps) with scenarios {
+  set_time_limit(2m)
+  expect_agreement(steps)
+}
+
+// Few lists of steps paste a row after its report was changed, so this one always does.
+test "it agrees when a sheet is pasted again after any change" (
+  first: Entry,
+  second: Entry,
+  changes: List<(u8, Entry?)>,
+  third: Entry,
+) with scenarios {
+  set_time_limit(2m)
+  var steps: List<Step> = [:report(:seal, first), :report(:seal, second)]
+  for (pick, after) in changes[..min(changes.size, 4)] {
+    steps.push(if after is some(entry) { :correct(pick, entry) } else { :withdraw(pick) })
+    steps.push(:paste(:seal, first, second))
+    steps.push(:paste(:seal, second, third))
+  }
+
+  expect_agreement(steps)
 }

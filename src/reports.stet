@@ -82,6 +82,15 @@ export mutation add_many(
   part_id: Text,
   removals: Removals,
 ) -> Int {
+  // A paste never brings back what its ship corrected or withdrew, and changes no saved report.
+  claim every key: state.ReportKey {
+    if (old db).reports.row(key) is none and db.reports.row(key) is some(stored) {
+      not meaning.has_earlier_version(old db, key.0, stored.owner, meaning.opened(stored).removal)
+    } else {
+      identical(db.reports.row(key), (old db).reports.row(key))
+    }
+  }
+
   reporter = access.reporter(db, user, ship_id)
   access.check_carries(db, reporter, part_id)
 
