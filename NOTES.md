@@ -3,7 +3,6 @@
 ## Open questions
 The brief is silent on these. Each says what the app does until the owner decides otherwise.
 
-- **Should pasting a sheet again bring back a row that was corrected or withdrawn?** It does. If a ship corrects 41,000 hours to 4,100 here and not in its sheet, its next paste adds the 41,000 again, and one removal counts twice. So does a removal that was reported with no position and is pasted with one. The app could remember what was corrected or withdrawn, or ask about a second removal on one day.
 - **May a part be renamed once it has lives or an interval?** Yes, so that a typo can be mended. But a seal that's renamed to an impeller takes its lives and its intervals along, with no record. The app could refuse, or keep the old name in the history.
 - **May people take any name?** Yes, even a colleague's, and their earlier reports and intervals then show the new one. The app could refuse a name that's in use, or save the name with each interval.
 - **Should anyone be able to create an account?** They can, and then see nothing. But they stay in People for good, since an account can only be disabled. `anyone_may_join` in share/joining.stet would leave only invitations.
@@ -36,6 +35,7 @@ Who may see and do what:
 11. The same removal isn't counted twice.
 12. Someone who hasn't been let in learns nothing about the fleet, or of its records.
 13. No report is changed or withdrawn without a true record of it, and no record is ever changed or removed.
+14. A paste never brings back what its ship corrected or withdrew.
 
 ## Other rules
 - Hours are whole numbers, up to 300,000. A life may be 0 hours long, and an interval is at least 1.
@@ -43,7 +43,10 @@ Who may see and do what:
 - A removal may be dated from 1950 up to the latest day that has begun anywhere on Earth.
 - A paste has up to 300 rows, and is saved whole or not at all. Its dates have to be written as 2026-11-30, since 03/04/2026 could be either of two days.
 - No pasted row is left out without a word, apart from blank rows and a heading. A heading is a first row that has no digit in its first two cells, and no condition in its third. A quoted cell may have several lines, unless a later one reads as a removal.
-- A pasted row that the ship has already reported is passed over, and its note isn't updated. If its condition differs, the paste is refused.
+- A pasted row that agrees with the ship's current report of that removal is "already there", and its note isn't updated.
+- If its condition differs from that report's, the paste is refused, unless an earlier version of the same removal had that condition. Then it's "passed over as corrected or withdrawn".
+- So is a row that has no current report, and is the same removal as any earlier version of that ship's reports on that part, whatever its condition.
+- The form for one removal ignores earlier versions, so it can undo a mistaken withdrawal.
 - The first five columns of a download can be pasted back. A download puts a `'` before text that a spreadsheet would run or change, such as -P1 or 1-2, and a paste takes such a mark off.
 - Reports belong to the ship. An engineer who moves can no longer change them, and their relief can.
 - Each withdrawal, and each correction that changes anything, leaves a record: the ship, who did it, when, and the report's day, hours, condition, position and note, before and after.

@@ -156,9 +156,15 @@ fn World.take_step(self, model: Model, step: Step) {
   match step {
     :report(part, entry) => ann.send(Server.reports.add(ship_id, @part_id(part), entry.removal()))
     :paste(part, first, second) => {
-      _ = ann.send(Server.reports.add_many(ship_id, @part_id(part), [
+      receipt = ann.send(Server.reports.add_many(ship_id, @part_id(part), [
         first.removal(), second.removal(),
       ]))
+      outcomes = model.outcomes(part, [first, second])
+      expect receipt == reports.Receipt {
+        added: outcomes.count(it => it is :added),
+        already_there: outcomes.count(it => it is :already_there),
+        passed_over: outcomes.count(it => it is :passed_over),
+      }
     }
     :correct(pick, entry) => _ = ann.send(correcting(@picked(model, pick), entry.removal()))
     :withdraw(pick) => ann.send(Server.reports.withdraw(Seen.of(@picked(model, pick))))

@@ -3,7 +3,7 @@
 import calls { Seen }
 import sim { Seed }
 import tasks
-import server/scenarios { wait }
+import server/scenarios { Reply, wait }
 import ../share/replay { Replay }
 import ./account { superintendent }
 import ./fleet_fixture { failed, set_up_fleet }
@@ -22,6 +22,10 @@ fn race<T: Owned>(callers: Int, act: concurrent fn(Int) -> T) -> List<T> {
     if delays[i] > 0ms { wait(delays[i]) }
     act(i)
   }))
+}
+
+fn counts(receipt: Reply) -> List<Int> {
+  ["added", "already_there", "passed_over"].map(field => receipt.int_at(field))
 }
 
 test "two superintendents publish at once, and only one is heard" (_seed: Seed) {
@@ -69,11 +73,31 @@ test "a correction races a paste to make the same removal, and it's counted once
       race(2, i => if i == 0 { cy.post_call(correction) } else { fleet.ann.post_call(paste) })
     hours = fleet.pool().map(it => Int(it.report.removal.hours))
     if replies[0].status() == 200 {
-      expect replies[1].body == "1" and hours == [4_100, 900]
+      expect counts(replies[1]) == [1, 1, 0] and hours == [4_100, 900]
     } else {
       expect replies[0].contains("already reported")
-      expect replies[1].body == "2" and hours == [410, 4_100, 900]
+      expect counts(replies[1]) == [2, 0, 0] and hours == [410, 4_100, 900]
     }
+  })
+}
+
+test "a paste that races a correction and a withdrawal brings neither back" (_seed: Seed) {
+  play(() => {
+    fleet = set_up_fleet()
+    paste = Server.reports.add_many(fleet.tern, fleet.seal, [failed(41_000), failed(3_000)])
+    _ = fleet.ann.send(paste)
+    (cy, _) = invited("cy", aboard: fleet.tern)
+    correction = correcting(fleet.report_of(41_000), failed(4_100))
+    withdrawal = Server.reports.withdraw(Seen.of(fleet.report_of(3_000)))
+    replies = race(3, i => match i {
+      0 => fleet.ann.post_call(paste)
+      1 => cy.post_call(correction)
+      else => cy.post_call(withdrawal)
+    })
+
+    expect replies.all(reply => reply.status() == 200)
+    expect counts(replies[0])[0] == 0 and counts(replies[0]).sum() == 2
+    expect fleet.pool().map(it => it.report.removal) == [failed(4_100)]
   })
 }
 

@@ -5,6 +5,7 @@ import time
 import server/backend { Tx, User }
 import server/private_rows { Private }
 import ../share/removal { has_begun_somewhere, Removal, Removals }
+import ../share/replay { Condition }
 import ./access { FoundReport, Reporter }
 import ./meaning
 import ./state { State }
@@ -72,8 +73,12 @@ export mutation add(
   insert(edit db, edit tx, reporter, part_id, removal)
 }
 
-// Returns how many were new. The rest are passed over, so that a ship can paste its whole history
-// again as that grows. If one of them is refused, none is saved.
+// What became of a paste's rows. Those that are `already_there` agree with a current report, and
+// those that are `passed_over` are what the ship has since corrected or withdrawn.
+pub data Receipt { added: Int = 0, already_there: Int = 0, passed_over: Int = 0 }
+
+// Only new removals are added, so that a ship can paste its whole history again as that grows. If
+// one row is refused, none is saved.
 export mutation add_many(
   user: User,
   edit db: State,
@@ -81,7 +86,7 @@ export mutation add_many(
   ship_id: Text,
   part_id: Text,
   removals: Removals,
-) -> Int {
+) -> Receipt {
   // A paste never brings back what its ship corrected or withdrew, and changes no saved report.
   claim every key: state.ReportKey {
     if (old db).reports.row(key) is none and db.reports.row(key) is some(stored) {
@@ -97,7 +102,7 @@ export mutation add_many(
   // For the rules: the loop only adds rows, each with this count and a day that has begun.
   spec editions = db.publications.count_in(:under(part_id))
   spec last_day = time.date(tx.now + 14h)
-  var added = 0
+  var receipt = Receipt {}
   for removal in removals {
     invariant identical(db.publications, (old db).publications) and tx.now == (old tx).now
     invariant every key: state.ReportKey {
@@ -118,15 +123,25 @@ export mutation add_many(
       fail calls.invalid("{removal.removed_on} hasn't come yet. Report a part once it's out.")
     }
 
+    earlier = earlier_conditions(db, reporter, part_id, removal)
     if twin_of(db, reporter, part_id, removal) is some(twin_id) {
-      check_agrees(access.own_report(db, user, part_id, twin_id).1.removal, removal)
-    } else {
+      saved = access.own_report(db, user, part_id, twin_id).1.removal
+      if saved.condition == removal.condition {
+        receipt.already_there += 1
+      } else if earlier.has(removal.condition) {
+        receipt.passed_over += 1
+      } else {
+        fail reported_otherwise(saved)
+      }
+    } else if earlier.is_empty() {
       insert(edit db, edit tx, reporter, part_id, removal)
-      added += 1
+      receipt.added += 1
+    } else {
+      receipt.passed_over += 1
     }
   }
 
-  added
+  receipt
 }
 
 fn insert(edit db: State, edit tx: Tx, reporter: Reporter, part_id: Str, removal: Removal) {
@@ -215,14 +230,6 @@ fn check_date(removal: Removal, now: Moment) {
   }
 }
 
-fn check_agrees(saved: Removal, pasted: Removal) {
-  if saved.condition != pasted.condition {
-    fail calls.invalid(
-      "The removal on {saved.removed_on} is already reported as {saved.condition.name}. Correct that report, or leave the row out."
-    )
-  }
-}
-
 // The id of the ship's report of the same removal, if there is one.
 fn twin_of(db: State, reporter: Reporter, part_id: Str, removal: Removal) -> Text? {
   // Nothing is refused or passed over as a repeat unless the ship really has reported it.
@@ -235,6 +242,28 @@ fn twin_of(db: State, reporter: Reporter, part_id: Str, removal: Removal) -> Tex
   key = state.removal_key(part_id, reporter.ship_id, removal)
   ((_, id), _) = try db.reports.find(it => it.removal, key)
   id
+}
+
+// The conditions that the ship gave this removal in reports that it then corrected or withdrew.
+fn earlier_conditions(
+  db: State,
+  reporter: Reporter,
+  part_id: Str,
+  removal: Removal,
+) -> List<Condition> {
+  // Nothing is passed over as corrected or withdrawn unless it really was.
+  claim result.is_empty() != meaning.has_earlier_version(db, part_id, reporter.ship_id, removal)
+
+  key = state.removal_key(part_id, reporter.ship_id, removal)
+  Condition.all.filter(
+    condition => db.records.count_by(it => it.version, (key, condition.name)) > 0
+  )
+}
+
+fn reported_otherwise(saved: Removal) -> calls.CallError {
+  calls.invalid(
+    "The removal on {saved.removed_on} is already reported as {saved.condition.name}. Correct that report, or leave the row out."
+  )
 }
 
 fn reported_already() -> calls.CallError {

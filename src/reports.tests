@@ -165,7 +165,8 @@ test "a history can be pasted again, and is saved whole or not at all" {
   play(() => {
     fleet = set_up_fleet()
     pasting = Server.reports.add_many(fleet.tern, fleet.seal, [failed(4_100), sound(900)])
-    expect fleet.ann.send(pasting) == 2 and fleet.ann.send(pasting) == 0
+    expect fleet.ann.send(pasting) == Receipt { added: 2 }
+    expect fleet.ann.send(pasting) == Receipt { already_there: 2 }
 
     early = Removal { ..failed(1), removed_on: day("2027-06-01") }
     (bad, reason) = each((early, "hasn't come yet"), (sound(4_100), "already reported as failed"))
@@ -182,6 +183,7 @@ test "the largest paste is accepted" {
     fleet = set_up_fleet()
     (position, note) = ("🔧".repeat(80), "🔧".repeat(500))
     removals = List.filled_by(max_at_once, hours => Removal { ..failed(hours), position, note })
-    expect fleet.ann.send(Server.reports.add_many(fleet.tern, fleet.seal, removals)) == 300
+    expect fleet.ann.send(Server.reports.add_many(fleet.tern, fleet.seal, removals))
+      == Receipt { added: 300 }
   })
 }

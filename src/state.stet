@@ -128,13 +128,16 @@ pub data Record {
 // saved, whatever the clock said.
 pub type RecordKey = (Text, Int)
 
-pub data RecordIndexes { ship: store.Index<Text> }
+// `version` finds what a report said before, by its removal and the name of its condition.
+pub data RecordIndexes { ship: store.Index<Text>, version: store.Index<(RemovalKey, Text)> }
 
 pub RecordIndexes is store.Indexes<RecordKey, Private<Record>> {
-  fn add_keys(edit self, _key: RecordKey, stored: Private<Record>) {
+  fn add_keys(edit self, key: RecordKey, stored: Private<Record>) {
     // The rules count a ship's records only here.
     claim @ship.has(stored.owner)
 
+    before = stored.read_for_index(@version).before
+    @version.add((removal_key(key.0, stored.owner, before), before.condition.name))
     @ship.add(stored.owner)
   }
 }

@@ -6,7 +6,7 @@ import ../../src/parts { Part }
 import ./controls { FormButtons, FormDialog }
 import ./pasted_rows { Pasted, read_pasted }
 import ./wording { dotted, hours_text }
-import ../../src/reports
+import ../../src/reports { Receipt }
 
 const example = "2025-04-17, 4100, failed, No. 1 pump, Face cracked\n2026-02-03, 5650, sound"
 const most_problems_shown = 5
@@ -17,8 +17,8 @@ pub view PasteDialog(ship_id: Text, parts: List<Part>, on.close) {
 
   fn send(part_id: Text) {
     removals = Removals.of(@pasted.removals) else fail calls.invalid("Paste at least one row.")
-    added = await Server.reports.add_many(ship_id, part_id, removals)
-    toasts.show(receipt(added, removals.size), kind: :success)
+    receipt = await Server.reports.add_many(ship_id, part_id, removals)
+    toasts.show(receipt_text(receipt), kind: :success)
   }
 
   <FormDialog title="Paste a part's history" class="paste" on.close={on.close()}>
@@ -82,12 +82,15 @@ fn summary(removals: [Removal]) -> Text {
   "{removals.size.with_noun("life", "lives")}, {range}: {failed} failed and {removals.size - failed} still sound."
 }
 
-fn receipt(added: Int, sent: Int) -> Text {
-  known = if added < sent {
-    " {(sent - added).with_noun("was", "were")} already there."
-  } else {
-    ""
+fn receipt_text(receipt: Receipt) -> Text {
+  var text = "Added {receipt.added.with_noun("life", "lives")} to the pool."
+  if receipt.already_there > 0 {
+    text += " {receipt.already_there.with_noun("was", "were")} already there."
   }
 
-  "Added {added.with_noun("life", "lives")} to the pool.{known}"
+  if receipt.passed_over > 0 {
+    text += " {receipt.passed_over.with_noun("was", "were")} passed over as corrected or withdrawn."
+  }
+
+  text
 }
