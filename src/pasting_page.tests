@@ -99,3 +99,31 @@ test "the form undoes a mistaken withdrawal, whose record stays" {
       == "Added 0 lives to the pool. 2 were already there. 1 was passed over as corrected or withdrawn."
   })
 }
+
+test "a removal that was reported with no position isn't counted again with one" {
+  play(() => {
+    fleet = set_up_grown_sheet()
+    fleet.report_from_tern(row("2026-09-09", 2_500, :failed))
+    rows = "2026-09-09, 2500, failed, No. 2\n2026-10-01, 700, sound"
+    expect paste(fleet.ann, rows)
+      == "The removal on 2026-09-09 at 2,500 h is already reported with no position. Correct that report to give its position, and paste again."
+    expect lives(fleet) == ["4100 failed", "5200 sound", "6000 failed", "2500 failed"]
+
+    fleet.correct(2_500, removal => { removal.position = "No. 2" })
+    expect paste(fleet.ann, rows) == "Added 1 life to the pool. 1 was already there."
+    expect paste(fleet.ann, "2026-09-09, 2500, failed, No. 3") == "Added 1 life to the pool."
+  })
+}
+
+test "nor is one that was reported with a position, or that a paste has both ways" {
+  play(() => {
+    fleet = set_up_grown_sheet()
+    expect paste(fleet.ann, "2026-10-01, 700, sound\n2026-12-01, 6000, sound")
+      == "The removal on 2026-12-01 at 6,000 h is already reported with a position. Give its row a position too, or leave the row out."
+
+    (with_one, without) = ("2026-09-09, 2500, failed, No. 2", "2026-09-09, 2500, failed")
+    expect paste(fleet.ann, each("{with_one}\n{without}", "{without}\n{with_one}"))
+      == "Two rows have the removal on 2026-09-09 at 2,500 h, and only one has a position. Give each its position, or leave one out."
+    expect lives(fleet) == ["4100 failed", "5200 sound", "6000 failed"]
+  })
+}
