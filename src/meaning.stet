@@ -30,6 +30,22 @@ pub spec fn are_same_removal(one: Removal, other: Removal) -> Bool {
     and unicode.name_key(one.position) == unicode.name_key(other.position)
 }
 
+// Two reports that would be the same removal, if one of them has just left out its position.
+pub spec fn may_be_same_removal(one: Removal, other: Removal) -> Bool {
+  one.removed_on == other.removed_on
+    and one.hours == other.hours
+    and (unicode.name_key(one.position) == "") != (unicode.name_key(other.position) == "")
+}
+
+// Whether one of the ship's current reports may be of this removal in that way.
+pub spec fn may_be_reported(db: State, part_id: Str, ship_id: Str, removal: Removal) -> Bool {
+  any id: Text {
+    db.reports.row((part_id, id)) is some(stored)
+      and stored.owner == ship_id
+      and may_be_same_removal(opened(stored).removal, removal)
+  }
+}
+
 // Whether the ship has corrected or withdrawn a report of this removal.
 pub spec fn has_earlier_version(db: State, part_id: Str, ship_id: Str, removal: Removal) -> Bool {
   any number: Int {

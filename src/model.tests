@@ -18,7 +18,10 @@ type Ship = tern | skua
 type Part = seal | liner
 type Thousands = Int where 1 <= it <= 3
 
+// Pump 0 is no position.
 table Position | text: Str | pump: Int {
+  empty        | ""        | 0
+  blank        | " "       | 0
   first        | "No. 1"   | 1
   first_again  | "no. 1 "  | 1
   second       | "No. 2"   | 2
@@ -61,6 +64,13 @@ fn Model.twin_of(self, part: Part, entry: Entry) -> Int? {
   @rows.find_where(row => @is_about(row, part, entry))
 }
 
+fn Model.is_in_doubt(self, part: Part, entry: Entry) -> Bool {
+  @rows.any(row => {
+    (row.ship, row.part, row.entry.thousands) == (@aboard, part, entry.thousands)
+      and [row.entry, entry].count(it => it.position.pump == 0) == 1
+  })
+}
+
 type Outcome = added | already_there | passed_over | refused
 
 // What becomes of each row of a paste. It's saved unless one is refused.
@@ -69,7 +79,8 @@ fn Model.outcomes(self, part: Part, entries: [Entry]) -> List<Outcome> {
   for entry in entries {
     earlier = @changes.map(it => it.before).filter(row => @is_about(row, part, entry))
     outcome: Outcome = match trial.twin_of(part, entry) {
-      none => if earlier.is_empty() { :added } else { :passed_over }
+      none if not earlier.is_empty() => :passed_over
+      none => if trial.is_in_doubt(part, entry) { :refused } else { :added }
       some(at) if trial.rows[at].entry.condition == entry.condition => :already_there
       some(_) if earlier.any(row => row.entry.condition == entry.condition) => :passed_over
       some(_) => :refused

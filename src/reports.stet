@@ -96,6 +96,13 @@ export mutation add_many(
     }
   }
 
+  // Nor does it count a removal twice because just one of its two reports has a position.
+  claim every key: state.ReportKey {
+    if (old db).reports.row(key) is none and db.reports.row(key) is some(stored) {
+      not meaning.may_be_reported(db, key.0, stored.owner, meaning.opened(stored).removal)
+    }
+  }
+
   reporter = access.reporter(db, user, ship_id)
   access.check_carries(db, reporter, part_id)
 
