@@ -46,7 +46,8 @@ Who may see and do what:
 - A pasted row that agrees with the ship's current report of that removal is "already there", and its note isn't updated.
 - If its condition differs from that report's, the paste is refused, unless an earlier version of the same removal had that condition. Then it's "passed over as corrected or withdrawn".
 - So is a row that has no current report, and is the same removal as any earlier version of that ship's reports on that part, whatever its condition.
-- The form for one removal ignores earlier versions, so it can undo a mistaken withdrawal.
+- A paste is refused if a row that it would add has the day and hours of a current report of that ship and part, or of another row that it would add, and only one of the two has a position. A blank position is none.
+- The form for one removal ignores earlier versions, so it can undo a mistaken withdrawal. It also takes the same day and hours both with a position and without one.
 - The first five columns of a download can be pasted back. A download puts a `'` before text that a spreadsheet would run or change, such as -P1 or 1-2, and a paste takes such a mark off.
 - Reports belong to the ship. An engineer who moves can no longer change them, and their relief can.
 - Each withdrawal, and each correction that changes anything, leaves a record: the ship, who did it, when, and the report's day, hours, condition, position and note, before and after.

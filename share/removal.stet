@@ -34,6 +34,8 @@ pub type Identity = (time.Date, Int, Text)
 // Two of a ship's reports on a part are about the same removal if these are equal.
 pub fn Removal.identity(self) -> Identity { (@removed_on, @hours, unicode.name_key(@position)) }
 
+pub fn Removal.has_position(self) -> Bool { not unicode.name_key(@position).is_empty() }
+
 // A ship keeps local time, which can be up to 14 hours ahead of UTC.
 pub fn has_begun_somewhere(day: time.Date, now: Moment) -> Bool {
   // The rules and the mutations both call this, so it's said again from the day's start.

@@ -28,6 +28,7 @@ fn paste(engineer: TestClient, rows: Str, part: Str = "Pump seal") -> Text {
   tab.type("Rows", rows)
   tab.click("Add to the pool")
   answer = tab.texts(css(".toast > :not(button), dialog [role=alert]")).join("")
+  if tab.is_visible("Cancel") { tab.click("Cancel") }
   tab.close()
   answer
 }

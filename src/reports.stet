@@ -109,7 +109,7 @@ export mutation add_many(
   // For the rules: the loop only adds rows, each with this count and a day that has begun.
   spec editions = db.publications.count_in(:under(part_id))
   spec last_day = time.date(tx.now + 14h)
-  var receipt = Receipt {}
+  var added = List<Removal>(), already_there = 0, passed_over = 0
   for removal in removals {
     invariant identical(db.publications, (old db).publications) and tx.now == (old tx).now
     invariant every key: state.ReportKey {
@@ -134,21 +134,22 @@ export mutation add_many(
     if twin_of(db, reporter, part_id, removal) is some(twin_id) {
       saved = access.own_report(db, user, part_id, twin_id).1.removal
       if saved.condition == removal.condition {
-        receipt.already_there += 1
+        already_there += 1
       } else if earlier.has(removal.condition) {
-        receipt.passed_over += 1
+        passed_over += 1
       } else {
         fail reported_otherwise(saved)
       }
     } else if earlier.is_empty() {
+      if may_be_reported(db, reporter, part_id, removal) { fail needs_position(removal, added) }
       insert(edit db, edit tx, reporter, part_id, removal)
-      receipt.added += 1
+      added.push(removal)
     } else {
-      receipt.passed_over += 1
+      passed_over += 1
     }
   }
 
-  receipt
+  Receipt { added: added.size, already_there, passed_over }
 }
 
 fn insert(edit db: State, edit tx: Tx, reporter: Reporter, part_id: Str, removal: Removal) {
@@ -265,6 +266,34 @@ fn earlier_conditions(
   Condition.all.filter(
     condition => db.records.count_by(it => it.version, (key, condition.name)) > 0
   )
+}
+
+// Whether the ship has a report with this day and these hours, and only one of the two has a
+// position.
+fn may_be_reported(db: State, reporter: Reporter, part_id: Str, removal: Removal) -> Bool {
+  claim result == meaning.may_be_reported(db, part_id, reporter.ship_id, removal)
+
+  key: state.LooseKey =
+    (part_id, reporter.ship_id, removal.removed_on, removal.hours, not removal.has_position())
+  db.reports.count_by(it => it.loose, key) > 0
+}
+
+// `added` has the new rows that came before this one in its paste.
+fn needs_position(pasted: Removal, added: [Removal]) -> calls.CallError {
+  subject = "removal on {pasted.removed_on} at {pasted.hours.with_commas()} h"
+  if added.any(row => row.removed_on == pasted.removed_on and row.hours == pasted.hours) {
+    calls.invalid(
+      "Two rows have the {subject}, and only one has a position. Give each its position, or leave one out."
+    )
+  } else if pasted.has_position() {
+    calls.invalid(
+      "The {subject} is already reported with no position. Correct that report to give its position, and paste again."
+    )
+  } else {
+    calls.invalid(
+      "The {subject} is already reported with a position. Give its row a position too, or leave the row out."
+    )
+  }
 }
 
 fn reported_otherwise(saved: Removal) -> calls.CallError {

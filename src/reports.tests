@@ -178,6 +178,26 @@ test "a history can be pasted again, and is saved whole or not at all" {
   })
 }
 
+test "a missing position stops only a paste, and only for one ship, part, day and hours" {
+  play(() => {
+    fleet = set_up_fleet()
+    liner = fleet.sam.send(Server.parts.add(PartDetails { ..seal_on([fleet.tern]), name: "Liner" }))
+    fleet.report_from_tern(failed(4_100))
+    placed = Removal { ..failed(4_100), position: "No. 1" }
+    others = [
+      Removal { ..placed, hours: 4_101 },
+      Removal { ..placed, removed_on: day("2027-02-11") },
+    ]
+    expect fleet.ann.send(Server.reports.add_many(fleet.tern, fleet.seal, others)).added == 2
+    expect fleet.ann.send(Server.reports.add_many(fleet.tern, liner, [placed])).added == 1
+    expect fleet.bo.send(Server.reports.add_many(fleet.skua, fleet.seal, [placed])).added == 1
+
+    fleet.report_from_tern(placed)
+    expect fleet.ann.send(Server.reports.add_many(fleet.tern, fleet.seal, [failed(4_100), placed]))
+      == Receipt { already_there: 2 }
+  })
+}
+
 test "the largest paste is accepted" {
   play(() => {
     fleet = set_up_fleet()

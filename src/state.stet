@@ -76,7 +76,14 @@ pub type ReportKey = (Text, Text)
 
 pub type RemovalKey = (Text, Text, time.Date, Int, Text)
 
-pub data ReportIndexes { ship: store.Index<Text>, removal: store.Index<RemovalKey> }
+// Like a RemovalKey, but it only says whether there's a position.
+pub type LooseKey = (Text, Text, time.Date, Int, Bool)
+
+pub data ReportIndexes {
+  ship: store.Index<Text>,
+  removal: store.Index<RemovalKey>,
+  loose: store.Index<LooseKey>,
+}
 
 pub ReportIndexes is store.Indexes<ReportKey, Private<Report>> {
   fn add_keys(edit self, key: ReportKey, stored: Private<Report>) {
@@ -85,8 +92,10 @@ pub ReportIndexes is store.Indexes<ReportKey, Private<Report>> {
     claim @ship.has(stored.owner)
     claim @removal.has(removal_key(key.0, stored.owner, meaning.opened(stored).removal))
 
+    removal = stored.read_for_index(@removal).removal
     @ship.add(stored.owner)
-    @removal.add_unique(removal_key(key.0, stored.owner, stored.read_for_index(@removal).removal))
+    @removal.add_unique(removal_key(key.0, stored.owner, removal))
+    @loose.add((key.0, stored.owner, removal.removed_on, removal.hours, removal.has_position()))
   }
 }
 
