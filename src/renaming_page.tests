@@ -1,0 +1,56 @@
+// Parts and people are renamed after an interval or a record has been saved.
+import calls { Edit }
+import test_tabs { BrowserTab, css }
+import server/scenarios { becomes_true }
+import ../share/fleet { Label, Name, PartDetails }
+import ./fleet_fixture { Fleet, rename, set_up_corrected_sheet }
+import ./intervals
+import ./main { play }
+import ./parts
+
+with scenarios, test_tabs
+
+fn rename_seal(fleet: Fleet, name: Name, equipment: Label) {
+  details = fleet.sam.send(Server.intervals.standing(fleet.seal)).part.details
+  change = Edit.of(details, PartDetails { ..details, name, equipment })
+  _ = fleet.sam.send(Server.parts.update(fleet.seal, change))
+}
+
+// Looks everywhere that a superintendent's screen shows the fleet's interval.
+fn expect_interval(fleet: Fleet, interval: Str, publisher: Str) {
+  (tab, byline) = (fleet.sam.open_tab("/parts/{fleet.seal}"), "{publisher}, Mar 1, 2027")
+  expect tab.texts(css(".in-force p")) == ["Fleet interval: {interval} · {byline}"]
+  expect tab.is_visible("Fleet's {interval}")
+  tab.click("Published intervals")
+  expect tab.texts(css(".history strong, .history .muted")) == [Text(interval), "· {byline}"]
+  tab.click("Publish 4,000 h")
+  expect tab.has_text(css("dialog"), "It replaces {interval} ({byline}).")
+  tab.close()
+}
+
+fn expect_authors(fleet: Fleet, of_reports: Str, of_records: Str) {
+  tab = fleet.bo.open_tab("/parts/{fleet.seal}")
+  expect tab.texts(css(".reports tbody td:nth-child(6)"))
+    == [Text(of_reports), "{of_reports} Corrected by {of_reports}"]
+  tab.click("Corrected or withdrawn (2)")
+  expect tab.texts(css(".record-table tbody td:last-child"))
+    == List.filled(2, "{of_records} Mar 1, 2027, 9:00 AM")
+  tab.close()
+}
+
+test "an interval and a record show the names that they were saved under, while those differ" {
+  play(() => {
+    fleet = set_up_corrected_sheet()
+    rename_seal(fleet, "Impeller", "Ballast pump")
+    rename(fleet.sam, "Bo")
+    rename(fleet.ann, "Anna")
+    expect_interval(fleet, "4,000 h, published for Pump seal on Ballast pump", "Bo (then Sam)")
+    expect_authors(fleet, "Anna", "Anna (then Ann)")
+
+    rename_seal(fleet, "Pump seal", "Ballast pump")
+    rename(fleet.sam, "Sam")
+    rename(fleet.ann, "Ann")
+    expect_interval(fleet, "4,000 h", "Sam")
+    expect_authors(fleet, "Ann", "Ann")
+  })
+}
