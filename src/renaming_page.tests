@@ -4,7 +4,7 @@ import test_tabs { BrowserTab, css }
 import server/scenarios { becomes_true }
 import ../share/fleet { Label, Name, PartDetails }
 import ./fleet_fixture { Fleet, rename, set_up_corrected_sheet }
-import ./intervals
+import ./intervals { publish_seal }
 import ./main { play }
 import ./parts
 
@@ -52,5 +52,31 @@ test "an interval and a record show the names that they were saved under, while 
     rename(fleet.ann, "Ann")
     expect_interval(fleet, "4,000 h", "Sam")
     expect_authors(fleet, "Ann", "Ann")
+  })
+}
+
+test "whichever names differ from an interval's own, its history gives the ones that it had" {
+  play(() => {
+    fleet = set_up_corrected_sheet()
+    name: Name = each("Pump seal", "Impeller")
+    equipment: Label = each("Ballast pump", "Fire pump", "")
+    publisher = each("Sam", "Bo")
+    rename_seal(fleet, name, equipment)
+    rename(fleet.sam, publisher)
+    publish_seal(fleet, 3_000)
+    rename_seal(fleet, "Pump seal", "Ballast pump")
+    rename(fleet.sam, "Sam")
+
+    part_then = match (name, equipment) {
+      ("Pump seal", "Ballast pump") => ""
+      (_, "") => ", published for {name}"
+      else => ", published for {name} on {equipment}"
+    }
+
+    tab = fleet.bo.open_tab("/parts/{fleet.seal}")
+    tab.click("Published intervals")
+    expect tab.texts(css(".history strong")) == ["3,000 h{part_then}", "4,000 h"]
+    signed = if publisher == "Sam" { "Sam" } else { "Sam (then Bo)" }
+    expect tab.texts(css(".history .muted")) == ["· {signed}, Mar 1, 2027", "· Sam, Mar 1, 2027"]
   })
 }

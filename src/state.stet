@@ -151,8 +151,12 @@ pub RecordIndexes is store.Indexes<RecordKey, Private<Record>> {
   }
 }
 
+// What a part and its interval's publisher were called on the day.
+pub data NamesThen { part: Text, equipment: Text, publisher: Text }
+
 // `result` is the replay that the interval was published on. `goes_by_clock` is true only in the
 // rows of releases that didn't count editions, since nothing else says which reports came later.
+// `names_then` is none only in the rows of releases that didn't keep names.
 pub data Publication {
   interval: Interval,
   reason: Note,
@@ -160,6 +164,7 @@ pub data Publication {
   published_at: Moment,
   result: Replay,
   goes_by_clock: Bool = true,
+  names_then: NamesThen? = none,
 }
 
 pub type State {
@@ -380,6 +385,19 @@ pub State is saved_state.Stored {
 
     kept_editions = tx.keeps_rule("an interval takes its part's next edition", takes_next_edition)
     proved require kept_editions
+
+    names_are_true = publications.all_changes(before.publications, (key, _, publication) => {
+      added = publication else return true
+      details = parts.get(key.0)?.details else return false
+      added.names_then == NamesThen {
+        part: details.name,
+        equipment: details.equipment,
+        publisher: before.names.get(tx.user_id) else "",
+      }
+    })
+
+    kept_names_then = tx.keeps_rule("an interval keeps the names of its day", names_are_true)
+    proved require kept_names_then
   }
 
   // A release also tests these on the rows that it starts with.

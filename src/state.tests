@@ -6,6 +6,8 @@ const today = time.date(Moment.epoch())
 // Ann is aboard the Tern, Bo is aboard the Gull, and Cy is ashore. The Petrel has only a report.
 fn sample_state() -> State {
   var sample = State {}
+  sample.names.insert("ann", "Ann")
+  sample.names.insert("sam", "Sam")
   sample.ships.insert("tern", Ship { name: "Tern" })
   sample.ships.insert("skua", Ship { name: "Skua" })
   sample.postings.insert("ann", :aboard("tern"))
@@ -27,15 +29,26 @@ fn sample_state() -> State {
   sample.publications.insert(("pump", 1), published_by("sam", 4_000))
 
   // The Fulmar and the anode have only a record.
-  sample.names.insert("ann", "Ann")
   sample.ships.insert("fulmar", Ship { name: "Fulmar" })
   sample.parts.insert("anode", part_on("Anode", "tern"))
   sample.records.insert(("anode", 1), Private("fulmar", record_by_ann(none)))
   sample
 }
 
-fn published_by(publisher_id: Str, interval: Interval, result: Replay = Replay {}) -> Publication {
-  Publication { interval, reason: "", publisher_id, published_at: Moment.epoch(), result }
+fn published_by(
+  publisher_id: Str,
+  interval: Interval,
+  result: Replay = Replay {},
+  part: Str = "Belt",
+) -> Publication {
+  Publication {
+    interval,
+    reason: "",
+    publisher_id,
+    published_at: Moment.epoch(),
+    result,
+    names_then: NamesThen { part, equipment: "", publisher: "Sam" },
+  }
 }
 
 fn report_from(ship_id: Str, hours: Int, removed_on: time.Date = today) -> Private<Report> {
@@ -292,7 +305,10 @@ const seal_at_60 = Replay { prevented: 2, hours_used: 120, hours_thrown_away: 80
 test "an interval is published with the replay of all its part's reports, and no others" {
   expect is_allowed(
     "sam",
-    db => db.publications.put(("seal", 1), published_by("sam", 60, result: seal_at_60)),
+    db => db.publications.put(
+      ("seal", 1),
+      published_by("sam", 60, result: seal_at_60, part: "Seal"),
+    ),
   )
 
   one_left_out = Replay { prevented: 1, hours_used: 60, hours_thrown_away: 40 }
@@ -311,4 +327,17 @@ test "an interval takes its own part's next edition" {
   key = each(("belt", 0), ("belt", 3), ("liner", 2), ("liner", -1))
   expect rule_broken_by("sam", db => db.publications.put(key, published_by("sam", 3_000)))
     == "an interval takes its part's next edition"
+}
+
+test "an interval keeps its part's name and equipment, and its publisher's name" {
+  right = NamesThen { part: "Belt", equipment: "", publisher: "Sam" }
+  names_then: NamesThen? = each(
+    none,
+    some(NamesThen { ..right, part: "Seal" }),
+    some(NamesThen { ..right, equipment: "Fire pump" }),
+    some(NamesThen { ..right, publisher: "Ann" }),
+  )
+  publication = Publication { ..published_by("sam", 3_000), names_then }
+  expect rule_broken_by("sam", db => db.publications.put(("belt", 2), publication))
+    == "an interval keeps the names of its day"
 }
