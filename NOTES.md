@@ -3,8 +3,6 @@
 ## Open questions
 The brief is silent on these. Each says what the app does until the owner decides otherwise.
 
-- **May a part be renamed once it has lives or an interval?** Yes, so that a typo can be mended. But a seal that's renamed to an impeller takes its lives and its intervals along, with no record. The app could refuse, or keep the old name in the history.
-- **May people take any name?** Yes, even a colleague's, and their earlier reports and intervals then show the new one. The app could refuse a name that's in use, or save the name with each interval.
 - **Should anyone be able to create an account?** They can, and then see nothing. But they stay in People for good, since an account can only be disabled. `anyone_may_join` in share/joining.stet would leave only invitations.
 - **Is there a limit to what a ship reports?** No, and reports are withdrawn one at a time, even after a paste to the wrong part. A part with many thousands of lives is slow for everyone. The app could limit them, or undo a whole paste.
 - **Is a failure at exactly the interval prevented?** No, since it didn't come *after* the interval. A sound part that came out at exactly the interval did reach it, so it isn't unknown, and it loses no hours.
@@ -57,6 +55,8 @@ Who may see and do what:
 - No two ships have the same name, and no two parts have the same name and equipment, whatever the case.
 - A ship can't be removed while it has reports, records, engineers or parts.
 - A part can't be removed once it has a report, a record or a published interval.
+- A part may be renamed at any time. An interval keeps the part's name and equipment from when it was published, and wherever the part's screen shows it, it gives those too if either now differs. Other screens use the current names.
+- People may take any name, even a colleague's. An interval or a record keeps the name that its author had then, and shows both if theirs now differs, as in "Bo (then Sam)". A report shows only current names, and a record shows its ship's current name.
 - An interval may be published before there are any lives, as when a fleet starts from the maker's.
 - An interval is flagged for review when a breakdown that it doesn't prevent is reported, or has its hours or condition corrected, after it was published. That goes by the order in which they were saved, whatever the clock said. Publishing again, even the same hours, clears the flag.
 - An interval from a release that didn't save that order is also flagged by a breakdown whose saved time isn't earlier than its own, until it's published again.

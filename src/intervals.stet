@@ -1,18 +1,23 @@
 // The intervals that the superintendent publishes for the fleet.
 import calls { Seen }
 import server/backend { Staff, Tx, User }
+import ../share/fleet { PartDetails }
 import ../share/removal { Note }
 import ../share/replay { Interval, Replay, replay }
 import ./access { Viewer }
 import ./meaning
 import ./parts { Part }
-import ./state { Publication, State }
+import ./state { NamesThen, Publication, State }
+
+pub data PartName { name: Text, equipment: Text }
 
 // `result` is the replay as it stood on that day. A part's first interval is its edition 1.
+// `part_then` is what the part was called that day, if that's known and it's now called otherwise.
 pub data Published {
   key edition: Int,
   interval: Interval,
   reason: Text,
+  part_then: PartName?,
   publisher: Text,
   published_at: Moment,
   result: Replay,
@@ -55,8 +60,10 @@ export query standing(user: User, db: State, part_id: Text) -> Standing {
 
 // The newest is first.
 export query history(user: User, db: State, part_id: Text) -> List<Published> {
-  publications = access.publications(db, access.viewer(db, user), part_id)
-  publications.map(((edition, saved)) => Published(db, edition, saved))
+  viewer = access.viewer(db, user)
+  access.publications(db, viewer, part_id).map(((edition, saved)) => {
+    Published(db, access.part(db, viewer, part_id).details, edition, saved)
+  })
 }
 
 export mutation publish(
@@ -89,7 +96,7 @@ export mutation publish(
   Proposal { part_id, interval, .. } = seen.value
   proof meaning.none_is_later(db, part_id)
   viewer = access.staff_viewer(staff)
-  _ = access.part(db, viewer, part_id)
+  details = access.part(db, viewer, part_id).details
   lives = access.reports_of_part(db, viewer, part_id).map(found => found.report.removal.life())
   result = replay(lives, interval)
   earlier_editions = db.publications.count_under(part_id)
@@ -102,6 +109,11 @@ export mutation publish(
     published_at: tx.now,
     result,
     goes_by_clock: false,
+    names_then: NamesThen {
+      part: details.name,
+      equipment: details.equipment,
+      publisher: db.name_of(tx.user_id),
+    },
   }
 
   db.publications.insert((part_id, earlier_editions + 1), publication)
@@ -110,12 +122,16 @@ export mutation publish(
   prove meaning.in_force(db, part_id)?.goes_by_clock == false
 }
 
-fn Published.new(db: State, edition: Int, saved: Publication) -> Published {
+fn Published.new(db: State, details: PartDetails, edition: Int, saved: Publication) -> Published {
+  part_now = PartName { name: details.name, equipment: details.equipment }
+  part_then =
+    saved.names_then.map(names => PartName { name: names.part, equipment: names.equipment })
   Published {
     edition,
     interval: saved.interval,
     reason: saved.reason,
-    publisher: db.name_of(saved.publisher_id),
+    part_then: if part_then == part_now { none } else { part_then },
+    publisher: db.name_now_and_then(saved.publisher_id, saved.names_then?.publisher),
     published_at: saved.published_at,
     result: saved.result,
   }
@@ -126,15 +142,22 @@ fn standing_of(db: State, viewer: Viewer, part_id: Str) -> Standing {
 
   pool = access.reports_of_part(db, viewer, part_id).map(found => found.report)
   latest = access.latest_publication(db, viewer, part_id)
+  details = access.part(db, viewer, part_id).details
   Standing {
-    part: Part { id: part_id, details: access.part(db, viewer, part_id).details },
+    part: Part { id: part_id, details },
     lives: pool.size,
     failures: pool.count(report => report.removal.condition is :failed),
-    in_force: latest.map(((edition, saved)) => InForce(db, edition, saved, pool)),
+    in_force: latest.map(((edition, saved)) => InForce(db, details, edition, saved, pool)),
   }
 }
 
-fn InForce.new(db: State, edition: Int, saved: Publication, pool: [state.Report]) -> InForce {
+fn InForce.new(
+  db: State,
+  details: PartDetails,
+  edition: Int,
+  saved: Publication,
+  pool: [state.Report],
+) -> InForce {
   claim result.published.interval == saved.interval
   claim result.result == replay(pool.map(report => report.removal.life()), saved.interval)
   claim result.missed_since == pool.count(report => meaning.is_missed(report, edition, saved))
@@ -146,7 +169,7 @@ fn InForce.new(db: State, edition: Int, saved: Publication, pool: [state.Report]
   })
 
   InForce {
-    published: Published(db, edition, saved),
+    published: Published(db, details, edition, saved),
     result: replay(pool.map(report => report.removal.life()), saved.interval),
     missed_since: replay(news.map(report => report.removal.life()), saved.interval).not_prevented,
   }

@@ -1,7 +1,7 @@
 import calls { Edit, ExportCall }
 import server/scenarios { anonymous, kill, move_clock, start, TestClient }
 import ./account { joined }
-import ./fleet_fixture { failed, Fleet, set_up_fleet, set_up_pool, sound }
+import ./fleet_fixture { failed, Fleet, seal_on, set_up_fleet, set_up_pool, sound }
 import ./main { play }
 import ./people { invited }
 import ./reports
@@ -135,8 +135,30 @@ test "an interval from before editions were counted is flagged by the clock, or 
     state.Report { ..known, life_saved_at: at + 1h },
     state.Report { ..known, editions_before: 1 },
   ]
-  expect InForce(State {}, 1, older, pool).missed_since == 2
-  expect InForce(State {}, 2, Publication { ..older, goes_by_clock: false }, pool).missed_since == 0
+  seal = seal_on(["tern"])
+  expect InForce(State {}, seal, 1, older, pool).missed_since == 2
+  expect InForce(
+    State {},
+    seal,
+    2,
+    Publication { ..older, goes_by_clock: false },
+    pool,
+  ).missed_since == 0
+}
+
+test "an interval from before names were kept shows current names alone" {
+  var db = State {}
+  db.names.insert("sam", "Bo")
+  older = Publication {
+    interval: 4_000,
+    reason: "",
+    publisher_id: "sam",
+    published_at: Moment.epoch(),
+    result: Replay {},
+  }
+
+  shown = Published(db, seal_on(["tern"]), 1, older)
+  expect shown.publisher == "Bo" and shown.part_then is none
 }
 
 test "a part that has an interval isn't removed, and one that's been removed gets none" {

@@ -35,7 +35,7 @@ export query of_part(user: User, db: State, part_id: Text) -> List<ListedRecord>
   access.records_of_part(db, viewer, part_id).map(found => ListedRecord {
     number: found.number,
     ship: access.ship(db, viewer, found.ship_id).name,
-    author: db.name_of(found.record.author_id),
+    author: db.name_now_and_then(found.record.author_id, found.record.author_name),
     saved_at: found.record.saved_at,
     before: found.record.before,
     after: found.record.after,

@@ -80,3 +80,20 @@ test "whichever names differ from an interval's own, its history gives the ones 
     expect tab.texts(css(".history .muted")) == ["· {signed}, Mar 1, 2027", "· Sam, Mar 1, 2027"]
   })
 }
+
+test "the longest earlier names fit a phone" {
+  play(() => {
+    fleet = set_up_corrected_sheet()
+    rename_seal(fleet, "W".repeat(80), "W".repeat(80))
+    rename(fleet.sam, "W".repeat(100))
+    publish_seal(fleet, 3_000)
+    rename_seal(fleet, "Pump seal", "Ballast pump")
+    rename(fleet.sam, "Sam")
+    tab = fleet.sam.open_tab("/parts/{fleet.seal}")
+    tab.resize(360, 800)
+    tab.click("Published intervals")
+    expect not tab.overflows_horizontally(css("html"))
+    tab.click("Publish 3,000 h")
+    expect not tab.overflows_horizontally(css("dialog"))
+  })
+}

@@ -193,6 +193,12 @@ pub State is store.Tables
 
 pub fn State.name_of(self, user_id: Str) -> Text { @names.get(user_id) else "" }
 
+// Someone's name now, and the one that they did something under if that was different.
+pub fn State.name_now_and_then(self, user_id: Str, name_then: Text?) -> Text {
+  name = @name_of(user_id)
+  if name_then is some(earlier) and earlier != name { "{name} (then {earlier})" } else { name }
+}
+
 pub fn State.ship_of(self, user_id: Str) -> Text? {
   // The rules and the mutations both call this, so only this claim would notice a mistake in it.
   claim if @postings.get(user_id) is some(:aboard(id)) { result == id } else { result is none }

@@ -10,7 +10,7 @@ import ./by_ship_table { ByShipTable }
 import ./layout { Shell }
 import ./life_bars { Bar }
 import ./part_header { PartHeader }
-import ./publishing { History, InForceNotice, PublishDialog }
+import ./publishing { History, InForceNotice, PublishDialog, renaming_remark }
 import ./records_table { RecordsTable }
 import ./report_form { NewReportDialog }
 import ./reports_table { ReportsTable }
@@ -122,8 +122,9 @@ fn bar_for(listed: ListedReport) -> Bar {
 
 fn landmarks_for(standing: Standing) -> List<Landmark> {
   var landmarks = List<Landmark>()
-  if standing.in_force is some(in_force) {
-    landmarks.push(Landmark { name: "Fleet's", interval: in_force.published.interval })
+  if standing.in_force?.published is some(published) {
+    remark = renaming_remark(published)
+    landmarks.push(Landmark { name: "Fleet's", interval: published.interval, remark })
   }
 
   if standing.part.details.makers_interval is some(interval) {

@@ -16,7 +16,7 @@ pub view InForceNotice(in_force: InForce) {
     <Icon name={icons.badge_check}/>
     <div>
       <p>
-        <strong>"Fleet interval: {hours_text(@published.interval)}"</strong>
+        <strong>"Fleet interval: {headline(@published)}"</strong>
         <span class="muted">" · {byline(@published)}"</span>
       </p>
       if not @published.reason.is_blank() { <p class="reason">{@published.reason}</p> }
@@ -38,7 +38,7 @@ pub view History(history: List<Published>) {
     for i, published in history {
       <li>
         <div>
-          <strong>{hours_text(published.interval)}</strong>
+          <strong>{headline(published)}</strong>
           <span class="muted">" · {byline(published)}"</span>
           if not published.reason.is_blank() { <p class="reason">{published.reason}</p> }
           <small>{grounds(published.result)}</small>
@@ -49,6 +49,17 @@ pub view History(history: List<Published>) {
       </li>
     }
   </ol>
+}
+
+fn headline(published: Published) -> Text {
+  "{hours_text(published.interval)}{renaming_remark(published)}"
+}
+
+// This follows an interval's hours, and is empty unless the part has been renamed since.
+pub fn renaming_remark(published: Published) -> Text {
+  part = published.part_then else return ""
+  equipment = if part.equipment.is_blank() { "" } else { " on {part.equipment}" }
+  ", published for {part.name}{equipment}"
 }
 
 fn byline(published: Published) -> Text {
@@ -78,7 +89,7 @@ pub view PublishDialog(proposal: Proposal, current: Published?, on.close) {
       <p>
         "Every ship that carries this part will see it."
         if current is some(published) {
-          " It replaces {hours_text(published.interval)} ({byline(published)})."
+          " It replaces {headline(published)} ({byline(published)})."
         }
       </p>
       if proposal.result.lives() > 0 { <Figures result={proposal.result}/> }

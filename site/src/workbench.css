@@ -1,5 +1,6 @@
 .controls { align-items: center; margin-block: 1.75rem 1.25rem }
 .controls label { display: flex; align-items: center; gap: 0.5rem; margin-right: 0.5rem; font-size: 1.125rem; font-weight: 600 }
+.controls > button.small { height: auto; max-width: 100%; white-space: normal; overflow-wrap: anywhere; text-align: start }
 .controls input { width: 6.5rem; font-size: 1.125rem; font-weight: 600; text-align: right }
 
 /* The warning takes no room, so that no button moves from under a click as it goes. */

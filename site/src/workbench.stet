@@ -6,8 +6,8 @@ import ./scale { Scale }
 import ./trade_off_panel { TradeOffPanel }
 import ./wording { hours_text }
 
-// An interval that has a name, such as the maker's.
-pub data Landmark { key name: Text, interval: Interval }
+// An interval that has a name, such as the maker's. `remark` follows its hours.
+pub data Landmark { key name: Text, interval: Interval, remark: Text = "" }
 
 // `children` goes at the end of the row of controls.
 pub view Workbench(
@@ -29,7 +29,7 @@ pub view Workbench(
         aria-pressed={landmark.interval == interval}
         on.click={on.pick(landmark.interval)}
       >
-        "{landmark.name} {hours_text(landmark.interval)}"
+        "{landmark.name} {hours_text(landmark.interval)}{landmark.remark}"
       </button>
     }
     children()
