@@ -4,7 +4,7 @@ import unicode
 import server/private_rows { Private }
 import ../share/removal { Removal }
 import ../share/replay { Life }
-import ./state { Publication, Report, ReportKey, State }
+import ./state { Publication, Record, RecordKey, Report, ReportKey, State }
 
 pub spec fn opened<T>(stored: Private<T>) -> T {
   stored.read(private_rows.read_as(stored.owner)) else never
@@ -37,22 +37,40 @@ pub spec fn may_be_same_removal(one: Removal, other: Removal) -> Bool {
     and (unicode.name_key(one.position) == "") != (unicode.name_key(other.position) == "")
 }
 
-// Whether one of the ship's current reports may be of this removal in that way.
+// ## What a paste is compared with
+// A proof can't tell that working out a row's index keys ever ends, so these two take a ship's rows
+// to be those that the store lists under it. `add_keys` claims that it lists each one.
+
+pub spec fn report_by(db: State, ship_id: Str, key: ReportKey) -> Report? {
+  opened(try db.reports.rows_with(it => it.ship, ship_id).get(key))
+}
+
+pub spec fn record_by(db: State, ship_id: Str, key: RecordKey) -> Record? {
+  opened(try db.records.rows_with(it => it.ship, ship_id).get(key))
+}
+
+// Whether one of the ship's current reports may be of this removal, but for its position.
 pub spec fn may_be_reported(db: State, part_id: Str, ship_id: Str, removal: Removal) -> Bool {
-  any id: Text {
-    db.reports.row((part_id, id)) is some(stored)
-      and stored.owner == ship_id
-      and may_be_same_removal(opened(stored).removal, removal)
+  any key: ReportKey {
+    key.0 == part_id
+      and report_by(db, ship_id, key) is some(report)
+      and may_be_same_removal(report.removal, removal)
   }
 }
 
 // Whether the ship has corrected or withdrawn a report of this removal.
 pub spec fn has_earlier_version(db: State, part_id: Str, ship_id: Str, removal: Removal) -> Bool {
-  any number: Int {
-    db.records.row((part_id, number)) is some(stored)
-      and stored.owner == ship_id
-      and are_same_removal(opened(stored).before, removal)
+  any key: RecordKey {
+    key.0 == part_id
+      and record_by(db, ship_id, key) is some(record)
+      and are_same_removal(record.before, removal)
   }
+}
+
+pub proof fn has_a_key_unless_empty<K: Key, V>(rows: SpecMap<K, V>) {
+  claim (rows.size() > 0) == any key: K { rows.has(key) }
+
+  prove if rows.size() > 0 { rows.has(rows.keys()[0]) }
 }
 
 // ## The flag for review

@@ -98,8 +98,8 @@ export mutation add_many(
 
   // Nor does it count a removal twice because just one of its two reports has a position.
   claim every key: state.ReportKey {
-    if (old db).reports.row(key) is none and db.reports.row(key) is some(stored) {
-      not meaning.may_be_reported(db, key.0, stored.owner, meaning.opened(stored).removal)
+    if (old db).reports.row(key) is none and meaning.report_by(db, ship_id, key) is some(report) {
+      not meaning.may_be_reported(db, key.0, ship_id, report.removal)
     }
   }
 
@@ -126,34 +126,68 @@ export mutation add_many(
       }
     }
 
+    // For the claims above.
+    invariant identical(db.records, (old db).records)
+    invariant every key: state.ReportKey {
+      if (old db).reports.row(key) is none and db.reports.row(key) is some(stored) {
+        not meaning.has_earlier_version(old db, key.0, stored.owner, meaning.opened(stored).removal)
+      }
+    }
+
+    invariant every key: state.ReportKey {
+      if (old db).reports.row(key) is none and meaning.report_by(db, ship_id, key) is some(report) {
+        not meaning.may_be_reported(db, key.0, ship_id, report.removal)
+      }
+    }
+
     if not has_begun_somewhere(removal.removed_on, tx.now) {
       fail calls.invalid("{removal.removed_on} hasn't come yet. Report a part once it's out.")
     }
 
-    earlier = earlier_conditions(db, reporter, part_id, removal)
-    if twin_of(db, reporter, part_id, removal) is some(twin_id) {
-      saved = access.own_report(db, user, part_id, twin_id).1.removal
-      if saved.condition == removal.condition {
-        already_there += 1
-      } else if earlier.has(removal.condition) {
-        passed_over += 1
-      } else {
-        fail reported_otherwise(saved)
+    match fate_of(db, user, reporter, part_id, removal) {
+      :new => {
+        if may_be_reported(db, reporter, part_id, removal) { fail needs_position(removal, added) }
+        insert(edit db, edit tx, reporter, part_id, removal)
+        added.push(removal)
       }
-    } else if earlier.is_empty() {
-      if may_be_reported(db, reporter, part_id, removal) { fail needs_position(removal, added) }
-      insert(edit db, edit tx, reporter, part_id, removal)
-      added.push(removal)
-    } else {
-      passed_over += 1
+      :already_there => already_there += 1
+      :passed_over => passed_over += 1
     }
   }
 
   Receipt { added: added.size, already_there, passed_over }
 }
 
+type Fate = new | already_there | passed_over
+
+// Fails if the row contradicts a current report, and isn't just out of date.
+fn fate_of(db: State, user: User, reporter: Reporter, part_id: Str, row: Removal) -> Fate {
+  spec was_changed = meaning.has_earlier_version(db, part_id, reporter.ship_id, row)
+  claim if succeeds and result is :new { not was_changed }
+  claim if succeeds and result is :passed_over { was_changed }
+
+  if twin_of(db, reporter, part_id, row) is some(twin_id) {
+    saved = access.own_report(db, user, part_id, twin_id).1.removal
+    if saved.condition == row.condition { return :already_there }
+    if was_reported_as(db, reporter, part_id, row, row.condition) { return :passed_over }
+    fail reported_otherwise(saved)
+  }
+
+  is_old = Condition.all.any(condition => was_reported_as(db, reporter, part_id, row, condition))
+  if is_old { :passed_over } else { :new }
+}
+
 fn insert(edit db: State, edit tx: Tx, reporter: Reporter, part_id: Str, removal: Removal) {
   claim if meaning.gets_past(db, part_id, removal) { meaning.missed(db, part_id) > 0 }
+  claim every key: state.ReportKey {
+    identical(db.reports.row(key), (old db).reports.row(key))
+      or ((old db).reports.row(key) is none
+        and key.0 == part_id
+        and db.reports.row(key) is some(stored)
+        and stored.owner == reporter.ship_id
+        and identical(meaning.opened(stored).removal, removal)
+        and meaning.opened(stored).editions_before == meaning.editions(db, part_id))
+  }
 
   report = state.Report {
     removal,
@@ -163,9 +197,9 @@ fn insert(edit db: State, edit tx: Tx, reporter: Reporter, part_id: Str, removal
   }
 
   id = tx.new_id()
-  spec key = (Text(part_id), id)
+  spec new_key = (Text(part_id), id)
   db.reports.insert((part_id, id), Private(reporter.ship_id, report))
-  proof meaning.one_is_enough(db, key)
+  proof meaning.one_is_enough(db, new_key)
 }
 
 export mutation correct(
@@ -252,20 +286,33 @@ fn twin_of(db: State, reporter: Reporter, part_id: Str, removal: Removal) -> Tex
   id
 }
 
-// The conditions that the ship gave this removal in reports that it then corrected or withdrew.
-fn earlier_conditions(
+// Whether the ship has corrected or withdrawn a report that gave this removal that condition.
+fn was_reported_as(
   db: State,
   reporter: Reporter,
   part_id: Str,
   removal: Removal,
-) -> List<Condition> {
-  // Nothing is passed over as corrected or withdrawn unless it really was.
-  claim result.is_empty() != meaning.has_earlier_version(db, part_id, reporter.ship_id, removal)
+  condition: Condition,
+) -> Bool {
+  claim result == any key: state.RecordKey {
+    key.0 == part_id
+      and meaning.record_by(db, reporter.ship_id, key) is some(record)
+      and meaning.are_same_removal(record.before, removal)
+      and record.before.condition == condition
+  }
 
-  key = state.removal_key(part_id, reporter.ship_id, removal)
-  Condition.all.filter(
-    condition => db.records.count_by(it => it.version, (key, condition.name)) > 0
-  )
+  version = (state.removal_key(part_id, reporter.ship_id, removal), Text(condition.name))
+  spec found = db.records.rows_with(it => it.version, version)
+  proof meaning.has_a_key_unless_empty(found)
+  prove every key: state.RecordKey {
+    found.has(key)
+      == (key.0 == part_id
+        and meaning.record_by(db, reporter.ship_id, key) is some(record)
+        and meaning.are_same_removal(record.before, removal)
+        and record.before.condition == condition)
+  }
+
+  db.records.count_by(it => it.version, version) > 0
 }
 
 // Whether the ship has a report with this day and these hours, and only one of the two has a
@@ -275,6 +322,15 @@ fn may_be_reported(db: State, reporter: Reporter, part_id: Str, removal: Removal
 
   key: state.LooseKey =
     (part_id, reporter.ship_id, removal.removed_on, removal.hours, not removal.has_position())
+  spec found = db.reports.rows_with(it => it.loose, key)
+  proof meaning.has_a_key_unless_empty(found)
+  prove every other: state.ReportKey {
+    found.has(other)
+      == (other.0 == part_id
+        and meaning.report_by(db, reporter.ship_id, other) is some(report)
+        and meaning.may_be_same_removal(report.removal, removal))
+  }
+
   db.reports.count_by(it => it.loose, key) > 0
 }
 
