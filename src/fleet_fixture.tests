@@ -101,7 +101,7 @@ pub fn row(date: Str, hours: Hours, condition: Condition, position: Label = "") 
 }
 
 // The Tern's own spreadsheet, which nobody corrects.
-pub fn sheet() -> List<Removal> {
+fn sheet() -> List<Removal> {
   [
     row("2026-03-01", 41_000, :failed, position: "No. 1"),
     row("2026-05-10", 3_000, :failed, position: "No. 2"),
@@ -118,5 +118,13 @@ pub fn set_up_corrected_sheet() -> Fleet {
   fleet.correct(41_000, removal => { removal.hours = 4_100 })
   fleet.withdraw(3_000)
   publish_seal(fleet, 4_000)
+  fleet
+}
+
+// After that, Ann pastes the sheet again with a fourth row.
+pub fn set_up_grown_sheet() -> Fleet {
+  fleet = set_up_corrected_sheet()
+  grown = sheet() + [row("2026-12-01", 6_000, :failed, position: "No. 2")]
+  _ = fleet.ann.send(Server.reports.add_many(fleet.tern, fleet.seal, grown))
   fleet
 }

@@ -2,7 +2,7 @@
 import test_tabs { BrowserTab, css }
 import server/scenarios { kill, start, TestClient }
 import ../share/fleet { PartDetails }
-import ./fleet_fixture { Fleet, row, seal_on, set_up_corrected_sheet }
+import ./fleet_fixture { Fleet, row, seal_on, set_up_corrected_sheet, set_up_grown_sheet }
 import ./intervals { in_force }
 import ./main { play }
 import ./parts
@@ -35,12 +35,6 @@ fn paste(engineer: TestClient, rows: Str, part: Str = "Pump seal") -> Text {
 
 fn lives(fleet: Fleet) -> List<Text> {
   fleet.pool().map(it => "{it.report.removal.hours} {it.report.removal.condition.name}")
-}
-
-fn set_up_grown_sheet() -> Fleet {
-  fleet = set_up_corrected_sheet()
-  _ = paste(fleet.ann, grown_sheet)
-  fleet
 }
 
 test "a sheet that's pasted again brings back neither a corrected row nor a withdrawn one" {

@@ -5,7 +5,7 @@ import test_tabs { BrowserTab, css }
 import server/scenarios { becomes_true, TestClient, wait }
 import ../share/fleet { PartDetails }
 import ../share/removal { Removal }
-import ./fleet_fixture { day, failed, seal_on, set_up_corrected_sheet, set_up_fleet }
+import ./fleet_fixture { day, failed, seal_on, set_up_fleet, set_up_grown_sheet }
 import ./main { play }
 import ./parts
 import ./people { move }
@@ -15,7 +15,7 @@ import ./intervals
 
 with scenarios, test_tabs
 
-pub fn open_records(reader: TestClient, part_id: Str) -> BrowserTab {
+fn open_records(reader: TestClient, part_id: Str) -> BrowserTab {
   tab = reader.open_tab("/parts/{part_id}")
   tab.click(css("[role=tab]:last-of-type"))
   tab
@@ -29,7 +29,7 @@ fn cells(tab: BrowserTab, row: Int) -> List<Text> {
 
 test "another ship reads a withdrawal and a correction, and only real changes add to them" {
   play(() => {
-    fleet = set_up_corrected_sheet()
+    fleet = set_up_grown_sheet()
     tab = open_records(fleet.bo, fleet.seal)
     by_ann = "Ann Mar 1, 2027, 9:00 AM"
     expect cells(tab, 1)
@@ -71,7 +71,7 @@ test "each thing that a correction changed is marked, and nothing else" {
 
 test "a withdrawn report's note can be read and searched for, and isn't downloaded" {
   play(() => {
-    fleet = set_up_corrected_sheet()
+    fleet = set_up_grown_sheet()
     fleet.report_from_tern(Removal { ..failed(700), note: "Spring snapped" })
     fleet.withdraw(700)
     tab = open_records(fleet.bo, fleet.seal)
@@ -82,13 +82,13 @@ test "a withdrawn report's note can be read and searched for, and isn't download
     tab.click("Reports")
     tab.click("Download")
     rows = csv.rows(tab.downloads()[0].text(), ',')
-    expect rows[1..].map(row => row[1]) == ["5200", "4100"]
+    expect rows[1..].map(row => row[1]) == ["6000", "5200", "4100"]
   })
 }
 
 test "the records fit a phone, even with the longest words" {
   play(() => {
-    fleet = set_up_corrected_sheet()
+    fleet = set_up_grown_sheet()
     fleet.correct(4_100, removal => {
       (removal.position, removal.note) = ("W".repeat(80), "W".repeat(500))
     })
@@ -106,7 +106,7 @@ test "the records fit a phone, even with the longest words" {
 
 test "a part and a ship stay once their only report has been withdrawn" {
   play(() => {
-    fleet = set_up_corrected_sheet()
+    fleet = set_up_grown_sheet()
     auk = fleet.sam.send(Server.ships.add("Auk"))
     details = PartDetails { ..seal_on([auk]), name: "Belt" }
     belt = fleet.sam.send(Server.parts.add(details))

@@ -1,9 +1,9 @@
 // Parts and people are renamed after an interval or a record has been saved.
 import calls { Edit }
 import test_tabs { BrowserTab, css }
-import server/scenarios { becomes_true }
+import server/scenarios
 import ../share/fleet { Label, Name, PartDetails }
-import ./fleet_fixture { Fleet, rename, set_up_corrected_sheet }
+import ./fleet_fixture { Fleet, rename, set_up_grown_sheet }
 import ./intervals { publish_seal }
 import ./main { play }
 import ./parts
@@ -31,7 +31,7 @@ fn expect_interval(fleet: Fleet, interval: Str, publisher: Str) {
 fn expect_authors(fleet: Fleet, of_reports: Str, of_records: Str) {
   tab = fleet.bo.open_tab("/parts/{fleet.seal}")
   expect tab.texts(css(".reports tbody td:nth-child(6)"))
-    == [Text(of_reports), "{of_reports} Corrected by {of_reports}"]
+    == [Text(of_reports), Text(of_reports), "{of_reports} Corrected by {of_reports}"]
   tab.click("Corrected or withdrawn (2)")
   expect tab.texts(css(".record-table tbody td:last-child"))
     == List.filled(2, "{of_records} Mar 1, 2027, 9:00 AM")
@@ -40,7 +40,7 @@ fn expect_authors(fleet: Fleet, of_reports: Str, of_records: Str) {
 
 test "an interval and a record show the names that they were saved under, while those differ" {
   play(() => {
-    fleet = set_up_corrected_sheet()
+    fleet = set_up_grown_sheet()
     rename_seal(fleet, "Impeller", "Ballast pump")
     rename(fleet.sam, "Bo")
     rename(fleet.ann, "Anna")
@@ -57,7 +57,7 @@ test "an interval and a record show the names that they were saved under, while 
 
 test "whichever names differ from an interval's own, its history gives the ones that it had" {
   play(() => {
-    fleet = set_up_corrected_sheet()
+    fleet = set_up_grown_sheet()
     name: Name = each("Pump seal", "Impeller")
     equipment: Label = each("Ballast pump", "Fire pump", "")
     publisher = each("Sam", "Bo")
@@ -83,7 +83,7 @@ test "whichever names differ from an interval's own, its history gives the ones 
 
 test "the longest earlier names fit a phone" {
   play(() => {
-    fleet = set_up_corrected_sheet()
+    fleet = set_up_grown_sheet()
     rename_seal(fleet, "W".repeat(80), "W".repeat(80))
     rename(fleet.sam, "W".repeat(100))
     publish_seal(fleet, 3_000)
