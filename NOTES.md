@@ -3,12 +3,8 @@
 ## Open questions
 The brief is silent on these. Each says what the app does until the owner decides otherwise.
 
-- **Should anyone be able to create an account?** They can, and then see nothing. But they stay in People for good, since an account can only be disabled. `anyone_may_join` in share/joining.stet would leave only invitations.
-- **Is there a limit to what a ship reports?** No, and reports are withdrawn one at a time, even after a paste to the wrong part. A part with many thousands of lives is slow for everyone. The app could limit them, or undo a whole paste.
-- **Is a failure at exactly the interval prevented?** No, since it didn't come *after* the interval. A sound part that came out at exactly the interval did reach it, so it isn't unknown, and it loses no hours.
-- **Whose hours are "known good hours thrown away"?** Every hour that a part really ran past the interval, whether it went on to fail or came out sound. What a sound part might have run after its removal isn't known, so it isn't counted.
-- **May a superintendent correct a ship's report?** No. The person who publishes an interval can't change the evidence for it, and has to ask the ship.
-- **Can there be several superintendents?** Yes, so that one can cover for another. They have the same rights.
+- **Should a paste be stopped by an earlier version that differs only in having no position?** It isn't. If a ship reports 41,000 hours with no position, corrects that to 4,100 or withdraws it, and then pastes the 41,000 with a position, the row is added. So it is the other way round. They aren't the same removal, and only current reports are checked for a missing position. The app could refuse such a row too, unless the correction just filled in the position.
+- **Should a record tell apart two accounts that have the same name?** It doesn't. A second account that's named Ann and withdraws a report reads as Ann, though the record does keep which account it was. The app could mark a name that's shared, or show superintendents the email address.
 
 ## Rules that always hold
 Who may see and do what:
@@ -36,6 +32,12 @@ Who may see and do what:
 14. A paste never brings back what its ship corrected or withdrew.
 
 ## Other rules
+- Anyone may create an account. It stays in People for good, since an account can only be disabled.
+- There may be several superintendents, who have the same rights.
+- A superintendent can't correct or withdraw reports, and has to ask the ship.
+- There's no limit on reports, and they're withdrawn one at a time.
+- A failure at exactly the interval isn't prevented. A sound part that came out at exactly the interval isn't unknown, and loses no hours.
+- The hours thrown away are all that a part really ran past the interval, whether it later failed or came out sound.
 - Hours are whole numbers, up to 300,000. A life may be 0 hours long, and an interval is at least 1.
 - Two reports are the same removal if they have the same ship, part, day, hours and position.
 - A removal may be dated from 1950 up to the latest day that has begun anywhere on Earth.

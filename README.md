@@ -7,9 +7,11 @@ Engineers on sister ships report each spare part's running hours when it comes o
 
 Open http://127.0.0.1:8081 and sign in with those, as the superintendent. Add ships, list a part, and invite an engineer to a ship from People. The invitation's link is printed in the terminal. An engineer can report one removal at a time, or paste a history from a spreadsheet. /example has a replay to try with no account.
 
-Each correction and withdrawal leaves a record, which the whole fleet can read on the part's screen, under "Corrected or withdrawn".
+Each correction and withdrawal leaves a record, which the whole fleet can read on the part's screen, under "Corrected or withdrawn". A sheet that's pasted again doesn't bring those rows back. An interval keeps the names that its part and its publisher had, and a record keeps its author's.
 
-Anyone can create an account, but sees nothing of the fleet until a superintendent lets them in. Superintendents can demote or disable each other. NOTES.md has the rules, and the questions that the brief left open.
+**Data from before records were kept** still opens, but what was corrected or withdrawn back then can't be known. It has no record, and pasting the old row adds it again. Intervals from back then show current names alone. Once this release has saved to the data, an earlier one won't start on it, so take a backup first.
+
+Anyone can create an account, but sees nothing of the fleet until a superintendent lets them in. Superintendents can demote or disable each other. NOTES.md has the rules, and the questions that are still open.
 
 ## What's proved, and what's tested
 `stet prove` proves the first three groups below. The proofs are about calls that return, and take Stet's store and its sign-in on trust.
@@ -22,28 +24,34 @@ Anyone can create an account, but sees nothing of the fleet until a superintende
 
 **The saved data,** for every mutation, including any that's added later. These are also checked as each change is saved:
 - A ship's reports are changed only by an engineer who is aboard it, are added only for parts that it carries, and are never given a day that's still in the future.
-- Only a superintendent publishes an interval, under their own account, and it's never changed or removed afterward.
+- No report is changed or withdrawn without a new record. That has the report's ship, what it said before and after, the account that did it, that account's name and the server's time. No record is saved without such a change, and none is ever changed or removed.
+- Only a superintendent publishes an interval, under their own account, and it's never changed or removed afterward. It's saved with its part's name and equipment and its publisher's name. Showing those is only tested.
 - An interval takes its part's next edition, and is saved with the replay of all that part's reports, and no others.
 - A life that's added or corrected counts as coming after every interval that its part has had. Changing a note, a date or a position doesn't make it new.
 - Only a superintendent changes the ships, the parts, who is aboard, or someone else's name. They do choose whom to post, so this doesn't stop one from posting a second account of their own. That only they give roles or disable accounts is left to the sign-in, and is only tested.
-- No ship or part that has reports is removed, and a part lists only ships that exist.
+- No ship or part that has reports or records is removed, and a part lists only ships that exist.
 
 **Today's queries and mutations.** A new one would need claims of its own, and that a query answers someone who has been let in is only tested.
 - A part's list of reports has each of them once, and no other part's. Its standing counts and replays those same lives, at the interval in force.
+- A part's list of records misses none, and has what each report said before and after. Their order, and the ship, the author and the time that it gives, are only tested.
+- A paste changes no saved report, and never adds a removal that a record shows its ship to have corrected or withdrawn on that part. A row is only taken for corrected or withdrawn if there's such a record.
+- A paste never adds a row that has the day and hours of another of the ship's reports on that part, where just one of the two has a position. This proof and the last take the store's word that its indexes have every row. That a paste adds the rows that it should is only tested.
 - A superintendent's interval is published exactly when the part exists, and the figures and the number of earlier intervals that their page sent are still right. That the page sends what it showed is only tested.
 - A breakdown that's reported, or has its hours or condition corrected, and that the interval in force doesn't prevent, flags the part for review. Publishing clears the flag. Neither depends on the clock. That a whole paste raises the flag is only tested.
-- Someone who has joined and hasn't been let in gets one fixed refusal from every call about the fleet that an engineer may make, and reading or changing their name tells them nothing about it. src/privacy.stet lists those calls.
+- Someone who has joined and hasn't been let in gets one fixed refusal from every call about the fleet that an engineer may make, including the one for records, and reading or changing their name tells them nothing about it. src/privacy.stet lists those calls.
 
 **No removal is reported twice** is checked as each change is saved, by a unique index, and isn't proved of every mutation. What's proved is that the index is given each report's key, that two reports have the same key exactly when NOTES.md calls them the same removal, and that a report is only taken for a repeat if it is one.
 
 **The rest is only tested,** by `stet test --scripts`. That includes:
 - that a fair report, correction, withdrawal or paste is accepted and saves what was asked for, which is compared with a plain model;
+- the counts in a paste's receipt, and which rows with another condition refuse it;
+- how records and earlier names are shown, on a phone too, and that a download has no earlier versions;
 - how the screens pass lives to a replay, and every figure, bar and curve that they draw;
 - a ship's own list of reports, the history of intervals, and that the first screen has every part;
 - that a suggested interval is the longest of its kind, that a paste loses no row, and that a download can be pasted back;
 - that visitors and disabled accounts are refused, that only superintendents can call their exports, and that engineers don't see email addresses;
 - that a late decision about a person doesn't undo a newer one;
-- old screens, lost replies, crashes and restarts, and people acting at once, including a report that races a publication or a transfer.
+- old screens, lost replies, crashes and restarts, and people acting at once, including a report that races a publication or a transfer, and a paste that races a correction.
 
 Nothing checks whether the time that a reply takes gives anything away.
 
@@ -58,7 +66,7 @@ The page uses Stet's look, data tables, dialogs, menus, tabs, toasts, tooltips a
 - diff_view, since its headings and labels for paragraphs crowd a table's cell. A corrected note is compared by prose_diff, which is what diff_view draws;
 - uploads and the data table's grid, since a history is pasted as text and checked as a whole before anything is saved.
 
-A screen loads all of its part's or its ship's reports. With 30,000 on one ship, the server took a quarter of a second to send them. The page is slower: in a test in Chromium, each move of the slider took about 0.4 s with 3,000 lives on a part, and 4 s with 30,000.
+A screen loads all of its part's or its ship's reports. With 30,000 on one ship, the server took a quarter of a second to send them. The page is slower: in a test in Chromium, each move of the slider took about 0.4 s with 3,000 lives on a part, and 4 s with 30,000. A part's screen loads all of its records too. 3,000 didn't slow the slider, and 30,000 with the longest notes made a reply of 111 MB, which the server sent in 0.4 s.
 
 ## Putting it online
 Stet's pages are experimental.
