@@ -1,10 +1,9 @@
 # Notes
 
 ## Open questions
-The brief is silent on these. Each says what the app does until the owner decides otherwise.
+Each says what the app does until the owner decides otherwise.
 
-- **Should a paste be stopped by an earlier version that differs only in having no position?** It isn't. If a ship reports 41,000 hours with no position, corrects that to 4,100 or withdraws it, and then pastes the 41,000 with a position, the row is added. So it is the other way round. They aren't the same removal, and only current reports are checked for a missing position. The app could refuse such a row too, unless the correction just filled in the position.
-- **Should a record tell apart two accounts that have the same name?** It doesn't. A second account that's named Ann and withdraws a report reads as Ann, though the record does keep which account it was. The app could mark a name that's shared, or show superintendents the email address.
+- **Should two parts that come out of one position on one day, after the same hours, be two lives?** They're one. If a new seal fails at 0 hours and so does the next that day, the two are the same removal by rule 11. So the second change saves no report and says so, or is refused if its condition differs. The app could count both, if a report kept which entry it came from.
 
 ## Rules that always hold
 Who may see and do what:
@@ -12,8 +11,8 @@ Who may see and do what:
 | Person | Sees | Does |
 |-|-|-|
 | A visitor, or someone who has joined and hasn't been let in | Nothing about the fleet | Looks after their own account |
-| An engineer ashore | Every ship, part, report, record and published interval | Tries intervals |
-| An engineer aboard a ship | The same | Also adds, corrects and withdraws that ship's reports |
+| An engineer ashore | Every ship, part, report, record, entry and published interval | Tries intervals |
+| An engineer aboard a ship | The same | Also adds, corrects and withdraws that ship's reports, and keeps its entries |
 | A superintendent | The same, and people's email addresses | Lists ships and parts, posts engineers to ships, and publishes intervals |
 
 1. A ship's reports are changed only by an engineer who is aboard that ship now.
@@ -27,9 +26,11 @@ Who may see and do what:
 9. No report is lost because its ship or its part was removed.
 10. A ship reports only the parts that it carries, and never a removal that's still in the future.
 11. The same removal isn't counted twice.
-12. Someone who hasn't been let in learns nothing about the fleet, or of its records.
+12. Someone who hasn't been let in learns nothing about the fleet, or of its records or entries.
 13. No report is changed or withdrawn without a true record of it, and no record is ever changed or removed.
 14. A paste never brings back what its ship corrected or withdrew.
+15. A part that's changed becomes exactly one life, with the hours that its meter ran, whatever is retried or done at once.
+16. Only engineers who are aboard a ship now alter its entries.
 
 ## Other rules
 - Anyone may create an account. It stays in People for good, since an account can only be disabled.
@@ -47,18 +48,19 @@ Who may see and do what:
 - If its condition differs from that report's, the paste is refused, unless an earlier version of the same removal had that condition. Then it's "passed over as corrected or withdrawn".
 - So is a row that has no current report, and is the same removal as any earlier version of that ship's reports on that part, whatever its condition.
 - A paste is refused if a row that it would add has the day and hours of a current report of that ship and part, or of another row that it would add, and only one of the two has a position. A blank position is none.
+- It's also refused if such a row matches an earlier version in that way, unless that version's correction kept its day and hours.
 - The form for one removal ignores earlier versions, so it can undo a mistaken withdrawal. It also takes the same day and hours both with a position and without one.
 - The first five columns of a download can be pasted back. A download puts a `'` before text that a spreadsheet would run or change, such as -P1 or 1-2, and a paste takes such a mark off.
 - Reports belong to the ship. An engineer who moves can no longer change them, and their relief can.
 - Each withdrawal, and each correction that changes anything, leaves a record: the ship, who did it, when, and the report's day, hours, condition, position and note, before and after.
 - A part's screen lists its records with the last saved first, whatever the clock said, and marks what each correction changed.
 - A report's earlier versions count in no replay, flag for review or download.
-- If a ship is taken off a part, its reports stay in the pool, and it can still correct or withdraw them.
+- A ship can't be taken off a part while it has one in service. If it's taken off, its reports stay in the pool, and it can still correct or withdraw them.
 - No two ships have the same name, and no two parts have the same name and equipment, whatever the case.
 - A ship can't be removed while it has reports, records, engineers or parts.
-- A part can't be removed once it has a report, a record or a published interval.
+- A part can't be removed once it has a report, a record or a published interval, or while a ship has one in service.
 - A part may be renamed at any time. An interval keeps the part's name and equipment from when it was published, and wherever the part's screen shows it, it gives those too if either now differs. Other screens use the current names.
-- People may take any name, even a colleague's. An interval or a record keeps the name that its author had then, and shows both if theirs now differs, as in "Bo (then Sam)". A report shows only current names, and a record shows its ship's current name.
+- People may take any name, even a colleague's, and the screens don't tell two such accounts apart. An interval or a record keeps the name that its author had then, and shows both if theirs now differs, as in "Bo (then Sam)". A report shows only current names, and a record shows its ship's current name.
 - An interval may be published before there are any lives, as when a fleet starts from the maker's.
 - An interval is flagged for review when a breakdown that it doesn't prevent is reported, or has its hours or condition corrected, after it was published. That goes by the order in which they were saved, whatever the clock said. Publishing again, even the same hours, clears the flag.
 - An interval from a release that didn't save that order is also flagged by a breakdown whose saved time isn't earlier than its own, until it's published again.
@@ -66,3 +68,20 @@ Who may see and do what:
 - The suggested intervals are the longest stops of the slider that prevent all, three quarters and half of the breakdowns.
 - A move, a change of role, disabling, enabling or withdrawing an invitation is refused if another decision about that person was saved after the screen showed them, even one that has since been undone.
 - Someone whose role changes, or whose account is disabled, is put ashore.
+
+### Parts in service
+- An entry is one part in service on a ship that carries it: an optional position, the day that it was fitted, the machine's hour meter then, and its last reading. Until it's read, its fitting is its last reading, so correcting the one corrects the other.
+- A ship has at most one entry for each part and position. Positions are compared as for removals, so a blank one is a position too.
+- Meters are whole numbers from 0 to 9,999,999. Days have a removal's limits, and no reading predates its fitting.
+- The hours run are the last reading less the one at fitting. They're from 0 to 300,000, and at most 24 for each day from fitting to reading, counting both.
+- Except by correction, no reading is lower or earlier than the last. One may be on the same day, or at the same meter.
+- A form of readings has one day, skips the entries that are left blank, and is saved whole or not at all. A refusal names the entry.
+- Correcting or discarding an entry leaves no report or record.
+- An entry is "Overdue" past the fleet's interval, and "Due soon" from 90% of it up to exactly it. Without a fleet interval it's neither, whatever the maker says.
+- A ship's entries are listed with the fewest hours left first, and those with no interval last. Ties go by part and then position.
+- The number that an interval would make overdue is one of the figures of rule 8. The hours that they'd be overdue by aren't.
+- Entries count in no replay, flag for review or download.
+- Changing a part takes a last reading. In one step it ends the entry, saves an ordinary report of the hours run at that position, and starts a new entry from that day and meter, unless none was fitted.
+- If the ship has a current report of that removal, a change saves no second and leaves that one's note, and is refused if their conditions differ. Otherwise it's refused if a current report has that day and those hours, and only one of the two has a position. Like the form for one removal, it ignores earlier versions.
+- Adding, pasting, correcting or withdrawing a report alters no entry. An entry is marked "May have been changed" while its ship has a current report of that part and position that's dated after its fitting.
+- A reading, correction, discard or change is refused if its entry has been altered since the screen showed it, even if that has since been undone.
