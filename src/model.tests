@@ -64,8 +64,10 @@ fn Model.twin_of(self, part: Part, entry: Entry) -> Int? {
   @rows.find_where(row => @is_about(row, part, entry))
 }
 
+// An earlier version counts too, unless its correction kept its hours. All have the same day.
 fn Model.is_in_doubt(self, part: Part, entry: Entry) -> Bool {
-  @rows.any(row => {
+  retracted = @changes.filter(it => it.after?.thousands != it.before.entry.thousands)
+  (@rows + retracted.map(it => it.before)).any(row => {
     (row.ship, row.part, row.entry.thousands) == (@aboard, part, entry.thousands)
       and [row.entry, entry].count(it => it.position.pump == 0) == 1
   })

@@ -2,7 +2,7 @@
 import test_tabs { BrowserTab, css }
 import server/scenarios { kill, start, TestClient }
 import ../share/fleet { PartDetails }
-import ./fleet_fixture { Fleet, row, seal_on, set_up_corrected_sheet, set_up_grown_sheet }
+import ./fleet_fixture { day, Fleet, row, seal_on, set_up_corrected_sheet, set_up_grown_sheet }
 import ./intervals { in_force }
 import ./main { play }
 import ./parts
@@ -120,5 +120,36 @@ test "nor is one that was reported with a position, or that a paste has both way
     expect paste(fleet.ann, each("{with_one}\n{without}", "{without}\n{with_one}"))
       == "Two rows have the removal on 2026-09-09 at 2,500 h, and only one has a position. Give each its position, or leave one out."
     expect lives(fleet) == ["4100 failed", "5200 sound", "6000 failed"]
+  })
+}
+
+test "a corrected row doesn't come back with a position, unless its day and hours were kept" {
+  play(() => {
+    fleet = set_up_grown_sheet()
+    fleet.report_from_tern(row("2025-06-01", 25_000, :failed))
+    fleet.correct(25_000, removal => { removal.hours = 2_500 })
+    expect paste(fleet.ann, "2025-06-01, 25000, failed, No. 2")
+      == "The removal on 2025-06-01 at 25,000 h was reported with no position, and then corrected or withdrawn. Leave the row out, and if it's another removal, report it by itself."
+    expect paste(fleet.bo, "2025-06-01, 25000, failed, No. 2") == "Added 1 life to the pool."
+
+    fleet.correct(2_500, removal => { removal.position = "No. 2" })
+    expect paste(fleet.ann, "2025-06-01, 2500, failed, No. 3") == "Added 1 life to the pool."
+  })
+}
+
+test "nor does a row come back without its position, once it's withdrawn or has another day" {
+  play(() => {
+    fleet = set_up_grown_sheet()
+    fleet.correct(6_000, removal => { removal.note = "Face cracked" })
+    if each(true, false) {
+      fleet.withdraw(6_000)
+    } else {
+      fleet.correct(6_000, removal => { removal.removed_on = day("2026-12-02") })
+    }
+
+    before = lives(fleet)
+    expect paste(fleet.ann, "2026-10-01, 700, sound\n2026-12-01, 6000, sound")
+      .starts_with("The removal on 2026-12-01 at 6,000 h was reported with a position, and then")
+    expect lives(fleet) == before
   })
 }

@@ -96,6 +96,13 @@ export mutation add_many(
     }
   }
 
+  // Nor does it bring one back with its position added or left out.
+  claim every key: state.ReportKey {
+    if (old db).reports.row(key) is none and db.reports.row(key) is some(stored) {
+      not meaning.may_be_retracted(old db, key.0, stored.owner, meaning.opened(stored).removal)
+    }
+  }
+
   // Nor does it count a removal twice because just one of its two reports has a position.
   claim every key: state.ReportKey {
     if (old db).reports.row(key) is none and meaning.report_by(db, ship_id, key) is some(report) {
@@ -135,6 +142,12 @@ export mutation add_many(
     }
 
     invariant every key: state.ReportKey {
+      if (old db).reports.row(key) is none and db.reports.row(key) is some(stored) {
+        not meaning.may_be_retracted(old db, key.0, stored.owner, meaning.opened(stored).removal)
+      }
+    }
+
+    invariant every key: state.ReportKey {
       if (old db).reports.row(key) is none and meaning.report_by(db, ship_id, key) is some(report) {
         not meaning.may_be_reported(db, key.0, ship_id, report.removal)
       }
@@ -147,6 +160,7 @@ export mutation add_many(
     match fate_of(db, user, reporter, part_id, removal) {
       :new => {
         if may_be_reported(db, reporter, part_id, removal) { fail needs_position(removal, added) }
+        if may_be_retracted(db, reporter, part_id, removal) { fail retracted_already(removal) }
         insert(edit db, edit tx, reporter, part_id, removal)
         added.push(removal)
       }
@@ -334,9 +348,39 @@ fn may_be_reported(db: State, reporter: Reporter, part_id: Str, removal: Removal
   db.reports.count_by(it => it.loose, key) > 0
 }
 
+// The same, of a report that the ship has withdrawn, or corrected to another day or other hours.
+fn may_be_retracted(db: State, reporter: Reporter, part_id: Str, removal: Removal) -> Bool {
+  claim result == meaning.may_be_retracted(db, part_id, reporter.ship_id, removal)
+
+  key: state.LooseKey =
+    (part_id, reporter.ship_id, removal.removed_on, removal.hours, not removal.has_position())
+  spec found = db.records.rows_with(it => it.loose, key)
+  proof meaning.has_a_key_unless_empty(found)
+  prove every other: state.RecordKey {
+    found.has(other)
+      == (other.0 == part_id
+        and meaning.record_by(db, reporter.ship_id, other) is some(record)
+        and meaning.may_be_same_removal(record.before, removal)
+        and not meaning.keeps_day_and_hours(record))
+  }
+
+  db.records.count_by(it => it.loose, key) > 0
+}
+
+fn in_words(removal: Removal) -> Text {
+  "removal on {removal.removed_on} at {removal.hours.with_commas()} h"
+}
+
+fn retracted_already(pasted: Removal) -> calls.CallError {
+  position = if pasted.has_position() { "no position" } else { "a position" }
+  calls.invalid(
+    "The {in_words(pasted)} was reported with {position}, and then corrected or withdrawn. Leave the row out, and if it's another removal, report it by itself."
+  )
+}
+
 // `added` has the new rows that came before this one in its paste.
 fn needs_position(pasted: Removal, added: [Removal]) -> calls.CallError {
-  subject = "removal on {pasted.removed_on} at {pasted.hours.with_commas()} h"
+  subject = in_words(pasted)
   if added.any(row => row.removed_on == pasted.removed_on and row.hours == pasted.hours) {
     calls.invalid(
       "Two rows have the {subject}, and only one has a position. Give each its position, or leave one out."

@@ -137,17 +137,25 @@ pub data Record {
 // saved, whatever the clock said.
 pub type RecordKey = (Text, Int)
 
-// `version` finds what a report said before, by its removal and the name of its condition.
-pub data RecordIndexes { ship: store.Index<Text>, version: store.Index<(RemovalKey, Text)> }
+// `version` finds what a report said before, by its removal and the name of its condition. `loose`
+// has only the versions whose day and hours didn't outlast them.
+pub data RecordIndexes {
+  ship: store.Index<Text>,
+  version: store.Index<(RemovalKey, Text)>,
+  loose: store.Index<LooseKey>,
+}
 
 pub RecordIndexes is store.Indexes<RecordKey, Private<Record>> {
   fn add_keys(edit self, key: RecordKey, stored: Private<Record>) {
     // The rules count a ship's records only here.
     claim @ship.has(stored.owner)
 
-    before = stored.read_for_index(@version).before
+    Record { before, after, .. } = stored.read_for_index(@version)
     @version.add((removal_key(key.0, stored.owner, before), before.condition.name))
     @ship.add(stored.owner)
+    if after?.removed_on != before.removed_on or after?.hours != before.hours {
+      @loose.add((key.0, stored.owner, before.removed_on, before.hours, before.has_position()))
+    }
   }
 }
 
