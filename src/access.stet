@@ -5,7 +5,7 @@ import server/backend { Staff, User }
 import server/private_rows { Private }
 import ./meaning
 import ./roles
-import ./state { Part, Publication, Record, Report, ReportKey, Ship, State }
+import ./state { Entry, EntryKey, Part, Publication, Record, Report, ReportKey, Ship, State }
 
 // Someone who may see the fleet. Only this module can make one, so a query can't skip the check.
 pub check Viewer { pub readonly is_superintendent: Bool }
@@ -24,8 +24,8 @@ pub fn staff_viewer(_: Staff) -> Viewer { Viewer { is_superintendent: true } }
 
 pub fn is_superintendent(user: User) -> Bool { roles.is_superintendent(user.role) }
 
-// The id of the ship whose reports this user may change. A superintendent has none, so that whoever
-// publishes an interval can't alter the evidence for it.
+// The id of the ship whose reports and entries this user may change. A superintendent has none, so
+// that whoever publishes an interval can't alter the evidence for it.
 pub fn own_ship(db: State, user: User) -> Text? {
   if is_superintendent(user) { none } else { db.ship_of(user.id) }
 }
@@ -108,12 +108,33 @@ pub fn records_of_part(db: State, viewer: Viewer, part_id: Str) -> List<FoundRec
   rows.map(((key, stored)) => open_record(viewer, key.1, stored))
 }
 
-// ## Changing reports
+// ## Reading entries
+// Whoever reads the reports also reads what every ship has in service.
+
+pub data FoundEntry { part_id: Text, id: Text, ship_id: Text, entry: Entry }
+
+pub fn open_entry(_viewer: Viewer, key: EntryKey, stored: Private<Entry>) -> FoundEntry {
+  entry = stored.read(private_rows.read_as(stored.owner)) else panic("that's its owner")
+  FoundEntry { part_id: key.0, id: key.1, ship_id: stored.owner, entry }
+}
+
+pub fn entries_of_part(db: State, viewer: Viewer, part_id: Str) -> List<FoundEntry> {
+  rows = db.in_service.all().under(part_id).to_list()
+  rows.map(((key, stored)) => open_entry(viewer, key, stored))
+}
+
+pub fn entries_of_ship(db: State, viewer: Viewer, ship_id: Str) -> List<FoundEntry> {
+  rows = db.in_service.all_with_key(it => it.ship, ship_id)
+  rows.map(row => open_entry(viewer, row.key(), row.value()))
+}
+
+// ## Changing reports and entries
 
 // An engineer who is aboard this ship now.
 pub check Reporter { pub readonly ship_id: Text }
 
-pub fn reporter(db: State, user: User, ship_id: Str) -> Reporter {
+// `subject` is what a refusal says that they can't change.
+pub fn reporter(db: State, user: User, ship_id: Str, subject: Str = "reports") -> Reporter {
   // The rules would hold if everyone were refused, so this says exactly who isn't.
   claim succeeds
     == (user.role < roles.Role.superintendent.rank()
@@ -123,7 +144,7 @@ pub fn reporter(db: State, user: User, ship_id: Str) -> Reporter {
 
   _ = ship(db, viewer(db, user), ship_id)
   if own_ship(db, user) != ship_id {
-    fail calls.forbidden("Only the engineers aboard that ship can change its reports.")
+    fail calls.forbidden("Only the engineers aboard that ship can change its {subject}.")
   }
 
   Reporter { ship_id }

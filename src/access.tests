@@ -6,7 +6,8 @@ import server/two_worlds
 import ../share/fleet { PartDetails }
 import ../share/removal { Removal }
 import ./account { joined, superintendent }
-import ./fleet_fixture { failed, seal_on, set_up_fleet, sound }
+import ./fleet_fixture { failed, reading, seal_on, set_up_fleet, sound }
+import ./entries
 import ./intervals { publish_seal, publishing }
 import ./main { play }
 import ./people { deciding, Decision, invited }
@@ -24,7 +25,8 @@ test "each route keeps users apart" with scenarios {
     :shared("/_calls/ships/list /_calls/ships/one"),
     :shared("/_calls/reports/of_part /_calls/reports/of_ship /_calls/records/of_part"),
     :shared("/_calls/intervals/standings /_calls/intervals/standing /_calls/intervals/history"),
-    :shared_input("/_calls/reports/add /_calls/reports/add_many", "part_id"),
+    :shared("/_calls/entries/of_part /_calls/entries/of_ship"),
+    :shared_input("/_calls/reports/add /_calls/reports/add_many /_calls/entries/fit", "part_id"),
   ])
 }
 
@@ -87,6 +89,7 @@ test "someone who hasn't been let in can't tell that anything has been saved" wi
       fleet.correct(4_100, removal => { removal.hours = 4_200 })
       fleet.report_from_tern(failed(900))
       fleet.withdraw(900)
+      fleet.fit_on_tern("No. 1", reading("2026-01-01", 20_000))
       publish_seal(fleet, 4_000)
       auk = fleet.sam.send(Server.ships.add("Auk"))
       fleet.sam.post_call(Server.parts.add(PartDetails { ..seal_on([auk]), name: "Impeller" }))
@@ -146,6 +149,8 @@ fn set_up_users(name: Str) -> Customer {
   report = copy engineer.send(Server.reports.of_part(part_id))[0].report
   correction = Edit.of(report.removal, Removal { ..report.removal, hours: 4_200 })
   _ = engineer.send(Server.reports.correct(part_id, report.id, correction))
+
+  engineer.send(Server.entries.fit(ship_ids[0], part_id, name, reading("2026-01-01", 100)))
 
   sam.send(publishing(sam, part_id, 4_000))
   sam.send(Server.parts.remove(Seen.of(sam.send(Server.intervals.standing(spare_id)).part)))

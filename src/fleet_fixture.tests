@@ -5,7 +5,9 @@ import server/scenarios { TestClient }
 import ../share/fleet { Label, PartDetails }
 import ../share/removal { Removal, RemovalDate }
 import ../share/replay { Condition, Hours }
+import ../share/service { Meter, Reading }
 import ./account { superintendent }
+import ./entries { ListedEntry }
 import ./intervals { publish_seal }
 import ./parts
 import ./people { invited }
@@ -128,3 +130,11 @@ pub fn set_up_grown_sheet() -> Fleet {
   _ = fleet.ann.send(Server.reports.add_many(fleet.tern, fleet.seal, grown))
   fleet
 }
+
+pub fn reading(date: Str, meter: Meter) -> Reading { Reading { day: day(date), meter } }
+
+pub fn Fleet.fit_on_tern(self, position: Label, fitted: Reading) {
+  @ann.send(Server.entries.fit(@tern, @seal, position, fitted))
+}
+
+pub fn Fleet.seals_in_service(self) -> List<ListedEntry> { @sam.send(Server.entries.of_part(@seal)) }

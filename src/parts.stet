@@ -21,8 +21,16 @@ export mutation update(
   change: Edit<PartDetails>,
 ) -> PartDetails {
   viewer = access.staff_viewer(staff)
-  details = change.over(access.part(db, viewer, id).details)
+  saved = access.part(db, viewer, id).details
+  details = change.over(saved)
   check_details(db, viewer, id, details)
+  for ship_id in saved.ship_ids {
+    if not details.ship_ids.has(ship_id) and db.in_service.count_by(it => it.carrier, (id, ship_id)) > 0 {
+      name = access.ship(db, viewer, ship_id).name
+      fail calls.invalid("{name} has one of these in service, so it can't be taken off this part.")
+    }
+  }
+
   db.parts.put(id, state.Part { details })
   details
 }
@@ -37,6 +45,10 @@ export mutation remove(staff: Staff, edit db: State, seen: Seen<Part>) {
 
   if db.records.count_under(id) > 0 {
     fail calls.invalid("That part has records of corrections or withdrawals, so it has to stay.")
+  }
+
+  if db.in_service.count_under(id) > 0 {
+    fail calls.invalid("A ship has that part in service, so it has to stay.")
   }
 
   db.parts.remove(id)

@@ -3,8 +3,11 @@
 // anyone but a superintendent before an export that takes `Staff`.
 import calls { CallError, Edit, Seen }
 import server/backend { Tx, User }
+import ../share/fleet { Label }
 import ../share/removal { Removal, Removals }
+import ../share/service { Reading }
 import ./account { UserName }
+import ./entries
 import ./intervals
 import ./records
 import ./reports { Report }
@@ -26,6 +29,9 @@ pub type Request =
   | add_many(ship_id: Text, part_id: Text, removals: Removals)
   | correct(part_id: Text, id: Text, change: Edit<Removal>)
   | withdraw(seen: Seen<Report>)
+  | entries_of_part(part_id: Text)
+  | entries_of_ship(ship_id: Text)
+  | fit(ship_id: Text, part_id: Text, position: Label, fitted: Reading)
 
 fn send(user: User, edit db: State, edit tx: Tx, request: Request) {
   match request {
@@ -44,6 +50,10 @@ fn send(user: User, edit db: State, edit tx: Tx, request: Request) {
     :correct(part_id, id, change) =>
       _ = reports.correct(user, edit db, edit tx, part_id, id, change)
     :withdraw(seen) => reports.withdraw(user, edit db, edit tx, seen)
+    :entries_of_part(part_id) => _ = entries.of_part(user, db, part_id)
+    :entries_of_ship(ship_id) => _ = entries.of_ship(user, db, ship_id)
+    :fit(ship_id, part_id, position, fitted) =>
+      entries.fit(user, edit db, edit tx, ship_id, part_id, position, fitted)
   }
 }
 

@@ -3,6 +3,7 @@ import server/backend
 import server/http
 import ./account
 import ./account_mail
+import ./entries
 import ./intervals
 import ./parts
 import ./people
@@ -21,6 +22,7 @@ pub fn config() -> http.Config {
 // A file's add_routes serves its queries and mutations.
 pub fn add(edit router: backend.Router) {
   account.add_routes(edit router)
+  entries.add_routes(edit router)
   intervals.add_routes(edit router)
   parts.add_routes(edit router)
   people.add_routes(edit router)

@@ -9,6 +9,7 @@ import server/store
 import ../share/fleet { Name, PartDetails }
 import ../share/removal { has_begun_somewhere, Note, Removal }
 import ../share/replay { Interval, Life, Replay, replay }
+import ../share/service { Service }
 import ./meaning
 import ./roles { Role }
 
@@ -79,10 +80,19 @@ pub type RemovalKey = (Text, Text, time.Date, Int, Text)
 // Like a RemovalKey, but it only says whether there's a position.
 pub type LooseKey = (Text, Text, time.Date, Int, Bool)
 
+// The part, the ship and the position, in the form that positions are compared in.
+pub type PlaceKey = (Text, Text, Text)
+
+pub fn place_key(part_id: Str, ship_id: Str, position: Str) -> PlaceKey {
+  (part_id, ship_id, unicode.name_key(position))
+}
+
+// `place` has the day of the removal after a PlaceKey's parts.
 pub data ReportIndexes {
   ship: store.Index<Text>,
   removal: store.Index<RemovalKey>,
   loose: store.Index<LooseKey>,
+  place: store.Index<(Text, Text, Text, time.Date)>,
 }
 
 pub ReportIndexes is store.Indexes<ReportKey, Private<Report>> {
@@ -96,6 +106,8 @@ pub ReportIndexes is store.Indexes<ReportKey, Private<Report>> {
     @ship.add(stored.owner)
     @removal.add_unique(removal_key(key.0, stored.owner, removal))
     @loose.add((key.0, stored.owner, removal.removed_on, removal.hours, removal.has_position()))
+    (part_id, ship_id, position) = place_key(key.0, stored.owner, removal.position)
+    @place.add((part_id, ship_id, position, removal.removed_on))
   }
 }
 
@@ -159,6 +171,35 @@ pub RecordIndexes is store.Indexes<RecordKey, Private<Record>> {
   }
 }
 
+// A part that's in service. `revision` counts its readings and corrections.
+pub data Entry { service: Service, revision: Int }
+
+// The part's id and then the entry's. The next part that's fitted in its place gets a new id.
+pub type EntryKey = (Text, Text)
+
+// `carrier` has the part's id and the ship's.
+pub data EntryIndexes {
+  ship: store.Index<Text>,
+  carrier: store.Index<(Text, Text)>,
+  place: store.Index<PlaceKey>,
+}
+
+pub EntryIndexes is store.Indexes<EntryKey, Private<Entry>> {
+  fn add_keys(edit self, key: EntryKey, stored: Private<Entry>) {
+    // The rules count a ship's entries of a part by the first index, and the store refuses a second
+    // in one place by the other.
+    claim @carrier.has((key.0, stored.owner))
+    claim @place.has(
+      (key.0, stored.owner, unicode.name_key(meaning.opened(stored).service.position))
+    )
+
+    position = stored.read_for_index(@place).service.position
+    @ship.add(stored.owner)
+    @carrier.add((key.0, stored.owner))
+    @place.add_unique(place_key(key.0, stored.owner, position))
+  }
+}
+
 // What a part and its interval's publisher were called on the day.
 pub data NamesThen { part: Text, equipment: Text, publisher: Text }
 
@@ -191,6 +232,10 @@ pub type State {
 
   // A record's owner is its ship too.
   pub records: store.Table<RecordKey, Private<Record>, store.InMemory, RecordIndexes> =
+    store.Table(),
+
+  // So is an entry's.
+  pub in_service: store.Table<EntryKey, Private<Entry>, store.InMemory, EntryIndexes> =
     store.Table(),
 
   // By the part's id and then the edition. A part's last row is the interval that's in force.
@@ -246,12 +291,16 @@ pub fn State.rows_of_part(self, part_id: Str) -> List<(ReportKey, Private<Report
   rows
 }
 
-// These three look inside rows without a Viewer, so main.stet lets only the rules call them.
+// These four look inside rows without a Viewer, so main.stet lets only the rules call them.
 fn report_in(stored: Private<Report>) -> read Report {
   stored.read(private_rows.read_as(stored.owner)) else panic("that's its owner")
 }
 
 fn record_in(stored: Private<Record>) -> read Record {
+  stored.read(private_rows.read_as(stored.owner)) else panic("that's its owner")
+}
+
+fn entry_in(stored: Private<Entry>) -> read Entry {
   stored.read(private_rows.read_as(stored.owner)) else panic("that's its owner")
 }
 
@@ -280,7 +329,8 @@ pub State is saved_state.Stored {
   // This runs after every change, and nothing is saved if a rule is broken. `stet prove` also shows
   // that no mutation can break one that has a `proved require`.
   fn rules(before: State, after: State, edit tx: saved_state.Tx) {
-    State { names, postings, revisions, ships, parts, reports, records, publications } = after
+    State { names, postings, revisions, ships, parts, reports, records, in_service, publications } =
+      after
     is_superintendent = roles.is_superintendent(tx.role)
 
     only_own_name = names.all_changes(before.names, (member_id, _, _) => member_id == tx.user_id)
@@ -373,6 +423,28 @@ pub State is saved_state.Stored {
     kept_true_records = tx.keeps_rule("a record says what really happened", records_are_true)
     proved require kept_true_records
 
+    only_own_entries = in_service.all_old_rows(before.in_service, row => own_ship == row.owner)
+      and in_service.all_new_values(before.in_service, row => row.owner, id => own_ship == id)
+    kept_own_entries =
+      tx.keeps_rule("only a ship's own engineers alter its entries", only_own_entries)
+    proved require kept_own_entries
+
+    readings_are_possible = in_service.all_new_values(
+      before.in_service,
+      row => entry_in(row).service,
+      service => service.flaw() is none and has_begun_somewhere(service.last_reading().day, tx.now),
+    )
+    kept_readings = tx.keeps_rule("a meter could really have read so", readings_are_possible)
+    proved require kept_readings
+
+    // An old screen is told from a current one by this count.
+    revisions_rise = in_service.all_changes(before.in_service, (_, old_row, new_row) => {
+      entry_in(new_row else return true).revision > entry_in(old_row else return true).revision
+    })
+
+    kept_revisions = tx.keeps_rule("an altered entry has a new revision", revisions_rise)
+    proved require kept_revisions
+
     only_own_intervals = publications.all_changes(before.publications, (_, _, publication) => {
       is_superintendent and publication?.publisher_id == tx.user_id
     })
@@ -416,7 +488,7 @@ pub State is saved_state.Stored {
 
   // A release also tests these on the rows that it starts with.
   fn invariants(before: State, after: State, edit checks: saved_state.Checks) {
-    State { postings, ships, parts, reports, records, publications, .. } = after
+    State { postings, ships, parts, reports, records, in_service, publications, .. } = after
 
     ships_exist = postings.all_new_values(
       before.postings,
@@ -451,6 +523,7 @@ pub State is saved_state.Stored {
       part is not none
         or (reports.count_under(id) == 0
           and records.count_under(id) == 0
+          and in_service.count_under(id) == 0
           and publications.count_under(id) == 0)
     })
 
@@ -469,5 +542,24 @@ pub State is saved_state.Stored {
     kept_carriers =
       checks.keeps_rule("a part lists only ships that exist", carriers_exist and carriers_stay)
     proved require kept_carriers
+
+    entries_are_carried = in_service.all_changes(before.in_service, (key, old_row, new_row) => {
+      row = new_row else return true
+      old_row?.owner == row.owner
+        or (parts.get(key.0) is some(part) and part.details.ship_ids.has(row.owner))
+    })
+
+    users_stay_listed = parts.all_changes(before.parts, (id, old_part, new_part) => {
+      listed = (new_part else return true).details.ship_ids
+      (old_part else return true).details.ship_ids.all(ship_id => {
+        listed.has(ship_id) or in_service.count_by(it => it.carrier, (id, ship_id)) == 0
+      })
+    })
+
+    kept_entries_carried = checks.keeps_rule(
+      "a ship carries the parts that it has in service",
+      entries_are_carried and users_stay_listed,
+    )
+    proved require kept_entries_carried
   }
 }

@@ -1,5 +1,6 @@
 // These tests break each rule on purpose. The mutations never do, so nothing else would notice if
 // one were weakened.
+import ../share/service { Reading }
 
 const today = time.date(Moment.epoch())
 
@@ -32,7 +33,17 @@ fn sample_state() -> State {
   sample.ships.insert("fulmar", Ship { name: "Fulmar" })
   sample.parts.insert("anode", part_on("Anode", "tern"))
   sample.records.insert(("anode", 1), Private("fulmar", record_by_ann(none)))
+
+  // The hose has only an entry.
+  sample.parts.insert("hose", part_on("Hose", "tern"))
+  sample.in_service.insert(("hose", "1"), entry_on("tern", unread, revision: 0))
   sample
+}
+
+const unread = Service { position: "No. 1", fitted: Reading { day: today, meter: 100 } }
+
+fn entry_on(ship_id: Str, service: Service, revision: Int = 1) -> Private<Entry> {
+  Private(ship_id, Entry { service, revision })
 }
 
 fn published_by(
@@ -340,4 +351,54 @@ test "an interval keeps its part's name and equipment, and its publisher's name"
   publication = Publication { ..published_by("sam", 3_000), names_then }
   expect rule_broken_by("sam", db => db.publications.put(("belt", 2), publication))
     == "an interval keeps the names of its day"
+}
+
+test "only a ship's own engineers add, alter or discard its entries" {
+  user = each("ann", "bo", "cy", "sam", "mal", "")
+  key = each(("hose", "1"), ("seal", "new"))
+  not_its_own = "only a ship's own engineers alter its entries"
+  refusal: Text? = if user == "ann" { none } else { not_its_own }
+  expect rule_broken_by(user, db => db.in_service.put(key, entry_on("tern", unread))) == refusal
+  expect rule_broken_by(user, db => db.in_service.remove(("hose", "1"))) == refusal
+  expect rule_broken_by(user, db => db.in_service.put(("hose", "1"), entry_on("gull", unread)))
+    == not_its_own
+}
+
+test "no entry has a reading that a meter couldn't give, or a day in the future" {
+  tomorrow = Reading { day: today.plus_days(1) else never, meter: 100 }
+  service = each(
+    Service { fitted: tomorrow },
+    Service { ..unread, latest: tomorrow },
+    Service { fitted: tomorrow, latest: unread.fitted },
+    Service { ..unread, latest: Reading { day: today, meter: 99 } },
+    Service { ..unread, latest: Reading { day: today, meter: 125 } },
+  )
+  expect rule_broken_by("ann", db => db.in_service.put(("hose", "1"), entry_on("tern", service)))
+    == "a meter could really have read so"
+}
+
+test "an entry isn't altered under its old revision" {
+  moved = entry_on("tern", Service { ..unread, position: "Aft" }, revision: 0)
+  expect rule_broken_by("ann", db => db.in_service.put(("hose", "1"), moved))
+    == "an altered entry has a new revision"
+}
+
+test "a ship carries the parts that it has in service" {
+  uncarried = "a ship carries the parts that it has in service"
+  key = (each("liner", "gone"), "2")
+  expect rule_broken_by("ann", db => db.in_service.put(key, entry_on("tern", unread))) == uncarried
+  expect rule_broken_by("sam", db => db.parts.put("hose", part_on("Hose", "gull"))) == uncarried
+  expect not is_allowed("sam", db => db.parts.remove("hose"))
+}
+
+test "the saved rows can't have two entries in one place" {
+  in_service = sample_state().in_service
+  (part_id, ship_id, position, is_taken) = each(
+    ("hose", "tern", "no. 1 ", true),
+    ("hose", "tern", "", false),
+    ("hose", "gull", "No. 1", false),
+    ("seal", "tern", "No. 1", false),
+  )
+  other = entry_on(ship_id, Service { ..unread, position })
+  expect in_service.has_conflict((part_id, "2"), other) == is_taken
 }
