@@ -165,3 +165,15 @@ pub fn own_report(db: State, user: User, part_id: Str, id: Str) -> (Reporter, Re
     db.reports.get((part_id, id)) else fail calls.not_found("That report has been withdrawn.")
   (reporter(db, user, stored.owner), open_report(member, (part_id, id), stored).report)
 }
+
+// Returns none if it's no longer in service.
+pub fn own_entry(db: State, user: User, part_id: Str, id: Str) -> (Reporter, FoundEntry)? {
+  // This comes first, so that a stranger can't tell which entries exist.
+  member = viewer(db, user)
+  stored = try db.in_service.get((part_id, id))
+  (entry_keeper(db, user, stored.owner), open_entry(member, (part_id, id), stored))
+}
+
+pub fn entry_keeper(db: State, user: User, ship_id: Str) -> Reporter {
+  reporter(db, user, ship_id, subject: "parts in service")
+}

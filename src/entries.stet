@@ -1,12 +1,12 @@
 // The parts that are in service. Everyone in the fleet reads them, and only a ship's own engineers
 // alter its entries.
-import calls
+import calls { Edit, Seen }
 import server/backend { Tx, User }
 import server/private_rows { Private }
 import ../share/fleet { Label }
-import ../share/removal { has_begun_somewhere }
+import ../share/removal { has_begun_somewhere, RemovalDate }
 import ../share/replay { Interval }
-import ../share/service { Flaw, Reading, Service }
+import ../share/service { Flaw, Meter, Reading, Service }
 import ./access { FoundEntry, Reporter }
 import ./meaning
 import ./state { State }
@@ -76,12 +76,89 @@ export mutation fit(
   position: Label,
   fitted: Reading,
 ) {
-  engineer = access.reporter(db, user, ship_id, subject: "parts in service")
+  engineer = access.entry_keeper(db, user, ship_id)
   access.check_carries(db, engineer, part_id)
   entry = Entry { id: tx.new_id(), part_id, revision: 0, service: Service { position, fitted } }
   check_service(db, entry, tx.now)
   check_place_is_free(db, engineer, entry)
   db.in_service.insert((part_id, entry.id), stored(engineer, entry))
+}
+
+// `entry` is as the screen showed it.
+pub data NewReading { entry: Entry, meter: Meter }
+
+// If one is refused, none is saved.
+export mutation read_meters(
+  user: User,
+  edit db: State,
+  edit tx: Tx,
+  day: RemovalDate,
+  readings: List<NewReading>,
+) {
+  _ = access.viewer(db, user)
+  if readings.is_empty() { fail calls.invalid("Enter at least one reading.") }
+  for reading in readings {
+    (engineer, saved) = unchanged_entry(db, user, Seen.of(reading.entry))
+    service = read_again(db, saved, Reading { day, meter: reading.meter }, tx.now)
+    _ = alter(edit db, engineer, saved, service)
+  }
+}
+
+// Only its `service` is taken from the form.
+export mutation correct(
+  user: User,
+  edit db: State,
+  edit tx: Tx,
+  part_id: Text,
+  id: Text,
+  change: Edit<Entry>,
+) -> Entry {
+  (engineer, found) = access.own_entry(db, user, part_id, id) else fail calls.not_found(gone)
+  saved = shown(found)
+  corrected = Entry { ..saved, service: change.over(saved).service }
+  check_service(db, corrected, tx.now)
+  check_place_is_free(db, engineer, corrected)
+  alter(edit db, engineer, saved, corrected.service)
+}
+
+export mutation discard(user: User, edit db: State, seen: Seen<Entry>) {
+  (_, saved) = unchanged_entry(db, user, seen)
+  db.in_service.remove((saved.part_id, saved.id))
+}
+
+const gone = "That one has been changed or discarded, and is no longer in service."
+
+// The saved entry, if this user may alter it and it's still as they saw it.
+fn unchanged_entry(db: State, user: User, seen: Seen<Entry>) -> (Reporter, Entry) {
+  (engineer, found) = access.own_entry(db, user, seen.value.part_id, seen.value.id)
+    else fail calls.not_found(about(db, seen.value, gone))
+  saved = shown(found)
+  stale = about(db, saved, "It has been read or corrected since you saw it. Look again first.")
+  seen.check_unchanged(saved, message: stale)
+  (engineer, saved)
+}
+
+// What the entry would say after this reading.
+fn read_again(db: State, entry: Entry, reading: Reading, now: Moment) -> Service {
+  last = entry.service.last_reading()
+  if reading.day < last.day {
+    fail refusal(db, entry, "A reading can't be earlier than the last, on {last.day}.")
+  }
+
+  if reading.meter < last.meter {
+    fail refusal(db, entry, "A reading can't be lower than the last, {last.meter.with_commas()}.")
+  }
+
+  service = Service { ..entry.service, latest: reading }
+  check_service(db, Entry { ..entry, service }, now)
+  service
+}
+
+fn alter(edit db: State, engineer: Reporter, saved: Entry, service: Service) -> Entry {
+  if service == saved.service { return saved }
+  altered = Entry { ..saved, revision: saved.revision + 1, service }
+  db.in_service.put((saved.part_id, saved.id), stored(engineer, altered))
+  altered
 }
 
 fn stored(engineer: Reporter, entry: Entry) -> Private<state.Entry> {
@@ -113,17 +190,17 @@ fn check_place_is_free(db: State, engineer: Reporter, entry: Entry) {
   place = state.place_key(entry.part_id, engineer.ship_id, entry.service.position)
   ((_, other_id), _) = db.in_service.find(it => it.place, place) else return
   if other_id != entry.id {
-    fail refusal(
-      db,
-      entry,
-      "Your ship already has one in service there. Give each its own position.",
-    )
+    fail refusal(db, entry, "Your ship already has one there. Give each its own position.")
   }
 }
 
-// This names the entry, since a form of readings has several.
 fn refusal(db: State, entry: Entry, reason: Str) -> calls.CallError {
+  calls.invalid(about(db, entry, reason))
+}
+
+// This names the entry, since a form of readings has several.
+fn about(db: State, entry: Entry, reason: Str) -> Text {
   details = db.parts.get(entry.part_id)?.details
   facts: List<Text> = [details?.name else "", details?.equipment else "", entry.service.position]
-  calls.invalid("{facts.filter(fact => not fact.is_blank()).join(" · ")}: {reason}")
+  "{facts.filter(fact => not fact.is_blank()).join(" · ")}: {reason}"
 }

@@ -1,13 +1,29 @@
-import calls { Edit, Seen }
-import server/scenarios
+import calls { Edit, ExportCall, Seen }
+import server/scenarios { TestClient }
 import ../share/fleet { PartDetails }
-import ./fleet_fixture { day, Fleet, reading, row, seal_on, set_up_fleet }
+import ./fleet_fixture { day, Fleet, reading, row, seal_on, set_up_fleet, set_up_service }
+import ./account { joined }
+import ./people { deciding }
 import ./main { play }
 import ./parts
 import ./intervals
 import ./reports
 
 with scenarios
+
+pub fn reading_meters(date: Str, meters: [(Entry, Meter)]) -> ExportCall<()> {
+  Server.entries.read_meters(day(date), meters.map(((entry, meter)) => NewReading { entry, meter }))
+}
+
+pub fn correcting_entry(entry: Entry, change: fn(edit Service)) -> ExportCall<Entry> {
+  var corrected = copy entry
+  change(edit corrected.service)
+  Server.entries.correct(entry.part_id, entry.id, Edit.of(entry, corrected))
+}
+
+fn hours_run(fleet: Fleet) -> List<Int> {
+  fleet.seals_in_service().map(it => it.entry.service.hours_run())
+}
 
 test "a ship has one entry for each part and position, and only of the parts that it carries" {
   play(() => {
@@ -82,5 +98,130 @@ test "a part in service keeps its ship on that part, and keeps the part" {
     part = fleet.sam.send(Server.intervals.standing(fleet.seal)).part
     expect fleet.sam.send(Server.parts.remove(Seen.of(part))) fails e
       and e.message == "A ship has that part in service, so it has to stay."
+  })
+}
+
+test "readings are saved whole or not at all, and a refusal names its entry" {
+  play(() => {
+    fleet = set_up_service()
+    expect fleet.read_meters("2026-09-10", [("No. 1", 24_100), ("No. 2", 14_599)]) fails e
+      and e.message
+        == "Pump seal · Ballast pump · No. 2: A reading can't be lower than the last, 14,600."
+    expect fleet.read_meters("2026-08-31", [("No. 1", 24_100)]) fails e
+      and e.message.ends_with("No. 1: A reading can't be earlier than the last, on 2026-09-01.")
+    expect fleet.read_meters("2026-09-01", [("No. 3", 4_941)]) fails e
+      and e.message.ends_with("No. 3: That makes 4,441 h run, and 185 days allow 4,440 h.")
+    expect fleet.read_meters("2027-03-02", [("No. 3", 4_941)]) fails e
+      and e.message.ends_with("No. 3: 2027-03-02 hasn't come yet.")
+    expect fleet.read_meters("2026-09-10", [("No. 1", 24_100), ("", 4_001)]) fails e
+      and e.kind is :forbidden
+    expect fleet.read_meters("2026-09-10", []) fails e and e.kind is :invalid
+    expect hours_run(fleet) == [4_001, 3_600, 3_599, 4_000]
+
+    fleet.read_meters("2026-09-01", [("No. 3", 4_940), ("No. 2", 14_600)])
+    expect hours_run(fleet) == [4_001, 3_600, 4_440, 4_000]
+  })
+}
+
+test "a correction may lower a reading, but not make it impossible or take another's place" {
+  play(() => {
+    fleet = set_up_service()
+    fleet.read_meters("2026-09-01", [("No. 3", 4_940)])
+    _ = fleet.ann.send(correcting_entry(fleet.seal_at("No. 3"), it => {
+      it.latest = reading("2026-09-01", 4_200)
+    }))
+
+    entry = fleet.seal_at("No. 3")
+    for (call, reason) in [
+      (correcting_entry(entry, it => { it.position = "no. 1" }), "already has one there"),
+      (correcting_entry(entry, it => { it.fitted.meter = 4_201 }), "lower than the one at fitting"),
+      (
+        correcting_entry(entry, it => { it.fitted.day = day("2026-09-02") }),
+        "earlier than the fitting",
+      ),
+      (correcting_entry(entry, it => { it.fitted.day = day("2026-08-01") }), "32 days allow 768 h"),
+      (correcting_entry(entry, it => { it.latest = reading("2027-03-02", 4_200) }), "hasn't come"),
+    ] {
+      expect fleet.ann.send(call) fails e and e.message.contains(reason)
+    }
+
+    _ = fleet.ann.send(correcting_entry(entry, it => { it.position = "no. 3" }))
+    expect hours_run(fleet) == [4_001, 3_600, 3_700, 4_000]
+    expect fleet.pool().size == 2 and fleet.records().is_empty()
+  })
+}
+
+// Each way of altering one entry.
+fn alter_as(engineer: TestClient, entry: Entry, way: Int) {
+  match way {
+    0 => engineer.send(reading_meters("2026-09-20", [(entry, 14_900)]))
+    1 => _ = engineer.send(correcting_entry(entry, it => { it.position = "Aft" }))
+    else => engineer.send(Server.entries.discard(Seen.of(entry)))
+  }
+}
+
+const ways = 3
+
+test "an old screen alters nothing, even if what it missed has been undone" {
+  play(() => {
+    fleet = set_up_service()
+    seen = fleet.seal_at("No. 2")
+    fleet.read_meters("2026-09-02", [("No. 2", 14_610)])
+    _ = fleet.ann.send(correcting_entry(fleet.seal_at("No. 2"), it => {
+      it.latest = seen.service.latest
+    }))
+
+    expect fleet.seal_at("No. 2").service == seen.service
+    for way in 0..ways {
+      expect alter_as(fleet.ann, seen, way) fails e and e.code == "changed_elsewhere"
+    }
+
+    // Nor does it reach another that's entered in the same place.
+    fleet.ann.send(Server.entries.discard(Seen.of(fleet.seal_at("No. 2"))))
+    fleet.fit_on_tern("No. 2", seen.service.fitted)
+    fleet.read_meters("2026-09-01", [("No. 2", 14_600)])
+    for way in 0..ways {
+      expect alter_as(fleet.ann, seen, way) fails e and e.kind is :not_found
+    }
+
+    expect alter_as(fleet.ann, seen, 0) fails e and e.message.contains("No. 2: That one has been")
+    expect hours_run(fleet) == [4_001, 3_599, 4_000, 3_600] and fleet.pool().size == 2
+  })
+}
+
+test "everyone who has been let in reads a ship's entries, and only its engineers alter them" {
+  play(() => {
+    (fleet, newcomer) = (set_up_service(), joined("mal"))
+    (before, entry) = (fleet.seals_in_service(), fleet.seal_at("No. 2"))
+    fleet.sam.send(deciding(fleet.sam, "ann", :post(:ashore)))
+    fitting = Server.entries.fit(fleet.tern, fleet.seal, "No. 4", reading("2026-01-01", 0))
+    refusal = "Only the engineers aboard that ship can change its parts in service."
+    for outsider in [copy fleet.bo, copy fleet.sam, copy fleet.ann] {
+      expect outsider.send(Server.entries.of_ship(fleet.tern)) == before[..3]
+      expect outsider.send(fitting) fails e and e.message == refusal
+      for way in 0..ways {
+        expect alter_as(outsider, entry, way) fails e and e.message == refusal
+      }
+    }
+
+    expect newcomer.send(Server.entries.of_ship(fleet.tern)) fails e and e.code == "waiting"
+    expect newcomer.send(Server.entries.of_part(fleet.seal)) fails e and e.code == "waiting"
+    expect newcomer.send(fitting) fails e and e.code == "waiting"
+    for way in 0..ways {
+      expect alter_as(newcomer, entry, way) fails e and e.code == "waiting"
+    }
+
+    expect fleet.seals_in_service() == before
+  })
+}
+
+test "a ship can be taken off a part once it discards its entry, which leaves nothing behind" {
+  play(() => {
+    fleet = set_up_service()
+    expect list_seal_for(fleet, [fleet.tern]) fails e and e.message.starts_with("Skua has one")
+    fleet.bo.send(Server.entries.discard(Seen.of(fleet.seal_at(""))))
+    list_seal_for(fleet, [fleet.tern])
+    expect hours_run(fleet) == [4_001, 3_600, 3_599]
+    expect fleet.pool().size == 2 and fleet.records().is_empty()
   })
 }

@@ -7,7 +7,7 @@ import ../share/removal { Removal, RemovalDate }
 import ../share/replay { Condition, Hours }
 import ../share/service { Meter, Reading }
 import ./account { superintendent }
-import ./entries { ListedEntry }
+import ./entries { Entry, ListedEntry, reading_meters }
 import ./intervals { publish_seal }
 import ./parts
 import ./people { invited }
@@ -138,3 +138,35 @@ pub fn Fleet.fit_on_tern(self, position: Label, fitted: Reading) {
 }
 
 pub fn Fleet.seals_in_service(self) -> List<ListedEntry> { @sam.send(Server.entries.of_part(@seal)) }
+
+// The Skua's seal is the one with no position.
+pub fn Fleet.seal_at(self, position: Str) -> Entry {
+  @seals_in_service().first_where(it => it.entry.service.position == position)?.entry
+    else panic("not in service")
+}
+
+// Ann reads the seals at these positions.
+pub fn Fleet.read_meters(self, date: Str, meters: [(Str, Meter)]) {
+  @ann.send(reading_meters(date, meters.map(((position, meter)) => (@seal_at(position), meter))))
+}
+
+// The Tern has reported two lives, and Sam has published 4,000 hours.
+pub fn set_up_interval() -> Fleet {
+  fleet = set_up_fleet()
+  fleet.report_from_tern(row("2025-11-01", 5_200, :failed, position: "No. 1"))
+  fleet.report_from_tern(row("2025-12-01", 2_900, :failed, position: "No. 2"))
+  publish_seal(fleet, 4_000)
+  fleet
+}
+
+// After that, the Tern's three seals have run 4,001, 3,600 and 3,599 hours, and the Skua's 4,000.
+pub fn set_up_service() -> Fleet {
+  fleet = set_up_interval()
+  fleet.fit_on_tern("No. 1", reading("2026-01-01", 20_000))
+  fleet.fit_on_tern("No. 2", reading("2026-02-01", 11_000))
+  fleet.fit_on_tern("No. 3", reading("2026-03-01", 500))
+  fleet.bo.send(Server.entries.fit(fleet.skua, fleet.seal, "", reading("2026-01-01", 0)))
+  fleet.read_meters("2026-09-01", [("No. 1", 24_001), ("No. 2", 14_600), ("No. 3", 4_099)])
+  fleet.bo.send(reading_meters("2026-09-01", [(fleet.seal_at(""), 4_000)]))
+  fleet
+}

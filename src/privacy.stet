@@ -4,10 +4,10 @@
 import calls { CallError, Edit, Seen }
 import server/backend { Tx, User }
 import ../share/fleet { Label }
-import ../share/removal { Removal, Removals }
+import ../share/removal { Removal, RemovalDate, Removals }
 import ../share/service { Reading }
 import ./account { UserName }
-import ./entries
+import ./entries { Entry, NewReading }
 import ./intervals
 import ./records
 import ./reports { Report }
@@ -32,6 +32,9 @@ pub type Request =
   | entries_of_part(part_id: Text)
   | entries_of_ship(ship_id: Text)
   | fit(ship_id: Text, part_id: Text, position: Label, fitted: Reading)
+  | read_meters(day: RemovalDate, readings: List<NewReading>)
+  | correct_entry(part_id: Text, id: Text, change: Edit<Entry>)
+  | discard(seen: Seen<Entry>)
 
 fn send(user: User, edit db: State, edit tx: Tx, request: Request) {
   match request {
@@ -54,6 +57,10 @@ fn send(user: User, edit db: State, edit tx: Tx, request: Request) {
     :entries_of_ship(ship_id) => _ = entries.of_ship(user, db, ship_id)
     :fit(ship_id, part_id, position, fitted) =>
       entries.fit(user, edit db, edit tx, ship_id, part_id, position, fitted)
+    :read_meters(day, readings) => entries.read_meters(user, edit db, edit tx, day, readings)
+    :correct_entry(part_id, id, change) =>
+      _ = entries.correct(user, edit db, edit tx, part_id, id, change)
+    :discard(seen) => entries.discard(user, edit db, seen)
   }
 }
 
