@@ -7,7 +7,7 @@ import ../share/fleet { PartDetails }
 import ../share/removal { Removal }
 import ./account { joined, superintendent }
 import ./fleet_fixture { failed, reading, seal_on, set_up_fleet, sound }
-import ./entries { correcting_entry, reading_meters }
+import ./entries { changing, correcting_entry, reading_meters }
 import ./intervals { publish_seal, publishing }
 import ./main { play }
 import ./people { deciding, Decision, invited }
@@ -154,6 +154,8 @@ fn set_up_users(name: Str) -> Customer {
   fitted = copy engineer.send(Server.entries.of_part(part_id))[0].entry
   corrected = engineer.send(correcting_entry(fitted, service => { service.fitted.meter = 200 }))
   engineer.send(reading_meters("2026-02-01", [(corrected, 300)]))
+  worn = copy engineer.send(Server.entries.of_part(part_id))[0].entry
+  _ = engineer.send(changing(worn, reading("2026-03-01", 400), :failed))
 
   sam.send(publishing(sam, part_id, 4_000))
   sam.send(Server.parts.remove(Seen.of(sam.send(Server.intervals.standing(spare_id)).part)))

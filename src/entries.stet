@@ -4,11 +4,12 @@ import calls { Edit, Seen }
 import server/backend { Tx, User }
 import server/private_rows { Private }
 import ../share/fleet { Label }
-import ../share/removal { has_begun_somewhere, RemovalDate }
-import ../share/replay { Interval }
+import ../share/removal { has_begun_somewhere, Note, Removal, RemovalDate }
+import ../share/replay { Condition, Hours, Interval }
 import ../share/service { Flaw, Meter, Reading, Service }
 import ./access { FoundEntry, Reporter }
 import ./meaning
+import ./reports
 import ./state { State }
 
 // `revision` counts its alterations, so that one which has been undone still stops an old screen.
@@ -124,6 +125,45 @@ export mutation correct(
 export mutation discard(user: User, edit db: State, seen: Seen<Entry>) {
   (_, saved) = unchanged_entry(db, user, seen)
   db.in_service.remove((saved.part_id, saved.id))
+}
+
+// What an engineer says when a part comes out. `last` is its last reading.
+pub data Changeover {
+  last: Reading,
+  condition: Condition,
+  note: Note = "",
+  none_fitted: Bool = false,
+}
+
+// Returns whether a report was saved, which it isn't if the ship had one of that removal.
+export mutation change(
+  user: User,
+  edit db: State,
+  edit tx: Tx,
+  seen: Seen<Entry>,
+  changeover: Changeover,
+) -> Bool {
+  (engineer, saved) = unchanged_entry(db, user, seen)
+  (part_id, last) = (saved.part_id, changeover.last)
+  access.check_carries(db, engineer, part_id)
+  ended = read_again(db, saved, last, tx.now)
+  removal = Removal {
+    hours: Hours.of(ended.hours_run()) else panic("that would have been a flaw"),
+    condition: changeover.condition,
+    removed_on: last.day,
+    position: ended.position,
+    note: changeover.note,
+  }
+
+  is_new = reports.add_once(user, edit db, edit tx, engineer, part_id, removal)
+  if not changeover.none_fitted {
+    service = Service { position: ended.position, fitted: last }
+    next = Entry { id: tx.new_id(), part_id, revision: 0, service }
+    db.in_service.insert((part_id, next.id), stored(engineer, next))
+  }
+
+  db.in_service.remove((part_id, saved.id))
+  is_new
 }
 
 const gone = "That one has been changed or discarded, and is no longer in service."

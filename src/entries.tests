@@ -1,12 +1,12 @@
 import calls { Edit, ExportCall, Seen }
-import server/scenarios { TestClient }
+import server/scenarios { kill, start, TestClient }
 import ../share/fleet { PartDetails }
 import ./fleet_fixture { day, Fleet, reading, row, seal_on, set_up_fleet, set_up_service }
 import ./account { joined }
 import ./people { deciding }
 import ./main { play }
 import ./parts
-import ./intervals
+import ./intervals { in_force }
 import ./reports
 
 with scenarios
@@ -19,6 +19,15 @@ pub fn correcting_entry(entry: Entry, change: fn(edit Service)) -> ExportCall<En
   var corrected = copy entry
   change(edit corrected.service)
   Server.entries.correct(entry.part_id, entry.id, Edit.of(entry, corrected))
+}
+
+pub fn changing(
+  entry: Entry,
+  last: Reading,
+  condition: Condition,
+  none_fitted: Bool = false,
+) -> ExportCall<Bool> {
+  Server.entries.change(Seen.of(entry), Changeover { last, condition, none_fitted })
 }
 
 fn hours_run(fleet: Fleet) -> List<Int> {
@@ -156,11 +165,12 @@ fn alter_as(engineer: TestClient, entry: Entry, way: Int) {
   match way {
     0 => engineer.send(reading_meters("2026-09-20", [(entry, 14_900)]))
     1 => _ = engineer.send(correcting_entry(entry, it => { it.position = "Aft" }))
+    2 => _ = engineer.send(changing(entry, reading("2026-09-20", 14_900), :failed))
     else => engineer.send(Server.entries.discard(Seen.of(entry)))
   }
 }
 
-const ways = 3
+const ways = 4
 
 test "an old screen alters nothing, even if what it missed has been undone" {
   play(() => {
@@ -223,5 +233,98 @@ test "a ship can be taken off a part once it discards its entry, which leaves no
     list_seal_for(fleet, [fleet.tern])
     expect hours_run(fleet) == [4_001, 3_600, 3_599]
     expect fleet.pool().size == 2 and fleet.records().is_empty()
+  })
+}
+
+test "a change saves one report and starts the next entry, which outlasts that report" {
+  play(() => {
+    fleet = set_up_service()
+    (old_seal, last) = (fleet.seal_at("No. 2"), reading("2026-09-20", 14_900))
+    changeover = Changeover { last, condition: :failed, note: "Face cracked" }
+    expect fleet.ann.send(Server.entries.change(Seen.of(old_seal), changeover))
+    expect fleet.report_of(3_900).removal
+      == Removal { ..row("2026-09-20", 3_900, :failed, position: "No. 2"), note: "Face cracked" }
+    expect in_force(fleet).missed_since == 1
+    expect fleet.seal_at("No. 2").service == Service { position: "No. 2", fitted: last }
+    expect not marks(fleet).has(true)
+
+    for meter in [14_900, 14_910] {
+      expect fleet.ann.send(changing(old_seal, reading("2026-09-20", meter), :failed)) fails e
+        and e.kind is :not_found
+    }
+
+    expect fleet.pool().size == 3
+    before = fleet.seals_in_service()
+    fleet.correct(3_900, removal => { removal.hours = 3_800 })
+    fleet.withdraw(3_800)
+    expect fleet.records().size == 2 and fleet.seals_in_service() == before
+  })
+}
+
+test "a change's last reading has a reading's limits" {
+  play(() => {
+    fleet = set_up_service()
+    before = fleet.seals_in_service()
+    for (last, reason) in [
+      (reading("2026-09-20", 14_599), "lower than the last"),
+      (reading("2026-08-31", 14_900), "earlier than the last"),
+      (reading("2026-09-01", 16_113), "213 days allow 5,112 h"),
+      (reading("2027-03-02", 14_900), "hasn't come"),
+    ] {
+      expect fleet.ann.send(changing(fleet.seal_at("No. 2"), last, :failed)) fails e
+        and e.message.contains(reason)
+    }
+
+    expect fleet.pool().size == 2 and fleet.seals_in_service() == before
+  })
+}
+
+test "a change that the ship has already reported saves no second report, and has to agree" {
+  play(() => {
+    fleet = set_up_service()
+    fleet.report_from_tern(row("2026-09-15", 4_200, :sound, position: "no. 1"))
+    expect marks(fleet) == [true, false, false, false]
+    (entry, last, pool) = (fleet.seal_at("No. 1"), reading("2026-09-15", 24_200), fleet.pool())
+    expect fleet.ann.send(changing(entry, last, :failed)) fails e
+      and e.message.contains("at 4,200 h is already reported as sound")
+    expect not fleet.ann.send(changing(entry, last, :sound, none_fitted: true))
+    expect fleet.pool() == pool and hours_run(fleet) == [3_600, 3_599, 4_000]
+  })
+}
+
+test "a change is refused if a report may be the same, but for a missing position" {
+  play(() => {
+    fleet = set_up_service()
+    aft = row("2026-09-15", 4_100, :sound, position: "Aft")
+    _ = fleet.bo.send(Server.reports.add_many(fleet.skua, fleet.seal, [aft]))
+    expect fleet.bo.send(changing(fleet.seal_at(""), reading("2026-09-15", 4_100), :sound)) fails e
+      and e.message.contains("already reported with a position")
+
+    fleet.report_from_tern(row("2026-09-15", 4_200, :sound))
+    call = changing(fleet.seal_at("No. 1"), reading("2026-09-15", 24_200), :sound)
+    expect fleet.ann.send(call) fails e and e.message.contains("already reported with no position")
+    expect fleet.pool().size == 4 and hours_run(fleet) == [4_001, 3_600, 3_599, 4_000]
+
+    // An earlier version doesn't stop it, or the part would have no life at all.
+    if each(true, false) {
+      fleet.correct(4_200, removal => { removal.position = "No. 1" })
+    }
+
+    fleet.withdraw(4_200)
+    expect fleet.ann.send(call) and fleet.report_of(4_200).removal.position == "No. 1"
+  })
+}
+
+test "a change is saved once and whole, even if the server crashes or its disk fails" {
+  play(() => {
+    fleet = set_up_service()
+    same_call = fleet.ann.with_header("idempotency-key", "first-change")
+    call = changing(fleet.seal_at("No. 2"), reading("2026-09-20", 14_900), :failed)
+    _ = simulate(() => same_call.post_call(call))
+    expect same_call.send(call)
+    kill()
+    start([])
+    expect fleet.pool().map(it => Int(it.report.removal.hours)) == [5_200, 2_900, 3_900]
+    expect hours_run(fleet) == [4_001, 3_599, 4_000, 0]
   })
 }

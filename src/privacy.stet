@@ -7,7 +7,7 @@ import ../share/fleet { Label }
 import ../share/removal { Removal, RemovalDate, Removals }
 import ../share/service { Reading }
 import ./account { UserName }
-import ./entries { Entry, NewReading }
+import ./entries { Changeover, Entry, NewReading }
 import ./intervals
 import ./records
 import ./reports { Report }
@@ -35,6 +35,7 @@ pub type Request =
   | read_meters(day: RemovalDate, readings: List<NewReading>)
   | correct_entry(part_id: Text, id: Text, change: Edit<Entry>)
   | discard(seen: Seen<Entry>)
+  | change(seen: Seen<Entry>, changeover: Changeover)
 
 fn send(user: User, edit db: State, edit tx: Tx, request: Request) {
   match request {
@@ -61,6 +62,7 @@ fn send(user: User, edit db: State, edit tx: Tx, request: Request) {
     :correct_entry(part_id, id, change) =>
       _ = entries.correct(user, edit db, edit tx, part_id, id, change)
     :discard(seen) => entries.discard(user, edit db, seen)
+    :change(seen, changeover) => _ = entries.change(user, edit db, edit tx, seen, changeover)
   }
 }
 

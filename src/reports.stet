@@ -73,6 +73,35 @@ export mutation add(
   insert(edit db, edit tx, reporter, part_id, removal)
 }
 
+// Reports a part that's being changed, and returns false if its ship has done so already.
+pub fn add_once(
+  user: User,
+  edit db: State,
+  edit tx: Tx,
+  reporter: Reporter,
+  part_id: Str,
+  removal: Removal,
+) -> Bool {
+  if twin_of(db, reporter, part_id, removal) is some(twin_id) {
+    saved = access.own_report(db, user, part_id, twin_id).1.removal
+    if saved.condition == removal.condition { return false }
+    fail calls.invalid(
+      "The {in_words(removal)} is already reported as {saved.condition.name}. Choose the same, or correct that report first."
+    )
+  }
+
+  if may_be_reported(db, reporter, part_id, removal) {
+    fail calls.invalid(if removal.has_position() {
+      "The {in_words(removal)} is already reported with no position. Correct that report to give its position first."
+    } else {
+      "The {in_words(removal)} is already reported with a position. Correct this entry to give its position first."
+    })
+  }
+
+  insert(edit db, edit tx, reporter, part_id, removal)
+  true
+}
+
 // What became of a paste's rows. Those that are `already_there` agree with a current report, and
 // those that are `passed_over` are what the ship has since corrected or withdrawn.
 pub data Receipt { added: Int = 0, already_there: Int = 0, passed_over: Int = 0 }
