@@ -1,10 +1,13 @@
-// One ship: the parts that it carries, and what it has reported. Its engineers report from here.
+// One ship: what it has in service, the parts that it carries, and what it has reported. Its
+// engineers report from here.
 import icons { Icon }
 import locale
+import ../../src/entries
 import ../../src/intervals { Standing }
 import ../../src/parts { Part }
 import ../../src/reports
 import ../../src/ships
+import ./in_service { InService }
 import ./layout { Shell }
 import ./paste_form { PasteDialog }
 import ./report_form { NewReportDialog }
@@ -15,6 +18,7 @@ view ShipScreen(id: Text) at "/ships/{id}" in Shell {
   live listed = await Server.ships.one(id)
   live standings = await Server.intervals.standings()
   live ship_reports = await Server.reports.of_ship(id)
+  live in_service = await Server.entries.of_ship(id)
   live carried = @standings.filter(standing => standing.part.details.ship_ids.has(id))
   var reporting: Part? = none
   var is_pasting = false
@@ -37,6 +41,12 @@ view ShipScreen(id: Text) at "/ships/{id}" in Shell {
       </button>
     }
   </header>
+  <InService
+    ship_id={id}
+    entries={@in_service}
+    carried={@carried.map(standing => standing.part)}
+    may_alter={@listed.is_mine}
+  />
   <section>
     <h2>"Parts aboard"</h2>
     if @carried.is_empty() {

@@ -1,8 +1,12 @@
 // How figures and cases are put into words, so that every screen says them alike.
 import locale
-import ../../share/replay { Condition, Verdict }
+import ../../share/replay { Condition, Interval, Verdict }
 
 pub fn hours_text(hours: Int) -> Text { "{locale.number(hours)} h" }
+
+pub fn margin_text(hours_run: Int, interval: Interval) -> Text {
+  "{hours_text((interval - hours_run).abs())} {if hours_run > interval { "over" } else { "left" }}"
+}
 
 pub table condition_label(condition: Condition) -> Str {
   :failed => "Failed"

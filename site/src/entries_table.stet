@@ -1,0 +1,59 @@
+// What a ship has in service, in the order that it falls due.
+import fields
+import locale
+import extra/data_table { column, DataTable }
+import ../../share/service { urgency }
+import ../../src/entries { ListedEntry }
+import ./wording { dotted, hours_text, margin_text }
+
+data EntryRow { part: Text, position: Text, listed: ListedEntry }
+
+EntryRow is fields.Fields
+
+fn EntryRow.new(listed: ListedEntry) -> EntryRow {
+  EntryRow {
+    part: dotted([listed.part, listed.equipment]),
+    position: listed.entry.service.position,
+    listed,
+  }
+}
+
+// None can be sorted by, so the rows stay in the order that the server sent them.
+const columns = [
+  column("part", "Part", sortable: false, filter: true, cell_class: "wrap", also_shows: ["position"]),
+  column("hours_run", "Hours run", has_data: false),
+  column("margin", "Left or over", has_data: false),
+  column("last_read", "Last read", has_data: false),
+  column("status", "Status", has_data: false),
+]
+
+pub view EntriesTable(entries: List<ListedEntry>) {
+  live rows = entries.map(listed => EntryRow(listed))
+  live table = data_table.table(@rows, row => row.listed.entry.id, columns)
+
+  <DataTable table={@table} label="Parts in service" class="entry-table">
+    view cell(row, field) {
+      service = row.listed.entry.service
+      match field {
+        "part" => <span class="two-lines">{row.part}<small>{row.position}</small></span>
+        "hours_run" => "{hours_text(service.hours_run())}"
+        "margin" => if row.listed.interval is some(interval) {
+          <strong>{margin_text(service.hours_run(), interval)}</strong>
+        } else {
+          <span class="muted">"No fleet interval"</span>
+        }
+        "last_read" => "{locale.date(service.last_reading().day)}"
+        "status" => <Badges listed={row.listed}/>
+        else => "{@table.cell_text(row, field)}"
+      }
+    }
+  </DataTable>
+}
+
+view Badges(listed: ListedEntry) {
+  live due = listed.interval.map(interval => urgency(listed.entry.service.hours_run(), interval))
+
+  if @due is some(:overdue) { <span class="badge danger">"Overdue"</span> }
+  if @due is some(:due_soon) { <span class="badge warning">"Due soon"</span> }
+  if listed.may_have_been_changed { <span class="badge">"May have been changed"</span> }
+}

@@ -1,0 +1,96 @@
+// A ship's screen lists what it has in service, and its engineers keep that up to date.
+import test_tabs { BrowserTab, css }
+import server/scenarios { kill, start, TestClient }
+import ../share/fleet { PartDetails }
+import ./entries { reading_meters }
+import ./fleet_fixture { Fleet, reading, seal_on, set_up_interval, set_up_service }
+import ./main { play }
+import ./parts
+
+with scenarios, test_tabs
+
+fn own_ship(engineer: TestClient) -> BrowserTab {
+  tab = engineer.open_tab("/")
+  tab.click("My ship")
+  tab
+}
+
+// Each row's position, hours run, hours left, day last read and badges.
+fn listed(tab: BrowserTab) -> List<Text> {
+  List.filled_by(tab.count(css(".entry-table tbody tr")), i => {
+    facts = ["small", "td:nth-child(n+2):nth-child(-n+4)", ".badge"].flat_map(piece => {
+      tab.texts(css(".entry-table tbody tr:nth-child({i + 1}) {piece}"))
+    })
+
+    facts.filter(fact => not fact.is_blank()).join(" | ")
+  })
+}
+
+const terns_seals: List<Text> = [
+  "No. 1 | 4,001 h | 1 h over | Sep 1, 2026 | Overdue",
+  "No. 2 | 3,600 h | 400 h left | Sep 1, 2026 | Due soon",
+  "No. 3 | 3,599 h | 401 h left | Sep 1, 2026",
+]
+
+fn enter(tab: BrowserTab, position: Str, day: Str, meter: Str, part: Str = "Pump seal") {
+  tab.click("Enter a part")
+  tab.type("Which part", "{part} · Ballast pump")
+  tab.type("Position", position)
+  tab.type("Date fitted", day)
+  tab.type("Hour meter then", meter)
+  tab.click("Save")
+}
+
+fn refusal(tab: BrowserTab) -> Text { tab.texts(css("dialog [role=alert]")).join("") }
+
+test "a ship's entries are listed by the hours left, and are the same after a restart" {
+  play(() => {
+    fleet = set_up_interval()
+    tab = own_ship(fleet.ann)
+    expect tab.is_visible("No parts have been entered as in service.")
+    enter(tab, "No. 3", "2026-03-01", "500")
+    expect listed(tab) == ["No. 3 | 0 h | 4,000 h left | Mar 1, 2026"]
+    enter(tab, "No. 1", "2026-01-01", "20000")
+    enter(tab, "No. 2", "2026-02-01", "11000")
+    fleet.read_meters("2026-09-01", [("No. 1", 24_001), ("No. 2", 14_600), ("No. 3", 4_099)])
+    kill()
+    start([])
+    tab.reload()
+    expect listed(tab) == terns_seals
+
+    enter(tab, "no. 1", "2026-09-01", "0")
+    expect refusal(tab).contains("no. 1: Your ship already has one there.")
+  })
+}
+
+test "the rest of the fleet reads a ship's entries, and has no buttons for them" {
+  play(() => {
+    fleet = set_up_service()
+    for reader in [copy fleet.bo, copy fleet.sam] {
+      tab = reader.open_tab("/ships/{fleet.tern}")
+      expect listed(tab) == terns_seals
+      expect tab.count(css(".in-service > header button, .entry-table tbody button")) == 0
+    }
+
+    expect listed(own_ship(fleet.bo)) == ["4,000 h | 0 h left | Sep 1, 2026 | Due soon"]
+  })
+}
+
+// Returns its id.
+fn list_belt(fleet: Fleet) -> Text {
+  details = PartDetails { ..seal_on([fleet.tern]), name: "Belt", makers_interval: 100 }
+  fleet.sam.send(Server.parts.add(details))
+}
+
+test "a part with no fleet interval is listed last and is never due, whatever its maker says" {
+  play(() => {
+    fleet = set_up_service()
+    belt = list_belt(fleet)
+    tab = own_ship(fleet.ann)
+    enter(tab, "", "2026-01-01", "0", part: "Belt")
+    entry = copy fleet.ann.send(Server.entries.of_part(belt))[0].entry
+    fleet.ann.send(reading_meters("2026-09-01", [(entry, 3_000)]))
+    tab.reload()
+    expect listed(tab) == terns_seals + ["3,000 h | No fleet interval | Sep 1, 2026"]
+  })
+}
