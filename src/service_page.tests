@@ -1,8 +1,8 @@
 // A ship's screen lists what it has in service, and its engineers keep that up to date.
 import test_tabs { BrowserTab, css }
-import server/scenarios { kill, start, TestClient }
+import server/scenarios { kill, start, TestClient, wait }
 import ../share/fleet { PartDetails }
-import ./entries { reading_meters }
+import ./entries { changing, reading_meters }
 import ./fleet_fixture { Fleet, reading, seal_on, set_up_interval, set_up_service }
 import ./main { play }
 import ./parts
@@ -41,6 +41,13 @@ fn enter(tab: BrowserTab, position: Str, day: Str, meter: Str, part: Str = "Pump
   tab.click("Save")
 }
 
+fn seal(position: Str) -> Text { "Pump seal · Ballast pump · {position}" }
+
+fn type_readings(tab: BrowserTab, day: Str, meters: [(Str, Str)]) {
+  tab.type("Date read", day)
+  for (position, meter) in meters { tab.type(seal(position), meter) }
+}
+
 fn refusal(tab: BrowserTab) -> Text { tab.texts(css("dialog [role=alert]")).join("") }
 
 test "a ship's entries are listed by the hours left, and are the same after a restart" {
@@ -52,7 +59,11 @@ test "a ship's entries are listed by the hours left, and are the same after a re
     expect listed(tab) == ["No. 3 | 0 h | 4,000 h left | Mar 1, 2026"]
     enter(tab, "No. 1", "2026-01-01", "20000")
     enter(tab, "No. 2", "2026-02-01", "11000")
-    fleet.read_meters("2026-09-01", [("No. 1", 24_001), ("No. 2", 14_600), ("No. 3", 4_099)])
+    tab.click("Read meters")
+    expect tab.value("Date read") == "2027-03-01"
+    type_readings(tab, "2026-09-01", [("No. 1", "24001"), ("No. 2", "14600"), ("No. 3", "4099")])
+    tab.click("Save readings")
+    expect listed(tab) == terns_seals
     kill()
     start([])
     tab.reload()
@@ -92,5 +103,62 @@ test "a part with no fleet interval is listed last and is never due, whatever it
     fleet.ann.send(reading_meters("2026-09-01", [(entry, 3_000)]))
     tab.reload()
     expect listed(tab) == terns_seals + ["3,000 h | No fleet interval | Sep 1, 2026"]
+  })
+}
+
+test "a form of readings that's refused names the entry, saves none, and keeps what was typed" {
+  play(() => {
+    tab = own_ship(set_up_service().ann)
+    tab.click("Read meters")
+    tab.click("Save readings")
+    expect refusal(tab) == "Enter at least one reading."
+    type_readings(tab, "2026-09-10", [("No. 1", "24100"), ("No. 2", "14599")])
+    tab.click("Save readings")
+    expect refusal(tab) == "{seal("No. 2")}: A reading can't be lower than the last, 14,600."
+    expect listed(tab) == terns_seals
+
+    tab.type(seal("No. 2"), "")
+    tab.click("Save readings")
+    expect tab.is_visible("Saved 1 reading.")
+    expect listed(tab)
+      == ["No. 1 | 4,100 h | 100 h over | Sep 10, 2026 | Overdue"] + terns_seals[1..]
+  })
+}
+
+test "a shipmate's reading stops the first press, but only if it's of an entry that's being read" {
+  play(() => {
+    fleet = set_up_service()
+    tab = own_ship(fleet.ann)
+    tab.click("Read meters")
+    type_readings(tab, "2026-09-10", [("No. 2", "14700")])
+    position = each("No. 2", "No. 3")
+    fleet.read_meters("2026-09-02", [(position, if position == "No. 2" { 14_610 } else { 4_100 })])
+    wait(each(0s, 10s))
+    tab.click("Save readings")
+    if position == "No. 2" {
+      expect refusal(tab).starts_with("{seal("No. 2")}: It has been read or corrected since")
+      expect tab.is_visible("Last read 14,610 on Sep 2, 2026")
+      expect fleet.seal_at("No. 2").service.hours_run() == 3_610
+      tab.click("Save readings")
+    }
+
+    expect fleet.seal_at("No. 2").service.latest == reading("2026-09-10", 14_700)
+  })
+}
+
+test "a reading that was typed for a part isn't saved for the one that has taken its place" {
+  play(() => {
+    fleet = set_up_service()
+    tab = own_ship(fleet.ann)
+    tab.click("Read meters")
+    type_readings(tab, "2026-09-21", [("No. 2", "14910"), ("No. 3", "4200")])
+    _ = fleet.ann.send(changing(fleet.seal_at("No. 2"), reading("2026-09-20", 14_900), :failed))
+    wait(10s)
+    tab.click("Save readings")
+    expect refusal(tab).starts_with("{seal("No. 2")}: That one has been changed or discarded")
+    expect tab.value(seal("No. 2")) == "" and tab.value(seal("No. 3")) == "4200"
+    tab.click("Save readings")
+    expect fleet.seal_at("No. 2").service.latest is none
+    expect fleet.seal_at("No. 3").service.hours_run() == 3_700
   })
 }

@@ -1,5 +1,13 @@
 // The pieces that the forms share.
+import locale
+import time
 import widgets/dialog
+import ../../share/removal { RemovalDate }
+
+// The day where this person is, which is none if their device's clock is far out.
+pub fn local_today() -> RemovalDate? {
+  RemovalDate.of(locale.local_date(Clock.now()) else time.date(Clock.now()))
+}
 
 // An input and its label. If what's typed is refused, Stet puts the reason after the label, inside
 // the div.

@@ -1,16 +1,14 @@
 // The dialogs in which an engineer reports a removal and corrects one.
 import editing { Draft }
-import locale
-import time
 import widgets/toasts
-import ../../share/removal { Removal, RemovalDate }
+import ../../share/removal { Removal }
 import ../../src/parts { Part }
 import ../../src/reports { Report }
-import ./controls { Field, FormButtons, FormDialog }
+import ./controls { Field, FormButtons, FormDialog, local_today }
 import ./wording { dotted }
 
 pub view NewReportDialog(ship_id: Text, part: Part, on.close) {
-  var today = RemovalDate.of(locale.local_date(Clock.now()) else time.date(Clock.now()))
+  var today = local_today()
   var draft = Draft<Removal>.blank().preset((edit new) => {
     if @today is some(day) { new.removed_on.set(day) }
   })

@@ -1,6 +1,8 @@
 // How figures and cases are put into words, so that every screen says them alike.
 import locale
 import ../../share/replay { Condition, Interval, Verdict }
+import ../../share/service { Reading }
+import ../../src/entries { ListedEntry }
 
 pub fn hours_text(hours: Int) -> Text { "{locale.number(hours)} h" }
 
@@ -15,6 +17,14 @@ pub table condition_label(condition: Condition) -> Str {
 
 // Joins the facts that aren't blank.
 pub fn dotted(facts: [Text]) -> Text { facts.filter(fact => not fact.is_blank()).join(" · ") }
+
+pub fn entry_name(listed: ListedEntry) -> Text {
+  dotted([listed.part, listed.equipment, listed.entry.service.position])
+}
+
+pub fn reading_text(reading: Reading) -> Text {
+  "{locale.number(reading.meter)} on {locale.date(reading.day)}"
+}
 
 pub table verdict_label(verdict: Verdict) -> Str {
   :prevented     => "Breakdown prevented"
