@@ -137,7 +137,9 @@ pub fn Fleet.fit_on_tern(self, position: Label, fitted: Reading) {
   @ann.send(Server.entries.fit(@tern, @seal, position, fitted))
 }
 
-pub fn Fleet.seals_in_service(self) -> List<ListedEntry> { @sam.send(Server.entries.of_part(@seal)) }
+pub fn Fleet.seals_in_service(self) -> List<ListedEntry> {
+  @sam.send(Server.entries.of_part(@seal))
+}
 
 // The Skua's seal is the one with no position.
 pub fn Fleet.seal_at(self, position: Str) -> Entry {

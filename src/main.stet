@@ -18,7 +18,8 @@ import ./privacy  // so that its claims are proved
 import ./routes
 import ./state { database }
 
-// Apart from the rules, only someone who has a Viewer can look inside a saved report, record or entry.
+// Apart from the rules, only someone who has a Viewer can look inside a saved report, record or
+// entry.
 claim never uses private_rows.read_as except [
   access.open_report,
   access.open_record,

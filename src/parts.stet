@@ -25,7 +25,8 @@ export mutation update(
   details = change.over(saved)
   check_details(db, viewer, id, details)
   for ship_id in saved.ship_ids {
-    if not details.ship_ids.has(ship_id) and db.in_service.count_by(it => it.carrier, (id, ship_id)) > 0 {
+    if not details.ship_ids.has(ship_id)
+        and db.in_service.count_by(it => it.carrier, (id, ship_id)) > 0 {
       name = access.ship(db, viewer, ship_id).name
       fail calls.invalid("{name} has one of these in service, so it can't be taken off this part.")
     }

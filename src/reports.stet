@@ -91,11 +91,13 @@ pub fn add_once(
   }
 
   if may_be_reported(db, reporter, part_id, removal) {
-    fail calls.invalid(if removal.has_position() {
-      "The {in_words(removal)} is already reported with no position. Correct that report to give its position first."
-    } else {
-      "The {in_words(removal)} is already reported with a position. Correct this entry to give its position first."
-    })
+    fail calls.invalid(
+      if removal.has_position() {
+        "The {in_words(removal)} is already reported with no position. Correct that report to give its position first."
+      } else {
+        "The {in_words(removal)} is already reported with a position. Correct this entry to give its position first."
+      }
+    )
   }
 
   insert(edit db, edit tx, reporter, part_id, removal)

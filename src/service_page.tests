@@ -3,9 +3,11 @@ import test_tabs { BrowserTab, css }
 import server/scenarios { kill, start, TestClient, wait }
 import ../share/fleet { PartDetails }
 import ./entries { changing, reading_meters }
-import ./fleet_fixture { Fleet, reading, seal_on, set_up_interval, set_up_service }
+import ./fleet_fixture { Fleet, reading, row, seal_on, set_up_interval, set_up_service }
 import ./main { play }
 import ./parts
+import ./people { invited }
+import ./replay_page { figures }
 
 with scenarios, test_tabs
 
@@ -160,5 +162,128 @@ test "a reading that was typed for a part isn't saved for the one that has taken
     tab.click("Save readings")
     expect fleet.seal_at("No. 2").service.latest is none
     expect fleet.seal_at("No. 3").service.hours_run() == 3_700
+  })
+}
+
+test "an engineer corrects a reading, but can't move an entry to a place that's taken" {
+  play(() => {
+    fleet = set_up_service()
+    fleet.read_meters("2026-09-01", [("No. 3", 4_940)])
+    tab = own_ship(fleet.ann)
+    tab.click("Correct {seal("No. 3")}")
+    tab.type("Last reading", "4200")
+    tab.type("Position", "no. 1")
+    tab.click("Save")
+    expect refusal(tab).contains("Your ship already has one there.")
+    tab.type("Position", "No. 3")
+    tab.click("Save")
+    expect listed(tab)[1] == "No. 3 | 3,700 h | 300 h left | Sep 1, 2026 | Due soon"
+  })
+}
+
+test "correcting the fitting of a part that hasn't been read gives it no hours" {
+  play(() => {
+    tab = own_ship(set_up_interval().ann)
+    enter(tab, "No. 1", "2026-11-01", "21000")
+    tab.click("Correct {seal("No. 1")}")
+    tab.type("Date fitted", "2026-01-01")
+    tab.type("Hour meter then", "20000")
+    tab.click("Save")
+    expect listed(tab) == ["No. 1 | 0 h | 4,000 h left | Jan 1, 2026"]
+  })
+}
+
+test "a shipmate's reading stops a correction's first press, and isn't undone by the second" {
+  play(() => {
+    fleet = set_up_service()
+    tab = own_ship(fleet.ann)
+    tab.click("Correct {seal("No. 3")}")
+    tab.type("Position", "Aft")
+    fleet.read_meters("2026-09-02", [("No. 3", 4_100)])
+    wait(each(0s, 10s))
+    tab.click("Save")
+    expect fleet.seal_at("No. 3").revision == 2 and tab.value("Last reading") == "4100"
+    tab.click("Save")
+    expect fleet.seal_at("Aft").service.hours_run() == 3_600
+  })
+}
+
+fn fill_in_change(tab: BrowserTab, position: Str, day: Str, meter: Str, condition: Str) {
+  tab.click("Change {seal(position)}")
+  tab.type("Date removed", day)
+  tab.type("Hour meter as it came out", meter)
+  tab.click(condition)
+}
+
+test "a part is changed once, though the reply is lost and a shipmate has the form open too" {
+  play(() => {
+    fleet = set_up_service()
+    (tab, shipmate) = (own_ship(fleet.ann), own_ship(invited("cy", aboard: fleet.tern).0))
+    fill_in_change(shipmate, "No. 2", "2026-09-20", "14910", "It had failed")
+    fill_in_change(tab, "No. 2", "2026-09-20", "14900", "It had failed")
+    expect tab.is_visible("It ran for 3,900 h.")
+    tab.type("What you found", "Face cracked")
+    tab.set_network(:lost_reply(1))
+    tab.click("Save the change")
+    wait(45s)
+    expect tab.count(css("dialog")) == 0
+    expect listed(tab)
+      == [terns_seals[0], terns_seals[2], "No. 2 | 0 h | 4,000 h left | Sep 20, 2026"]
+    expect fleet.report_of(3_900).removal.note == "Face cracked"
+
+    for _ in 0..2 {
+      shipmate.click("Save the change")
+      expect refusal(shipmate).contains("No. 2: That one has been changed or discarded")
+    }
+
+    tab.visit("/parts/{fleet.seal}")
+    expect tab.is_visible("3 lives") and figures(tab)[0] == "1 of 3"
+    expect tab.has_text(css(".alert.warning"), "Due for review")
+  })
+}
+
+test "a shipmate's reading stops a change's first press" {
+  play(() => {
+    fleet = set_up_service()
+    tab = own_ship(fleet.ann)
+    fill_in_change(tab, "No. 2", "2026-09-20", "14900", "It had failed")
+    fleet.read_meters("2026-09-02", [("No. 2", 14_610)])
+    wait(each(0s, 10s))
+    tab.click("Save the change")
+    expect fleet.pool().size == 2 and tab.has_text(css("dialog"), "Last read 14,610 on Sep 2, 2026")
+    tab.click("Save the change")
+    expect fleet.pool().size == 3
+  })
+}
+
+test "a part that was reported by the old form is marked until it's changed" {
+  play(() => {
+    fleet = set_up_service()
+    fleet.report_from_tern(row("2026-09-15", 4_200, :sound, position: "No. 1"))
+    tab = own_ship(fleet.ann)
+    expect listed(tab)[0] == "{terns_seals[0]} | May have been changed"
+    fill_in_change(tab, "No. 1", "2026-09-15", "24200", "It had failed")
+    tab.click("Save the change")
+    expect refusal(tab).contains("already reported as sound")
+    tab.click("It was still sound")
+    tab.click("No new one was fitted")
+    tab.click("Save the change")
+    expect tab.has_text(css(".toast"), "Your ship had already reported that removal")
+    expect listed(tab) == terns_seals[1..] and fleet.pool().size == 3
+  })
+}
+
+test "an entry is discarded once that's confirmed, unless it was read meanwhile" {
+  play(() => {
+    fleet = set_up_service()
+    tab = own_ship(fleet.ann)
+    tab.click("Discard {seal("No. 3")}")
+    fleet.read_meters("2026-09-02", [("No. 3", 4_100)])
+    wait(10s)
+    tab.click("Discard")
+    expect listed(tab).size == 3
+    tab.click("Discard {seal("No. 3")}")
+    tab.click("Discard")
+    expect listed(tab) == terns_seals[..2] and fleet.pool().size == 2
   })
 }

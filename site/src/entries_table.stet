@@ -1,10 +1,13 @@
 // What a ship has in service, in the order that it falls due.
+import calls
 import fields
+import icons { Icon }
 import locale
-import extra/data_table { column, DataTable }
+import extra/data_table { actions_column, column, DataTable }
+import widgets/dialog
 import ../../share/service { urgency }
 import ../../src/entries { ListedEntry }
-import ./wording { dotted, hours_text, margin_text }
+import ./wording { dotted, entry_name, hours_text, margin_text }
 
 data EntryRow { part: Text, position: Text, listed: ListedEntry }
 
@@ -20,14 +23,22 @@ fn EntryRow.new(listed: ListedEntry) -> EntryRow {
 
 // None can be sorted by, so the rows stay in the order that the server sent them.
 const columns = [
-  column("part", "Part", sortable: false, filter: true, cell_class: "wrap", also_shows: ["position"]),
+  column("part", "Part", sortable: false, filter: true, cell_class: "wrap", also_shows: [
+    "position",
+  ]),
   column("hours_run", "Hours run", has_data: false),
   column("margin", "Left or over", has_data: false),
   column("last_read", "Last read", has_data: false),
   column("status", "Status", has_data: false),
+  actions_column("Actions", width: 176),
 ]
 
-pub view EntriesTable(entries: List<ListedEntry>) {
+pub view EntriesTable(
+  entries: List<ListedEntry>,
+  may_alter: Bool,
+  on.change: ListedEntry,
+  on.correct: ListedEntry,
+) {
   live rows = entries.map(listed => EntryRow(listed))
   live table = data_table.table(@rows, row => row.listed.entry.id, columns)
 
@@ -44,6 +55,13 @@ pub view EntriesTable(entries: List<ListedEntry>) {
         }
         "last_read" => "{locale.date(service.last_reading().day)}"
         "status" => <Badges listed={row.listed}/>
+        "actions" => if may_alter {
+          <EntryButtons
+            listed={row.listed}
+            on.change={on.change(row.listed)}
+            on.correct={on.correct(row.listed)}
+          />
+        }
         else => "{@table.cell_text(row, field)}"
       }
     }
@@ -56,4 +74,43 @@ view Badges(listed: ListedEntry) {
   if @due is some(:overdue) { <span class="badge danger">"Overdue"</span> }
   if @due is some(:due_soon) { <span class="badge warning">"Due soon"</span> }
   if listed.may_have_been_changed { <span class="badge">"May have been changed"</span> }
+}
+
+view EntryButtons(listed: ListedEntry, on.change, on.correct) {
+  live name = entry_name(listed)
+  live decision = calls.deciding_on(listed.entry)
+
+  action discard() {
+    skip if running
+
+    detail = "{@name}. Its hours won't be reported. If it has come out, use Change instead."
+    if await dialog.confirm(
+      "Discard this entry?",
+      detail: detail,
+      accept: "Discard",
+      is_destructive: true,
+    ) {
+      await Server.entries.discard(@decision.seen)
+    }
+  }
+
+  <span class="row-buttons">
+    <button class="small" aria-label="Change {@name}" on.click={on.change()}>"Change"</button>
+    <button
+      class="ghost icon small"
+      aria-label="Correct {@name}"
+      data-tip="Correct"
+      on.click={on.correct()}
+    >
+      <Icon name={icons.pencil}/>
+    </button>
+    <button
+      class="ghost icon small"
+      aria-label="Discard {@name}"
+      data-tip="Discard"
+      on.click={discard()}
+    >
+      <Icon name={icons.trash}/>
+    </button>
+  </span>
 }

@@ -1,8 +1,12 @@
 // The dialogs in which an engineer keeps one of their ship's entries.
-import ../../src/entries
+import calls
+import editing { Draft }
+import widgets/toasts
+import ../../src/entries { Changeover, ListedEntry }
 import ../../src/parts { Part }
-import ./controls { Field, FormButtons, FormDialog }
-import ./wording { dotted }
+import ./controls { Field, FormButtons, FormDialog, local_today }
+import ./report_form { ConditionField }
+import ./wording { dotted, entry_name, hours_text, reading_text }
 
 // The day isn't filled in, since a part that's entered late would seem to be new.
 pub view FitDialog(ship_id: Text, parts: List<Part>, on.close) {
@@ -30,4 +34,100 @@ pub view FitDialog(ship_id: Text, parts: List<Part>, on.close) {
       <FormButtons submit="Save" on.cancel={on.close()}/>
     </form>
   </FormDialog>
+}
+
+pub view CorrectEntryDialog(listed: ListedEntry, on.close) {
+  var draft = Draft.of(listed.entry)
+
+  <FormDialog title="Correct this entry" class="entry-form" on.close={on.close()}>
+    <p class="muted">{dotted([listed.part, listed.equipment])}</p>
+    <form
+      edits={edit @draft}
+      key={listed.entry.id}
+      on.submit={
+        await Server.entries.correct(listed.entry.part_id, listed.entry.id, form)
+        on.close()
+      }
+    >
+      <Field label="Position" value={edit @draft.service.position} placeholder="Optional"/>
+      <div class="field-pair">
+        <Field label="Date fitted" type="date" value={edit @draft.service.fitted.day} required/>
+        <Field
+          label="Hour meter then"
+          value={edit @draft.service.fitted.meter}
+          inputmode="numeric"
+          required
+        />
+      </div>
+      if @draft.service.latest.is_on() {
+        <div class="field-pair">
+          <Field
+            label="Date last read"
+            type="date"
+            value={edit @draft.service.latest.day}
+            required
+          />
+          <Field
+            label="Last reading"
+            value={edit @draft.service.latest.meter}
+            inputmode="numeric"
+            required
+          />
+        </div>
+      }
+      <FormButtons submit="Save" on.cancel={on.close()}/>
+    </form>
+  </FormDialog>
+}
+
+pub view ChangeDialog(listed: ListedEntry, on.close) {
+  live service = listed.entry.service
+  live decision = calls.deciding_on(listed.entry)
+  var today = local_today()
+  var draft = Draft<Changeover>.blank().preset((edit new) => {
+    if @today is some(day) { new.last.day.set(day) }
+  })
+
+  <FormDialog title="Change this part" class="entry-form" on.close={on.close()}>
+    <p class="muted">
+      "{entry_name(listed)}. Fitted at {reading_text(@service.fitted)}."
+      if @service.latest is some(latest) { " Last read {reading_text(latest)}." }
+    </p>
+    <form
+      edits={edit @draft}
+      key={listed.entry.id}
+      on.submit={
+        is_new = await Server.entries.change(@decision.seen, form)
+        toasts.show(receipt_text(is_new), kind: :success)
+        on.close()
+      }
+    >
+      <div class="field-pair">
+        <Field
+          label="Hour meter as it came out"
+          value={edit @draft.last.meter}
+          inputmode="numeric"
+          required
+        />
+        <Field label="Date removed" type="date" value={edit @draft.last.day} required/>
+      </div>
+      if @draft.last.meter.value() is some(meter) and meter >= @service.fitted.meter {
+        <p role="status">"It ran for {hours_text(meter - @service.fitted.meter)}."</p>
+      }
+      <ConditionField condition={edit @draft.condition}/>
+      <label>
+        "What you found"
+        <textarea value={edit @draft.note} placeholder="Optional"></textarea>
+      </label>
+      <label>
+        <input type="checkbox" checked={edit @draft.none_fitted}/>"No new one was fitted"
+      </label>
+      <FormButtons submit="Save the change" on.cancel={on.close()}/>
+    </form>
+  </FormDialog>
+}
+
+table receipt_text(is_new: Bool) -> Str {
+  true  => "It's changed, and its life is in the pool."
+  false => "It's changed. Your ship had already reported that removal, so that report stands."
 }

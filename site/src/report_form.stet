@@ -2,6 +2,7 @@
 import editing { Draft }
 import widgets/toasts
 import ../../share/removal { Removal }
+import ../../share/replay { Condition }
 import ../../src/parts { Part }
 import ../../src/reports { Report }
 import ./controls { Field, FormButtons, FormDialog, local_today }
@@ -48,7 +49,6 @@ pub view CorrectionDialog(report: Report, on.close) {
   </FormDialog>
 }
 
-// Neither condition is chosen at first, since a wrong default would skew the whole fleet's replay.
 view RemovalFields(edit removal: Draft<Removal>) {
   <div class="field-pair">
     <Field
@@ -60,20 +60,25 @@ view RemovalFields(edit removal: Draft<Removal>) {
     />
     <Field label="Date removed" type="date" value={edit @removal.removed_on} required/>
   </div>
-  <fieldset>
-    <legend>"How was it when it came out?"</legend>
-    <label>
-      <input type="radio" value="failed" checked={edit @removal.condition}/>
-      "It had failed"
-    </label>
-    <label>
-      <input type="radio" value="sound" checked={edit @removal.condition}/>
-      "It was still sound"
-    </label>
-  </fieldset>
+  <ConditionField condition={edit @removal.condition}/>
   <Field label="Position" value={edit @removal.position} placeholder="Optional, as in No. 2 pump"/>
   <label>
     "What you found"
     <textarea value={edit @removal.note} placeholder="Optional"></textarea>
   </label>
+}
+
+// Neither condition is chosen at first, since a wrong default would skew the whole fleet's replay.
+pub view ConditionField(edit condition: Draft<Condition>) {
+  <fieldset>
+    <legend>"How was it when it came out?"</legend>
+    <label>
+      <input type="radio" value="failed" checked={edit @condition}/>
+      "It had failed"
+    </label>
+    <label>
+      <input type="radio" value="sound" checked={edit @condition}/>
+      "It was still sound"
+    </label>
+  </fieldset>
 }

@@ -1,0 +1,1 @@
+.entry-form p { overflow-wrap: anywhere }
