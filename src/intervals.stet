@@ -4,6 +4,7 @@ import server/backend { Staff, Tx, User }
 import ../share/fleet { PartDetails }
 import ../share/removal { Note }
 import ../share/replay { Interval, Replay, replay }
+import ../share/service { backlog }
 import ./access { Viewer }
 import ./meaning
 import ./parts { Part }
@@ -23,14 +24,22 @@ pub data Published {
   result: Replay,
 }
 
-// What the superintendent was looking at when they chose to publish.
-pub data Proposal { part_id: Text, interval: Interval, result: Replay, earlier_editions: Int }
+// What the superintendent was looking at when they chose to publish. `overdue` counts the parts in
+// service that the interval would make so.
+pub data Proposal {
+  part_id: Text,
+  interval: Interval,
+  result: Replay,
+  overdue: Int,
+  earlier_editions: Int,
+}
 
 // The interval that's in force. `result` replays the pool as it is now, and `missed_since` counts
 // the breakdowns that it doesn't prevent and that weren't known of when it was published.
 pub data InForce { published: Published, result: Replay, missed_since: Int }
 
-pub data Standing { part: Part, lives: Int, failures: Int, in_force: InForce? }
+// `overdue` counts the parts in service that have run past the interval in force.
+pub data Standing { part: Part, lives: Int, failures: Int, overdue: Int, in_force: InForce? }
 
 spec fn Standing.is_true_of(self, db: State) -> Bool {
   lives = meaning.lives(db, @part.id)
@@ -40,6 +49,9 @@ spec fn Standing.is_true_of(self, db: State) -> Bool {
     and if @in_force is some(in_force) {
       in_force.missed_since == meaning.missed(db, @part.id)
         and in_force.result == replay(lives, in_force.published.interval)
+        and @overdue == meaning.overdue(db, @part.id, in_force.published.interval)
+    } else {
+      @overdue == 0
     }
 }
 
@@ -78,6 +90,7 @@ export mutation publish(
   claim succeeds
     == ((old db).parts.has(shown.part_id)
       and shown.result == replay(meaning.lives(old db, shown.part_id), shown.interval)
+      and shown.overdue == meaning.overdue(old db, shown.part_id, shown.interval)
       and shown.earlier_editions == (old db).publications.count_under(shown.part_id))
 
   claim if succeeds {
@@ -99,8 +112,9 @@ export mutation publish(
   details = access.part(db, viewer, part_id).details
   lives = access.reports_of_part(db, viewer, part_id).map(found => found.report.removal.life())
   result = replay(lives, interval)
+  overdue = overdue_at(db, viewer, part_id, interval)
   earlier_editions = db.publications.count_under(part_id)
-  seen.check_unchanged(Proposal { part_id, interval, result, earlier_editions })
+  seen.check_unchanged(Proposal { part_id, interval, result, overdue, earlier_editions })
 
   publication = Publication {
     interval,
@@ -147,8 +161,20 @@ fn standing_of(db: State, viewer: Viewer, part_id: Str) -> Standing {
     part: Part { id: part_id, details },
     lives: pool.size,
     failures: pool.count(report => report.removal.condition is :failed),
+    overdue: if latest is some((_, saved)) {
+      overdue_at(db, viewer, part_id, saved.interval)
+    } else {
+      0
+    },
     in_force: latest.map(((edition, saved)) => InForce(db, details, edition, saved, pool)),
   }
+}
+
+fn overdue_at(db: State, viewer: Viewer, part_id: Str, interval: Interval) -> Int {
+  claim result == meaning.overdue(db, part_id, interval)
+
+  services = access.entries_of_part(db, viewer, part_id).map(found => found.entry.service)
+  backlog(services, interval).overdue
 }
 
 fn InForce.new(

@@ -1,6 +1,7 @@
 import calls { Edit, ExportCall }
 import server/scenarios { anonymous, kill, move_clock, start, TestClient }
 import ./account { joined }
+import ./entries
 import ./fleet_fixture { failed, Fleet, seal_on, set_up_fleet, set_up_pool, sound }
 import ./main { play }
 import ./people { invited }
@@ -12,7 +13,16 @@ with scenarios
 pub fn publishing(reader: TestClient, part_id: Str, interval: Interval) -> ExportCall<()> {
   lives = reader.send(Server.reports.of_part(part_id)).map(it => it.report.removal.life())
   earlier_editions = reader.send(Server.intervals.history(part_id)).size
-  proposal = Proposal { part_id, interval, result: replay(lives, interval), earlier_editions }
+  in_service = reader.send(Server.entries.of_part(part_id)).map(it => it.entry.service)
+  overdue = backlog(in_service, interval).overdue
+  proposal = Proposal {
+    part_id,
+    interval,
+    result: replay(lives, interval),
+    overdue,
+    earlier_editions,
+  }
+
   Server.intervals.publish(Seen.of(proposal), "")
 }
 
@@ -70,6 +80,7 @@ test "nothing is published on figures that have changed, or were made up" {
       part_id: fleet.seal,
       interval: 4_000,
       result: flattering,
+      overdue: 0,
       earlier_editions: 0,
     }
 

@@ -4,7 +4,7 @@ import unicode
 import server/private_rows { Private }
 import ../share/removal { Removal }
 import ../share/replay { Life }
-import ./state { Publication, Record, RecordKey, Report, ReportKey, State }
+import ./state { Entry, EntryKey, Publication, Record, RecordKey, Report, ReportKey, State }
 
 pub spec fn opened<T>(stored: Private<T>) -> T {
   stored.read(private_rows.read_as(stored.owner)) else never
@@ -88,6 +88,21 @@ pub proof fn has_a_key_unless_empty<K: Key, V>(rows: SpecMap<K, V>) {
   claim (rows.size() > 0) == any key: K { rows.has(key) }
 
   prove if rows.size() > 0 { rows.has(rows.keys()[0]) }
+}
+
+// ## Parts in service
+
+// All of a part's entries, and no others, each once.
+pub spec fn in_service(db: State, part_id: Str) -> List<(EntryKey, Private<Entry>)> {
+  db.in_service.entries().filter(row => row.0.0 == part_id)
+}
+
+// How many of them have run past this interval.
+pub spec fn overdue(db: State, part_id: Str, interval: Int) -> Int {
+  in_service(db, part_id).count(row => {
+    service = opened(row.1).service
+    service.latest is some(latest) and latest.meter - service.fitted.meter > interval
+  })
 }
 
 // ## The flag for review

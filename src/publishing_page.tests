@@ -1,7 +1,7 @@
 // The superintendent publishes through the page, and the engineers read the result.
 import test_tabs { css }
 import server/scenarios { becomes_true, wait }
-import ./fleet_fixture { failed, set_up_fleet, set_up_pool }
+import ./fleet_fixture { failed, set_up_fleet, set_up_pool, set_up_service }
 import ./intervals { publish_seal }
 import ./main { play }
 import ./replay_page { figures }
@@ -96,5 +96,38 @@ test "an interval is published once, even if the reply is lost" {
     wait(45s)
     expect fleet.sam.send(Server.intervals.history(fleet.seal)).size == 1
     expect tab.count(css("dialog")) == 0
+  })
+}
+
+test "the parts list counts what's overdue, and a reading that changes that stops a publication" {
+  play(() => {
+    fleet = set_up_service()
+    tab = fleet.sam.open_tab("/")
+    expect tab.texts(css("tbody .overdue")) == ["1"]
+    tab.visit("/parts/{fleet.seal}?hours=3599")
+    tab.click("Publish 3,599 h")
+    expect tab.is_visible("3 parts in service would be overdue.")
+    fleet.read_meters("2026-09-02", [("No. 3", 4_100)])
+    wait(each(0s, 10s))
+    tab.click("Publish")
+    expect tab.has_text(css("dialog"), "has changed since")
+    expect tab.is_visible("4 parts in service would be overdue.")
+    expect fleet.sam.send(Server.intervals.history(fleet.seal)).size == 1
+    tab.click("Publish")
+    expect tab.is_visible("Fleet interval: 3,599 h")
+    tab.visit("/")
+    expect tab.texts(css("tbody .overdue")) == ["4"]
+  })
+}
+
+test "a reading that leaves as many overdue doesn't stop a publication" {
+  play(() => {
+    fleet = set_up_service()
+    tab = fleet.sam.open_tab("/parts/{fleet.seal}?hours=3599")
+    tab.click("Publish 3,599 h")
+    fleet.read_meters("2026-09-02", [("No. 1", 24_010)])
+    wait(each(0s, 10s))
+    tab.click("Publish")
+    expect tab.is_visible("Fleet interval: 3,599 h")
   })
 }

@@ -105,6 +105,17 @@ test "a part with no fleet interval is listed last and is never due, whatever it
     fleet.ann.send(reading_meters("2026-09-01", [(entry, 3_000)]))
     tab.reload()
     expect listed(tab) == terns_seals + ["3,000 h | No fleet interval | Sep 1, 2026"]
+
+    office = fleet.sam.open_tab("/")
+    expect office.texts(css("tbody a, tbody .overdue")) == ["Pump seal", "1", "Belt", "0"]
+    office.click("Belt")
+    expect not office.is_visible("Remove part")
+    tab.click("Discard Belt · Ballast pump")
+    tab.click("Discard")
+    office.reload()
+    office.click("Remove part")
+    office.click("Remove")
+    expect office.texts(css("tbody a")) == ["Pump seal"]
   })
 }
 

@@ -1,7 +1,9 @@
 // One part: its pooled lives, replayed under any interval.
 import widgets/tabs
 import ../../share/replay { Interval, replay }
+import ../../share/service { backlog }
 import ../../src/account
+import ../../src/entries
 import ../../src/intervals { Proposal, Published, Standing }
 import ../../src/records { ListedRecord }
 import ../../src/reports { ListedReport }
@@ -25,7 +27,9 @@ view PartScreen(id: Text, edit hours: Interval? = none) at "/parts/{id}" in Shel
   live history = await Server.intervals.history(id)
   live pool = await Server.reports.of_part(id)
   live records = await Server.records.of_part(id)
-  live is_unused = @pool.is_empty() and @history.is_empty() and @records.is_empty()
+  live in_service = await Server.entries.of_part(id)
+  live is_unused =
+    @pool.is_empty() and @history.is_empty() and @records.is_empty() and @in_service.is_empty()
   live bars = @pool.map(bar_for)
   live landmarks = landmarks_for(@standing)
   live interval = @hours else first_interval(@landmarks, @bars)
@@ -59,8 +63,15 @@ view PartScreen(id: Text, edit hours: Interval? = none) at "/parts/{id}" in Shel
   }
   if @proposed is some(chosen) {
     result = replay(@bars.map(bar => bar.life), chosen)
+    overdue = backlog(@in_service.map(listed => listed.entry.service), chosen).overdue
     <PublishDialog
-      proposal={Proposal { part_id: id, interval: chosen, result, earlier_editions: @history.size }}
+      proposal={Proposal {
+        part_id: id,
+        interval: chosen,
+        result,
+        overdue,
+        earlier_editions: @history.size,
+      }}
       current={@history.first()}
       on.close={@proposed = none}
     />

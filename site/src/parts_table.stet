@@ -30,6 +30,7 @@ data PartRow {
   failures: Int,
   interval: Int?,
   result: Replay?,
+  overdue: Int,
   status: Status,
 }
 
@@ -45,6 +46,7 @@ fn PartRow.new(standing: Standing) -> PartRow {
     failures: standing.failures,
     interval: standing.in_force?.published.interval,
     result: standing.in_force?.result,
+    overdue: standing.overdue,
     status: status_of(standing),
   }
 }
@@ -58,6 +60,7 @@ const columns = [
   column("failures", "Breakdowns"),
   column("interval", "Fleet interval"),
   column("replay", "Replayed at it", has_data: false),
+  column("overdue", "Overdue"),
   column("status", "Status", options: status_options, cell_class: "card-top"),
 ]
 
@@ -76,6 +79,9 @@ pub view PartsTable(standings: List<Standing>) {
         "replay" => if row.result is some(result) and result.lives() > 0 {
           <Shares result={result}/>
         }
+        "overdue" => <span class="overdue" class.danger={row.overdue > 0}>
+          "{@table.cell_text(row, field)}"
+        </span>
         "status" => <span class="badge {row.status.tone}">{row.status.label}</span>
         else => "{@table.cell_text(row, field)}"
       }

@@ -34,6 +34,7 @@ pub view ReadingsDialog(ship_id: Text, entries: List<ListedEntry>, on.close) {
   }
 
   <FormDialog title="Read the hour meters" class="readings" on.close={on.close()}>
+    // allow(unchecked-edit): the meters start blank, and each is sent with the entry that was shown.
     <form
       on.submit={
         await send(form)
