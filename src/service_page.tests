@@ -3,7 +3,9 @@ import test_tabs { BrowserTab, css }
 import server/scenarios { kill, start, TestClient, wait }
 import ../share/fleet { PartDetails }
 import ./entries { changing, reading_meters }
-import ./fleet_fixture { Fleet, reading, row, seal_on, set_up_interval, set_up_service }
+import ./fleet_fixture {
+  Fleet, reading, row, seal_on, set_up_fleet, set_up_interval, set_up_service,
+}
 import ./main { play }
 import ./parts
 import ./people { invited }
@@ -296,5 +298,69 @@ test "an entry is discarded once that's confirmed, unless it was read meanwhile"
     tab.click("Discard {seal("No. 3")}")
     tab.click("Discard")
     expect listed(tab) == terns_seals[..2] and fleet.pool().size == 2
+  })
+}
+
+test "a part's screen draws its entries apart from its lives, against the interval being tried" {
+  play(() => {
+    fleet = set_up_service()
+    tab = fleet.sam.open_tab("/parts/{fleet.seal}")
+    expect tab.is_visible("2 lives") and figures(tab) == ["1 of 2", "1,200 h", "1", "0"]
+    expect tab.texts(css(".bars .hours")) == ["5,200", "2,900"]
+    expect tab.texts(css(".backlog")) == ["At 4,000 h, 1 would be overdue, by 1 h in all."]
+    tab.type("Interval in hours", "4001")
+    expect tab.texts(css(".backlog")) == ["At 4,001 h, none would be overdue."]
+    tab.type("Interval in hours", "3599")
+    expect tab.texts(css(".backlog")) == ["At 3,599 h, 3 would be overdue, by 804 h in all."]
+    expect tab.texts(css(".service-bars .place"))
+      == ["Tern · No. 1", "Skua", "Tern · No. 2", "Tern · No. 3"]
+    expect tab.texts(css(".service-bars .run")) == [
+      "4,001 h run, 402 h over",
+      "4,000 h run, 401 h over",
+      "3,600 h run, 1 h over",
+      "3,599 h run, 0 h left",
+    ]
+
+    // The axis ends at 5,000 hours.
+    tab.type("Interval in hours", "3000")
+    expect ["within", "beyond", "limit"].map(piece => {
+      tab.attribute(css(".service-bars li:nth-child(2) .{piece}"), "style") else ""
+    }) == ["width: 60%;", "width: 20%;", "left: 60%;"]
+  })
+}
+
+test "entries are drawn even if their part has no lives yet" {
+  play(() => {
+    fleet = set_up_fleet()
+    fleet.fit_on_tern("No. 1", reading("2026-01-01", 20_000))
+    tab = fleet.bo.open_tab("/parts/{fleet.seal}")
+    expect tab.is_visible("No lives to replay yet") and tab.is_visible("1 in service")
+    expect tab.texts(css(".service-bars .run")) == ["0 h run, 8,000 h left"]
+  })
+}
+
+test "the entries and their forms fit on a phone, even with the longest position" {
+  play(() => {
+    fleet = set_up_service()
+    position = "W".repeat(80)
+    fleet.fit_on_tern(position, reading("2026-01-01", 9_999_999))
+    fleet.report_from_tern(row("2026-09-15", 4_200, :sound, position: "No. 1"))
+    tab = fleet.ann.open_tab("/")
+    tab.resize(360, 800)
+    for screen in ["/", "/parts/{fleet.seal}", "/ships/{fleet.tern}"] {
+      tab.visit(screen)
+      expect not tab.overflows_horizontally(css("html"))
+    }
+
+    for button in [
+      "Enter a part",
+      "Read meters",
+      "Change {seal(position)}",
+      "Correct {seal("No. 1")}",
+    ] {
+      tab.click(button)
+      expect not tab.overflows_horizontally(css("dialog"))
+      tab.click("Cancel")
+    }
   })
 }

@@ -1,1 +1,2 @@
 .entry-form p { overflow-wrap: anywhere }
+.entry-form form p { margin: 0 }

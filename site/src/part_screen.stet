@@ -1,4 +1,4 @@
-// One part: its pooled lives, replayed under any interval.
+// One part: its pooled lives, replayed under any interval, and what that would make overdue.
 import widgets/tabs
 import ../../share/replay { Interval, replay }
 import ../../share/service { backlog }
@@ -16,6 +16,7 @@ import ./publishing { History, InForceNotice, PublishDialog, renaming_remark }
 import ./records_table { RecordsTable }
 import ./report_form { NewReportDialog }
 import ./reports_table { ReportsTable }
+import ./service_bars { ServiceBars }
 import ./wording { hours_text }
 import ./workbench { Landmark, Workbench }
 
@@ -55,6 +56,11 @@ view PartScreen(id: Text, edit hours: Interval? = none) at "/parts/{id}" in Shel
       </button>
     } else if @me.ship_id is some(ship_id) and @standing.part.details.ship_ids.has(ship_id) {
       <button class="primary end" on.click={@reporting_for = ship_id}>"Report a removal"</button>
+    }
+    view under_lives() {
+      if not @in_service.is_empty() {
+        <ServiceBars entries={@in_service} interval={@interval}/>
+      }
     }
   </Workbench>
   <PartTabs pool={@pool} history={@history} records={@records} interval={@interval}/>

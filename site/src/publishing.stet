@@ -93,9 +93,7 @@ pub view PublishDialog(proposal: Proposal, current: Published?, on.close) {
         }
       </p>
       if proposal.result.lives() > 0 { <Figures result={proposal.result}/> }
-      <p class="would-be-overdue">
-        "{proposal.overdue.with_noun("part", "parts")} in service would be overdue."
-      </p>
+      <p>"{proposal.overdue.with_noun("part", "parts")} in service would be overdue."</p>
       if caution(proposal.result) is some(text) { <p class="alert warning">{text}</p> }
       <label>
         "Why this interval"

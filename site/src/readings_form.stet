@@ -42,7 +42,7 @@ pub view ReadingsDialog(ship_id: Text, entries: List<ListedEntry>, on.close) {
       }
     >
       <Field label="Date read" name="day" type="date" value={@today} required/>
-      <p class="muted">"Leave out any that you haven't read."</p>
+      <small class="muted">"Leave out any that you haven't read."</small>
       for i, listed in @shown key listed.entry.id {
         <div class="meter">
           <input type="hidden" name="rows[{i}].id" value={listed.entry.id}/>

@@ -9,12 +9,14 @@ import ./wording { hours_text }
 // An interval that has a name, such as the maker's. `remark` follows its hours.
 pub data Landmark { key name: Text, interval: Interval, remark: Text = "" }
 
-// `children` goes at the end of the row of controls.
+// `children` goes at the end of the row of controls, and `under_lives` stays in sight of the
+// slider.
 pub view Workbench(
   bars: List<Bar>,
   landmarks: List<Landmark>,
   interval: Interval,
   on.pick: Interval,
+  under_lives: view(),
   children: view(),
 ) {
   live lives = bars.map(bar => bar.life)
@@ -39,10 +41,14 @@ pub view Workbench(
       <h2>"No lives to replay yet"</h2>
       <p>"Each time one of these comes out, its ship reports the hours, and a bar appears here."</p>
     </div>
+    under_lives()
   } else {
     <Figures result={replay(@lives, interval)}/>
     <div class="drawings">
-      <LifeBars bars={bars} scale={@scale} interval={interval} on.pick={on.pick(value)}/>
+      <div>
+        <LifeBars bars={bars} scale={@scale} interval={interval} on.pick={on.pick(value)}/>
+        under_lives()
+      </div>
       <TradeOffPanel lives={@lives} scale={@scale} interval={interval} on.pick={on.pick(value)}/>
     </div>
   }
