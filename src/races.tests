@@ -1,12 +1,13 @@
 // People act at the same time. Each seed starts their calls at other moments and runs the server's
 // tasks in another order, and `stet test --thorough` tries 128 seeds.
-import calls { Seen }
+import calls { Edit, Seen }
 import sim { Seed }
 import tasks
 import server/scenarios { Reply, wait }
 import ../share/replay { Replay }
 import ./account { superintendent }
-import ./fleet_fixture { failed, set_up_fleet }
+import ./entries { changing, reading_meters }
+import ./fleet_fixture { failed, reading, row, seal_on, set_up_fleet, set_up_service }
 import ./intervals { in_force, publishing }
 import ./main { play }
 import ./parts
@@ -251,5 +252,87 @@ test "two superintendents remove each other at once, and one is left" (_seed: Se
     replies = race(2, i => both[i].post_call(calls[i]))
     expect replies.count(reply => reply.status() == 200) == 1
     expect both.count(client => client.post_call(Server.people.list()).status() == 200) == 1
+  })
+}
+
+test "three shipmates change one part at once, and it becomes one life" (_seed: Seed) {
+  play(() => {
+    fleet = set_up_service()
+    crew = [
+      copy fleet.ann,
+      invited("cy", aboard: fleet.tern).0,
+      invited("di", aboard: fleet.tern).0,
+    ]
+    worn = fleet.seal_at("No. 2")
+    calls = List.filled_by(3, i => changing(worn, reading("2026-09-20", 14_900 + i), :failed))
+    replies = race(3, i => crew[i].post_call(calls[i]))
+    expect replies.count(reply => reply.contains("no longer in service")) == 2
+    winner = replies.find_where(reply => reply.status() == 200) else panic("one is saved")
+    expect fleet.pool().map(it => Int(it.report.removal.hours)) == [5_200, 2_900, 3_900 + winner]
+    expect fleet.seal_at("No. 2").service.fitted.meter == 14_900 + winner
+  })
+}
+
+test "a change races a report and a paste of that removal, and it's one life" (_seed: Seed) {
+  play(() => {
+    fleet = set_up_service()
+    (cy, _) = invited("cy", aboard: fleet.tern)
+    removal = row("2026-09-20", 3_900, :failed, position: "No. 2")
+    change = changing(fleet.seal_at("No. 2"), reading("2026-09-20", 14_900), :failed)
+    replies = race(3, i => match i {
+      0 => fleet.ann.post_call(change)
+      1 => cy.post_call(Server.reports.add(fleet.tern, fleet.seal, removal))
+      else => cy.post_call(Server.reports.add_many(fleet.tern, fleet.seal, [removal]))
+    })
+
+    expect replies[0].status() == 200 and replies[2].status() == 200
+    expect fleet.pool()[2..].map(it => it.report.removal) == [removal]
+    expect fleet.seal_at("No. 2").service.hours_run() == 0
+  })
+}
+
+test "a change races readings and a discard, and only one is heard" (_seed: Seed) {
+  play(() => {
+    fleet = set_up_service()
+    (cy, _) = invited("cy", aboard: fleet.tern)
+    (other, worn) = (fleet.seal_at("No. 1"), fleet.seal_at("No. 2"))
+    change = changing(worn, reading("2026-09-20", 14_900), :failed)
+    readings = reading_meters("2026-09-21", [(other, 24_100), (worn, 14_950)])
+    replies = race(3, i => match i {
+      0 => fleet.ann.post_call(change)
+      1 => cy.post_call(readings)
+      else => cy.post_call(Server.entries.discard(Seen.of(worn)))
+    })
+
+    expect replies.count(reply => reply.status() == 200) == 1
+    hours = fleet.seals_in_service().map(it => it.entry.service.hours_run())
+    expect (fleet.pool().size, hours) == match replies.find_where(reply => reply.status() == 200) {
+      some(0) => (3, [4_001, 3_599, 4_000, 0])
+      some(1) => (2, [4_100, 3_950, 3_599, 4_000])
+      else => (2, [4_001, 3_599, 4_000])
+    }
+  })
+}
+
+test "two fittings in one place race their ship's being taken off the part" (_seed: Seed) {
+  play(() => {
+    fleet = set_up_fleet()
+    (cy, _) = invited("cy", aboard: fleet.tern)
+    fitting = Server.entries.fit(fleet.tern, fleet.seal, "No. 1", reading("2026-01-01", 0))
+    unlisting = Edit.of(seal_on([fleet.tern, fleet.skua]), seal_on([fleet.skua]))
+    replies = race(3, i => match i {
+      0 => fleet.sam.post_call(Server.parts.update(fleet.seal, unlisting))
+      1 => fleet.ann.post_call(fitting)
+      else => cy.post_call(fitting)
+    })
+
+    if replies[0].status() == 200 {
+      expect replies.count(reply => reply.contains("isn't listed")) == 2
+      expect fleet.seals_in_service().is_empty()
+    } else {
+      expect replies[0].contains("has one of these in service")
+      expect replies.count(reply => reply.contains("already has one there")) == 1
+      expect fleet.seals_in_service().size == 1
+    }
   })
 }
