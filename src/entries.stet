@@ -1,6 +1,7 @@
 // The parts that are in service. Everyone in the fleet reads them, and only a ship's own engineers
 // alter its entries.
 import calls { Edit, Seen }
+import time
 import server/backend { Tx, User }
 import server/private_rows { Private }
 import ../share/fleet { Label }
@@ -26,6 +27,13 @@ pub data ListedEntry {
 }
 
 export query of_part(user: User, db: State, part_id: Text) -> List<ListedEntry> {
+  // The page counts what's overdue from this, so it's each of the part's entries once, and no
+  // other.
+  claim if succeeds {
+    result.map(listed => listed.entry.service)
+      == meaning.in_service(db, part_id).map(row => meaning.opened(row.1).service)
+  }
+
   access.entries_of_part(db, access.viewer(db, user), part_id).map(found => listed(db, user, found))
 }
 
@@ -77,6 +85,8 @@ export mutation fit(
   position: Label,
   fitted: Reading,
 ) {
+  claim identical(db.reports, (old db).reports)
+
   engineer = access.entry_keeper(db, user, ship_id)
   access.check_carries(db, engineer, part_id)
   entry = Entry { id: tx.new_id(), part_id, revision: 0, service: Service { position, fitted } }
@@ -96,13 +106,37 @@ export mutation read_meters(
   day: RemovalDate,
   readings: List<NewReading>,
 ) {
+  // A reading never adds, ends or moves an entry, or takes hours off one.
+  claim every key: state.EntryKey { has_only_been_read(old db, db, key) }
+  claim identical(db.reports, (old db).reports)
+
   _ = access.viewer(db, user)
   if readings.is_empty() { fail calls.invalid("Enter at least one reading.") }
+  spec last_day = time.date(tx.now + 14h)
   for reading in readings {
+    invariant every key: state.EntryKey { has_only_been_read(old db, db, key) }
+
+    // For the rules.
+    invariant tx.now == (old tx).now
+    invariant every key: state.EntryKey {
+      identical(db.in_service.row(key), (old db).in_service.row(key))
+        or ((old db).in_service.row(key) is some(was)
+          and db.in_service.row(key) is some(now)
+          and meaning.opened(now).revision > meaning.opened(was).revision
+          and meaning.opened(now).service.flaw() is none
+          and meaning.opened(now).service.last_reading().day <= last_day)
+    }
+
     (engineer, saved) = unchanged_entry(db, user, Seen.of(reading.entry))
     service = read_again(db, saved, Reading { day, meter: reading.meter }, tx.now)
     _ = alter(edit db, engineer, saved, service)
   }
+}
+
+spec fn has_only_been_read(before: State, after: State, key: state.EntryKey) -> Bool {
+  was = before.in_service.row(key) else return after.in_service.row(key) is none
+  after.in_service.row(key) is some(now)
+    and meaning.has_only_run_on(meaning.opened(was).service, meaning.opened(now).service)
 }
 
 // Only its `service` is taken from the form.
@@ -114,6 +148,8 @@ export mutation correct(
   id: Text,
   change: Edit<Entry>,
 ) -> Entry {
+  claim identical(db.reports, (old db).reports)
+
   (engineer, found) = access.own_entry(db, user, part_id, id) else fail calls.not_found(gone)
   saved = shown(found)
   corrected = Entry { ..saved, service: change.over(saved).service }
@@ -123,6 +159,9 @@ export mutation correct(
 }
 
 export mutation discard(user: User, edit db: State, seen: Seen<Entry>) {
+  claim if succeeds { is_current(old db, seen.value) }
+  claim identical(db.reports, (old db).reports)
+
   (_, saved) = unchanged_entry(db, user, seen)
   db.in_service.remove((saved.part_id, saved.id))
 }
@@ -143,6 +182,49 @@ export mutation change(
   seen: Seen<Entry>,
   changeover: Changeover,
 ) -> Bool {
+  // Only an entry that's still as they saw it is changed, and that ends it, so it's changed once.
+  spec worn_key = (seen.value.part_id, seen.value.id)
+  claim if succeeds {
+    is_current(old db, seen.value) and db.in_service.row(worn_key) is none
+  }
+
+  // Its ship then has a report of the hours that its meter ran.
+  claim if succeeds and (old db).in_service.row(worn_key) is some(worn) {
+    any id: Text {
+      db.reports.row((worn_key.0, id)) is some(row)
+        and meaning.is_life_of(row, worn, changeover.last, changeover.condition)
+    }
+  }
+
+  // No other life is added, and none is altered or lost.
+  claim if succeeds {
+    db.reports.size() == (old db).reports.size() + if result { 1 } else { 0 }
+  }
+
+  claim if succeeds and (old db).in_service.row(worn_key) is some(worn) {
+    every key: state.ReportKey {
+      identical(db.reports.row(key), (old db).reports.row(key))
+        or ((old db).reports.row(key) is none
+          and key.0 == worn_key.0
+          and db.reports.row(key) is some(row)
+          and meaning.is_life_of(row, worn, changeover.last, changeover.condition))
+    }
+  }
+
+  // The next part starts from that reading, so no hour is counted for both.
+  claim if succeeds and (old db).in_service.row(worn_key) is some(worn) {
+    every key: state.EntryKey {
+      key == worn_key
+        or identical(db.in_service.row(key), (old db).in_service.row(key))
+        or (not changeover.none_fitted
+          and (old db).in_service.row(key) is none
+          and key.0 == worn_key.0
+          and db.in_service.row(key) is some(next)
+          and meaning.opened(next).service
+            == Service { position: meaning.opened(worn).service.position, fitted: changeover.last })
+    }
+  }
+
   (engineer, saved) = unchanged_entry(db, user, seen)
   (part_id, last) = (saved.part_id, changeover.last)
   access.check_carries(db, engineer, part_id)
@@ -168,6 +250,12 @@ export mutation change(
 
 const gone = "That one has been changed or discarded, and is no longer in service."
 
+spec fn is_current(db: State, entry: Entry) -> Bool {
+  db.in_service.row((entry.part_id, entry.id)) is some(row)
+    and meaning.opened(row).revision == entry.revision
+    and meaning.opened(row).service == entry.service
+}
+
 // The saved entry, if this user may alter it and it's still as they saw it.
 fn unchanged_entry(db: State, user: User, seen: Seen<Entry>) -> (Reporter, Entry) {
   (engineer, found) = access.own_entry(db, user, seen.value.part_id, seen.value.id)
@@ -180,6 +268,10 @@ fn unchanged_entry(db: State, user: User, seen: Seen<Entry>) -> (Reporter, Entry
 
 // What the entry would say after this reading.
 fn read_again(db: State, entry: Entry, reading: Reading, now: Moment) -> Service {
+  claim if succeeds {
+    result.latest == reading and meaning.has_only_run_on(entry.service, result)
+  }
+
   last = entry.service.last_reading()
   if reading.day < last.day {
     fail refusal(db, entry, "A reading can't be earlier than the last, on {last.day}.")
@@ -195,6 +287,12 @@ fn read_again(db: State, entry: Entry, reading: Reading, now: Moment) -> Service
 }
 
 fn alter(edit db: State, engineer: Reporter, saved: Entry, service: Service) -> Entry {
+  // For the rules: it saves just the service that its caller has checked.
+  claim every key: state.EntryKey {
+    identical(db.in_service.row(key), (old db).in_service.row(key))
+      or (db.in_service.row(key) is some(row) and identical(meaning.opened(row).service, service))
+  }
+
   if service == saved.service { return saved }
   altered = Entry { ..saved, revision: saved.revision + 1, service }
   db.in_service.put((saved.part_id, saved.id), stored(engineer, altered))
@@ -206,11 +304,12 @@ fn stored(engineer: Reporter, entry: Entry) -> Private<state.Entry> {
 }
 
 fn check_service(db: State, entry: Entry, now: Moment) {
-  service = entry.service
-  for day in [service.fitted.day, service.last_reading().day] {
-    if not has_begun_somewhere(day, now) { fail refusal(db, entry, "{day} hasn't come yet.") }
-  }
+  claim succeeds
+    == (entry.service.flaw() is none and has_begun_somewhere(entry.service.last_reading().day, now))
 
+  service = entry.service
+  day = service.last_reading().day
+  if not has_begun_somewhere(day, now) { fail refusal(db, entry, "{day} hasn't come yet.") }
   if service.flaw() is some(flaw) { fail refusal(db, entry, explanation(service, flaw)) }
 }
 

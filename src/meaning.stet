@@ -3,7 +3,8 @@
 import unicode
 import server/private_rows { Private }
 import ../share/removal { Removal }
-import ../share/replay { Life }
+import ../share/replay { Condition, Life }
+import ../share/service { Reading, Service }
 import ./state { Entry, EntryKey, Publication, Record, RecordKey, Report, ReportKey, State }
 
 pub spec fn opened<T>(stored: Private<T>) -> T {
@@ -94,7 +95,7 @@ pub proof fn has_a_key_unless_empty<K: Key, V>(rows: SpecMap<K, V>) {
 
 // All of a part's entries, and no others, each once.
 pub spec fn in_service(db: State, part_id: Str) -> List<(EntryKey, Private<Entry>)> {
-  db.in_service.entries().filter(row => row.0.0 == part_id)
+  db.in_service.all().under(part_id).to_list()
 }
 
 // How many of them have run past this interval.
@@ -103,6 +104,30 @@ pub spec fn overdue(db: State, part_id: Str, interval: Int) -> Int {
     service = opened(row.1).service
     service.latest is some(latest) and latest.meter - service.fitted.meter > interval
   })
+}
+
+// Whether this row is its ship's report of that entry, which came out at that reading.
+pub spec fn is_life_of(
+  row: Private<Report>,
+  entry: Private<Entry>,
+  last: Reading,
+  condition: Condition,
+) -> Bool {
+  (removal, service) = (opened(row).removal, opened(entry).service)
+  row.owner == entry.owner
+    and removal.hours == last.meter - service.fitted.meter
+    and removal.condition == condition
+    and removal.removed_on == last.day
+    and unicode.name_key(removal.position) == unicode.name_key(service.position)
+}
+
+// Whether it's the same part in the same place, and its last reading is no lower and no earlier.
+pub spec fn has_only_run_on(before: Service, after: Service) -> Bool {
+  (was, now) = (before.latest else before.fitted, after.latest else after.fitted)
+  after.position == before.position
+    and after.fitted == before.fitted
+    and now.day >= was.day
+    and now.meter >= was.meter
 }
 
 // ## The flag for review

@@ -24,12 +24,14 @@ export mutation update(
   saved = access.part(db, viewer, id).details
   details = change.over(saved)
   check_details(db, viewer, id, details)
-  for ship_id in saved.ship_ids {
-    if not details.ship_ids.has(ship_id)
-        and db.in_service.count_by(it => it.carrier, (id, ship_id)) > 0 {
-      name = access.ship(db, viewer, ship_id).name
-      fail calls.invalid("{name} has one of these in service, so it can't be taken off this part.")
-    }
+  dropped = saved.ship_ids.first_where(ship_id => {
+    not details.ship_ids.has(ship_id)
+      and db.in_service.count_by(it => it.carrier, (id, ship_id)) > 0
+  })
+
+  if dropped is some(ship_id) {
+    name = access.ship(db, viewer, ship_id).name
+    fail calls.invalid("{name} has one of these in service, so it can't be taken off this part.")
   }
 
   db.parts.put(id, state.Part { details })

@@ -82,6 +82,16 @@ pub fn add_once(
   part_id: Str,
   removal: Removal,
 ) -> Bool {
+  // A breakdown that's reported this way flags the part too.
+  claim if succeeds and result and meaning.gets_past(db, part_id, removal) {
+    meaning.missed(db, part_id) > 0
+  }
+
+  // It never counts a removal twice because just one of its two reports has a position.
+  claim if succeeds and result {
+    not meaning.may_be_reported(old db, part_id, reporter.ship_id, removal)
+  }
+
   if twin_of(db, reporter, part_id, removal) is some(twin_id) {
     saved = access.own_report(db, user, part_id, twin_id).1.removal
     if saved.condition == removal.condition { return false }
