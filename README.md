@@ -1,20 +1,24 @@
 # Change It Before It Fails
 
-Engineers on sister ships report each spare part's running hours when it comes out, and whether it had failed. The app draws those lives as bars. The fleet superintendent drags a replacement interval across them, sees the breakdowns that it would have prevented and the good hours that it would have thrown away, and publishes one for the fleet. If a later breakdown gets past that interval, the part is flagged for review.
+Engineers on sister ships report each spare part's running hours when it comes out, and whether it had failed. The app draws those lives as bars. The fleet superintendent drags a replacement interval across them, sees the breakdowns that it would have prevented and the good hours that it would have thrown away, and publishes one for the fleet. If a later breakdown gets past that interval, the part is flagged for review. Ships also enter the parts that they have in service, and the app shows which are due.
 
 ## Starting it
     ADMIN_EMAIL=you@example.com ADMIN_PASSWORD=a-long-password stet run --watch
 
 Open http://127.0.0.1:8081 and sign in with those, as the superintendent. Add ships, list a part, and invite an engineer to a ship from People. The invitation's link is printed in the terminal. An engineer can report one removal at a time, or paste a history from a spreadsheet. /example has a replay to try with no account.
 
-Each correction and withdrawal leaves a record, which the whole fleet can read on the part's screen, under "Corrected or withdrawn". A sheet that's pasted again doesn't bring those rows back. An interval keeps the names that its part and its publisher had, and a record keeps its author's.
+On "My ship", an engineer enters a part in service with the machine's hour meter, and reads the meters from time to time. The list shows what's overdue or due soon. When a part comes out, "Change" reports its life and starts the next entry. A part's screen draws what's in service under its lives, and says how many an interval would make overdue.
 
-**Data from before records were kept** still opens, but what was corrected or withdrawn back then can't be known. It has no record, and pasting the old row adds it again. Intervals from back then show current names alone. Once this release has saved to the data, an earlier one won't start on it, so take a backup first.
+**A replaced hour meter isn't handled.** Hours run are the last reading less the one at fitting, so a meter that's replaced, is reset or rolls over gives a refusal or the wrong hours. Discard that entry, and report the part's hours by the form for one removal when it comes out.
+
+Each correction and withdrawal of a report leaves a record, which the whole fleet can read on the part's screen, under "Corrected or withdrawn". A sheet that's pasted again doesn't bring those rows back. An interval keeps the names that its part and its publisher had, and a record keeps its author's.
+
+**Data from before records were kept** still opens, but what was corrected or withdrawn back then can't be known. It has no record, and pasting the old row adds it again. Intervals from back then show current names alone. Data from before parts in service were tracked opens with no entries. Once this release has saved to the data, an earlier one won't start on it, so take a backup first.
 
 Anyone can create an account, but sees nothing of the fleet until a superintendent lets them in. Superintendents can demote or disable each other. NOTES.md has the rules, and the questions that are still open.
 
 ## What's proved, and what's tested
-`stet prove` proves the first three groups below. The proofs are about calls that return, and take Stet's store and its sign-in on trust.
+`stet prove` proves the first four groups below. The proofs are about calls that return, and take Stet's store and its sign-in on trust.
 
 **The replay,** for any lives and any interval:
 - A failure is counted as prevented exactly when it came after the interval. A sound part is counted as unknown exactly when it came out before it.
@@ -22,9 +26,16 @@ Anyone can create an account, but sees nothing of the fleet until a superintende
 - A longer interval never prevents more, throws away more, or leaves fewer unknown.
 - Of the lives that the page is given, each keeps its hours and condition as a bar, sorting the bars loses none, and each ship's row replays just that ship's.
 
+**What's due,** for any readings and any interval:
+- The hours run are the last reading less the one at fitting. A part is overdue exactly when they're past the interval, and due soon exactly when they're from 90% of it up to it.
+- The number overdue counts just those parts, and their hours over add up to the total. That the screens pass the right entries and interval to these is only tested.
+
 **The saved data,** for every mutation, including any that's added later. These are also checked as each change is saved:
 - A ship's reports are changed only by an engineer who is aboard it, are added only for parts that it carries, and are never given a day that's still in the future.
 - No report is changed or withdrawn without a new record. That has the report's ship, what it said before and after, the account that did it, that account's name and the server's time. No record is saved without such a change, and none is ever changed or removed.
+- A ship's entries are added, altered or ended only by an engineer who is aboard it. Each alteration raises the entry's revision.
+- No entry is given a day in the future, a reading that predates its fitting, or hours run that are below 0, over 300,000 or over 24 for each day.
+- A ship enters only parts that it carries. While it has one in service, it isn't taken off that part, and the part isn't removed.
 - Only a superintendent publishes an interval, under their own account, and it's never changed or removed afterward. It's saved with its part's name and equipment and its publisher's name. Showing those is only tested.
 - An interval takes its part's next edition, and is saved with the replay of all that part's reports, and no others.
 - A life that's added or corrected counts as coming after every interval that its part has had. Changing a note, a date or a position doesn't make it new.
@@ -33,17 +44,22 @@ Anyone can create an account, but sees nothing of the fleet until a superintende
 
 **Today's queries and mutations.** A new one would need claims of its own, and that a query answers someone who has been let in is only tested.
 - A part's list of reports has each of them once, and no other part's. Its standing counts and replays those same lives, at the interval in force.
+- A part's list of entries has each of them once, and no other part's. Its standing counts those that are past the interval in force, and none if there's no interval.
+- A change is saved only if its entry is still as the page sent it, and it ends that entry, so no entry is changed twice. Its ship then has a report of that day, condition and position, with the hours that the meter ran. At most that one report is added, and no other is altered. Any entry that it starts begins from that day and meter. That it does start one, and saves the note, is only tested.
+- Fitting, reading, correcting and discarding leave the reports alone. A reading never adds, ends or moves an entry, or makes its last reading lower or earlier. A discard needs the entry to be as the page sent it. That a reading or a correction does too is only tested.
 - A part's list of records misses none, and has what each report said before and after. Their order, and the ship, the author and the time that it gives, are only tested.
 - A paste changes no saved report, and never adds a removal that a record shows its ship to have corrected or withdrawn on that part. A row is only taken for corrected or withdrawn if there's such a record.
-- A paste never adds a row that has the day and hours of another of the ship's reports on that part, where just one of the two has a position. This proof and the last take the store's word that its indexes have every row. That a paste adds the rows that it should is only tested.
-- A superintendent's interval is published exactly when the part exists, and the figures and the number of earlier intervals that their page sent are still right. That the page sends what it showed is only tested.
-- A breakdown that's reported, or has its hours or condition corrected, and that the interval in force doesn't prevent, flags the part for review. Publishing clears the flag. Neither depends on the clock. That a whole paste raises the flag is only tested.
-- Someone who has joined and hasn't been let in gets one fixed refusal from every call about the fleet that an engineer may make, including the one for records, and reading or changing their name tells them nothing about it. src/privacy.stet lists those calls.
+- A paste never adds a row that has the day and hours of another of the ship's reports on that part, where just one of the two has a position, and nor does a change. Nor does a paste add a row that matches an earlier version in that way, unless that version's correction kept its day and hours. These proofs and the last take the store's word that its indexes have every row. That a paste adds the rows that it should is only tested.
+- A superintendent's interval is published exactly when the part exists, and the figures, the number overdue and the number of earlier intervals that their page sent are still right. That the page sends what it showed is only tested.
+- A breakdown that's reported by the form or by a change, or has its hours or condition corrected, and that the interval in force doesn't prevent, flags the part for review. Publishing clears the flag. Neither depends on the clock. That a whole paste raises the flag is only tested.
+- Someone who has joined and hasn't been let in gets one fixed refusal from every call about the fleet that an engineer may make, including those for records and entries, and reading or changing their name tells them nothing about it. src/privacy.stet lists those calls.
 
-**No removal is reported twice** is checked as each change is saved, by a unique index, and isn't proved of every mutation. What's proved is that the index is given each report's key, that two reports have the same key exactly when NOTES.md calls them the same removal, and that a report is only taken for a repeat if it is one.
+**No removal is reported twice** is checked as each change is saved, by a unique index, and isn't proved of every mutation. What's proved is that the index is given each report's key, that two reports have the same key exactly when NOTES.md calls them the same removal, and that a report is only taken for a repeat if it is one. That index is also what guarantees that a change never adds a second report of its removal. **One entry for each ship, part and position** is checked by such an index too.
 
 **The rest is only tested,** by `stet test --scripts`. That includes:
 - that a fair report, correction, withdrawal or paste is accepted and saves what was asked for, which is compared with a plain model;
+- that a fair fitting, reading, correction, discard or change is accepted and saves what was asked for, and which entries are marked "May have been changed", which are compared with a plain model too;
+- that a form of readings is saved whole or not at all, that a refusal names its entry, and the order of a ship's entries;
 - the counts in a paste's receipt, and which rows with another condition refuse it;
 - how records and earlier names are shown, on a phone too, and that a download has no earlier versions;
 - how the screens pass lives to a replay, and every figure, bar and curve that they draw;
@@ -51,12 +67,12 @@ Anyone can create an account, but sees nothing of the fleet until a superintende
 - that a suggested interval is the longest of its kind, that a paste loses no row, and that a download can be pasted back;
 - that visitors and disabled accounts are refused, that only superintendents can call their exports, and that engineers don't see email addresses;
 - that a late decision about a person doesn't undo a newer one;
-- old screens, lost replies, crashes and restarts, and people acting at once, including a report that races a publication or a transfer, and a paste that races a correction.
+- old screens, lost replies, crashes and restarts, and people acting at once, including a report that races a publication or a transfer, a paste that races a correction, and a change that races another, a report, a paste, a reading or a discard.
 
 Nothing checks whether the time that a reply takes gives anything away.
 
 ## Finding your way
-- share/replay.stet is the replay, which the page and the server both run.
+- share/replay.stet is the replay, and share/service.stet says what's due. The page and the server run both.
 - src/ is the server. state.stet has the data and its rules, and access.stet says who may see and do what. meaning.stet has the plain definitions that claims compare the code with.
 - site/src/ is the page. part_screen.stet and workbench.stet are the heart of it.
 
@@ -64,9 +80,11 @@ The page uses Stet's look, data tables, dialogs, menus, tabs, toasts, tooltips a
 - zoomable, since dragging on the bars moves the interval, and they're drawn to fit;
 - combobox, since a few sister ships and one ship's parts fit in checkboxes and a select;
 - diff_view, since its headings and labels for paragraphs crowd a table's cell. A corrected note is compared by prose_diff, which is what diff_view draws;
-- uploads and the data table's grid, since a history is pasted as text and checked as a whole before anything is saved.
+- uploads and the data table's grid, since a history is pasted as text and checked as a whole before anything is saved. The form of readings has plain fields too, since it's saved as a whole and has to suit a phone.
 
 A screen loads all of its part's or its ship's reports. With 30,000 on one ship, the server took a quarter of a second to send them. The page is slower: in a test in Chromium, each move of the slider took about 0.4 s with 3,000 lives on a part, and 4 s with 30,000. A part's screen loads all of its records too. 3,000 didn't slow the slider, and 30,000 with the longest notes made a reply of 111 MB, which the server sent in 0.4 s.
+
+A screen loads all of its entries as well, and the form of readings has a field for each. With 10,000 on one ship, the server sent them in 60 ms, and saved 7,000 readings in 0.1 s. The screens were tried with 1,000. A request can have 2 MB, which is over 3,000 readings with the longest positions, and a larger form is refused whole.
 
 ## Putting it online
 Stet's pages are experimental.
