@@ -45,16 +45,16 @@ Anyone can create an account, but sees nothing of the fleet until a superintende
 **Today's queries and mutations.** A new one would need claims of its own, and that a query answers someone who has been let in is only tested.
 - A part's list of reports has each of them once, and no other part's. Its standing counts and replays those same lives, at the interval in force.
 - A part's list of entries has each of them once, and no other part's. Its standing counts those that are past the interval in force, and none if there's no interval.
-- A change is saved only if its entry is still as the page sent it, and it ends that entry, so no entry is changed twice. Its ship then has a report of that day, condition and position, with the hours that the meter ran. At most that one report is added, and no other is altered. Any entry that it starts begins from that day and meter. That it does start one, and saves the note, is only tested.
+- Changing a part is accepted only if its entry is still as the page sent it, and ends that entry, so no entry is changed twice. Its ship then has a report of that day, condition and position, with the hours that the meter ran. At most that one report is added, and no other is altered. Any entry that it starts begins from that day and meter. That it does start one, and saves the note, is only tested.
 - Fitting, reading, correcting and discarding leave the reports alone. A reading never adds, ends or moves an entry, or makes its last reading lower or earlier. A discard needs the entry to be as the page sent it. That a reading or a correction does too is only tested.
 - A part's list of records misses none, and has what each report said before and after. Their order, and the ship, the author and the time that it gives, are only tested.
 - A paste changes no saved report, and never adds a removal that a record shows its ship to have corrected or withdrawn on that part. A row is only taken for corrected or withdrawn if there's such a record.
-- A paste never adds a row that has the day and hours of another of the ship's reports on that part, where just one of the two has a position, and nor does a change. Nor does a paste add a row that matches an earlier version in that way, unless that version's correction kept its day and hours. These proofs and the last take the store's word that its indexes have every row. That a paste adds the rows that it should is only tested.
+- A paste never adds a row that has the day and hours of another of the ship's reports on that part, where just one of the two has a position, and nor does changing a part. Nor does a paste add a row that matches an earlier version in that way, unless that version's correction kept its day and hours. These proofs and the last take the store's word that its indexes have every row. That a paste adds the rows that it should is only tested.
 - A superintendent's interval is published exactly when the part exists, and the figures, the number overdue and the number of earlier intervals that their page sent are still right. That the page sends what it showed is only tested.
-- A breakdown that's reported by the form or by a change, or has its hours or condition corrected, and that the interval in force doesn't prevent, flags the part for review. Publishing clears the flag. Neither depends on the clock. That a whole paste raises the flag is only tested.
+- A breakdown that's reported by the form or by changing a part, or has its hours or condition corrected, and that the interval in force doesn't prevent, flags the part for review. Publishing clears the flag. Neither depends on the clock. That a whole paste raises the flag is only tested.
 - Someone who has joined and hasn't been let in gets one fixed refusal from every call about the fleet that an engineer may make, including those for records and entries, and reading or changing their name tells them nothing about it. src/privacy.stet lists those calls.
 
-**No removal is reported twice** is checked as each change is saved, by a unique index, and isn't proved of every mutation. What's proved is that the index is given each report's key, that two reports have the same key exactly when NOTES.md calls them the same removal, and that a report is only taken for a repeat if it is one. That index is also what guarantees that a change never adds a second report of its removal. **One entry for each ship, part and position** is checked by such an index too.
+**No removal is reported twice** is checked as each change is saved, by a unique index, and isn't proved of every mutation. What's proved is that the index is given each report's key, that two reports have the same key exactly when NOTES.md calls them the same removal, and that a report is only taken for a repeat if it is one. That index is also what guarantees that changing a part never adds a second report of its removal. **One entry for each ship, part and position** is checked by such an index too.
 
 **The rest is only tested,** by `stet test --scripts`. That includes:
 - that a fair report, correction, withdrawal or paste is accepted and saves what was asked for, which is compared with a plain model;
