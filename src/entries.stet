@@ -258,6 +258,8 @@ spec fn is_current(db: State, entry: Entry) -> Bool {
 
 // The saved entry, if this user may alter it and it's still as they saw it.
 fn unchanged_entry(db: State, user: User, seen: Seen<Entry>) -> (Reporter, Entry) {
+  claim if succeeds { is_current(db, result.1) }
+
   (engineer, found) = access.own_entry(db, user, seen.value.part_id, seen.value.id)
     else fail calls.not_found(about(db, seen.value, gone))
   saved = shown(found)
@@ -287,10 +289,13 @@ fn read_again(db: State, entry: Entry, reading: Reading, now: Moment) -> Service
 }
 
 fn alter(edit db: State, engineer: Reporter, saved: Entry, service: Service) -> Entry {
-  // For the rules: it saves just the service that its caller has checked.
+  // For the rules: it saves just the service that its caller has checked, under the next revision.
   claim every key: state.EntryKey {
     identical(db.in_service.row(key), (old db).in_service.row(key))
-      or (db.in_service.row(key) is some(row) and identical(meaning.opened(row).service, service))
+      or (key == (saved.part_id, saved.id)
+        and db.in_service.row(key) is some(row)
+        and identical(meaning.opened(row).service, service)
+        and meaning.opened(row).revision == saved.revision + 1)
   }
 
   if service == saved.service { return saved }
