@@ -172,3 +172,22 @@ pub fn set_up_service() -> Fleet {
   fleet.bo.send(reading_meters("2026-09-01", [(fleet.seal_at(""), 4_000)]))
   fleet
 }
+
+// The Tern has just its No. 1 seal in service, which has run 4,001 hours.
+pub fn set_up_one_seal() -> Fleet {
+  fleet = set_up_interval()
+  fleet.fit_on_tern("No. 1", reading("2026-01-01", 20_000))
+  fleet.read_meters("2026-09-01", [("No. 1", 24_001)])
+  fleet
+}
+
+pub fn Fleet.paste_from_tern(self, removal: Removal) {
+  _ = @ann.send(Server.reports.add_many(@tern, @seal, [removal]))
+}
+
+// After that, Ann pastes its failure at 4,200 hours, which marks it.
+pub fn set_up_marked_seal() -> Fleet {
+  fleet = set_up_one_seal()
+  fleet.paste_from_tern(row("2026-09-15", 4_200, :failed, position: "No. 1"))
+  fleet
+}

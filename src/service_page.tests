@@ -13,14 +13,14 @@ import ./replay_page { figures }
 
 with scenarios, test_tabs
 
-fn own_ship(engineer: TestClient) -> BrowserTab {
+pub fn own_ship(engineer: TestClient) -> BrowserTab {
   tab = engineer.open_tab("/")
   tab.click("My ship")
   tab
 }
 
 // Each row's position, hours run, hours left, day last read and badges.
-fn listed(tab: BrowserTab) -> List<Text> {
+pub fn listed(tab: BrowserTab) -> List<Text> {
   List.filled_by(tab.count(css(".entry-table tbody tr")), i => {
     facts = ["small", "td:nth-child(n+2):nth-child(-n+4)", ".badge"].flat_map(piece => {
       tab.texts(css(".entry-table tbody tr:nth-child({i + 1}) {piece}"))
@@ -45,14 +45,14 @@ fn enter(tab: BrowserTab, position: Str, day: Str, meter: Str, part: Str = "Pump
   tab.click("Save")
 }
 
-fn seal(position: Str) -> Text { "Pump seal · Ballast pump · {position}" }
+pub fn seal(position: Str) -> Text { "Pump seal · Ballast pump · {position}" }
 
 fn type_readings(tab: BrowserTab, day: Str, meters: [(Str, Str)]) {
   tab.type("Date read", day)
   for (position, meter) in meters { tab.type(seal(position), meter) }
 }
 
-fn refusal(tab: BrowserTab) -> Text { tab.texts(css("dialog [role=alert]")).join("") }
+pub fn refusal(tab: BrowserTab) -> Text { tab.texts(css("dialog [role=alert]")).join("") }
 
 test "a ship's entries are listed by the hours left, and are the same after a restart" {
   play(() => {
@@ -221,7 +221,7 @@ test "a shipmate's reading stops a correction's first press, and isn't undone by
   })
 }
 
-fn fill_in_change(tab: BrowserTab, position: Str, day: Str, meter: Str, condition: Str) {
+pub fn fill_in_change(tab: BrowserTab, position: Str, day: Str, meter: Str, condition: Str) {
   tab.click("Change {seal(position)}")
   tab.type("Date removed", day)
   tab.type("Hour meter as it came out", meter)
