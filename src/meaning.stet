@@ -121,6 +121,19 @@ pub spec fn is_life_of(
     and unicode.name_key(removal.position) == unicode.name_key(service.position)
 }
 
+// What this report says, if it's one of the ship's of that part and position.
+pub spec fn removal_at(
+  db: State,
+  part_id: Str,
+  ship_id: Str,
+  position: Str,
+  key: ReportKey,
+) -> Removal? {
+  removal = (try report_by(db, ship_id, key)).removal
+  is_there = key.0 == part_id and unicode.name_key(removal.position) == unicode.name_key(position)
+  if is_there { removal } else { none }
+}
+
 // Whether it's the same part in the same place, and its last reading is no lower and no earlier.
 pub spec fn has_only_run_on(before: Service, after: Service) -> Bool {
   (was, now) = (before.latest else before.fitted, after.latest else after.fitted)

@@ -58,6 +58,10 @@ fn Running.read_at(self, look: Look) -> Running? {
   if is_fair { next } else { none }
 }
 
+fn Ended.marks(self, running: Running) -> Bool {
+  @position.pump == running.position.pump and @day > running.fitted.day
+}
+
 // A form has one field for each entry.
 fn Model.form(self, picks: [(u8, Watches)]) -> Map<Int, Watches> {
   var meters = Map<Int, Watches>()
@@ -92,6 +96,7 @@ fn Model.after(self, step: Step) -> Model? {
       if alike.first_where(it => it.position.pump == worn.position.pump) is some(twin) {
         if twin.condition != condition { return none }
       } else {
+        if @ended.any(it => it.marks(worn)) { return none }
         if alike.any(it => it.position.pump == 0 or worn.position.pump == 0) { return none }
         next.ended.push(Ended {
           position: worn.position,
@@ -176,35 +181,51 @@ fn take_step(fleet: Fleet, model: Model, step: Step) {
 fn expect_same(fleet: Fleet, model: Model) {
   expect fleet.pool().map(it => it.report.removal) == model.ended.map(it => it.removal())
   expect fleet.seals_in_service().map(it => (it.entry.service, it.may_have_been_changed))
-    == model.running.map(running => {
-      is_marked = model.ended.any(
-        it => it.position.pump == running.position.pump and it.day > running.fitted.day
-      )
-      (running.service(), is_marked)
-    })
+    == model.running.map(running => (running.service(), model.ended.any(it => it.marks(running))))
 
   expect fleet.bo.send(Server.intervals.standing(fleet.seal)).overdue
     == model.running.count(it => model.interval is some(hours) and it.watches() * 12 > hours)
 }
 
 // Two seals are in service from the start, so that few steps are skipped for want of one.
+fn follow_the_model(steps: [Step]) {
+  fleet = set_up_fleet()
+  fitted = Look { day: 1, watches: 0 }
+  opening: List<Step> = [:fit(:first, fitted), :fit(:empty, fitted), :publish(1)]
+  var model = Model {}
+  for step in opening + steps {
+    if not model.has_subject(step) { continue }
+    if model.after(step) is some(next) {
+      expect take_step(fleet, model, step) succeeds
+      model = next
+    } else {
+      expect take_step(fleet, model, step) fails e and e.kind is :invalid
+    }
+
+    expect_same(fleet, model)
+  }
+}
+
 test "the server agrees with a plain list of entries" (steps: Steps) with scenarios {
   set_time_limit(2m)
-  play(() => {
-    fleet = set_up_fleet()
-    fitted = Look { day: 1, watches: 0 }
-    opening: List<Step> = [:fit(:first, fitted), :fit(:empty, fitted), :publish(1)]
-    var model = Model {}
-    for step in opening + steps {
-      if not model.has_subject(step) { continue }
-      if model.after(step) is some(next) {
-        expect take_step(fleet, model, step) succeeds
-        model = next
-      } else {
-        expect take_step(fleet, model, step) fails e and e.kind is :invalid
-      }
+  play(() => follow_the_model(steps))
+}
 
-      expect_same(fleet, model)
+type Marks = List<Ended> where 1 <= it.size <= 4 and it[0].day > 1
+
+// Steps of every kind seldom get this far. These try each day and meter on a seal that's marked.
+test "a marked entry is changed only as the model allows" (
+  marks: Marks,
+  condition: Condition,
+  none_fitted: Bool,
+) with scenarios {
+  set_time_limit(2m)
+  var steps = marks.map(ended => Step.report(Ended { ..ended, position: :first_again }))
+  for changed_on in 1..=3 {
+    for watches in 0..=4 {
+      steps.push(:change(0, Look { day: changed_on, watches }, condition, none_fitted))
     }
-  })
+  }
+
+  play(() => follow_the_model(steps))
 }

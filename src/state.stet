@@ -291,6 +291,52 @@ pub fn State.rows_of_part(self, part_id: Str) -> List<(ReportKey, Private<Report
   rows
 }
 
+// A ship's reports of one part and position.
+pub fn State.rows_at(
+  self,
+  part_id: Str,
+  ship_id: Str,
+  position: Str,
+) -> List<(ReportKey, Private<Report>)> {
+  // The rules and the mutations both call this, so only these claims would notice a mistake in it.
+  claim every (key, stored) in result {
+    meaning.removal_at(self, part_id, ship_id, position, key) == meaning.opened(stored).removal
+  }
+
+  claim every key: ReportKey {
+    if meaning.removal_at(self, part_id, ship_id, position, key) is not none {
+      any row in result { row.0 == key }
+    }
+  }
+
+  rows = @reports.all_by(it => it.place).under(place_key(part_id, ship_id, position)).to_list()
+
+  // The index has each report under its own place and day, and the walk has that place's days.
+  spec place = place_key(part_id, ship_id, position)
+  prove every key: ReportKey, at: (Text, Text, Text, time.Date) {
+    @reports.rows_with(it => it.place, at).has(key)
+      == (meaning.report_by(self, at.1, key) is some(report)
+        and key.0 == at.0
+        and unicode.name_key(report.removal.position) == at.2
+        and report.removal.removed_on == at.3)
+  }
+
+  prove every (key, stored) in rows { identical(@reports.row(key), some(stored)) }
+  prove every (key, _) in rows {
+    any at: (Text, Text, Text, time.Date) {
+      @reports.rows_with(it => it.place, at).has(key) and (at.0, at.1, at.2) == place
+    }
+  }
+
+  prove every key: ReportKey, at: (Text, Text, Text, time.Date) {
+    if @reports.rows_with(it => it.place, at).has(key) and (at.0, at.1, at.2) == place {
+      any row in rows { row.0 == key }
+    }
+  }
+
+  rows
+}
+
 // These four look inside rows without a Viewer, so main.stet lets only the rules call them.
 fn report_in(stored: Private<Report>) -> read Report {
   stored.read(private_rows.read_as(stored.owner)) else panic("that's its owner")
@@ -444,6 +490,22 @@ pub State is saved_state.Stored {
 
     kept_revisions = tx.keeps_rule("an altered entry has a new revision", revisions_rise)
     proved require kept_revisions
+
+    // A marked entry's life may be in the pool already, under another day or other hours.
+    adds_no_report = reports.all_changes(before.reports, (_, old_row, _) => old_row is not none)
+    ends_no_marked_entry = in_service.all_changes(before.in_service, (key, old_row, new_row) => {
+      if new_row is not none { return true }
+      ended = old_row else return true
+      Service { position, fitted, .. } = entry_in(ended).service
+      before.rows_at(key.0, ended.owner, position)
+        .all(((_, row)) => { report_in(row).removal.removed_on <= fitted.day })
+    })
+
+    kept_one_life = tx.keeps_rule(
+      "no report is added as a marked entry ends",
+      adds_no_report or ends_no_marked_entry,
+    )
+    proved require kept_one_life
 
     only_own_intervals = publications.all_changes(before.publications, (_, _, publication) => {
       is_superintendent and publication?.publisher_id == tx.user_id

@@ -107,9 +107,12 @@ fn part_on(name: Name, ship_id: Str) -> Part {
 }
 
 // Sam is the superintendent, and everyone else is an engineer.
-fn rule_broken_by(user_id: Str, make_edit: fn(edit State)) -> Text? {
+fn rule_broken_by(
+  user_id: Str,
+  make_edit: fn(edit State),
+  before: State = sample_state(),
+) -> Text? {
   role: Role = if user_id == "sam" { :superintendent } else { :engineer }
-  before = sample_state()
   var after = copy before, tx = saved_state.fake_tx(user_id, Moment.epoch(), role.rank())
   make_edit(edit after)
   saved_state.run_rules(before, after, edit tx)
@@ -401,4 +404,30 @@ test "the saved rows can't have two entries in one place" {
   )
   other = entry_on(ship_id, Service { ..unread, position })
   expect in_service.has_conflict((part_id, "2"), other) == is_taken
+}
+
+test "no report is added as an entry ends, if its ship has one of that place since its fitting" {
+  (part_id, ship_id, position, days_later, is_marked) = each(
+    ("hose", "tern", "no. 1 ", 1, true),
+    ("hose", "tern", "No. 1", 0, false),
+    ("hose", "tern", "", 1, false),
+    ("hose", "gull", "No. 1", 1, false),
+    ("seal", "tern", "No. 1", 1, false),
+  )
+  removed_on = today.plus_days(days_later) else never
+  var before = sample_state()
+  before.reports.insert((part_id, "8"), saved_by(ship_id, Removal {
+    ..at_100,
+    removed_on,
+    position,
+  }))
+
+  (ends_entry, adds_report) = (each(true, false), each(true, false))
+  broken = rule_broken_by("ann", before: before, db => {
+    if ends_entry { db.in_service.remove(("hose", "1")) }
+    if adds_report { db.reports.insert(("hose", "9"), report_from("tern", 7)) }
+  })
+
+  twice = "no report is added as a marked entry ends"
+  expect broken == if is_marked and ends_entry and adds_report { some(twice) } else { none }
 }
