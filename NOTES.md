@@ -1,9 +1,7 @@
 # Notes
 
 ## Open questions
-Each says what the app does until the owner decides otherwise.
-
-- **Should two parts that come out of one position on one day, after the same hours, be two lives?** They're one. If a new seal fails at 0 hours and so does the next that day, the two are the same removal by rule 11. So the second change saves no report and says so, or is refused if its condition differs. The app could count both, if a report kept which entry it came from.
+There are none.
 
 ## Rules that always hold
 Who may see and do what:
@@ -31,6 +29,7 @@ Who may see and do what:
 14. A paste never brings back what its ship corrected or withdrew.
 15. A part that's changed becomes exactly one life, with the hours that its meter ran, whatever is retried or done at once.
 16. Only engineers who are aboard a ship now alter its entries.
+17. Changing a part never adds a report while its ship has a current one of that part and position, dated after its fitting.
 
 ## Other rules
 - Anyone may create an account. It stays in People for good, since an account can only be disabled.
@@ -40,7 +39,7 @@ Who may see and do what:
 - A failure at exactly the interval isn't prevented. A sound part that came out at exactly the interval isn't unknown, and loses no hours.
 - The hours thrown away are all that a part really ran past the interval, whether it later failed or came out sound.
 - Hours are whole numbers, up to 300,000. A life may be 0 hours long, and an interval is at least 1.
-- Two reports are the same removal if they have the same ship, part, day, hours and position.
+- Two reports are the same removal if they have the same ship, part, day, hours and position. So two parts that come out of one position on one day, after the same hours, are one life.
 - A removal may be dated from 1950 up to the latest day that has begun anywhere on Earth.
 - A paste has up to 300 rows, and is saved whole or not at all. Its dates have to be written as 2026-11-30, since 03/04/2026 could be either of two days.
 - No pasted row is left out without a word, apart from blank rows and a heading. A heading is a first row that has no digit in its first two cells, and no condition in its third. A quoted cell may have several lines, unless a later one reads as a removal.
@@ -82,6 +81,7 @@ Who may see and do what:
 - The number that an interval would make overdue is one of the figures of rule 8. The hours that they'd be overdue by aren't.
 - Entries count in no replay, flag for review or download.
 - Changing a part takes a last reading. In one step it ends the entry, saves an ordinary report of the hours run at that position, and starts a new entry from that day and meter, unless none was fitted.
-- If the ship has a current report of that removal, a change saves no second and leaves that one's note, and is refused if their conditions differ. Otherwise it's refused if a current report has that day and those hours, and only one of the two has a position. Like the form for one removal, it ignores earlier versions.
+- If the ship has a current report of that removal, a change saves no second and leaves that one's note, and is refused if their conditions differ. Otherwise it's refused if its entry is marked, or if a current report has that day and those hours, and only one of the two has a position. Like the form for one removal, it ignores earlier versions.
 - Adding, pasting, correcting or withdrawing a report alters no entry. An entry is marked "May have been changed" while its ship has a current report of that part and position that's dated after its fitting.
+- A change goes by the mark as it is at saving. Its refusal names the earliest report that marks the entry, by day, hours and condition, and of two on one day, the one with fewer hours. It advises correcting the entry's fitting if the meter has been read since, or the report's day or position if that's of another part. A last reading that's outside a reading's limits is refused for that first.
 - A reading, correction, discard or change is refused if its entry has been altered since the screen showed it, even if that has since been undone.

@@ -3,6 +3,8 @@
 import calls
 import server/backend { Staff, User }
 import server/private_rows { Private }
+import ../share/removal { Removal }
+import ../share/service { Service }
 import ./meaning
 import ./roles
 import ./state { Entry, EntryKey, Part, Publication, Record, Report, ReportKey, Ship, State }
@@ -126,6 +128,35 @@ pub fn entries_of_part(db: State, viewer: Viewer, part_id: Str) -> List<FoundEnt
 pub fn entries_of_ship(db: State, viewer: Viewer, ship_id: Str) -> List<FoundEntry> {
   rows = db.in_service.all_with_key(it => it.ship, ship_id)
   rows.map(row => open_entry(viewer, row.key(), row.value()))
+}
+
+// The earliest report that marks this entry "May have been changed". Of two on one day, that's the
+// one with fewer hours.
+pub fn marking_report(
+  db: State,
+  viewer: Viewer,
+  part_id: Str,
+  ship_id: Str,
+  service: Service,
+) -> Removal? {
+  claim if result is some(first) {
+    first.removed_on > service.fitted.day
+      and any key: ReportKey {
+        meaning.removal_at(db, part_id, ship_id, service.position, key) == first
+      }
+  }
+
+  claim every key: ReportKey {
+    if meaning.removal_at(db, part_id, ship_id, service.position, key) is some(other)
+        and other.removed_on > service.fitted.day {
+      result is some(first) and (first.removed_on, first.hours) <= (other.removed_on, other.hours)
+    }
+  }
+
+  db.rows_at(part_id, ship_id, service.position)
+    .map(((key, stored)) => open_report(viewer, key, stored).report.removal)
+    .filter(removal => removal.removed_on > service.fitted.day)
+    .min_by(removal => (removal.removed_on, removal.hours))
 }
 
 // ## Changing reports and entries

@@ -7,7 +7,7 @@ import server/private_rows { Private }
 import ../share/fleet { Label }
 import ../share/removal { has_begun_somewhere, Note, Removal, RemovalDate }
 import ../share/replay { Condition, Hours, Interval }
-import ../share/service { Flaw, Meter, Reading, Service }
+import ../share/service { advice_if_marked, Flaw, Meter, Reading, Service }
 import ./access { FoundEntry, Reporter }
 import ./meaning
 import ./reports
@@ -49,30 +49,20 @@ export query of_ship(user: User, db: State, ship_id: Text) -> List<ListedEntry> 
 fn listed(db: State, user: User, found: FoundEntry) -> ListedEntry {
   viewer = access.viewer(db, user)
   part = access.part(db, viewer, found.part_id).details
+  mark = access.marking_report(db, viewer, found.part_id, found.ship_id, found.entry.service)
   ListedEntry {
     entry: shown(found),
     ship: access.ship(db, viewer, found.ship_id).name,
     part: part.name,
     equipment: part.equipment,
     interval: access.latest_publication(db, viewer, found.part_id).map(((_, it)) => it.interval),
-    may_have_been_changed: has_later_report(db, found),
+    may_have_been_changed: mark is not none,
   }
 }
 
 fn shown(found: FoundEntry) -> Entry {
   state.Entry { service, revision } = found.entry
   Entry { id: found.id, part_id: found.part_id, revision, service }
-}
-
-// Whether its ship has a report of that part and position that's dated after its fitting.
-fn has_later_report(db: State, found: FoundEntry) -> Bool {
-  service = found.entry.service
-  place = state.place_key(found.part_id, found.ship_id, service.position)
-  later = db.reports
-    .all_by(it => it.place)
-    .under(place)
-    .after((place.0, place.1, place.2, service.fitted.day))
-  later.limit(1).count() > 0
 }
 
 // The page names the ship, as it does for a report.
@@ -237,6 +227,12 @@ export mutation change(
     note: changeover.note,
   }
 
+  viewer = access.viewer(db, user)
+  if access.marking_report(db, viewer, part_id, engineer.ship_id, saved.service) is some(mark)
+      and reports.twin_of(db, engineer, part_id, removal) is none {
+    fail refusal(db, saved, may_count_twice(saved.service, mark))
+  }
+
   is_new = reports.add_once(user, edit db, edit tx, engineer, part_id, removal)
   if not changeover.none_fitted {
     service = Service { position: ended.position, fitted: last }
@@ -328,6 +324,11 @@ fn explanation(service: Service, flaw: Flaw) -> Text {
     :too_fast(days) =>
       "{run}, and {days.with_noun("day allows", "days allow")} {(days * 24).with_commas()} h."
   }
+}
+
+fn may_count_twice(service: Service, mark: Removal) -> Text {
+  meter = service.fitted.meter + mark.hours
+  "Your ship has already reported the {reports.in_words(mark)}, as {mark.condition.name}, so this could count one part twice. If it's this part, enter that day and {meter.with_commas()}. {advice_if_marked}"
 }
 
 fn check_place_is_free(db: State, engineer: Reporter, entry: Entry) {

@@ -292,6 +292,33 @@ test "a change that the ship has already reported saves no second report, and ha
   })
 }
 
+test "a marked entry's refusal names its earliest report, and a change may agree with any" {
+  play(() => {
+    fleet = set_up_service()
+    for (date, hours) in [("2026-10-01", 4_100), ("2026-09-15", 4_250), ("2026-09-15", 4_200)] {
+      fleet.report_from_tern(row(date, hours, :sound, position: "no. 1"))
+    }
+
+    (entry, pool) = (fleet.seal_at("No. 1"), fleet.pool())
+    expect fleet.ann.send(changing(entry, reading("2026-10-01", 24_200), :failed)) fails e
+      and e.message
+        == "Pump seal · Ballast pump · No. 1: Your ship has already reported the removal on 2026-09-15 at 4,200 h, as sound, so this could count one part twice. If it's this part, enter that day and 24,200. If the meter has been read since that removal, correct this entry's fitting to when the next part went in. If the report is of another part, correct its day or position."
+    expect not fleet.ann.send(changing(entry, reading("2026-10-01", 24_100), :sound))
+    expect fleet.pool() == pool
+  })
+}
+
+test "two parts that come out of one position on one day, after the same hours, are one life" {
+  play(() => {
+    fleet = set_up_fleet()
+    at_once = reading("2026-01-01", 20_000)
+    fleet.fit_on_tern("No. 1", at_once)
+    expect fleet.ann.send(changing(fleet.seal_at("No. 1"), at_once, :failed))
+    expect not fleet.ann.send(changing(fleet.seal_at("No. 1"), at_once, :failed))
+    expect fleet.pool().size == 1
+  })
+}
+
 test "a change is refused if a report may be the same, but for a missing position" {
   play(() => {
     fleet = set_up_service()

@@ -1,10 +1,11 @@
 // An engineer changes a part whose entry is marked "May have been changed".
 import test_tabs { BrowserTab, css }
-import server/scenarios
-import ./fleet_fixture { Fleet, set_up_marked_seal }
+import server/scenarios { wait }
+import ./fleet_fixture { Fleet, row, set_up_marked_seal, set_up_one_seal }
 import ./main { play }
+import ./people { invited }
 import ./replay_page { figures }
-import ./service_page { fill_in_change, listed, own_ship, refusal }
+import ./service_page { fill_in_change, listed, own_ship, refusal, seal }
 
 with scenarios, test_tabs
 
@@ -16,6 +17,7 @@ fn replayed(fleet: Fleet) -> List<Text> {
   shown
 }
 
+const meter_field = "Hour meter as it came out"
 const three_lives: List<Text> = ["3 lives", "2 of 3", "1,400 h", "1", "0"]
 const marked_seal = "No. 1 | 4,001 h | 1 h over | Sep 1, 2026 | Overdue | May have been changed"
 
@@ -35,5 +37,76 @@ test "a seal that's reported and then changed on another day or meter isn't a se
     expect is_refused_by_the_paste(tab)
     tab.reload()
     expect listed(tab) == [marked_seal]
+  })
+}
+
+test "a change that was typed before the paste goes by the reports as they are when it's saved" {
+  play(() => {
+    fleet = set_up_one_seal()
+    tab = own_ship(invited("cy", aboard: fleet.tern).0)
+    tab.click("Change {seal("No. 1")}")
+    expect tab.value("Date removed") == "2027-03-01" and tab.value(meter_field) == ""
+    tab.type("Date removed", "2026-09-16")
+    tab.type(meter_field, "24210")
+    tab.click("It had failed")
+    is_pasted = each(true, false)
+    if is_pasted {
+      fleet.paste_from_tern(row("2026-09-15", 4_200, :failed, position: "No. 1"))
+    }
+
+    wait(each(0s, 10s))
+    tab.click("Save the change")
+    expect is_refused_by_the_paste(tab) == is_pasted
+    expect fleet.pool()[2..].map(it => Int(it.report.removal.hours))
+      == [if is_pasted { 4_200 } else { 4_210 }]
+  })
+}
+
+test "if the meter has been read since the removal, the entry's fitting is corrected" {
+  play(() => {
+    fleet = set_up_marked_seal()
+    fleet.read_meters("2026-09-20", [("No. 1", 24_300)])
+    tab = own_ship(fleet.ann)
+    fill_in_change(tab, "No. 1", "2026-09-20", "24300", "It had failed")
+    tab.click("Save the change")
+    expect is_refused_by_the_paste(tab)
+    tab.type("Date removed", "2026-09-15")
+    tab.type(meter_field, "24200")
+    tab.click("Save the change")
+    expect refusal(tab).ends_with("A reading can't be earlier than the last, on 2026-09-20.")
+    tab.click("Cancel")
+
+    tab.click("Correct {seal("No. 1")}")
+    tab.type("Date fitted", "2026-09-15")
+    tab.type("Hour meter then", "24200")
+    tab.click("Save")
+    expect listed(tab) == ["No. 1 | 100 h | 3,900 h left | Sep 20, 2026"]
+    fill_in_change(tab, "No. 1", "2026-12-01", "25700", "It was still sound")
+    tab.click("Save the change")
+    expect fleet.report_of(1_500).removal == row("2026-12-01", 1_500, :sound, position: "No. 1")
+    expect replayed(fleet) == ["4 lives", "2 of 3", "1,400 h", "1", "1"]
+  })
+}
+
+test "once the report is moved to another position or withdrawn, the change is accepted" {
+  play(() => {
+    fleet = set_up_marked_seal()
+    is_moved = each(true, false)
+    if is_moved {
+      fleet.correct(4_200, removal => { removal.position = "No. 2" })
+    } else {
+      fleet.withdraw(4_200)
+    }
+
+    tab = own_ship(fleet.ann)
+    expect listed(tab) == ["No. 1 | 4,001 h | 1 h over | Sep 1, 2026 | Overdue"]
+    fill_in_change(tab, "No. 1", "2026-09-20", "24300", "It had failed")
+    tab.click("Save the change")
+    expect replayed(fleet)
+      == if is_moved {
+        ["4 lives", "3 of 4", "1,700 h", "1", "0"]
+      } else {
+        ["3 lives", "2 of 3", "1,500 h", "1", "0"]
+      }
   })
 }

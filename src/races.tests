@@ -291,6 +291,30 @@ test "a change races a report and a paste of that removal, and it's one life" (_
   })
 }
 
+test "a change that races a paste of another day is saved before that, or not at all" (
+  _seed: Seed,
+) {
+  play(() => {
+    fleet = set_up_service()
+    (cy, _) = invited("cy", aboard: fleet.tern)
+    pasted = row("2026-09-15", 3_800, :failed, position: "No. 2")
+    change = changing(fleet.seal_at("No. 2"), reading("2026-09-20", 14_900), :failed)
+    replies = race(2, i => match i {
+      0 => fleet.ann.post_call(change)
+      else => cy.post_call(Server.reports.add_many(fleet.tern, fleet.seal, [pasted]))
+    })
+
+    expect replies[1].status() == 200
+    added = fleet.pool()[2..].map(it => Int(it.report.removal.hours))
+    if replies[0].status() == 200 {
+      expect added == [3_900, 3_800]
+    } else {
+      expect replies[0].contains("removal on 2026-09-15 at 3,800 h") and added == [3_800]
+      expect fleet.seal_at("No. 2").service.hours_run() == 3_600
+    }
+  })
+}
+
 test "a change races readings and a discard, and only one is heard" (_seed: Seed) {
   play(() => {
     fleet = set_up_service()

@@ -328,7 +328,7 @@ fn check_date(removal: Removal, now: Moment) {
 }
 
 // The id of the ship's report of the same removal, if there is one.
-fn twin_of(db: State, reporter: Reporter, part_id: Str, removal: Removal) -> Text? {
+pub fn twin_of(db: State, reporter: Reporter, part_id: Str, removal: Removal) -> Text? {
   // Nothing is refused or passed over as a repeat unless the ship really has reported it.
   claim if result is some(id) {
     db.reports.row((part_id, id)) is some(stored)
@@ -408,7 +408,7 @@ fn may_be_retracted(db: State, reporter: Reporter, part_id: Str, removal: Remova
   db.records.count_by(it => it.loose, key) > 0
 }
 
-fn in_words(removal: Removal) -> Text {
+pub fn in_words(removal: Removal) -> Text {
   "removal on {removal.removed_on} at {removal.hours.with_commas()} h"
 }
 
