@@ -84,4 +84,5 @@ Who may see and do what:
 - If the ship has a current report of that removal, a change saves no second and leaves that one's note, and is refused if their conditions differ. Otherwise it's refused if its entry is marked, or if a current report has that day and those hours, and only one of the two has a position. Like the form for one removal, it ignores earlier versions.
 - Adding, pasting, correcting or withdrawing a report alters no entry. An entry is marked "May have been changed" while its ship has a current report of that part and position that's dated after its fitting.
 - A change goes by the mark as it is at saving. Its refusal names the earliest report that marks the entry, by day, hours and condition, and of two on one day, the one with fewer hours. It advises correcting the entry's fitting if the meter has been read since, or the report's day or position if that's of another part. A last reading that's outside a reading's limits is refused for that first.
+- On a marked entry, Change names the same report and gives the same advice. It opens with that report's day and condition, and the meter at fitting plus its hours. If the mark changes while it's open, the fields follow until someone types in them.
 - A reading, correction, discard or change is refused if its entry has been altered since the screen showed it, even if that has since been undone.

@@ -16,14 +16,15 @@ import ./state { State }
 // `revision` counts its alterations, so that one which has been undone still stops an old screen.
 pub data Entry { key id: Text, part_id: Text, revision: Int, service: Service }
 
-// `interval` is the fleet's.
+// `interval` is the fleet's, and `marked_by` is the earliest report that says it may have been
+// changed.
 pub data ListedEntry {
   entry: Entry,
   ship: Text,
   part: Text,
   equipment: Text,
   interval: Interval?,
-  may_have_been_changed: Bool,
+  marked_by: Removal?,
 }
 
 export query of_part(user: User, db: State, part_id: Text) -> List<ListedEntry> {
@@ -49,14 +50,13 @@ export query of_ship(user: User, db: State, ship_id: Text) -> List<ListedEntry> 
 fn listed(db: State, user: User, found: FoundEntry) -> ListedEntry {
   viewer = access.viewer(db, user)
   part = access.part(db, viewer, found.part_id).details
-  mark = access.marking_report(db, viewer, found.part_id, found.ship_id, found.entry.service)
   ListedEntry {
     entry: shown(found),
     ship: access.ship(db, viewer, found.ship_id).name,
     part: part.name,
     equipment: part.equipment,
     interval: access.latest_publication(db, viewer, found.part_id).map(((_, it)) => it.interval),
-    may_have_been_changed: mark is not none,
+    marked_by: access.marking_report(db, viewer, found.part_id, found.ship_id, found.entry.service),
   }
 }
 

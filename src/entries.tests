@@ -89,7 +89,7 @@ test "an entry is marked only while its ship has a later report of that part and
 }
 
 fn marks(fleet: Fleet) -> List<Bool> {
-  fleet.seals_in_service().map(it => it.may_have_been_changed)
+  fleet.seals_in_service().map(it => it.marked_by is not none)
 }
 
 fn list_seal_for(fleet: Fleet, ship_ids: List<Text>) {

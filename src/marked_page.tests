@@ -1,7 +1,7 @@
 // An engineer changes a part whose entry is marked "May have been changed".
 import test_tabs { BrowserTab, css }
 import server/scenarios { wait }
-import ./fleet_fixture { Fleet, row, set_up_marked_seal, set_up_one_seal }
+import ./fleet_fixture { Fleet, reading, row, set_up_fleet, set_up_marked_seal, set_up_one_seal }
 import ./main { play }
 import ./people { invited }
 import ./replay_page { figures }
@@ -37,6 +37,74 @@ test "a seal that's reported and then changed on another day or meter isn't a se
     expect is_refused_by_the_paste(tab)
     tab.reload()
     expect listed(tab) == [marked_seal]
+  })
+}
+
+// The day, the meter and the condition that the form has.
+fn filled_in(tab: BrowserTab) -> List<Text> {
+  conditions: List<Text> = ["It had failed", "It was still sound"]
+  [tab.value("Date removed"), tab.value(meter_field)] + conditions.filter(it => tab.is_checked(it))
+}
+
+test "Change opens on the report that marks its entry, and is saved as it is, on a phone" {
+  play(() => {
+    fleet = set_up_marked_seal()
+    tab = own_ship(fleet.ann)
+    tab.resize(380, 800)
+    tab.click("Change {seal("No. 1")}")
+    expect tab.texts(css(".marked-by p")) == [
+      "Your ship has already reported a removal here on Sep 15, 2026 at 4,200 h, as failed. Saving that same removal adds no second life.",
+      "If the meter has been read since that removal, correct this entry's fitting to when the next part went in. If the report is of another part, correct its day or position.",
+    ]
+    expect filled_in(tab) == ["2026-09-15", "24200", "It had failed"]
+    expect not tab.overflows_horizontally(css("dialog"))
+    tab.click("Save the change")
+    expect replayed(fleet) == three_lives
+    expect listed(tab) == ["No. 1 | 0 h | 4,000 h left | Sep 15, 2026"]
+  })
+}
+
+test "an entry that's two removals behind is brought up to date one at a time" {
+  play(() => {
+    fleet = set_up_marked_seal()
+    fleet.paste_from_tern(row("2026-10-20", 700, :sound, position: "No. 1"))
+    tab = own_ship(fleet.ann)
+    tab.click("Change {seal("No. 1")}")
+    expect filled_in(tab) == ["2026-09-15", "24200", "It had failed"]
+    tab.click("Save the change")
+    expect listed(tab) == ["No. 1 | 0 h | 4,000 h left | Sep 15, 2026 | May have been changed"]
+    tab.click("Change {seal("No. 1")}")
+    expect filled_in(tab) == ["2026-10-20", "24900", "It was still sound"]
+    tab.click("Save the change")
+    expect replayed(fleet)[0] == "4 lives"
+    expect listed(tab) == ["No. 1 | 0 h | 4,000 h left | Oct 20, 2026"]
+  })
+}
+
+test "a form that nobody has typed in follows the mark" {
+  play(() => {
+    fleet = set_up_one_seal()
+    tab = own_ship(fleet.ann)
+    tab.click("Change {seal("No. 1")}")
+    fleet.paste_from_tern(row("2026-09-15", 4_200, :failed, position: "No. 1"))
+    wait(10s)
+    expect filled_in(tab) == ["2026-09-15", "24200", "It had failed"]
+    fleet.withdraw(4_200)
+    wait(10s)
+    expect filled_in(tab) == ["2027-03-01", ""] and tab.count(css(".marked-by")) == 0
+  })
+}
+
+test "a report whose hours take the meter past its limit opens, and isn't saved" {
+  play(() => {
+    fleet = set_up_fleet()
+    fleet.fit_on_tern("No. 1", reading("2026-01-01", 9_999_999))
+    fleet.paste_from_tern(row("2026-09-15", 4_200, :failed, position: "No. 1"))
+    tab = own_ship(fleet.ann)
+    tab.click("Change {seal("No. 1")}")
+    expect tab.value(meter_field) == "10004199"
+    tab.click("Save the change")
+    expect tab.is_visible("Enter a whole number, from 0 to 9,999,999.")
   })
 }
 

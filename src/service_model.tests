@@ -180,8 +180,11 @@ fn take_step(fleet: Fleet, model: Model, step: Step) {
 
 fn expect_same(fleet: Fleet, model: Model) {
   expect fleet.pool().map(it => it.report.removal) == model.ended.map(it => it.removal())
-  expect fleet.seals_in_service().map(it => (it.entry.service, it.may_have_been_changed))
-    == model.running.map(running => (running.service(), model.ended.any(it => it.marks(running))))
+  expect fleet.seals_in_service().map(it => (it.entry.service, it.marked_by))
+    == model.running.map(running => {
+      marks = model.ended.filter(it => it.marks(running)).sorted_by(it => (it.day, it.watches))
+      (running.service(), marks.first().map(it => it.removal()))
+    })
 
   expect fleet.bo.send(Server.intervals.standing(fleet.seal)).overdue
     == model.running.count(it => model.interval is some(hours) and it.watches() * 12 > hours)

@@ -73,7 +73,7 @@ view Badges(listed: ListedEntry) {
 
   if @due is some(:overdue) { <span class="badge danger">"Overdue"</span> }
   if @due is some(:due_soon) { <span class="badge warning">"Due soon"</span> }
-  if listed.may_have_been_changed { <span class="badge">"May have been changed"</span> }
+  if listed.marked_by is not none { <span class="badge">"May have been changed"</span> }
 }
 
 view EntryButtons(listed: ListedEntry, on.change, on.correct) {

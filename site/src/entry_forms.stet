@@ -1,7 +1,9 @@
 // The dialogs in which an engineer keeps one of their ship's entries.
 import calls
 import editing { Draft }
+import locale
 import widgets/toasts
+import ../../share/service { advice_if_marked }
 import ../../src/entries { Changeover, ListedEntry }
 import ../../src/parts { Part }
 import ./controls { Field, FormButtons, FormDialog, local_today }
@@ -85,7 +87,15 @@ pub view ChangeDialog(listed: ListedEntry, on.close) {
   live decision = calls.deciding_on(listed.entry)
   var today = local_today()
   var draft = Draft<Changeover>.blank().preset((edit new) => {
-    if @today is some(day) { new.last.day.set(day) }
+    if listed.marked_by is some(mark) {
+      new.last.day.set(mark.removed_on)
+      new.condition.set(mark.condition)
+
+      // As text, since the sum may be more than a meter can read, which the field then says.
+      editing.enter(edit new.last.meter, "{listed.entry.service.fitted.meter + mark.hours}")
+    } else if @today is some(day) {
+      new.last.day.set(day)
+    }
   })
 
   <FormDialog title="Change this part" class="entry-form" on.close={on.close()}>
@@ -93,6 +103,14 @@ pub view ChangeDialog(listed: ListedEntry, on.close) {
       "{entry_name(listed)}. Fitted at {reading_text(@service.fitted)}."
       if @service.latest is some(latest) { " Last read {reading_text(latest)}." }
     </p>
+    if listed.marked_by is some(mark) {
+      <div class="alert warning marked-by">
+        <p>
+          "Your ship has already reported a removal here on {locale.date(mark.removed_on)} at {hours_text(mark.hours)}, as {mark.condition.name}. Saving that same removal adds no second life."
+        </p>
+        <p>{advice_if_marked}</p>
+      </div>
+    }
     <form
       edits={edit @draft}
       key={listed.entry.id}

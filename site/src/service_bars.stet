@@ -45,7 +45,7 @@ view ServiceBar(listed: ListedEntry, scale: Scale, interval: Interval) {
   <li class.overdue={urgency(@hours, interval) is :overdue}>
     <span class="place">
       <span>{dotted([listed.ship, @service.position])}</span>
-      if listed.may_have_been_changed { <span class="badge">"May have been changed"</span> }
+      if listed.marked_by is not none { <span class="badge">"May have been changed"</span> }
     </span>
     <span class="track" aria-hidden="true" data-tip="Last read {@last_read}">
       <span class="within" style.width="{scale.percent(min(@hours, interval))}%"></span>
