@@ -1,9 +1,11 @@
 // Where the bars in service fall on the screen, measured against the lives above them.
 import test_tabs { BrowserTab, css }
 import server/scenarios
+import ../share/service { Meter }
 import ./entries { reading_meters }
-import ./fleet_fixture { reading, set_up_marked_seal }
+import ./fleet_fixture { failed, reading, set_up_interval, set_up_marked_seal }
 import ./main { play }
+import ./reports
 
 with scenarios, test_tabs
 
@@ -53,4 +55,44 @@ test "a part that has run 4,001 hours has a shorter bar than a life of 4,200" {
     expect tab.count(css(".service-bars .cut")) == 1
     expect tab.texts(css(".service-bars li:has(.cut) .run")) == ["15,000 h run, 11,000 h over"]
   })
+}
+
+// The axis ends at 10,000 hours.
+const hours_run: List<Meter> = [15_000, 10_001, 10_000, 4_001, 700]
+
+// The lives' margins depend on how many there are, on their order and on the window's width.
+test "in every layout, equal hours are at the same place in both drawings" {
+  set_time_limit(2m)
+  play(() => {
+    fleet = set_up_interval()
+    more_lives = List.filled_by(each(1, 20, 50), i => failed(100 + i))
+    _ = fleet.ann.send(Server.reports.add_many(fleet.tern, fleet.seal, more_lives))
+    for hours in hours_run {
+      fleet.fit_on_tern("At {hours}", reading("2024-01-01", 0))
+      fleet.read_meters("2026-09-01", [("At {hours}", hours)])
+    }
+
+    tab = fleet.sam.open_tab("/parts/{fleet.seal}")
+    for interval in ["300", "6000", "12000"] {
+      tab.type("Interval in hours", interval)
+      for order in ["hours", "ship"] {
+        tab.click("Order by {order}")
+        for width in [1_280, 700, 380] {
+          tab.resize(width, 800)
+          expect_one_axis(tab)
+        }
+      }
+    }
+  })
+}
+
+fn expect_one_axis(tab: BrowserTab) {
+  (start, end) = span_of(tab, ".plot")
+  for i, hours in hours_run {
+    share = F64(min(hours, 10_000)) / 10_000.0
+    expect are_level(in_service(tab, i + 1), (start, start + (end - start) * share))
+    expect tab.is_visible(css(".service-bars li:nth-child({i + 1}) .cut")) == (hours > 10_000)
+  }
+
+  expect has_one_line(tab) and not tab.overflows_horizontally(css("html"))
 }
