@@ -79,6 +79,7 @@ Who may see and do what:
 - An entry is "Overdue" past the fleet's interval, and "Due soon" from 90% of it up to exactly it. Without a fleet interval it's neither, whatever the maker says.
 - A ship's entries are listed with the fewest hours left first, and those with no interval last. Ties go by part and then position.
 - The number that an interval would make overdue is one of the figures of rule 8. The hours that they'd be overdue by aren't.
+- A part's entries are drawn on its lives' scale, and never alter that scale, the slider's stops or the suggested intervals. A bar that runs past the end is cut short there, and its words give the true hours. With no lives, they have a scale of their own.
 - Entries count in no replay, flag for review or download.
 - Changing a part takes a last reading. In one step it ends the entry, saves an ordinary report of the hours run at that position, and starts a new entry from that day and meter, unless none was fitted.
 - If the ship has a current report of that removal, a change saves no second and leaves that one's note, and is refused if their conditions differ. Otherwise it's refused if its entry is marked, or if a current report has that day and those hours, and only one of the two has a position. Like the form for one removal, it ignores earlier versions.

@@ -50,6 +50,7 @@ test "a part that has run 4,001 hours has a shorter bar than a life of 4,200" {
     tab.reload()
     tab.type("Interval in hours", "4000")
     expect tab.attribute("Slide the interval", "max") == "10000"
+    expect tab.texts(css(".service-bars .tick")) == tab.texts(css(".plot .tick"))
     expect tab.texts(css(".candidates strong")) == suggested
     expect are_level(in_service(tab, 1), span_of(tab, ".plot"))
     expect tab.count(css(".service-bars .cut")) == 1

@@ -321,11 +321,11 @@ test "a part's screen draws its entries apart from its lives, against the interv
       "3,599 h run, 0 h left",
     ]
 
-    // The axis ends at 5,000 hours.
+    // The lives' axis ends at 10,000 hours.
     tab.type("Interval in hours", "3000")
     expect ["within", "beyond", "limit"].map(piece => {
       tab.attribute(css(".service-bars li:nth-child(2) .{piece}"), "style") else ""
-    }) == ["width: 60%;", "width: 20%;", "left: 60%;"]
+    }) == ["width: 30%;", "width: 10%;", "left: 30%;"]
   })
 }
 
@@ -336,6 +336,11 @@ test "entries are drawn even if their part has no lives yet" {
     tab = fleet.bo.open_tab("/parts/{fleet.seal}")
     expect tab.is_visible("No lives to replay yet") and tab.is_visible("1 in service")
     expect tab.texts(css(".service-bars .run")) == ["0 h run, 8,000 h left"]
+
+    // Their own axis then grows to fit them.
+    fleet.read_meters("2027-03-01", [("No. 1", 30_100)])
+    tab.reload()
+    expect tab.texts(css(".tick")).last() == "12,000" and tab.count(css(".cut")) == 0
   })
 }
 

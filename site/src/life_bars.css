@@ -1,5 +1,6 @@
 /* The labels hang outside the plot, so that its width is exactly the axis. */
-.chart { --thumb: 1.25rem; --labels: 8rem; padding-inline: var(--labels) 3.5rem }
+.lives { --labels: 8rem; --axis-margins: var(--labels) 3.5rem }
+.chart { --thumb: 1.25rem; padding-inline: var(--axis-margins) }
 .plot { position: relative; margin-bottom: 1.5rem; cursor: col-resize; user-select: none }
 
 /* The slider is wider by its thumb, whose middle then lines up with the interval. */
@@ -84,18 +85,18 @@ input::-moz-range-thumb {
 
 .roomy .bars li { height: 1.875rem }
 
-.dense { padding-inline: 1rem 1.5rem }
+.dense { --axis-margins: 1rem 1.5rem }
 .dense .bars { height: 36rem }
 .dense .bars li { flex: 1; min-height: 0; height: auto }
 .dense .ship, .dense .hours { display: none }
-.dense.by-ship { padding-left: var(--labels) }
+.dense.by-ship { --axis-margins: var(--labels) 1.5rem }
 .dense.by-ship .starts-ship .ship { display: block; top: 0 }
 .by-ship .starts-ship:not(:first-child) { margin-top: 0.5rem }
 .dense .ending::before { scale: 0.55; transform-origin: center }
 
 @media (max-width: 40rem) {
-  .chart { --labels: 5.5rem }
-  .chart:not(.dense) { padding-right: 3rem }
+  .lives { --labels: 5.5rem }
+  .lives:not(.dense) { --axis-margins: var(--labels) 3rem }
   .hours { width: 3rem }
   .ship { padding-right: 0.375rem }
   .tick:nth-child(even) span { display: none }

@@ -29,11 +29,17 @@ fn in_order(bars: [Bar], order: Order) -> List<Bar> {
   }
 }
 
-pub view LifeBars(bars: List<Bar>, scale: Scale, interval: Interval, on.pick: Interval) {
+// `children` goes under the lives, and can line up with their axis by `--axis-margins`.
+pub view LifeBars(bars: List<Bar>, scale: Scale, interval: Interval, on.pick: Interval, children: view()) {
   var order = Order.hours
   live shown = in_order(bars, @order)
 
-  <div class="stack">
+  <div
+    class="stack lives"
+    class.roomy={bars.size <= most_roomy}
+    class.dense={bars.size > most_labeled}
+    class.by-ship={@order is :ship}
+  >
     <div class="row">
       <h2>{bars.size.with_noun("life", "lives")}</h2>
       <div class="segmented end" role="group" aria-label="Order of the bars">
@@ -48,12 +54,7 @@ pub view LifeBars(bars: List<Bar>, scale: Scale, interval: Interval, on.pick: In
         }
       </div>
     </div>
-    <div
-      class="chart"
-      class.roomy={bars.size <= most_roomy}
-      class.dense={bars.size > most_labeled}
-      class.by-ship={@order is :ship}
-    >
+    <div class="chart">
       <input
         type="range"
         aria-label="Slide the interval"
@@ -67,6 +68,7 @@ pub view LifeBars(bars: List<Bar>, scale: Scale, interval: Interval, on.pick: In
       <Plot bars={@shown} scale={scale} interval={interval} on.pick={on.pick(value)}/>
     </div>
     <Legend/>
+    children()
   </div>
 }
 
@@ -84,11 +86,7 @@ view Plot(bars: List<Bar>, scale: Scale, interval: Interval, on.pick: Interval) 
     on.pointerup={@is_dragging = false}
     on.pointercancel={@is_dragging = false}
   >
-    for tick in scale.ticks() {
-      <div class="tick" style.left="{scale.percent(tick)}%" aria-hidden="true">
-        <span>{locale.number(tick)}</span>
-      </div>
-    }
+    <Ticks scale={scale}/>
     <ol class="bars" aria-label="Lives, in running hours">
       for i, bar in bars {
         starts_ship = i == 0 or bars[i - 1].ship != bar.ship
@@ -97,6 +95,15 @@ view Plot(bars: List<Bar>, scale: Scale, interval: Interval, on.pick: Interval) 
     </ol>
     <div class="interval-line" style.left="{scale.percent(interval)}%"></div>
   </div>
+}
+
+// These go first in an element that's positioned, and is exactly as wide as the axis.
+pub view Ticks(scale: Scale) {
+  for tick in scale.ticks() {
+    <div class="tick" style.left="{scale.percent(tick)}%" aria-hidden="true">
+      <span>{locale.number(tick)}</span>
+    </div>
+  }
 }
 
 view BarRow(bar: Bar, scale: Scale, interval: Interval, starts_ship: Bool) {

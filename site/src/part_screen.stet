@@ -57,9 +57,9 @@ view PartScreen(id: Text, edit hours: Interval? = none) at "/parts/{id}" in Shel
     } else if @me.ship_id is some(ship_id) and @standing.part.details.ship_ids.has(ship_id) {
       <button class="primary end" on.click={@reporting_for = ship_id}>"Report a removal"</button>
     }
-    view under_lives() {
+    view under_lives(scale) {
       if not @in_service.is_empty() {
-        <ServiceBars entries={@in_service} interval={@interval}/>
+        <ServiceBars entries={@in_service} lives_scale={scale} interval={@interval}/>
       }
     }
   </Workbench>

@@ -10,13 +10,13 @@ import ./wording { hours_text }
 pub data Landmark { key name: Text, interval: Interval, remark: Text = "" }
 
 // `children` goes at the end of the row of controls, and `under_lives` stays in sight of the
-// slider.
+// slider. It's given the lives' scale, if there are any.
 pub view Workbench(
   bars: List<Bar>,
   landmarks: List<Landmark>,
   interval: Interval,
   on.pick: Interval,
-  under_lives: view(),
+  under_lives: view(Scale?),
   children: view(),
 ) {
   live lives = bars.map(bar => bar.life)
@@ -41,14 +41,13 @@ pub view Workbench(
       <h2>"No lives to replay yet"</h2>
       <p>"Each time one of these comes out, its ship reports the hours, and a bar appears here."</p>
     </div>
-    under_lives()
+    under_lives(none)
   } else {
     <Figures result={replay(@lives, interval)}/>
     <div class="drawings">
-      <div>
-        <LifeBars bars={bars} scale={@scale} interval={interval} on.pick={on.pick(value)}/>
-        under_lives()
-      </div>
+      <LifeBars bars={bars} scale={@scale} interval={interval} on.pick={on.pick(value)}>
+        under_lives(@scale)
+      </LifeBars>
       <TradeOffPanel lives={@lives} scale={@scale} interval={interval} on.pick={on.pick(value)}/>
     </div>
   }
