@@ -92,7 +92,7 @@ input::-moz-range-thumb {
 .dense.by-ship { --axis-margins: var(--labels) 1.5rem }
 .dense.by-ship .starts-ship .ship { display: block; top: 0 }
 .by-ship .starts-ship:not(:first-child) { margin-top: 0.5rem }
-.dense .ending::before { scale: 0.55; transform-origin: center }
+.dense .bars .ending::before { scale: 0.55; transform-origin: center }
 
 @media (max-width: 40rem) {
   .lives { --labels: 5.5rem }
