@@ -7,7 +7,11 @@ Engineers on sister ships report each spare part's running hours when it comes o
 
 Open http://127.0.0.1:8081 and sign in with those, as the superintendent. Add ships, list a part, and invite an engineer to a ship from People. The invitation's link is printed in the terminal. An engineer can report one removal at a time, or paste a history from a spreadsheet. /example has a replay to try with no account.
 
-On "My ship", an engineer enters a part in service with the machine's hour meter, and reads the meters from time to time. The list shows what's overdue or due soon. When a part comes out, "Change" reports its life and starts the next entry. A part's screen draws what's in service under its lives, and says how many an interval would make overdue.
+On "My ship", an engineer enters a part in service with the machine's hour meter, and reads the meters from time to time. The list shows what's overdue or due soon. When a part comes out, "Change" reports its life and starts the next entry. A part's screen draws what's in service under its lives, on the same scale, and says how many an interval would make overdue.
+
+If the ship reports a removal at an entry's position by form or paste, dated after its fitting, the entry is marked "May have been changed". Change then opens on that report, and refuses to add another.
+
+**The app can't tell when a part that has been changed is reported again with another day or other hours.** That report counts as a second life, whether it comes by form or by paste. Withdraw one of the two.
 
 **A replaced hour meter isn't handled.** Hours run are the last reading less the one at fitting, so a meter that's replaced, is reset or rolls over gives a refusal or the wrong hours. Discard that entry, and report the part's hours by the form for one removal when it comes out.
 
@@ -15,7 +19,7 @@ Each correction and withdrawal of a report leaves a record, which the whole flee
 
 **Data from before records were kept** still opens, but what was corrected or withdrawn back then can't be known. It has no record, and pasting the old row adds it again. Intervals from back then show current names alone. Data from before parts in service were tracked opens with no entries. Once this release has saved to the data, an earlier one won't start on it, so take a backup first.
 
-Anyone can create an account, but sees nothing of the fleet until a superintendent lets them in. Superintendents can demote or disable each other. NOTES.md has the rules, and the questions that are still open.
+Anyone can create an account, but sees nothing of the fleet until a superintendent lets them in. Superintendents can demote or disable each other. NOTES.md has the rules.
 
 ## What's proved, and what's tested
 `stet prove` proves the first four groups below. The proofs are about calls that return, and take Stet's store and its sign-in on trust.
@@ -34,6 +38,7 @@ Anyone can create an account, but sees nothing of the fleet until a superintende
 - A ship's reports are changed only by an engineer who is aboard it, are added only for parts that it carries, and are never given a day that's still in the future.
 - No report is changed or withdrawn without a new record. That has the report's ship, what it said before and after, the account that did it, that account's name and the server's time. No record is saved without such a change, and none is ever changed or removed.
 - A ship's entries are added, altered or ended only by an engineer who is aboard it. Each alteration raises the entry's revision.
+- No report is added in the step that ends an entry, if its ship has one of that part and position that's dated after its fitting. So changing a marked part never adds a report. This takes the store's word that its indexes have every row.
 - No entry is given a day in the future, a reading that predates its fitting, or hours run that are below 0, over 300,000 or over 24 for each day.
 - A ship enters only parts that it carries. While it has one in service, it isn't taken off that part, and the part isn't removed.
 - Only a superintendent publishes an interval, under their own account, and it's never changed or removed afterward. It's saved with its part's name and equipment and its publisher's name. Showing those is only tested.
@@ -46,6 +51,7 @@ Anyone can create an account, but sees nothing of the fleet until a superintende
 - A part's list of reports has each of them once, and no other part's. Its standing counts and replays those same lives, at the interval in force.
 - A part's list of entries has each of them once, and no other part's. Its standing counts those that are past the interval in force, and none if there's no interval.
 - Changing a part is accepted only if its entry is still as the page sent it, and ends that entry, so no entry is changed twice. Its ship then has a report of that day, condition and position, with the hours that the meter ran. At most that one report is added, and no other is altered. Any entry that it starts begins from that day and meter. That it does start one, and saves the note, is only tested.
+- The search for the report that marks an entry finds one exactly when there is one, and finds the earliest, or of two on one day the one with fewer hours. That takes the store's word for its indexes too. That the list, the dialog and the refusal name that report is only tested.
 - Fitting, reading, correcting and discarding leave the reports alone. A reading never adds, ends or moves an entry, or makes its last reading lower or earlier. A discard needs the entry to be as the page sent it. That a reading or a correction does too is only tested.
 - A part's list of records misses none, and has what each report said before and after. Their order, and the ship, the author and the time that it gives, are only tested.
 - A paste changes no saved report, and never adds a removal that a record shows its ship to have corrected or withdrawn on that part. A row is only taken for corrected or withdrawn if there's such a record.
@@ -62,7 +68,7 @@ Anyone can create an account, but sees nothing of the fleet until a superintende
 - that a form of readings is saved whole or not at all, that a refusal names its entry, and the order of a ship's entries;
 - the counts in a paste's receipt, and which rows with another condition refuse it;
 - how records and earlier names are shown, on a phone too, and that a download has no earlier versions;
-- how the screens pass lives to a replay, and every figure, bar and curve that they draw;
+- how the screens pass lives to a replay, and every figure, bar and curve that they draw, including that equal hours are at the same place among the lives and the parts in service;
 - a ship's own list of reports, the history of intervals, and that the first screen has every part;
 - that a suggested interval is the longest of its kind, that a paste loses no row, and that a download can be pasted back;
 - that visitors and disabled accounts are refused, that only superintendents can call their exports, and that engineers don't see email addresses;
@@ -84,7 +90,7 @@ The page uses Stet's look, data tables, dialogs, menus, tabs, toasts, tooltips a
 
 A screen loads all of its part's or its ship's reports. With 30,000 on one ship, the server took a quarter of a second to send them. The page is slower: in a test in Chromium, each move of the slider took about 0.4 s with 3,000 lives on a part, and 4 s with 30,000. A part's screen loads all of its records too. 3,000 didn't slow the slider, and 30,000 with the longest notes made a reply of 111 MB, which the server sent in 0.4 s.
 
-A screen loads all of its entries as well, and the form of readings has a field for each. With 10,000 on one ship, the server sent them in 60 ms, and saved 7,000 readings in 0.1 s. The screens were tried with 1,000. A request can have 2 MB, which is over 3,000 readings with the longest positions, and a larger form is refused whole.
+A screen loads all of its entries as well, and the form of readings has a field for each. With 10,000 on one ship, the server sent them in 60 ms, and saved 7,000 readings in 0.1 s. Finding an entry's mark reads its position's reports, which took 20 ms with 30,000 there. The screens were tried with 1,000 entries. A request can have 2 MB, which is over 3,000 readings with the longest positions, and a larger form is refused whole.
 
 ## Putting it online
 Stet's pages are experimental.
