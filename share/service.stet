@@ -41,8 +41,7 @@ pub fn Service.flaw(self) -> Flaw? {
 }
 
 // What an engineer can do when the report that marks an entry doesn't fit its change.
-pub const advice_if_marked =
-  "If the meter has been read since that removal, correct this entry's fitting to when the next part went in. If the report is of another part, correct its day or position."
+pub const advice_if_marked = "If the meter has been read since that removal, correct this entry's fitting to when the next part went in. If the report is of another part, correct its day or position."
 
 pub type Urgency = overdue | due_soon | not_due
 

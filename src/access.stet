@@ -140,10 +140,9 @@ pub fn marking_report(
   service: Service,
 ) -> Removal? {
   claim if result is some(first) {
-    first.removed_on > service.fitted.day
-      and any key: ReportKey {
-        meaning.removal_at(db, part_id, ship_id, service.position, key) == first
-      }
+    first.removed_on > service.fitted.day and any key: ReportKey {
+      meaning.removal_at(db, part_id, ship_id, service.position, key) == first
+    }
   }
 
   claim every key: ReportKey {

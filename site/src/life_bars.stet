@@ -30,7 +30,13 @@ fn in_order(bars: [Bar], order: Order) -> List<Bar> {
 }
 
 // `children` goes under the lives, and can line up with their axis by `--axis-margins`.
-pub view LifeBars(bars: List<Bar>, scale: Scale, interval: Interval, on.pick: Interval, children: view()) {
+pub view LifeBars(
+  bars: List<Bar>,
+  scale: Scale,
+  interval: Interval,
+  on.pick: Interval,
+  children: view(),
+) {
   var order = Order.hours
   live shown = in_order(bars, @order)
 

@@ -1,5 +1,5 @@
-// The parts that are still running, as bars against the interval that's being tried. They're drawn on
-// the lives' scale and never stretch it, since that would move the slider's stops.
+// The parts that are still running, as bars against the interval that's being tried. They're drawn
+// on the lives' scale and never stretch it, since that would move the slider's stops.
 import icons { Icon }
 import locale
 import ../../share/replay { Interval }
@@ -55,7 +55,9 @@ view ServiceBar(listed: ListedEntry, scale: Scale, interval: Interval) {
     <span class="track" aria-hidden="true" data-tip="Last read {@last_read}">
       <span class="within" style.width="{scale.percent(min(@drawn, interval))}%"></span>
       <span class="beyond" style.width="{scale.percent(max(0, @drawn - interval))}%"></span>
-      if @drawn < @hours { <span class="cut"><Icon name={icons.chevrons_right}/></span> }
+      if @drawn < @hours {
+        <span class="cut"><Icon name={icons.chevrons_right}/></span>
+      }
       <span class="limit" style.left="{scale.percent(interval)}%"></span>
     </span>
     <span class="run">"{hours_text(@hours)} run, {margin_text(@hours, interval)}"</span>
