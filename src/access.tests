@@ -150,7 +150,8 @@ fn set_up_users(name: Str) -> Customer {
   correction = Edit.of(report.removal, Removal { ..report.removal, hours: 4_200 })
   _ = engineer.send(Server.reports.correct(part_id, report.id, correction))
 
-  engineer.send(Server.entries.fit(ship_ids[0], part_id, name, reading("2026-01-01", 100)))
+  // The reports above would mark an entry at their position, and its change would be refused.
+  engineer.send(Server.entries.fit(ship_ids[0], part_id, "{name} aft", reading("2026-01-01", 100)))
   fitted = copy engineer.send(Server.entries.of_part(part_id))[0].entry
   corrected = engineer.send(correcting_entry(fitted, service => { service.fitted.meter = 200 }))
   engineer.send(reading_meters("2026-02-01", [(corrected, 300)]))
