@@ -1,7 +1,7 @@
 # Notes
 
 ## Open questions
-There are none.
+- Should a report's older corrections follow it when it's moved? For now their records stay with the part that they were made on, and a paste goes by its own part's records. So if 41,000 h is corrected to 4,100 h and the report is moved later, a row of 41,000 h is passed over on the old part, and added if it's pasted on the new one.
 
 ## Rules that always hold
 Who may see and do what:
@@ -10,10 +10,10 @@ Who may see and do what:
 |-|-|-|
 | A visitor, or someone who has joined and hasn't been let in | Nothing about the fleet | Looks after their own account |
 | An engineer ashore | Every ship, part, report, record, entry and published interval | Tries intervals |
-| An engineer aboard a ship | The same | Also adds, corrects and withdraws that ship's reports, and keeps its entries |
+| An engineer aboard a ship | The same | Also adds, corrects, moves and withdraws that ship's reports, and keeps its entries |
 | A superintendent | The same, and people's email addresses | Lists ships and parts, posts engineers to ships, and publishes intervals |
 
-1. A ship's reports are changed only by an engineer who is aboard that ship now.
+1. A ship's reports are changed or moved only by an engineer who is aboard that ship now.
 2. Only a superintendent publishes an interval, and only in their own name.
 3. A published interval is never rewritten or removed. A newer one takes its place.
 4. Only a superintendent lists ships and parts, and says who is aboard which ship.
@@ -25,16 +25,17 @@ Who may see and do what:
 10. A ship reports only the parts that it carries, and never a removal that's still in the future.
 11. The same removal isn't counted twice.
 12. Someone who hasn't been let in learns nothing about the fleet, or of its records or entries.
-13. No report is changed or withdrawn without a true record of it, and no record is ever changed or removed.
-14. A paste never brings back what its ship corrected or withdrew.
+13. No report is changed, moved or withdrawn without a true record of it, and no record is ever changed or removed.
+14. A paste never brings back what its ship corrected, moved or withdrew.
 15. A part that's changed becomes exactly one life, with the hours that its meter ran, whatever is retried or done at once.
 16. Only engineers who are aboard a ship now alter its entries.
 17. Changing a part never adds a report while its ship has a current one of that part and position, dated after its fitting.
+18. A move is saved whole or not at all. It never loses its report, or alters another.
 
 ## Other rules
 - Anyone may create an account. It stays in People for good, since an account can only be disabled.
 - There may be several superintendents, who have the same rights.
-- A superintendent can't correct or withdraw reports, and has to ask the ship.
+- A superintendent can't correct, move or withdraw reports, and has to ask the ship.
 - There's no limit on reports, and they're withdrawn one at a time.
 - A failure at exactly the interval isn't prevented. A sound part that came out at exactly the interval isn't unknown, and loses no hours.
 - The hours thrown away are all that a part really ran past the interval, whether it later failed or came out sound.
@@ -47,26 +48,35 @@ Who may see and do what:
 - If its condition differs from that report's, the paste is refused, unless an earlier version of the same removal had that condition. Then it's "passed over as corrected or withdrawn".
 - So is a row that has no current report, and is the same removal as any earlier version of that ship's reports on that part, whatever its condition.
 - A paste is refused if a row that it would add has the day and hours of a current report of that ship and part, or of another row that it would add, and only one of the two has a position. A blank position is none.
-- It's also refused if such a row matches an earlier version in that way, unless that version's correction kept its day and hours.
+- It's also refused if such a row matches an earlier version in that way, unless that version's correction kept its day and hours, and left it on that part.
 - The form for one removal ignores earlier versions, so it can undo a mistaken withdrawal. It also takes the same day and hours both with a position and without one.
 - The first five columns of a download can be pasted back. A download puts a `'` before text that a spreadsheet would run or change, such as -P1 or 1-2, and a paste takes such a mark off.
 - Reports belong to the ship. An engineer who moves can no longer change them, and their relief can.
 - Each withdrawal, and each correction that changes anything, leaves a record: the ship, who did it, when, and the report's day, hours, condition, position and note, before and after.
 - A part's screen lists its records with the last saved first, whatever the clock said, and marks what each correction changed.
 - A report's earlier versions count in no replay, flag for review or download.
-- A ship can't be taken off a part while it has one in service. If it's taken off, its reports stay in the pool, and it can still correct or withdraw them.
+- A ship can't be taken off a part while it has one in service. If it's taken off, its reports stay in the pool, and it can still correct or withdraw them, or move them to a part that it carries.
 - No two ships have the same name, and no two parts have the same name and equipment, whatever the case.
 - A ship can't be removed while it has reports, records, engineers or parts.
 - A part can't be removed once it has a report, a record or a published interval, or while a ship has one in service.
 - A part may be renamed at any time. An interval keeps the part's name and equipment from when it was published, and wherever the part's screen shows it, it gives those too if either now differs. Other screens use the current names.
 - People may take any name, even a colleague's, and the screens don't tell two such accounts apart. An interval or a record keeps the name that its author had then, and shows both if theirs now differs, as in "Bo (then Sam)". A report shows only current names, and a record shows its ship's current name.
 - An interval may be published before there are any lives, as when a fleet starts from the maker's.
-- An interval is flagged for review when a breakdown that it doesn't prevent is reported, or has its hours or condition corrected, after it was published. That goes by the order in which they were saved, whatever the clock said. Publishing again, even the same hours, clears the flag.
+- An interval is flagged for review when a breakdown that it doesn't prevent is reported, is moved to its part, or has its hours or condition corrected, after it was published. That goes by the order in which they were saved, whatever the clock said. Publishing again, even the same hours, clears the flag.
 - An interval from a release that didn't save that order is also flagged by a breakdown whose saved time isn't earlier than its own, until it's published again.
 - A replay opens at the fleet's interval, or else the maker's, or else the middle life.
 - The suggested intervals are the longest stops of the slider that prevent all, three quarters and half of the breakdowns.
 - A move, a change of role, disabling, enabling or withdrawing an invitation is refused if another decision about that person was saved after the screen showed them, even one that has since been undone.
 - Someone whose role changes, or whose account is disabled, is put ashore.
+
+### Moving a report
+- A correction may move one report to another part that its ship carries, and correct the rest within the usual limits. The report keeps its ship and who reported it, and shows who corrected it.
+- It then counts only on the new part: in the reports, the bars, the replay, the download, the flag for review and the mark "May have been changed". Published intervals keep their figures.
+- A move is refused if the ship has a current report of the same removal on the new part. Like any correction, it ignores earlier versions, and takes the same day and hours both with a position and without one.
+- Each of the two parts gets one record, with what the report said before and after. The old part's says "Moved to" and the new part's "Moved from", with the other's current name and equipment.
+- For a paste, what the report said before its move is an earlier version on both parts. On the old part it counts as withdrawn, and on the new one as corrected.
+- A correction or a move is refused if the report's part or anything that it says is no longer as the form showed it. The form keeps what was typed, and stays open even if the report has been moved or withdrawn.
+- A refusal for a report that's now on another part names that part.
 
 ### Parts in service
 - An entry is one part in service on a ship that carries it: an optional position, the day that it was fitted, the machine's hour meter then, and its last reading. Until it's read, its fitting is its last reading, so correcting the one corrects the other.
@@ -83,7 +93,7 @@ Who may see and do what:
 - Entries count in no replay, flag for review or download.
 - Changing a part takes a last reading. In one step it ends the entry, saves an ordinary report of the hours run at that position, and starts a new entry from that day and meter, unless none was fitted.
 - If the ship has a current report of that removal, a change saves no second and leaves that one's note, and is refused if their conditions differ. Otherwise it's refused if its entry is marked, or if a current report has that day and those hours, and only one of the two has a position. Like the form for one removal, it ignores earlier versions.
-- Adding, pasting, correcting or withdrawing a report alters no entry. An entry is marked "May have been changed" while its ship has a current report of that part and position that's dated after its fitting.
+- Adding, pasting, correcting, moving or withdrawing a report alters no entry. An entry is marked "May have been changed" while its ship has a current report of that part and position that's dated after its fitting.
 - A change goes by the mark as it is at saving. Its refusal names the earliest report that marks the entry, by day, hours and condition, and of two on one day, the one with fewer hours. It advises correcting the entry's fitting if the meter has been read since, or the report's day or position if that's of another part. A last reading that's outside a reading's limits is refused for that first.
 - On a marked entry, Change names the same report and gives the same advice. It opens with that report's day and condition, and the meter at fitting plus its hours. If the mark changes while it's open, the fields follow until someone types in them.
 - A reading, correction, discard or change is refused if its entry has been altered since the screen showed it, even if that has since been undone.
