@@ -134,8 +134,11 @@ pub proof fn only_twins_share_a_key(
     == (removal_key(part_id, ship_id, removal) == removal_key(other_part_id, other_ship_id, other))
 }
 
+// A move leaves a record on each of its two parts, which names the other.
+pub type Move = to(part_id: Text) | from(part_id: Text)
+
 // A correction or a withdrawal of a report. `after` is none for a withdrawal, and `author_name` is
-// the name that whoever did it had then.
+// the name that whoever did it had then. `move` is none unless the correction changed its part.
 pub data Record {
   report_id: Text,
   before: Removal,
@@ -143,6 +146,16 @@ pub data Record {
   author_id: Text,
   author_name: Text,
   saved_at: Moment,
+  move: Move? = none,
+}
+
+// The report's part before and after, given the part whose record this is.
+fn Record.part_ids(self, own_id: Str) -> (Text, Text) {
+  match @move {
+    none => (own_id, own_id)
+    some(:to(new_id)) => (own_id, new_id)
+    some(:from(old_id)) => (old_id, own_id)
+  }
 }
 
 // The part's id and then a count from 1, which keeps a part's records in the order that they were
@@ -454,13 +467,14 @@ pub State is saved_state.Stored {
     records_are_true = records.all_changes(before.records, (key, _, new_row) => {
       stored = new_row else return true
       record = record_in(stored)
-      old_report = before.reports.get((key.0, record.report_id)) else return false
-      new_report = reports.get((key.0, record.report_id))
+      (old_part, new_part) = record.part_ids(key.0)
+      old_report = before.reports.get((old_part, record.report_id)) else return false
+      new_report = reports.get((new_part, record.report_id))
       key.1 == before.records.count_under(key.0) + 1
         and stored.owner == old_report.owner
         and record.before == report_in(old_report).removal
         and record.after == new_report.map(row => report_in(row).removal)
-        and record.after != record.before
+        and (record.after != record.before or old_part != new_part)
         and record.author_id == tx.user_id
         and record.author_name == (before.names.get(tx.user_id) else "")
         and record.saved_at == tx.now
@@ -468,6 +482,29 @@ pub State is saved_state.Stored {
 
     kept_true_records = tx.keeps_rule("a record says what really happened", records_are_true)
     proved require kept_true_records
+
+    moves_are_whole = records.all_changes(before.records, (key, _, new_row) => {
+      record = record_in(new_row else return true)
+      if record.move is none { return true }
+      (old_part, new_part) = record.part_ids(key.0)
+      old_key = (old_part, record.report_id)
+      new_key = (new_part, record.report_id)
+      was = before.reports.get(old_key) else return false
+      moved = reports.get(new_key) else return false
+      left = records.get((old_part, before.records.count_under(old_part) + 1)) else return false
+      came = records.get((new_part, before.records.count_under(new_part) + 1)) else return false
+      not reports.has(old_key)
+        and not before.reports.has(new_key)
+        and report_in(moved).author_id == report_in(was).author_id
+        and report_in(moved).corrector_id == tx.user_id
+        and record_in(left).report_id == record.report_id
+        and record_in(left).move == Move.to(new_part)
+        and record_in(came).report_id == record.report_id
+        and record_in(came).move == Move.from(old_part)
+    })
+
+    kept_moves = tx.keeps_rule("a report is moved whole", moves_are_whole)
+    proved require kept_moves
 
     only_own_entries = in_service.all_old_rows(before.in_service, row => own_ship == row.owner)
       and in_service.all_new_values(before.in_service, row => row.owner, id => own_ship == id)

@@ -290,6 +290,70 @@ test "a record isn't made up, or saved twice" {
   }) == untrue
 }
 
+// What a move of the Tern's seal report to the belt saves. Each test spoils one thing in it.
+data Moving {
+  report: Report? = Report {
+    removal: at_100,
+    author_id: "ann",
+    corrector_id: "ann",
+    life_saved_at: Moment.epoch(),
+    editions_before: 1,
+  },
+  left: Record? = Record { ..record_by_ann(at_100), move: :to("belt") },
+  came: Record? = Record { ..record_by_ann(at_100), move: :from("seal") },
+  stays_too: Bool = false,
+}
+
+fn Moving.save(self, edit db: State) {
+  if not @stays_too { db.reports.remove(("seal", "1")) }
+  if @report is some(report) { db.reports.put(("belt", "1"), Private("tern", report)) }
+  if @left is some(record) { db.records.insert(("seal", 1), Private("tern", record)) }
+  if @came is some(record) { db.records.insert(("belt", 1), Private("tern", record)) }
+}
+
+test "only a ship's own engineers move its reports, and only to a part that it carries" {
+  user = each("ann", "bo", "cy", "sam", "mal", "")
+  expect rule_broken_by(user, db => Moving {}.save(edit db))
+    == if user == "ann" { none } else { some(not_its_ship) }
+
+  var before = sample_state()
+  before.parts.put("belt", part_on("Belt", "gull"))
+  expect rule_broken_by("ann", before: before, db => Moving {}.save(edit db))
+    == "a ship reports only the parts that it carries"
+}
+
+test "a move keeps its report and who reported it, and has a true record on each part" {
+  Moving { report: some(report), left: some(left), came: some(came), .. } = Moving {} else never
+  whole = "a report is moved whole"
+  (moving, rule) = each(
+    (Moving { stays_too: true }, whole),
+    (Moving { report: none }, untrue),
+    (Moving { report: none, left: Record { ..left, after: none }, came: none }, whole),
+    (Moving { report: Report { ..report, author_id: "bo" } }, whole),
+    (Moving { report: Report { ..report, corrector_id: none } }, whole),
+    (Moving { left: none }, "a change to a report leaves a record"),
+    (Moving { came: none }, whole),
+    (Moving { left: record_by_ann(none) }, whole),
+    (Moving { left: Record { ..left, move: :to("pump") } }, whole),
+    (Moving { came: Record { ..came, move: :from("pump") } }, whole),
+    (Moving { came: Record { ..came, move: :to("seal") } }, untrue),
+    (Moving { came: Record { ..came, before: Removal { ..at_100, hours: 7 } } }, untrue),
+    (Moving { left: Record { ..left, after: Removal { ..at_100, hours: 7 } } }, untrue),
+    (
+      Moving { report: Report { ..report, editions_before: 0 } },
+      "a new life comes after its part's intervals",
+    ),
+  )
+  expect rule_broken_by("ann", db => moving.save(edit db)) == rule
+}
+
+test "a move never takes another report's place" {
+  var before = sample_state()
+  before.reports.insert(("belt", "1"), report_from("tern", 7))
+  expect rule_broken_by("ann", before: before, db => Moving {}.save(edit db))
+    == "a report is moved whole"
+}
+
 test "a record is never changed or removed, and keeps its ship and its part" {
   (user, other) = (each("ann", "sam"), Private("fulmar", record_by_ann(at_100)))
   fixed = "a record is never changed"
