@@ -14,3 +14,8 @@ pub data PartDetails {
   makers_interval: Interval?,
   ship_ids: ShipIds,
 }
+
+// Its name and its equipment, which together tell it from every other part.
+pub fn PartDetails.title(self) -> Text {
+  if @equipment.is_blank() { @name } else { "{@name} · {@equipment}" }
+}

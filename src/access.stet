@@ -191,9 +191,16 @@ pub fn check_carries(db: State, engineer: Reporter, part_id: Str) {
 pub fn own_report(db: State, user: User, part_id: Str, id: Str) -> (Reporter, Report) {
   // This comes first, so that a stranger can't tell which reports exist.
   member = viewer(db, user)
-  stored =
-    db.reports.get((part_id, id)) else fail calls.not_found("That report has been withdrawn.")
+  stored = db.reports.get((part_id, id)) else fail calls.not_found(whereabouts(db, member, id))
   (reporter(db, user, stored.owner), open_report(member, (part_id, id), stored).report)
+}
+
+// Someone who took a moved report for withdrawn might type it in again.
+fn whereabouts(db: State, viewer: Viewer, report_id: Str) -> Text {
+  (_, now_on) = parts(db, viewer)
+      .first_where(((part_id, _)) => db.reports.has((part_id, report_id)))
+    else return "That report has been withdrawn."
+  "That report has been moved to {now_on.details.title()}."
 }
 
 // Returns none if it's no longer in service.

@@ -1,4 +1,4 @@
-import calls { Edit, Seen }
+import calls { Seen }
 import test_tabs { css }
 import server/access_test { Customer }
 import server/scenarios { anonymous, becomes_true, wait }
@@ -13,7 +13,7 @@ import ./main { play }
 import ./people { deciding, Decision, invited }
 import ./ships
 import ./parts
-import ./reports
+import ./reports { correcting }
 
 // This finds each export by itself, and fails if a user can see or change what's another's, or use
 // what's only for a superintendent.
@@ -147,8 +147,7 @@ fn set_up_users(name: Str) -> Customer {
     sound(80),
   ]))
   report = copy engineer.send(Server.reports.of_part(part_id))[0].report
-  correction = Edit.of(report.removal, Removal { ..report.removal, hours: 4_200 })
-  _ = engineer.send(Server.reports.correct(part_id, report.id, correction))
+  _ = engineer.send(correcting(report, Removal { ..report.removal, hours: 4_200 }))
 
   // The reports above would mark an entry at their position, and its change would be refused.
   engineer.send(Server.entries.fit(ship_ids[0], part_id, "{name} aft", reading("2026-01-01", 100)))

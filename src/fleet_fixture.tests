@@ -8,11 +8,11 @@ import ../share/replay { Condition, Hours }
 import ../share/service { Meter, Reading }
 import ./account { superintendent }
 import ./entries { Entry, ListedEntry, reading_meters }
-import ./intervals { publish_seal }
+import ./intervals { publish_seal, publishing }
 import ./parts
 import ./people { invited }
 import ./records { ListedRecord }
-import ./reports { correcting, ListedReport, Report }
+import ./reports { correcting, ListedReport, moving, Report }
 import ./ships
 
 // Sam is the superintendent. Ann is aboard the Tern and Bo is aboard the Skua, and both ships carry
@@ -190,4 +190,31 @@ pub fn set_up_marked_seal() -> Fleet {
   fleet = set_up_one_seal()
   fleet.paste_from_tern(row("2026-09-15", 4_200, :failed, position: "No. 1"))
   fleet
+}
+
+// Both ships also carry a seal for the fire pump, whose id is the second result. Ann has reported
+// 5,200 and 2,900 hours on the ballast seal, and Bo a life on each. Sam has published for both.
+pub fn set_up_two_seals() -> (Fleet, Text) {
+  fleet = set_up_fleet()
+  rename(fleet.ann, "Ann")
+  details = PartDetails { ..seal_on([fleet.tern, fleet.skua]), equipment: "Fire pump" }
+  fire = fleet.sam.send(Server.parts.add(details))
+  fleet.report_from_tern(row("2025-11-01", 5_200, :failed, position: "No. 1"))
+  fleet.report_from_tern(cracked_seal())
+  fleet.report_from_skua(row("2026-01-10", 4_500, :sound))
+  fleet.bo.send(Server.reports.add(fleet.skua, fire, row("2026-02-01", 3_600, :failed)))
+  publish_seal(fleet, 4_000)
+  fleet.sam.send(publishing(fleet.sam, fire, 3_000))
+  (fleet, fire)
+}
+
+pub fn cracked_seal() -> Removal {
+  Removal { ..row("2025-12-01", 2_900, :failed, position: "No. 2"), note: "Face cracked" }
+}
+
+// Ann moves the Tern's report that has these hours, from whichever part it's on.
+pub fn Fleet.move_report(self, hours: Hours, part_id: Str) {
+  terns = @ann.send(Server.reports.of_ship(@tern))
+  report = terns.first_where(it => it.report.removal.hours == hours)?.report else panic("no such")
+  _ = @ann.send(moving(report, part_id, report.removal))
 }

@@ -27,7 +27,7 @@ pub type Request =
   | records(part_id: Text)
   | add(ship_id: Text, part_id: Text, removal: Removal)
   | add_many(ship_id: Text, part_id: Text, removals: Removals)
-  | correct(part_id: Text, id: Text, change: Edit<Removal>)
+  | correct(part_id: Text, id: Text, change: Edit<Report>)
   | withdraw(seen: Seen<Report>)
   | entries_of_part(part_id: Text)
   | entries_of_ship(ship_id: Text)

@@ -8,7 +8,7 @@ import ../share/removal { has_begun_somewhere, Removal, Removals }
 import ../share/replay { Condition }
 import ./access { FoundReport, Reporter }
 import ./meaning
-import ./state { State }
+import ./state { Move, State }
 
 pub data Report { key id: Text, part_id: Text, removal: Removal }
 
@@ -68,7 +68,7 @@ export mutation add(
 
   reporter = access.reporter(db, user, ship_id)
   access.check_carries(db, reporter, part_id)
-  check_date(removal, tx.now)
+  check_date(removal, tx.now, field: "removed_on")
   if twin_of(db, reporter, part_id, removal) is not none { fail reported_already() }
   insert(edit db, edit tx, reporter, part_id, removal)
 }
@@ -257,40 +257,54 @@ fn insert(edit db: State, edit tx: Tx, reporter: Reporter, part_id: Str, removal
   proof meaning.one_is_enough(db, new_key)
 }
 
+// If the form gives another part, the report is moved there, and keeps its id.
 export mutation correct(
   user: User,
   edit db: State,
   edit tx: Tx,
   part_id: Text,
   id: Text,
-  change: Edit<Removal>,
-) -> Removal {
-  // A life that's corrected into a breakdown which gets past the fleet's interval is flagged too.
+  change: Edit<Report>,
+) -> Report {
+  // A life that's moved or corrected into a breakdown which gets past the fleet's interval is
+  // flagged too.
   claim if succeeds
       and (old db).reports.row((part_id, id)) is some(stored)
-      and meaning.life_in(stored) != result.life()
-      and meaning.gets_past(db, part_id, result) {
-    meaning.missed(db, part_id) > 0
+      and (result.part_id != part_id or meaning.life_in(stored) != result.removal.life())
+      and meaning.gets_past(db, result.part_id, result.removal) {
+    meaning.missed(db, result.part_id) > 0
   }
 
   (reporter, saved) = access.own_report(db, user, part_id, id)
-  removal = change.over(saved.removal)
-  if removal == saved.removal { return removal }
-  check_date(removal, tx.now)
-  if twin_of(db, reporter, part_id, removal) is some(twin) and twin != id {
+  before = Report { id, part_id, removal: saved.removal }
+  after = Report { ..change.over(before), id }
+  if after == before { return after }
+  is_move = after.part_id != part_id
+  if is_move { access.check_carries(db, reporter, after.part_id) }
+  check_date(after.removal, tx.now, field: "removal.removed_on")
+  if twin_of(db, reporter, after.part_id, after.removal) is some(twin) and twin != id {
     fail reported_already()
   }
 
-  var report = state.Report { ..saved, removal, corrector_id: user.id }
-  if removal.life() != saved.removal.life() {
+  var report = state.Report { ..saved, removal: after.removal, corrector_id: tx.user_id }
+  if is_move or after.removal.life() != saved.removal.life() {
     report.life_saved_at = tx.now
-    report.editions_before = db.publications.count_under(part_id)
+    report.editions_before = db.publications.count_under(after.part_id)
   }
 
-  keep_record(edit db, tx, reporter, Report { id, part_id, removal: saved.removal }, removal)
-  db.reports.put((part_id, id), Private(reporter.ship_id, report))
-  proof meaning.one_is_enough(db, (part_id, id))
-  removal
+  if is_move {
+    arrival = Report { ..before, part_id: after.part_id }
+    keep_record(edit db, tx, reporter, before, after.removal, move: :to(after.part_id))
+    keep_record(edit db, tx, reporter, arrival, after.removal, move: :from(part_id))
+    db.reports.remove((part_id, id))
+    db.reports.insert((after.part_id, id), Private(reporter.ship_id, report))
+  } else {
+    keep_record(edit db, tx, reporter, before, after.removal)
+    db.reports.put((part_id, id), Private(reporter.ship_id, report))
+  }
+
+  proof meaning.one_is_enough(db, (after.part_id, id))
+  after
 }
 
 export mutation withdraw(user: User, edit db: State, edit tx: Tx, seen: Seen<Report>) {
@@ -303,7 +317,14 @@ export mutation withdraw(user: User, edit db: State, edit tx: Tx, seen: Seen<Rep
 }
 
 // `after` is what the report will say, or none if it's being withdrawn.
-fn keep_record(edit db: State, tx: Tx, reporter: Reporter, report: Report, after: Removal?) {
+fn keep_record(
+  edit db: State,
+  tx: Tx,
+  reporter: Reporter,
+  report: Report,
+  after: Removal?,
+  move: Move? = none,
+) {
   if not db.parts.has(report.part_id) { panic("a part that has reports is never removed") }
   record = state.Record {
     report_id: report.id,
@@ -312,18 +333,17 @@ fn keep_record(edit db: State, tx: Tx, reporter: Reporter, report: Report, after
     author_id: tx.user_id,
     author_name: db.name_of(tx.user_id),
     saved_at: tx.now,
+    move,
   }
 
   number = db.records.count_under(report.part_id) + 1
   db.records.insert((report.part_id, number), Private(reporter.ship_id, record))
 }
 
-fn check_date(removal: Removal, now: Moment) {
+// `field` is what the form calls the date.
+fn check_date(removal: Removal, now: Moment, field: Str) {
   if not has_begun_somewhere(removal.removed_on, now) {
-    fail calls.invalid(
-      "That day hasn't come yet. Report a part once it's out.",
-      field: "removed_on",
-    )
+    fail calls.invalid("That day hasn't come yet. Report a part once it's out.", field: field)
   }
 }
 

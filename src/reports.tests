@@ -11,8 +11,13 @@ import ./intervals
 
 with scenarios
 
-pub fn correcting(report: Report, removal: Removal) -> calls.ExportCall<Removal> {
-  Server.reports.correct(report.part_id, report.id, Edit.of(report.removal, removal))
+pub fn correcting(report: Report, removal: Removal) -> calls.ExportCall<Report> {
+  moving(report, report.part_id, removal)
+}
+
+pub fn moving(report: Report, part_id: Str, removal: Removal) -> calls.ExportCall<Report> {
+  change = Edit.of(report, Report { ..report, part_id, removal })
+  Server.reports.correct(report.part_id, report.id, change)
 }
 
 test "ships pool their reports, and each ship's list has only its own" {

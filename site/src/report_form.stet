@@ -32,7 +32,7 @@ pub view NewReportDialog(ship_id: Text, part: Part, on.close) {
 }
 
 pub view CorrectionDialog(report: Report, on.close) {
-  var draft = Draft.of(report.removal)
+  var draft = Draft.of(report)
 
   <FormDialog title="Correct this report" on.close={on.close()}>
     <form
@@ -43,7 +43,7 @@ pub view CorrectionDialog(report: Report, on.close) {
         on.close()
       }
     >
-      <RemovalFields removal={edit @draft}/>
+      <RemovalFields removal={edit @draft.removal}/>
       <FormButtons submit="Save" on.cancel={on.close()}/>
     </form>
   </FormDialog>

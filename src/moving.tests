@@ -1,0 +1,147 @@
+// A report is moved to another part.
+import calls { Edit, Seen }
+import server/scenarios { anonymous, kill, move_clock, start }
+import ../share/fleet { PartDetails }
+import ../share/removal { Removal }
+import ./account { joined }
+import ./fleet_fixture { cracked_seal, day, Fleet, seal_on, set_up_two_seals }
+import ./intervals
+import ./main { play }
+import ./parts
+import ./people { invited }
+import ./records
+import ./reports { correcting, moving, Report }
+
+with scenarios
+
+// A part's lives, what its interval prevents and throws away, its flag and its records.
+pub fn summary(fleet: Fleet, part_id: Str) -> Text {
+  standing = fleet.sam.send(Server.intervals.standing(part_id))
+  in_force = standing.in_force else panic("none is published")
+  replayed =
+    "{in_force.result.prevented} of {standing.failures}, {in_force.result.hours_thrown_away} h"
+  flag = if in_force.missed_since > 0 { "flagged" } else { "clear" }
+  kept = fleet.sam.send(Server.records.of_part(part_id)).size
+  "{standing.lives.with_noun("life", "lives")}, {replayed}, {flag}, {kept.with_noun("record", "records")}"
+}
+
+pub fn is_as_set_up(fleet: Fleet, fire: Str) -> Bool {
+  summary(fleet, fleet.seal) == "3 lives, 1 of 2, 1700 h, clear, 0 records"
+    and summary(fleet, fire) == "1 life, 1 of 1, 600 h, clear, 0 records"
+}
+
+test "a moved report counts as new on its part, even when it's moved back, whatever the clock says" {
+  play(() => {
+    (fleet, fire) = set_up_two_seals()
+    expect is_as_set_up(fleet, fire)
+    move_clock(each(0m, -5m))
+    fleet.move_report(2_900, fire)
+    expect summary(fleet, fleet.seal) == "2 lives, 1 of 1, 1700 h, clear, 1 record"
+    expect summary(fleet, fire) == "2 lives, 1 of 2, 600 h, flagged, 1 record"
+
+    fleet.move_report(2_900, fleet.seal)
+    expect summary(fleet, fleet.seal) == "3 lives, 1 of 2, 1700 h, flagged, 2 records"
+    expect summary(fleet, fire) == "1 life, 1 of 1, 600 h, clear, 2 records"
+    expect fleet.report_of(2_900).removal == cracked_seal()
+  })
+}
+
+test "nobody but a ship's own engineers moves its reports" {
+  play(() => {
+    (fleet, fire) = set_up_two_seals()
+    call = moving(fleet.report_of(2_900), fire, cracked_seal())
+    for outsider in [copy fleet.bo, copy fleet.sam, invited("cy").0, joined("mal")] {
+      expect outsider.send(call) fails e and e.kind is :forbidden
+    }
+
+    expect anonymous().send(call) fails e and e.kind is :signed_out
+    expect is_as_set_up(fleet, fire)
+  })
+}
+
+test "a move is refused whole for a day in the future, or a part that its ship doesn't carry" {
+  play(() => {
+    (fleet, fire) = set_up_two_seals()
+    belt = fleet.sam.send(Server.parts.add(PartDetails { ..seal_on([fleet.skua]), name: "Belt" }))
+    report = fleet.report_of(2_900)
+    early = Removal { ..cracked_seal(), removed_on: day("2099-01-01") }
+    expect fleet.ann.send(moving(report, fire, early)) fails e
+      and e.message.contains("hasn't come yet")
+
+    for part_id in [belt, Text("unknown"), Text("")] {
+      expect fleet.ann.send(moving(report, part_id, cracked_seal())) fails e
+        and e.message.contains("isn't listed for your ship")
+    }
+
+    expect is_as_set_up(fleet, fire) and fleet.report_of(2_900) == report
+  })
+}
+
+test "a report isn't moved on to its twin, though it may be corrected clear of it" {
+  play(() => {
+    (fleet, fire) = set_up_two_seals()
+    twin = Removal { ..cracked_seal(), condition: :sound, position: "no. 2 ", note: "" }
+    fleet.ann.send(Server.reports.add(fleet.tern, fire, twin))
+    before = fleet.ann.send(Server.reports.of_ship(fleet.tern))
+    expect fleet.move_report(2_900, fire) fails e and e.message.contains("already reported")
+    expect fleet.ann.send(Server.reports.of_ship(fleet.tern)) == before
+    expect fleet.records().is_empty()
+
+    other = Removal { ..cracked_seal(), position: "No. 3" }
+    _ = fleet.ann.send(moving(fleet.report_of(2_900), fire, other))
+    expect fleet.ann.send(Server.reports.of_part(fire)).map(it => it.report.removal).has(twin)
+    expect summary(fleet, fire) == "3 lives, 1 of 2, 600 h, flagged, 1 record"
+  })
+}
+
+test "a report can leave a part that its ship no longer carries, and can't come back" {
+  play(() => {
+    (fleet, fire) = set_up_two_seals()
+    change = Edit.of(seal_on([fleet.tern, fleet.skua]), seal_on([fleet.skua]))
+    _ = fleet.sam.send(Server.parts.update(fleet.seal, change))
+    fleet.move_report(2_900, fire)
+    expect fleet.move_report(2_900, fleet.seal) fails e and e.message.contains("isn't listed for")
+  })
+}
+
+test "a move from an old screen is refused, and so is anything from a screen before a move" {
+  play(() => {
+    (fleet, fire) = set_up_two_seals()
+    stale = fleet.report_of(2_900)
+    fleet.correct(2_900, removal => { removal.note = "Face worn" })
+    expect fleet.ann.send(moving(stale, fire, stale.removal)) fails e
+      and e.code == "changed_elsewhere"
+
+    shown = fleet.report_of(2_900)
+    fleet.move_report(2_900, fire)
+    gone = "That report has been moved to Pump seal · Fire pump."
+    expect fleet.ann.send(correcting(shown, cracked_seal())) fails e and e.message == gone
+    expect fleet.ann.send(moving(shown, fire, shown.removal)) fails e and e.message == gone
+    expect fleet.ann.send(Server.reports.withdraw(Seen.of(shown))) fails e and e.message == gone
+    expect summary(fleet, fire) == "2 lives, 1 of 2, 600 h, flagged, 1 record"
+  })
+}
+
+test "a form can't give its report another's id" {
+  play(() => {
+    (fleet, fire) = set_up_two_seals()
+    (report, skuas) = (fleet.report_of(2_900), fleet.bo.send(Server.reports.of_part(fire)))
+    forged = Edit.of(report, Report { ..report, id: skuas[0].report.id, part_id: fire })
+    expect fleet.ann.send(Server.reports.correct(fleet.seal, report.id, forged)).id == report.id
+    expect fleet.bo.send(Server.reports.of_part(fire)).has(skuas[0])
+  })
+}
+
+test "a move is saved whole and once, even if the server crashes or its disk fails" {
+  play(() => {
+    (fleet, fire) = set_up_two_seals()
+    same_call = fleet.ann.with_header("idempotency-key", "first-move")
+    call = moving(fleet.report_of(2_900), fire, cracked_seal())
+    _ = simulate(() => same_call.post_call(call))
+    _ = same_call.send(call)
+    kill()
+    start([])
+    expect summary(fleet, fleet.seal) == "2 lives, 1 of 1, 1700 h, clear, 1 record"
+    expect summary(fleet, fire) == "2 lives, 1 of 2, 600 h, flagged, 1 record"
+  })
+}
