@@ -69,18 +69,20 @@ pub spec fn has_earlier_version(db: State, part_id: Str, ship_id: Str, removal: 
 }
 
 // Whether the ship has withdrawn what may be this removal but for its position, or has corrected
-// that to another day or other hours.
+// that to another day, other hours or another part.
 pub spec fn may_be_retracted(db: State, part_id: Str, ship_id: Str, removal: Removal) -> Bool {
   any key: RecordKey {
     key.0 == part_id
       and record_by(db, ship_id, key) is some(record)
       and may_be_same_removal(record.before, removal)
-      and not keeps_day_and_hours(record)
+      and not keeps_part_day_and_hours(record)
   }
 }
 
-pub spec fn keeps_day_and_hours(record: Record) -> Bool {
+// Whether it left its report on the record's own part, with the same day and hours.
+pub spec fn keeps_part_day_and_hours(record: Record) -> Bool {
   record.after is some(after)
+    and record.move is none | some(:from(_))
     and after.removed_on == record.before.removed_on
     and after.hours == record.before.hours
 }

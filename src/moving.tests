@@ -10,7 +10,7 @@ import ./main { play }
 import ./parts
 import ./people { invited }
 import ./records
-import ./reports { correcting, moving, Report }
+import ./reports { correcting, moving, Receipt, Report }
 
 with scenarios
 
@@ -119,6 +119,37 @@ test "a move from an old screen is refused, and so is anything from a screen bef
     expect fleet.ann.send(moving(shown, fire, shown.removal)) fails e and e.message == gone
     expect fleet.ann.send(Server.reports.withdraw(Seen.of(shown))) fails e and e.message == gone
     expect summary(fleet, fire) == "2 lives, 1 of 2, 600 h, flagged, 1 record"
+  })
+}
+
+test "a sheet that's pasted again doesn't bring a moved report back, with or without its position" {
+  play(() => {
+    (fleet, fire) = set_up_two_seals()
+    fleet.move_report(2_900, fire)
+    for (part_id, receipt) in [
+      (copy fleet.seal, Receipt { passed_over: 1 }),
+      (copy fire, Receipt { already_there: 1 }),
+    ] {
+      expect fleet.ann.send(Server.reports.add_many(fleet.tern, part_id, [cracked_seal()]))
+        == receipt
+    }
+
+    expect fleet.paste_from_tern(Removal { ..cracked_seal(), position: "" }) fails e
+      and e.message.contains("and then corrected or withdrawn")
+    expect fleet.pool().size == 2
+  })
+}
+
+test "what a move corrected isn't pasted on to the new part either" {
+  play(() => {
+    (fleet, fire) = set_up_two_seals()
+    _ = fleet.ann.send(moving(fleet.report_of(2_900), fire, Removal {
+      ..cracked_seal(),
+      hours: 290,
+    }))
+
+    expect fleet.ann.send(Server.reports.add_many(fleet.tern, fire, [cracked_seal()]))
+      == Receipt { passed_over: 1 }
   })
 }
 

@@ -128,7 +128,8 @@ export mutation add_many(
   part_id: Text,
   removals: Removals,
 ) -> Receipt {
-  // A paste never brings back what its ship corrected or withdrew, and changes no saved report.
+  // A paste never brings back what its ship corrected, moved or withdrew, and changes no saved
+  // report.
   claim every key: state.ReportKey {
     if (old db).reports.row(key) is none and db.reports.row(key) is some(stored) {
       not meaning.has_earlier_version(old db, key.0, stored.owner, meaning.opened(stored).removal)
@@ -409,7 +410,8 @@ fn may_be_reported(db: State, reporter: Reporter, part_id: Str, removal: Removal
   db.reports.count_by(it => it.loose, key) > 0
 }
 
-// The same, of a report that the ship has withdrawn, or corrected to another day or other hours.
+// The same, of a report that the ship has withdrawn, moved away, or corrected to another day or
+// other hours.
 fn may_be_retracted(db: State, reporter: Reporter, part_id: Str, removal: Removal) -> Bool {
   claim result == meaning.may_be_retracted(db, part_id, reporter.ship_id, removal)
 
@@ -422,7 +424,7 @@ fn may_be_retracted(db: State, reporter: Reporter, part_id: Str, removal: Remova
       == (other.0 == part_id
         and meaning.record_by(db, reporter.ship_id, other) is some(record)
         and meaning.may_be_same_removal(record.before, removal)
-        and not meaning.keeps_day_and_hours(record))
+        and not meaning.keeps_part_day_and_hours(record))
   }
 
   db.records.count_by(it => it.loose, key) > 0

@@ -163,7 +163,7 @@ fn Record.part_ids(self, own_id: Str) -> (Text, Text) {
 pub type RecordKey = (Text, Int)
 
 // `version` finds what a report said before, by its removal and the name of its condition. `loose`
-// has only the versions whose day and hours didn't outlast them.
+// has only the versions whose day and hours didn't outlast them on that part.
 pub data RecordIndexes {
   ship: store.Index<Text>,
   version: store.Index<(RemovalKey, Text)>,
@@ -175,10 +175,10 @@ pub RecordIndexes is store.Indexes<RecordKey, Private<Record>> {
     // The rules count a ship's records only here.
     claim @ship.has(stored.owner)
 
-    Record { before, after, .. } = stored.read_for_index(@version)
+    Record { before, after, move, .. } = stored.read_for_index(@version)
     @version.add((removal_key(key.0, stored.owner, before), before.condition.name))
     @ship.add(stored.owner)
-    if after?.removed_on != before.removed_on or after?.hours != before.hours {
+    if move is some(:to(_)) or after?.removed_on != before.removed_on or after?.hours != before.hours {
       @loose.add((key.0, stored.owner, before.removed_on, before.hours, before.has_position()))
     }
   }
