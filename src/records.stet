@@ -1,10 +1,13 @@
-// The records that corrections and withdrawals leave. reports.stet saves them, and everyone who
-// reads a part's reports can read these.
+// The records that corrections, moves and withdrawals leave. reports.stet saves them, and everyone
+// who reads a part's reports can read these.
 import server/backend { User }
 import ../share/removal { Removal }
-import ./access
+import ./access { Viewer }
 import ./meaning
-import ./state { State }
+import ./state { Move, State }
+
+// Each case has the other part's title as it is now.
+pub type ListedMove = to(Text) | from(Text)
 
 // `after` is none for a withdrawal. A part's first record is its number 1.
 pub data ListedRecord {
@@ -14,6 +17,7 @@ pub data ListedRecord {
   saved_at: Moment,
   before: Removal,
   after: Removal?,
+  move: ListedMove?,
 }
 
 // The last that was saved is first.
@@ -39,5 +43,13 @@ export query of_part(user: User, db: State, part_id: Text) -> List<ListedRecord>
     saved_at: found.record.saved_at,
     before: found.record.before,
     after: found.record.after,
+    move: found.record.move.map(move => ListedMove(db, viewer, move)),
   })
+}
+
+fn ListedMove.new(db: State, viewer: Viewer, move: Move) -> ListedMove {
+  match move {
+    :to(part_id) => :to(access.part(db, viewer, part_id).details.title())
+    :from(part_id) => :from(access.part(db, viewer, part_id).details.title())
+  }
 }

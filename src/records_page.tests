@@ -5,7 +5,7 @@ import test_tabs { BrowserTab, css }
 import server/scenarios { becomes_true, TestClient, wait }
 import ../share/fleet { PartDetails }
 import ../share/removal { Removal }
-import ./fleet_fixture { day, failed, seal_on, set_up_fleet, set_up_grown_sheet }
+import ./fleet_fixture { day, failed, seal_on, set_up_fleet, set_up_grown_sheet, set_up_two_seals }
 import ./main { play }
 import ./parts
 import ./people { move }
@@ -15,7 +15,7 @@ import ./intervals
 
 with scenarios, test_tabs
 
-fn open_records(reader: TestClient, part_id: Str) -> BrowserTab {
+pub fn open_records(reader: TestClient, part_id: Str) -> BrowserTab {
   tab = reader.open_tab("/parts/{part_id}")
   tab.click(css("[role=tab]:last-of-type"))
   tab
@@ -23,7 +23,7 @@ fn open_records(reader: TestClient, part_id: Str) -> BrowserTab {
 
 fn changes(tab: BrowserTab) -> List<Text> { tab.texts(css(".record-table tbody .badge")) }
 
-fn cells(tab: BrowserTab, row: Int) -> List<Text> {
+pub fn cells(tab: BrowserTab, row: Int) -> List<Text> {
   tab.texts(css(".record-table tbody tr:nth-child({row}) td"))
 }
 
@@ -129,5 +129,50 @@ test "a part and a ship stay once their only report has been withdrawn" {
     tab = open_records(fleet.sam, belt)
     expect changes(tab) == ["Withdrawn"]
     expect tab.is_visible("Edit part") and not tab.is_visible("Remove part")
+  })
+}
+
+test "each part's record of a move gives the other's current name, and can be searched for by it" {
+  play(() => {
+    (fleet, fire) = set_up_two_seals()
+    fleet.move_report(2_900, fire)
+    said: List<Text> = [
+      "Dec 1, 2025",
+      "2,900 h",
+      "Failed",
+      "No. 2",
+      "Face cracked",
+      "Ann Mar 1, 2027, 9:00 AM",
+    ]
+    (left, came) = (open_records(fleet.bo, fleet.seal), open_records(fleet.bo, fire))
+    expect changes(left) == ["Moved to"] and changes(came) == ["Moved from"]
+    expect cells(left, 1) == ["Tern", "Moved to Pump seal · Fire pump"] + said
+    expect cells(came, 1) == ["Tern", "Moved from Pump seal · Ballast pump"] + said
+
+    details = fleet.sam.send(Server.intervals.standing(fire)).part.details
+    renamed = PartDetails { ..details, equipment: "Emergency fire pump" }
+    _ = fleet.sam.send(Server.parts.update(fire, Edit.of(details, renamed)))
+    expect becomes_true(15s, () => cells(left, 1)[1] == "Moved to Pump seal · Emergency fire pump")
+
+    fleet.withdraw(5_200)
+    expect becomes_true(15s, () => changes(left) == ["Withdrawn", "Moved to"])
+    left.type("Search", "emergency")
+    expect becomes_true(1s, () => changes(left) == ["Moved to"])
+  })
+}
+
+test "a record of a move fits a phone, even with the longest names" {
+  play(() => {
+    (fleet, _) = set_up_two_seals()
+    details = PartDetails {
+      ..seal_on([fleet.tern]),
+      name: "W".repeat(80),
+      equipment: "W".repeat(80),
+    }
+
+    fleet.move_report(2_900, fleet.sam.send(Server.parts.add(details)))
+    tab = open_records(fleet.bo, fleet.seal)
+    tab.resize(360, 800)
+    for area in ["html", ".record-table"] { expect not tab.overflows_horizontally(css(area)) }
   })
 }

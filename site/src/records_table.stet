@@ -1,4 +1,5 @@
-// A part's corrections and withdrawals, each with all that the report said and what was changed.
+// A part's corrections, moves and withdrawals, each with all that the report said and what was
+// changed.
 import fields
 import locale
 import extra/data_table { column, DataTable }
@@ -14,14 +15,21 @@ fn Fact.new(listed: ListedRecord, put_in_words: fn(Removal) -> Text) -> Fact {
   Fact { before: put_in_words(listed.before), after: put_in_words(listed.after else listed.before) }
 }
 
-// `words` is what a search finds in either version.
-data RecordRow { change: Text, ship: Text, author: Text, words: Text, listed: ListedRecord }
+// `words` is what a search finds in either version. `other_part` is empty unless it's a move.
+data RecordRow { change: Text, other_part: Text, ship: Text, author: Text, words: Text, listed: ListedRecord }
 
 RecordRow is fields.Fields
 
 fn RecordRow.new(listed: ListedRecord) -> RecordRow {
+  (change, other_part) = match listed.move {
+    some(:to(part)) => ("Moved to", part[..])
+    some(:from(part)) => ("Moved from", part[..])
+    none => (if listed.after is none { "Withdrawn" } else { "Corrected" }, "")
+  }
+
   RecordRow {
-    change: if listed.after is none { "Withdrawn" } else { "Corrected" },
+    change,
+    other_part,
     ship: listed.ship,
     author: listed.author,
     words: "{searched_words(listed.before)} {listed.after.map(searched_words) else ""}",
@@ -37,7 +45,7 @@ fn searched_words(removal: Removal) -> Text {
 // None can be sorted by, so the rows stay in the order that the server sent them.
 const columns = [
   column("ship", "Ship", sortable: false, filter: true, cell_class: "wrap", also_shows: ["words"]),
-  column("change", "Change", sortable: false, filter: true, cell_class: "card-top"),
+  column("change", "Change", sortable: false, filter: true, cell_class: "card-top", also_shows: ["other_part"]),
   column("removed_on", "Removed", has_data: false),
   column("hours", "Ran for", has_data: false),
   column("condition", "Condition", has_data: false),
@@ -59,7 +67,10 @@ pub view RecordsTable(records: List<ListedRecord>) {
     view cell(row, field) {
       listed = row.listed
       match field {
-        "change" => <span class="badge" class.warning={listed.after is none}>{row.change}</span>
+        "change" => <span class="change">
+          <span class="badge" class.warning={listed.after is none}>{row.change}</span>
+          if listed.move is not none { " " <span class="other-part">{row.other_part}</span> }
+        </span>
         "removed_on" => <Marked fact={Fact(listed, it => locale.date(it.removed_on))}/>
         "hours" => <Marked fact={Fact(listed, it => hours_text(it.hours))}/>
         "condition" => <Marked fact={Fact(listed, it => condition_label(it.condition))}/>
