@@ -14,6 +14,7 @@ pub data Report { key id: Text, part_id: Text, removal: Removal }
 
 pub data ListedReport {
   report: Report,
+  ship_id: Text,
   ship: Text,
   part: Text,
   equipment: Text,
@@ -44,6 +45,7 @@ fn listed(db: State, user: User, found: FoundReport) -> ListedReport {
   part = access.part(db, viewer, found.part_id).details
   ListedReport {
     report: Report { id: found.id, part_id: found.part_id, removal: found.report.removal },
+    ship_id: found.ship_id,
     ship: access.ship(db, viewer, found.ship_id).name,
     part: part.name,
     equipment: part.equipment,

@@ -3,8 +3,9 @@ import editing { Draft }
 import widgets/toasts
 import ../../share/removal { Removal }
 import ../../share/replay { Condition }
+import ../../src/intervals
 import ../../src/parts { Part }
-import ../../src/reports { Report }
+import ../../src/reports { ListedReport }
 import ./controls { Field, FormButtons, FormDialog, local_today }
 import ./wording { dotted }
 
@@ -31,22 +32,46 @@ pub view NewReportDialog(ship_id: Text, part: Part, on.close) {
   </FormDialog>
 }
 
-pub view CorrectionDialog(report: Report, on.close) {
-  var draft = Draft.of(report)
+pub view CorrectionDialog(listed: ListedReport, on.close) {
+  var draft = Draft.of(listed.report)
 
   <FormDialog title="Correct this report" on.close={on.close()}>
     <form
       edits={edit @draft}
-      key={report.id}
+      key={listed.report.id}
       on.submit={
-        await Server.reports.correct(report.part_id, report.id, form)
+        await Server.reports.correct(listed.report.part_id, listed.report.id, form)
         on.close()
       }
     >
+      <PartField listed={listed} part_id={edit @draft.part_id}/>
       <RemovalFields removal={edit @draft.removal}/>
       <FormButtons submit="Save" on.cancel={on.close()}/>
     </form>
   </FormDialog>
+}
+
+// The report's own part is always offered, even if its ship no longer carries that.
+view PartField(listed: ListedReport, edit part_id: Draft<Text>) {
+  live standings = Server.intervals.standings()
+  live others = (@standings else []).map(standing => standing.part).filter(part => {
+    part.id != listed.report.part_id and part.details.ship_ids.has(listed.ship_id)
+  })
+
+  <div>
+    <label>
+      "Part"
+      <select value={edit @part_id}>
+        <option value={listed.report.part_id}>{dotted([listed.part, listed.equipment])}</option>
+        for part in @others {
+          <option value={part.id}>{part.details.title()}</option>
+        }
+      </select>
+    </label>
+    if @standings.failure is not none {
+      <small class="muted">"The ship's other parts couldn't be loaded."</small>
+    }
+  </div>
 }
 
 view RemovalFields(edit removal: Draft<Removal>) {

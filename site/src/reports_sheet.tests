@@ -26,6 +26,7 @@ test "a downloaded report is pasted back as it was" (drawn: Removal) {
   removal = if tag.is_empty() { drawn } else { Removal { ..drawn, position: tag } }
   listed = ListedReport {
     report: Report { id: "1", part_id: "seal", removal },
+    ship_id: "tern",
     ship: "Tern",
     part: "Seal",
     equipment: "",

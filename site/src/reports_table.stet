@@ -95,7 +95,7 @@ pub view ReportsTable(reports: List<ListedReport>, scope: Scope) {
   if reports.first_where(listed => listed.report.id == @correcting_id) is some(listed) {
     <CorrectionDialog
       key={listed.report.id}
-      report={listed.report}
+      listed={listed}
       on.close={@correcting_id = none}
     />
   }
