@@ -1,6 +1,8 @@
 // Scenes run the real main on a simulated network, disk and clock.
 import server/scenarios
-import ./fleet_fixture { set_up_pool, set_up_service, set_up_two_seals }  // so that stet eval has them
+
+// so that stet eval has them
+import ./fleet_fixture { set_up_pool, set_up_service, set_up_two_seals }
 
 // Starts the server and runs a scene.
 pub fn play(scene: fn()) {

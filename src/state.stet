@@ -178,7 +178,9 @@ pub RecordIndexes is store.Indexes<RecordKey, Private<Record>> {
     Record { before, after, move, .. } = stored.read_for_index(@version)
     @version.add((removal_key(key.0, stored.owner, before), before.condition.name))
     @ship.add(stored.owner)
-    if move is some(:to(_)) or after?.removed_on != before.removed_on or after?.hours != before.hours {
+    if move is some(:to(_))
+        or after?.removed_on != before.removed_on
+        or after?.hours != before.hours {
       @loose.add((key.0, stored.owner, before.removed_on, before.hours, before.has_position()))
     }
   }

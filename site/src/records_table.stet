@@ -16,7 +16,14 @@ fn Fact.new(listed: ListedRecord, put_in_words: fn(Removal) -> Text) -> Fact {
 }
 
 // `words` is what a search finds in either version. `other_part` is empty unless it's a move.
-data RecordRow { change: Text, other_part: Text, ship: Text, author: Text, words: Text, listed: ListedRecord }
+data RecordRow {
+  change: Text,
+  other_part: Text,
+  ship: Text,
+  author: Text,
+  words: Text,
+  listed: ListedRecord,
+}
 
 RecordRow is fields.Fields
 
@@ -45,7 +52,9 @@ fn searched_words(removal: Removal) -> Text {
 // None can be sorted by, so the rows stay in the order that the server sent them.
 const columns = [
   column("ship", "Ship", sortable: false, filter: true, cell_class: "wrap", also_shows: ["words"]),
-  column("change", "Change", sortable: false, filter: true, cell_class: "card-top", also_shows: ["other_part"]),
+  column("change", "Change", sortable: false, filter: true, cell_class: "card-top", also_shows: [
+    "other_part",
+  ]),
   column("removed_on", "Removed", has_data: false),
   column("hours", "Ran for", has_data: false),
   column("condition", "Condition", has_data: false),
