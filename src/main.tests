@@ -1,8 +1,6 @@
 // Scenes run the real main on a simulated network, disk and clock.
 import server/scenarios
-
-// so that stet eval has them
-import ./fleet_fixture { set_up_pool, set_up_service, set_up_two_seals }
+import ./fleet_fixture { set_up_pool, set_up_service, set_up_two_seals }  // for stet eval
 
 // Starts the server and runs a scene.
 pub fn play(scene: fn()) {

@@ -4,15 +4,18 @@ import csv
 import test_tabs { BrowserTab, css }
 import server/scenarios { becomes_true, TestClient, wait }
 import ../share/fleet { PartDetails }
+import ../share/removal { Removal }
 import ./entries
-import ./fleet_fixture { Fleet, reading, seal_on, set_up_two_seals }
+import ./fleet_fixture { cracked_seal, Fleet, reading, seal_on, set_up_two_seals }
 import ./main { play }
 import ./moving { is_as_set_up, summary }
 import ./parts
-import ./people { invited }
+import ./people { invited, move }
 import ./records_page { cells, open_records }
 import ./replay_page { figures }
-import ./service_page { listed, own_ship }
+import ./reports { correcting }
+import ./service_page { listed, own_ship, refusal }
+import ./intervals
 
 with scenarios, test_tabs
 
@@ -183,5 +186,104 @@ test "a form that's opened with no link says so, and offers the other parts once
     tab.set_network(:ok)
     expect becomes_true(1m, () => tab.texts(css("dialog option")) == [ballast_seal, fire_seal])
     expect tab.value(hours_field) == "2950"
+  })
+}
+
+// The other person acts either well before Save is pressed, or while its request is on the way.
+// The page can only refuse by itself if it has heard.
+fn save_after(tab: BrowserTab, has_heard: Bool, others_act: fn()) {
+  if has_heard {
+    others_act()
+    wait(15s)
+    tab.click("Save")
+  } else {
+    tab.set_network(:late_request(5s))
+    tab.click("Save")
+    others_act()
+    tab.set_network(:ok)
+  }
+
+  wait(15s)
+}
+
+test "a move is refused once a shipmate has corrected its report, and the choice stays" {
+  play(() => {
+    (fleet, fire) = set_up_two_seals()
+    (cy, _) = invited("cy", aboard: fleet.tern)
+    tab = open_screen(fleet.ann, fleet, each(:ship, :part))
+    choose_fire_seal(tab)
+    correction = correcting(fleet.report_of(2_900), Removal { ..cracked_seal(), hours: 2_950 })
+    save_after(tab, each(true, false), () => { _ = cy.send(correction) })
+    expect refusal(tab).contains("because this has changed since you")
+    expect tab.value("Part") == fire and tab.value(hours_field) == "2950"
+    expect summary(fleet, fire) == "1 life, 1 of 1, 600 h, clear, 0 records"
+
+    tab.click("Save")
+    expect replayed(fleet, fire) == "3,600 | 2,950 | 1 of 2 | 600 h | flagged"
+  })
+}
+
+test "a correction is refused once a shipmate has moved its report, and what was typed stays" {
+  play(() => {
+    (fleet, fire) = set_up_two_seals()
+    screen: Screen = each(:ship, :part)
+    tab = open_screen(invited("cy", aboard: fleet.tern).0, fleet, screen)
+    tab.click(cracked)
+    tab.type(hours_field, "2950")
+    has_heard = each(true, false)
+    save_after(tab, has_heard, () => fleet.move_report(2_900, fire))
+    if screen is :ship and has_heard {
+      expect refusal(tab).contains("because this has changed since you opened it")
+      expect tab.value("Part") == fire
+    } else {
+      expect refusal(tab) == "That report has been moved to {fire_seal}."
+    }
+
+    expect tab.value(hours_field) == "2950"
+    expect replayed(fleet, fire) == "3,600 | 2,900 | 1 of 2 | 600 h | flagged"
+  })
+}
+
+test "a move of a report that has been corrected and withdrawn is refused, and its form stays" {
+  play(() => {
+    (fleet, fire) = set_up_two_seals()
+    tab = open_screen(invited("cy", aboard: fleet.tern).0, fleet, each(:ship, :part))
+    tab.click(cracked)
+    fleet.correct(2_900, removal => { removal.hours = 2_950 })
+    expect becomes_true(15s, () => tab.value(hours_field) == "2950")
+    tab.type("Part", fire_seal)
+    save_after(tab, each(true, false), () => fleet.withdraw(2_950))
+    expect refusal(tab) == "That report has been withdrawn."
+    expect tab.value("Part") == fire and tab.value(hours_field) == "2950"
+    expect summary(fleet, fire) == "1 life, 1 of 1, 600 h, clear, 0 records"
+    tab.click("Cancel")
+    expect not tab.is_visible("Correct this report")
+  })
+}
+
+test "a move is refused if its engineer leaves the ship while the form is open" {
+  play(() => {
+    (fleet, fire) = set_up_two_seals()
+    tab = open_screen(fleet.ann, fleet, each(:ship, :part))
+    choose_fire_seal(tab)
+    save_after(tab, each(true, false), () => move("ann", each(:ashore, :aboard(fleet.skua))))
+    expect refusal(tab) == "Only the engineers aboard that ship can change its reports."
+    expect tab.value("Part") == fire and is_as_set_up(fleet, fire)
+  })
+}
+
+test "a move is refused if its ship is taken off the chosen part while the form is open" {
+  play(() => {
+    (fleet, fire) = set_up_two_seals()
+    tab = own_ship(fleet.ann)
+    choose_fire_seal(tab)
+    tab.type(hours_field, "2950")
+    details = fleet.sam.send(Server.intervals.standing(fire)).part.details
+    change = Edit.of(details, PartDetails { ..details, ship_ids: [fleet.skua] })
+    has_heard = each(true, false)
+    save_after(tab, has_heard, () => { _ = fleet.sam.send(Server.parts.update(fire, change)) })
+    expect refusal(tab)
+      .starts_with(if has_heard { "Choose one of" } else { "That part isn't listed" })
+    expect tab.value(hours_field) == "2950" and is_as_set_up(fleet, fire)
   })
 }

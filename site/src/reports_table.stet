@@ -64,7 +64,16 @@ pub view ReportsTable(reports: List<ListedReport>, scope: Scope) {
   live table = data_table.table(@rows, row => row.id, @columns, default_sort: "-removed_on")
 
   // The dialog is kept out of its row, which a new report could push on to another page.
-  var correcting_id: Text? = none
+  var correcting: ListedReport? = none
+  live still_listed = reports.first_where(listed => listed.report.id == @correcting?.report.id)
+
+  // If its report leaves the list, the dialog stays open on the last version that was there. One
+  // that closed by itself would lose what was typed, and seem to have saved.
+  task remember_last_version {
+    restart on @still_listed
+
+    if @still_listed is some(listed) { @correcting = listed }
+  }
 
   fn download() {
     sheet = reports_sheet(@table.matching_rows().map(row => row.listed))
@@ -80,7 +89,7 @@ pub view ReportsTable(reports: List<ListedReport>, scope: Scope) {
         "condition" => <ConditionBadge condition={row.listed.report.removal.condition}/>
         "author" => <Authors listed={row.listed}/>
         "actions" => if row.listed.may_change {
-          <ReportButtons listed={row.listed} on.correct={@correcting_id = row.id}/>
+          <ReportButtons listed={row.listed} on.correct={@correcting = row.listed}/>
         }
         else => "{@table.cell_text(row, field)}"
       }
@@ -92,11 +101,11 @@ pub view ReportsTable(reports: List<ListedReport>, scope: Scope) {
       </button>
     }
   </DataTable>
-  if reports.first_where(listed => listed.report.id == @correcting_id) is some(listed) {
+  if @correcting is some(last_seen) {
     <CorrectionDialog
-      key={listed.report.id}
-      listed={listed}
-      on.close={@correcting_id = none}
+      key={last_seen.report.id}
+      listed={@still_listed else last_seen}
+      on.close={@correcting = none}
     />
   }
 }
