@@ -133,7 +133,7 @@ test "the choice opens on the report's part, carried or not, and has just its sh
 
     tab = open_screen(fleet.ann, fleet, each(:ship, :part))
     tab.click(cracked)
-    expect tab.value("Part") == fleet.seal
+    expect tab.value("Part") == fleet.seal and tab.is_focused(hours_field)
     expect tab.texts(css("dialog option")) == [ballast_seal, "Liner", fire_seal]
     tab.type(hours_field, "2950")
     tab.click("Save")

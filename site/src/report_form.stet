@@ -81,6 +81,7 @@ view RemovalFields(edit removal: Draft<Removal>) {
       value={edit @removal.hours}
       inputmode="numeric"
       placeholder="Since it was fitted"
+      autofocus
       required
     />
     <Field label="Date removed" type="date" value={edit @removal.removed_on} required/>
