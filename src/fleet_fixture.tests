@@ -218,3 +218,19 @@ pub fn Fleet.move_report(self, hours: Hours, part_id: Str) {
   report = terns.first_where(it => it.report.removal.hours == hours)?.report else panic("no such")
   _ = @ann.send(moving(report, part_id, report.removal))
 }
+
+// A part's lives, what its interval prevents and throws away, its flag and its records.
+pub fn summary(fleet: Fleet, part_id: Str) -> Text {
+  standing = fleet.sam.send(Server.intervals.standing(part_id))
+  in_force = standing.in_force else panic("none is published")
+  replayed =
+    "{in_force.result.prevented} of {standing.failures}, {in_force.result.hours_thrown_away} h"
+  flag = if in_force.missed_since > 0 { "flagged" } else { "clear" }
+  kept = fleet.sam.send(Server.records.of_part(part_id)).size
+  "{standing.lives.with_noun("life", "lives")}, {replayed}, {flag}, {kept.with_noun("record", "records")}"
+}
+
+pub fn is_as_set_up(fleet: Fleet, fire: Str) -> Bool {
+  summary(fleet, fleet.seal) == "3 lives, 1 of 2, 1700 h, clear, 0 records"
+    and summary(fleet, fire) == "1 life, 1 of 1, 600 h, clear, 0 records"
+}

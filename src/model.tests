@@ -10,8 +10,8 @@ import ./intervals { publishing }
 import ./main { play }
 import ./parts
 import ./people { deciding }
-import ./reports { correcting }
-import ./records
+import ./reports { correcting, moving }
+import ./records { ListedMove }
 
 // There are few values of each thing, so that twins and ties are common.
 type Ship = tern | skua
@@ -29,11 +29,13 @@ table Position | text: Str | pump: Int {
 
 data Entry { thousands: Thousands, condition: Condition, position: Position }
 
-// Ann takes the steps of an engineer. A `u8` picks one of the reports that there are.
+// Ann takes the steps of an engineer. A `u8` picks one of the reports that there are, and a move
+// takes it to the other part, with or without a correction.
 type Step =
   | report(Part, Entry)
   | paste(Part, Entry, Entry)
   | correct(u8, Entry)
+  | move(u8, Entry?)
   | withdraw(u8)
   | publish(Part, Thousands)
   | change_ship
@@ -45,8 +47,17 @@ type Steps = List<Step> where it.size <= 24
 // `is_new` says that its life was set since its part's last interval.
 data Row { ship: Ship, part: Part, entry: Entry, is_new: Bool = true }
 
-// `after` is none for a withdrawal.
-data Change { before: Row, after: Entry? }
+// `after` is none for a withdrawal. A move is listed under each of its parts.
+data Change { before: Row, after: Entry?, move: ListedMove? = none }
+
+table title(part: Part) -> Str {
+  :seal  => "Pump seal · Ballast pump"
+  :liner => "Liner · Ballast pump"
+}
+
+fn other(part: Part) -> Part {
+  if part is :seal { :liner } else { :seal }
+}
 
 data Model {
   aboard: Ship = :tern,
@@ -64,9 +75,12 @@ fn Model.twin_of(self, part: Part, entry: Entry) -> Int? {
   @rows.find_where(row => @is_about(row, part, entry))
 }
 
-// An earlier version counts too, unless its correction kept its hours. All have the same day.
+// An earlier version counts too, unless its correction kept its hours and left it on that part. All
+// have the same day.
 fn Model.is_in_doubt(self, part: Part, entry: Entry) -> Bool {
-  retracted = @changes.filter(it => it.after?.thousands != it.before.entry.thousands)
+  retracted = @changes.filter(
+    it => it.after?.thousands != it.before.entry.thousands or it.move is some(:to(_))
+  )
   (@rows + retracted.map(it => it.before)).any(row => {
     (row.ship, row.part, row.entry.thousands) == (@aboard, part, entry.thousands)
       and [row.entry, entry].count(it => it.position.pump == 0) == 1
@@ -117,6 +131,20 @@ fn Model.take_step(edit self, step: Step) -> Bool {
       is_same_life =
         (row.entry.thousands, row.entry.condition) == (entry.thousands, entry.condition)
       @rows[at] = Row { ..row, entry, is_new: row.is_new or not is_same_life }
+    }
+    :move(pick, corrected) => {
+      at = Int(pick) % @rows.size
+      row = copy @rows[at]
+      (part, entry) = (other(row.part), corrected else row.entry)
+      if row.ship != @aboard or @twin_of(part, entry) is not none { return false }
+      @changes.push(Change { before: row, after: entry, move: :to(title(part)) })
+      @changes.push(Change {
+        before: Row { ..row, part },
+        after: entry,
+        move: :from(title(row.part)),
+      })
+
+      @rows[at] = Row { ship: row.ship, part, entry }
     }
     :withdraw(pick) => {
       at = Int(pick) % @rows.size
@@ -180,6 +208,11 @@ fn World.take_step(self, model: Model, step: Step) {
       }
     }
     :correct(pick, entry) => _ = ann.send(correcting(@picked(model, pick), entry.removal()))
+    :move(pick, corrected) => {
+      report = @picked(model, pick)
+      part_id = if report.part_id == @liner { @fleet.seal } else { @liner }
+      _ = ann.send(moving(report, part_id, corrected.map(it => it.removal()) else report.removal))
+    }
     :withdraw(pick) => ann.send(Server.reports.withdraw(Seen.of(@picked(model, pick))))
     :publish(part, thousands) =>
       @fleet.sam.send(publishing(@fleet.sam, @part_id(part), thousands * 1_000))
@@ -202,9 +235,14 @@ fn World.expect_same(self, model: Model, part: Part) {
     == rows.map(row => (Text(row.ship.name), row.entry.removal()))
 
   listed = @fleet.bo.send(Server.records.of_part(@part_id(part)))
-  expect listed.map(it => (it.ship.lower_ascii(), it.before, it.after))
+  expect listed.map(it => (it.ship.lower_ascii(), it.before, it.after, it.move))
     == model.changes.filter(it => it.before.part == part).reversed().map(it => {
-      (Text(it.before.ship.name), it.before.entry.removal(), it.after.map(entry => entry.removal()))
+      (
+        Text(it.before.ship.name),
+        it.before.entry.removal(),
+        it.after.map(entry => entry.removal()),
+        it.move,
+      )
     })
 
   in_force = @fleet.bo.send(Server.intervals.standing(@part_id(part))).in_force
@@ -226,7 +264,7 @@ fn expect_agreement(steps: [Step]) {
     world = World { liner: fleet.sam.send(Server.parts.add(details)), fleet }
     var model = Model {}
     for step in steps {
-      if model.rows.is_empty() and step is :correct(_, _) | :withdraw(_) { continue }
+      if model.rows.is_empty() and step is :correct(_, _) | :move(_, _) | :withdraw(_) { continue }
       before = copy model
       if model.take_step(step) {
         expect world.take_step(before, step) succeeds
@@ -257,6 +295,22 @@ test "it agrees when a sheet is pasted again after any change" (
     steps.push(if after is some(entry) { :correct(pick, entry) } else { :withdraw(pick) })
     steps.push(:paste(:seal, first, second))
     steps.push(:paste(:seal, second, third))
+  }
+
+  expect_agreement(steps)
+}
+
+test "it agrees when a sheet is pasted on either part after any move" (
+  first: Entry,
+  second: Entry,
+  moves: List<(u8, Entry?)>,
+  third: Entry,
+) with scenarios {
+  set_time_limit(2m)
+  var steps: List<Step> = [:report(:seal, first), :report(:seal, second), :publish(:liner, 2)]
+  for (pick, corrected) in moves[..min(moves.size, 3)] {
+    steps.push(:move(pick, corrected))
+    for part in Part.all { steps.push(:paste(part, first, third)) }
   }
 
   expect_agreement(steps)

@@ -4,31 +4,13 @@ import server/scenarios { anonymous, kill, move_clock, start }
 import ../share/fleet { PartDetails }
 import ../share/removal { Removal }
 import ./account { joined }
-import ./fleet_fixture { cracked_seal, day, Fleet, seal_on, set_up_two_seals }
-import ./intervals
+import ./fleet_fixture { cracked_seal, day, is_as_set_up, seal_on, set_up_two_seals, summary }
 import ./main { play }
 import ./parts
 import ./people { invited }
-import ./records
 import ./reports { correcting, moving, Receipt, Report }
 
 with scenarios
-
-// A part's lives, what its interval prevents and throws away, its flag and its records.
-pub fn summary(fleet: Fleet, part_id: Str) -> Text {
-  standing = fleet.sam.send(Server.intervals.standing(part_id))
-  in_force = standing.in_force else panic("none is published")
-  replayed =
-    "{in_force.result.prevented} of {standing.failures}, {in_force.result.hours_thrown_away} h"
-  flag = if in_force.missed_since > 0 { "flagged" } else { "clear" }
-  kept = fleet.sam.send(Server.records.of_part(part_id)).size
-  "{standing.lives.with_noun("life", "lives")}, {replayed}, {flag}, {kept.with_noun("record", "records")}"
-}
-
-pub fn is_as_set_up(fleet: Fleet, fire: Str) -> Bool {
-  summary(fleet, fleet.seal) == "3 lives, 1 of 2, 1700 h, clear, 0 records"
-    and summary(fleet, fire) == "1 life, 1 of 1, 600 h, clear, 0 records"
-}
 
 test "a moved report counts as new on its part, even when it's moved back, whatever the clock says" {
   play(() => {

@@ -6,9 +6,10 @@ import server/scenarios { becomes_true, TestClient, wait }
 import ../share/fleet { PartDetails }
 import ../share/removal { Removal }
 import ./entries
-import ./fleet_fixture { cracked_seal, Fleet, reading, seal_on, set_up_two_seals }
+import ./fleet_fixture {
+  cracked_seal, Fleet, is_as_set_up, reading, seal_on, set_up_two_seals, summary,
+}
 import ./main { play }
-import ./moving { is_as_set_up, summary }
 import ./parts
 import ./people { invited, move }
 import ./records_page { cells, open_records }

@@ -4,15 +4,19 @@ import calls { Edit, Seen }
 import sim { Seed }
 import tasks
 import server/scenarios { Reply, wait }
+import ../share/removal { Removal }
 import ../share/replay { Replay }
 import ./account { superintendent }
 import ./entries { changing, reading_meters }
-import ./fleet_fixture { failed, reading, row, seal_on, set_up_fleet, set_up_service }
+import ./fleet_fixture {
+  cracked_seal, failed, is_as_set_up, reading, row, seal_on, set_up_fleet, set_up_service,
+  set_up_two_seals, summary,
+}
 import ./intervals { in_force, publishing }
 import ./main { play }
 import ./parts
 import ./people { deciding, Decision, invited }
-import ./reports { correcting }
+import ./reports { correcting, moving }
 
 with scenarios
 
@@ -357,6 +361,95 @@ test "two fittings in one place race their ship's being taken off the part" (_se
       expect replies[0].contains("has one of these in service")
       expect replies.count(reply => reply.contains("already has one there")) == 1
       expect fleet.seals_in_service().size == 1
+    }
+  })
+}
+
+test "a move races a correction and a withdrawal, and only one is heard" (_seed: Seed) {
+  play(() => {
+    (fleet, fire) = set_up_two_seals()
+    (cy, _) = invited("cy", aboard: fleet.tern)
+    disputed = fleet.report_of(2_900)
+    replies = race(3, i => match i {
+      0 => fleet.ann.post_call(moving(disputed, fire, cracked_seal()))
+      1 => cy.post_call(correcting(disputed, Removal { ..cracked_seal(), hours: 2_950 }))
+      else => cy.post_call(Server.reports.withdraw(Seen.of(disputed)))
+    })
+
+    expect replies.count(reply => reply.status() == 200) == 1
+    hours = [copy fleet.seal, copy fire].map(part_id => {
+      fleet.bo.send(Server.reports.of_part(part_id))
+        .map(it => "{it.report.removal.hours}")
+        .join(" ")
+    })
+
+    expect hours.join(" and ") == match replies.find_where(reply => reply.status() == 200) {
+      some(0) => "5200 4500 and 2900 3600"
+      some(1) => "5200 2950 4500 and 3600"
+      else => "5200 4500 and 3600"
+    }
+
+    expect fleet.records().size == 1
+    expect summary(fleet, fire).ends_with("1 record") == (replies[0].status() == 200)
+  })
+}
+
+test "a move races a paste of its removal on each part, and each has it at most once" (
+  _seed: Seed,
+) {
+  play(() => {
+    (fleet, fire) = set_up_two_seals()
+    (cy, _) = invited("cy", aboard: fleet.tern)
+    call = moving(fleet.report_of(2_900), fire, cracked_seal())
+    replies = race(3, i => match i {
+      0 => fleet.ann.post_call(call)
+      1 => cy.post_call(Server.reports.add_many(fleet.tern, fire, [cracked_seal()]))
+      else => cy.post_call(Server.reports.add_many(fleet.tern, fleet.seal, [cracked_seal()]))
+    })
+
+    expect counts(replies[2])[0] == 0
+    if replies[0].status() == 200 {
+      expect counts(replies[1]) == [0, 1, 0] and fleet.pool().size == 2
+      expect summary(fleet, fire) == "2 lives, 1 of 2, 600 h, flagged, 1 record"
+    } else {
+      expect replies[0].contains("already reported") and fleet.pool().size == 3
+      expect summary(fleet, fire) == "2 lives, 1 of 2, 600 h, flagged, 0 records"
+    }
+  })
+}
+
+test "a move that races its new part's publication either stops it or flags it" (_seed: Seed) {
+  play(() => {
+    (fleet, fire) = set_up_two_seals()
+    (publication, call) =
+      (publishing(fleet.sam, fire, 3_000), moving(fleet.report_of(2_900), fire, cracked_seal()))
+    replies = race(2, i => if i == 0 {
+      fleet.sam.post_call(publication)
+    } else {
+      fleet.ann.post_call(call)
+    })
+
+    expect replies[0].status() == 200 or replies[0].contains("changed_elsewhere")
+    expect summary(fleet, fire) == "2 lives, 1 of 2, 600 h, flagged, 1 record"
+  })
+}
+
+test "a move that races its engineer's leaving is saved before that, or not at all" (_seed: Seed) {
+  play(() => {
+    (fleet, fire) = set_up_two_seals()
+    leaving = deciding(fleet.sam, "ann", :post(:ashore))
+    call = moving(fleet.report_of(2_900), fire, cracked_seal())
+    seen = race(2, i => {
+      if i == 0 { return fleet.ann.post_call(call).status() }
+      expect fleet.sam.post_call(leaving).status() == 200
+      fleet.sam.post_call(Server.reports.of_part(fire)).int_at("size")
+    })
+
+    (status, lives_once_gone) = (seen[0], seen[1])
+    if status == 200 {
+      expect lives_once_gone == 2
+    } else {
+      expect status == 403 and is_as_set_up(fleet, fire)
     }
   })
 }
