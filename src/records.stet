@@ -30,6 +30,7 @@ export query of_part(user: User, db: State, part_id: Text) -> List<ListedRecord>
           listed.number == number
             and listed.before == meaning.opened(stored).before
             and listed.after == meaning.opened(stored).after
+            and (listed.move is none) == (meaning.opened(stored).move is none)
         }
       }
     }

@@ -269,6 +269,35 @@ export mutation correct(
   id: Text,
   change: Edit<Report>,
 ) -> Report {
+  // The report isn't lost. It's on the part that the reply gives, with its ship and its author.
+  claim if succeeds {
+    (old db).reports.row((part_id, id)) is some(was)
+      and db.reports.row((result.part_id, id)) is some(now)
+      and now.owner == was.owner
+      and meaning.opened(now).author_id == meaning.opened(was).author_id
+      and meaning.opened(now).removal == result.removal
+  }
+
+  // A move leaves no copy behind, takes no other report's place, and shows who made it.
+  claim if succeeds and result.part_id != part_id {
+    db.reports.row((part_id, id)) is none
+      and (old db).reports.row((result.part_id, id)) is none
+      and db.reports.row((result.part_id, id)) is some(now)
+      and meaning.opened(now).corrector_id == tx.user_id
+  }
+
+  // No other report is altered, and no entry or interval.
+  claim if succeeds {
+    every key: state.ReportKey {
+      key == (part_id, id)
+        or key == (result.part_id, id)
+        or identical(db.reports.row(key), (old db).reports.row(key))
+    }
+  }
+
+  claim identical(db.in_service, (old db).in_service)
+  claim identical(db.publications, (old db).publications)
+
   // A life that's moved or corrected into a breakdown which gets past the fleet's interval is
   // flagged too.
   claim if succeeds

@@ -489,24 +489,32 @@ pub State is saved_state.Stored {
       record = record_in(new_row else return true)
       if record.move is none { return true }
       (old_part, new_part) = record.part_ids(key.0)
-      old_key = (old_part, record.report_id)
-      new_key = (new_part, record.report_id)
-      was = before.reports.get(old_key) else return false
-      moved = reports.get(new_key) else return false
-      left = records.get((old_part, before.records.count_under(old_part) + 1)) else return false
-      came = records.get((new_part, before.records.count_under(new_part) + 1)) else return false
-      not reports.has(old_key)
-        and not before.reports.has(new_key)
+      was = before.reports.get((old_part, record.report_id)) else return false
+      moved = reports.get((new_part, record.report_id)) else return false
+      not reports.has((old_part, record.report_id))
+        and not before.reports.has((new_part, record.report_id))
         and report_in(moved).author_id == report_in(was).author_id
         and report_in(moved).corrector_id == tx.user_id
-        and record_in(left).report_id == record.report_id
-        and record_in(left).move == Move.to(new_part)
-        and record_in(came).report_id == record.report_id
-        and record_in(came).move == Move.from(old_part)
     })
 
     kept_moves = tx.keeps_rule("a report is moved whole", moves_are_whole)
     proved require kept_moves
+
+    moves_are_paired = records.all_changes(before.records, (key, _, new_row) => {
+      record = record_in(new_row else return true)
+      (other_part, answer) = match record.move {
+        none => return true
+        some(:to(part_id)) => (part_id, Move.from(key.0))
+        some(:from(part_id)) => (part_id, Move.to(key.0))
+      }
+
+      records.get((other_part, before.records.count_under(other_part) + 1)) is some(other)
+        and record_in(other).report_id == record.report_id
+        and record_in(other).move == answer
+    })
+
+    kept_pairs = tx.keeps_rule("a move leaves a record on both parts", moves_are_paired)
+    proved require kept_pairs
 
     only_own_entries = in_service.all_old_rows(before.in_service, row => own_ship == row.owner)
       and in_service.all_new_values(before.in_service, row => row.owner, id => own_ship == id)

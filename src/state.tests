@@ -324,7 +324,7 @@ test "only a ship's own engineers move its reports, and only to a part that it c
 
 test "a move keeps its report and who reported it, and has a true record on each part" {
   Moving { report: some(report), left: some(left), came: some(came), .. } = Moving {} else never
-  whole = "a report is moved whole"
+  (whole, paired) = ("a report is moved whole", "a move leaves a record on both parts")
   (moving, rule) = each(
     (Moving { stays_too: true }, whole),
     (Moving { report: none }, untrue),
@@ -332,8 +332,8 @@ test "a move keeps its report and who reported it, and has a true record on each
     (Moving { report: Report { ..report, author_id: "bo" } }, whole),
     (Moving { report: Report { ..report, corrector_id: none } }, whole),
     (Moving { left: none }, "a change to a report leaves a record"),
-    (Moving { came: none }, whole),
-    (Moving { left: record_by_ann(none) }, whole),
+    (Moving { came: none }, paired),
+    (Moving { left: record_by_ann(none) }, paired),
     (Moving { left: Record { ..left, move: :to("pump") } }, whole),
     (Moving { came: Record { ..came, move: :from("pump") } }, whole),
     (Moving { came: Record { ..came, move: :to("seal") } }, untrue),
