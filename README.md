@@ -24,7 +24,7 @@ Each correction and withdrawal of a report leaves a record, which the whole flee
 Anyone can create an account, but sees nothing of the fleet until a superintendent lets them in. Superintendents can demote or disable each other. NOTES.md has the rules.
 
 ## What's proved, and what's tested
-`stet prove` proves the first four groups below. The proofs are about calls that return, and take Stet's store and its sign-in on trust.
+`stet prove` proves the first four groups below. The proofs are about calls that return. They take Stet's sign-in and its store on trust, including that the store's indexes have every row.
 
 **The replay,** for any lives and any interval:
 - A failure is counted as prevented exactly when it came after the interval. A sound part is counted as unknown exactly when it came out before it.
@@ -39,32 +39,34 @@ Anyone can create an account, but sees nothing of the fleet until a superintende
 **The saved data,** for every mutation, including any that's added later. These are also checked as each change is saved:
 - A ship's reports are changed or moved only by an engineer who is aboard it, are only added to or moved to parts that it carries, and are never given a day that's still in the future.
 - No report is changed, moved or withdrawn without a new record. That has the report's ship, what it said before and after, the account that did it, that account's name and the server's time. No record is saved without such a change, and none is ever changed or removed.
-- A move has a record on both parts, and each names the other. In the same step the report leaves the old part and joins the new one, in no other report's place. It keeps its ship and who reported it, and whoever moved it is saved as its corrector.
-- A ship's entries are added, altered or ended only by an engineer who is aboard it. Each alteration raises the entry's revision.
-- No report is added in the step that ends an entry, if its ship has one of that part and position that's dated after its fitting. So changing a marked part never adds a report. This takes the store's word that its indexes have every row.
+- If one part has a record of a move, so has the other, and each names the other. In the same step the report leaves the old part and joins the new one, in no other report's place. It keeps its ship and who reported it, and whoever moved it is saved as its corrector. That a move is recorded as a move, and not as a withdrawal, is only tested.
+- A ship's entries, which are its parts in service, are added, altered or ended only by an engineer who is aboard it. Each alteration is counted, so that an old screen can be told from a current one.
+- Changing a part never adds a report if its ship already has one of that part and position, dated after its fitting.
 - No entry is given a day in the future, a reading that predates its fitting, or hours run that are below 0, over 300,000 or over 24 for each day.
 - A ship enters only parts that it carries. While it has one in service, it isn't taken off that part, and the part isn't removed.
 - Only a superintendent publishes an interval, under their own account, and it's never changed or removed afterward. It's saved with its part's name and equipment and its publisher's name. Showing those is only tested.
-- An interval takes its part's next edition, and is saved with the replay of all that part's reports, and no others.
-- A life that's added, moved or corrected counts as coming after every interval that its part has had. Changing a note, a date or a position doesn't make it new.
+- A part's intervals are numbered in the order that they're published. Each is saved with the replay of all that part's reports, and no others.
+- For the flag for review, a report is newer than all its part's intervals when it's added, is moved, or has its hours or condition corrected. Changing a note, a date or a position doesn't make it new.
 - Only a superintendent changes the ships, the parts, who is aboard, or someone else's name. They do choose whom to post, so this doesn't stop one from posting a second account of their own. That only they give roles or disable accounts is left to the sign-in, and is only tested.
 - No ship or part that has reports or records is removed, and a part lists only ships that exist.
 
 **Today's queries and mutations.** A new one would need claims of its own, and that a query answers someone who has been let in is only tested.
-- A part's list of reports has each of them once, and no other part's. Its standing counts and replays those same lives, at the interval in force.
-- A part's list of entries has each of them once, and no other part's. Its standing counts those that are past the interval in force, and none if there's no interval.
+- A part's list of reports has each of them once, and no other part's. Its figures for the first screen count those same lives, and replay them at the interval in force.
+- A part's list of entries has each of them once, and no other part's. Its number overdue counts those that are past the interval in force, and none if there's no interval. For both lists, that each row names the right ship is only tested.
 - Changing a part is accepted only if its entry is still as the page sent it, and ends that entry, so no entry is changed twice. Its ship then has a report of that day, condition and position, with the hours that the meter ran. At most that one report is added, and no other is altered. Any entry that it starts begins from that day and meter. That it does start one, and saves the note, is only tested.
-- The search for the report that marks an entry finds one exactly when there is one, and finds the earliest, or of two on one day the one with fewer hours. That takes the store's word for its indexes too. That the list, the dialog and the refusal name that report is only tested.
-- Fitting, reading, correcting and discarding leave the reports alone. A reading never adds, ends or moves an entry, or makes its last reading lower or earlier. A discard needs the entry to be as the page sent it. That a reading or a correction does too is only tested.
-- A correction or a move never loses its report, and alters no other report, entry or published interval. That it saves the part and the values that were typed, and is refused from an old screen, is only tested.
-- A part's list of records misses none, and has what each report said before and after, and whether it was moved. Their order, and the ship, the author, the time, the direction of a move and the other part's name that it gives, are only tested.
-- A paste changes no saved report, and never adds a removal that a record shows its ship to have corrected, moved or withdrawn on that part. A row is only taken for corrected or withdrawn if there's such a record.
-- A paste never adds a row that has the day and hours of another of the ship's reports on that part, where just one of the two has a position, and nor does changing a part. Nor does a paste add a row that matches an earlier version in that way, unless that version's correction kept its day and hours, and left it on that part. These proofs and the last take the store's word that its indexes have every row. That a paste adds the rows that it should is only tested.
+- If any report should mark an entry "May have been changed", the server finds the earliest, or of two on one day the one with fewer hours. Otherwise it finds none. That the screens and the refusal show what it found is only tested.
+- Fitting, reading, correcting or discarding an entry leaves the reports alone. A reading never adds, ends or moves an entry, or makes its last reading lower or earlier. A discard needs the entry to be as the page sent it. That a reading or a correction does too is only tested.
+- Correcting or moving a report never loses it, and alters no other report, entry or published interval. That it saves the part and the values that were typed, and is refused from an old screen, is only tested.
+- A part's list of records misses none, and has what each report said before and after, and whether it was moved. The rest is only tested: that it has no others, their order, and each one's ship, author, time, direction of move and other part.
+- A paste changes no saved report. It never brings back an earlier version, which is what one of the ship's reports said before it was corrected, moved or withdrawn, going by that part's records. It passes a row over only if it is one. If a move also corrected its report, a paste can still add the corrected row to the old part.
+- If a ship has reported a day and hours with a position, pasting or changing that part never adds them without one, or the other way around. The form for one removal and a move can. Nor does a paste bring back an earlier version in that way, unless its correction kept its part, day and hours.
 - A superintendent's interval is published exactly when the part exists, and the figures, the number overdue and the number of earlier intervals that their page sent are still right. That the page sends what it showed is only tested.
 - A breakdown that's reported by the form or by changing a part, or is moved to the part, or has its hours or condition corrected, and that the interval in force doesn't prevent, flags the part for review. Publishing clears the flag. Neither depends on the clock. That a whole paste raises the flag is only tested.
 - Someone who has joined and hasn't been let in gets one fixed refusal from every call about the fleet that an engineer may make, including those for records and entries, and reading or changing their name tells them nothing about it. src/privacy.stet lists those calls.
 
-**No removal is reported twice** is checked as each change is saved, by a unique index, and isn't proved of every mutation. What's proved is that the index is given each report's key, that two reports have the same key exactly when NOTES.md calls them the same removal, and that a report is only taken for a repeat if it is one. That index is also what guarantees that changing a part never adds a second report of its removal. **One entry for each ship, part and position** is checked by such an index too.
+**Two rules are checked as each change is saved,** by the store's unique indexes, and aren't proved of every mutation:
+- No two reports have the same ship, part, day, hours and position, however they were made. It's proved that the check compares just those five things, and that a report is only taken for a repeat if it is one. A removal that's reported again with any of them different can count twice, even as "No.2" for "No. 2".
+- A ship has one entry at most for each part and position.
 
 **The rest is only tested,** by `stet test --scripts`. That includes:
 - that a fair report, correction, move, withdrawal or paste is accepted and saves what was asked for, which is compared with a plain model;
@@ -74,8 +76,9 @@ Anyone can create an account, but sees nothing of the fleet until a superintende
 - the counts in a paste's receipt, and which rows with another condition refuse it;
 - how records and earlier names are shown, on a phone too, and that a download has no earlier versions;
 - how the screens pass lives to a replay, and every figure, bar and curve that they draw, including that equal hours are at the same place among the lives and the parts in service;
-- a ship's own list of reports, the history of intervals, and that the first screen has every part;
-- that a suggested interval is the longest of its kind, that a paste loses no row, and that a download can be pasted back;
+- a ship's own lists of reports and entries, the history of intervals, and that the first screen has every part;
+- how pasted text is read into rows, and that a download can be pasted back. Ditto marks can still make a paste lose a row (see REVIEWS.md), so check the number of lives in its preview;
+- that a suggested interval is the longest of its kind;
 - that visitors and disabled accounts are refused, that only superintendents can call their exports, and that engineers don't see email addresses;
 - that a late decision about a person doesn't undo a newer one;
 - old screens, lost replies, crashes and restarts, and people acting at once, including a report that races a publication or a transfer, a paste that races a correction, a move that races a correction, a withdrawal, a paste, a publication or a transfer, and a change that races another, a report, a paste, a reading or a discard.
