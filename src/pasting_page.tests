@@ -2,7 +2,9 @@
 import test_tabs { BrowserTab, css }
 import server/scenarios { kill, start, TestClient }
 import ../share/fleet { PartDetails }
-import ./fleet_fixture { day, Fleet, row, seal_on, set_up_corrected_sheet, set_up_grown_sheet }
+import ./fleet_fixture {
+  day, Fleet, row, seal_on, set_up_corrected_sheet, set_up_fleet, set_up_grown_sheet,
+}
 import ./intervals { in_force }
 import ./main { play }
 import ./parts
@@ -151,5 +153,30 @@ test "nor does a row come back without its position, once it's withdrawn or has 
     expect paste(fleet.ann, "2026-10-01, 700, sound\n2026-12-01, 6000, sound")
       .starts_with("The removal on 2026-12-01 at 6,000 h was reported with a position, and then")
     expect lives(fleet) == before
+  })
+}
+
+const with_dittos: List<Text> = [
+  "2025-01-06, 4000, sound, No. 1\n2025-07-06, 4000, sound, \"\n2026-01-07, \", failed",
+  "2026-01-01, 4000, failed, No. 1, Face cracked\n2026-07-06, 3100, failed, \", \"",
+  "2025-01-06, 4000, sound, No. 1, Worn\n2025-07-06, 4000, sound, No. 1, \"\n7 Jan 2026, 900, broken, No. 1, \"",
+  "2026-01-01, 4000, failed, No. 1\n2026-07-06, 3100, failed, ”",
+  "2026-01-01, 4000, failed, No. 1\n2026-07-06, 3100, failed, \"\"\"\"",
+]
+
+test "a paste that has a ditto mark can't be sent, and its first such row is named" {
+  play(() => {
+    fleet = set_up_fleet()
+    tab = fleet.ann.open_tab("/ships/{fleet.tern}")
+    tab.click("Paste a history")
+    tab.type("Which part", "Pump seal · Ballast pump")
+    for rows in with_dittos {
+      for separator in [", ", ",", "; ", ";", "\t"] {
+        tab.type("Rows", rows.replace(", ", separator))
+        expect tab.is_disabled("Add to the pool")
+        expect tab.texts(css(".preview p"))
+          == ["Row 2: a cell is just a quotation mark. If it's a ditto, write it out."]
+      }
+    }
   })
 }

@@ -96,6 +96,21 @@ test "a note of several lines is one row's, if it's quoted as a spreadsheet does
   expect summary(text) == ["2026-01-31|4100|failed||{note}"]
 }
 
+test "marks of inches, empty quoted cells and doubled quotes aren't ditto marks" {
+  text = `2026-01-01,4000,failed,2" line,scored 2"`
+    + "\n"
+    + `"2026-02-01","3100","failed","",""`
+    + "\n"
+    + `2026-03-01,900,sound,No. 1,"Worn, scored`
+    + "\n"
+    + `See the ""B"" side"`
+  expect summary(text) == [
+    `2026-01-01|4000|failed|2" line|scored 2"`,
+    "2026-02-01|3100|failed||",
+    "2026-03-01|900|sound|No. 1|Worn, scored\nSee the \"B\" side",
+  ]
+}
+
 test "too many rows are refused, and not cut short" {
   rows = List.filled_by(max_at_once + 1, hours => "2026-01-31\t{hours}\tsound")
   expect read_pasted(rows.join("\n")).problems == ["Paste up to 300 rows at a time."]
