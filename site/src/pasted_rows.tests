@@ -89,6 +89,59 @@ test "a paste that's accepted has every row's life" (rows: List<SheetRow>, has_h
   }
 }
 
+// A spreadsheet's file quotes a ditto mark, as it does any cell that has a quotation mark.
+table Ditto    | text: Str {
+  straight     | `"`
+  padded       | ` " `
+  opening      | "“"
+  closing      | "”"
+  low          | "„"
+  single       | "'"
+  single_curly | "’"
+  in_a_file    | `""""`
+  curly_quoted | `"”"`
+}
+
+// `written` is how the paste has it, and `meant` is what should be saved.
+table Remark | written: Str               | meant: Str {
+  blank      | ""                         | ""
+  plain      | "No. 1"                    | "No. 1"
+  inches     | `scored 2"`                | `scored 2"`
+  quoted     | `"B" side`                 | `"B" side`
+  empty      | `""`                       | ""
+  two_lines  | "\"Worn, 2\"\"\nleaking\"" | "Worn, 2\"\nleaking"
+}
+
+type Column = Int where 0 <= it < 5
+data DittoedRow { position: Remark, note: Remark, dittos: List<(Column, Ditto)> }
+
+test "a sheet is read cell for cell, or else refused at its first ditto mark" (
+  rows: List<DittoedRow>,
+) {
+  (separator, line_end) = (each("\t", ",", ", ", ";", "; "), each("\n", "\r\n"))
+  var text = ""
+  for hours, row in rows {
+    var cells: List<Text> = [
+      "2026-01-31",
+      "{hours}",
+      "failed",
+      row.position.written,
+      row.note.written,
+    ]
+    for (column, ditto) in row.dittos { cells[column] = ditto.text }
+    text += "{cells.join(separator)}{line_end}"
+  }
+
+  if rows.find_where(row => not row.dittos.is_empty()) is some(first) {
+    expect summary(text)
+      == ["Row {first + 1}: a cell is just a quotation mark. If it's a ditto, write it out."]
+  } else {
+    expect summary(text) == List.filled_by(rows.size, hours => {
+      "2026-01-31|{hours}|failed|{rows[hours].position.meant}|{rows[hours].note.meant}"
+    })
+  }
+}
+
 test "a note of several lines is one row's, if it's quoted as a spreadsheet does" {
   separator = each("\t", ",")
   note = "Face cracked\n2026-02-03 asked the maker\nworn, scored, leaking"
