@@ -44,13 +44,15 @@ Who may see and do what:
 - A removal may be dated from 1950 up to the latest day that has begun anywhere on Earth.
 - A paste has up to 300 rows, and is saved whole or not at all. Its dates have to be written as 2026-11-30, since 03/04/2026 could be either of two days.
 - No pasted row is left out without a word, apart from blank rows and a heading. A heading is a first row that has no digit in its first two cells, and no condition in its third. A quoted cell may have several lines, unless a later one reads as a removal.
+- A paste is refused if any cell is just a quotation mark, straight or curly, double or single, or if its text could be read that way. The refusal names the first such row, and no other problem.
+- A paste's cells are separated by tabs if it has any, and otherwise by the comma, semicolon or bar that follows its first date.
 - A pasted row that agrees with the ship's current report of that removal is "already there", and its note isn't updated.
 - If its condition differs from that report's, the paste is refused, unless an earlier version of the same removal had that condition. Then it's "passed over as corrected or withdrawn".
 - So is a row that has no current report, and is the same removal as any earlier version of that ship's reports on that part, whatever its condition.
 - A paste is refused if a row that it would add has the day and hours of a current report of that ship and part, or of another row that it would add, and only one of the two has a position. A blank position is none.
 - It's also refused if such a row matches an earlier version in that way, unless that version's correction kept its day and hours, and left it on that part.
 - The form for one removal ignores earlier versions, so it can undo a mistaken withdrawal. It also takes the same day and hours both with a position and without one.
-- The first five columns of a download can be pasted back. A download puts a `'` before text that a spreadsheet would run or change, such as -P1 or 1-2, and a paste takes such a mark off.
+- The first five columns of a download can be pasted back, unless a cell could be a ditto mark. A download puts a `'` before text that a spreadsheet would run or change, such as -P1 or 1-2, and a paste takes such a mark off.
 - Reports belong to the ship. An engineer who moves can no longer change them, and their relief can.
 - Each withdrawal, and each correction that changes anything, leaves a record: the ship, who did it, when, and the report's day, hours, condition, position and note, before and after.
 - A part's screen lists its records with the last saved first, whatever the clock said, and marks what each correction changed.

@@ -13,6 +13,8 @@ If the ship reports a removal at an entry's position by form or paste, dated aft
 
 **The app can't tell when a part that has been changed is reported again with another day or other hours.** That report counts as a second life, whether it comes by form or by paste. Withdraw one of the two.
 
+**A paste can't have ditto marks, or a quoted cell that looks like them.** It's refused if a cell is just a quotation mark. It's also refused if a quoted cell begins or ends with the separator or a line break, as in `"Worn, "`, since a mark then stands alone. That goes for a download that's pasted back too. Write the ditto out, or take off what the cell begins or ends with.
+
 **A replaced hour meter isn't handled.** Hours run are the last reading less the one at fitting, so a meter that's replaced, is reset or rolls over gives a refusal or the wrong hours. Discard that entry, and report the part's hours by the form for one removal when it comes out.
 
 To move a report that's under the wrong part, choose another of the ship's parts in "Correct this report", and each of the two parts gets a record of the move.
@@ -77,7 +79,7 @@ Anyone can create an account, but sees nothing of the fleet until a superintende
 - how records and earlier names are shown, on a phone too, and that a download has no earlier versions;
 - how the screens pass lives to a replay, and every figure, bar and curve that they draw, including that equal hours are at the same place among the lives and the parts in service;
 - a ship's own lists of reports and entries, the history of intervals, and that the first screen has every part;
-- how pasted text is read into rows, and that a download can be pasted back. Ditto marks can still make a paste lose a row (see REVIEWS.md), so check the number of lives in its preview;
+- how pasted text is read into rows, that ditto marks refuse it, and that a download can be pasted back. A line inside a quoted cell is taken as part of that cell if neither its date nor its condition can be read;
 - that a suggested interval is the longest of its kind;
 - that visitors and disabled accounts are refused, that only superintendents can call their exports, and that engineers don't see email addresses;
 - that a late decision about a person doesn't undo a newer one;

@@ -13,8 +13,13 @@ pub data Pasted { removals: List<Removal> = [], problems: List<Text> = [] }
 type BadCell { reason: Text }
 
 pub fn read_pasted(text: Str) -> Pasted {
-  // A spreadsheet copies with tabs, and its cells may then have commas of their own.
-  separator: csv.Separator = if text.has('\t') { '\t' } else { csv.guess_separator(text) }
+  separator = separator_of(text)
+  if first_row_with_ditto(text, separator) is some(row) {
+    return Pasted {
+      problems: ["Row {row}: a cell is just a quotation mark. If it's a ditto, write it out."],
+    }
+  }
+
   rows = split_into_rows(text, separator) catch error {
     return Pasted { problems: ["That can't be read: {error}"] }
   }
@@ -52,19 +57,79 @@ pub fn read_pasted(text: Str) -> Pasted {
   pasted
 }
 
+fn separator_of(text: Str) -> csv.Separator {
+  // A spreadsheet copies with tabs, and its cells may then have commas of their own.
+  if text.has('\t') { return '\t' }
+
+  // A ditto mark spoils a guess, so this goes by what follows the first date, if there is one.
+  unquoted = text.replace("\"", "")
+  separators: [csv.Separator] = [',', ';', '|']
+  for line in lines_of(unquoted) {
+    for separator in separators {
+      if line.cut(separator) is (date, some(_)) and read_date(as_typed(date)) is not none {
+        return separator
+      }
+    }
+  }
+
+  csv.guess_separator(unquoted)
+}
+
 // Blank rows are kept, so that a problem's row number is the spreadsheet's.
 fn split_into_rows(text: Str, separator: csv.Separator) -> List<List<Text>> {
-  // A spreadsheet doesn't quote a cell for a mark of inches.
-  repaired =
-    csv.repair(text, separator, csv.Leniency { quotes: :allow_stray, trim_around_quotes: true })
+  repaired = as_strict_csv(text, separator)
   var reader = csv.reader_with_blank_lines(repaired, separator)
   reader.read_all()
 }
 
-// All that's between two ditto marks reads as one quoted cell, like a note of several lines.
+// A spreadsheet doesn't quote a cell for a mark of inches.
+fn as_strict_csv(text: Str, separator: csv.Separator) -> Text {
+  csv.repair(text, separator, csv.Leniency { quotes: :allow_stray, trim_around_quotes: true })
+}
+
+// All that's between two ditto marks reads as one quoted cell, so this looks at each row both as
+// it's read and as it's written.
+fn first_row_with_ditto(text: Str, separator: csv.Separator) -> Int? {
+  lines = lines_of(text).map(line => cells_as_written(line, separator))
+  repaired = as_strict_csv(text, separator)
+  var reader = csv.reader_with_blank_lines(repaired, separator), row = 1, start = 0
+  while reader.next() catch _ { false } {
+    if has_ditto(reader.row) { return row }
+    end = start + 1 + reader.row.sum(cell => lines_of(cell).size - 1)
+    if rows_before_ditto(lines[start..end]) is some(count) { return row + count }
+    row += 1
+    start = end
+  }
+
+  // What's left is a row that can't be read, and all that follows it.
+  row + try rows_before_ditto(lines[start..])
+}
+
+// These lines were read as one row, but a mark that's left open may have joined several.
+fn rows_before_ditto(lines: [List<Text>]) -> Int? {
+  at = try lines.find_where(cells => has_ditto(cells))
+  lines[1..at + 1].count(cells => is_data(cells))
+}
+
+fn cells_as_written(line: Str, separator: csv.Separator) -> List<Text> {
+  line.split(separator).list().map(cell => Text(cell))
+}
+
+fn has_ditto(cells: [Text]) -> Bool {
+  cells.any(
+    cell => unicode.trim(cell) is "\"" | "“" | "”" | "„" | "\u{201f}" | "'" | "‘" | "’" | "‚" | "‛"
+  )
+}
+
+fn lines_of(text: Str) -> List<Text> {
+  unicode.split_where(text.replace("\r\n", "\n"), c => c is '\r' | '\n').map(line => Text(line))
+}
+
+// A mark that opens one cell can be closed by a mark of inches further down, and the rows between
+// then read as a note of several lines.
 fn has_swallowed_a_row(cell: Str, separator: csv.Separator) -> Bool {
   later_lines = cell.cut('\n').1 else return false
-  later_lines.lines().any(line => is_data(line.split(separator).list().map(part => Text(part))))
+  later_lines.lines().any(line => is_data(cells_as_written(line, separator)))
 }
 
 // A first row that has a digit where the date or the hours go isn't one, even if it's mistyped.

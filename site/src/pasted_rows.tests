@@ -52,10 +52,42 @@ test "two ditto marks don't swallow the rows between them" {
     2026-03-01\t700\tfailed\t\t"
     """
 
+  expect summary(text) == ["Row 2: a cell is just a quotation mark. If it's a ditto, write it out."]
+}
+
+test "nor does a mark that's left open, and a mark of inches" {
+  text = """
+    2026-01-31\t4100\tfailed\t\tFace cracked
+    2026-02-01\t900\tfailed\t\t"chatter
+    2026-03-01\t700\tfailed\t\tscored 2"
+    """
+
   expect summary(text) == [
     "2026-01-31|4100|failed||Face cracked",
     "Row 2: a quotation mark runs on into the next rows. Remove it, or write out a ditto.",
   ]
+}
+
+test "a ditto's own row is named, whatever quotes come before it" {
+  (position, note) = each(("No. 1", `"chatter`), ("No. 1", "\"Worn\nleaking\""))
+  separator = each("\t", ",", ";")
+  rows = [
+    ["2026-01-31", "4100", "failed", position, note].join(separator),
+    ["2026-02-01", "900", "failed", "\"Aft\nend\"", `"`].join(separator),
+  ]
+
+  expect summary(each(rows.join("\n"), rows.join("\r")))
+    == ["Row 2: a cell is just a quotation mark. If it's a ditto, write it out."]
+}
+
+test "a quoted cell is refused if either of its marks could be a ditto" {
+  note = each(`"Worn, "`, `", worn"`, "\"\nWorn\"", "\"Worn\n\"")
+  expect summary("2026-01-31,4100,failed,No. 1,{note}")
+    == ["Row 1: a cell is just a quotation mark. If it's a ditto, write it out."]
+
+  // Only the row's own separator ends a cell.
+  expect summary("2026-01-31,4100,failed,No. 1,\"Worn;\"") == ["2026-01-31|4100|failed|No. 1|Worn;"]
+  expect summary("2026-01-31\t4,100\tfailed\t\t\"Worn,\"") == ["2026-01-31|4100|failed||Worn,"]
 }
 
 test "a first row that has no date or hours isn't taken for a heading" {

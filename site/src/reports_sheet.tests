@@ -21,7 +21,17 @@ fn as_shown(cell: Str) -> Text {
   if is_converted { "46054" } else { cell }
 }
 
-test "a downloaded report is pasted back as it was" (drawn: Removal) {
+// A cell that has a tab or a line break is copied in quotes, so one at either end leaves a mark
+// standing alone.
+fn may_be_a_ditto(cell: Str) -> Bool {
+  pieces = unicode.split_where(cell, c => c is '\t' | '\r' | '\n').map(it => unicode.trim(it))
+  is_mark = pieces.map(it => it.char_count() == 1 and "“”„\u{201f}'‘’‚‛".contains(it))
+  unicode.trim(cell) == "\""
+    or is_mark.has(true)
+    or (pieces.size > 1 and (pieces[0].is_empty() or pieces[pieces.size - 1].is_empty()))
+}
+
+test "a downloaded report is pasted back as it was, unless it may have a ditto" (drawn: Removal) {
   tag = each("", "01", "1-2", "1/2", "2.10", "-P1", "=A1+B2", "'-P1", "Kjølevann", `2" line`)
   removal = if tag.is_empty() { drawn } else { Removal { ..drawn, position: tag } }
   listed = ListedReport {
@@ -36,7 +46,12 @@ test "a downloaded report is pasted back as it was" (drawn: Removal) {
   }
 
   pasted = read_pasted(through_a_spreadsheet(reports_sheet([listed])))
-  expect pasted.problems.is_empty()
+  if not pasted.problems.is_empty() {
+    expect pasted.problems.size == 1 and pasted.problems[0].contains("If it's a ditto")
+    expect may_be_a_ditto(removal.position) or may_be_a_ditto(removal.note)
+    return
+  }
+
   expect pasted.removals == [
     Removal {
       ..removal,
