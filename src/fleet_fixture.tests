@@ -192,6 +192,16 @@ pub fn set_up_marked_seal() -> Fleet {
   fleet
 }
 
+// Both ships also carry a seal for the fire pump, whose id is the second result. There are no
+// reports, and Sam has published 4,000 hours for the ballast seal.
+pub fn set_up_bare_seals() -> (Fleet, Text) {
+  fleet = set_up_fleet()
+  details = PartDetails { ..seal_on([fleet.tern, fleet.skua]), equipment: "Fire pump" }
+  fire = fleet.sam.send(Server.parts.add(details))
+  publish_seal(fleet, 4_000)
+  (fleet, fire)
+}
+
 // Both ships also carry a seal for the fire pump, whose id is the second result. Ann has reported
 // 5,200 and 2,900 hours on the ballast seal, and Bo a life on each. Sam has published for both.
 pub fn set_up_two_seals() -> (Fleet, Text) {

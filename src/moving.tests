@@ -2,9 +2,12 @@
 import calls { Edit, Seen }
 import server/scenarios { anonymous, kill, move_clock, start }
 import ../share/fleet { PartDetails }
-import ../share/removal { Removal }
+import ../share/removal { Removal, Removals }
 import ./account { joined }
-import ./fleet_fixture { cracked_seal, day, is_as_set_up, seal_on, set_up_two_seals, summary }
+import ./fleet_fixture {
+  cracked_seal, day, Fleet, is_as_set_up, row, seal_on, set_up_bare_seals, set_up_two_seals,
+  summary,
+}
 import ./main { play }
 import ./parts
 import ./people { invited }
@@ -156,5 +159,52 @@ test "a move is saved whole and once, even if the server crashes or its disk fai
     start([])
     expect summary(fleet, fleet.seal) == "2 lives, 1 of 1, 1700 h, clear, 1 record"
     expect summary(fleet, fire) == "2 lives, 1 of 2, 600 h, flagged, 1 record"
+  })
+}
+
+fn paste_on(fleet: Fleet, part_id: Str, rows: Removals) -> Receipt {
+  fleet.ann.send(Server.reports.add_many(fleet.tern, part_id, rows))
+}
+
+test "what a move corrected a report to isn't pasted on to its old part" {
+  play(() => {
+    (fleet, fire) = set_up_bare_seals()
+    fleet.report_from_tern(row("2025-11-01", 5_200, :failed, position: "No. 1"))
+    corrected = row("2025-11-01", 3_200, :failed, position: "No. 1")
+    _ = fleet.ann.send(moving(fleet.report_of(5_200), fire, corrected))
+
+    expect paste_on(fleet, fleet.seal, [corrected]) == Receipt { passed_over: 1 }
+    unplaced = Removal { ..corrected, position: "" }
+    expect paste_on(fleet, fleet.seal, [unplaced]) fails e
+      and e.message.contains("and then corrected, moved or withdrawn")
+    expect summary(fleet, fleet.seal) == "0 lives, 0 of 0, 0 h, clear, 1 record"
+
+    fleet.report_from_tern(each(corrected, unplaced))
+    expect fleet.pool().size == 1
+  })
+}
+
+test "all that a report has said is passed over on every part that it has been on" {
+  play(() => {
+    (fleet, fire) = set_up_bare_seals()
+    rows = [41_000, 4_100, 4_150].map(hours => row("2026-03-01", hours, :failed, position: "No. 1"))
+    fleet.report_from_tern(rows[0])
+    corrected = fleet.ann.send(correcting(fleet.report_of(41_000), rows[1]))
+    moved = fleet.ann.send(moving(corrected, fire, rows[1]))
+    _ = fleet.ann.send(correcting(moved, rows[2]))
+    kill()
+    start([])
+
+    expect paste_on(fleet, fire, rows) == Receipt { already_there: 1, passed_over: 2 }
+    expect paste_on(fleet, fleet.seal, rows) == Receipt { passed_over: 3 }
+
+    // Nothing is passed over for another ship, or on a part that the report was never on.
+    for part_id in [copy fleet.seal, copy fire] {
+      expect fleet.bo.send(Server.reports.add_many(fleet.skua, part_id, rows))
+        == Receipt { added: 3 }
+    }
+
+    belt = fleet.sam.send(Server.parts.add(PartDetails { ..seal_on([fleet.tern]), name: "Belt" }))
+    expect paste_on(fleet, belt, rows) == Receipt { added: 3 }
   })
 }
