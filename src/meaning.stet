@@ -59,30 +59,56 @@ pub spec fn may_be_reported(db: State, part_id: Str, ship_id: Str, removal: Remo
   }
 }
 
-// Whether the ship has corrected or withdrawn a report of this removal.
+// Whether that report has been corrected or withdrawn on this part, or moved to it or from it. Any
+// other that has been on the part is still there, and has only ever said one thing.
+pub spec fn has_record_on(db: State, part_id: Str, ship_id: Str, report_id: Str) -> Bool {
+  any key: RecordKey {
+    key.0 == part_id
+      and record_by(db, ship_id, key) is some(record)
+      and record.report_id == report_id
+  }
+}
+
+// Whether its report gave this removal that condition, either before it or after.
+pub spec fn has_version(record: Record, removal: Removal, condition: Condition) -> Bool {
+  (are_same_removal(record.before, removal) and record.before.condition == condition)
+    or (record.after is some(after)
+      and are_same_removal(after, removal)
+      and after.condition == condition)
+}
+
+// Whether one of the ship's reports that has a record on this part has ever been of this removal,
+// on any part.
 pub spec fn has_earlier_version(db: State, part_id: Str, ship_id: Str, removal: Removal) -> Bool {
   any key: RecordKey {
-    key.0 == part_id
-      and record_by(db, ship_id, key) is some(record)
-      and are_same_removal(record.before, removal)
+    record_by(db, ship_id, key) is some(record)
+      and has_record_on(db, part_id, ship_id, record.report_id)
+      and (has_version(record, removal, :failed) or has_version(record, removal, :sound))
   }
 }
 
-// Whether the ship has withdrawn what may be this removal but for its position, or has corrected
-// that to another day, other hours or another part.
+// Whether such a report may have been of this removal but for its position, until it was withdrawn,
+// moved off this part, or given another day or other hours.
 pub spec fn may_be_retracted(db: State, part_id: Str, ship_id: Str, removal: Removal) -> Bool {
   any key: RecordKey {
-    key.0 == part_id
-      and record_by(db, ship_id, key) is some(record)
+    record_by(db, ship_id, key) is some(record)
+      and has_record_on(db, part_id, ship_id, record.report_id)
       and may_be_same_removal(record.before, removal)
-      and not keeps_part_day_and_hours(record)
+      and (not keeps_day_and_hours(record) or (key.0 == part_id and record.move is some(:to(_))))
   }
 }
 
-// Whether it left its report on the record's own part, with the same day and hours.
-pub spec fn keeps_part_day_and_hours(record: Record) -> Bool {
+// Whether such a report may be of this removal now, but for its position, wherever it is.
+pub spec fn may_be_moved(db: State, part_id: Str, ship_id: Str, removal: Removal) -> Bool {
+  any key: ReportKey {
+    report_by(db, ship_id, key) is some(report)
+      and has_record_on(db, part_id, ship_id, key.1)
+      and may_be_same_removal(report.removal, removal)
+  }
+}
+
+pub spec fn keeps_day_and_hours(record: Record) -> Bool {
   record.after is some(after)
-    and record.move is none | some(:from(_))
     and after.removed_on == record.before.removed_on
     and after.hours == record.before.hours
 }

@@ -44,8 +44,9 @@ type Step =
 
 type Steps = List<Step> where it.size <= 24
 
-// `is_new` says that its life was set since its part's last interval.
-data Row { ship: Ship, part: Part, entry: Entry, is_new: Bool = true }
+// `id` stays with it through every change, and `is_new` says that its life was set since its part's
+// last interval.
+data Row { id: Int, ship: Ship, part: Part, entry: Entry, is_new: Bool = true }
 
 // `after` is none for a withdrawal. A move is listed under each of its parts.
 data Change { before: Row, after: Entry?, move: ListedMove? = none }
@@ -61,6 +62,7 @@ fn other(part: Part) -> Part {
 
 data Model {
   aboard: Ship = :tern,
+  reported: Int = 0,
   rows: List<Row> = [],
   changes: List<Change> = [],
   intervals: Map<Part, Int> = Map(),
@@ -75,15 +77,32 @@ fn Model.twin_of(self, part: Part, entry: Entry) -> Int? {
   @rows.find_where(row => @is_about(row, part, entry))
 }
 
-// An earlier version counts too, unless its correction kept its hours and left it on that part. All
-// have the same day.
+fn Model.add(edit self, part: Part, entry: Entry) {
+  @reported += 1
+  @rows.push(Row { id: @reported, ship: @aboard, part, entry })
+}
+
+// What the ship's reports that have been on this part say now, or said before any of these changes.
+fn Model.versions(self, part: Part, changes: [Change]) -> List<Entry> {
+  everything = @rows + @changes.map(it => it.before)
+  (@rows + changes.map(it => it.before))
+    .filter(
+      row => row.ship == @aboard and everything.any(it => it.id == row.id and it.part == part)
+    )
+    .map(row => row.entry)
+}
+
+// An earlier version counts too, unless its correction kept its hours and didn't take it off that
+// part. All have the same day.
 fn Model.is_in_doubt(self, part: Part, entry: Entry) -> Bool {
-  retracted = @changes.filter(
-    it => it.after?.thousands != it.before.entry.thousands or it.move is some(:to(_))
-  )
-  (@rows + retracted.map(it => it.before)).any(row => {
-    (row.ship, row.part, row.entry.thousands) == (@aboard, part, entry.thousands)
-      and [row.entry, entry].count(it => it.position.pump == 0) == 1
+  retracted = @changes.filter(it => {
+    it.after?.thousands != it.before.entry.thousands
+      or (it.before.part == part and it.move is some(:to(_)))
+  })
+
+  @versions(part, retracted).any(version => {
+    version.thousands == entry.thousands
+      and [version, entry].count(it => it.position.pump == 0) == 1
   })
 }
 
@@ -93,16 +112,19 @@ type Outcome = added | already_there | passed_over | refused
 fn Model.outcomes(self, part: Part, entries: [Entry]) -> List<Outcome> {
   var trial = copy self, outcomes = List<Outcome>()
   for entry in entries {
-    earlier = @changes.map(it => it.before).filter(row => @is_about(row, part, entry))
+    earlier = @versions(part, @changes).filter(it => {
+      (it.thousands, it.position.pump) == (entry.thousands, entry.position.pump)
+    })
+
     outcome: Outcome = match trial.twin_of(part, entry) {
       none if not earlier.is_empty() => :passed_over
       none => if trial.is_in_doubt(part, entry) { :refused } else { :added }
       some(at) if trial.rows[at].entry.condition == entry.condition => :already_there
-      some(_) if earlier.any(row => row.entry.condition == entry.condition) => :passed_over
+      some(_) if earlier.any(it => it.condition == entry.condition) => :passed_over
       some(_) => :refused
     }
 
-    if outcome is :added { trial.rows.push(Row { ship: @aboard, part, entry }) }
+    if outcome is :added { trial.add(part, entry) }
     outcomes.push(outcome)
   }
 
@@ -114,13 +136,13 @@ fn Model.take_step(edit self, step: Step) -> Bool {
   match step {
     :report(part, entry) => {
       if @twin_of(part, entry) is not none { return false }
-      @rows.push(Row { ship: @aboard, part, entry })
+      @add(part, entry)
     }
     :paste(part, first, second) => {
       outcomes = @outcomes(part, [first, second])
       if outcomes.has(:refused) { return false }
       for i, entry in [first, second] {
-        if outcomes[i] is :added { @rows.push(Row { ship: @aboard, part, entry }) }
+        if outcomes[i] is :added { @add(part, entry) }
       }
     }
     :correct(pick, entry) => {
@@ -144,7 +166,7 @@ fn Model.take_step(edit self, step: Step) -> Bool {
         move: :from(title(row.part)),
       })
 
-      @rows[at] = Row { ship: row.ship, part, entry }
+      @rows[at] = Row { ..row, part, entry, is_new: true }
     }
     :withdraw(pick) => {
       at = Int(pick) % @rows.size
@@ -311,6 +333,36 @@ test "it agrees when a sheet is pasted on either part after any move" (
   for (pick, corrected) in moves[..min(moves.size, 3)] {
     steps.push(:move(pick, corrected))
     for part in Part.all { steps.push(:paste(part, first, third)) }
+  }
+
+  expect_agreement(steps)
+}
+
+type Amendment = correct(Entry) | move(Entry?) | withdraw
+type Amendments = List<Amendment> where it.size <= 5
+
+test "it agrees when all that a report has said is pasted on either part, whatever became of it" (
+  first: Entry,
+  amendments: Amendments,
+  last: Entry,
+) with scenarios {
+  set_time_limit(2m)
+  var steps: List<Step> = [:report(:seal, first)], said: List<Entry> = [first]
+  for amendment in amendments {
+    steps.push(match amendment {
+      :correct(entry) => :correct(0, entry)
+      :move(corrected) => :move(0, corrected)
+      :withdraw => :withdraw(0)
+    })
+
+    if amendment is :correct(entry) | :move(some(entry)) { said.push(entry) }
+  }
+
+  for part in Part.all {
+    for entry in said { steps.push(:paste(part, entry, entry)) }
+    for entry in said {
+      steps.push(:paste(part, Entry { ..entry, position: last.position }, last))
+    }
   }
 
   expect_agreement(steps)

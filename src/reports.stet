@@ -144,6 +144,7 @@ export mutation add_many(
   claim every key: state.ReportKey {
     if (old db).reports.row(key) is none and db.reports.row(key) is some(stored) {
       not meaning.may_be_retracted(old db, key.0, stored.owner, meaning.opened(stored).removal)
+        and not meaning.may_be_moved(old db, key.0, stored.owner, meaning.opened(stored).removal)
     }
   }
 
@@ -455,7 +456,7 @@ fn may_be_retracted(db: State, reporter: Reporter, part_id: Str, removal: Remova
       == (other.0 == part_id
         and meaning.record_by(db, reporter.ship_id, other) is some(record)
         and meaning.may_be_same_removal(record.before, removal)
-        and not meaning.keeps_part_day_and_hours(record))
+        and (not meaning.keeps_day_and_hours(record) or record.move is some(:to(_))))
   }
 
   db.records.count_by(it => it.loose, key) > 0
