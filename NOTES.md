@@ -1,7 +1,7 @@
 # Notes
 
 ## Open questions
-- Should a report's older corrections follow it when it's moved? For now their records stay with the part that they were made on, and a paste goes by its own part's records. So if 41,000 h is corrected to 4,100 h and the report is moved later, a row of 41,000 h is passed over on the old part, and added if it's pasted on the new one.
+None.
 
 ## Rules that always hold
 Who may see and do what:
@@ -50,7 +50,7 @@ Who may see and do what:
 - If its condition differs from that report's, the paste is refused, unless an earlier version of the same removal had that condition. Then it's "passed over as corrected or withdrawn".
 - So is a row that has no current report, and is the same removal as any earlier version of that ship's reports on that part, whatever its condition.
 - A paste is refused if a row that it would add has the day and hours of a current report of that ship and part, or of another row that it would add, and only one of the two has a position. A blank position is none.
-- It's also refused if such a row matches an earlier version in that way, unless that version's correction kept its day and hours, and left it on that part.
+- It's also refused if such a row matches an earlier version in that way, unless that version's correction kept its day and hours, and didn't move the report off the part that's pasted on.
 - The form for one removal ignores earlier versions, so it can undo a mistaken withdrawal. It also takes the same day and hours both with a position and without one.
 - The first five columns of a download can be pasted back, unless a cell could be a ditto mark. A download puts a `'` before text that a spreadsheet would run or change, such as -P1 or 1-2, and a paste takes such a mark off.
 - Reports belong to the ship. An engineer who moves can no longer change them, and their relief can.
@@ -76,7 +76,7 @@ Who may see and do what:
 - It then counts only on the new part: in the reports, the bars, the replay, the download, the flag for review and the mark "May have been changed". Published intervals keep their figures.
 - A move is refused if the ship has a current report of the same removal on the new part. Like any correction, it ignores earlier versions, and takes the same day and hours both with a position and without one.
 - Each of the two parts gets one record, with what the report said before and after. The old part's says "Moved to" and the new part's "Moved from", with the other's current name and equipment.
-- For a paste, what the report said before its move is an earlier version on both parts. On the old part it counts as withdrawn, and on the new one as corrected.
+- For a paste, all that a report has ever said is an earlier version on every part that it has been on, and so is what it says now on another part. Its records stay with the parts that they were made on.
 - A correction or a move is refused if the report's part or anything that it says is no longer as the form showed it. The form keeps what was typed, and stays open even if the report has been moved or withdrawn.
 - A refusal for a report that's now on another part names that part.
 

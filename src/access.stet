@@ -7,7 +7,9 @@ import ../share/removal { Removal }
 import ../share/service { Service }
 import ./meaning
 import ./roles
-import ./state { Entry, EntryKey, Part, Publication, Record, Report, ReportKey, Ship, State }
+import ./state {
+  Entry, EntryKey, Part, Publication, Record, RecordKey, Report, ReportKey, Ship, State,
+}
 
 // Someone who may see the fleet. Only this module can make one, so a query can't skip the check.
 pub check Viewer { pub readonly is_superintendent: Bool }
@@ -102,6 +104,11 @@ pub data FoundRecord { number: Int, ship_id: Text, record: Record }
 pub fn open_record(_viewer: Viewer, number: Int, stored: Private<Record>) -> FoundRecord {
   record = stored.read(private_rows.read_as(stored.owner)) else panic("that's its owner")
   FoundRecord { number, ship_id: stored.owner, record }
+}
+
+pub fn record(db: State, viewer: Viewer, key: RecordKey) -> Record {
+  stored = db.records.get(key) else panic("a record is never removed")
+  open_record(viewer, key.1, stored).record
 }
 
 // The last that was saved is first.

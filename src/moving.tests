@@ -120,7 +120,7 @@ test "a sheet that's pasted again doesn't bring a moved report back, with or wit
     }
 
     expect fleet.paste_from_tern(Removal { ..cracked_seal(), position: "" }) fails e
-      and e.message.contains("and then corrected or withdrawn")
+      and e.message.contains("and then corrected, moved or withdrawn")
     expect fleet.pool().size == 2
   })
 }
@@ -206,5 +206,22 @@ test "all that a report has said is passed over on every part that it has been o
 
     belt = fleet.sam.send(Server.parts.add(PartDetails { ..seal_on([fleet.tern]), name: "Belt" }))
     expect paste_on(fleet, belt, rows) == Receipt { added: 3 }
+  })
+}
+
+test "a missing position goes by versions from other parts, unless the report was just given one" {
+  play(() => {
+    (fleet, fire) = set_up_bare_seals()
+    fleet.report_from_tern(row("2026-03-01", 41_000, :failed))
+    fleet.correct(41_000, removal => { removal.hours = 4_100 })
+    fleet.correct(4_100, removal => { removal.position = "No. 1" })
+    fleet.move_report(4_100, fire)
+    for part_id in [copy fleet.seal, copy fire] {
+      expect paste_on(fleet, part_id, [
+        row("2026-03-01", 41_000, :failed, position: "No. 2"),
+      ]) fails e and e.message.contains("with no position, and then corrected, moved or withdrawn")
+      expect paste_on(fleet, part_id, [row("2026-03-01", 4_100, :failed, position: "No. 2")])
+        == Receipt { added: 1 }
+    }
   })
 }

@@ -131,7 +131,7 @@ test "a corrected row doesn't come back with a position, unless its day and hour
     fleet.report_from_tern(row("2025-06-01", 25_000, :failed))
     fleet.correct(25_000, removal => { removal.hours = 2_500 })
     expect paste(fleet.ann, "2025-06-01, 25000, failed, No. 2")
-      == "The removal on 2025-06-01 at 25,000 h was reported with no position, and then corrected or withdrawn. Leave the row out, and if it's another removal, report it by itself."
+      == "The removal on 2025-06-01 at 25,000 h was reported with no position, and then corrected, moved or withdrawn. Leave the row out, and if it's another removal, report it by itself."
     expect paste(fleet.bo, "2025-06-01, 25000, failed, No. 2") == "Added 1 life to the pool."
 
     fleet.correct(2_500, removal => { removal.position = "No. 2" })

@@ -6,7 +6,7 @@ import server/backend { Tx, User }
 import server/private_rows { Private }
 import ../share/removal { has_begun_somewhere, Removal, Removals }
 import ../share/replay { Condition }
-import ./access { FoundReport, Reporter }
+import ./access { FoundReport, Reporter, Viewer }
 import ./meaning
 import ./state { Move, State }
 
@@ -117,7 +117,7 @@ pub fn add_once(
 }
 
 // What became of a paste's rows. Those that are `already_there` agree with a current report, and
-// those that are `passed_over` are what the ship has since corrected or withdrawn.
+// those that are `passed_over` are what the ship has since corrected, moved or withdrawn.
 pub data Receipt { added: Int = 0, already_there: Int = 0, passed_over: Int = 0 }
 
 // Only new removals are added, so that a ship can paste its whole history again as that grows. If
@@ -156,6 +156,7 @@ export mutation add_many(
   }
 
   reporter = access.reporter(db, user, ship_id)
+  viewer = access.viewer(db, user)
   access.check_carries(db, reporter, part_id)
 
   // For the rules: the loop only adds rows, each with this count and a day that has begun.
@@ -193,6 +194,12 @@ export mutation add_many(
     }
 
     invariant every key: state.ReportKey {
+      if (old db).reports.row(key) is none and db.reports.row(key) is some(stored) {
+        not meaning.may_be_moved(old db, key.0, stored.owner, meaning.opened(stored).removal)
+      }
+    }
+
+    invariant every key: state.ReportKey {
       if (old db).reports.row(key) is none and meaning.report_by(db, ship_id, key) is some(report) {
         not meaning.may_be_reported(db, key.0, ship_id, report.removal)
       }
@@ -205,7 +212,11 @@ export mutation add_many(
     match fate_of(db, user, reporter, part_id, removal) {
       :new => {
         if may_be_reported(db, reporter, part_id, removal) { fail needs_position(removal, added) }
-        if may_be_retracted(db, reporter, part_id, removal) { fail retracted_already(removal) }
+        if may_be_retracted(db, viewer, reporter, part_id, removal)
+            or may_be_moved(db, reporter, part_id, removal) {
+          fail retracted_already(removal)
+        }
+
         insert(edit db, edit tx, reporter, part_id, removal)
         added.push(removal)
       }
@@ -225,14 +236,16 @@ fn fate_of(db: State, user: User, reporter: Reporter, part_id: Str, row: Removal
   claim if succeeds and result is :new { not was_changed }
   claim if succeeds and result is :passed_over { was_changed }
 
+  viewer = access.viewer(db, user)
   if twin_of(db, reporter, part_id, row) is some(twin_id) {
     saved = access.own_report(db, user, part_id, twin_id).1.removal
     if saved.condition == row.condition { return :already_there }
-    if was_reported_as(db, reporter, part_id, row, row.condition) { return :passed_over }
+    if was_reported_as(db, viewer, reporter, part_id, row, row.condition) { return :passed_over }
     fail reported_otherwise(saved)
   }
 
-  is_old = Condition.all.any(condition => was_reported_as(db, reporter, part_id, row, condition))
+  is_old =
+    Condition.all.any(condition => was_reported_as(db, viewer, reporter, part_id, row, condition))
   if is_old { :passed_over } else { :new }
 }
 
@@ -394,72 +407,103 @@ pub fn twin_of(db: State, reporter: Reporter, part_id: Str, removal: Removal) ->
   id
 }
 
-// Whether the ship has corrected or withdrawn a report that gave this removal that condition.
+// Whether that report has been corrected or withdrawn on this part, or moved to it or from it.
+fn has_record_on(db: State, reporter: Reporter, part_id: Str, report_id: Str) -> Bool {
+  claim result == meaning.has_record_on(db, part_id, reporter.ship_id, report_id)
+
+  report = (Text(part_id), reporter.ship_id, Text(report_id))
+  spec found = db.records.rows_with(it => it.report, report)
+  proof meaning.has_a_key_unless_empty(found)
+  prove every key: state.RecordKey {
+    found.has(key)
+      == (key.0 == part_id
+        and meaning.record_by(db, reporter.ship_id, key) is some(record)
+        and record.report_id == report_id)
+  }
+
+  db.records.count_by(it => it.report, report) > 0
+}
+
+// Whether a report that has a record on this part ever gave this removal that condition, on any
+// part.
 fn was_reported_as(
   db: State,
+  viewer: Viewer,
   reporter: Reporter,
   part_id: Str,
   removal: Removal,
   condition: Condition,
 ) -> Bool {
   claim result == any key: state.RecordKey {
-    key.0 == part_id
-      and meaning.record_by(db, reporter.ship_id, key) is some(record)
-      and meaning.are_same_removal(record.before, removal)
-      and record.before.condition == condition
+    meaning.record_by(db, reporter.ship_id, key) is some(record)
+      and meaning.has_record_on(db, part_id, reporter.ship_id, record.report_id)
+      and meaning.has_version(record, removal, condition)
   }
 
-  version = (state.removal_key(part_id, reporter.ship_id, removal), Text(condition.name))
-  spec found = db.records.rows_with(it => it.version, version)
-  proof meaning.has_a_key_unless_empty(found)
+  version = state.version_key(reporter.ship_id, removal, condition)
   prove every key: state.RecordKey {
-    found.has(key)
-      == (key.0 == part_id
-        and meaning.record_by(db, reporter.ship_id, key) is some(record)
-        and meaning.are_same_removal(record.before, removal)
-        and record.before.condition == condition)
+    db.records.rows_with(it => it.version, version).has(key)
+      == (meaning.record_by(db, reporter.ship_id, key) is some(record)
+        and meaning.has_version(record, removal, condition))
   }
 
-  db.records.count_by(it => it.version, version) > 0
+  keys = db.records.all_with_key(it => it.version, version).keys()
+  keys.any(key => has_record_on(db, reporter, part_id, access.record(db, viewer, key).report_id))
 }
 
-// Whether the ship has a report with this day and these hours, and only one of the two has a
-// position.
-fn may_be_reported(db: State, reporter: Reporter, part_id: Str, removal: Removal) -> Bool {
-  claim result == meaning.may_be_reported(db, part_id, reporter.ship_id, removal)
+// What a report would be listed under if it had this day and these hours, and only one of the two
+// had a position.
+fn loose_twin(reporter: Reporter, removal: Removal) -> state.LooseKey {
+  (reporter.ship_id, removal.removed_on, removal.hours, not removal.has_position())
+}
 
-  key: state.LooseKey =
-    (part_id, reporter.ship_id, removal.removed_on, removal.hours, not removal.has_position())
-  spec found = db.reports.rows_with(it => it.loose, key)
-  proof meaning.has_a_key_unless_empty(found)
-  prove every other: state.ReportKey {
-    found.has(other)
-      == (other.0 == part_id
-        and meaning.report_by(db, reporter.ship_id, other) is some(report)
+// The ship's reports that are listed there, on every part.
+fn loose_twins(db: State, reporter: Reporter, removal: Removal) -> List<state.ReportKey> {
+  claim every key: state.ReportKey {
+    result.has(key)
+      == (meaning.report_by(db, reporter.ship_id, key) is some(report)
         and meaning.may_be_same_removal(report.removal, removal))
   }
 
-  db.reports.count_by(it => it.loose, key) > 0
+  db.reports.all_with_key(it => it.loose, loose_twin(reporter, removal)).keys()
 }
 
-// The same, of a report that the ship has withdrawn, moved away, or corrected to another day or
-// other hours.
-fn may_be_retracted(db: State, reporter: Reporter, part_id: Str, removal: Removal) -> Bool {
+fn may_be_reported(db: State, reporter: Reporter, part_id: Str, removal: Removal) -> Bool {
+  claim result == meaning.may_be_reported(db, part_id, reporter.ship_id, removal)
+
+  loose_twins(db, reporter, removal).any(key => key.0 == part_id)
+}
+
+fn may_be_moved(db: State, reporter: Reporter, part_id: Str, removal: Removal) -> Bool {
+  claim result == meaning.may_be_moved(db, part_id, reporter.ship_id, removal)
+
+  loose_twins(db, reporter, removal).any(key => has_record_on(db, reporter, part_id, key.1))
+}
+
+// The same, of what a report said before it was withdrawn, moved off this part, or corrected to
+// another day or other hours.
+fn may_be_retracted(
+  db: State,
+  viewer: Viewer,
+  reporter: Reporter,
+  part_id: Str,
+  removal: Removal,
+) -> Bool {
   claim result == meaning.may_be_retracted(db, part_id, reporter.ship_id, removal)
 
-  key: state.LooseKey =
-    (part_id, reporter.ship_id, removal.removed_on, removal.hours, not removal.has_position())
-  spec found = db.records.rows_with(it => it.loose, key)
-  proof meaning.has_a_key_unless_empty(found)
-  prove every other: state.RecordKey {
-    found.has(other)
-      == (other.0 == part_id
-        and meaning.record_by(db, reporter.ship_id, other) is some(record)
+  twin = loose_twin(reporter, removal)
+  prove every key: state.RecordKey {
+    db.records.rows_with(it => it.loose, twin).has(key)
+      == (meaning.record_by(db, reporter.ship_id, key) is some(record)
         and meaning.may_be_same_removal(record.before, removal)
         and (not meaning.keeps_day_and_hours(record) or record.move is some(:to(_))))
   }
 
-  db.records.count_by(it => it.loose, key) > 0
+  db.records.all_with_key(it => it.loose, twin).keys().any(key => {
+    record = access.record(db, viewer, key)
+    (key.0 == part_id or not record.keeps_day_and_hours())
+      and has_record_on(db, reporter, part_id, record.report_id)
+  })
 }
 
 pub fn in_words(removal: Removal) -> Text {
@@ -469,7 +513,7 @@ pub fn in_words(removal: Removal) -> Text {
 fn retracted_already(pasted: Removal) -> calls.CallError {
   position = if pasted.has_position() { "no position" } else { "a position" }
   calls.invalid(
-    "The {in_words(pasted)} was reported with {position}, and then corrected or withdrawn. Leave the row out, and if it's another removal, report it by itself."
+    "The {in_words(pasted)} was reported with {position}, and then corrected, moved or withdrawn. Leave the row out, and if it's another removal, report it by itself."
   )
 }
 

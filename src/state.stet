@@ -8,7 +8,7 @@ import server/saved_state
 import server/store
 import ../share/fleet { Name, PartDetails }
 import ../share/removal { has_begun_somewhere, Note, Removal }
-import ../share/replay { Interval, Life, Replay, replay }
+import ../share/replay { Condition, Interval, Life, Replay, replay }
 import ../share/service { Service }
 import ./meaning
 import ./roles { Role }
@@ -77,8 +77,9 @@ pub type ReportKey = (Text, Text)
 
 pub type RemovalKey = (Text, Text, time.Date, Int, Text)
 
-// Like a RemovalKey, but it only says whether there's a position.
-pub type LooseKey = (Text, Text, time.Date, Int, Bool)
+// The ship, the day, the hours and whether there's a position. It has no part, since a paste is
+// also compared with what a moved report says on others.
+pub type LooseKey = (Text, time.Date, Int, Bool)
 
 // The part, the ship and the position, in the form that positions are compared in.
 pub type PlaceKey = (Text, Text, Text)
@@ -105,7 +106,7 @@ pub ReportIndexes is store.Indexes<ReportKey, Private<Report>> {
     removal = stored.read_for_index(@removal).removal
     @ship.add(stored.owner)
     @removal.add_unique(removal_key(key.0, stored.owner, removal))
-    @loose.add((key.0, stored.owner, removal.removed_on, removal.hours, removal.has_position()))
+    @loose.add((stored.owner, removal.removed_on, removal.hours, removal.has_position()))
     (part_id, ship_id, position) = place_key(key.0, stored.owner, removal.position)
     @place.add((part_id, ship_id, position, removal.removed_on))
   }
@@ -162,11 +163,24 @@ fn Record.part_ids(self, own_id: Str) -> (Text, Text) {
 // saved, whatever the clock said.
 pub type RecordKey = (Text, Int)
 
-// `version` finds what a report said before, by its removal and the name of its condition. `loose`
-// has only the versions whose day and hours didn't outlast them on that part.
+// The ship, the removal and the name of its condition.
+pub type VersionKey = (Text, time.Date, Int, Text, Text)
+
+pub fn version_key(ship_id: Str, removal: Removal, condition: Condition) -> VersionKey {
+  (day, hours, position) = removal.identity()
+  (ship_id, day, hours, position, condition.name)
+}
+
+pub fn Record.keeps_day_and_hours(self) -> Bool {
+  @after?.removed_on == @before.removed_on and @after?.hours == @before.hours
+}
+
+// `report` has the part's id, the ship's and the report's. `version` finds what a report said
+// before or after, and `loose` what it said before it left a part, or lost its day or its hours.
 pub data RecordIndexes {
   ship: store.Index<Text>,
-  version: store.Index<(RemovalKey, Text)>,
+  report: store.Index<(Text, Text, Text)>,
+  version: store.Index<VersionKey>,
   loose: store.Index<LooseKey>,
 }
 
@@ -175,13 +189,17 @@ pub RecordIndexes is store.Indexes<RecordKey, Private<Record>> {
     // The rules count a ship's records only here.
     claim @ship.has(stored.owner)
 
-    Record { before, after, move, .. } = stored.read_for_index(@version)
-    @version.add((removal_key(key.0, stored.owner, before), before.condition.name))
+    record = stored.read_for_index(@version)
+    Record { before, after, move, .. } = record
     @ship.add(stored.owner)
-    if move is some(:to(_))
-        or after?.removed_on != before.removed_on
-        or after?.hours != before.hours {
-      @loose.add((key.0, stored.owner, before.removed_on, before.hours, before.has_position()))
+    @report.add((key.0, stored.owner, record.report_id))
+    @version.add(version_key(stored.owner, before, before.condition))
+    if after is some(next) {
+      @version.add(version_key(stored.owner, next, next.condition))
+    }
+
+    if move is some(:to(_)) or not record.keeps_day_and_hours() {
+      @loose.add((stored.owner, before.removed_on, before.hours, before.has_position()))
     }
   }
 }
