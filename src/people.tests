@@ -232,3 +232,52 @@ test "a decision about someone is stopped by any newer one, and only by that" (
     }
   })
 }
+
+// Returns the code in the link that they're sent.
+fn send_invitation(staff: TestClient, name: Str, role: Role, aboard: Text? = none) -> Text {
+  since = checkpoint()
+  staff.send(Server.people.invite(name, "{name}@example.com", role, aboard))
+  mailed_code(name, since)
+}
+
+fn link_works(code: Str) -> Bool {
+  anonymous().send(Server.reset.set_password(code, "a-password")) catch refusal {
+    expect refusal.code == "bad-link"
+    return false
+  }
+
+  true
+}
+
+fn listed_names(staff: TestClient) -> List<Text> {
+  staff.send(Server.people.list()).map(it => Text(it.name)).sorted()
+}
+
+test "a superintendent who is disabled or demoted loses the invitations that they sent last"
+    with scenarios {
+  play(() => {
+    (sam, (eve, _)) = (superintendent(), invited("eve", :superintendent))
+    tern = sam.send(Server.ships.add("Tern"))
+    other_address = send_invitation(eve, "eve2", :superintendent)
+    [cy, dee, _] = ["cy", "dee", "flo"].map(
+      name => send_invitation(eve, name, :engineer, aboard: tern)
+    ) else never
+    expect link_works(cy)
+    flo = send_invitation(sam, "flo", :engineer, aboard: tern)
+
+    decisions: List<(Decision, Decision)> = [
+      (:disable, :enable),
+      (:give(:engineer), :give(:superintendent)),
+    ]
+    (removal, restoral) = decisions[each(0, 1)]
+    sam.send(deciding(sam, "eve", removal))
+    expect listed_names(sam) == ["Superintendent", "cy", "eve", "flo"]
+    expect sam.send(Server.ships.list())[0].crew == ["cy", "flo"]
+    expect not link_works(other_address) and not link_works(dee)
+
+    sam.send(deciding(sam, "eve", restoral))
+    expect not link_works(other_address) and not link_works(dee)
+    expect signed_in("cy").send(Server.account.me()).ship_id == tern
+    expect link_works(flo) and link_works(send_invitation(sam, "dee", :engineer, aboard: tern))
+  })
+}
