@@ -1,5 +1,5 @@
 import test_tabs { css }
-import server/scenarios { TestClient, anonymous, becomes_true, checkpoint, wait }
+import server/scenarios { TestClient, anonymous, becomes_true, checkpoint, kill, start, wait }
 import ./account { joined, mailed_code, signed_in, superintendent }
 import ./main { play }
 import ./people
@@ -279,5 +279,94 @@ test "a superintendent who is disabled or demoted loses the invitations that the
     expect not link_works(other_address) and not link_works(dee)
     expect signed_in("cy").send(Server.account.me()).ship_id == tern
     expect link_works(flo) and link_works(send_invitation(sam, "dee", :engineer, aboard: tern))
+  })
+}
+
+type Sender = eve | sue
+type Guest = cy | dee
+type Standing = disable | enable | demote | promote
+
+// Sam takes the steps that don't name a sender.
+type InvitingStep =
+  | invite(Sender, Guest, Role)
+  | accept(Guest)
+  | withdraw(Guest)
+  | decide(Sender, Standing)
+  | crash
+
+type InvitingSteps = List<InvitingStep> where it.size <= 12
+
+table decision_for(standing: Standing) -> Decision {
+  :disable => :disable
+  :enable  => :enable
+  :demote  => :give(:engineer)
+  :promote => :give(:superintendent)
+}
+
+// Each sender starts with one invitation out, and Eve always ends by losing her right to send it.
+test "an invitation lasts just as long as its last sender may invite" (
+  steps: InvitingSteps,
+  is_demoted: Bool,
+) with scenarios {
+  set_time_limit(2m)
+  play(() => {
+    sam = superintendent()
+    for sender in Sender.all { _ = invited(sender.name, :superintendent) }
+    var disabled = Set<Sender>(), demoted = Set<Sender>(), accepted = Set<Guest>()
+    var waiting = Map<Guest, (Sender, Text)>(), codes = List<Text>()
+    opening: List<InvitingStep> = [
+      :invite(:eve, :cy, :superintendent), :invite(:sue, :dee, :engineer),
+    ]
+    closing: List<InvitingStep> = [:decide(:eve, if is_demoted { :demote } else { :disable })]
+    for step in opening + steps + closing {
+      match step {
+        :invite(sender, guest, role) => {
+          if disabled.has(sender) or demoted.has(sender) or accepted.has(guest) { continue }
+          code = send_invitation(signed_in(sender.name), guest.name, role)
+          waiting[guest] = (sender, code)
+          codes.push(code)
+        }
+        :accept(guest) => {
+          (_, code) = waiting.swap_remove(guest) else continue
+          expect link_works(code)
+          _ = accepted.add(guest)
+          codes.retain(other => other != code)
+        }
+        :withdraw(guest) => {
+          _ = waiting.swap_remove(guest) else continue
+          sam.send(deciding(sam, guest.name, :withdraw))
+        }
+        :decide(sender, standing) => {
+          sam.send(deciding(sam, sender.name, decision_for(standing)))
+          match standing {
+            :disable => _ = disabled.add(sender)
+            :enable => _ = disabled.swap_remove(sender)
+            :demote => _ = demoted.add(sender)
+            :promote => _ = demoted.swap_remove(sender)
+          }
+        }
+        :crash => {
+          kill()
+          start([])
+        }
+      }
+
+      waiting.retain((_, (sender, _)) => not disabled.has(sender) and not demoted.has(sender))
+      everyone = sam.send(Server.people.list())
+      for guest in Guest.all {
+        expect everyone.first_where(it => it.name == guest.name)?.is_invited
+          == if waiting.has(guest) {
+            some(true)
+          } else if accepted.has(guest) {
+            some(false)
+          } else {
+            none
+          }
+      }
+    }
+
+    for code in codes {
+      expect link_works(code) == waiting.values().any(it => it.1 == code)
+    }
   })
 }
