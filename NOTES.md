@@ -31,6 +31,7 @@ Who may see and do what:
 16. Only engineers who are aboard a ship now alter its entries.
 17. Changing a part never adds a report while its ship has a current one of that part and position, dated after its fitting.
 18. A move is saved whole or not at all. It never loses its report, or alters another.
+19. No invitation outlasts its sender's right to send it.
 
 ## Other rules
 - Anyone may create an account. It stays in People for good, since an account can only be disabled.
@@ -70,6 +71,7 @@ Who may see and do what:
 - The suggested intervals are the longest stops of the slider that prevent all, three quarters and half of the breakdowns.
 - A move, a change of role, disabling, enabling or withdrawing an invitation is refused if another decision about that person was saved after the screen showed them, even one that has since been undone.
 - Someone whose role changes, or whose account is disabled, is put ashore.
+- When a superintendent is disabled or made an engineer, every unaccepted invitation that they were the last to send is withdrawn in the same step. Enabling or promoting them again brings none back.
 
 ### Moving a report
 - A correction may move one report to another part that its ship carries, and correct the rest within the usual limits. The report keeps its ship and who reported it, and shows who corrected it.

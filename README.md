@@ -25,6 +25,8 @@ Each correction and withdrawal of a report leaves a record, which the whole flee
 
 Anyone can create an account, but sees nothing of the fleet until a superintendent lets them in. Superintendents can demote or disable each other. NOTES.md has the rules.
 
+**Check People after you disable or demote a superintendent.** That withdraws every unaccepted invitation that they were the last to send. It leaves the accounts that have already been accepted, and invitations from before this release, whose sender isn't known. It also leaves any role that they gave to someone else.
+
 ## What's proved, and what's tested
 `stet prove` proves the first four groups below. The proofs are about calls that return. They take Stet's sign-in and its store on trust, including that the store's indexes have every row.
 

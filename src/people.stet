@@ -98,6 +98,7 @@ Invitation is backend.Change {
     member = password_reset.invite(edit tx, @email, members.as_staff(staff), database)
     members.set_role(edit tx, member.id, @role.rank(), members.as_staff(staff), database)
     db.names.put(member.id, @name)
+    db.invitations.put(member.id, state.Invitation { sender_id: staff.id })
     count_decision(edit db, member.id)
     post(staff, edit db, member.id, @role, @posting)
   }
@@ -133,10 +134,26 @@ fn post(staff: Staff, edit db: State, person_id: Str, role: Role, posting: Posti
 // Removes someone who hasn't accepted, which ends their link and frees their address.
 export mutation withdraw(staff: Staff, edit db: State, edit tx: Tx, seen: Seen<Revision>) {
   id = decide_about(edit db, tx, seen).id
+  remove_invitee(staff, edit db, edit tx, id)
+}
+
+fn remove_invitee(staff: Staff, edit db: State, edit tx: Tx, id: Str) {
   members.withdraw_invitation(edit tx, id, members.as_staff(staff), database)
   db.names.remove(id)
   db.postings.remove(id)
   db.revisions.remove(id)
+  db.invitations.remove(id)
+}
+
+// Otherwise someone who is disabled or demoted could come back by an address of their own.
+fn withdraw_invitations_from(staff: Staff, edit db: State, edit tx: Tx, sender_id: Str) {
+  for id in db.invitations.all_with_key(it => it.sender, sender_id).keys() {
+    if tx.members.get(id)?.invited == true {
+      remove_invitee(staff, edit db, edit tx, id)
+    } else {
+      db.invitations.remove(id)
+    }
+  }
 }
 
 // Someone whose role changes starts ashore.
@@ -150,6 +167,9 @@ export mutation set_role(
   member = decide_about(edit db, tx, seen)
   members.set_role(edit tx, member.id, role.rank(), members.as_staff(staff), database)
   if member.role != role.rank() { db.postings.put(member.id, :ashore) }
+  if role is not :superintendent {
+    withdraw_invitations_from(staff, edit db, edit tx, member.id)
+  }
 }
 
 // For someone who has left. They're signed out and leave their ship's crew, and their reports stay.
@@ -164,6 +184,7 @@ export mutation set_disabled(
   if is_disabled {
     members.disable(edit tx, id, members.as_staff(staff), database)
     if db.ship_of(id) is not none { db.postings.put(id, :ashore) }
+    withdraw_invitations_from(staff, edit db, edit tx, id)
   } else {
     members.enable(edit tx, id, members.as_staff(staff), database)
   }

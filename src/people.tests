@@ -1,5 +1,7 @@
 import test_tabs { css }
-import server/scenarios { TestClient, anonymous, becomes_true, checkpoint, kill, start, wait }
+import server/scenarios {
+  TestClient, anonymous, becomes_true, checkpoint, kill, move_clock, start, wait,
+}
 import ./account { joined, mailed_code, signed_in, superintendent }
 import ./main { play }
 import ./people
@@ -234,13 +236,13 @@ test "a decision about someone is stopped by any newer one, and only by that" (
 }
 
 // Returns the code in the link that they're sent.
-fn send_invitation(staff: TestClient, name: Str, role: Role, aboard: Text? = none) -> Text {
+pub fn send_invitation(staff: TestClient, name: Str, role: Role, aboard: Text? = none) -> Text {
   since = checkpoint()
   staff.send(Server.people.invite(name, "{name}@example.com", role, aboard))
   mailed_code(name, since)
 }
 
-fn link_works(code: Str) -> Bool {
+pub fn link_works(code: Str) -> Bool {
   anonymous().send(Server.reset.set_password(code, "a-password")) catch refusal {
     expect refusal.code == "bad-link"
     return false
@@ -279,6 +281,20 @@ test "a superintendent who is disabled or demoted loses the invitations that the
     expect not link_works(other_address) and not link_works(dee)
     expect signed_in("cy").send(Server.account.me()).ship_id == tern
     expect link_works(flo) and link_works(send_invitation(sam, "dee", :engineer, aboard: tern))
+  })
+}
+
+test "that goes for an invitation that's disabled or has expired, and not for a colleague's"
+    with scenarios {
+  play(() => {
+    (sam, (eve, _)) = (superintendent(), invited("eve", :superintendent))
+    for name in ["cy", "dee"] { _ = send_invitation(eve, name, :engineer) }
+    _ = send_invitation(sam, "flo", :engineer)
+    sam.send(deciding(sam, "cy", :disable))
+    move_clock(192h)
+    later = superintendent()
+    later.send(deciding(later, "eve", :disable))
+    expect listed_names(later) == ["Superintendent", "eve", "flo"]
   })
 }
 

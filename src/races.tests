@@ -15,7 +15,7 @@ import ./fleet_fixture {
 import ./intervals { in_force, publishing }
 import ./main { play }
 import ./parts
-import ./people { deciding, Decision, invited }
+import ./people { deciding, Decision, invited, link_works, send_invitation }
 import ./reports { correcting, moving }
 
 with scenarios
@@ -210,6 +210,26 @@ test "an interval that races its publisher's demotion is saved before that, or n
     } else {
       expect status == 403 and fleet.sam.send(Server.intervals.history(fleet.seal)).is_empty()
     }
+  })
+}
+
+test "an invitation that races its sender's removal is accepted before that, or ended by it" (
+  _seed: Seed,
+) {
+  play(() => {
+    (sam, (eve, _)) = (superintendent(), invited("eve", :superintendent))
+    code = send_invitation(eve, "cy", :superintendent)
+    removal = deciding(sam, "eve", sim.one_of([Decision.disable, Decision.give(:engineer)]))
+    inviting = Server.people.invite("dee", "dee@example.com", :superintendent, none)
+    worked = race(3, i => match i {
+      0 => sam.post_call(removal).status() == 200
+      1 => eve.post_call(inviting).status() == 200
+      else => link_works(code)
+    })
+
+    everyone = sam.send(Server.people.list())
+    expect worked[0] and not everyone.any(it => it.is_invited)
+    expect everyone.any(it => it.name == "cy") == worked[2]
   })
 }
 

@@ -43,6 +43,17 @@ pub PostingIndexes is store.Indexes<Text, Posting> {
   }
 }
 
+// Who last sent someone an invitation. It stays once they've accepted.
+pub data Invitation { sender_id: Text }
+
+pub data InvitationIndexes { sender: store.Index<Text> }
+
+pub InvitationIndexes is store.Indexes<Text, Invitation> {
+  fn add_keys(edit self, _user_id: Text, invitation: Invitation) {
+    @sender.add(invitation.sender_id)
+  }
+}
+
 pub data Part { details: PartDetails }
 
 pub data PartIndexes { name: store.Index<(Text, Text)>, ship: store.Index<Text> }
@@ -256,6 +267,9 @@ pub type State {
 
   // By user id: how many decisions superintendents have made about that person, if any.
   pub revisions: store.Table<Text, Int> = store.Table(),
+
+  // By the id of whoever was invited. Releases that didn't save senders left no rows.
+  pub invitations: store.Table<Text, Invitation, store.InMemory, InvitationIndexes> = store.Table(),
   pub ships: store.Table<Text, Ship, store.InMemory, ShipIndexes> = store.Table(),  // by id
   pub parts: store.Table<Text, Part, store.InMemory, PartIndexes> = store.Table(),  // by id
 
@@ -408,8 +422,19 @@ pub State is saved_state.Stored {
   // This runs after every change, and nothing is saved if a rule is broken. `stet prove` also shows
   // that no mutation can break one that has a `proved require`.
   fn rules(before: State, after: State, edit tx: saved_state.Tx) {
-    State { names, postings, revisions, ships, parts, reports, records, in_service, publications } =
-      after
+    State {
+      names,
+      postings,
+      revisions,
+      invitations,
+      ships,
+      parts,
+      reports,
+      records,
+      in_service,
+      publications,
+    } = after
+
     is_superintendent = roles.is_superintendent(tx.role)
 
     only_own_name = names.all_changes(before.names, (member_id, _, _) => member_id == tx.user_id)
@@ -423,9 +448,27 @@ pub State is saved_state.Stored {
       and parts.all_changes(before.parts, (_, _, _) => false)
       and postings.all_changes(before.postings, (_, _, _) => false)
       and revisions.all_changes(before.revisions, (_, _, _) => false)
+      and invitations.all_changes(before.invitations, (_, _, _) => false)
     kept_fleet =
       tx.keeps_rule("only a superintendent changes the fleet", is_superintendent or same_fleet)
     proved require kept_fleet
+
+    // Accounts are the sign-in's, so a rule can't tell which have changed, and a proof can't follow
+    // them. Only a superintendent's change can disable or demote a sender.
+    senders_may_invite = not is_superintendent or invitations.all().values().all(invitation => {
+      tx.members.get(invitation.sender_id) is some(sender)
+        and roles.is_superintendent(sender.role)
+        and not sender.disabled
+    })
+
+    senders_are_kept = invitations.all_changes(before.invitations, (id, _, invitation) => {
+      invitation is not none or tx.members.get(id)?.invited != true
+    })
+
+    tx.guard_rule(
+      "no invitation outlasts its sender's right to send it",
+      senders_may_invite and senders_are_kept,
+    )
 
     own_ship = if is_superintendent { none } else { before.ship_of(tx.user_id) }
     only_own_reports = reports.all_old_rows(before.reports, row => own_ship == row.owner)

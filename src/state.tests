@@ -142,6 +142,33 @@ test "only a superintendent lets someone in or moves them" {
   expect not is_allowed("ann", db => db.revisions.put("ann", 1))
 }
 
+test "only a superintendent says who sent an invitation" {
+  expect rule_broken_by("ann", db => db.invitations.put("cy", Invitation { sender_id: "sam" }))
+    == "only a superintendent changes the fleet"
+}
+
+test "an invitation needs a sender who may invite, and keeps one until it's accepted or withdrawn" {
+  var tx = saved_state.fake_tx("sam", Moment.epoch(), Role.superintendent.rank())
+  [eve, cy] = ["eve@example.com", "cy@example.com"].map(
+    name => members.add_account(edit tx, name, members.no_password(), database).id
+  ) else never
+  (role, is_disabled, is_forgotten) =
+    (each(Role.superintendent, Role.engineer), each(false, true), each(false, true))
+  members.set_role(edit tx, eve, role.rank(), members.allowed_by_app(), database)
+  if is_disabled {
+    members.disable(edit tx, eve, members.allowed_by_app(), database)
+  }
+
+  var before = sample_state()
+  before.invitations.insert(cy, Invitation { sender_id: eve })
+  var after = copy before
+  if is_forgotten { after.invitations.remove(cy) }
+  saved_state.run_rules(before, after, edit tx)
+  is_fair = role is :superintendent and not is_disabled and not is_forgotten
+  expect tx.broken_rule.map(broken => "{broken.text()}")
+    == if is_fair { none } else { some("no invitation outlasts its sender's right to send it") }
+}
+
 test "nobody is left aboard a ship that doesn't exist" {
   expect not is_allowed("sam", db => db.postings.put("ann", :aboard("auk")))
   expect not is_allowed("sam", db => {
