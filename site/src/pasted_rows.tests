@@ -45,6 +45,13 @@ test "each row that can't be used is named, even the first" {
   ]
 }
 
+test "a row repeats another however their position is spaced" {
+  expect summary("2026-09-15, 4200, failed, No.3\n2026-09-15, 4200, failed, No. 3") == [
+    "2026-09-15|4200|failed|No.3|",
+    "Row 2 repeats row 1. If both came out, give each its position.",
+  ]
+}
+
 test "two ditto marks don't swallow the rows between them" {
   text = """
     2026-01-31\t4100\tfailed\t\tFace cracked
