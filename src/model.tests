@@ -19,12 +19,14 @@ type Part = seal | liner
 type Thousands = Int where 1 <= it <= 3
 
 // Pump 0 is no position.
-table Position | text: Str | pump: Int {
-  empty        | ""        | 0
-  blank        | " "       | 0
-  first        | "No. 1"   | 1
-  first_again  | "no. 1 "  | 1
-  second       | "No. 2"   | 2
+table Position | text: Str    | pump: Int {
+  empty        | ""           | 0
+  blank        | " "          | 0
+  invisible    | "\u{200e}"   | 0
+  first        | "No. 1"      | 1
+  first_again  | "no. 1 "     | 1
+  first_spaced | "N\u{a0}o.1" | 1
+  second       | "No. 2"      | 2
 }
 
 data Entry { thousands: Thousands, condition: Condition, position: Position }

@@ -18,11 +18,13 @@ type Day = Int where 1 <= it <= 3
 type Watches = Int where 0 <= it <= 4
 
 // Pump 0 is no position.
-table Position | text: Str | pump: Int {
-  empty        | ""        | 0
-  first        | "No. 1"   | 1
-  first_again  | "no. 1 "  | 1
-  second       | "No. 2"   | 2
+table Position | text: Str     | pump: Int {
+  empty        | ""            | 0
+  invisible    | "\u{200e}"    | 0
+  first        | "No. 1"       | 1
+  first_again  | "no. 1 "      | 1
+  first_spaced | "n\u{a0}o.1 " | 1
+  second       | "No. 2"       | 2
 }
 
 data Look { day: Day, watches: Watches }
@@ -223,7 +225,7 @@ test "a marked entry is changed only as the model allows" (
   none_fitted: Bool,
 ) with scenarios {
   set_time_limit(2m)
-  var steps = marks.map(ended => Step.report(Ended { ..ended, position: :first_again }))
+  var steps = marks.map(ended => Step.report(Ended { ..ended, position: :first_spaced }))
   for changed_on in 1..=3 {
     for watches in 0..=4 {
       steps.push(:change(0, Look { day: changed_on, watches }, condition, none_fitted))
