@@ -23,10 +23,10 @@ Who may see and do what:
 8. Nobody publishes on figures that have changed since they saw them, or over an interval that they haven't seen.
 9. No report is lost because its ship or its part was removed.
 10. A ship reports only the parts that it carries, and never a removal that's still in the future.
-11. The same removal isn't counted twice.
+11. The same removal isn't counted twice, however its position is spaced.
 12. Someone who hasn't been let in learns nothing about the fleet, or of its records or entries.
 13. No report is changed, moved or withdrawn without a true record of it, and no record is ever changed or removed.
-14. A paste never brings back what its ship corrected, moved or withdrew.
+14. A paste never loses a row without a word, or brings back what its ship corrected, moved or withdrew.
 15. A part that's changed becomes exactly one life, with the hours that its meter ran, whatever is retried or done at once.
 16. Only engineers who are aboard a ship now alter its entries.
 17. Changing a part never adds a report while its ship has a current one of that part and position, dated after its fitting.
@@ -42,6 +42,8 @@ Who may see and do what:
 - The hours thrown away are all that a part really ran past the interval, whether it later failed or came out sound.
 - Hours are whole numbers, up to 300,000. A life may be 0 hours long, and an interval is at least 1.
 - Two reports are the same removal if they have the same ship, part, day, hours and position. So two parts that come out of one position on one day, after the same hours, are one life.
+- Wherever positions are compared, case, spaces of any kind and invisible characters are ignored. A position with nothing else is blank. Each is shown as it was typed.
+- Two reports of one removal, or two entries in one place, that an earlier release saved both stay until the ship deals with one. A row or a change may agree with either report, and a report's condition and note can still be corrected. Either entry can still be read, corrected in place or changed.
 - A removal may be dated from 1950 up to the latest day that has begun anywhere on Earth.
 - A paste has up to 300 rows, and is saved whole or not at all. Its dates have to be written as 2026-11-30, since 03/04/2026 could be either of two days.
 - No pasted row is left out without a word, apart from blank rows and a heading. A heading is a first row that has no digit in its first two cells, and no condition in its third. A quoted cell may have several lines, unless a later one reads as a removal.

@@ -13,6 +13,8 @@ If the ship reports a removal at an entry's position by form or paste, dated aft
 
 **The app can't tell when a part that has been changed is reported again with another day or other hours.** That report counts as a second life, whether it comes by form or by paste. Withdraw one of the two.
 
+**Positions are compared without case, spaces or invisible characters, and any other difference counts.** So "No. 2" and "no.2" are one position, but "No 2" and "#2" are others, and a removal that's reported under one of those counts again. If an earlier release saved a removal or an entry twice, as at "No. 2" and "No.2", both are kept and both count. Withdraw one report, or discard one entry.
+
 **A paste can't have ditto marks, or a quoted cell that looks like them.** It's refused if a cell is just a quotation mark. It's also refused if a quoted cell begins or ends with the separator or a line break, as in `"Worn, "`, since a mark then stands alone. That goes for a download that's pasted back too. Write the ditto out, or take off what the cell begins or ends with.
 
 **A replaced hour meter isn't handled.** Hours run are the last reading less the one at fitting, so a meter that's replaced, is reset or rolls over gives a refusal or the wrong hours. Discard that entry, and report the part's hours by the form for one removal when it comes out.

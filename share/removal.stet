@@ -29,12 +29,30 @@ pub fn Removal.life(self) -> Life {
   Life { hours: @hours, condition: @condition }
 }
 
+// The form that positions are compared in, which has no case, spaces or invisible characters.
+pub fn position_key(position: Str) -> Text {
+  var visible = ""
+  for c in position.chars {
+    if can_be_seen(c) { visible.push_char(c) }
+  }
+
+  unicode.name_key(visible)
+}
+
+// U+2800 is the braille cell with no dots.
+fn can_be_seen(c: Char) -> Bool {
+  not (c.is_space()
+    or c == '\u{2800}'
+    or unicode.is_default_ignorable(c)
+    or unicode.category(c) is :control | :format)
+}
+
 pub type Identity = (time.Date, Int, Text)
 
 // Two of a ship's reports on a part are about the same removal if these are equal.
-pub fn Removal.identity(self) -> Identity { (@removed_on, @hours, unicode.name_key(@position)) }
+pub fn Removal.identity(self) -> Identity { (@removed_on, @hours, position_key(@position)) }
 
-pub fn Removal.has_position(self) -> Bool { not unicode.name_key(@position).is_empty() }
+pub fn Removal.has_position(self) -> Bool { not position_key(@position).is_empty() }
 
 // A ship keeps local time, which can be up to 14 hours ahead of UTC.
 pub fn has_begun_somewhere(day: time.Date, now: Moment) -> Bool {

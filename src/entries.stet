@@ -144,7 +144,12 @@ export mutation correct(
   saved = shown(found)
   corrected = Entry { ..saved, service: change.over(saved).service }
   check_service(db, corrected, tx.now)
-  check_place_is_free(db, engineer, corrected)
+
+  // Two that an earlier release saved in one place can still be corrected there.
+  if corrected.service.position != saved.service.position {
+    check_place_is_free(db, engineer, corrected)
+  }
+
   alter(edit db, engineer, saved, corrected.service)
 }
 
@@ -229,7 +234,7 @@ export mutation change(
 
   viewer = access.viewer(db, user)
   if access.marking_report(db, viewer, part_id, engineer.ship_id, saved.service) is some(mark)
-      and reports.twin_of(db, engineer, part_id, removal) is none {
+      and reports.twins_of(db, engineer, part_id, removal).is_empty() {
     fail refusal(db, saved, may_count_twice(saved.service, mark))
   }
 
@@ -333,8 +338,7 @@ fn may_count_twice(service: Service, mark: Removal) -> Text {
 
 fn check_place_is_free(db: State, engineer: Reporter, entry: Entry) {
   place = state.place_key(entry.part_id, engineer.ship_id, entry.service.position)
-  ((_, other_id), _) = db.in_service.find(it => it.place, place) else return
-  if other_id != entry.id {
+  if db.in_service.all_with_key(it => it.place, place).keys().any(key => key.1 != entry.id) {
     fail refusal(db, entry, "Your ship already has one there. Give each its own position.")
   }
 }

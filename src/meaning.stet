@@ -1,8 +1,8 @@
 // What the saved rows mean, for claims to compare the code with. None of this is built, and it
-// calls none of the code that it judges, so that one slip can't change both.
-import unicode
+// calls none of the code that it judges, so that one slip can't change both. It does share
+// `position_key` with that code, and share/removal.tests checks that.
 import server/private_rows { Private }
-import ../share/removal { Removal }
+import ../share/removal { position_key, Removal }
 import ../share/replay { Condition, Life }
 import ../share/service { Reading, Service }
 import ./state { Entry, EntryKey, Publication, Record, RecordKey, Report, ReportKey, State }
@@ -28,14 +28,14 @@ pub spec fn lives(db: State, part_id: Str) -> List<Life> {
 pub spec fn are_same_removal(one: Removal, other: Removal) -> Bool {
   one.removed_on == other.removed_on
     and one.hours == other.hours
-    and unicode.name_key(one.position) == unicode.name_key(other.position)
+    and position_key(one.position) == position_key(other.position)
 }
 
 // Two reports that would be the same removal, if one of them has just left out its position.
 pub spec fn may_be_same_removal(one: Removal, other: Removal) -> Bool {
   one.removed_on == other.removed_on
     and one.hours == other.hours
-    and (unicode.name_key(one.position) == "") != (unicode.name_key(other.position) == "")
+    and (position_key(one.position) == "") != (position_key(other.position) == "")
 }
 
 // ## What a paste is compared with
@@ -146,7 +146,7 @@ pub spec fn is_life_of(
     and removal.hours == last.meter - service.fitted.meter
     and removal.condition == condition
     and removal.removed_on == last.day
-    and unicode.name_key(removal.position) == unicode.name_key(service.position)
+    and position_key(removal.position) == position_key(service.position)
 }
 
 // What this report says, if it's one of the ship's of that part and position.
@@ -158,7 +158,7 @@ pub spec fn removal_at(
   key: ReportKey,
 ) -> Removal? {
   removal = (try report_by(db, ship_id, key)).removal
-  is_there = key.0 == part_id and unicode.name_key(removal.position) == unicode.name_key(position)
+  is_there = key.0 == part_id and position_key(removal.position) == position_key(position)
   if is_there { removal } else { none }
 }
 

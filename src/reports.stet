@@ -71,7 +71,7 @@ export mutation add(
   reporter = access.reporter(db, user, ship_id)
   access.check_carries(db, reporter, part_id)
   check_date(removal, tx.now, field: "removed_on")
-  if twin_of(db, reporter, part_id, removal) is not none { fail reported_already() }
+  if not twins_of(db, reporter, part_id, removal).is_empty() { fail reported_already() }
   insert(edit db, edit tx, reporter, part_id, removal)
 }
 
@@ -94,9 +94,9 @@ pub fn add_once(
     not meaning.may_be_reported(old db, part_id, reporter.ship_id, removal)
   }
 
-  if twin_of(db, reporter, part_id, removal) is some(twin_id) {
-    saved = access.own_report(db, user, part_id, twin_id).1.removal
-    if saved.condition == removal.condition { return false }
+  twins = reported_as(db, user, twins_of(db, reporter, part_id, removal))
+  if twins.any(saved => saved.condition == removal.condition) { return false }
+  if twins.first() is some(saved) {
     fail calls.invalid(
       "The {in_words(removal)} is already reported as {saved.condition.name}. Choose the same, or correct that report first."
     )
@@ -237,9 +237,9 @@ fn fate_of(db: State, user: User, reporter: Reporter, part_id: Str, row: Removal
   claim if succeeds and result is :passed_over { was_changed }
 
   viewer = access.viewer(db, user)
-  if twin_of(db, reporter, part_id, row) is some(twin_id) {
-    saved = access.own_report(db, user, part_id, twin_id).1.removal
-    if saved.condition == row.condition { return :already_there }
+  twins = reported_as(db, user, twins_of(db, reporter, part_id, row))
+  if twins.any(saved => saved.condition == row.condition) { return :already_there }
+  if twins.first() is some(saved) {
     if was_reported_as(db, viewer, reporter, part_id, row, row.condition) { return :passed_over }
     fail reported_otherwise(saved)
   }
@@ -328,7 +328,16 @@ export mutation correct(
   is_move = after.part_id != part_id
   if is_move { access.check_carries(db, reporter, after.part_id) }
   check_date(after.removal, tx.now, field: "removal.removed_on")
-  if twin_of(db, reporter, after.part_id, after.removal) is some(twin) and twin != id {
+
+  // Twins that an earlier release saved can still have a note or a condition corrected.
+  as_before = Removal {
+    ..after.removal,
+    condition: saved.removal.condition,
+    note: saved.removal.note,
+  }
+
+  if (is_move or as_before != saved.removal)
+      and twins_of(db, reporter, after.part_id, after.removal).any(twin => twin != (part_id, id)) {
     fail reported_already()
   }
 
@@ -393,18 +402,29 @@ fn check_date(removal: Removal, now: Moment, field: Str) {
   }
 }
 
-// The id of the ship's report of the same removal, if there is one.
-pub fn twin_of(db: State, reporter: Reporter, part_id: Str, removal: Removal) -> Text? {
+// The ship's reports of the same removal. There's one at most, unless an earlier release saved
+// several whose positions are spaced differently.
+pub fn twins_of(
+  db: State,
+  reporter: Reporter,
+  part_id: Str,
+  removal: Removal,
+) -> List<state.ReportKey> {
   // Nothing is refused or passed over as a repeat unless the ship really has reported it.
-  claim if result is some(id) {
-    db.reports.row((part_id, id)) is some(stored)
+  claim every key in result {
+    key.0 == part_id
+      and db.reports.row(key) is some(stored)
       and stored.owner == reporter.ship_id
       and meaning.are_same_removal(meaning.opened(stored).removal, removal)
   }
 
   key = state.removal_key(part_id, reporter.ship_id, removal)
-  ((_, id), _) = try db.reports.find(it => it.removal, key)
-  id
+  db.reports.all_with_key(it => it.removal, key).keys()
+}
+
+// What those reports say.
+fn reported_as(db: State, user: User, twins: [state.ReportKey]) -> List<Removal> {
+  twins.map(((part_id, id)) => access.own_report(db, user, part_id, id).1.removal)
 }
 
 // Whether that report has been corrected or withdrawn on this part, or moved to it or from it.

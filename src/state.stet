@@ -7,7 +7,7 @@ import server/private_rows { Private }
 import server/saved_state
 import server/store
 import ../share/fleet { Name, PartDetails }
-import ../share/removal { has_begun_somewhere, Note, Removal }
+import ../share/removal { has_begun_somewhere, Note, position_key, Removal }
 import ../share/replay { Condition, Interval, Life, Replay, replay }
 import ../share/service { Service }
 import ./meaning
@@ -96,7 +96,7 @@ pub type LooseKey = (Text, time.Date, Int, Bool)
 pub type PlaceKey = (Text, Text, Text)
 
 pub fn place_key(part_id: Str, ship_id: Str, position: Str) -> PlaceKey {
-  (part_id, ship_id, unicode.name_key(position))
+  (part_id, ship_id, position_key(position))
 }
 
 // `place` has the day of the removal after a PlaceKey's parts.
@@ -109,14 +109,13 @@ pub data ReportIndexes {
 
 pub ReportIndexes is store.Indexes<ReportKey, Private<Report>> {
   fn add_keys(edit self, key: ReportKey, stored: Private<Report>) {
-    // The rules count a ship's reports by the first index, and the store refuses a twin by the
-    // second.
+    // The rules count a ship's reports by the first index, and a removal's by the second.
     claim @ship.has(stored.owner)
     claim @removal.has(removal_key(key.0, stored.owner, meaning.opened(stored).removal))
 
     removal = stored.read_for_index(@removal).removal
     @ship.add(stored.owner)
-    @removal.add_unique(removal_key(key.0, stored.owner, removal))
+    @removal.add(removal_key(key.0, stored.owner, removal))
     @loose.add((stored.owner, removal.removed_on, removal.hours, removal.has_position()))
     (part_id, ship_id, position) = place_key(key.0, stored.owner, removal.position)
     @place.add((part_id, ship_id, position, removal.removed_on))
@@ -230,17 +229,15 @@ pub data EntryIndexes {
 
 pub EntryIndexes is store.Indexes<EntryKey, Private<Entry>> {
   fn add_keys(edit self, key: EntryKey, stored: Private<Entry>) {
-    // The rules count a ship's entries of a part by the first index, and the store refuses a second
-    // in one place by the other.
+    // The rules count a ship's entries of a part by the first index, and those in one place by the
+    // other.
     claim @carrier.has((key.0, stored.owner))
-    claim @place.has(
-      (key.0, stored.owner, unicode.name_key(meaning.opened(stored).service.position))
-    )
+    claim @place.has((key.0, stored.owner, position_key(meaning.opened(stored).service.position)))
 
     position = stored.read_for_index(@place).service.position
     @ship.add(stored.owner)
     @carrier.add((key.0, stored.owner))
-    @place.add_unique(place_key(key.0, stored.owner, position))
+    @place.add(place_key(key.0, stored.owner, position))
   }
 }
 
@@ -364,7 +361,7 @@ pub fn State.rows_at(
     @reports.rows_with(it => it.place, at).has(key)
       == (meaning.report_by(self, at.1, key) is some(report)
         and key.0 == at.0
-        and unicode.name_key(report.removal.position) == at.2
+        and position_key(report.removal.position) == at.2
         and report.removal.removed_on == at.3)
   }
 
@@ -487,6 +484,17 @@ pub State is saved_state.Stored {
       tx.keeps_rule("a ship reports only the parts that it carries", only_carried_parts)
     proved require kept_carried
 
+    // An earlier release may have saved twins whose positions are spaced differently. Those stay
+    // until their ship deals with one, so neither this nor an entry's place is a unique index.
+    adds_no_twin = reports.all_changes(before.reports, (key, _, new_row) => {
+      row = new_row else return true
+      removal = removal_key(key.0, row.owner, report_in(row).removal)
+      reports.count_by(it => it.removal, removal)
+        <= max(1, before.reports.count_by(it => it.removal, removal))
+    })
+
+    tx.guard_rule("a removal isn't reported again", adds_no_twin)
+
     only_past_days = reports.all_new_values(
       before.reports,
       row => report_in(row).removal.removed_on,
@@ -582,6 +590,15 @@ pub State is saved_state.Stored {
     kept_own_entries =
       tx.keeps_rule("only a ship's own engineers alter its entries", only_own_entries)
     proved require kept_own_entries
+
+    takes_no_place = in_service.all_changes(before.in_service, (key, _, new_row) => {
+      row = new_row else return true
+      place = place_key(key.0, row.owner, entry_in(row).service.position)
+      in_service.count_by(it => it.place, place)
+        <= max(1, before.in_service.count_by(it => it.place, place))
+    })
+
+    tx.guard_rule("an entry doesn't join another in its place", takes_no_place)
 
     readings_are_possible = in_service.all_new_values(
       before.in_service,

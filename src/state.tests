@@ -231,21 +231,38 @@ test "a note doesn't move a life's time, which an older release's interval goes 
   }) == "a new life comes after its part's intervals"
 }
 
-// The store refuses a change that ends with such a conflict, whichever mutation made it.
-test "the saved rows can't have a removal twice, even with another condition or note" {
-  reports = sample_state().reports
-  first = Removal { hours: 100, condition: :failed, removed_on: today }
-  twin = each(first, Removal { ..first, condition: :sound, note: "Worn", position: " " })
-  expect reports.has_conflict(("seal", "3"), saved_by("tern", twin))
+test "a removal isn't reported again, even with another condition or note" {
+  twin = each(at_100, Removal { ..at_100, condition: :sound, note: "Worn", position: " \u{200e}" })
+  expect rule_broken_by("ann", db => db.reports.insert(("seal", "3"), saved_by("tern", twin)))
+    == "a removal isn't reported again"
 
-  (part_id, ship_id, other) = each(
-    ("belt", "tern", first),
-    ("seal", "gull", first),
-    ("seal", "tern", Removal { ..first, hours: 101 }),
-    ("seal", "tern", Removal { ..first, removed_on: today.plus_days(-1) else never }),
-    ("seal", "tern", Removal { ..first, position: "No. 2" }),
+  (user, ship_id, part_id, other) = each(
+    ("ann", "tern", "hose", at_100),
+    ("bo", "gull", "seal", at_100),
+    ("ann", "tern", "seal", Removal { ..at_100, hours: 101 }),
+    ("ann", "tern", "seal", Removal { ..at_100, removed_on: today.plus_days(-1) else never }),
+    ("ann", "tern", "seal", Removal { ..at_100, position: "No. 2" }),
   )
-  expect not reports.has_conflict((part_id, "3"), saved_by(ship_id, other))
+  var before = sample_state()
+  before.parts.put("seal", part_on("Seal", ship_id))
+  expect rule_broken_by(
+    user,
+    before: before,
+    db => db.reports.insert((part_id, "3"), saved_by(ship_id, other)),
+  ) is none
+}
+
+test "twins that are already saved can be corrected or withdrawn, and not joined by a third" {
+  var before = sample_state()
+  before.reports.insert(("seal", "3"), saved_by("tern", Removal { ..at_100, position: "\u{200e}" }))
+  worn = saved_by("tern", Removal { ..at_100, note: "Worn" })
+  expect rule_broken_by(
+    "ann",
+    before: before,
+    db => change_report(edit db, ("seal", "1"), each(some(worn), none)),
+  ) is none
+  expect rule_broken_by("ann", before: before, db => db.reports.insert(("seal", "4"), worn))
+    == "a removal isn't reported again"
 }
 
 test "a life that's new or corrected comes after its part's intervals, and a note moves nothing" {
@@ -485,16 +502,25 @@ test "a ship carries the parts that it has in service" {
   expect not is_allowed("sam", db => db.parts.remove("hose"))
 }
 
-test "the saved rows can't have two entries in one place" {
-  in_service = sample_state().in_service
-  (part_id, ship_id, position, is_taken) = each(
-    ("hose", "tern", "no. 1 ", true),
-    ("hose", "tern", "", false),
-    ("hose", "gull", "No. 1", false),
-    ("seal", "tern", "No. 1", false),
+test "an entry doesn't join another in its place, or a pair that's already saved there" {
+  (user, ship_id, part_id, position, is_taken) = each(
+    ("ann", "tern", "hose", "no.1 ", true),
+    ("ann", "tern", "hose", "", false),
+    ("bo", "gull", "hose", "No. 1", false),
+    ("ann", "tern", "seal", "No. 1", false),
   )
+  var before = sample_state()
+  _ = before.parts.update("hose", part => { part.details.ship_ids = ["tern", "gull"] })
+  if each(false, true) {
+    before.in_service.insert(("hose", "2"), entry_on("tern", Service {
+      ..unread,
+      position: "No.1",
+    }))
+  }
+
   other = entry_on(ship_id, Service { ..unread, position })
-  expect in_service.has_conflict((part_id, "2"), other) == is_taken
+  expect rule_broken_by(user, before: before, db => db.in_service.insert((part_id, "3"), other))
+    == if is_taken { some("an entry doesn't join another in its place") } else { none }
 }
 
 test "no report is added as an entry ends, if its ship has one of that place since its fitting" {

@@ -4,7 +4,7 @@ import csv
 import time
 import unicode
 import ../../share/fleet { Label }
-import ../../share/removal { Identity, max_at_once, Note, Removal, RemovalDate }
+import ../../share/removal { Identity, max_at_once, Note, position_key, Removal, RemovalDate }
 import ../../share/replay { Condition, Hours }
 
 // `problems` has a sentence for each row that can't be used.
@@ -115,11 +115,10 @@ fn cells_as_written(line: Str, separator: csv.Separator) -> List<Text> {
   line.split(separator).list().map(cell => Text(cell))
 }
 
-fn has_ditto(cells: [Text]) -> Bool {
-  cells.any(
-    cell => unicode.trim(cell) is "\"" | "“" | "”" | "„" | "\u{201f}" | "'" | "‘" | "’" | "‚" | "‛"
-  )
-}
+const quotation_marks: List<Text> = ["\"", "“", "”", "„", "\u{201f}", "'", "‘", "’", "‚", "‛"]
+
+// Like a position, a mark may have spaces or invisible characters around it.
+fn has_ditto(cells: [Text]) -> Bool { cells.any(cell => quotation_marks.has(position_key(cell))) }
 
 fn lines_of(text: Str) -> List<Text> {
   unicode.split_where(text.replace("\r\n", "\n"), c => c is '\r' | '\n').map(line => Text(line))

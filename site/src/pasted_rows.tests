@@ -132,6 +132,7 @@ test "a paste that's accepted has every row's life" (rows: List<SheetRow>, has_h
 table Ditto    | text: Str {
   straight     | `"`
   padded       | ` " `
+  zero_width   | "\"\u{200b}"
   opening      | "“"
   closing      | "”"
   low          | "„"

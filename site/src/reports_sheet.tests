@@ -1,5 +1,5 @@
 import unicode
-import ../../share/removal { Removal }
+import ../../share/removal { position_key, Removal }
 import ../../src/reports { Report }
 import ./pasted_rows { read_pasted }
 
@@ -24,9 +24,9 @@ fn as_shown(cell: Str) -> Text {
 // A cell that has a tab or a line break is copied in quotes, so one at either end leaves a mark
 // standing alone.
 fn may_be_a_ditto(cell: Str) -> Bool {
-  pieces = unicode.split_where(cell, c => c is '\t' | '\r' | '\n').map(it => unicode.trim(it))
+  pieces = unicode.split_where(cell, c => c is '\t' | '\r' | '\n').map(it => position_key(it))
   is_mark = pieces.map(it => it.char_count() == 1 and "“”„\u{201f}'‘’‚‛".contains(it))
-  unicode.trim(cell) == "\""
+  position_key(cell) == "\""
     or is_mark.has(true)
     or (pieces.size > 1 and (pieces[0].is_empty() or pieces[pieces.size - 1].is_empty()))
 }
