@@ -1,7 +1,9 @@
 import calls { Edit, ExportCall, Seen }
 import server/scenarios { kill, start, TestClient }
 import ../share/fleet { PartDetails }
-import ./fleet_fixture { day, Fleet, reading, row, seal_on, set_up_fleet, set_up_service }
+import ./fleet_fixture {
+  day, Fleet, reading, row, seal_on, set_up_bare_seals, set_up_fleet, set_up_service,
+}
 import ./account { joined }
 import ./people { deciding }
 import ./main { play }
@@ -353,5 +355,53 @@ test "a change is saved once and whole, even if the server crashes or its disk f
     start([])
     expect fleet.pool().map(it => Int(it.report.removal.hours)) == [5_200, 2_900, 3_900]
     expect hours_run(fleet) == [4_001, 3_599, 4_000, 0]
+  })
+}
+
+// The Tern's seal was fitted at 1,000, and read 1,500 on 2027-01-07.
+fn set_up_idle_seal() -> Fleet {
+  (fleet, _) = set_up_bare_seals()
+  fleet.fit_on_tern("No. 1", reading("2026-01-01", 1_000))
+  fleet.read_meters("2027-01-07", [("No. 1", 1_500)])
+  fleet
+}
+
+test "a change can't gain 4,010 hours in a day, unless the last reading is corrected" {
+  play(() => {
+    fleet = set_up_idle_seal()
+    expect fleet.ann.send(
+      changing(fleet.seal_at("No. 1"), reading("2027-01-08", 5_510), :failed)
+    ) fails e
+      and e.message
+        == "Pump seal · Ballast pump · No. 1: That's 4,010 h more than the last reading, 1,500 on 2027-01-07, and 2 days allow 48 h. If that reading is wrong, correct this entry first."
+    expect fleet.pool().is_empty() and hours_run(fleet) == [500]
+
+    is_mistyped = each(true, false)
+    if not is_mistyped {
+      _ = fleet.ann.send(correcting_entry(fleet.seal_at("No. 1"), it => {
+        it.latest = reading("2027-01-07", 5_500)
+      }))
+    }
+
+    last = reading("2027-01-08", if is_mistyped { 1_510 } else { 5_510 })
+    expect fleet.ann.send(changing(fleet.seal_at("No. 1"), last, :failed))
+    expect (fleet.pool().map(it => Int(it.report.removal.hours)), in_force(fleet).missed_since)
+      == if is_mistyped { ([510], 1) } else { ([4_510], 0) }
+  })
+}
+
+test "a reading gains at most 24 hours for each day since the last, counting both" {
+  play(() => {
+    fleet = set_up_idle_seal()
+    fleet.fit_on_tern("No. 2", reading("2027-01-01", 0))
+    (date, most) = each(("2027-01-08", 1_548), ("2027-01-07", 1_524))
+    expect fleet.read_meters(date, [("No. 2", 100), ("No. 1", most + 1)]) fails e
+      and e.message.contains(
+        "No. 1: That's {most - 1_499} h more than the last reading, 1,500 on 2027-01-07"
+      )
+    expect hours_run(fleet) == [500, 0]
+
+    fleet.read_meters(date, [("No. 2", 100), ("No. 1", most)])
+    expect hours_run(fleet) == [most - 1_000, 100]
   })
 }
