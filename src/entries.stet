@@ -96,7 +96,8 @@ export mutation read_meters(
   day: RemovalDate,
   readings: List<NewReading>,
 ) {
-  // A reading never adds, ends or moves an entry, or takes hours off one.
+  // A reading never adds, ends or moves an entry, takes hours off one, or gives it more than its
+  // meter could have run.
   claim every key: state.EntryKey { has_only_been_read(old db, db, key) }
   claim identical(db.reports, (old db).reports)
 
@@ -125,8 +126,11 @@ export mutation read_meters(
 
 spec fn has_only_been_read(before: State, after: State, key: state.EntryKey) -> Bool {
   was = before.in_service.row(key) else return after.in_service.row(key) is none
-  after.in_service.row(key) is some(now)
-    and meaning.has_only_run_on(meaning.opened(was).service, meaning.opened(now).service)
+  row = after.in_service.row(key) else return false
+  now = meaning.opened(row)
+  state.Entry { service, revision } = meaning.opened(was)
+  meaning.has_only_run_on(service, now.service)
+    and meaning.could_have_run(service, now.service.last_reading(), now.revision - revision)
 }
 
 // Only its `service` is taken from the form.
@@ -181,6 +185,11 @@ export mutation change(
   spec worn_key = (seen.value.part_id, seen.value.id)
   claim if succeeds {
     is_current(old db, seen.value) and db.in_service.row(worn_key) is none
+  }
+
+  // Its meter could have got to that reading since the one before.
+  claim if succeeds and (old db).in_service.row(worn_key) is some(worn) {
+    meaning.could_have_run(meaning.opened(worn).service, changeover.last, 1)
   }
 
   // Its ship then has a report of the hours that its meter ran.
@@ -272,7 +281,9 @@ fn unchanged_entry(db: State, user: User, seen: Seen<Entry>) -> (Reporter, Entry
 // What the entry would say after this reading.
 fn read_again(db: State, entry: Entry, reading: Reading, now: Moment) -> Service {
   claim if succeeds {
-    result.latest == reading and meaning.has_only_run_on(entry.service, result)
+    result.latest == reading
+      and meaning.has_only_run_on(entry.service, result)
+      and meaning.could_have_run(entry.service, reading, 1)
   }
 
   last = entry.service.last_reading()

@@ -171,6 +171,14 @@ pub spec fn has_only_run_on(before: Service, after: Service) -> Bool {
     and now.meter >= was.meter
 }
 
+// Whether a meter could get from its last reading to this one, running from the start of the first
+// day to the end of the last. If that took several readings, each counts its own first day.
+pub spec fn could_have_run(before: Service, next: Reading, readings: Int) -> Bool {
+  last = before.latest else before.fitted
+  (next.meter - last.meter) * 3_600_000
+    <= next.day.start_of_day().ms() - last.day.start_of_day().ms() + readings * 86_400_000
+}
+
 // ## The flag for review
 
 pub spec fn editions(db: State, part_id: Str) -> Int { db.publications.count_in(:under(part_id)) }

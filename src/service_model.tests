@@ -56,7 +56,8 @@ fn Running.is_possible(self) -> Bool {
 
 fn Running.read_at(self, look: Look) -> Running? {
   next = Running { ..self, latest: look }
-  is_fair = look.day >= @last().day and look.watches >= @last().watches and next.is_possible()
+  since_last = Running { ..next, fitted: @last() }
+  is_fair = since_last.is_possible() and next.is_possible()
   if is_fair { next } else { none }
 }
 
@@ -229,6 +230,34 @@ test "a marked entry is changed only as the model allows" (
   for changed_on in 1..=3 {
     for watches in 0..=4 {
       steps.push(:change(0, Look { day: changed_on, watches }, condition, none_fitted))
+    }
+  }
+
+  play(() => follow_the_model(steps))
+}
+
+// These try each day and meter, from the highest down, on a seal that may have stood idle.
+test "an entry that has been read is read again or changed only as the model allows" (
+  last: Look,
+  is_changed: Bool,
+) with scenarios {
+  set_time_limit(2m)
+  var steps = List<Step>()
+  for read_on in 1..=3 {
+    for watches in reverse 0..=4 {
+      steps.push(:correct(0, Running {
+        position: :first,
+        fitted: Look { day: 1, watches: 0 },
+        latest: last,
+      }))
+
+      steps.push(
+        if is_changed {
+          :change(0, Look { day: read_on, watches }, :failed, true)
+        } else {
+          :read(read_on, [(0, watches)])
+        }
+      )
     }
   }
 
