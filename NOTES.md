@@ -90,6 +90,7 @@ Who may see and do what:
 - Meters are whole numbers from 0 to 9,999,999. Days have a removal's limits, and no reading predates its fitting.
 - The hours run are the last reading less the one at fitting. They're from 0 to 300,000, and at most 24 for each day from fitting to reading, counting both.
 - Except by correction, no reading is lower or earlier than the last. One may be on the same day, or at the same meter.
+- Nor is one more than 24 h above the last for each day from that to it, counting both. The refusal gives the last reading and its day, and advises correcting that if it's wrong.
 - A form of readings has one day, skips the entries that are left blank, and is saved whole or not at all. A refusal names the entry.
 - Correcting or discarding an entry leaves no report or record.
 - An entry is "Overdue" past the fleet's interval, and "Due soon" from 90% of it up to exactly it. Without a fleet interval it's neither, whatever the maker says.

@@ -8,6 +8,11 @@ pub type Meter = Int where 0 <= it <= 9_999_999, "Enter a whole number, from 0 t
 // What the machine's hour meter said on a day.
 pub data Reading { day: RemovalDate, meter: Meter }
 
+// The days from this reading to a later one, counting both.
+pub fn Reading.days_through(self, later: Reading) -> Int {
+  later.day.day_number() - @day.day_number() + 1
+}
+
 // `latest` is none until the meter is read again, so that a corrected fitting leaves no copy of the
 // mistake behind.
 pub data Service { position: Label = "", fitted: Reading, latest: Reading? = none }
@@ -36,7 +41,7 @@ pub fn Service.flaw(self) -> Flaw? {
   if @last_reading().day < @fitted.day { return :before_fitting }
   if @hours_run() < 0 { return :below_fitting }
   if @hours_run() > max_hours { return :too_long }
-  days = @last_reading().day.day_number() - @fitted.day.day_number() + 1
+  days = @fitted.days_through(@last_reading())
   if @hours_run() > days * 24 { :too_fast(days) } else { none }
 }
 

@@ -295,6 +295,15 @@ fn read_again(db: State, entry: Entry, reading: Reading, now: Moment) -> Service
     fail refusal(db, entry, "A reading can't be lower than the last, {last.meter.with_commas()}.")
   }
 
+  (gain, days) = (reading.meter - last.meter, last.days_through(reading))
+  if gain > days * 24 {
+    fail refusal(
+      db,
+      entry,
+      "That's {gain.with_commas()} h more than the last reading, {last.meter.with_commas()} on {last.day}, and {allowance(days)}. If that reading is wrong, correct this entry first.",
+    )
+  }
+
   service = Service { ..entry.service, latest: reading }
   check_service(db, Entry { ..entry, service }, now)
   service
@@ -337,9 +346,12 @@ fn explanation(service: Service, flaw: Flaw) -> Text {
     :below_fitting =>
       "A reading can't be lower than the one at fitting, {service.fitted.meter.with_commas()}."
     :too_long => "{run}, and the most is 300,000 h."
-    :too_fast(days) =>
-      "{run}, and {days.with_noun("day allows", "days allow")} {(days * 24).with_commas()} h."
+    :too_fast(days) => "{run}, and {allowance(days)}."
   }
+}
+
+fn allowance(days: Int) -> Text {
+  "{days.with_noun("day allows", "days allow")} {(days * 24).with_commas()} h"
 }
 
 fn may_count_twice(service: Service, mark: Removal) -> Text {

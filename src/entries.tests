@@ -121,7 +121,7 @@ test "readings are saved whole or not at all, and a refusal names its entry" {
     expect fleet.read_meters("2026-08-31", [("No. 1", 24_100)]) fails e
       and e.message.ends_with("No. 1: A reading can't be earlier than the last, on 2026-09-01.")
     expect fleet.read_meters("2026-09-01", [("No. 3", 4_941)]) fails e
-      and e.message.ends_with("No. 3: That makes 4,441 h run, and 185 days allow 4,440 h.")
+      and e.message.contains("No. 3: That's 842 h more than the last reading, 4,099 on 2026-09-01")
     expect fleet.read_meters("2027-03-02", [("No. 3", 4_941)]) fails e
       and e.message.ends_with("No. 3: 2027-03-02 hasn't come yet.")
     expect fleet.read_meters("2026-09-10", [("No. 1", 24_100), ("", 4_001)]) fails e
@@ -129,15 +129,29 @@ test "readings are saved whole or not at all, and a refusal names its entry" {
     expect fleet.read_meters("2026-09-10", []) fails e and e.kind is :invalid
     expect hours_run(fleet) == [4_001, 3_600, 3_599, 4_000]
 
-    fleet.read_meters("2026-09-01", [("No. 3", 4_940), ("No. 2", 14_600)])
-    expect hours_run(fleet) == [4_001, 3_600, 4_440, 4_000]
+    fleet.read_meters("2026-09-01", [("No. 3", 4_123), ("No. 2", 14_600)])
+    expect hours_run(fleet) == [4_001, 3_600, 3_623, 4_000]
+  })
+}
+
+test "readings that are each fair still can't pass 24 hours a day since the fitting" {
+  play(() => {
+    fleet = set_up_fleet()
+    fleet.fit_on_tern("No. 3", reading("2026-03-01", 500))
+    for meter in [4_930, 4_940] { fleet.read_meters("2026-09-01", [("No. 3", meter)]) }
+    too_fast = "No. 3: That makes 4,441 h run, and 185 days allow 4,440 h."
+    expect fleet.read_meters("2026-09-01", [("No. 3", 4_941)]) fails e
+      and e.message.ends_with(too_fast)
+    expect fleet.ann.send(
+      changing(fleet.seal_at("No. 3"), reading("2026-09-01", 4_941), :failed)
+    ) fails e and e.message.ends_with(too_fast)
   })
 }
 
 test "a correction may lower a reading, but not make it impossible or take another's place" {
   play(() => {
     fleet = set_up_service()
-    fleet.read_meters("2026-09-01", [("No. 3", 4_940)])
+    fleet.read_meters("2026-10-10", [("No. 3", 4_940)])
     _ = fleet.ann.send(correcting_entry(fleet.seal_at("No. 3"), it => {
       it.latest = reading("2026-09-01", 4_200)
     }))
@@ -270,7 +284,7 @@ test "a change's last reading has a reading's limits" {
     for (last, reason) in [
       (reading("2026-09-20", 14_599), "lower than the last"),
       (reading("2026-08-31", 14_900), "earlier than the last"),
-      (reading("2026-09-01", 16_113), "213 days allow 5,112 h"),
+      (reading("2026-09-01", 16_113), "14,600 on 2026-09-01, and 1 day allows 24 h"),
       (reading("2027-03-02", 14_900), "hasn't come"),
     ] {
       expect fleet.ann.send(changing(fleet.seal_at("No. 2"), last, :failed)) fails e

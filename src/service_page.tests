@@ -181,7 +181,7 @@ test "a reading that was typed for a part isn't saved for the one that has taken
 test "an engineer corrects a reading, but can't move an entry to a place that's taken" {
   play(() => {
     fleet = set_up_service()
-    fleet.read_meters("2026-09-01", [("No. 3", 4_940)])
+    fleet.read_meters("2026-10-10", [("No. 3", 4_940)])
     tab = own_ship(fleet.ann)
     tab.click("Correct {seal("No. 3")}")
     tab.type("Last reading", "4200")
@@ -190,7 +190,7 @@ test "an engineer corrects a reading, but can't move an entry to a place that's 
     expect refusal(tab).contains("Your ship already has one there.")
     tab.type("Position", "No. 3")
     tab.click("Save")
-    expect listed(tab)[1] == "No. 3 | 3,700 h | 300 h left | Sep 1, 2026 | Due soon"
+    expect listed(tab)[1] == "No. 3 | 3,700 h | 300 h left | Oct 10, 2026 | Due soon"
   })
 }
 
