@@ -347,6 +347,11 @@ export mutation correct(
     report.editions_before = db.publications.count_under(after.part_id)
   }
 
+  // For the rules.
+  prove if meaning.is_in_order(db) {
+    report.editions_before <= meaning.editions(db, after.part_id)
+  }
+
   if is_move {
     arrival = Report { ..before, part_id: after.part_id }
     keep_record(edit db, tx, reporter, before, after.removal, move: :to(after.part_id))

@@ -182,7 +182,7 @@ pub fn version_key(ship_id: Str, removal: Removal, condition: Condition) -> Vers
 }
 
 pub fn Record.keeps_day_and_hours(self) -> Bool {
-  @after?.removed_on == @before.removed_on and @after?.hours == @before.hours
+  @after is some(after) and (after.removed_on, after.hours) == (@before.removed_on, @before.hours)
 }
 
 // `report` has the part's id, the ship's and the report's. `version` finds what a report said
