@@ -255,6 +255,19 @@ test "a part is changed once, though the reply is lost and a shipmate has the fo
   })
 }
 
+test "a change whose meter has gained too much names the last reading, and can be put right" {
+  play(() => {
+    fleet = set_up_service()
+    tab = own_ship(fleet.ann)
+    fill_in_change(tab, "No. 2", "2026-09-02", "15610", "It had failed")
+    tab.click("Save the change")
+    expect refusal(tab).contains("1,010 h more than the last reading, 14,600 on 2026-09-01")
+    tab.type("Hour meter as it came out", "14610")
+    tab.click("Save the change")
+    expect fleet.pool().map(it => Int(it.report.removal.hours)) == [5_200, 2_900, 3_610]
+  })
+}
+
 test "a shipmate's reading stops a change's first press" {
   play(() => {
     fleet = set_up_service()
