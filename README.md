@@ -21,16 +21,16 @@ If the ship reports a removal at an entry's position by form or paste, dated aft
 
 To move a report that's under the wrong part, choose another of the ship's parts in "Correct this report", and each of the two parts gets a record of the move.
 
-Each correction and withdrawal of a report leaves a record, which the whole fleet can read on the part's screen, under "Corrected or withdrawn". A sheet that's pasted again doesn't bring those rows back, or one that was moved away. An interval keeps the names that its part and its publisher had, and a record keeps its author's.
+Each correction and withdrawal of a report leaves a record, which the whole fleet can read on the part's screen, under "Corrected or withdrawn". A sheet that's pasted again doesn't bring those rows back, or anything that a moved report has said, on any part that it has been on. An interval keeps the names that its part and its publisher had, and a record keeps its author's.
 
-**Data from before records were kept** still opens, but what was corrected or withdrawn back then can't be known. It has no record, and pasting the old row adds it again. Intervals from back then show current names alone. Data from before parts in service were tracked opens with no entries. Once this release has saved to the data, an earlier one won't start on it, so take a backup first.
+**Data from before records were kept** still opens, but what was corrected or withdrawn back then can't be known. It has no record, and pasting the old row adds it again. Intervals from back then show current names alone. Data from before parts in service were tracked opens with no entries. Once this release has saved to the data, an earlier one may not start on it, so take a backup first.
 
 Anyone can create an account, but sees nothing of the fleet until a superintendent lets them in. Superintendents can demote or disable each other. NOTES.md has the rules.
 
 **Check People after you disable or demote a superintendent.** That withdraws every unaccepted invitation that they were the last to send. It leaves the accounts that have already been accepted, and invitations from before this release, whose sender isn't known. It also leaves any role that they gave to someone else.
 
 ## What's proved, and what's tested
-`stet prove` proves the first four groups below. The proofs are about calls that return. They take Stet's sign-in and its store on trust, including that the store's indexes have every row.
+`stet prove` proves the first four groups below. The proofs are about calls that return. They take Stet's sign-in and its store on trust, including that the store's indexes have every row. Where they compare positions, they use the same function as the code, and what that ignores is only tested.
 
 **The replay,** for any lives and any interval:
 - A failure is counted as prevented exactly when it came after the interval. A sound part is counted as unknown exactly when it came out before it.
@@ -61,18 +61,19 @@ Anyone can create an account, but sees nothing of the fleet until a superintende
 - A part's list of entries has each of them once, and no other part's. Its number overdue counts those that are past the interval in force, and none if there's no interval. For both lists, that each row names the right ship is only tested.
 - Changing a part is accepted only if its entry is still as the page sent it, and ends that entry, so no entry is changed twice. Its ship then has a report of that day, condition and position, with the hours that the meter ran. At most that one report is added, and no other is altered. Any entry that it starts begins from that day and meter. That it does start one, and saves the note, is only tested.
 - If any report should mark an entry "May have been changed", the server finds the earliest, or of two on one day the one with fewer hours. Otherwise it finds none. That the screens and the refusal show what it found is only tested.
-- Fitting, reading, correcting or discarding an entry leaves the reports alone. A reading never adds, ends or moves an entry, or makes its last reading lower or earlier. A discard needs the entry to be as the page sent it. That a reading or a correction does too is only tested.
+- Fitting, reading, correcting or discarding an entry leaves the reports alone. A reading never adds, ends or moves an entry, or makes its last reading lower or earlier. No reading, and no change's last one, is more than 24 h above the one before for each day from that to it, counting both. A correction can be. A discard needs the entry to be as the page sent it. That a reading or a correction does too is only tested.
 - Correcting or moving a report never loses it, and alters no other report, entry or published interval. That it saves the part and the values that were typed, and is refused from an old screen, is only tested.
 - A part's list of records misses none, and has what each report said before and after, and whether it was moved. The rest is only tested: that it has no others, their order, and each one's ship, author, time, direction of move and other part.
-- A paste changes no saved report. It never brings back an earlier version, which is what one of the ship's reports said before it was corrected, moved or withdrawn, going by that part's records. It passes a row over only if it is one. If a move also corrected its report, a paste can still add the corrected row to the old part.
-- If a ship has reported a day and hours with a position, pasting or changing that part never adds them without one, or the other way around. The form for one removal and a move can. Nor does a paste bring back an earlier version in that way, unless its correction kept its part, day and hours.
+- A paste changes no saved report. It never brings back an earlier version, which is anything that one of the ship's reports has said, on any part, if it was corrected or withdrawn on this one, or moved to it or from it. That goes by the records. It passes a row over only if it is one.
+- If a ship has reported a day and hours with a position, pasting or changing that part never adds them without one, or the other way around. The form for one removal and a move can. Nor does a paste bring back an earlier version in that way, unless its correction kept its day and hours, and didn't move it off that part.
 - A superintendent's interval is published exactly when the part exists, and the figures, the number overdue and the number of earlier intervals that their page sent are still right. That the page sends what it showed is only tested.
 - A breakdown that's reported by the form or by changing a part, or is moved to the part, or has its hours or condition corrected, and that the interval in force doesn't prevent, flags the part for review. Publishing clears the flag. Neither depends on the clock. That a whole paste raises the flag is only tested.
 - Someone who has joined and hasn't been let in gets one fixed refusal from every call about the fleet that an engineer may make, including those for records and entries, and reading or changing their name tells them nothing about it. src/privacy.stet lists those calls.
 
-**Two rules are checked as each change is saved,** by the store's unique indexes, and aren't proved of every mutation:
-- No two reports have the same ship, part, day, hours and position, however they were made. It's proved that the check compares just those five things, and that a report is only taken for a repeat if it is one. A removal that's reported again with any of them different can count twice, even as "No.2" for "No. 2".
-- A ship has one entry at most for each part and position.
+**Three rules are checked as each change is saved,** and aren't proved of every mutation:
+- No report joins another that has the same ship, part, day, hours and position, however it's made. It's proved that the check compares just those five things, and that a report is only taken for a repeat if it is one. A removal that's reported again with any of them different can count twice.
+- No entry joins another of its ship's at one part and position.
+- No unaccepted invitation is left whose last sender is disabled or isn't a superintendent, apart from those that an earlier release sent.
 
 **The rest is only tested,** by `stet test --scripts`. That includes:
 - that a fair report, correction, move, withdrawal or paste is accepted and saves what was asked for, which is compared with a plain model;
@@ -86,8 +87,10 @@ Anyone can create an account, but sees nothing of the fleet until a superintende
 - how pasted text is read into rows, that ditto marks refuse it, and that a download can be pasted back. A line inside a quoted cell is taken as part of that cell if neither its date nor its condition can be read;
 - that a suggested interval is the longest of its kind;
 - that visitors and disabled accounts are refused, that only superintendents can call their exports, and that engineers don't see email addresses;
+- that just the right invitations are withdrawn with their sender, and that their links stop working, which is compared with a plain model;
+- that twins from an earlier release can be read, corrected, changed and dealt with;
 - that a late decision about a person doesn't undo a newer one;
-- old screens, lost replies, crashes and restarts, and people acting at once, including a report that races a publication or a transfer, a paste that races a correction, a move that races a correction, a withdrawal, a paste, a publication or a transfer, and a change that races another, a report, a paste, a reading or a discard.
+- old screens, lost replies, crashes and restarts, and people acting at once, including a report that races a publication or a transfer, a paste that races a correction, a move that races a correction, a withdrawal, a paste, a publication or a transfer, an invitation that races its sender's removal, and a change that races another, a report, a paste, a reading or a discard.
 
 Nothing checks whether the time that a reply takes gives anything away.
 
@@ -102,7 +105,7 @@ The page uses Stet's look, data tables, dialogs, menus, tabs, toasts, tooltips a
 - diff_view, since its headings and labels for paragraphs crowd a table's cell. A corrected note is compared by prose_diff, which is what diff_view draws;
 - uploads and the data table's grid, since a history is pasted as text and checked as a whole before anything is saved. The form of readings has plain fields too, since it's saved as a whole and has to suit a phone.
 
-A screen loads all of its part's or its ship's reports. With 30,000 on one ship, the server took a quarter of a second to send them. The page is slower: in a test in Chromium, each move of the slider took about 0.4 s with 3,000 lives on a part, and 4 s with 30,000. A part's screen loads all of its records too. 3,000 didn't slow the slider, and 30,000 with the longest notes made a reply of 111 MB, which the server sent in 0.4 s.
+A screen loads all of its part's or its ship's reports. With 30,000 on one ship, the server took a quarter of a second to send them. The page is slower: in a test in Chromium, each move of the slider took about 0.4 s with 3,000 lives on a part, and 4 s with 30,000. A part's screen loads all of its records too. 3,000 didn't slow the slider, and 30,000 with the longest notes made a reply of 111 MB, which the server sent in 0.4 s. The largest paste took 20 ms beside 30,000 reports, and 0.6 s when each row had the day and hours of a report that had been moved 3,000 times.
 
 A screen loads all of its entries as well, and the form of readings has a field for each. With 10,000 on one ship, the server sent them in 60 ms, and saved 7,000 readings in 0.1 s. Finding an entry's mark reads its position's reports, which took 20 ms with 30,000 there. The screens were tried with 1,000 entries. A request can have 2 MB, which is over 3,000 readings with the longest positions, and a larger form is refused whole.
 
