@@ -1,7 +1,7 @@
 # Notes
 
 ## Open questions
-None.
+- Should a paste refuse every quoted cell of several lines? For now they're accepted, since notes have them. So one row can still be lost, against rule 14: if a cell opens a quote and doesn't close it, as `"chatter` does, the next row ends in a mark of inches, and neither that row's date nor its condition can be read. It's then saved as a line of that cell.
 
 ## Rules that always hold
 Who may see and do what:
