@@ -89,6 +89,16 @@ pub fn add_once(
     meaning.missed(db, part_id) > 0
   }
 
+  // Either way, its ship then has a report of that removal, with that condition.
+  claim if succeeds {
+    any id: Text {
+      db.reports.row((part_id, id)) is some(stored)
+        and stored.owner == reporter.ship_id
+        and meaning.are_same_removal(meaning.opened(stored).removal, removal)
+        and meaning.opened(stored).removal.condition == removal.condition
+    }
+  }
+
   // It never counts a removal twice because just one of its two reports has a position.
   claim if succeeds and result {
     not meaning.may_be_reported(old db, part_id, reporter.ship_id, removal)

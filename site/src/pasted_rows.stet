@@ -118,7 +118,9 @@ fn cells_as_written(line: Str, separator: csv.Separator) -> List<Text> {
 const quotation_marks: List<Text> = ["\"", "“", "”", "„", "\u{201f}", "'", "‘", "’", "‚", "‛"]
 
 // Like a position, a mark may have spaces or invisible characters around it.
-fn has_ditto(cells: [Text]) -> Bool { cells.any(cell => quotation_marks.any(mark => cell.contains(mark) and position_key(cell) == mark)) }
+fn has_ditto(cells: [Text]) -> Bool {
+  cells.any(cell => quotation_marks.any(mark => cell.contains(mark) and position_key(cell) == mark))
+}
 
 fn lines_of(text: Str) -> List<Text> {
   unicode.split_where(text.replace("\r\n", "\n"), c => c is '\r' | '\n').map(line => Text(line))
