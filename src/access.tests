@@ -6,14 +6,17 @@ import server/two_worlds
 import ../share/fleet { PartDetails }
 import ../share/removal { Removal }
 import ./account { joined, superintendent }
-import ./fleet_fixture { failed, reading, seal_on, set_up_fleet, sound }
-import ./entries { changing, correcting_entry, reading_meters }
-import ./intervals { publish_seal, publishing }
+import ./fleet_fixture {
+  changing, correcting, correcting_entry, failed, publish_seal, publishing, reading, reading_meters,
+  seal_on, set_up_fleet, sound,
+}
+import ./entries
+import ./intervals
 import ./main { play }
 import ./people { deciding, Decision, invited }
 import ./ships
 import ./parts
-import ./reports { correcting }
+import ./reports
 
 // This finds each export by itself, and fails if a user can see or change what's another's, or use
 // what's only for a superintendent.

@@ -2,35 +2,17 @@ import calls { Edit, ExportCall, Seen }
 import server/scenarios { kill, start, TestClient }
 import ../share/fleet { PartDetails }
 import ./fleet_fixture {
-  day, Fleet, reading, row, seal_on, set_up_bare_seals, set_up_fleet, set_up_service,
+  changing, correcting_entry, day, Fleet, in_force, reading, reading_meters, row, seal_on,
+  set_up_bare_seals, set_up_fleet, set_up_service,
 }
 import ./account { joined }
 import ./people { deciding }
 import ./main { play }
 import ./parts
-import ./intervals { in_force }
+import ./intervals
 import ./reports
 
 with scenarios
-
-pub fn reading_meters(date: Str, meters: [(Entry, Meter)]) -> ExportCall<()> {
-  Server.entries.read_meters(day(date), meters.map(((entry, meter)) => NewReading { entry, meter }))
-}
-
-pub fn correcting_entry(entry: Entry, change: fn(edit Service)) -> ExportCall<Entry> {
-  var corrected = copy entry
-  change(edit corrected.service)
-  Server.entries.correct(entry.part_id, entry.id, Edit.of(entry, corrected))
-}
-
-pub fn changing(
-  entry: Entry,
-  last: Reading,
-  condition: Condition,
-  none_fitted: Bool = false,
-) -> ExportCall<Bool> {
-  Server.entries.change(Seen.of(entry), Changeover { last, condition, none_fitted })
-}
 
 fn hours_run(fleet: Fleet) -> List<Int> {
   fleet.seals_in_service().map(it => it.entry.service.hours_run())

@@ -1,19 +1,107 @@
-// The small fleet that most scenes start from.
-import calls { Edit, Seen }
+// The small fleet that most scenes start from, and the helpers that they share.
+import calls { Edit, ExportCall, Seen }
 import time
 import server/scenarios { TestClient }
 import ../share/fleet { Label, PartDetails }
 import ../share/removal { Removal, RemovalDate }
-import ../share/replay { Condition, Hours }
-import ../share/service { Meter, Reading }
+import ../share/replay { Condition, Hours, Interval, replay }
+import ../share/service { backlog, Meter, Reading, Service }
 import ./account { superintendent }
-import ./entries { Entry, ListedEntry, reading_meters }
-import ./intervals { publish_seal, publishing }
+import ./entries { Changeover, Entry, ListedEntry, NewReading }
+import ./intervals { InForce, Proposal }
 import ./parts
 import ./people { invited }
 import ./records { ListedRecord }
-import ./reports { correcting, ListedReport, moving, Report }
+import ./reports { ListedReport, Report }
 import ./ships
+
+// ## Values
+
+pub fn day(text: Str) -> RemovalDate { time.Date.parse(text) else panic("that isn't a date") }
+
+pub fn row(date: Str, hours: Hours, condition: Condition, position: Label = "") -> Removal {
+  Removal { hours, condition, removed_on: day(date), position }
+}
+
+pub fn failed(hours: Hours) -> Removal {
+  Removal { hours, condition: :failed, removed_on: day("2027-02-10") }
+}
+
+pub fn sound(hours: Hours) -> Removal { Removal { ..failed(hours), condition: :sound } }
+
+pub fn cracked_seal() -> Removal {
+  Removal { ..row("2025-12-01", 2_900, :failed, position: "No. 2"), note: "Face cracked" }
+}
+
+// The Tern's own spreadsheet, which nobody corrects.
+fn sheet() -> List<Removal> {
+  [
+    row("2026-03-01", 41_000, :failed, position: "No. 1"),
+    row("2026-05-10", 3_000, :failed, position: "No. 2"),
+    row("2026-08-20", 5_200, :sound, position: "No. 1"),
+  ]
+}
+
+pub fn reading(date: Str, meter: Meter) -> Reading { Reading { day: day(date), meter } }
+
+pub fn seal_on(ship_ids: List<Text>) -> PartDetails {
+  PartDetails {
+    name: "Pump seal",
+    equipment: "Ballast pump",
+    part_number: "",
+    makers_interval: 8_000,
+    ship_ids,
+  }
+}
+
+// ## Calls
+// Each is what a page that's up to date would send, for a scene to send as whoever it likes.
+
+pub fn correcting(report: Report, removal: Removal) -> ExportCall<Report> {
+  moving(report, report.part_id, removal)
+}
+
+pub fn moving(report: Report, part_id: Str, removal: Removal) -> ExportCall<Report> {
+  change = Edit.of(report, Report { ..report, part_id, removal })
+  Server.reports.correct(report.part_id, report.id, change)
+}
+
+pub fn publishing(reader: TestClient, part_id: Str, interval: Interval) -> ExportCall<()> {
+  lives = reader.send(Server.reports.of_part(part_id)).map(it => it.report.removal.life())
+  earlier_editions = reader.send(Server.intervals.history(part_id)).size
+  in_service = reader.send(Server.entries.of_part(part_id)).map(it => it.entry.service)
+  overdue = backlog(in_service, interval).overdue
+  proposal = Proposal {
+    part_id,
+    interval,
+    result: replay(lives, interval),
+    overdue,
+    earlier_editions,
+  }
+
+  Server.intervals.publish(Seen.of(proposal), "")
+}
+
+pub fn reading_meters(date: Str, meters: [(Entry, Meter)]) -> ExportCall<()> {
+  Server.entries.read_meters(day(date), meters.map(((entry, meter)) => NewReading { entry, meter }))
+}
+
+pub fn correcting_entry(entry: Entry, change: fn(edit Service)) -> ExportCall<Entry> {
+  var corrected = copy entry
+  change(edit corrected.service)
+  Server.entries.correct(entry.part_id, entry.id, Edit.of(entry, corrected))
+}
+
+pub fn changing(
+  entry: Entry,
+  last: Reading,
+  condition: Condition,
+  none_fitted: Bool = false,
+) -> ExportCall<Bool> {
+  Server.entries.change(Seen.of(entry), Changeover { last, condition, none_fitted })
+}
+
+// ## The fleet, and what its people do
 
 // Sam is the superintendent. Ann is aboard the Tern and Bo is aboard the Skua, and both ships carry
 // the seal. The texts are ids.
@@ -26,22 +114,12 @@ pub data Fleet {
   seal: Text,
 }
 
-pub fn set_up_fleet() -> Fleet {
-  sam = superintendent()
-  (tern, skua) = (sam.send(Server.ships.add("Tern")), sam.send(Server.ships.add("Skua")))
-  seal = sam.send(Server.parts.add(seal_on([tern, skua])))
-  ((ann, _), (bo, _)) = (invited("ann", aboard: tern), invited("bo", aboard: skua))
-  Fleet { sam, ann, bo, tern, skua, seal }
+pub fn rename(person: TestClient, name: Str) {
+  _ = person.send(Server.account.rename(Edit.of(person.send(Server.account.me()).name, name)))
 }
 
-pub fn seal_on(ship_ids: List<Text>) -> PartDetails {
-  PartDetails {
-    name: "Pump seal",
-    equipment: "Ballast pump",
-    part_number: "",
-    makers_interval: 8_000,
-    ship_ids,
-  }
+pub fn publish_seal(fleet: Fleet, interval: Interval) {
+  fleet.sam.send(publishing(fleet.sam, fleet.seal, interval))
 }
 
 pub fn Fleet.report_from_tern(self, removal: Removal) {
@@ -52,12 +130,8 @@ pub fn Fleet.report_from_skua(self, removal: Removal) {
   @bo.send(Server.reports.add(@skua, @seal, removal))
 }
 
-pub fn Fleet.pool(self) -> List<ListedReport> { @sam.send(Server.reports.of_part(@seal)) }
-
-pub fn Fleet.records(self) -> List<ListedRecord> { @sam.send(Server.records.of_part(@seal)) }
-
-pub fn Fleet.report_of(self, hours: Hours) -> Report {
-  @pool().first_where(it => it.report.removal.hours == hours)?.report else panic("not in the pool")
+pub fn Fleet.paste_from_tern(self, removal: Removal) {
+  _ = @ann.send(Server.reports.add_many(@tern, @seal, [removal]))
 }
 
 // Ann corrects the report that has these hours.
@@ -68,21 +142,70 @@ pub fn Fleet.correct(self, hours: Hours, change: fn(edit Removal)) {
   _ = @ann.send(correcting(report, removal))
 }
 
+// Ann moves the Tern's report that has these hours, from whichever part it's on.
+pub fn Fleet.move_report(self, hours: Hours, part_id: Str) {
+  terns = @ann.send(Server.reports.of_ship(@tern))
+  report = terns.first_where(it => it.report.removal.hours == hours)?.report else panic("no such")
+  _ = @ann.send(moving(report, part_id, report.removal))
+}
+
 pub fn Fleet.withdraw(self, hours: Hours) {
   @ann.send(Server.reports.withdraw(Seen.of(@report_of(hours))))
 }
 
-pub fn rename(person: TestClient, name: Str) {
-  _ = person.send(Server.account.rename(Edit.of(person.send(Server.account.me()).name, name)))
+pub fn Fleet.fit_on_tern(self, position: Label, fitted: Reading) {
+  @ann.send(Server.entries.fit(@tern, @seal, position, fitted))
 }
 
-pub fn day(text: Str) -> RemovalDate { time.Date.parse(text) else panic("that isn't a date") }
-
-pub fn failed(hours: Hours) -> Removal {
-  Removal { hours, condition: :failed, removed_on: day("2027-02-10") }
+// Ann reads the seals at these positions.
+pub fn Fleet.read_meters(self, date: Str, meters: [(Str, Meter)]) {
+  @ann.send(reading_meters(date, meters.map(((position, meter)) => (@seal_at(position), meter))))
 }
 
-pub fn sound(hours: Hours) -> Removal { Removal { ..failed(hours), condition: :sound } }
+// ## What the server has
+
+pub fn Fleet.pool(self) -> List<ListedReport> { @sam.send(Server.reports.of_part(@seal)) }
+
+pub fn Fleet.report_of(self, hours: Hours) -> Report {
+  @pool().first_where(it => it.report.removal.hours == hours)?.report else panic("not in the pool")
+}
+
+pub fn Fleet.records(self) -> List<ListedRecord> { @sam.send(Server.records.of_part(@seal)) }
+
+pub fn Fleet.seals_in_service(self) -> List<ListedEntry> {
+  @sam.send(Server.entries.of_part(@seal))
+}
+
+// The Skua's seal is the one with no position.
+pub fn Fleet.seal_at(self, position: Str) -> Entry {
+  @seals_in_service().first_where(it => it.entry.service.position == position)?.entry
+    else panic("not in service")
+}
+
+pub fn in_force(fleet: Fleet) -> InForce {
+  fleet.ann.send(Server.intervals.standing(fleet.seal)).in_force else panic("none is published")
+}
+
+// A part's lives, what its interval prevents and throws away, its flag and its records.
+pub fn summary(fleet: Fleet, part_id: Str) -> Text {
+  standing = fleet.sam.send(Server.intervals.standing(part_id))
+  in_force = standing.in_force else panic("none is published")
+  replayed =
+    "{in_force.result.prevented} of {standing.failures}, {in_force.result.hours_thrown_away} h"
+  flag = if in_force.missed_since > 0 { "flagged" } else { "clear" }
+  kept = fleet.sam.send(Server.records.of_part(part_id)).size
+  "{standing.lives.with_noun("life", "lives")}, {replayed}, {flag}, {kept.with_noun("record", "records")}"
+}
+
+// ## Where scenes start
+
+pub fn set_up_fleet() -> Fleet {
+  sam = superintendent()
+  (tern, skua) = (sam.send(Server.ships.add("Tern")), sam.send(Server.ships.add("Skua")))
+  seal = sam.send(Server.parts.add(seal_on([tern, skua])))
+  ((ann, _), (bo, _)) = (invited("ann", aboard: tern), invited("bo", aboard: skua))
+  Fleet { sam, ann, bo, tern, skua, seal }
+}
 
 // At 4,000 hours these have every verdict, and a tie of each kind. That prevents 2 of 4 breakdowns,
 // leaves 1 life unknown, and throws away 1,200 + 100 + 3,000 hours out of 28,700.
@@ -96,19 +219,6 @@ pub fn set_up_pool() -> Fleet {
   fleet.report_from_skua(Removal { ..failed(4_100), removed_on: day("2026-11-20") })
   fleet.report_from_skua(Removal { ..failed(4_000), removed_on: day("2026-08-15") })
   fleet
-}
-
-pub fn row(date: Str, hours: Hours, condition: Condition, position: Label = "") -> Removal {
-  Removal { hours, condition, removed_on: day(date), position }
-}
-
-// The Tern's own spreadsheet, which nobody corrects.
-fn sheet() -> List<Removal> {
-  [
-    row("2026-03-01", 41_000, :failed, position: "No. 1"),
-    row("2026-05-10", 3_000, :failed, position: "No. 2"),
-    row("2026-08-20", 5_200, :sound, position: "No. 1"),
-  ]
 }
 
 // Ann pastes the sheet, corrects 41,000 hours to 4,100 and withdraws the 3,000. Sam then publishes.
@@ -129,27 +239,6 @@ pub fn set_up_grown_sheet() -> Fleet {
   grown = sheet() + [row("2026-12-01", 6_000, :failed, position: "No. 2")]
   _ = fleet.ann.send(Server.reports.add_many(fleet.tern, fleet.seal, grown))
   fleet
-}
-
-pub fn reading(date: Str, meter: Meter) -> Reading { Reading { day: day(date), meter } }
-
-pub fn Fleet.fit_on_tern(self, position: Label, fitted: Reading) {
-  @ann.send(Server.entries.fit(@tern, @seal, position, fitted))
-}
-
-pub fn Fleet.seals_in_service(self) -> List<ListedEntry> {
-  @sam.send(Server.entries.of_part(@seal))
-}
-
-// The Skua's seal is the one with no position.
-pub fn Fleet.seal_at(self, position: Str) -> Entry {
-  @seals_in_service().first_where(it => it.entry.service.position == position)?.entry
-    else panic("not in service")
-}
-
-// Ann reads the seals at these positions.
-pub fn Fleet.read_meters(self, date: Str, meters: [(Str, Meter)]) {
-  @ann.send(reading_meters(date, meters.map(((position, meter)) => (@seal_at(position), meter))))
 }
 
 // The Tern has reported two lives, and Sam has published 4,000 hours.
@@ -179,10 +268,6 @@ pub fn set_up_one_seal() -> Fleet {
   fleet.fit_on_tern("No. 1", reading("2026-01-01", 20_000))
   fleet.read_meters("2026-09-01", [("No. 1", 24_001)])
   fleet
-}
-
-pub fn Fleet.paste_from_tern(self, removal: Removal) {
-  _ = @ann.send(Server.reports.add_many(@tern, @seal, [removal]))
 }
 
 // After that, Ann pastes its failure at 4,200 hours, which marks it.
@@ -216,28 +301,6 @@ pub fn set_up_two_seals() -> (Fleet, Text) {
   publish_seal(fleet, 4_000)
   fleet.sam.send(publishing(fleet.sam, fire, 3_000))
   (fleet, fire)
-}
-
-pub fn cracked_seal() -> Removal {
-  Removal { ..row("2025-12-01", 2_900, :failed, position: "No. 2"), note: "Face cracked" }
-}
-
-// Ann moves the Tern's report that has these hours, from whichever part it's on.
-pub fn Fleet.move_report(self, hours: Hours, part_id: Str) {
-  terns = @ann.send(Server.reports.of_ship(@tern))
-  report = terns.first_where(it => it.report.removal.hours == hours)?.report else panic("no such")
-  _ = @ann.send(moving(report, part_id, report.removal))
-}
-
-// A part's lives, what its interval prevents and throws away, its flag and its records.
-pub fn summary(fleet: Fleet, part_id: Str) -> Text {
-  standing = fleet.sam.send(Server.intervals.standing(part_id))
-  in_force = standing.in_force else panic("none is published")
-  replayed =
-    "{in_force.result.prevented} of {standing.failures}, {in_force.result.hours_thrown_away} h"
-  flag = if in_force.missed_since > 0 { "flagged" } else { "clear" }
-  kept = fleet.sam.send(Server.records.of_part(part_id)).size
-  "{standing.lives.with_noun("life", "lives")}, {replayed}, {flag}, {kept.with_noun("record", "records")}"
 }
 
 pub fn is_as_set_up(fleet: Fleet, fire: Str) -> Bool {

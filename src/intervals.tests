@@ -1,38 +1,13 @@
 import calls { Edit, ExportCall }
 import server/scenarios { anonymous, kill, move_clock, start, TestClient }
 import ./account { joined }
-import ./entries
-import ./fleet_fixture { failed, Fleet, seal_on, set_up_fleet, set_up_pool, sound }
+import ./fleet_fixture {
+  failed, Fleet, in_force, publish_seal, publishing, seal_on, set_up_fleet, set_up_pool, sound,
+}
 import ./main { play }
 import ./people { invited }
-import ./reports
 
 with scenarios
-
-// The call that a page which is up to date would make.
-pub fn publishing(reader: TestClient, part_id: Str, interval: Interval) -> ExportCall<()> {
-  lives = reader.send(Server.reports.of_part(part_id)).map(it => it.report.removal.life())
-  earlier_editions = reader.send(Server.intervals.history(part_id)).size
-  in_service = reader.send(Server.entries.of_part(part_id)).map(it => it.entry.service)
-  overdue = backlog(in_service, interval).overdue
-  proposal = Proposal {
-    part_id,
-    interval,
-    result: replay(lives, interval),
-    overdue,
-    earlier_editions,
-  }
-
-  Server.intervals.publish(Seen.of(proposal), "")
-}
-
-pub fn publish_seal(fleet: Fleet, interval: Interval) {
-  fleet.sam.send(publishing(fleet.sam, fleet.seal, interval))
-}
-
-pub fn in_force(fleet: Fleet) -> InForce {
-  fleet.ann.send(Server.intervals.standing(fleet.seal)).in_force else panic("none is published")
-}
 
 test "only a superintendent publishes" {
   play(() => {

@@ -5,12 +5,12 @@ import server/scenarios { kill, move_clock, start }
 import ../share/fleet { PartDetails }
 import ../share/removal { Removal }
 import ../share/replay { Condition }
-import ./fleet_fixture { day, Fleet, seal_on, set_up_fleet }
-import ./intervals { publishing }
+import ./fleet_fixture { correcting, day, Fleet, moving, publishing, seal_on, set_up_fleet }
+import ./intervals
 import ./main { play }
 import ./parts
 import ./people { deciding }
-import ./reports { correcting, moving }
+import ./reports
 import ./records { ListedMove }
 
 // There are few values of each thing, so that twins and ties are common.

@@ -5,13 +5,13 @@ import ../share/fleet { PartDetails }
 import ../share/removal { Removal, Removals }
 import ./account { joined }
 import ./fleet_fixture {
-  cracked_seal, day, Fleet, is_as_set_up, row, seal_on, set_up_bare_seals, set_up_two_seals,
-  summary,
+  correcting, cracked_seal, day, Fleet, is_as_set_up, moving, row, seal_on, set_up_bare_seals,
+  set_up_two_seals, summary,
 }
 import ./main { play }
 import ./parts
 import ./people { invited }
-import ./reports { correcting, moving, Receipt, Report }
+import ./reports { Receipt, Report }
 
 with scenarios
 

@@ -7,14 +7,13 @@ import ../share/fleet { PartDetails }
 import ../share/removal { Removal }
 import ./entries
 import ./fleet_fixture {
-  cracked_seal, Fleet, is_as_set_up, reading, seal_on, set_up_two_seals, summary,
+  correcting, cracked_seal, Fleet, is_as_set_up, reading, seal_on, set_up_two_seals, summary,
 }
 import ./main { play }
 import ./parts
 import ./people { invited, move }
 import ./records_page { cells, open_records }
 import ./replay_page { figures }
-import ./reports { correcting }
 import ./service_page { listed, own_ship, refusal }
 import ./intervals
 

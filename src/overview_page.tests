@@ -2,8 +2,7 @@
 import test_tabs { css }
 import server/scenarios
 import ../share/fleet { PartDetails }
-import ./fleet_fixture { failed, Fleet, seal_on, set_up_pool, sound }
-import ./intervals { publish_seal, publishing }
+import ./fleet_fixture { failed, Fleet, publish_seal, publishing, seal_on, set_up_pool, sound }
 import ./main { play }
 import ./parts
 import ./reports

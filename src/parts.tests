@@ -1,10 +1,10 @@
 import test_tabs { css }
 import server/scenarios
 import ./account { superintendent }
-import ./fleet_fixture { failed, seal_on, set_up_fleet }
+import ./fleet_fixture { failed, publish_seal, seal_on, set_up_fleet }
 import ./main { play }
 import ./ships { Ship }
-import ./intervals { publish_seal }
+import ./intervals
 
 with scenarios
 

@@ -3,9 +3,8 @@ import test_tabs { BrowserTab, css }
 import server/scenarios { kill, start, TestClient }
 import ../share/fleet { PartDetails }
 import ./fleet_fixture {
-  day, Fleet, row, seal_on, set_up_corrected_sheet, set_up_fleet, set_up_grown_sheet,
+  day, Fleet, in_force, row, seal_on, set_up_corrected_sheet, set_up_fleet, set_up_grown_sheet,
 }
-import ./intervals { in_force }
 import ./main { play }
 import ./parts
 import ./people { invited }

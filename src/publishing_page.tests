@@ -1,8 +1,8 @@
 // The superintendent publishes through the page, and the engineers read the result.
 import test_tabs { css }
 import server/scenarios { becomes_true, wait }
-import ./fleet_fixture { failed, set_up_fleet, set_up_pool, set_up_service }
-import ./intervals { publish_seal }
+import ./fleet_fixture { failed, publish_seal, set_up_fleet, set_up_pool, set_up_service }
+import ./intervals
 import ./main { play }
 import ./replay_page { figures }
 

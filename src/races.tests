@@ -7,16 +7,16 @@ import server/scenarios { Reply, wait }
 import ../share/removal { Removal }
 import ../share/replay { Replay }
 import ./account { superintendent }
-import ./entries { changing, reading_meters }
+import ./entries
 import ./fleet_fixture {
-  cracked_seal, failed, is_as_set_up, reading, row, seal_on, set_up_fleet, set_up_service,
-  set_up_two_seals, summary,
+  changing, correcting, cracked_seal, failed, in_force, is_as_set_up, moving, publishing, reading,
+  reading_meters, row, seal_on, set_up_fleet, set_up_service, set_up_two_seals, summary,
 }
-import ./intervals { in_force, publishing }
+import ./intervals
 import ./main { play }
 import ./parts
 import ./people { deciding, Decision, invited, link_works, send_invitation }
-import ./reports { correcting, moving }
+import ./reports
 
 with scenarios
 

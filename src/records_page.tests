@@ -5,11 +5,13 @@ import test_tabs { BrowserTab, css }
 import server/scenarios { becomes_true, TestClient, wait }
 import ../share/fleet { PartDetails }
 import ../share/removal { Removal }
-import ./fleet_fixture { day, failed, seal_on, set_up_fleet, set_up_grown_sheet, set_up_two_seals }
+import ./fleet_fixture {
+  correcting, day, failed, seal_on, set_up_fleet, set_up_grown_sheet, set_up_two_seals,
+}
 import ./main { play }
 import ./parts
 import ./people { move }
-import ./reports { correcting }
+import ./reports
 import ./ships { Ship }
 import ./intervals
 

@@ -3,8 +3,8 @@ import calls { Edit }
 import test_tabs { BrowserTab, css }
 import server/scenarios
 import ../share/fleet { Label, Name, PartDetails }
-import ./fleet_fixture { Fleet, rename, set_up_grown_sheet }
-import ./intervals { publish_seal }
+import ./fleet_fixture { Fleet, publish_seal, rename, set_up_grown_sheet }
+import ./intervals
 import ./main { play }
 import ./parts
 

@@ -2,7 +2,7 @@ import server/scenarios { anonymous, kill, start, wait }
 import ../share/fleet { PartDetails }
 import ../share/removal { max_at_once }
 import ./account { joined }
-import ./fleet_fixture { day, failed, Fleet, seal_on, set_up_fleet, sound }
+import ./fleet_fixture { correcting, day, failed, Fleet, seal_on, set_up_fleet, sound }
 import ./main { play }
 import ./people { invited, move }
 import ./ships { Ship }
@@ -10,15 +10,6 @@ import ./parts
 import ./intervals
 
 with scenarios
-
-pub fn correcting(report: Report, removal: Removal) -> calls.ExportCall<Report> {
-  moving(report, report.part_id, removal)
-}
-
-pub fn moving(report: Report, part_id: Str, removal: Removal) -> calls.ExportCall<Report> {
-  change = Edit.of(report, Report { ..report, part_id, removal })
-  Server.reports.correct(report.part_id, report.id, change)
-}
 
 test "ships pool their reports, and each ship's list has only its own" {
   play(() => {

@@ -2,8 +2,8 @@
 import test_tabs { BrowserTab, css }
 import server/scenarios
 import ../share/service { Meter }
-import ./entries { reading_meters }
-import ./fleet_fixture { failed, reading, set_up_interval, set_up_marked_seal }
+import ./entries
+import ./fleet_fixture { failed, reading, reading_meters, set_up_interval, set_up_marked_seal }
 import ./main { play }
 import ./reports
 

@@ -6,9 +6,11 @@ import server/scenarios { kill, start }
 import ../share/removal { Removal }
 import ../share/replay { Condition }
 import ../share/service { Meter, Reading, Service }
-import ./entries { changing, correcting_entry, Entry, reading_meters }
-import ./fleet_fixture { day, Fleet, reading, set_up_fleet }
-import ./intervals { publish_seal }
+import ./entries { Entry }
+import ./fleet_fixture {
+  changing, correcting_entry, day, Fleet, publish_seal, reading, reading_meters, set_up_fleet,
+}
+import ./intervals
 import ./main { play }
 import ./reports
 

@@ -2,9 +2,10 @@
 import test_tabs { BrowserTab, css }
 import server/scenarios { kill, start, TestClient, wait }
 import ../share/fleet { PartDetails }
-import ./entries { changing, reading_meters }
+import ./entries
 import ./fleet_fixture {
-  Fleet, reading, row, seal_on, set_up_fleet, set_up_interval, set_up_service,
+  changing, Fleet, reading, reading_meters, row, seal_on, set_up_fleet, set_up_interval,
+  set_up_service,
 }
 import ./main { play }
 import ./parts
