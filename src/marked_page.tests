@@ -3,22 +3,13 @@ import test_tabs { BrowserTab, css }
 import server/scenarios { wait }
 import ./fleet_fixture { Fleet, reading, row, set_up_fleet, set_up_marked_seal, set_up_one_seal }
 import ./main { play }
+import ./page_fixture { fill_in_change, listed, own_ship, refusal, replayed, seal }
 import ./people { invited }
-import ./replay_page { figures }
-import ./service_page { fill_in_change, listed, own_ship, refusal, seal }
 
 with scenarios, test_tabs
 
-// The number of lives, and then prevented, thrown away, not prevented and unknown.
-fn replayed(fleet: Fleet) -> List<Text> {
-  tab = fleet.sam.open_tab("/parts/{fleet.seal}")
-  shown = tab.texts(css(".drawings h2"))[..1] + figures(tab)
-  tab.close()
-  shown
-}
-
 const meter_field = "Hour meter as it came out"
-const three_lives: List<Text> = ["3 lives", "2 of 3", "1,400 h", "1", "0"]
+const three_lives = "3 lives: 5,200 4,200 2,900 | 2 of 3 | 1,400 h | 1 | 0 | clear"
 const marked_seal = "No. 1 | 4,001 h | 1 h over | Sep 1, 2026 | Overdue | May have been changed"
 
 fn is_refused_by_the_paste(tab: BrowserTab) -> Bool {
@@ -33,7 +24,7 @@ test "a seal that's reported and then changed on another day or meter isn't a se
     fill_in_change(tab, "No. 1", day, meter, "It had failed")
     if each(false, true) { tab.click("No new one was fitted") }
     tab.click("Save the change")
-    expect replayed(fleet) == three_lives
+    expect replayed(fleet, fleet.seal) == three_lives
     expect is_refused_by_the_paste(tab)
     tab.reload()
     expect listed(tab) == [marked_seal]
@@ -59,7 +50,7 @@ test "Change opens on the report that marks its entry, and is saved as it is, on
     expect filled_in(tab) == ["2026-09-15", "24200", "It had failed"]
     expect not tab.overflows_horizontally(css("dialog"))
     tab.click("Save the change")
-    expect replayed(fleet) == three_lives
+    expect replayed(fleet, fleet.seal) == three_lives
     expect listed(tab) == ["No. 1 | 0 h | 4,000 h left | Sep 15, 2026"]
   })
 }
@@ -76,7 +67,8 @@ test "an entry that's two removals behind is brought up to date one at a time" {
     tab.click("Change {seal("No. 1")}")
     expect filled_in(tab) == ["2026-10-20", "24900", "It was still sound"]
     tab.click("Save the change")
-    expect replayed(fleet)[0] == "4 lives"
+    expect replayed(fleet, fleet.seal)
+      == "4 lives: 5,200 4,200 2,900 700 | 2 of 3 | 1,400 h | 1 | 1 | clear"
     expect listed(tab) == ["No. 1 | 0 h | 4,000 h left | Oct 20, 2026"]
   })
 }
@@ -152,7 +144,8 @@ test "if the meter has been read since the removal, the entry's fitting is corre
     fill_in_change(tab, "No. 1", "2026-12-01", "25700", "It was still sound")
     tab.click("Save the change")
     expect fleet.report_of(1_500).removal == row("2026-12-01", 1_500, :sound, position: "No. 1")
-    expect replayed(fleet) == ["4 lives", "2 of 3", "1,400 h", "1", "1"]
+    expect replayed(fleet, fleet.seal)
+      == "4 lives: 5,200 4,200 2,900 1,500 | 2 of 3 | 1,400 h | 1 | 1 | clear"
   })
 }
 
@@ -170,11 +163,11 @@ test "once the report is moved to another position or withdrawn, the change is a
     expect listed(tab) == ["No. 1 | 4,001 h | 1 h over | Sep 1, 2026 | Overdue"]
     fill_in_change(tab, "No. 1", "2026-09-20", "24300", "It had failed")
     tab.click("Save the change")
-    expect replayed(fleet)
+    expect replayed(fleet, fleet.seal)
       == if is_moved {
-        ["4 lives", "3 of 4", "1,700 h", "1", "0"]
+        "4 lives: 5,200 4,300 4,200 2,900 | 3 of 4 | 1,700 h | 1 | 0 | clear"
       } else {
-        ["3 lives", "2 of 3", "1,500 h", "1", "0"]
+        "3 lives: 5,200 4,300 2,900 | 2 of 3 | 1,500 h | 1 | 0 | clear"
       }
   })
 }

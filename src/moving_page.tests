@@ -10,11 +10,9 @@ import ./fleet_fixture {
   correcting, cracked_seal, Fleet, is_as_set_up, reading, seal_on, set_up_two_seals, summary,
 }
 import ./main { play }
+import ./page_fixture { cells, listed, open_records, own_ship, refusal, replayed }
 import ./parts
 import ./people { invited, move }
-import ./records_page { cells, open_records }
-import ./replay_page { figures }
-import ./service_page { listed, own_ship, refusal }
 import ./intervals
 
 with scenarios, test_tabs
@@ -36,15 +34,6 @@ fn choose_fire_seal(tab: BrowserTab, report: Str = cracked) {
   tab.type("Part", fire_seal)
 }
 
-// The hours of its bars, what's prevented and thrown away, and whether it's flagged.
-fn replayed(fleet: Fleet, part_id: Str) -> Text {
-  tab = fleet.sam.open_tab("/parts/{part_id}")
-  flag = if tab.has_text(css("main"), "Due for review") { "flagged" } else { "clear" }
-  shown = tab.texts(css(".bars li .hours")) + figures(tab)[..2] + [Text(flag)]
-  tab.close()
-  shown.join(" | ")
-}
-
 fn downloaded_hours(tab: BrowserTab) -> List<Text> {
   tab.click("Download")
   sheet = tab.downloads().last() else panic("nothing was downloaded")
@@ -60,8 +49,8 @@ test "on a phone, a report is moved to the fire seal, and the intervals keep the
     expect not tab.overflows_horizontally(css("dialog"))
     tab.click("Save")
     expect not tab.is_visible("Correct this report")
-    expect replayed(fleet, fleet.seal) == "5,200 | 4,500 | 1 of 1 | 1,700 h | clear"
-    expect replayed(fleet, fire) == "3,600 | 2,900 | 1 of 2 | 600 h | flagged"
+    expect replayed(fleet, fleet.seal) == "2 lives: 5,200 4,500 | 1 of 1 | 1,700 h | 0 | 0 | clear"
+    expect replayed(fleet, fire) == "2 lives: 3,600 2,900 | 1 of 2 | 600 h | 1 | 0 | flagged"
 
     ship = own_ship(fleet.ann)
     expect ship.count(css(".reports tbody tr")) == 2
@@ -106,8 +95,8 @@ test "a shipmate moves a report and corrects it in one save, or else does neithe
 
     tab.type("Date removed", "2025-11-01")
     tab.click("Save")
-    expect replayed(fleet, fleet.seal) == "4,500 | 2,900 | 0 of 1 | 500 h | clear"
-    expect replayed(fleet, fire) == "3,600 | 3,200 | 2 of 2 | 800 h | clear"
+    expect replayed(fleet, fleet.seal) == "2 lives: 4,500 2,900 | 0 of 1 | 500 h | 1 | 0 | clear"
+    expect replayed(fleet, fire) == "2 lives: 3,600 3,200 | 2 of 2 | 800 h | 0 | 0 | clear"
     expect tab.texts(css(".reports tbody td:nth-child(6)")) == ["Ann", "Ann Corrected by cy"]
     for part_id in [copy fleet.seal, copy fire] {
       records = open_records(fleet.bo, part_id)
@@ -219,7 +208,7 @@ test "a move is refused once a shipmate has corrected its report, and the choice
     expect summary(fleet, fire) == "1 life, 1 of 1, 600 h, clear, 0 records"
 
     tab.click("Save")
-    expect replayed(fleet, fire) == "3,600 | 2,950 | 1 of 2 | 600 h | flagged"
+    expect replayed(fleet, fire) == "2 lives: 3,600 2,950 | 1 of 2 | 600 h | 1 | 0 | flagged"
   })
 }
 
@@ -240,7 +229,7 @@ test "a correction is refused once a shipmate has moved its report, and what was
     }
 
     expect tab.value(hours_field) == "2950"
-    expect replayed(fleet, fire) == "3,600 | 2,900 | 1 of 2 | 600 h | flagged"
+    expect replayed(fleet, fire) == "2 lives: 3,600 2,900 | 1 of 2 | 600 h | 1 | 0 | flagged"
   })
 }
 

@@ -6,9 +6,9 @@ import ./fleet_fixture {
   day, Fleet, in_force, row, seal_on, set_up_corrected_sheet, set_up_fleet, set_up_grown_sheet,
 }
 import ./main { play }
+import ./page_fixture { figures }
 import ./parts
 import ./people { invited }
-import ./replay_page { figures }
 
 with scenarios, test_tabs
 

@@ -4,7 +4,7 @@ import server/scenarios { becomes_true, wait }
 import ./fleet_fixture { failed, publish_seal, set_up_fleet, set_up_pool, set_up_service }
 import ./intervals
 import ./main { play }
-import ./replay_page { figures }
+import ./page_fixture { figures }
 
 with scenarios, test_tabs
 

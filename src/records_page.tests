@@ -9,6 +9,7 @@ import ./fleet_fixture {
   correcting, day, failed, seal_on, set_up_fleet, set_up_grown_sheet, set_up_two_seals,
 }
 import ./main { play }
+import ./page_fixture { cells, open_records }
 import ./parts
 import ./people { move }
 import ./reports
@@ -17,17 +18,7 @@ import ./intervals
 
 with scenarios, test_tabs
 
-pub fn open_records(reader: TestClient, part_id: Str) -> BrowserTab {
-  tab = reader.open_tab("/parts/{part_id}")
-  tab.click(css("[role=tab]:last-of-type"))
-  tab
-}
-
 fn changes(tab: BrowserTab) -> List<Text> { tab.texts(css(".record-table tbody .badge")) }
-
-pub fn cells(tab: BrowserTab, row: Int) -> List<Text> {
-  tab.texts(css(".record-table tbody tr:nth-child({row}) td"))
-}
 
 test "another ship reads a withdrawal and a correction, and only real changes add to them" {
   play(() => {

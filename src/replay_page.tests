@@ -5,14 +5,10 @@ import server/scenarios { becomes_true }
 import ../share/fleet { PartDetails }
 import ./fleet_fixture { failed, seal_on, set_up_fleet, set_up_pool }
 import ./main { play }
+import ./page_fixture { figures }
 import ./parts
 
 with scenarios, test_tabs
-
-// Prevented, thrown away, not prevented and unknown.
-pub fn figures(tab: BrowserTab, within: Str = "main >") -> List<Text> {
-  tab.texts(css("{within} .figures dt + dd"))
-}
 
 fn hours_of(tab: BrowserTab, verdict: Str = "li") -> List<Text> {
   tab.texts(css(".bars {verdict} .hours"))

@@ -8,28 +8,11 @@ import ./fleet_fixture {
   set_up_service,
 }
 import ./main { play }
+import ./page_fixture { figures, fill_in_change, listed, own_ship, refusal, seal }
 import ./parts
 import ./people { invited }
-import ./replay_page { figures }
 
 with scenarios, test_tabs
-
-pub fn own_ship(engineer: TestClient) -> BrowserTab {
-  tab = engineer.open_tab("/")
-  tab.click("My ship")
-  tab
-}
-
-// Each row's position, hours run, hours left, day last read and badges.
-pub fn listed(tab: BrowserTab) -> List<Text> {
-  List.filled_by(tab.count(css(".entry-table tbody tr")), i => {
-    facts = ["small", "td:nth-child(n+2):nth-child(-n+4)", ".badge"].flat_map(piece => {
-      tab.texts(css(".entry-table tbody tr:nth-child({i + 1}) {piece}"))
-    })
-
-    facts.filter(fact => not fact.is_blank()).join(" | ")
-  })
-}
 
 const terns_seals: List<Text> = [
   "No. 1 | 4,001 h | 1 h over | Sep 1, 2026 | Overdue",
@@ -46,14 +29,10 @@ fn enter(tab: BrowserTab, position: Str, day: Str, meter: Str, part: Str = "Pump
   tab.click("Save")
 }
 
-pub fn seal(position: Str) -> Text { "Pump seal · Ballast pump · {position}" }
-
 fn type_readings(tab: BrowserTab, day: Str, meters: [(Str, Str)]) {
   tab.type("Date read", day)
   for (position, meter) in meters { tab.type(seal(position), meter) }
 }
-
-pub fn refusal(tab: BrowserTab) -> Text { tab.texts(css("dialog [role=alert]")).join("") }
 
 test "a ship's entries are listed by the hours left, and are the same after a restart" {
   play(() => {
@@ -220,13 +199,6 @@ test "a shipmate's reading stops a correction's first press, and isn't undone by
     tab.click("Save")
     expect fleet.seal_at("Aft").service.hours_run() == 3_600
   })
-}
-
-pub fn fill_in_change(tab: BrowserTab, position: Str, day: Str, meter: Str, condition: Str) {
-  tab.click("Change {seal(position)}")
-  tab.type("Date removed", day)
-  tab.type("Hour meter as it came out", meter)
-  tab.click(condition)
 }
 
 test "a part is changed once, though the reply is lost and a shipmate has the form open too" {
