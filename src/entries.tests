@@ -65,9 +65,7 @@ test "an entry is marked only while its ship has a later report of that part and
     fleet.correct(4, removal => { removal.removed_on = day("2026-01-02") })
     expect marks(fleet) == [true, false]
     fleet.withdraw(4)
-    _ = fleet.ann.send(Server.reports.add_many(fleet.tern, fleet.seal, [
-      row("2026-02-01", 5, :sound),
-    ]))
+    _ = fleet.paste_from_tern([row("2026-02-01", 5, :sound)])
     expect marks(fleet) == [false, true]
   })
 }

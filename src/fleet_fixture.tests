@@ -3,7 +3,7 @@ import calls { Edit, ExportCall, Seen }
 import time
 import server/scenarios { TestClient }
 import ../share/fleet { Label, PartDetails }
-import ../share/removal { Removal, RemovalDate }
+import ../share/removal { Removal, RemovalDate, Removals }
 import ../share/replay { Condition, Hours, Interval, replay }
 import ../share/service { backlog, Meter, Reading, Service }
 import ./account { superintendent }
@@ -12,7 +12,7 @@ import ./intervals { InForce, Proposal }
 import ./parts
 import ./people { invited }
 import ./records { ListedRecord }
-import ./reports { ListedReport, Report }
+import ./reports { ListedReport, Receipt, Report }
 import ./ships
 
 // ## Values
@@ -130,8 +130,9 @@ pub fn Fleet.report_from_skua(self, removal: Removal) {
   @bo.send(Server.reports.add(@skua, @seal, removal))
 }
 
-pub fn Fleet.paste_from_tern(self, removal: Removal) {
-  _ = @ann.send(Server.reports.add_many(@tern, @seal, [removal]))
+// Ann pastes these on the ballast seal, unless she's given another part.
+pub fn Fleet.paste_from_tern(self, rows: Removals, part_id: Text? = none) -> Receipt {
+  @ann.send(Server.reports.add_many(@tern, part_id else @seal, rows))
 }
 
 // Ann corrects the report that has these hours.
@@ -226,7 +227,7 @@ pub fn set_up_corrected_sheet() -> Fleet {
   fleet = set_up_fleet()
   rename(fleet.sam, "Sam")
   rename(fleet.ann, "Ann")
-  _ = fleet.ann.send(Server.reports.add_many(fleet.tern, fleet.seal, sheet()))
+  _ = fleet.paste_from_tern(sheet())
   fleet.correct(41_000, removal => { removal.hours = 4_100 })
   fleet.withdraw(3_000)
   publish_seal(fleet, 4_000)
@@ -237,7 +238,7 @@ pub fn set_up_corrected_sheet() -> Fleet {
 pub fn set_up_grown_sheet() -> Fleet {
   fleet = set_up_corrected_sheet()
   grown = sheet() + [row("2026-12-01", 6_000, :failed, position: "No. 2")]
-  _ = fleet.ann.send(Server.reports.add_many(fleet.tern, fleet.seal, grown))
+  _ = fleet.paste_from_tern(grown)
   fleet
 }
 
@@ -273,27 +274,30 @@ pub fn set_up_one_seal() -> Fleet {
 // After that, Ann pastes its failure at 4,200 hours, which marks it.
 pub fn set_up_marked_seal() -> Fleet {
   fleet = set_up_one_seal()
-  fleet.paste_from_tern(row("2026-09-15", 4_200, :failed, position: "No. 1"))
+  _ = fleet.paste_from_tern([row("2026-09-15", 4_200, :failed, position: "No. 1")])
   fleet
 }
 
-// Both ships also carry a seal for the fire pump, whose id is the second result. There are no
-// reports, and Sam has published 4,000 hours for the ballast seal.
-pub fn set_up_bare_seals() -> (Fleet, Text) {
+// Both ships also carry a seal for the fire pump, whose id is the second result.
+fn set_up_fire_seal() -> (Fleet, Text) {
   fleet = set_up_fleet()
   details = PartDetails { ..seal_on([fleet.tern, fleet.skua]), equipment: "Fire pump" }
   fire = fleet.sam.send(Server.parts.add(details))
+  (fleet, fire)
+}
+
+// After that, Sam publishes 4,000 hours for the ballast seal, with no reports.
+pub fn set_up_bare_seals() -> (Fleet, Text) {
+  (fleet, fire) = set_up_fire_seal()
   publish_seal(fleet, 4_000)
   (fleet, fire)
 }
 
-// Both ships also carry a seal for the fire pump, whose id is the second result. Ann has reported
-// 5,200 and 2,900 hours on the ballast seal, and Bo a life on each. Sam has published for both.
+// Or else Ann reports 5,200 and 2,900 hours on the ballast seal, and Bo a life on each seal. Sam
+// then publishes for both.
 pub fn set_up_two_seals() -> (Fleet, Text) {
-  fleet = set_up_fleet()
+  (fleet, fire) = set_up_fire_seal()
   rename(fleet.ann, "Ann")
-  details = PartDetails { ..seal_on([fleet.tern, fleet.skua]), equipment: "Fire pump" }
-  fire = fleet.sam.send(Server.parts.add(details))
   fleet.report_from_tern(row("2025-11-01", 5_200, :failed, position: "No. 1"))
   fleet.report_from_tern(cracked_seal())
   fleet.report_from_skua(row("2026-01-10", 4_500, :sound))

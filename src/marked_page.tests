@@ -58,7 +58,7 @@ test "Change opens on the report that marks its entry, and is saved as it is, on
 test "an entry that's two removals behind is brought up to date one at a time" {
   play(() => {
     fleet = set_up_marked_seal()
-    fleet.paste_from_tern(row("2026-10-20", 700, :sound, position: "No. 1"))
+    _ = fleet.paste_from_tern([row("2026-10-20", 700, :sound, position: "No. 1")])
     tab = own_ship(fleet.ann)
     tab.click("Change {seal("No. 1")}")
     expect filled_in(tab) == ["2026-09-15", "24200", "It had failed"]
@@ -78,7 +78,7 @@ test "a form that nobody has typed in follows the mark" {
     fleet = set_up_one_seal()
     tab = own_ship(fleet.ann)
     tab.click("Change {seal("No. 1")}")
-    fleet.paste_from_tern(row("2026-09-15", 4_200, :failed, position: "No. 1"))
+    _ = fleet.paste_from_tern([row("2026-09-15", 4_200, :failed, position: "No. 1")])
     wait(10s)
     expect filled_in(tab) == ["2026-09-15", "24200", "It had failed"]
     fleet.withdraw(4_200)
@@ -91,7 +91,7 @@ test "a report whose hours take the meter past its limit opens, and isn't saved"
   play(() => {
     fleet = set_up_fleet()
     fleet.fit_on_tern("No. 1", reading("2026-01-01", 9_999_999))
-    fleet.paste_from_tern(row("2026-09-15", 4_200, :failed, position: "No. 1"))
+    _ = fleet.paste_from_tern([row("2026-09-15", 4_200, :failed, position: "No. 1")])
     tab = own_ship(fleet.ann)
     tab.click("Change {seal("No. 1")}")
     expect tab.value(meter_field) == "10004199"
@@ -111,7 +111,7 @@ test "a change that was typed before the paste goes by the reports as they are w
     tab.click("It had failed")
     is_pasted = each(true, false)
     if is_pasted {
-      fleet.paste_from_tern(row("2026-09-15", 4_200, :failed, position: "No. 1"))
+      _ = fleet.paste_from_tern([row("2026-09-15", 4_200, :failed, position: "No. 1")])
     }
 
     wait(each(0s, 10s))

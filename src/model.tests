@@ -29,15 +29,16 @@ table Position | text: Str    | pump: Int {
   second       | "No. 2"      | 2
 }
 
-data Entry { thousands: Thousands, condition: Condition, position: Position }
+// What a report says.
+data Version { thousands: Thousands, condition: Condition, position: Position }
 
 // Ann takes the steps of an engineer. A `u8` picks one of the reports that there are, and a move
 // takes it to the other part, with or without a correction.
 type Step =
-  | report(Part, Entry)
-  | paste(Part, Entry, Entry)
-  | correct(u8, Entry)
-  | move(u8, Entry?)
+  | report(Part, Version)
+  | paste(Part, Version, Version)
+  | correct(u8, Version)
+  | move(u8, Version?)
   | withdraw(u8)
   | publish(Part, Thousands)
   | change_ship
@@ -48,10 +49,10 @@ type Steps = List<Step> where it.size <= 24
 
 // `id` stays with it through every change, and `is_new` says that its life was set since its part's
 // last interval.
-data Row { id: Int, ship: Ship, part: Part, entry: Entry, is_new: Bool = true }
+data Row { id: Int, ship: Ship, part: Part, version: Version, is_new: Bool = true }
 
 // `after` is none for a withdrawal. A move is listed under each of its parts.
-data Change { before: Row, after: Entry?, move: ListedMove? = none }
+data Record { before: Row, after: Version?, move: ListedMove? = none }
 
 table title(part: Part) -> Str {
   :seal  => "Pump seal · Ballast pump"
@@ -66,67 +67,67 @@ data Model {
   aboard: Ship = :tern,
   reported: Int = 0,
   rows: List<Row> = [],
-  changes: List<Change> = [],
+  records: List<Record> = [],
   intervals: Map<Part, Int> = Map(),
 }
 
-fn Model.is_about(self, row: Row, part: Part, entry: Entry) -> Bool {
-  (row.ship, row.part, row.entry.thousands, row.entry.position.pump)
-    == (@aboard, part, entry.thousands, entry.position.pump)
+fn Model.is_about(self, row: Row, part: Part, version: Version) -> Bool {
+  (row.ship, row.part, row.version.thousands, row.version.position.pump)
+    == (@aboard, part, version.thousands, version.position.pump)
 }
 
-fn Model.twin_of(self, part: Part, entry: Entry) -> Int? {
-  @rows.find_where(row => @is_about(row, part, entry))
+fn Model.twin_of(self, part: Part, version: Version) -> Int? {
+  @rows.find_where(row => @is_about(row, part, version))
 }
 
-fn Model.add(edit self, part: Part, entry: Entry) {
+fn Model.add(edit self, part: Part, version: Version) {
   @reported += 1
-  @rows.push(Row { id: @reported, ship: @aboard, part, entry })
+  @rows.push(Row { id: @reported, ship: @aboard, part, version })
 }
 
-// What the ship's reports that have been on this part say now, or said before any of these changes.
-fn Model.versions(self, part: Part, changes: [Change]) -> List<Entry> {
-  everything = @rows + @changes.map(it => it.before)
-  (@rows + changes.map(it => it.before))
+// What the ship's reports that have been on this part say now, or said before any of these records.
+fn Model.versions(self, part: Part, records: [Record]) -> List<Version> {
+  everything = @rows + @records.map(it => it.before)
+  (@rows + records.map(it => it.before))
     .filter(
       row => row.ship == @aboard and everything.any(it => it.id == row.id and it.part == part)
     )
-    .map(row => row.entry)
+    .map(row => row.version)
 }
 
 // An earlier version counts too, unless its correction kept its hours and didn't take it off that
 // part. All have the same day.
-fn Model.is_in_doubt(self, part: Part, entry: Entry) -> Bool {
-  retracted = @changes.filter(it => {
-    it.after?.thousands != it.before.entry.thousands
+fn Model.is_in_doubt(self, part: Part, version: Version) -> Bool {
+  retracted = @records.filter(it => {
+    it.after?.thousands != it.before.version.thousands
       or (it.before.part == part and it.move is some(:to(_)))
   })
 
-  @versions(part, retracted).any(version => {
-    version.thousands == entry.thousands
-      and [version, entry].count(it => it.position.pump == 0) == 1
+  @versions(part, retracted).any(earlier => {
+    earlier.thousands == version.thousands
+      and [earlier, version].count(it => it.position.pump == 0) == 1
   })
 }
 
 type Outcome = added | already_there | passed_over | refused
 
 // What becomes of each row of a paste. It's saved unless one is refused.
-fn Model.outcomes(self, part: Part, entries: [Entry]) -> List<Outcome> {
+fn Model.outcomes(self, part: Part, pasted: [Version]) -> List<Outcome> {
   var trial = copy self, outcomes = List<Outcome>()
-  for entry in entries {
-    earlier = @versions(part, @changes).filter(it => {
-      (it.thousands, it.position.pump) == (entry.thousands, entry.position.pump)
+  for version in pasted {
+    earlier = @versions(part, @records).filter(it => {
+      (it.thousands, it.position.pump) == (version.thousands, version.position.pump)
     })
 
-    outcome: Outcome = match trial.twin_of(part, entry) {
+    outcome: Outcome = match trial.twin_of(part, version) {
       none if not earlier.is_empty() => :passed_over
-      none => if trial.is_in_doubt(part, entry) { :refused } else { :added }
-      some(at) if trial.rows[at].entry.condition == entry.condition => :already_there
-      some(_) if earlier.any(it => it.condition == entry.condition) => :passed_over
+      none => if trial.is_in_doubt(part, version) { :refused } else { :added }
+      some(at) if trial.rows[at].version.condition == version.condition => :already_there
+      some(_) if earlier.any(it => it.condition == version.condition) => :passed_over
       some(_) => :refused
     }
 
-    if outcome is :added { trial.add(part, entry) }
+    if outcome is :added { trial.add(part, version) }
     outcomes.push(outcome)
   }
 
@@ -136,44 +137,44 @@ fn Model.outcomes(self, part: Part, entries: [Entry]) -> List<Outcome> {
 // Returns whether the step is accepted.
 fn Model.take_step(edit self, step: Step) -> Bool {
   match step {
-    :report(part, entry) => {
-      if @twin_of(part, entry) is not none { return false }
-      @add(part, entry)
+    :report(part, version) => {
+      if @twin_of(part, version) is not none { return false }
+      @add(part, version)
     }
     :paste(part, first, second) => {
       outcomes = @outcomes(part, [first, second])
       if outcomes.has(:refused) { return false }
-      for i, entry in [first, second] {
-        if outcomes[i] is :added { @add(part, entry) }
+      for i, version in [first, second] {
+        if outcomes[i] is :added { @add(part, version) }
       }
     }
-    :correct(pick, entry) => {
+    :correct(pick, version) => {
       at = Int(pick) % @rows.size
       row = copy @rows[at]
-      if row.ship != @aboard or (@twin_of(row.part, entry) else at) != at { return false }
-      if entry != row.entry { @changes.push(Change { before: row, after: entry }) }
+      if row.ship != @aboard or (@twin_of(row.part, version) else at) != at { return false }
+      if version != row.version { @records.push(Record { before: row, after: version }) }
       is_same_life =
-        (row.entry.thousands, row.entry.condition) == (entry.thousands, entry.condition)
-      @rows[at] = Row { ..row, entry, is_new: row.is_new or not is_same_life }
+        (row.version.thousands, row.version.condition) == (version.thousands, version.condition)
+      @rows[at] = Row { ..row, version, is_new: row.is_new or not is_same_life }
     }
     :move(pick, corrected) => {
       at = Int(pick) % @rows.size
       row = copy @rows[at]
-      (part, entry) = (other(row.part), corrected else row.entry)
-      if row.ship != @aboard or @twin_of(part, entry) is not none { return false }
-      @changes.push(Change { before: row, after: entry, move: :to(title(part)) })
-      @changes.push(Change {
+      (part, version) = (other(row.part), corrected else row.version)
+      if row.ship != @aboard or @twin_of(part, version) is not none { return false }
+      @records.push(Record { before: row, after: version, move: :to(title(part)) })
+      @records.push(Record {
         before: Row { ..row, part },
-        after: entry,
+        after: version,
         move: :from(title(row.part)),
       })
 
-      @rows[at] = Row { ..row, part, entry, is_new: true }
+      @rows[at] = Row { ..row, part, version, is_new: true }
     }
     :withdraw(pick) => {
       at = Int(pick) % @rows.size
       if @rows[at].ship != @aboard { return false }
-      @changes.push(Change { before: @rows[at], after: none })
+      @records.push(Record { before: @rows[at], after: none })
       @rows.remove(at)
     }
     :publish(part, thousands) => {
@@ -189,7 +190,7 @@ fn Model.take_step(edit self, step: Step) -> Bool {
   true
 }
 
-fn Entry.removal(self) -> Removal {
+fn Version.removal(self) -> Removal {
   Removal {
     hours: @thousands * 1_000,
     condition: @condition,
@@ -219,7 +220,8 @@ fn World.picked(self, model: Model, pick: u8) -> reports.Report {
 fn World.take_step(self, model: Model, step: Step) {
   (ann, ship_id) = (copy @fleet.ann, @ship_id(model.aboard))
   match step {
-    :report(part, entry) => ann.send(Server.reports.add(ship_id, @part_id(part), entry.removal()))
+    :report(part, version) =>
+      ann.send(Server.reports.add(ship_id, @part_id(part), version.removal()))
     :paste(part, first, second) => {
       receipt = ann.send(Server.reports.add_many(ship_id, @part_id(part), [
         first.removal(), second.removal(),
@@ -231,7 +233,7 @@ fn World.take_step(self, model: Model, step: Step) {
         passed_over: outcomes.count(it => it is :passed_over),
       }
     }
-    :correct(pick, entry) => _ = ann.send(correcting(@picked(model, pick), entry.removal()))
+    :correct(pick, version) => _ = ann.send(correcting(@picked(model, pick), version.removal()))
     :move(pick, corrected) => {
       report = @picked(model, pick)
       part_id = if report.part_id == @liner { @fleet.seal } else { @liner }
@@ -256,27 +258,27 @@ fn World.expect_same(self, model: Model, part: Part) {
   rows = model.rows.filter(row => row.part == part)
   pool = @fleet.bo.send(Server.reports.of_part(@part_id(part)))
   expect pool.map(it => (it.ship.lower_ascii(), it.report.removal))
-    == rows.map(row => (Text(row.ship.name), row.entry.removal()))
+    == rows.map(row => (Text(row.ship.name), row.version.removal()))
 
   listed = @fleet.bo.send(Server.records.of_part(@part_id(part)))
   expect listed.map(it => (it.ship.lower_ascii(), it.before, it.after, it.move))
-    == model.changes.filter(it => it.before.part == part).reversed().map(it => {
+    == model.records.filter(it => it.before.part == part).reversed().map(it => {
       (
         Text(it.before.ship.name),
-        it.before.entry.removal(),
-        it.after.map(entry => entry.removal()),
+        it.before.version.removal(),
+        it.after.map(version => version.removal()),
         it.move,
       )
     })
 
   in_force = @fleet.bo.send(Server.intervals.standing(@part_id(part))).in_force
-  breakdowns = rows.filter(row => row.entry.condition is :failed)
+  breakdowns = rows.filter(row => row.version.condition is :failed)
   expect in_force.map(it => (Int(it.published.interval), it.result.prevented, it.missed_since))
     == model.intervals.get(part).map(
       thousands => (
         thousands * 1_000,
-        Int(breakdowns.count(row => row.entry.thousands > thousands)),
-        Int(breakdowns.count(row => row.is_new and row.entry.thousands <= thousands)),
+        Int(breakdowns.count(row => row.version.thousands > thousands)),
+        Int(breakdowns.count(row => row.is_new and row.version.thousands <= thousands)),
       )
     )
 }
@@ -308,15 +310,15 @@ test "the server agrees with a plain list of reports" (steps: Steps) with scenar
 
 // Few lists of steps paste a row after its report was changed, so this one always does.
 test "it agrees when a sheet is pasted again after any change" (
-  first: Entry,
-  second: Entry,
-  changes: List<(u8, Entry?)>,
-  third: Entry,
+  first: Version,
+  second: Version,
+  changes: List<(u8, Version?)>,
+  third: Version,
 ) with scenarios {
   set_time_limit(2m)
   var steps: List<Step> = [:report(:seal, first), :report(:seal, second)]
   for (pick, after) in changes[..min(changes.size, 4)] {
-    steps.push(if after is some(entry) { :correct(pick, entry) } else { :withdraw(pick) })
+    steps.push(if after is some(version) { :correct(pick, version) } else { :withdraw(pick) })
     steps.push(:paste(:seal, first, second))
     steps.push(:paste(:seal, second, third))
   }
@@ -325,10 +327,10 @@ test "it agrees when a sheet is pasted again after any change" (
 }
 
 test "it agrees when a sheet is pasted on either part after any move" (
-  first: Entry,
-  second: Entry,
-  moves: List<(u8, Entry?)>,
-  third: Entry,
+  first: Version,
+  second: Version,
+  moves: List<(u8, Version?)>,
+  third: Version,
 ) with scenarios {
   set_time_limit(2m)
   var steps: List<Step> = [:report(:seal, first), :report(:seal, second), :publish(:liner, 2)]
@@ -340,30 +342,30 @@ test "it agrees when a sheet is pasted on either part after any move" (
   expect_agreement(steps)
 }
 
-type Amendment = correct(Entry) | move(Entry?) | withdraw
+type Amendment = correct(Version) | move(Version?) | withdraw
 type Amendments = List<Amendment> where it.size <= 5
 
 test "it agrees when all that a report has said is pasted on either part, whatever became of it" (
-  first: Entry,
+  first: Version,
   amendments: Amendments,
-  last: Entry,
+  last: Version,
 ) with scenarios {
   set_time_limit(2m)
-  var steps: List<Step> = [:report(:seal, first)], said: List<Entry> = [first]
+  var steps: List<Step> = [:report(:seal, first)], said: List<Version> = [first]
   for amendment in amendments {
     steps.push(match amendment {
-      :correct(entry) => :correct(0, entry)
+      :correct(version) => :correct(0, version)
       :move(corrected) => :move(0, corrected)
       :withdraw => :withdraw(0)
     })
 
-    if amendment is :correct(entry) | :move(some(entry)) { said.push(entry) }
+    if amendment is :correct(version) | :move(some(version)) { said.push(version) }
   }
 
   for part in Part.all {
-    for entry in said { steps.push(:paste(part, entry, entry)) }
-    for entry in said {
-      steps.push(:paste(part, Entry { ..entry, position: last.position }, last))
+    for version in said { steps.push(:paste(part, version, version)) }
+    for version in said {
+      steps.push(:paste(part, Version { ..version, position: last.position }, last))
     }
   }
 

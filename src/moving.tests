@@ -115,11 +115,10 @@ test "a sheet that's pasted again doesn't bring a moved report back, with or wit
       (copy fleet.seal, Receipt { passed_over: 1 }),
       (copy fire, Receipt { already_there: 1 }),
     ] {
-      expect fleet.ann.send(Server.reports.add_many(fleet.tern, part_id, [cracked_seal()]))
-        == receipt
+      expect fleet.paste_from_tern([cracked_seal()], part_id: part_id) == receipt
     }
 
-    expect fleet.paste_from_tern(Removal { ..cracked_seal(), position: "" }) fails e
+    expect fleet.paste_from_tern([Removal { ..cracked_seal(), position: "" }]) fails e
       and e.message.contains("and then corrected, moved or withdrawn")
     expect fleet.pool().size == 2
   })
@@ -133,8 +132,7 @@ test "what a move corrected isn't pasted on to the new part either" {
       hours: 290,
     }))
 
-    expect fleet.ann.send(Server.reports.add_many(fleet.tern, fire, [cracked_seal()]))
-      == Receipt { passed_over: 1 }
+    expect fleet.paste_from_tern([cracked_seal()], part_id: fire) == Receipt { passed_over: 1 }
   })
 }
 
@@ -162,10 +160,6 @@ test "a move is saved whole and once, even if the server crashes or its disk fai
   })
 }
 
-fn paste_on(fleet: Fleet, part_id: Str, rows: Removals) -> Receipt {
-  fleet.ann.send(Server.reports.add_many(fleet.tern, part_id, rows))
-}
-
 test "what a move corrected a report to isn't pasted on to its old part" {
   play(() => {
     (fleet, fire) = set_up_bare_seals()
@@ -173,9 +167,9 @@ test "what a move corrected a report to isn't pasted on to its old part" {
     corrected = row("2025-11-01", 3_200, :failed, position: "No. 1")
     _ = fleet.ann.send(moving(fleet.report_of(5_200), fire, corrected))
 
-    expect paste_on(fleet, fleet.seal, [corrected]) == Receipt { passed_over: 1 }
+    expect fleet.paste_from_tern([corrected]) == Receipt { passed_over: 1 }
     unplaced = Removal { ..corrected, position: "" }
-    expect paste_on(fleet, fleet.seal, [unplaced]) fails e
+    expect fleet.paste_from_tern([unplaced]) fails e
       and e.message.contains("and then corrected, moved or withdrawn")
     expect summary(fleet, fleet.seal) == "0 lives, 0 of 0, 0 h, clear, 1 record"
 
@@ -195,8 +189,9 @@ test "all that a report has said is passed over on every part that it has been o
     kill()
     start([])
 
-    expect paste_on(fleet, fire, rows) == Receipt { already_there: 1, passed_over: 2 }
-    expect paste_on(fleet, fleet.seal, rows) == Receipt { passed_over: 3 }
+    expect fleet.paste_from_tern(rows, part_id: fire)
+      == Receipt { already_there: 1, passed_over: 2 }
+    expect fleet.paste_from_tern(rows) == Receipt { passed_over: 3 }
 
     // Nothing is passed over for another ship, or on a part that the report was never on.
     for part_id in [copy fleet.seal, copy fire] {
@@ -205,7 +200,7 @@ test "all that a report has said is passed over on every part that it has been o
     }
 
     belt = fleet.sam.send(Server.parts.add(PartDetails { ..seal_on([fleet.tern]), name: "Belt" }))
-    expect paste_on(fleet, belt, rows) == Receipt { added: 3 }
+    expect fleet.paste_from_tern(rows, part_id: belt) == Receipt { added: 3 }
   })
 }
 
@@ -217,11 +212,14 @@ test "a missing position goes by versions from other parts, unless the report wa
     fleet.correct(4_100, removal => { removal.position = "No. 1" })
     fleet.move_report(4_100, fire)
     for part_id in [copy fleet.seal, copy fire] {
-      expect paste_on(fleet, part_id, [
-        row("2026-03-01", 41_000, :failed, position: "No. 2"),
-      ]) fails e and e.message.contains("with no position, and then corrected, moved or withdrawn")
-      expect paste_on(fleet, part_id, [row("2026-03-01", 4_100, :failed, position: "No. 2")])
-        == Receipt { added: 1 }
+      expect fleet.paste_from_tern(
+        [row("2026-03-01", 41_000, :failed, position: "No. 2")],
+        part_id: part_id,
+      ) fails e and e.message.contains("with no position, and then corrected, moved or withdrawn")
+      expect fleet.paste_from_tern(
+        [row("2026-03-01", 4_100, :failed, position: "No. 2")],
+        part_id: part_id,
+      ) == Receipt { added: 1 }
     }
   })
 }

@@ -166,10 +166,7 @@ test "a history can be pasted again, and is saved whole or not at all" {
 
     early = Removal { ..failed(1), removed_on: day("2027-06-01") }
     (bad, reason) = each((early, "hasn't come yet"), (sound(4_100), "already reported as failed"))
-    expect fleet.ann.send(Server.reports.add_many(fleet.tern, fleet.seal, [
-      failed(50),
-      bad,
-    ])) fails e and e.message.contains(reason)
+    expect fleet.paste_from_tern([failed(50), bad]) fails e and e.message.contains(reason)
     expect fleet.pool().map(it => it.report.removal) == [failed(4_100), sound(900)]
   })
 }
@@ -184,13 +181,12 @@ test "a missing position stops only a paste, and only for one ship, part, day an
       Removal { ..placed, hours: 4_101 },
       Removal { ..placed, removed_on: day("2027-02-11") },
     ]
-    expect fleet.ann.send(Server.reports.add_many(fleet.tern, fleet.seal, others)).added == 2
-    expect fleet.ann.send(Server.reports.add_many(fleet.tern, liner, [placed])).added == 1
+    expect fleet.paste_from_tern(others).added == 2
+    expect fleet.paste_from_tern([placed], part_id: liner).added == 1
     expect fleet.bo.send(Server.reports.add_many(fleet.skua, fleet.seal, [placed])).added == 1
 
     fleet.report_from_tern(placed)
-    expect fleet.ann.send(Server.reports.add_many(fleet.tern, fleet.seal, [failed(4_100), placed]))
-      == Receipt { already_there: 2 }
+    expect fleet.paste_from_tern([failed(4_100), placed]) == Receipt { already_there: 2 }
   })
 }
 
@@ -199,7 +195,6 @@ test "the largest paste is accepted" {
     fleet = set_up_fleet()
     (position, note) = ("🔧".repeat(80), "🔧".repeat(500))
     removals = List.filled_by(max_at_once, hours => Removal { ..failed(hours), position, note })
-    expect fleet.ann.send(Server.reports.add_many(fleet.tern, fleet.seal, removals))
-      == Receipt { added: 300 }
+    expect fleet.paste_from_tern(removals) == Receipt { added: 300 }
   })
 }

@@ -5,7 +5,6 @@ import ../share/service { Meter }
 import ./entries
 import ./fleet_fixture { failed, reading, reading_meters, set_up_interval, set_up_marked_seal }
 import ./main { play }
-import ./reports
 
 with scenarios, test_tabs
 
@@ -67,7 +66,7 @@ test "in every layout, equal hours are at the same place in both drawings" {
   play(() => {
     fleet = set_up_interval()
     more_lives = List.filled_by(each(1, 20, 50), i => failed(100 + i))
-    _ = fleet.ann.send(Server.reports.add_many(fleet.tern, fleet.seal, more_lives))
+    _ = fleet.paste_from_tern(more_lives)
     for hours in hours_run {
       fleet.fit_on_tern("At {hours}", reading("2024-01-01", 0))
       fleet.read_meters("2026-09-01", [("At {hours}", hours)])
