@@ -399,3 +399,19 @@ test "a reading gains at most 24 hours for each day since the last, counting bot
     expect hours_run(fleet) == [most - 1_000, 100]
   })
 }
+
+test "an earlier reading is refused for that first, and each on one day may gain 24 hours" {
+  play(() => {
+    fleet = set_up_fleet()
+    fleet.fit_on_tern("", reading("2026-01-01", 1_000))
+    fleet.read_meters("2027-01-07", [("", 1_500)])
+    expect fleet.read_meters("2027-01-06", [("", 1_400)]) fails e
+      and e.message.ends_with("A reading can't be earlier than the last, on 2027-01-07.")
+
+    fleet.read_meters("2027-01-07", [("", 1_524)])
+    fleet.read_meters("2027-01-07", [("", 1_548)])
+    expect fleet.read_meters("2027-01-07", [("", 1_573)]) fails e
+      and e.message.contains("the last reading, 1,548 on 2027-01-07")
+    expect hours_run(fleet) == [548]
+  })
+}

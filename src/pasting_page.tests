@@ -2,11 +2,12 @@
 import test_tabs { BrowserTab, css }
 import server/scenarios { kill, start, TestClient }
 import ../share/fleet { PartDetails }
+import ../share/removal { Removal }
 import ./fleet_fixture {
   day, Fleet, in_force, row, seal_on, set_up_corrected_sheet, set_up_fleet, set_up_grown_sheet,
 }
 import ./main { play }
-import ./page_fixture { figures }
+import ./page_fixture { figures, own_ship }
 import ./parts
 import ./people { invited }
 
@@ -22,8 +23,7 @@ const grown_sheet = "{sheet}\n2026-12-01, 6000, failed, No. 2"
 
 // Returns the receipt, or the refusal.
 fn paste(engineer: TestClient, rows: Str, part: Str = "Pump seal") -> Text {
-  tab = engineer.open_tab("/")
-  tab.click("My ship")
+  tab = own_ship(engineer)
   tab.click("Paste a history")
   tab.type("Which part", "{part} · Ballast pump")
   tab.type("Rows", rows)
@@ -177,5 +177,74 @@ test "a paste that has a ditto mark can't be sent, and its first such row is nam
           == ["Row 2: a cell is just a quotation mark. If it's a ditto, write it out."]
       }
     }
+  })
+}
+
+test "a note may be full of the separators that its row doesn't use" {
+  play(() => {
+    fleet = set_up_fleet()
+    (text, removal, note) = each(
+      (
+        "2020-01-01, 4100, failed, No. 1, cracked; worn; scored; leaking; hot; bad",
+        row("2020-01-01", 4_100, :failed, position: "No. 1"),
+        "cracked; worn; scored; leaking; hot; bad",
+      ),
+      (
+        "2020-01-13;4,100;FAILED;;a, b, c, d, e, f",
+        row("2020-01-13", 4_100, :failed),
+        "a, b, c, d, e, f",
+      ),
+      (
+        "2020-02-01 | 4 100 | Still sound | No. 2 | a, b; c",
+        row("2020-02-01", 4_100, :sound, position: "No. 2"),
+        "a, b; c",
+      ),
+    )
+    expect paste(fleet.ann, text) == "Added 1 life to the pool."
+    expect fleet.pool().map(it => it.report.removal) == [Removal { ..removal, note }]
+  })
+}
+
+test "a line in a quoted cell is part of its note, unless its date or its condition can be read" {
+  play(() => {
+    fleet = set_up_fleet()
+    rows = "2026-01-01, 4000, sound, No. 1, \"chatter\n7 Jan 2026, 900, broken, No. 1, scored 2\""
+    tab = own_ship(fleet.ann)
+    tab.click("Paste a history")
+    tab.type("Rows", rows.replace("broken", "failed"))
+    expect tab.is_disabled("Add to the pool")
+      and tab.texts(css(".preview p"))
+        == ["Row 1: a quotation mark runs on into the next rows. Remove it, or write out a ditto."]
+    tab.click("Cancel")
+
+    expect paste(fleet.ann, rows) == "Added 1 life to the pool."
+    note = "chatter\n7 Jan 2026, 900, broken, No. 1, scored 2"
+    expect fleet.pool().map(it => it.report.removal)
+      == [Removal { ..row("2026-01-01", 4_000, :sound, position: "No. 1"), note }]
+  })
+}
+
+test "a row with no position is refused for a current report before an earlier version" {
+  play(() => {
+    fleet = set_up_fleet()
+    fleet.report_from_tern(row("2026-03-01", 4_100, :failed, position: "No. 1"))
+    fleet.withdraw(4_100)
+    fleet.report_from_tern(row("2026-03-01", 4_100, :failed, position: "No. 2"))
+    expect paste(fleet.ann, "2026-03-01, 4100, failed").contains("already reported with a position")
+    fleet.withdraw(4_100)
+    expect paste(fleet.ann, "2026-03-01, 4100, failed")
+      .contains("reported with a position, and then corrected, moved or withdrawn")
+  })
+}
+
+test "a paste is refused for the first of its rows that's at fault" {
+  play(() => {
+    fleet = set_up_fleet()
+    fleet.report_from_tern(row("2026-03-01", 4_100, :failed))
+    (fair, sound, early) =
+      ("2026-01-01, 700, failed", "2026-03-01, 4100, sound", "2099-01-01, 900, failed")
+    expect paste(fleet.ann, "{fair}\n{sound}\n{early}").contains("already reported as failed")
+    expect paste(fleet.ann, "{fair}\n{early}\n{sound}").starts_with("2099-01-01 hasn't come yet.")
+    expect lives(fleet) == ["4100 failed"]
   })
 }

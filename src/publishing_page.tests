@@ -131,3 +131,18 @@ test "a reading that leaves as many overdue doesn't stop a publication" {
     expect tab.is_visible("Fleet interval: 3,599 h")
   })
 }
+
+test "an interval stays published, with its figures, when the lives that it rests on go" {
+  play(() => {
+    fleet = set_up_fleet()
+    fleet.report_from_tern(failed(5_200))
+    publish_seal(fleet, 4_000)
+    fleet.withdraw(5_200)
+    tab = fleet.sam.open_tab("/")
+    expect tab.texts(css("tbody td:nth-child(2), tbody .badge")) == ["0", "Published"]
+    tab.click("Pump seal")
+    tab.click("Published intervals")
+    expect tab.texts(css(".history small"))
+      == ["From 1 life: 1 of 1 breakdown prevented, 1,200 h thrown away, 0 unknown."]
+  })
+}

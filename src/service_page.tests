@@ -4,11 +4,11 @@ import server/scenarios { kill, start, TestClient, wait }
 import ../share/fleet { PartDetails }
 import ./entries
 import ./fleet_fixture {
-  changing, Fleet, reading, reading_meters, row, seal_on, set_up_fleet, set_up_interval,
-  set_up_service,
+  changing, Fleet, publish_seal, reading, reading_meters, row, seal_on, set_up_fleet,
+  set_up_interval, set_up_service,
 }
 import ./main { play }
-import ./page_fixture { figures, fill_in_change, listed, own_ship, refusal, seal }
+import ./page_fixture { figures, fill_in_change, listed, open_records, own_ship, refusal, seal }
 import ./parts
 import ./people { invited }
 
@@ -353,5 +353,43 @@ test "the entries and their forms fit on a phone, even with the longest position
       expect not tab.overflows_horizontally(css("dialog"))
       tab.click("Cancel")
     }
+  })
+}
+
+test "a part that has no equipment is called by its name alone" {
+  play(() => {
+    fleet = set_up_fleet()
+    details = PartDetails { ..seal_on([fleet.tern]), name: "Drive belt", equipment: "" }
+    belt = fleet.sam.send(Server.parts.add(details))
+    tab = own_ship(fleet.ann)
+    for form in ["Paste a history", "Enter a part"] {
+      tab.click(form)
+      expect tab.texts(css("dialog option"))
+        == ["Choose one", "Drive belt", "Pump seal · Ballast pump"]
+      tab.click("Cancel")
+    }
+
+    fleet.report_from_tern(row("2026-03-01", 4_100, :failed))
+    fleet.move_report(4_100, belt)
+    expect open_records(fleet.ann, fleet.seal).is_visible("Moved to Drive belt")
+
+    fleet.ann.send(Server.entries.fit(fleet.tern, belt, "", reading("2026-01-01", 500)))
+    tab.reload()
+    tab.click("Read meters")
+    tab.type("Date read", "2026-02-01")
+    tab.type("Drive belt", "400")
+    tab.click("Save readings")
+    expect refusal(tab) == "Drive belt: A reading can't be lower than the last, 500."
+  })
+}
+
+test "a part that's never read never falls due" {
+  play(() => {
+    fleet = set_up_fleet()
+    publish_seal(fleet, 4_000)
+    fleet.fit_on_tern("", reading("2019-01-01", 0))
+    expect listed(own_ship(fleet.ann)) == ["0 h | 4,000 h left | Jan 1, 2019"]
+    expect fleet.sam.open_tab("/parts/{fleet.seal}")
+      .has_text(css("main"), "At 4,000 h, none would be overdue.")
   })
 }
