@@ -168,10 +168,15 @@ pub fn marking_report(
 // ## Changing reports and entries
 
 // An engineer who is aboard this ship now.
-pub check Reporter { pub readonly ship_id: Text }
+pub check Engineer { pub readonly ship_id: Text }
 
-// `subject` is what a refusal says that they can't change.
-pub fn reporter(db: State, user: User, ship_id: Str, subject: Str = "reports") -> Reporter {
+// What someone means to change, which a refusal names.
+pub table Subject | words: Str {
+  reports         | "reports"
+  entries         | "parts in service"
+}
+
+pub fn engineer(db: State, user: User, ship_id: Str, subject: Subject) -> Engineer {
   // The rules would hold if everyone were refused, so this says exactly who isn't.
   claim succeeds
     == (user.role < roles.Role.superintendent.rank()
@@ -181,13 +186,13 @@ pub fn reporter(db: State, user: User, ship_id: Str, subject: Str = "reports") -
 
   _ = ship(db, viewer(db, user), ship_id)
   if own_ship(db, user) != ship_id {
-    fail calls.forbidden("Only the engineers aboard that ship can change its {subject}.")
+    fail calls.forbidden("Only the engineers aboard that ship can change its {subject.words}.")
   }
 
-  Reporter { ship_id }
+  Engineer { ship_id }
 }
 
-pub fn check_carries(db: State, engineer: Reporter, part_id: Str) {
+pub fn check_carries(db: State, engineer: Engineer, part_id: Str) {
   is_carried =
     db.parts.get(part_id) is some(listed) and listed.details.ship_ids.has(engineer.ship_id)
   if not is_carried {
@@ -195,11 +200,11 @@ pub fn check_carries(db: State, engineer: Reporter, part_id: Str) {
   }
 }
 
-pub fn own_report(db: State, user: User, part_id: Str, id: Str) -> (Reporter, Report) {
+pub fn own_report(db: State, user: User, part_id: Str, id: Str) -> (Engineer, Report) {
   // This comes first, so that a stranger can't tell which reports exist.
   member = viewer(db, user)
   stored = db.reports.get((part_id, id)) else fail calls.not_found(whereabouts(db, member, id))
-  (reporter(db, user, stored.owner), open_report(member, (part_id, id), stored).report)
+  (engineer(db, user, stored.owner, :reports), open_report(member, (part_id, id), stored).report)
 }
 
 // Someone who took a moved report for withdrawn might type it in again.
@@ -211,13 +216,9 @@ fn whereabouts(db: State, viewer: Viewer, report_id: Str) -> Text {
 }
 
 // Returns none if it's no longer in service.
-pub fn own_entry(db: State, user: User, part_id: Str, id: Str) -> (Reporter, FoundEntry)? {
+pub fn own_entry(db: State, user: User, part_id: Str, id: Str) -> (Engineer, FoundEntry)? {
   // This comes first, so that a stranger can't tell which entries exist.
   member = viewer(db, user)
   stored = try db.in_service.get((part_id, id))
-  (entry_keeper(db, user, stored.owner), open_entry(member, (part_id, id), stored))
-}
-
-pub fn entry_keeper(db: State, user: User, ship_id: Str) -> Reporter {
-  reporter(db, user, ship_id, subject: "parts in service")
+  (engineer(db, user, stored.owner, :entries), open_entry(member, (part_id, id), stored))
 }

@@ -8,7 +8,7 @@ import ../share/fleet { Label }
 import ../share/removal { has_begun_somewhere, Note, Removal, RemovalDate }
 import ../share/replay { Condition, Hours, Interval }
 import ../share/service { advice_if_marked, Flaw, Meter, Reading, Service }
-import ./access { FoundEntry, Reporter }
+import ./access { Engineer, FoundEntry }
 import ./meaning
 import ./reports
 import ./state { State }
@@ -77,7 +77,7 @@ export mutation fit(
 ) {
   claim identical(db.reports, (old db).reports)
 
-  engineer = access.entry_keeper(db, user, ship_id)
+  engineer = access.engineer(db, user, ship_id, :entries)
   access.check_carries(db, engineer, part_id)
   entry = Entry { id: tx.new_id(), part_id, revision: 0, service: Service { position, fitted } }
   check_service(db, entry, tx.now)
@@ -267,7 +267,7 @@ spec fn is_current(db: State, entry: Entry) -> Bool {
 }
 
 // The saved entry, if this user may alter it and it's still as they saw it.
-fn unchanged_entry(db: State, user: User, seen: Seen<Entry>) -> (Reporter, Entry) {
+fn unchanged_entry(db: State, user: User, seen: Seen<Entry>) -> (Engineer, Entry) {
   claim if succeeds { is_current(db, result.1) }
 
   (engineer, found) = access.own_entry(db, user, seen.value.part_id, seen.value.id)
@@ -309,7 +309,7 @@ fn read_again(db: State, entry: Entry, reading: Reading, now: Moment) -> Service
   service
 }
 
-fn alter(edit db: State, engineer: Reporter, saved: Entry, service: Service) -> Entry {
+fn alter(edit db: State, engineer: Engineer, saved: Entry, service: Service) -> Entry {
   // For the rules: it saves just the service that its caller has checked, under the next revision.
   claim every key: state.EntryKey {
     identical(db.in_service.row(key), (old db).in_service.row(key))
@@ -325,7 +325,7 @@ fn alter(edit db: State, engineer: Reporter, saved: Entry, service: Service) -> 
   altered
 }
 
-fn stored(engineer: Reporter, entry: Entry) -> Private<state.Entry> {
+fn stored(engineer: Engineer, entry: Entry) -> Private<state.Entry> {
   Private(engineer.ship_id, state.Entry { service: entry.service, revision: entry.revision })
 }
 
@@ -359,7 +359,7 @@ fn may_count_twice(service: Service, mark: Removal) -> Text {
   "Your ship has already reported the {reports.in_words(mark)}, as {mark.condition.name}, so this could count one part twice. If it's this part, enter that day and {meter.with_commas()}. {advice_if_marked}"
 }
 
-fn check_place_is_free(db: State, engineer: Reporter, entry: Entry) {
+fn check_place_is_free(db: State, engineer: Engineer, entry: Entry) {
   place = state.place_key(entry.part_id, engineer.ship_id, entry.service.position)
   if db.in_service.all_with_key(it => it.place, place).keys().any(key => key.1 != entry.id) {
     fail refusal(db, entry, "Your ship already has one there. Give each its own position.")

@@ -1,5 +1,6 @@
-// The last release could save a removal or an entry twice, at "No. 2" and "No.2". No server can
-// now, so these tests put the rows in a State, and call the exports on that.
+// Data from when a position's spaces still counted may have a removal or an entry twice, at "No. 2"
+// and "No.2". No call can save those now, so these tests put the rows in a State, and call the
+// exports on that.
 import calls { Edit, Seen }
 import server/backend { Tx, User }
 import server/private_rows { Private }

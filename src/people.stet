@@ -12,7 +12,7 @@ import ./account { UserName }
 import ./account_mail
 import ./roles
 import ./roles { Role }
-import ./state { database, Posting, State }
+import ./state { database, Invitation, Posting, State }
 
 // If the role went to whoever joined first, a stranger could take over a new server. If no
 // superintendent can sign in, a new ADMIN_EMAIL adds another, who can then disable the old ones.
@@ -78,27 +78,27 @@ export query list(staff: Staff) -> List<Person> {
 
 // Adds a member, and mails them a link. Until they've used it, inviting them again sends a new one.
 // Checking the mail settings needs a port, which a transaction can't use. So this returns `After`,
-// and Invitation's `save` is the transaction.
+// and Invitee's `save` is the transaction.
 export mutation invite(
   _: Staff,
   name: UserName,
   email: Text,
   role: Role,
   ship_id: Text?,
-) -> After<Invitation, ()> {
+) -> After<Invitee, ()> {
   account_mail.check_can_send()
   posting: Posting = if ship_id is some(id) { :aboard(id) } else { :ashore }
-  After(Invitation { name, email, role, posting })
+  After(Invitee { name, email, role, posting })
 }
 
-data Invitation { name: UserName, email: Text, role: Role, posting: Posting }
+data Invitee { name: UserName, email: Text, role: Role, posting: Posting }
 
-Invitation is backend.Change {
+Invitee is backend.Change {
   fn save(self, staff: Staff, edit db: State, edit tx: Tx) {
     member = password_reset.invite(edit tx, @email, members.as_staff(staff), database)
     members.set_role(edit tx, member.id, @role.rank(), members.as_staff(staff), database)
     db.names.put(member.id, @name)
-    db.invitations.put(member.id, state.Invitation { sender_id: staff.id })
+    db.invitations.put(member.id, Invitation { sender_id: staff.id })
     count_decision(edit db, member.id)
     post(staff, edit db, member.id, @role, @posting)
   }

@@ -6,7 +6,7 @@ import server/backend { Tx, User }
 import server/private_rows { Private }
 import ../share/removal { has_begun_somewhere, Removal, Removals }
 import ../share/replay { Condition }
-import ./access { FoundReport, Reporter, Viewer }
+import ./access { Engineer, FoundReport, Viewer }
 import ./meaning
 import ./state { Move, State }
 
@@ -68,11 +68,11 @@ export mutation add(
   // A breakdown that gets past the fleet's interval never goes unflagged, whatever the clock says.
   claim if succeeds and meaning.gets_past(db, part_id, removal) { meaning.missed(db, part_id) > 0 }
 
-  reporter = access.reporter(db, user, ship_id)
-  access.check_carries(db, reporter, part_id)
+  engineer = access.engineer(db, user, ship_id, :reports)
+  access.check_carries(db, engineer, part_id)
   check_date(removal, tx.now, field: "removed_on")
-  if not twins_of(db, reporter, part_id, removal).is_empty() { fail reported_already() }
-  insert(edit db, edit tx, reporter, part_id, removal)
+  if not twins_of(db, engineer, part_id, removal).is_empty() { fail reported_already() }
+  insert(edit db, edit tx, engineer, part_id, removal)
 }
 
 // Reports a part that's being changed, and returns false if its ship has done so already.
@@ -80,7 +80,7 @@ pub fn add_once(
   user: User,
   edit db: State,
   edit tx: Tx,
-  reporter: Reporter,
+  engineer: Engineer,
   part_id: Str,
   removal: Removal,
 ) -> Bool {
@@ -93,7 +93,7 @@ pub fn add_once(
   claim if succeeds {
     any id: Text {
       db.reports.row((part_id, id)) is some(stored)
-        and stored.owner == reporter.ship_id
+        and stored.owner == engineer.ship_id
         and meaning.are_same_removal(meaning.opened(stored).removal, removal)
         and meaning.opened(stored).removal.condition == removal.condition
     }
@@ -101,10 +101,10 @@ pub fn add_once(
 
   // It never counts a removal twice because just one of its two reports has a position.
   claim if succeeds and result {
-    not meaning.may_be_reported(old db, part_id, reporter.ship_id, removal)
+    not meaning.may_be_reported(old db, part_id, engineer.ship_id, removal)
   }
 
-  twins = reported_as(db, user, twins_of(db, reporter, part_id, removal))
+  twins = reported_as(db, user, twins_of(db, engineer, part_id, removal))
   if twins.any(saved => saved.condition == removal.condition) { return false }
   if twins.first() is some(saved) {
     fail calls.invalid(
@@ -112,7 +112,7 @@ pub fn add_once(
     )
   }
 
-  if may_be_reported(db, reporter, part_id, removal) {
+  if may_be_reported(db, engineer, part_id, removal) {
     fail calls.invalid(
       if removal.has_position() {
         "The {in_words(removal)} is already reported with no position. Correct that report to give its position first."
@@ -122,7 +122,7 @@ pub fn add_once(
     )
   }
 
-  insert(edit db, edit tx, reporter, part_id, removal)
+  insert(edit db, edit tx, engineer, part_id, removal)
   true
 }
 
@@ -165,9 +165,9 @@ export mutation add_many(
     }
   }
 
-  reporter = access.reporter(db, user, ship_id)
+  engineer = access.engineer(db, user, ship_id, :reports)
   viewer = access.viewer(db, user)
-  access.check_carries(db, reporter, part_id)
+  access.check_carries(db, engineer, part_id)
 
   // For the rules: the loop only adds rows, each with this count and a day that has begun.
   spec editions = db.publications.count_in(:under(part_id))
@@ -219,15 +219,15 @@ export mutation add_many(
       fail calls.invalid("{removal.removed_on} hasn't come yet. Report a part once it's out.")
     }
 
-    match fate_of(db, user, reporter, part_id, removal) {
+    match fate_of(db, user, engineer, part_id, removal) {
       :new => {
-        if may_be_reported(db, reporter, part_id, removal) { fail needs_position(removal, added) }
-        if may_be_retracted(db, viewer, reporter, part_id, removal)
-            or may_be_moved(db, reporter, part_id, removal) {
+        if may_be_reported(db, engineer, part_id, removal) { fail needs_position(removal, added) }
+        if may_be_retracted(db, viewer, engineer, part_id, removal)
+            or may_be_moved(db, engineer, part_id, removal) {
           fail retracted_already(removal)
         }
 
-        insert(edit db, edit tx, reporter, part_id, removal)
+        insert(edit db, edit tx, engineer, part_id, removal)
         added.push(removal)
       }
       :already_there => already_there += 1
@@ -241,32 +241,32 @@ export mutation add_many(
 type Fate = new | already_there | passed_over
 
 // Fails if the row contradicts a current report, and isn't just out of date.
-fn fate_of(db: State, user: User, reporter: Reporter, part_id: Str, row: Removal) -> Fate {
-  spec was_changed = meaning.has_earlier_version(db, part_id, reporter.ship_id, row)
+fn fate_of(db: State, user: User, engineer: Engineer, part_id: Str, row: Removal) -> Fate {
+  spec was_changed = meaning.has_earlier_version(db, part_id, engineer.ship_id, row)
   claim if succeeds and result is :new { not was_changed }
   claim if succeeds and result is :passed_over { was_changed }
 
   viewer = access.viewer(db, user)
-  twins = reported_as(db, user, twins_of(db, reporter, part_id, row))
+  twins = reported_as(db, user, twins_of(db, engineer, part_id, row))
   if twins.any(saved => saved.condition == row.condition) { return :already_there }
   if twins.first() is some(saved) {
-    if was_reported_as(db, viewer, reporter, part_id, row, row.condition) { return :passed_over }
+    if was_reported_as(db, viewer, engineer, part_id, row, row.condition) { return :passed_over }
     fail reported_otherwise(saved)
   }
 
   is_old =
-    Condition.all.any(condition => was_reported_as(db, viewer, reporter, part_id, row, condition))
+    Condition.all.any(condition => was_reported_as(db, viewer, engineer, part_id, row, condition))
   if is_old { :passed_over } else { :new }
 }
 
-fn insert(edit db: State, edit tx: Tx, reporter: Reporter, part_id: Str, removal: Removal) {
+fn insert(edit db: State, edit tx: Tx, engineer: Engineer, part_id: Str, removal: Removal) {
   claim if meaning.gets_past(db, part_id, removal) { meaning.missed(db, part_id) > 0 }
   claim every key: state.ReportKey {
     identical(db.reports.row(key), (old db).reports.row(key))
       or ((old db).reports.row(key) is none
         and key.0 == part_id
         and db.reports.row(key) is some(stored)
-        and stored.owner == reporter.ship_id
+        and stored.owner == engineer.ship_id
         and identical(meaning.opened(stored).removal, removal)
         and meaning.opened(stored).editions_before == meaning.editions(db, part_id))
   }
@@ -280,7 +280,7 @@ fn insert(edit db: State, edit tx: Tx, reporter: Reporter, part_id: Str, removal
 
   id = tx.new_id()
   spec new_key = (Text(part_id), id)
-  db.reports.insert((part_id, id), Private(reporter.ship_id, report))
+  db.reports.insert((part_id, id), Private(engineer.ship_id, report))
   proof meaning.one_is_enough(db, new_key)
 }
 
@@ -331,23 +331,21 @@ export mutation correct(
     meaning.missed(db, result.part_id) > 0
   }
 
-  (reporter, saved) = access.own_report(db, user, part_id, id)
+  (engineer, saved) = access.own_report(db, user, part_id, id)
   before = Report { id, part_id, removal: saved.removal }
   after = Report { ..change.over(before), id }
   if after == before { return after }
   is_move = after.part_id != part_id
-  if is_move { access.check_carries(db, reporter, after.part_id) }
+  if is_move { access.check_carries(db, engineer, after.part_id) }
   check_date(after.removal, tx.now, field: "removal.removed_on")
 
-  // Twins that an earlier release saved can still have a note or a condition corrected.
-  as_before = Removal {
-    ..after.removal,
-    condition: saved.removal.condition,
-    note: saved.removal.note,
-  }
+  // Twins in older data can still have a note or a condition corrected.
+  is_only_note_or_condition = not is_move
+    and after.removal
+      == Removal { ..saved.removal, condition: after.removal.condition, note: after.removal.note }
 
-  if (is_move or as_before != saved.removal)
-      and twins_of(db, reporter, after.part_id, after.removal).any(twin => twin != (part_id, id)) {
+  if not is_only_note_or_condition
+      and twins_of(db, engineer, after.part_id, after.removal).any(twin => twin != (part_id, id)) {
     fail reported_already()
   }
 
@@ -364,13 +362,13 @@ export mutation correct(
 
   if is_move {
     arrival = Report { ..before, part_id: after.part_id }
-    keep_record(edit db, tx, reporter, before, after.removal, move: :to(after.part_id))
-    keep_record(edit db, tx, reporter, arrival, after.removal, move: :from(part_id))
+    keep_record(edit db, tx, engineer, before, after.removal, move: :to(after.part_id))
+    keep_record(edit db, tx, engineer, arrival, after.removal, move: :from(part_id))
     db.reports.remove((part_id, id))
-    db.reports.insert((after.part_id, id), Private(reporter.ship_id, report))
+    db.reports.insert((after.part_id, id), Private(engineer.ship_id, report))
   } else {
-    keep_record(edit db, tx, reporter, before, after.removal)
-    db.reports.put((part_id, id), Private(reporter.ship_id, report))
+    keep_record(edit db, tx, engineer, before, after.removal)
+    db.reports.put((part_id, id), Private(engineer.ship_id, report))
   }
 
   proof meaning.one_is_enough(db, (after.part_id, id))
@@ -379,10 +377,10 @@ export mutation correct(
 
 export mutation withdraw(user: User, edit db: State, edit tx: Tx, seen: Seen<Report>) {
   Report { id, part_id, .. } = seen.value
-  (reporter, saved) = access.own_report(db, user, part_id, id)
+  (engineer, saved) = access.own_report(db, user, part_id, id)
   report = Report { id, part_id, removal: saved.removal }
   seen.check_unchanged(report)
-  keep_record(edit db, tx, reporter, report, none)
+  keep_record(edit db, tx, engineer, report, none)
   db.reports.remove((part_id, id))
 }
 
@@ -390,7 +388,7 @@ export mutation withdraw(user: User, edit db: State, edit tx: Tx, seen: Seen<Rep
 fn keep_record(
   edit db: State,
   tx: Tx,
-  reporter: Reporter,
+  engineer: Engineer,
   report: Report,
   after: Removal?,
   move: Move? = none,
@@ -407,7 +405,7 @@ fn keep_record(
   }
 
   number = db.records.count_under(report.part_id) + 1
-  db.records.insert((report.part_id, number), Private(reporter.ship_id, record))
+  db.records.insert((report.part_id, number), Private(engineer.ship_id, record))
 }
 
 // `field` is what the form calls the date.
@@ -421,7 +419,7 @@ fn check_date(removal: Removal, now: Moment, field: Str) {
 // several whose positions are spaced differently.
 pub fn twins_of(
   db: State,
-  reporter: Reporter,
+  engineer: Engineer,
   part_id: Str,
   removal: Removal,
 ) -> List<state.ReportKey> {
@@ -429,11 +427,11 @@ pub fn twins_of(
   claim every key in result {
     key.0 == part_id
       and db.reports.row(key) is some(stored)
-      and stored.owner == reporter.ship_id
+      and stored.owner == engineer.ship_id
       and meaning.are_same_removal(meaning.opened(stored).removal, removal)
   }
 
-  key = state.removal_key(part_id, reporter.ship_id, removal)
+  key = state.removal_key(part_id, engineer.ship_id, removal)
   db.reports.all_with_key(it => it.removal, key).keys()
 }
 
@@ -443,16 +441,16 @@ fn reported_as(db: State, user: User, twins: [state.ReportKey]) -> List<Removal>
 }
 
 // Whether that report has been corrected or withdrawn on this part, or moved to it or from it.
-fn has_record_on(db: State, reporter: Reporter, part_id: Str, report_id: Str) -> Bool {
-  claim result == meaning.has_record_on(db, part_id, reporter.ship_id, report_id)
+fn has_record_on(db: State, engineer: Engineer, part_id: Str, report_id: Str) -> Bool {
+  claim result == meaning.has_record_on(db, part_id, engineer.ship_id, report_id)
 
-  report = (Text(part_id), reporter.ship_id, Text(report_id))
+  report = (Text(part_id), engineer.ship_id, Text(report_id))
   spec found = db.records.rows_with(it => it.report, report)
   proof meaning.has_a_key_unless_empty(found)
   prove every key: state.RecordKey {
     found.has(key)
       == (key.0 == part_id
-        and meaning.record_by(db, reporter.ship_id, key) is some(record)
+        and meaning.record_by(db, engineer.ship_id, key) is some(record)
         and record.report_id == report_id)
   }
 
@@ -464,55 +462,55 @@ fn has_record_on(db: State, reporter: Reporter, part_id: Str, report_id: Str) ->
 fn was_reported_as(
   db: State,
   viewer: Viewer,
-  reporter: Reporter,
+  engineer: Engineer,
   part_id: Str,
   removal: Removal,
   condition: Condition,
 ) -> Bool {
   claim result == any key: state.RecordKey {
-    meaning.record_by(db, reporter.ship_id, key) is some(record)
-      and meaning.has_record_on(db, part_id, reporter.ship_id, record.report_id)
+    meaning.record_by(db, engineer.ship_id, key) is some(record)
+      and meaning.has_record_on(db, part_id, engineer.ship_id, record.report_id)
       and meaning.has_version(record, removal, condition)
   }
 
-  version = state.version_key(reporter.ship_id, removal, condition)
+  version = state.version_key(engineer.ship_id, removal, condition)
   prove every key: state.RecordKey {
     db.records.rows_with(it => it.version, version).has(key)
-      == (meaning.record_by(db, reporter.ship_id, key) is some(record)
+      == (meaning.record_by(db, engineer.ship_id, key) is some(record)
         and meaning.has_version(record, removal, condition))
   }
 
   keys = db.records.all_with_key(it => it.version, version).keys()
-  keys.any(key => has_record_on(db, reporter, part_id, access.record(db, viewer, key).report_id))
+  keys.any(key => has_record_on(db, engineer, part_id, access.record(db, viewer, key).report_id))
 }
 
 // What a report would be listed under if it had this day and these hours, and only one of the two
 // had a position.
-fn loose_twin(reporter: Reporter, removal: Removal) -> state.LooseKey {
-  (reporter.ship_id, removal.removed_on, removal.hours, not removal.has_position())
+fn loose_twin(engineer: Engineer, removal: Removal) -> state.LooseKey {
+  (engineer.ship_id, removal.removed_on, removal.hours, not removal.has_position())
 }
 
 // The ship's reports that are listed there, on every part.
-fn loose_twins(db: State, reporter: Reporter, removal: Removal) -> List<state.ReportKey> {
+fn loose_twins(db: State, engineer: Engineer, removal: Removal) -> List<state.ReportKey> {
   claim every key: state.ReportKey {
     result.has(key)
-      == (meaning.report_by(db, reporter.ship_id, key) is some(report)
+      == (meaning.report_by(db, engineer.ship_id, key) is some(report)
         and meaning.may_be_same_removal(report.removal, removal))
   }
 
-  db.reports.all_with_key(it => it.loose, loose_twin(reporter, removal)).keys()
+  db.reports.all_with_key(it => it.loose, loose_twin(engineer, removal)).keys()
 }
 
-fn may_be_reported(db: State, reporter: Reporter, part_id: Str, removal: Removal) -> Bool {
-  claim result == meaning.may_be_reported(db, part_id, reporter.ship_id, removal)
+fn may_be_reported(db: State, engineer: Engineer, part_id: Str, removal: Removal) -> Bool {
+  claim result == meaning.may_be_reported(db, part_id, engineer.ship_id, removal)
 
-  loose_twins(db, reporter, removal).any(key => key.0 == part_id)
+  loose_twins(db, engineer, removal).any(key => key.0 == part_id)
 }
 
-fn may_be_moved(db: State, reporter: Reporter, part_id: Str, removal: Removal) -> Bool {
-  claim result == meaning.may_be_moved(db, part_id, reporter.ship_id, removal)
+fn may_be_moved(db: State, engineer: Engineer, part_id: Str, removal: Removal) -> Bool {
+  claim result == meaning.may_be_moved(db, part_id, engineer.ship_id, removal)
 
-  loose_twins(db, reporter, removal).any(key => has_record_on(db, reporter, part_id, key.1))
+  loose_twins(db, engineer, removal).any(key => has_record_on(db, engineer, part_id, key.1))
 }
 
 // The same, of what a report said before it was withdrawn, moved off this part, or corrected to
@@ -520,16 +518,16 @@ fn may_be_moved(db: State, reporter: Reporter, part_id: Str, removal: Removal) -
 fn may_be_retracted(
   db: State,
   viewer: Viewer,
-  reporter: Reporter,
+  engineer: Engineer,
   part_id: Str,
   removal: Removal,
 ) -> Bool {
-  claim result == meaning.may_be_retracted(db, part_id, reporter.ship_id, removal)
+  claim result == meaning.may_be_retracted(db, part_id, engineer.ship_id, removal)
 
-  twin = loose_twin(reporter, removal)
+  twin = loose_twin(engineer, removal)
   prove every key: state.RecordKey {
     db.records.rows_with(it => it.loose, twin).has(key)
-      == (meaning.record_by(db, reporter.ship_id, key) is some(record)
+      == (meaning.record_by(db, engineer.ship_id, key) is some(record)
         and meaning.may_be_same_removal(record.before, removal)
         and (not meaning.keeps_day_and_hours(record) or record.move is some(:to(_))))
   }
@@ -537,7 +535,7 @@ fn may_be_retracted(
   db.records.all_with_key(it => it.loose, twin).keys().any(key => {
     record = access.record(db, viewer, key)
     (key.0 == part_id or not record.keeps_day_and_hours())
-      and has_record_on(db, reporter, part_id, record.report_id)
+      and has_record_on(db, engineer, part_id, record.report_id)
   })
 }
 
