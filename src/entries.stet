@@ -12,6 +12,7 @@ import ./access { Engineer, FoundEntry }
 import ./meaning
 import ./reports
 import ./state { State }
+import ./twins { twins_of }
 
 // `revision` counts its alterations, so that one which has been undone still stops an old screen.
 pub data Entry { key id: Text, part_id: Text, revision: Int, service: Service }
@@ -243,7 +244,7 @@ export mutation change(
 
   viewer = access.viewer(db, user)
   if access.marking_report(db, viewer, part_id, engineer.ship_id, saved.service) is some(mark)
-      and reports.twins_of(db, engineer, part_id, removal).is_empty() {
+      and twins_of(db, engineer, part_id, removal).is_empty() {
     fail refusal(db, saved, may_count_twice(saved.service, mark))
   }
 

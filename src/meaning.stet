@@ -31,8 +31,8 @@ pub spec fn are_same_removal(one: Removal, other: Removal) -> Bool {
     and position_key(one.position) == position_key(other.position)
 }
 
-// Two reports that would be the same removal, if one of them has just left out its position.
-pub spec fn may_be_same_removal(one: Removal, other: Removal) -> Bool {
+// Two reports that would be the same removal, if one of them had just left out its position.
+pub spec fn are_loose_twins(one: Removal, other: Removal) -> Bool {
   one.removed_on == other.removed_on
     and one.hours == other.hours
     and (position_key(one.position) == "") != (position_key(other.position) == "")
@@ -50,12 +50,17 @@ pub spec fn record_by(db: State, ship_id: Str, key: RecordKey) -> Record? {
   opened(try db.records.rows_with(it => it.ship, ship_id).get(key))
 }
 
-// Whether one of the ship's current reports may be of this removal, but for its position.
-pub spec fn may_be_reported(db: State, part_id: Str, ship_id: Str, removal: Removal) -> Bool {
+// Whether one of the ship's current reports on this part is this removal's loose twin.
+pub spec fn has_current_loose_twin(
+  db: State,
+  part_id: Str,
+  ship_id: Str,
+  removal: Removal,
+) -> Bool {
   any key: ReportKey {
     key.0 == part_id
       and report_by(db, ship_id, key) is some(report)
-      and may_be_same_removal(report.removal, removal)
+      and are_loose_twins(report.removal, removal)
   }
 }
 
@@ -87,23 +92,28 @@ pub spec fn has_earlier_version(db: State, part_id: Str, ship_id: Str, removal: 
   }
 }
 
-// Whether such a report may have been of this removal but for its position, until it was withdrawn,
-// moved off this part, or given another day or other hours.
-pub spec fn may_be_retracted(db: State, part_id: Str, ship_id: Str, removal: Removal) -> Bool {
+// Whether a report that has a record on this part was this removal's loose twin, until it was
+// withdrawn, moved off this part, or given another day or other hours.
+pub spec fn has_retracted_loose_twin(
+  db: State,
+  part_id: Str,
+  ship_id: Str,
+  removal: Removal,
+) -> Bool {
   any key: RecordKey {
     record_by(db, ship_id, key) is some(record)
       and has_record_on(db, part_id, ship_id, record.report_id)
-      and may_be_same_removal(record.before, removal)
+      and are_loose_twins(record.before, removal)
       and (not keeps_day_and_hours(record) or (key.0 == part_id and record.move is some(:to(_))))
   }
 }
 
-// Whether such a report may be of this removal now, but for its position, wherever it is.
-pub spec fn may_be_moved(db: State, part_id: Str, ship_id: Str, removal: Removal) -> Bool {
+// Whether a report that has a record on this part is this removal's loose twin now, wherever it is.
+pub spec fn has_moved_loose_twin(db: State, part_id: Str, ship_id: Str, removal: Removal) -> Bool {
   any key: ReportKey {
     report_by(db, ship_id, key) is some(report)
       and has_record_on(db, part_id, ship_id, key.1)
-      and may_be_same_removal(report.removal, removal)
+      and are_loose_twins(report.removal, removal)
   }
 }
 

@@ -9,6 +9,10 @@ import ../share/replay { Condition }
 import ./access { Engineer, FoundReport, Viewer }
 import ./meaning
 import ./state { Move, State }
+import ./twins {
+  has_current_loose_twin, has_moved_loose_twin, has_retracted_loose_twin, reported_as, twins_of,
+  was_reported_as,
+}
 
 pub data Report { key id: Text, part_id: Text, removal: Removal }
 
@@ -101,7 +105,7 @@ pub fn add_once(
 
   // It never counts a removal twice because just one of its two reports has a position.
   claim if succeeds and result {
-    not meaning.may_be_reported(old db, part_id, engineer.ship_id, removal)
+    not meaning.has_current_loose_twin(old db, part_id, engineer.ship_id, removal)
   }
 
   twins = reported_as(db, user, twins_of(db, engineer, part_id, removal))
@@ -112,7 +116,7 @@ pub fn add_once(
     )
   }
 
-  if may_be_reported(db, engineer, part_id, removal) {
+  if has_current_loose_twin(db, engineer, part_id, removal) {
     fail calls.invalid(
       if removal.has_position() {
         "The {in_words(removal)} is already reported with no position. Correct that report to give its position first."
@@ -153,15 +157,25 @@ export mutation add_many(
   // Nor does it bring one back with its position added or left out.
   claim every key: state.ReportKey {
     if (old db).reports.row(key) is none and db.reports.row(key) is some(stored) {
-      not meaning.may_be_retracted(old db, key.0, stored.owner, meaning.opened(stored).removal)
-        and not meaning.may_be_moved(old db, key.0, stored.owner, meaning.opened(stored).removal)
+      not meaning.has_retracted_loose_twin(
+        old db,
+        key.0,
+        stored.owner,
+        meaning.opened(stored).removal,
+      )
+        and not meaning.has_moved_loose_twin(
+          old db,
+          key.0,
+          stored.owner,
+          meaning.opened(stored).removal,
+        )
     }
   }
 
   // Nor does it count a removal twice because just one of its two reports has a position.
   claim every key: state.ReportKey {
     if (old db).reports.row(key) is none and meaning.report_by(db, ship_id, key) is some(report) {
-      not meaning.may_be_reported(db, key.0, ship_id, report.removal)
+      not meaning.has_current_loose_twin(db, key.0, ship_id, report.removal)
     }
   }
 
@@ -199,19 +213,29 @@ export mutation add_many(
 
     invariant every key: state.ReportKey {
       if (old db).reports.row(key) is none and db.reports.row(key) is some(stored) {
-        not meaning.may_be_retracted(old db, key.0, stored.owner, meaning.opened(stored).removal)
+        not meaning.has_retracted_loose_twin(
+          old db,
+          key.0,
+          stored.owner,
+          meaning.opened(stored).removal,
+        )
       }
     }
 
     invariant every key: state.ReportKey {
       if (old db).reports.row(key) is none and db.reports.row(key) is some(stored) {
-        not meaning.may_be_moved(old db, key.0, stored.owner, meaning.opened(stored).removal)
+        not meaning.has_moved_loose_twin(
+          old db,
+          key.0,
+          stored.owner,
+          meaning.opened(stored).removal,
+        )
       }
     }
 
     invariant every key: state.ReportKey {
       if (old db).reports.row(key) is none and meaning.report_by(db, ship_id, key) is some(report) {
-        not meaning.may_be_reported(db, key.0, ship_id, report.removal)
+        not meaning.has_current_loose_twin(db, key.0, ship_id, report.removal)
       }
     }
 
@@ -221,9 +245,12 @@ export mutation add_many(
 
     match fate_of(db, user, engineer, part_id, removal) {
       :new => {
-        if may_be_reported(db, engineer, part_id, removal) { fail needs_position(removal, added) }
-        if may_be_retracted(db, viewer, engineer, part_id, removal)
-            or may_be_moved(db, engineer, part_id, removal) {
+        if has_current_loose_twin(db, engineer, part_id, removal) {
+          fail needs_position(removal, added)
+        }
+
+        if has_retracted_loose_twin(db, viewer, engineer, part_id, removal)
+            or has_moved_loose_twin(db, engineer, part_id, removal) {
           fail retracted_already(removal)
         }
 
@@ -413,130 +440,6 @@ fn check_date(removal: Removal, now: Moment, field: Str) {
   if not has_begun_somewhere(removal.removed_on, now) {
     fail calls.invalid("That day hasn't come yet. Report a part once it's out.", field: field)
   }
-}
-
-// The ship's reports of the same removal. There's one at most, unless an earlier release saved
-// several whose positions are spaced differently.
-pub fn twins_of(
-  db: State,
-  engineer: Engineer,
-  part_id: Str,
-  removal: Removal,
-) -> List<state.ReportKey> {
-  // Nothing is refused or passed over as a repeat unless the ship really has reported it.
-  claim every key in result {
-    key.0 == part_id
-      and db.reports.row(key) is some(stored)
-      and stored.owner == engineer.ship_id
-      and meaning.are_same_removal(meaning.opened(stored).removal, removal)
-  }
-
-  key = state.removal_key(part_id, engineer.ship_id, removal)
-  db.reports.all_with_key(it => it.removal, key).keys()
-}
-
-// What those reports say.
-fn reported_as(db: State, user: User, twins: [state.ReportKey]) -> List<Removal> {
-  twins.map(((part_id, id)) => access.own_report(db, user, part_id, id).1.removal)
-}
-
-// Whether that report has been corrected or withdrawn on this part, or moved to it or from it.
-fn has_record_on(db: State, engineer: Engineer, part_id: Str, report_id: Str) -> Bool {
-  claim result == meaning.has_record_on(db, part_id, engineer.ship_id, report_id)
-
-  report = (Text(part_id), engineer.ship_id, Text(report_id))
-  spec found = db.records.rows_with(it => it.report, report)
-  proof meaning.has_a_key_unless_empty(found)
-  prove every key: state.RecordKey {
-    found.has(key)
-      == (key.0 == part_id
-        and meaning.record_by(db, engineer.ship_id, key) is some(record)
-        and record.report_id == report_id)
-  }
-
-  db.records.count_by(it => it.report, report) > 0
-}
-
-// Whether a report that has a record on this part ever gave this removal that condition, on any
-// part.
-fn was_reported_as(
-  db: State,
-  viewer: Viewer,
-  engineer: Engineer,
-  part_id: Str,
-  removal: Removal,
-  condition: Condition,
-) -> Bool {
-  claim result == any key: state.RecordKey {
-    meaning.record_by(db, engineer.ship_id, key) is some(record)
-      and meaning.has_record_on(db, part_id, engineer.ship_id, record.report_id)
-      and meaning.has_version(record, removal, condition)
-  }
-
-  version = state.version_key(engineer.ship_id, removal, condition)
-  prove every key: state.RecordKey {
-    db.records.rows_with(it => it.version, version).has(key)
-      == (meaning.record_by(db, engineer.ship_id, key) is some(record)
-        and meaning.has_version(record, removal, condition))
-  }
-
-  keys = db.records.all_with_key(it => it.version, version).keys()
-  keys.any(key => has_record_on(db, engineer, part_id, access.record(db, viewer, key).report_id))
-}
-
-// What a report would be listed under if it had this day and these hours, and only one of the two
-// had a position.
-fn loose_twin(engineer: Engineer, removal: Removal) -> state.LooseKey {
-  (engineer.ship_id, removal.removed_on, removal.hours, not removal.has_position())
-}
-
-// The ship's reports that are listed there, on every part.
-fn loose_twins(db: State, engineer: Engineer, removal: Removal) -> List<state.ReportKey> {
-  claim every key: state.ReportKey {
-    result.has(key)
-      == (meaning.report_by(db, engineer.ship_id, key) is some(report)
-        and meaning.may_be_same_removal(report.removal, removal))
-  }
-
-  db.reports.all_with_key(it => it.loose, loose_twin(engineer, removal)).keys()
-}
-
-fn may_be_reported(db: State, engineer: Engineer, part_id: Str, removal: Removal) -> Bool {
-  claim result == meaning.may_be_reported(db, part_id, engineer.ship_id, removal)
-
-  loose_twins(db, engineer, removal).any(key => key.0 == part_id)
-}
-
-fn may_be_moved(db: State, engineer: Engineer, part_id: Str, removal: Removal) -> Bool {
-  claim result == meaning.may_be_moved(db, part_id, engineer.ship_id, removal)
-
-  loose_twins(db, engineer, removal).any(key => has_record_on(db, engineer, part_id, key.1))
-}
-
-// The same, of what a report said before it was withdrawn, moved off this part, or corrected to
-// another day or other hours.
-fn may_be_retracted(
-  db: State,
-  viewer: Viewer,
-  engineer: Engineer,
-  part_id: Str,
-  removal: Removal,
-) -> Bool {
-  claim result == meaning.may_be_retracted(db, part_id, engineer.ship_id, removal)
-
-  twin = loose_twin(engineer, removal)
-  prove every key: state.RecordKey {
-    db.records.rows_with(it => it.loose, twin).has(key)
-      == (meaning.record_by(db, engineer.ship_id, key) is some(record)
-        and meaning.may_be_same_removal(record.before, removal)
-        and (not meaning.keeps_day_and_hours(record) or record.move is some(:to(_))))
-  }
-
-  db.records.all_with_key(it => it.loose, twin).keys().any(key => {
-    record = access.record(db, viewer, key)
-    (key.0 == part_id or not record.keeps_day_and_hours())
-      and has_record_on(db, engineer, part_id, record.report_id)
-  })
 }
 
 pub fn in_words(removal: Removal) -> Text {

@@ -88,8 +88,8 @@ pub type ReportKey = (Text, Text)
 
 pub type RemovalKey = (Text, Text, time.Date, Int, Text)
 
-// The ship, the day, the hours and whether there's a position. It has no part, since a paste is
-// also compared with what a moved report says on others.
+// What loose twins are found by: the ship, the day, the hours and whether there's a position. It
+// has no part, since a paste is also compared with what a moved report says on others.
 pub type LooseKey = (Text, time.Date, Int, Bool)
 
 // The part, the ship and the position, in the form that positions are compared in.
