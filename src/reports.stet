@@ -1,5 +1,5 @@
 // The lives that engineers report. Everyone in the fleet reads all of them, and only a ship's own
-// engineers change its reports.
+// engineers change its reports. paste.stet adds many at once.
 import calls { Edit, Seen }
 import time
 import server/backend { Tx, User }
@@ -13,6 +13,8 @@ import ./twins {
   has_current_loose_twin, has_moved_loose_twin, has_retracted_loose_twin, reported_as, twins_of,
   was_reported_as,
 }
+
+part paste
 
 pub data Report { key id: Text, part_id: Text, removal: Removal }
 
@@ -128,162 +130,6 @@ pub fn add_once(
 
   insert(edit db, edit tx, engineer, part_id, removal)
   true
-}
-
-// What became of a paste's rows. Those that are `already_there` agree with a current report, and
-// those that are `passed_over` are what the ship has since corrected, moved or withdrawn.
-pub data Receipt { added: Int = 0, already_there: Int = 0, passed_over: Int = 0 }
-
-// Only new removals are added, so that a ship can paste its whole history again as that grows. If
-// one row is refused, none is saved.
-export mutation add_many(
-  user: User,
-  edit db: State,
-  edit tx: Tx,
-  ship_id: Text,
-  part_id: Text,
-  removals: Removals,
-) -> Receipt {
-  // A paste never brings back what its ship corrected, moved or withdrew, and changes no saved
-  // report.
-  claim every key: state.ReportKey {
-    if (old db).reports.row(key) is none and db.reports.row(key) is some(stored) {
-      not meaning.has_earlier_version(old db, key.0, stored.owner, meaning.opened(stored).removal)
-    } else {
-      identical(db.reports.row(key), (old db).reports.row(key))
-    }
-  }
-
-  // Nor does it bring one back with its position added or left out.
-  claim every key: state.ReportKey {
-    if (old db).reports.row(key) is none and db.reports.row(key) is some(stored) {
-      not meaning.has_retracted_loose_twin(
-        old db,
-        key.0,
-        stored.owner,
-        meaning.opened(stored).removal,
-      )
-        and not meaning.has_moved_loose_twin(
-          old db,
-          key.0,
-          stored.owner,
-          meaning.opened(stored).removal,
-        )
-    }
-  }
-
-  // Nor does it count a removal twice because just one of its two reports has a position.
-  claim every key: state.ReportKey {
-    if (old db).reports.row(key) is none and meaning.report_by(db, ship_id, key) is some(report) {
-      not meaning.has_current_loose_twin(db, key.0, ship_id, report.removal)
-    }
-  }
-
-  engineer = access.engineer(db, user, ship_id, :reports)
-  viewer = access.viewer(db, user)
-  access.check_carries(db, engineer, part_id)
-
-  // For the rules: the loop only adds rows, each with this count and a day that has begun.
-  spec editions = db.publications.count_in(:under(part_id))
-  spec last_day = time.date(tx.now + 14h)
-  var added = List<Removal>(), already_there = 0, passed_over = 0
-  for removal in removals {
-    invariant identical(db.publications, (old db).publications) and tx.now == (old tx).now
-    invariant every key: state.ReportKey {
-      identical(db.reports.row(key), (old db).reports.row(key))
-        or ((old db).reports.row(key) is none
-          and key.0 == part_id
-          and db.reports.row(key) is some(stored)
-          and meaning.opened(stored).editions_before == editions)
-    }
-
-    invariant every key: state.ReportKey {
-      if (old db).reports.row(key) is none and db.reports.row(key) is some(stored) {
-        meaning.opened(stored).removal.removed_on <= last_day
-      }
-    }
-
-    // For the claims above.
-    invariant identical(db.records, (old db).records)
-    invariant every key: state.ReportKey {
-      if (old db).reports.row(key) is none and db.reports.row(key) is some(stored) {
-        not meaning.has_earlier_version(old db, key.0, stored.owner, meaning.opened(stored).removal)
-      }
-    }
-
-    invariant every key: state.ReportKey {
-      if (old db).reports.row(key) is none and db.reports.row(key) is some(stored) {
-        not meaning.has_retracted_loose_twin(
-          old db,
-          key.0,
-          stored.owner,
-          meaning.opened(stored).removal,
-        )
-      }
-    }
-
-    invariant every key: state.ReportKey {
-      if (old db).reports.row(key) is none and db.reports.row(key) is some(stored) {
-        not meaning.has_moved_loose_twin(
-          old db,
-          key.0,
-          stored.owner,
-          meaning.opened(stored).removal,
-        )
-      }
-    }
-
-    invariant every key: state.ReportKey {
-      if (old db).reports.row(key) is none and meaning.report_by(db, ship_id, key) is some(report) {
-        not meaning.has_current_loose_twin(db, key.0, ship_id, report.removal)
-      }
-    }
-
-    if not has_begun_somewhere(removal.removed_on, tx.now) {
-      fail calls.invalid("{removal.removed_on} hasn't come yet. Report a part once it's out.")
-    }
-
-    match fate_of(db, user, engineer, part_id, removal) {
-      :new => {
-        if has_current_loose_twin(db, engineer, part_id, removal) {
-          fail needs_position(removal, added)
-        }
-
-        if has_retracted_loose_twin(db, viewer, engineer, part_id, removal)
-            or has_moved_loose_twin(db, engineer, part_id, removal) {
-          fail retracted_already(removal)
-        }
-
-        insert(edit db, edit tx, engineer, part_id, removal)
-        added.push(removal)
-      }
-      :already_there => already_there += 1
-      :passed_over => passed_over += 1
-    }
-  }
-
-  Receipt { added: added.size, already_there, passed_over }
-}
-
-type Fate = new | already_there | passed_over
-
-// Fails if the row contradicts a current report, and isn't just out of date.
-fn fate_of(db: State, user: User, engineer: Engineer, part_id: Str, row: Removal) -> Fate {
-  spec was_changed = meaning.has_earlier_version(db, part_id, engineer.ship_id, row)
-  claim if succeeds and result is :new { not was_changed }
-  claim if succeeds and result is :passed_over { was_changed }
-
-  viewer = access.viewer(db, user)
-  twins = reported_as(db, user, twins_of(db, engineer, part_id, row))
-  if twins.any(saved => saved.condition == row.condition) { return :already_there }
-  if twins.first() is some(saved) {
-    if was_reported_as(db, viewer, engineer, part_id, row, row.condition) { return :passed_over }
-    fail reported_otherwise(saved)
-  }
-
-  is_old =
-    Condition.all.any(condition => was_reported_as(db, viewer, engineer, part_id, row, condition))
-  if is_old { :passed_over } else { :new }
 }
 
 fn insert(edit db: State, edit tx: Tx, engineer: Engineer, part_id: Str, removal: Removal) {
@@ -444,37 +290,6 @@ fn check_date(removal: Removal, now: Moment, field: Str) {
 
 pub fn in_words(removal: Removal) -> Text {
   "removal on {removal.removed_on} at {removal.hours.with_commas()} h"
-}
-
-fn retracted_already(pasted: Removal) -> calls.CallError {
-  position = if pasted.has_position() { "no position" } else { "a position" }
-  calls.invalid(
-    "The {in_words(pasted)} was reported with {position}, and then corrected, moved or withdrawn. Leave the row out, and if it's another removal, report it by itself."
-  )
-}
-
-// `added` has the new rows that came before this one in its paste.
-fn needs_position(pasted: Removal, added: [Removal]) -> calls.CallError {
-  subject = in_words(pasted)
-  if added.any(row => row.removed_on == pasted.removed_on and row.hours == pasted.hours) {
-    calls.invalid(
-      "Two rows have the {subject}, and only one has a position. Give each its position, or leave one out."
-    )
-  } else if pasted.has_position() {
-    calls.invalid(
-      "The {subject} is already reported with no position. Correct that report to give its position, and paste again."
-    )
-  } else {
-    calls.invalid(
-      "The {subject} is already reported with a position. Give its row a position too, or leave the row out."
-    )
-  }
-}
-
-fn reported_otherwise(saved: Removal) -> calls.CallError {
-  calls.invalid(
-    "The removal on {saved.removed_on} is already reported as {saved.condition.name}. Correct that report, or leave the row out."
-  )
 }
 
 fn reported_already() -> calls.CallError {
