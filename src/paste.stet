@@ -116,6 +116,12 @@ fn fate_of(
   spec was_changed = meaning.has_earlier_version(db, part_id, engineer.ship_id, row)
   claim if succeeds and result is :new { not was_changed }
   claim if succeeds and result is :passed_over { was_changed }
+  claim if succeeds and result is :new {
+    has_begun_somewhere(row.removed_on, now)
+      and not meaning.has_current_loose_twin(db, part_id, engineer.ship_id, row)
+      and not meaning.has_retracted_loose_twin(db, part_id, engineer.ship_id, row)
+      and not meaning.has_moved_loose_twin(db, part_id, engineer.ship_id, row)
+  }
 
   if not has_begun_somewhere(row.removed_on, now) { fail still_to_come(row) }
 

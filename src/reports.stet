@@ -244,6 +244,18 @@ export mutation correct(
     db.reports.put((part_id, id), Private(engineer.ship_id, report))
   }
 
+  // For the rules: a life that's unchanged keeps its place among the intervals.
+  prove every key: state.ReportKey {
+    if db.reports.row(key) is some(now) {
+      if (old db).reports.row(key) is some(was) and meaning.life_in(was) == meaning.life_in(now) {
+        meaning.opened(now).editions_before == meaning.opened(was).editions_before
+          and meaning.opened(now).life_saved_at == meaning.opened(was).life_saved_at
+      } else {
+        meaning.opened(now).editions_before == db.publications.count_under(key.0)
+      }
+    }
+  }
+
   proof meaning.one_is_enough(db, (after.part_id, id))
   after
 }

@@ -1,5 +1,5 @@
-// What the server saves, and the rules that every change has to follow. access.stet says who may
-// see and do what.
+// What the server saves. rules/ has the rules that every change has to follow, and access.stet says
+// who may see and do what.
 import time
 import unicode
 import server/members
@@ -12,6 +12,8 @@ import ../share/replay { Condition, Interval, Life, Replay, replay }
 import ../share/service { Service }
 import ./meaning
 import ./roles { Role }
+
+part rules/all, rules/people, rules/reports, rules/records, rules/entries, rules/intervals
 
 pub type UserName = Text
   where not it.is_blank() and it.char_count() <= 100, "Enter a name of up to 100 characters."
@@ -158,15 +160,6 @@ pub data Record {
   author_name: Text,
   saved_at: Moment,
   move: Move? = none,
-}
-
-// The report's part before and after, given the part whose record this is.
-fn Record.part_ids(self, own_id: Str) -> (Text, Text) {
-  match @move {
-    none => (own_id, own_id)
-    some(:to(new_id)) => (own_id, new_id)
-    some(:from(old_id)) => (old_id, own_id)
-  }
 }
 
 // The part's id and then a count from 1, which keeps a part's records in the order that they were
@@ -381,25 +374,6 @@ pub fn State.rows_at(
   rows
 }
 
-// These four look inside rows without a Viewer, so main.stet lets only the rules call them.
-fn report_in(stored: Private<Report>) -> read Report {
-  stored.read(private_rows.read_as(stored.owner)) else panic("that's its owner")
-}
-
-fn record_in(stored: Private<Record>) -> read Record {
-  stored.read(private_rows.read_as(stored.owner)) else panic("that's its owner")
-}
-
-fn entry_in(stored: Private<Entry>) -> read Entry {
-  stored.read(private_rows.read_as(stored.owner)) else panic("that's its owner")
-}
-
-fn State.lives_of(self, part_id: Str) -> List<Life> {
-  claim result == meaning.lives(self, part_id)
-
-  @rows_of_part(part_id).map(((_, stored)) => report_in(stored).removal.life())
-}
-
 pub const database = saved_state.Database<State>.new()
 
 // Users sign in with an email address that they've shown is theirs. Their session is in a cookie.
@@ -409,344 +383,4 @@ pub const store_options: saved_state.Options = saved_state.Options {
     names: :confirmed_emails,
     top_role: Role.superintendent.rank(),  // so that one who leaves can be removed by another
   },
-}
-
-pub State is saved_state.Stored {
-  keeps_members = true
-  keeps_jobs = true
-  staff_role = Role.superintendent.rank()
-
-  // This runs after every change, and nothing is saved if a rule is broken. `stet prove` also shows
-  // that no mutation can break one that has a `proved require`.
-  fn rules(before: State, after: State, edit tx: saved_state.Tx) {
-    State {
-      names,
-      postings,
-      revisions,
-      invitations,
-      ships,
-      parts,
-      reports,
-      records,
-      in_service,
-      publications,
-    } = after
-
-    is_superintendent = roles.is_superintendent(tx.role)
-
-    only_own_name = names.all_changes(before.names, (member_id, _, _) => member_id == tx.user_id)
-    kept_names = tx.keeps_rule(
-      "only a superintendent sets someone else's name",
-      is_superintendent or only_own_name,
-    )
-    proved require kept_names
-
-    same_fleet = ships.all_changes(before.ships, (_, _, _) => false)
-      and parts.all_changes(before.parts, (_, _, _) => false)
-      and postings.all_changes(before.postings, (_, _, _) => false)
-      and revisions.all_changes(before.revisions, (_, _, _) => false)
-      and invitations.all_changes(before.invitations, (_, _, _) => false)
-    kept_fleet =
-      tx.keeps_rule("only a superintendent changes the fleet", is_superintendent or same_fleet)
-    proved require kept_fleet
-
-    // Accounts are the sign-in's, so a rule can't tell which have changed, and a proof can't follow
-    // them. Only a superintendent's change can disable or demote a sender.
-    senders_may_invite = not is_superintendent or invitations.all().values().all(invitation => {
-      tx.members.get(invitation.sender_id) is some(sender)
-        and roles.is_superintendent(sender.role)
-        and not sender.disabled
-    })
-
-    senders_are_kept = invitations.all_changes(before.invitations, (id, _, invitation) => {
-      invitation is not none or tx.members.get(id)?.invited != true
-    })
-
-    tx.guard_rule(
-      "no invitation outlasts its sender's right to send it",
-      senders_may_invite and senders_are_kept,
-    )
-
-    own_ship = if is_superintendent { none } else { before.ship_of(tx.user_id) }
-    only_own_reports = reports.all_old_rows(before.reports, row => own_ship == row.owner)
-      and reports.all_new_values(before.reports, row => row.owner, ship_id => own_ship == ship_id)
-    kept_own_reports =
-      tx.keeps_rule("only a ship's own engineers change its reports", only_own_reports)
-    proved require kept_own_reports
-
-    only_carried_parts = reports.all_changes(before.reports, (key, old_row, new_row) => {
-      row = new_row else return true
-      old_row is not none
-        or (parts.get(key.0) is some(part) and part.details.ship_ids.has(row.owner))
-    })
-
-    kept_carried =
-      tx.keeps_rule("a ship reports only the parts that it carries", only_carried_parts)
-    proved require kept_carried
-
-    // An earlier release may have saved twins whose positions are spaced differently. Those stay
-    // until their ship deals with one, so neither this nor an entry's place is a unique index.
-    adds_no_twin = reports.all_changes(before.reports, (key, _, new_row) => {
-      row = new_row else return true
-      removal = removal_key(key.0, row.owner, report_in(row).removal)
-      reports.count_by(it => it.removal, removal)
-        <= max(1, before.reports.count_by(it => it.removal, removal))
-    })
-
-    tx.guard_rule("a removal isn't reported again", adds_no_twin)
-
-    only_past_days = reports.all_new_values(
-      before.reports,
-      row => report_in(row).removal.removed_on,
-      day => has_begun_somewhere(day, tx.now),
-    )
-    kept_past_days = tx.keeps_rule("no removal is dated in the future", only_past_days)
-    proved require kept_past_days
-
-    // The flag for review goes by this count, so a note mustn't raise it, and new hours must.
-    lives_are_in_order = reports.all_changes(before.reports, (key, old_row, new_row) => {
-      report = report_in(new_row else return true)
-      if old_row is some(row) and report_in(row).removal.life() == report.removal.life() {
-        report.editions_before == report_in(row).editions_before
-          and report.life_saved_at == report_in(row).life_saved_at
-      } else {
-        report.editions_before == publications.count_under(key.0)
-      }
-    })
-
-    kept_order = tx.keeps_rule("a new life comes after its part's intervals", lives_are_in_order)
-    proved require kept_order
-    if not tx.skips_proof {
-      proved require if meaning.is_in_order(before) { meaning.is_in_order(after) }
-    }
-
-    records_are_fixed = records.all_old_rows(before.records, _ => false)
-    kept_records = tx.keeps_rule("a record is never changed", records_are_fixed)
-    proved require kept_records
-
-    changes_are_recorded = reports.all_changes(before.reports, (key, old_row, _) => {
-      next = (key.0, before.records.count_under(key.0) + 1)
-      old_row is none
-        or (not before.records.has(next)
-          and records.get(next) is some(stored)
-          and record_in(stored).report_id == key.1)
-    })
-
-    kept_recorded = tx.keeps_rule("a change to a report leaves a record", changes_are_recorded)
-    proved require kept_recorded
-
-    records_are_true = records.all_changes(before.records, (key, _, new_row) => {
-      stored = new_row else return true
-      record = record_in(stored)
-      (old_part, new_part) = record.part_ids(key.0)
-      old_report = before.reports.get((old_part, record.report_id)) else return false
-      new_report = reports.get((new_part, record.report_id))
-      key.1 == before.records.count_under(key.0) + 1
-        and stored.owner == old_report.owner
-        and record.before == report_in(old_report).removal
-        and record.after == new_report.map(row => report_in(row).removal)
-        and (record.after != record.before or old_part != new_part)
-        and record.author_id == tx.user_id
-        and record.author_name == (before.names.get(tx.user_id) else "")
-        and record.saved_at == tx.now
-    })
-
-    kept_true_records = tx.keeps_rule("a record says what really happened", records_are_true)
-    proved require kept_true_records
-
-    moves_are_whole = records.all_changes(before.records, (key, _, new_row) => {
-      record = record_in(new_row else return true)
-      if record.move is none { return true }
-      (old_part, new_part) = record.part_ids(key.0)
-      was = before.reports.get((old_part, record.report_id)) else return false
-      moved = reports.get((new_part, record.report_id)) else return false
-      not reports.has((old_part, record.report_id))
-        and not before.reports.has((new_part, record.report_id))
-        and report_in(moved).author_id == report_in(was).author_id
-        and report_in(moved).corrector_id == tx.user_id
-    })
-
-    kept_moves = tx.keeps_rule("a report is moved whole", moves_are_whole)
-    proved require kept_moves
-
-    moves_are_paired = records.all_changes(before.records, (key, _, new_row) => {
-      record = record_in(new_row else return true)
-      (other_part, answer) = match record.move {
-        none => return true
-        some(:to(part_id)) => (part_id, Move.from(key.0))
-        some(:from(part_id)) => (part_id, Move.to(key.0))
-      }
-
-      records.get((other_part, before.records.count_under(other_part) + 1)) is some(other)
-        and record_in(other).report_id == record.report_id
-        and record_in(other).move == answer
-    })
-
-    kept_pairs = tx.keeps_rule("a move leaves a record on both parts", moves_are_paired)
-    proved require kept_pairs
-
-    only_own_entries = in_service.all_old_rows(before.in_service, row => own_ship == row.owner)
-      and in_service.all_new_values(before.in_service, row => row.owner, id => own_ship == id)
-    kept_own_entries =
-      tx.keeps_rule("only a ship's own engineers alter its entries", only_own_entries)
-    proved require kept_own_entries
-
-    takes_no_place = in_service.all_changes(before.in_service, (key, _, new_row) => {
-      row = new_row else return true
-      place = place_key(key.0, row.owner, entry_in(row).service.position)
-      in_service.count_by(it => it.place, place)
-        <= max(1, before.in_service.count_by(it => it.place, place))
-    })
-
-    tx.guard_rule("an entry doesn't join another in its place", takes_no_place)
-
-    readings_are_possible = in_service.all_new_values(
-      before.in_service,
-      row => entry_in(row).service,
-      service => service.flaw() is none and has_begun_somewhere(service.last_reading().day, tx.now),
-    )
-    kept_readings = tx.keeps_rule("a meter could really have read so", readings_are_possible)
-    proved require kept_readings
-
-    // An old screen is told from a current one by this count.
-    revisions_rise = in_service.all_changes(before.in_service, (_, old_row, new_row) => {
-      entry_in(new_row else return true).revision > entry_in(old_row else return true).revision
-    })
-
-    kept_revisions = tx.keeps_rule("an altered entry has a new revision", revisions_rise)
-    proved require kept_revisions
-
-    // A marked entry's life may be in the pool already, under another day or other hours.
-    adds_no_report = reports.all_changes(before.reports, (_, old_row, _) => old_row is not none)
-    ends_no_marked_entry = in_service.all_changes(before.in_service, (key, old_row, new_row) => {
-      if new_row is not none { return true }
-      ended = old_row else return true
-      Service { position, fitted, .. } = entry_in(ended).service
-      before.rows_at(key.0, ended.owner, position)
-        .all(((_, row)) => { report_in(row).removal.removed_on <= fitted.day })
-    })
-
-    kept_one_life = tx.keeps_rule(
-      "no report is added as a marked entry ends",
-      adds_no_report or ends_no_marked_entry,
-    )
-    proved require kept_one_life
-
-    only_own_intervals = publications.all_changes(before.publications, (_, _, publication) => {
-      is_superintendent and publication?.publisher_id == tx.user_id
-    })
-
-    kept_publishers =
-      tx.keeps_rule("only a superintendent publishes, in their own name", only_own_intervals)
-    proved require kept_publishers
-
-    history_is_fixed = publications.all_old_rows(before.publications, _ => false)
-    kept_history = tx.keeps_rule("a published interval is never changed", history_is_fixed)
-    proved require kept_history
-
-    figures_are_true = publications.all_changes(before.publications, (key, _, publication) => {
-      added = publication else return true
-      added.result == replay(after.lives_of(key.0), added.interval)
-    })
-
-    kept_figures = tx.keeps_rule("an interval has its part's true figures", figures_are_true)
-    proved require kept_figures
-
-    takes_next_edition = publications.all_changes(before.publications, (key, _, _) => {
-      key.1 == before.publications.count_under(key.0) + 1
-    })
-
-    kept_editions = tx.keeps_rule("an interval takes its part's next edition", takes_next_edition)
-    proved require kept_editions
-
-    names_are_true = publications.all_changes(before.publications, (key, _, publication) => {
-      added = publication else return true
-      details = parts.get(key.0)?.details else return false
-      added.names_then == NamesThen {
-        part: details.name,
-        equipment: details.equipment,
-        publisher: before.names.get(tx.user_id) else "",
-      }
-    })
-
-    kept_names_then = tx.keeps_rule("an interval keeps the names of its day", names_are_true)
-    proved require kept_names_then
-  }
-
-  // A release also tests these on the rows that it starts with.
-  fn invariants(before: State, after: State, edit checks: saved_state.Checks) {
-    State { postings, ships, parts, reports, records, in_service, publications, .. } = after
-
-    ships_exist = postings.all_new_values(
-      before.postings,
-      posting => posting.ship_id(),
-      ship_id => ship_id is none or (ship_id is some(id) and ships.has(id)),
-    )
-      and reports.all_new_values(before.reports, row => row.owner, id => ships.has(id))
-      and records.all_new_values(before.records, row => row.owner, id => ships.has(id))
-    kept_ships_exist = checks.keeps_rule("a row names only a ship that exists", ships_exist)
-    proved require kept_ships_exist
-
-    used_ships_stay = ships.all_changes(before.ships, (id, _, ship) => {
-      ship is not none
-        or (postings.count_by(it => it.ship, id) == 0
-          and reports.count_by(it => it.ship, id) == 0
-          and records.count_by(it => it.ship, id) == 0)
-    })
-
-    kept_used_ships = checks.keeps_rule("a ship that's in use isn't removed", used_ships_stay)
-    proved require kept_used_ships
-
-    parts_exist = reports.all_changes(
-      before.reports,
-      (key, old_row, _) => old_row is not none or parts.has(key.0),
-    )
-      and publications.all_changes(before.publications, (key, _, _) => parts.has(key.0))
-      and records.all_changes(before.records, (key, _, _) => parts.has(key.0))
-    kept_parts_exist = checks.keeps_rule("a row names only a part that exists", parts_exist)
-    proved require kept_parts_exist
-
-    used_parts_stay = parts.all_changes(before.parts, (id, _, part) => {
-      part is not none
-        or (reports.count_under(id) == 0
-          and records.count_under(id) == 0
-          and in_service.count_under(id) == 0
-          and publications.count_under(id) == 0)
-    })
-
-    kept_used_parts = checks.keeps_rule("a part that's in use isn't removed", used_parts_stay)
-    proved require kept_used_parts
-
-    carriers_exist = parts.all_new_values(
-      before.parts,
-      part => part.details.ship_ids,
-      ids => ids.all(id => ships.has(id)),
-    )
-    carriers_stay = ships.all_changes(before.ships, (id, _, ship) => {
-      ship is not none or parts.count_by(it => it.ship, id) == 0
-    })
-
-    kept_carriers =
-      checks.keeps_rule("a part lists only ships that exist", carriers_exist and carriers_stay)
-    proved require kept_carriers
-
-    entries_are_carried = in_service.all_changes(before.in_service, (key, old_row, new_row) => {
-      row = new_row else return true
-      old_row?.owner == row.owner
-        or (parts.get(key.0) is some(part) and part.details.ship_ids.has(row.owner))
-    })
-
-    users_stay_listed = parts.all_changes(before.parts, (id, old_part, new_part) => {
-      listed = (new_part else return true).details.ship_ids
-      (old_part else return true).details.ship_ids.all(ship_id => {
-        listed.has(ship_id) or in_service.count_by(it => it.carrier, (id, ship_id)) == 0
-      })
-    })
-
-    kept_entries_carried = checks.keeps_rule(
-      "a ship carries the parts that it has in service",
-      entries_are_carried and users_stay_listed,
-    )
-    proved require kept_entries_carried
-  }
 }
