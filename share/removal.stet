@@ -39,6 +39,19 @@ pub fn position_key(position: Str) -> Text {
   unicode.name_key(visible)
 }
 
+// The one character of this text that can be seen, if there's just one. It stops at a second, so a
+// long text costs no more than a short one.
+pub fn only_visible_char(text: Str) -> Char? {
+  var found: Char? = none
+  for c in text.chars {
+    if not can_be_seen(c) { continue }
+    if found is not none { return none }
+    found = c
+  }
+
+  found
+}
+
 // U+2800 is the braille cell with no dots.
 fn can_be_seen(c: Char) -> Bool {
   not (c.is_space()

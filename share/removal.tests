@@ -60,3 +60,11 @@ test "positions are the same just when what can be seen of them is" (
     expect (other.identity() == removal.identity()) == (others == glyphs)
   }
 }
+
+test "a character is found among any gaps, unless another can be seen" (
+  glyphs: Glyphs,
+  gaps: Gaps,
+) {
+  found = only_visible_char(spaced(glyphs.map(it => Text(it.text)), gaps))
+  expect found.map(c => "{c}") == if glyphs is [glyph] { some(Text(glyph.text)) } else { none }
+}

@@ -1,3 +1,5 @@
+import ../../share/replay { Hours }
+
 fn summary(text: Str) -> List<Text> {
   pasted = read_pasted(text)
   rows = pasted.removals.map(
