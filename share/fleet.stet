@@ -1,5 +1,6 @@
 // What people may type about the fleet. A form shows the message that follows each `where`.
 import ./replay { Interval }
+import ./titles { part_title }
 
 pub type Name = Text
   where not it.is_blank() and it.char_count() <= 80, "Enter a name of up to 80 characters."
@@ -15,7 +16,4 @@ pub data PartDetails {
   ship_ids: ShipIds,
 }
 
-// Its name and its equipment, which together tell it from every other part.
-pub fn PartDetails.title(self) -> Text {
-  if @equipment.is_blank() { @name } else { "{@name} · {@equipment}" }
-}
+pub fn PartDetails.title(self) -> Text { part_title(@name, @equipment) }

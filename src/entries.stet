@@ -8,6 +8,7 @@ import ../share/fleet { Label }
 import ../share/removal { has_begun_somewhere, Note, Removal, RemovalDate }
 import ../share/replay { Condition, Hours, Interval }
 import ../share/service { advice_if_marked, Flaw, Meter, Reading, Service }
+import ../share/titles { entry_title }
 import ./access { Engineer, FoundEntry }
 import ./meaning
 import ./reports
@@ -374,6 +375,6 @@ fn refusal(db: State, entry: Entry, reason: Str) -> calls.CallError {
 // This names the entry, since a form of readings has several.
 fn about(db: State, entry: Entry, reason: Str) -> Text {
   details = db.parts.get(entry.part_id)?.details
-  facts: List<Text> = [details?.name else "", details?.equipment else "", entry.service.position]
-  "{facts.filter(fact => not fact.is_blank()).join(" · ")}: {reason}"
+  title = entry_title(details?.name else "", details?.equipment else "", entry.service.position)
+  "{title}: {reason}"
 }

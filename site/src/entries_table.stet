@@ -6,8 +6,9 @@ import locale
 import extra/data_table { actions_column, column, DataTable }
 import widgets/dialog
 import ../../share/service { urgency }
+import ../../share/titles { part_title }
 import ../../src/entries { ListedEntry }
-import ./wording { dotted, entry_name, hours_text, margin_text }
+import ./wording { entry_name, hours_text, margin_text }
 
 data EntryRow { part: Text, position: Text, listed: ListedEntry }
 
@@ -15,7 +16,7 @@ EntryRow is fields.Fields
 
 fn EntryRow.new(listed: ListedEntry) -> EntryRow {
   EntryRow {
-    part: dotted([listed.part, listed.equipment]),
+    part: part_title(listed.part, listed.equipment),
     position: listed.entry.service.position,
     listed,
   }

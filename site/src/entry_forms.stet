@@ -4,11 +4,12 @@ import editing { Draft }
 import locale
 import widgets/toasts
 import ../../share/service { advice_if_marked }
+import ../../share/titles { part_title }
 import ../../src/entries { Changeover, ListedEntry }
 import ../../src/parts { Part }
 import ./controls { Field, FormButtons, FormDialog, local_today }
-import ./report_form { ConditionField }
-import ./wording { dotted, entry_name, hours_text, reading_text }
+import ./shared_fields { ConditionField, NoteField, WhichPartField }
+import ./wording { entry_name, hours_text, reading_text }
 
 // The day isn't filled in, since a part that's entered late would seem to be new.
 pub view FitDialog(ship_id: Text, parts: List<Part>, on.close) {
@@ -19,15 +20,7 @@ pub view FitDialog(ship_id: Text, parts: List<Part>, on.close) {
         on.close()
       }
     >
-      <label>
-        "Which part"
-        <select name="part_id" required>
-          <option value="">"Choose one"</option>
-          for part in parts {
-            <option value={part.id}>{dotted([part.details.name, part.details.equipment])}</option>
-          }
-        </select>
-      </label>
+      <WhichPartField parts={parts}/>
       <Field label="Position" name="position" placeholder="Optional, as in No. 2 pump"/>
       <div class="field-pair">
         <Field label="Date fitted" name="fitted.day" type="date" required/>
@@ -42,7 +35,7 @@ pub view CorrectEntryDialog(listed: ListedEntry, on.close) {
   var draft = Draft.of(listed.entry)
 
   <FormDialog title="Correct this entry" class="entry-form" on.close={on.close()}>
-    <p class="muted">{dotted([listed.part, listed.equipment])}</p>
+    <p class="muted">{part_title(listed.part, listed.equipment)}</p>
     <form
       edits={edit @draft}
       key={listed.entry.id}
@@ -133,10 +126,7 @@ pub view ChangeDialog(listed: ListedEntry, on.close) {
         <p role="status">"It ran for {hours_text(meter - @service.fitted.meter)}."</p>
       }
       <ConditionField condition={edit @draft.condition}/>
-      <label>
-        "What you found"
-        <textarea value={edit @draft.note} placeholder="Optional"></textarea>
-      </label>
+      <NoteField note={edit @draft.note}/>
       <label>
         <input type="checkbox" checked={edit @draft.none_fitted}/>"No new one was fitted"
       </label>

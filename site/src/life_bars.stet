@@ -2,8 +2,9 @@
 import locale
 import time
 import ../../share/replay { Interval, Life, Verdict }
+import ../../share/titles { dotted }
 import ./scale { Scale }
-import ./wording { condition_label, dotted, hours_text, verdict_label }
+import ./wording { condition_label, hours_text, verdict_label }
 
 pub data Bar { key id: Text, life: Life, ship: Text, position: Text, removed_on: time.Date }
 

@@ -4,10 +4,10 @@ import icons { Icon }
 import locale
 import router
 import widgets/dialog
+import ../../share/titles { dotted }
 import ../../src/parts { Part }
 import ../../src/ships { Ship }
 import ./part_form { EditPartDialog }
-import ./wording { dotted }
 
 pub view PartHeader(part: Part, fleet: List<Ship>, may_edit: Bool, may_remove: Bool) {
   live decision = calls.deciding_on(part)

@@ -2,8 +2,9 @@
 import fields
 import extra/data_table { column, DataTable }
 import ../../share/replay { Replay, Verdict }
+import ../../share/titles { dotted }
 import ../../src/intervals { Standing }
-import ./wording { dotted, hours_text }
+import ./wording { hours_text }
 
 // The most pressing is first.
 pub table Status | label: Str       | tone: Literal {

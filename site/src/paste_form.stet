@@ -5,7 +5,8 @@ import ../../share/removal { Removal, Removals }
 import ../../src/parts { Part }
 import ./controls { FormButtons, FormDialog }
 import ./pasted_rows { Pasted, read_pasted }
-import ./wording { dotted, hours_text }
+import ./shared_fields { WhichPartField }
+import ./wording { hours_text }
 import ../../src/reports { Receipt }
 
 const example = "2025-04-17, 4100, failed, No. 1 pump, Face cracked\n2026-02-03, 5650, sound"
@@ -28,15 +29,7 @@ pub view PasteDialog(ship_id: Text, parts: List<Part>, on.close) {
         on.close()
       }
     >
-      <label>
-        "Which part"
-        <select name="part_id" required>
-          <option value="">"Choose one"</option>
-          for part in parts {
-            <option value={part.id}>{dotted([part.details.name, part.details.equipment])}</option>
-          }
-        </select>
-      </label>
+      <WhichPartField parts={parts}/>
       <label>
         "Rows from your spreadsheet"
         <textarea

@@ -2,12 +2,12 @@
 import editing { Draft }
 import widgets/toasts
 import ../../share/removal { Removal }
-import ../../share/replay { Condition }
+import ../../share/titles { part_title }
 import ../../src/intervals
 import ../../src/parts { Part }
 import ../../src/reports { ListedReport }
 import ./controls { Field, FormButtons, FormDialog, local_today }
-import ./wording { dotted }
+import ./shared_fields { ConditionField, NoteField }
 
 pub view NewReportDialog(ship_id: Text, part: Part, on.close) {
   var today = local_today()
@@ -16,7 +16,7 @@ pub view NewReportDialog(ship_id: Text, part: Part, on.close) {
   })
 
   <FormDialog title="New report" on.close={on.close()}>
-    <p class="muted">{dotted([part.details.name, part.details.equipment])}</p>
+    <p class="muted">{part.details.title()}</p>
     <form
       edits={edit @draft}
       key={part.id}
@@ -62,7 +62,7 @@ view PartField(listed: ListedReport, edit part_id: Draft<Text>) {
     <label>
       "Part"
       <select value={edit @part_id}>
-        <option value={listed.report.part_id}>{dotted([listed.part, listed.equipment])}</option>
+        <option value={listed.report.part_id}>{part_title(listed.part, listed.equipment)}</option>
         for part in @others {
           <option value={part.id}>{part.details.title()}</option>
         }
@@ -88,23 +88,5 @@ view RemovalFields(edit removal: Draft<Removal>) {
   </div>
   <ConditionField condition={edit @removal.condition}/>
   <Field label="Position" value={edit @removal.position} placeholder="Optional, as in No. 2 pump"/>
-  <label>
-    "What you found"
-    <textarea value={edit @removal.note} placeholder="Optional"></textarea>
-  </label>
-}
-
-// Neither condition is chosen at first, since a wrong default would skew the whole fleet's replay.
-pub view ConditionField(edit condition: Draft<Condition>) {
-  <fieldset>
-    <legend>"How was it when it came out?"</legend>
-    <label>
-      <input type="radio" value="failed" checked={edit @condition}/>
-      "It had failed"
-    </label>
-    <label>
-      <input type="radio" value="sound" checked={edit @condition}/>
-      "It was still sound"
-    </label>
-  </fieldset>
+  <NoteField note={edit @removal.note}/>
 }

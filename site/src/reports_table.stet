@@ -8,10 +8,11 @@ import time
 import extra/data_table { actions_column, Column, column, DataTable }
 import widgets/dialog
 import ../../share/replay { Condition }
+import ../../share/titles { part_title }
 import ../../src/reports { ListedReport }
 import ./report_form { CorrectionDialog }
 import ./reports_sheet { reports_sheet }
-import ./wording { condition_label, dotted, hours_text }
+import ./wording { condition_label, hours_text }
 
 // What the reports in a table have in common, which therefore needs no column.
 pub type Scope = one_ship | one_part
@@ -34,7 +35,11 @@ fn ReportRow.new(listed: ListedReport, scope: Scope) -> ReportRow {
   removal = listed.report.removal
   ReportRow {
     id: listed.report.id,
-    source: if scope is :one_part { listed.ship } else { dotted([listed.part, listed.equipment]) },
+    source: if scope is :one_part {
+      listed.ship
+    } else {
+      part_title(listed.part, listed.equipment)
+    },
     position: removal.position,
     removed_on: removal.removed_on,
     hours: removal.hours,

@@ -4,10 +4,11 @@ import icons { Icon }
 import locale
 import ../../share/replay { Interval }
 import ../../share/service { backlog, urgency }
+import ../../share/titles { dotted }
 import ../../src/entries { ListedEntry }
 import ./life_bars { Ticks }
 import ./scale { Scale }
-import ./wording { dotted, hours_text, margin_text }
+import ./wording { hours_text, margin_text }
 
 pub view ServiceBars(entries: List<ListedEntry>, lives_scale: Scale?, interval: Interval) {
   live shown = entries.sorted_by(listed => -listed.entry.service.hours_run())

@@ -2,6 +2,7 @@
 // engineers report from here.
 import icons { Icon }
 import locale
+import ../../share/titles { dotted }
 import ../../src/entries
 import ../../src/intervals { Standing }
 import ../../src/parts { Part }
@@ -12,7 +13,7 @@ import ./layout { Shell }
 import ./paste_form { PasteDialog }
 import ./report_form { NewReportDialog }
 import ./reports_table { ReportsTable }
-import ./wording { dotted, hours_text }
+import ./wording { hours_text }
 
 view ShipScreen(id: Text) at "/ships/{id}" in Shell {
   live listed = await Server.ships.one(id)
@@ -98,10 +99,7 @@ view CarriedPart(standing: Standing, may_report: Bool, on.report) {
       }
     </span>
     if may_report {
-      <button
-        aria-label="Report {dotted([@details.name, @details.equipment])}"
-        on.click={on.report()}
-      >
+      <button aria-label="Report {@details.title()}" on.click={on.report()}>
         <Icon name={icons.plus}/>
         "Report"
       </button>

@@ -2,6 +2,7 @@
 import locale
 import ../../share/replay { Condition, Interval, Verdict }
 import ../../share/service { Reading }
+import ../../share/titles { entry_title }
 import ../../src/entries { ListedEntry }
 
 pub fn hours_text(hours: Int) -> Text { "{locale.number(hours)} h" }
@@ -15,11 +16,8 @@ pub table condition_label(condition: Condition) -> Str {
   :sound  => "Still sound"
 }
 
-// Joins the facts that aren't blank.
-pub fn dotted(facts: [Text]) -> Text { facts.filter(fact => not fact.is_blank()).join(" · ") }
-
 pub fn entry_name(listed: ListedEntry) -> Text {
-  dotted([listed.part, listed.equipment, listed.entry.service.position])
+  entry_title(listed.part, listed.equipment, listed.entry.service.position)
 }
 
 pub fn reading_text(reading: Reading) -> Text {
