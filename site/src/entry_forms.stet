@@ -20,7 +20,7 @@ pub view FitDialog(ship_id: Text, parts: List<Part>, on.close) {
         on.close()
       }
     >
-      <WhichPartField parts={parts}/>
+      <WhichPartField name="part_id" parts={parts}/>
       <Field label="Position" name="position" placeholder="Optional, as in No. 2 pump"/>
       <div class="field-pair">
         <Field label="Date fitted" name="fitted.day" type="date" required/>

@@ -29,7 +29,7 @@ pub view PasteDialog(ship_id: Text, parts: List<Part>, on.close) {
         on.close()
       }
     >
-      <WhichPartField parts={parts}/>
+      <WhichPartField name="part_id" parts={parts}/>
       <label>
         "Rows from your spreadsheet"
         <textarea

@@ -4,11 +4,10 @@ import ../../share/removal { Note }
 import ../../share/replay { Condition }
 import ../../src/parts { Part }
 
-// Its form sends the choice as `part_id`.
-pub view WhichPartField(parts: List<Part>) {
+pub view WhichPartField(parts: List<Part>, ...select) {
   <label>
     "Which part"
-    <select name="part_id" required>
+    <select required ...>
       <option value="">"Choose one"</option>
       for part in parts {
         <option value={part.id}>{part.details.title()}</option>
