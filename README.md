@@ -5,9 +5,9 @@ This web app helps a fleet decide how often to replace a spare part. Engineers o
 ## Try it
 Start the server from this folder. It saves its data in data/, which starts out empty.
 
-    ADMIN_EMAIL=you@example.com ADMIN_PASSWORD=a-long-password stet run --watch
+    ADMIN_EMAIL=you@example.com ADMIN_PASSWORD=a-long-password stet run
 
-1. Open http://127.0.0.1:8081 and sign in with that address and password. You're the superintendent.
+1. Open http://127.0.0.1:8080 and sign in with that address and password. You're the superintendent.
 2. Under Ships, press "Add a ship", and add `Tern`.
 3. Under Parts, press "List a part". Enter `Pump seal` as the part and `Ballast pump` as the equipment, tick Tern, and save.
 4. Under People, press "Invite someone". Invite `Ann`, at `ann@example.com`, as an engineer on the Tern. No mail is sent, and her link is printed in the terminal instead.
