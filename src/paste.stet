@@ -56,8 +56,6 @@ export mutation add_many(
   spec last_day = time.date(tx.now + 14h)
   var added = List<Removal>(), already_there = 0, passed_over = 0
   for row in removals {
-    invariant identical(db.publications, (old db).publications) and tx.now == (old tx).now
-    invariant identical(db.records, (old db).records)
     invariant every key: state.ReportKey {
       identical(db.reports.row(key), (old db).reports.row(key))
         or (key.0 == part_id and was_added_fairly(old db, db, key, last_day))
